@@ -23,6 +23,9 @@ pub data Sighting {
 // Disks stamp files by a clock that lags the real one, by much less than this.
 const clock_slack = 1s
 
+// When the file was made, or if that's unknown, last written.
+pub fn Stamp.made(self) -> Moment { @identity.born else @modified }
+
 // Whether this is the file that `earlier` describes, with the same contents, as far as can be told
 // without reading it. A rename alters `changed`, so that only counts if there's no birth time.
 pub fn Stamp.is_unchanged_since(self, earlier: Stamp) -> Bool {
@@ -56,10 +59,7 @@ pub fn Sighting.has_place_of(self, earlier: Sighting) -> Bool {
   @path == earlier.path or (@folder == earlier.folder and @has_name_of(earlier))
 }
 
-// Whether this file was made after `earlier` was seen, or if that's unknown, written after it.
-pub fn Sighting.is_newer_than(self, earlier: Sighting) -> Bool {
-  (@stamp.identity.born else @stamp.modified) > earlier.seen
-}
+pub fn Sighting.is_newer_than(self, earlier: Sighting) -> Bool { @stamp.made() > earlier.seen }
 
 // Whether this file certainly existed already when `earlier` was seen.
 pub fn Sighting.predates(self, earlier: Sighting) -> Bool {

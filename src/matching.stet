@@ -1,0 +1,124 @@
+// Decides which file a reference belongs to now. Nothing here touches the disk.
+import ./names
+import ./sighting { Sighting }
+
+pub const longest_save = 1m
+
+// A file that has something in common with a reference's: its place, inode or contents.
+pub data Lead {
+  file: Sighting,
+  is_anothers_file: Bool = false,       // It's the file of another reference.
+  has_anothers_contents: Bool = false,  // It has taken on the contents of another reference's.
+}
+
+pub data Evidence {
+  leads: List<Lead>,
+  is_complete: Bool = true,  // The whole collection could be read, so there are no other leads.
+}
+
+// Why a reference goes to a file.
+pub type Basis = same_file | backup_left | same_place_and_contents | only_copy
+
+// Why the registrar has to choose.
+pub type Doubt =
+  | replaced
+  | name_reused
+  | set_aside
+  | several_names
+  | copies
+  | inode_alone
+  | anothers
+
+pub type Verdict = follow(Sighting, Basis) | ask(Doubt) | missing
+
+// `known` is the reference's file as it was last recorded, and `open` is the question that the
+// registrar has yet to answer about it.
+pub fn decide(known: Sighting, open: Doubt?, evidence: Evidence) -> Verdict {
+  if open is some(doubt) { return await_answer(known, doubt, evidence.leads) }
+  verdict = match_by_search(known, evidence)
+  if verdict is :follow(file, _) and is_anothers(file, evidence.leads) { return :ask(:anothers) }
+  verdict
+}
+
+// A question outlives its rivals, since the one that remains needn't be the right one. It's only
+// withdrawn if the very file is back as it was.
+fn await_answer(known: Sighting, doubt: Doubt, leads: [Lead]) -> Verdict {
+  back = leads.first_where(lead => {
+    lead.file.path == known.path
+      and lead.file.is_same_file(known)
+      and lead.file.has_contents_of(known)
+  })
+
+  if back is some(lead) { :follow(lead.file, :same_file) } else { :ask(doubt) }
+}
+
+fn is_anothers(file: Sighting, leads: [Lead]) -> Bool {
+  leads.any(lead => {
+    lead.file.path == file.path and (lead.is_anothers_file or lead.has_anothers_contents)
+  })
+}
+
+fn match_by_search(known: Sighting, evidence: Evidence) -> Verdict {
+  originals = evidence.leads.filter(lead => lead.file.is_same_file(known))
+  in_place = originals.first_where(lead => lead.file.path == known.path)
+    else originals.first_where(lead => lead.file.has_place_of(known))
+  if in_place is some(lead) { return :follow(lead.file, :same_file) }
+
+  match originals[..] {
+    [] => match_by_contents(known, evidence)
+    [original] => match_moved(known, original.file, evidence.leads)
+    else => :ask(:several_names)
+  }
+}
+
+// The original has left its place. Either it was moved, or a save left it behind as a backup.
+fn match_moved(known: Sighting, original: Sighting, leads: [Lead]) -> Verdict {
+  newcomers = leads.filter(lead => lead.file.has_place_of(known))
+  if is_set_aside(original, known) {
+    [heir] = newcomers[..] else return :ask(:set_aside)
+    if not is_saved_with(original, heir.file, known) { return :ask(:set_aside) }
+    return :follow(heir.file, :backup_left)
+  }
+
+  // A file that was already somewhere else can't be what an editor saved.
+  are_all_old = newcomers.all(lead => {
+    lead.file.predates(known) or (lead.is_anothers_file and not lead.file.is_newer_than(known))
+  })
+
+  if are_all_old { :follow(original, :same_file) } else { :ask(:name_reused) }
+}
+
+// A save makes the new document just before it sets the backup aside, or afterward.
+fn is_saved_with(backup: Sighting, heir: Sighting, known: Sighting) -> Bool {
+  heir.is_newer_than(known) and heir.stamp.made() + longest_save >= backup.stamp.changed
+}
+
+fn is_set_aside(file: Sighting, known: Sighting) -> Bool {
+  names.is_scratch(file.path) and not file.has_name_of(known)
+}
+
+// The original is nowhere to be found.
+fn match_by_contents(known: Sighting, evidence: Evidence) -> Verdict {
+  newcomers = evidence.leads.filter(lead => lead.file.has_place_of(known))
+  if newcomers[..] is [newcomer] and newcomer.file.has_contents_of(known) {
+    return :follow(newcomer.file, :same_place_and_contents)
+  }
+
+  if not newcomers.is_empty() { return :ask(:replaced) }
+
+  if evidence.leads[..] is [only] and evidence.is_complete and is_moved_copy(only.file, known) {
+    return :follow(only.file, :only_copy)
+  }
+
+  if evidence.leads.any(lead => lead.file.has_contents_of(known)) { return :ask(:copies) }
+  if evidence.leads.is_empty() { :missing } else { :ask(:inode_alone) }
+}
+
+// A move to another disk makes a new file with the same name, time and contents. Contents alone
+// won't do: a blank form is identical to every other.
+fn is_moved_copy(file: Sighting, known: Sighting) -> Bool {
+  file.has_contents_of(known)
+    and file.has_name_of(known)
+    and file.is_newer_than(known)
+    and file.stamp.modified == known.stamp.modified
+}

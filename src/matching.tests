@@ -1,0 +1,100 @@
+import ./samples { edited, file, moved, on_device, without_birth }
+
+fn report() -> Sighting { file("/c/report.txt", 7, "cracked") }
+
+// A file that was made after the report was last seen.
+fn newcomer(path: Str, contents: Str = "mended") -> Sighting { file(path, 8, contents, born: 200) }
+
+// What a move to another disk leaves.
+fn copy_at(path: Str, inode: Int = 9) -> Sighting {
+  var made = on_device(file(path, inode, "cracked", born: 200), 2)
+  made.stamp.modified = report().stamp.modified
+  made
+}
+
+fn evidence_of(files: [Sighting]) -> Evidence {
+  Evidence { leads: files.map(file => Lead { file }) }
+}
+
+fn verdict_on(files: [Sighting]) -> Verdict { decide(report(), none, evidence_of(files)) }
+
+test "a moved and edited file is followed, and not an exact copy of it" {
+  original = edited(moved(report(), "/c/1921/vase.txt"), "mended")
+  expect verdict_on([copy_at("/d/report.txt"), original]) == :follow(original, :same_file)
+}
+
+test "a file goes with its folder, whatever has taken its old path" {
+  original = Sighting { ..report(), path: "/d/report.txt" }
+  expect verdict_on([newcomer("/c/report.txt"), original]) == :follow(original, :same_file)
+}
+
+test "a save that left a backup goes to the edited document" {
+  backup = moved(report(), each("/c/report.txt~", "/c/report.bak", "/c/~WRL0001.tmp"))
+  saved = newcomer("/c/report.txt")
+  expect verdict_on([backup, saved]) == :follow(saved, :backup_left)
+}
+
+test "a backup is never followed, even if the document is gone or isn't new" {
+  backup = moved(report(), "/c/report.txt~")
+  expect verdict_on([backup]) == :ask(:set_aside)
+  expect verdict_on([backup, file("/c/report.txt", 8, "older")]) == :ask(:set_aside)
+}
+
+test "a file that was made long before the backup was set aside isn't a save" {
+  var backup = moved(report(), "/c/report.txt~")
+  backup.stamp.changed = Moment.from_seconds(5000)
+  expect verdict_on([backup, newcomer("/c/report.txt")]) == :ask(:set_aside)
+}
+
+test "a new file at the old name may be a save, and an old one can't be" {
+  original = moved(report(), "/c/first draft.txt")
+  expect verdict_on([original, newcomer("/c/report.txt")]) == :ask(:name_reused)
+  expect verdict_on([original, file("/c/report.txt", 8, "older")]) == :follow(original, :same_file)
+}
+
+test "a different file at the same path is a question, even with the same inode" {
+  expect verdict_on([file("/c/report.txt", each(7, 8), "other", born: 200)]) == :ask(:replaced)
+}
+
+test "without birth times, an inode is only a reason to ask" {
+  other = without_birth(file("/c/other.txt", 7, "other"))
+  expect decide(without_birth(report()), none, evidence_of([other])) == :ask(:inode_alone)
+}
+
+test "a restored file keeps its reference" {
+  restored = newcomer("/c/report.txt", "cracked")
+  expect verdict_on([copy_at("/d/report.txt"), restored])
+    == :follow(restored, :same_place_and_contents)
+}
+
+test "a move to another disk is followed, unless there may be a second copy" {
+  only = copy_at("/d/report.txt")
+  expect verdict_on([only]) == :follow(only, :only_copy)
+  expect verdict_on([only, copy_at("/e/report.txt", 10)]) == :ask(:copies)
+  expect decide(report(), none, Evidence { ..evidence_of([only]), is_complete: false })
+    == :ask(:copies)
+}
+
+test "a duplicate that was there all along, or that has another name or time, is a question" {
+  expect verdict_on([file("/d/report.txt", 9, "cracked")]) == :ask(:copies)
+  expect verdict_on([copy_at("/d/template.txt")]) == :ask(:copies)
+  expect verdict_on([newcomer("/d/report.txt", "cracked")]) == :ask(:copies)
+}
+
+test "two names for the file are a question, unless one is the old name" {
+  expect verdict_on([moved(report(), "/c/a"), moved(report(), "/c/b")]) == :ask(:several_names)
+  expect verdict_on([moved(report(), "/c/a"), report()]) == :follow(report(), :same_file)
+}
+
+test "another reference's file or contents are never taken over" {
+  taken = Lead { file: copy_at("/d/report.txt"), is_anothers_file: true }
+  overwritten = Lead { file: edited(report(), "urn"), has_anothers_contents: true }
+  expect decide(report(), none, Evidence { leads: [each(taken, overwritten)] }) == :ask(:anothers)
+}
+
+test "a question stays open when only one copy is left, until the file itself is back" {
+  expect decide(report(), :copies, evidence_of([copy_at("/d/report.txt")])) == :ask(:copies)
+  expect decide(report(), :copies, evidence_of([report()])) == :follow(report(), :same_file)
+}
+
+expect verdict_on([]) == :missing
