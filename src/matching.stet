@@ -19,6 +19,11 @@ pub data Evidence {
 // Why a reference goes to a file.
 pub type Basis = same_file | backup_left | same_place_and_contents | only_copy
 
+pub table Basis.is_new_inode(self) -> Bool {
+  :same_file => false
+  :backup_left or :same_place_and_contents or :only_copy => true
+}
+
 // Why the registrar has to choose.
 pub type Doubt =
   | replaced

@@ -1,0 +1,105 @@
+// Every reference, the file that it's tied to, and how it got there.
+import bytes { Bytes }
+import ./matching { Basis, Doubt, Verdict }
+import ./sighting { Sighting }
+
+pub type Reference = Text
+  where is_reference(it),
+    "a reference can't be empty, have control characters, or begin or end with a space"
+
+fn is_reference(text: Str) -> Bool {
+  not text.is_empty() and text.trim() == text and not text.chars.any(c => c.is_unsafe_to_print())
+}
+
+pub type Status = found | missing | in_doubt(Doubt, candidates: List<Sighting>) | retired
+
+pub type Event =
+  | linked
+  | chosen
+  | moved(Basis)
+  | moved_with_folder(Basis)
+  | edited
+  | succeeded(Basis)  // Another inode carries the document on, as after a save.
+  | found_again(Basis)
+  | went_missing
+  | questioned(Doubt)
+  | retired
+
+// `at` is when the event was noticed, and `path` is where it left the reference.
+pub data Entry { at: Moment, event: Event, path: Text }
+
+// Unless the status is `found`, `file` is where the reference was last certain to be.
+pub data Link { file: Sighting, status: Status, history: List<Entry> }
+
+// A verdict on a link. `candidates` are what the registrar may choose from, if she has to.
+pub data Finding { reference: Text, examined: Link, verdict: Verdict, candidates: List<Sighting> }
+
+pub type Ledger { pub readonly links: Map<Text, Link> = Map() }
+
+pub Ledger is Bytes { is_saved = true }
+
+pub fn Ledger.new() -> Ledger { Ledger {} }
+
+pub fn Link.doubt(self) -> Doubt? {
+  if @status is :in_doubt(doubt, _) { doubt } else { none }
+}
+
+// Records the registrar's own word that `reference` belongs to `file`.
+pub fn Ledger.confirm(edit self, reference: Reference, file: Sighting, now: Moment) {
+  edit link = @links.get_or_insert(reference, Link { file, status: :found, history: [] })
+  event: Event = if link.status is :in_doubt(_, _) { :chosen } else { :linked }
+  link.file = file
+  link.status = :found
+  link.note(event, now)
+}
+
+// Stops following a reference, and keeps its history.
+pub fn Ledger.retire(edit self, reference: Str, now: Moment) {
+  edit link = @links.get(reference) else panic("only a linked reference is retired")
+  if link.status is :retired { return }
+  link.status = :retired
+  link.note(:retired, now)
+}
+
+// Acts on a finding, unless the registrar has changed the link since it was examined.
+pub fn Ledger.apply(edit self, finding: Finding, now: Moment) {
+  if edit @links.get(finding.reference) is some(link) and link == finding.examined {
+    link.apply(finding, now)
+  }
+}
+
+fn Link.apply(edit self, finding: Finding, now: Moment) {
+  match finding.verdict {
+    :follow(file, basis) => {
+      events = @events_on_way_to(file, basis)
+      @file = file
+      @status = :found
+      for event in events { @note(event, now) }
+    }
+    :ask(doubt) => {
+      if @doubt() is none { @note(:questioned(doubt), now) }
+      @status = :in_doubt(doubt, finding.candidates)
+    }
+    :missing => {
+      if @status is not :missing { @note(:went_missing, now) }
+      @status = :missing
+    }
+  }
+}
+
+fn Link.events_on_way_to(self, file: Sighting, basis: Basis) -> List<Event> {
+  if basis.is_new_inode() { return [:succeeded(basis)] }
+  var events = List<Event>()
+  if @status is not :found {
+    events.push(:found_again(basis))
+  } else if file.path != @file.path {
+    events.push(if file.has_place_of(@file) { :moved_with_folder(basis) } else { :moved(basis) })
+  }
+
+  if not file.has_contents_of(@file) { events.push(:edited) }
+  events
+}
+
+fn Link.note(edit self, event: Event, now: Moment) {
+  @history.push(Entry { at: now, event, path: @file.path })
+}
