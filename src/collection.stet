@@ -117,7 +117,7 @@ pub fn Opened.with_fingerprint(self, fingerprint: Fingerprint) -> Sighting {
   Sighting { path: @path, folder: @folder, stamp: @stamp, fingerprint, seen: @seen }
 }
 
-// Whether this is still the file that was recorded, in the same place and unedited.
+// Whether this is still the file that was recorded, and nothing has been done to it.
 pub fn Opened.is_as(self, known: Sighting) -> Bool {
-  @path == known.path and @folder == known.folder and @stamp.is_unchanged_since(known.stamp)
+  @path == known.path and @folder == known.folder and @stamp == known.stamp
 }

@@ -44,6 +44,11 @@ pub fn Link.doubt(self) -> Doubt? {
   if @status is :in_doubt(doubt, _) { doubt } else { none }
 }
 
+// Returns the link's own file, and any that the registrar has been offered for it.
+pub fn Link.files(self) -> List<Sighting> {
+  if @status is :in_doubt(_, candidates) { [@file] + candidates } else { [@file] }
+}
+
 // Records the registrar's own word that `reference` belongs to `file`.
 pub fn Ledger.confirm(edit self, reference: Reference, file: Sighting, now: Moment) {
   edit link = @links.get_or_insert(reference, Link { file, status: :found, history: [] })

@@ -14,6 +14,7 @@ pub data Lead {
 pub data Evidence {
   leads: List<Lead>,
   is_complete: Bool = true,  // The whole collection could be read, so there are no other leads.
+  has_twin: Bool = false,  // Another reference's file has, or had, the same contents as this one's.
 }
 
 // Why a reference goes to a file.
@@ -111,7 +112,8 @@ fn match_by_contents(known: Sighting, evidence: Evidence) -> Verdict {
 
   if not newcomers.is_empty() { return :ask(:replaced) }
 
-  if evidence.leads[..] is [only] and evidence.is_complete and is_moved_copy(only.file, known) {
+  is_uncontested = evidence.is_complete and not evidence.has_twin
+  if evidence.leads[..] is [only] and is_uncontested and is_moved_copy(only.file, known) {
     return :follow(only.file, :only_copy)
   }
 

@@ -75,6 +75,11 @@ test "a move to another disk is followed, unless there may be a second copy" {
     == :ask(:copies)
 }
 
+test "a copy that two references could claim goes to neither" {
+  evidence = Evidence { ..evidence_of([copy_at("/d/report.txt")]), has_twin: true }
+  expect decide(report(), none, evidence) == :ask(:copies)
+}
+
 test "a duplicate that was there all along, or that has another name or time, is a question" {
   expect verdict_on([file("/d/report.txt", 9, "cracked")]) == :ask(:copies)
   expect verdict_on([copy_at("/d/template.txt")]) == :ask(:copies)

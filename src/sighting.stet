@@ -23,6 +23,11 @@ pub data Sighting {
 // Disks stamp files by a clock that lags the real one, by much less than this.
 const clock_slack = 1s
 
+// Without birth times, this says no more than that the inode numbers match.
+pub fn Identity.may_be(self, other: Identity) -> Bool {
+  @inode == other.inode and @born == other.born and (@born is not none or @device == other.device)
+}
+
 // When the file was made, or if that's unknown, last written.
 pub fn Stamp.made(self) -> Moment { @identity.born else @modified }
 

@@ -1,0 +1,179 @@
+// Gathers the evidence about links from the disk. It reads as few files in full as it can, since a
+// collection may have thousands of huge scans that are all the same size.
+import ./collection { Collection, Opened }
+import ./ledger { Finding, Ledger, Link }
+import ./matching { Evidence, Lead }
+import ./names
+import ./sighting { Digest, Identity, Sighting }
+import ./survey { Survey }
+
+// A blank form may have thousands of copies, and more than this would be no help to choose from.
+const max_copies = 20
+
+// It remembers what it has read, so make a new one for each look at the collection.
+pub type Examiner {
+  collection: Collection,
+  linked_by_inode: Map<Int, List<Sighting>> = Map(),
+  linked_by_contents: Map<Digest, List<Identity>> = Map(),
+  read_by_inode: Map<Int, List<Sighting>> = Map(),
+  samples_by_size: Map<Int, Samples> = Map(),
+}
+
+// The files of one size, by their samples, and then by their whole contents once they've been read.
+type Samples {
+  unread: Map<Digest, List<Text>> = Map(),
+  read: Map<Digest, List<Sighting>> = Map(),
+  is_complete: Bool = true,
+}
+
+pub fn Examiner.new(collection: Collection, ledger: Ledger) -> Examiner {
+  var examiner = Examiner { collection }
+  for _, link in ledger.links {
+    if link.status is :retired { continue }
+    identity = link.file.stamp.identity
+    examiner.linked_by_inode.get_or_insert(identity.inode, []).push(link.file)
+    examiner.linked_by_contents.get_or_insert(link.file.fingerprint.whole, []).push(identity)
+    for file in link.files() { examiner.remember(file) }
+  }
+
+  examiner
+}
+
+// Returns a finding if it takes no search, as when the file is still at its path.
+pub fn Examiner.glance(edit self, reference: Str, link: Link) -> Finding? {
+  file = try @sight(link.file.path)
+  finding = @finding(reference, link, [file], is_complete: false)
+  if finding.verdict is :follow(_, :same_file) { finding } else { none }
+}
+
+// `survey` has to have sought the link's `files`.
+pub fn Examiner.search(edit self, reference: Str, link: Link, survey: Survey) -> Finding {
+  known = link.file
+  var files = @in_place_of(known, survey), is_complete = survey.covers(known)
+  for sought in link.files() { files.append(@with_inode_of(sought, survey)) }
+
+  originals = files.filter(file => file.is_same_file(known))
+  for original in originals {
+    document = names.document_of(original.path) else continue
+    if @sight(document) is some(file) { files.push(file) }
+  }
+
+  if originals.is_empty() {
+    (copies, has_read_all) = @copies_of(known, survey)
+    files.append(copies)
+    is_complete = is_complete and has_read_all
+  }
+
+  @finding(reference, link, files, is_complete)
+}
+
+fn Examiner.finding(
+  self,
+  reference: Str,
+  link: Link,
+  files: [Sighting],
+  is_complete: Bool,
+) -> Finding {
+  var candidates = files.sorted_by(file => file.path[..])
+  candidates.dedup_by(file => file.path[..])
+  leads = candidates.map(file => @lead(file, link.file))
+  evidence = Evidence { leads, is_complete, has_twin: @has_linked_twin(link.file) }
+  verdict = matching.decide(link.file, link.doubt(), evidence)
+  Finding { reference, examined: link, verdict, candidates }
+}
+
+fn Examiner.lead(self, file: Sighting, known: Sighting) -> Lead {
+  is_linked = @linked_by_inode.get(file.stamp.identity.inode) is some(linked)
+    and linked.any(other => file.is_same_file(other))
+  Lead {
+    file,
+    is_anothers_file: is_linked and not file.is_same_file(known),
+    has_anothers_contents: @has_linked_twin(file) and not file.has_contents_of(known),
+  }
+}
+
+// Whether a reference is tied to a different file with the same contents.
+fn Examiner.has_linked_twin(self, file: Sighting) -> Bool {
+  file.stamp.size > 0
+    and @linked_by_contents.get(file.fingerprint.whole) is some(twins)
+    and twins.any(twin => twin != file.stamp.identity)
+}
+
+fn Examiner.in_place_of(edit self, known: Sighting, survey: Survey) -> List<Sighting> {
+  var files = List<Sighting>()
+  for folder in [copy names.folder_of(known.path)] + survey.folders_with_inode(known.folder.inode) {
+    file = @sight("{folder}/{names.name_of(known.path)}") else continue
+    if file.has_place_of(known) { files.push(file) }
+  }
+
+  files
+}
+
+// Leaves out the files whose birth time shows that they've only inherited the number.
+fn Examiner.with_inode_of(edit self, known: Sighting, survey: Survey) -> List<Sighting> {
+  var files = List<Sighting>()
+  for path in survey.files_with_inode(known.stamp.identity.inode) {
+    opened = @collection.open(path) else continue
+    if opened.stamp.identity.may_be(known.stamp.identity) { files.push(@read(opened)) }
+  }
+
+  files
+}
+
+// Also returns whether every file that might be a copy could be read.
+fn Examiner.copies_of(edit self, known: Sighting, survey: Survey) -> (List<Sighting>, Bool) {
+  size = known.stamp.size
+  var samples = @samples_by_size.swap_remove(size) else @sample(survey.files_of_size(size))
+  for path in (samples.unread.swap_remove(known.fingerprint.sample) else []) {
+    sighted = @sight(path) catch _ {
+      samples.is_complete = false
+      continue
+    }
+
+    if sighted is some(file) {
+      samples.read.get_or_insert(file.fingerprint.whole, []).push(file)
+    }
+  }
+
+  copies = copy (samples.read.get(known.fingerprint.whole)?.first_items(max_copies) else [])
+  is_complete = samples.is_complete
+  @samples_by_size[size] = samples
+  (copies, is_complete)
+}
+
+fn Examiner.sample(self, paths: [Text]) -> Samples {
+  var samples = Samples {}
+  for path in paths {
+    sampled = @collection.open(path)?.sample() catch _ {
+      samples.is_complete = false
+      continue
+    }
+
+    if sampled is some(digest) { samples.unread.get_or_insert(digest, []).push(path) }
+  }
+
+  samples
+}
+
+fn Examiner.sight(edit self, path: Str) -> Sighting? { @read(try @collection.open(path)) }
+
+// Doesn't read a file again just because it has moved.
+fn Examiner.read(edit self, opened: Opened) -> Sighting {
+  if @read_by_inode.get(opened.stamp.identity.inode) is some(earlier) {
+    if earlier.first_where(file => opened.is_as(file)) is some(file) { return file }
+    for file in earlier {
+      if opened.stamp.is_unchanged_since(file.stamp)
+          and opened.sample() == file.fingerprint.sample {
+        return opened.with_fingerprint(file.fingerprint)
+      }
+    }
+  }
+
+  file = opened.read()
+  @remember(file)
+  file
+}
+
+fn Examiner.remember(edit self, file: Sighting) {
+  @read_by_inode.get_or_insert(file.stamp.identity.inode, []).push(file)
+}

@@ -1,0 +1,82 @@
+import io
+import system { FakeDisk }
+import ./matching { Verdict }
+
+fn disk() -> FakeDisk {
+  var made = FakeDisk.new()
+  for name in ["vase", "urn", "jug"] { made.files["c/pottery/{name}"] = "a {name}".bytes }
+  made
+}
+
+with Fs, Disk, FileInfo, FileControl = disk()
+
+fn museum() -> Collection { Collection.new(["/here/c"]) }
+
+// Links the vase and the urn, makes a change, and searches for the vase.
+fn finding_after<E>(change: fn() fails E) -> Finding {
+  var ledger = Ledger.new()
+  for name in ["vase", "urn"] {
+    opened = museum().open("/here/c/pottery/{name}") else panic("the disk starts with it")
+    ledger.confirm(name, opened.read(), Clock.now())
+  }
+
+  change()
+  link = ledger.links["vase"]
+  var examiner = Examiner.new(museum(), ledger)
+  examiner.search("vase", link, Survey.of(museum(), link.files()))
+}
+
+fn summary(finding: Finding) -> Text {
+  paths = finding.candidates.map(file => copy file.path.trim_prefix("/here/c/")).join(" ")
+  match finding.verdict {
+    :follow(file, _) => copy file.path.trim_prefix("/here/c/")
+    :ask(doubt) => "{doubt}: {paths}"
+    :missing => "missing"
+  }
+}
+
+test "a file is found in its moved folder" {
+  expect summary(finding_after(() => io.rename("c/pottery", "c/ceramics"))) == "ceramics/vase"
+}
+
+test "copies are found by their contents, and not by their size" {
+  finding = finding_after(() => {
+    for name in ["one", "two"] { io.save("c/{name}", "a vase") }
+    io.save("c/three", "a bowl")
+    io.remove("c/pottery/vase")
+  })
+
+  expect summary(finding) == "copies: one two"
+}
+
+test "a file that differs only between the sampled blocks isn't a copy" {
+  var contents = List.filled(100_000, u8(0))
+  io.save("c/pottery/vase", contents)
+  contents[10_000] = 1
+  io.save("c/other", contents)
+  expect summary(finding_after(() => io.remove("c/pottery/vase"))) == "missing"
+}
+
+test "the document beside a renamed backup is offered" {
+  finding = finding_after(() => {
+    io.rename("c/pottery/vase", "c/amphora~")
+    io.save("c/amphora", "an amphora")
+  })
+
+  expect summary(finding) == "set_aside: amphora amphora~"
+}
+
+test "a file that's been overwritten is offered wherever its folder has gone" {
+  finding = finding_after(() => {
+    io.rename("c/pottery/jug", "c/pottery/vase")
+    io.rename("c/pottery", "c/ceramics")
+  })
+
+  expect summary(finding) == "replaced: ceramics/vase"
+}
+
+test "a survey doesn't vouch for a collection that it can't all read" {
+  vase = (museum().open("/here/c/pottery/vase") else panic("the disk starts with it")).read()
+  expect Survey.of(museum(), [vase]).covers(vase)
+  expect not Survey.of(Collection.new(["/here/c", "/here/unplugged"]), [vase]).covers(vase)
+}

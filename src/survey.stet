@@ -1,0 +1,73 @@
+// One walk through the whole collection, which notes the files that might be the ones sought.
+import file_trees
+import io
+import system
+import ./collection { Collection, Top }
+import ./sighting { Sighting }
+
+// Each Map has a key for what's sought, and the paths that were found with it.
+pub type Survey {
+  by_inode: Map<Int, List<Text>> = Map(),
+  folders_by_inode: Map<Int, List<Text>> = Map(),
+  by_size: Map<Int, List<Text>> = Map(),
+  devices: Set<Int> = Set(),
+  pub readonly failures: List<io.Error> = [],
+}
+
+pub fn Survey.of(collection: Collection, sought: [Sighting]) -> Survey {
+  var survey = Survey {}
+  for file in sought {
+    survey.by_inode[file.stamp.identity.inode] = []
+    survey.folders_by_inode[file.folder.inode] = []
+
+    // Being empty is nothing to have in common.
+    if file.stamp.size > 0 { survey.by_size[file.stamp.size] = [] }
+  }
+
+  for top in collection.tops {
+    survey.walk(top) catch e { survey.failures.push(e) }
+  }
+
+  survey
+}
+
+fn Survey.walk(edit self, top: Top) {
+  file_trees.walk_in(io.Folder.open_to_read(top.path), entry => {
+    @note(top, entry) catch e { @failures.push(e) }
+    :enter
+  })
+}
+
+fn Survey.note(edit self, top: Top, entry: file_trees.WalkEntry) {
+  if entry.event is :failed(reason) and reason is not :missing {
+    fail file_trees.error_at(entry, reason)
+  }
+
+  if entry.event is not :found(:file | :folder) { return }
+  metadata = file_trees.metadata_of(entry) else return
+  if metadata.kind is :folder {
+    @devices.add(metadata.device)
+    if edit @folders_by_inode.get(metadata.inode) is some(paths) { paths.push(path_of(top, entry)) }
+  } else {
+    if edit @by_inode.get(metadata.inode) is some(paths) { paths.push(path_of(top, entry)) }
+    if edit @by_size.get(metadata.size) is some(paths) { paths.push(path_of(top, entry)) }
+  }
+}
+
+fn path_of(top: Top, entry: file_trees.WalkEntry) -> Text {
+  if entry.relative_path.is_empty() { return top.name }
+  "{top.name}/{system.decode_file_name(entry.relative_path)}"
+}
+
+pub fn Survey.files_with_inode(self, inode: Int) -> List<Text> { @by_inode.get(inode) else [] }
+pub fn Survey.files_of_size(self, size: Int) -> List<Text> { @by_size.get(size) else [] }
+
+pub fn Survey.folders_with_inode(self, inode: Int) -> List<Text> {
+  @folders_by_inode.get(inode) else []
+}
+
+// Whether `file` would have been found if it were still in the collection. It wouldn't in a folder
+// that can't be read, or on a disk that's no longer mounted.
+pub fn Survey.covers(self, file: Sighting) -> Bool {
+  @failures.is_empty() and @devices.has(file.stamp.identity.device)
+}
