@@ -42,17 +42,32 @@ pub fn Collection.new(folders: [Path]) -> Collection {
   Collection { tops }
 }
 
-pub fn Collection.has(self, path: Str) -> Bool { @tops.any(top => names.is_within(path, top.name)) }
+pub fn Collection.top_of(self, path: Str) -> Top? {
+  @tops.first_where(top => names.is_within(path, top.name))
+}
 
-// Returns none if there's no regular file at `path`, and fails if that can't be told.
+pub fn Collection.has(self, path: Str) -> Bool { @top_of(path) is not none }
+
+pub fn Top.path_to(self, path: Str) -> Path {
+  inner = names.below(path, @name) else return @path
+  @path.inside(inner) else panic("a listed name is a valid one")
+}
+
+pub fn Top.open_folder(self, path: Str) -> io.Folder {
+  folder = io.Folder.open_to_read(@path)
+  if names.below(path, @name) is some(inner) { folder.subfolder(inner) } else { folder }
+}
+
+// Returns none if there's no regular file at `path`. Fails if that can't be told, as when its whole
+// top is gone.
 pub fn Collection.open(self, path: Str) -> Opened? {
   parent = names.folder_of(path)
-  top = try @tops.first_where(top => names.is_within(parent, top.name))
-  top_folder = io.Folder.open_to_read(top.path)
-  {
-    inner = names.below(parent, top.name) else return open_in(top_folder, path)
-    open_in(top_folder.subfolder(inner), path)
-  } catch io.Error { reason: :missing | :not_folder | :is_folder | :link | :not_file, .. } {
+  top = try @top_of(parent)
+  open_in(top.open_folder(parent), path) catch io.Error {
+    reason: :missing | :not_folder | :is_folder | :link | :not_file,
+    ..,
+  } {
+    _ = top.open_folder(top.name)
     none
   }
 }

@@ -2,7 +2,7 @@
 // collection may have thousands of huge scans that are all the same size.
 import ./collection { Collection, Opened }
 import ./ledger { Finding, Ledger, Link }
-import ./matching { Evidence, Lead }
+import ./matching { Evidence, Lead, Witness }
 import ./names
 import ./sighting { Digest, Identity, Sighting }
 import ./survey { Survey }
@@ -39,17 +39,26 @@ pub fn Examiner.new(collection: Collection, ledger: Ledger) -> Examiner {
   examiner
 }
 
-// Returns a finding if it takes no search, as when the file is still at its path.
-pub fn Examiner.glance(edit self, reference: Str, link: Link) -> Finding? {
-  file = try @sight(link.file.path)
-  finding = @finding(reference, link, [file], is_complete: false)
-  if finding.verdict is :follow(_, :same_file) { finding } else { none }
+// Returns a finding if it takes no search: the file is at its path, or where the watcher saw it go.
+pub fn Examiner.glance(edit self, reference: Str, link: Link, witness: Witness) -> Finding? {
+  file = try @sight(witness.path() else link.file.path)
+  finding = @finding(reference, link, [file], witness, is_complete: false)
+  :follow(_, basis) = finding.verdict else return none
+  is_unmoved = basis is :same_file and file.path == link.file.path
+  if is_unmoved or basis is :watched | :watched_save { finding } else { none }
 }
 
 // `survey` has to have sought the link's `files`.
-pub fn Examiner.search(edit self, reference: Str, link: Link, survey: Survey) -> Finding {
+pub fn Examiner.search(
+  edit self,
+  reference: Str,
+  link: Link,
+  witness: Witness,
+  survey: Survey,
+) -> Finding {
   known = link.file
   var files = @in_place_of(known, survey), is_complete = survey.covers(known)
+  if witness.path() is some(path) and @sight(path) is some(file) { files.push(file) }
   for sought in link.files() { files.append(@with_inode_of(sought, survey)) }
 
   originals = files.filter(file => file.is_same_file(known))
@@ -64,7 +73,7 @@ pub fn Examiner.search(edit self, reference: Str, link: Link, survey: Survey) ->
     is_complete = is_complete and has_read_all
   }
 
-  @finding(reference, link, files, is_complete)
+  @finding(reference, link, files, witness, is_complete)
 }
 
 fn Examiner.finding(
@@ -72,12 +81,13 @@ fn Examiner.finding(
   reference: Str,
   link: Link,
   files: [Sighting],
+  witness: Witness,
   is_complete: Bool,
 ) -> Finding {
   var candidates = files.sorted_by(file => file.path[..])
   candidates.dedup_by(file => file.path[..])
   leads = candidates.map(file => @lead(file, link.file))
-  evidence = Evidence { leads, is_complete, has_twin: @has_linked_twin(link.file) }
+  evidence = Evidence { leads, witness, is_complete, has_twin: @has_linked_twin(link.file) }
   verdict = matching.decide(link.file, link.doubt(), evidence)
   Finding { reference, examined: link, verdict, candidates }
 }

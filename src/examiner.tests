@@ -23,7 +23,7 @@ fn finding_after<E>(change: fn() fails E) -> Finding {
   change()
   link = ledger.links["vase"]
   var examiner = Examiner.new(museum(), ledger)
-  examiner.search("vase", link, Survey.of(museum(), link.files()))
+  examiner.search("vase", link, :nothing, Survey.of(museum(), link.files()))
 }
 
 fn summary(finding: Finding) -> Text {
@@ -79,4 +79,10 @@ test "a survey doesn't vouch for a collection that it can't all read" {
   vase = (museum().open("/here/c/pottery/vase") else panic("the disk starts with it")).read()
   expect Survey.of(museum(), [vase]).covers(vase)
   expect not Survey.of(Collection.new(["/here/c", "/here/unplugged"]), [vase]).covers(vase)
+}
+
+test "a survey counts the top among the folders" {
+  io.save("c/coin", "a coin")
+  coin = (museum().open("/here/c/coin") else panic("it was just saved")).read()
+  expect Survey.of(museum(), [coin]).folders_with_inode(coin.folder.inode) == ["/here/c"]
 }

@@ -4,6 +4,9 @@ import ./sighting { Sighting }
 
 pub const longest_save = 1m
 
+// How long an editor may take from writing a draft's last byte to swapping it in.
+const longest_swap = 2s
+
 // A file that has something in common with a reference's: its place, inode or contents.
 pub data Lead {
   file: Sighting,
@@ -11,18 +14,33 @@ pub data Lead {
   has_anothers_contents: Bool = false,  // It has taken on the contents of another reference's.
 }
 
+// What the watcher saw happen to a reference's file since it was last recorded.
+pub type Witness =
+  | nothing
+  | followed(Text)  // It has been moved or written to, and is now at this path.
+  | saved(Text)     // An editor put a new version at this path.
+  | swapped(Text)   // A file was put at this path, and only its times can say whether by a save.
+  | contested       // Another file took its name, and not in the way that a save does.
+
 pub data Evidence {
   leads: List<Lead>,
+  witness: Witness = :nothing,
   is_complete: Bool = true,  // The whole collection could be read, so there are no other leads.
   has_twin: Bool = false,  // Another reference's file has, or had, the same contents as this one's.
 }
 
 // Why a reference goes to a file.
-pub type Basis = same_file | backup_left | same_place_and_contents | only_copy
+pub type Basis =
+  | same_file
+  | watched
+  | watched_save
+  | backup_left
+  | same_place_and_contents
+  | only_copy
 
 pub table Basis.is_new_inode(self) -> Bool {
-  :same_file => false
-  :backup_left or :same_place_and_contents or :only_copy => true
+  :same_file or :watched => false
+  :watched_save or :backup_left or :same_place_and_contents or :only_copy => true
 }
 
 // Why the registrar has to choose.
@@ -41,7 +59,7 @@ pub type Verdict = follow(Sighting, Basis) | ask(Doubt) | missing
 // registrar has yet to answer about it.
 pub fn decide(known: Sighting, open: Doubt?, evidence: Evidence) -> Verdict {
   if open is some(doubt) { return await_answer(known, doubt, evidence.leads) }
-  verdict = match_by_search(known, evidence)
+  verdict = match_by_witness(known, evidence) else match_by_search(known, evidence)
   if verdict is :follow(file, _) and is_anothers(file, evidence.leads) { return :ask(:anothers) }
   verdict
 }
@@ -64,14 +82,40 @@ fn is_anothers(file: Sighting, leads: [Lead]) -> Bool {
   })
 }
 
+pub fn Witness.path(self) -> Str? {
+  if self is :followed(path) | :saved(path) | :swapped(path) { path } else { none }
+}
+
+// Returns none unless the disk bears the watcher out.
+fn match_by_witness(known: Sighting, evidence: Evidence) -> Verdict? {
+  path = try evidence.witness.path()
+  file = (try evidence.leads.first_where(lead => lead.file.path == path)).file
+  if is_set_aside(file, known) { return none }
+  match evidence.witness {
+    :followed(_) if file.stamp.identity == known.stamp.identity => :follow(file, :watched)
+    :saved(_) if not file.is_same_file(known) => :follow(file, :watched_save)
+    :swapped(_) if is_fresh(file, known) => :follow(file, :watched_save)
+    else => none
+  }
+}
+
+// Whether a file was written just before it was renamed, which is when it last changed.
+fn is_fresh(file: Sighting, known: Sighting) -> Bool {
+  written = max(file.stamp.made(), file.stamp.modified)
+  file.is_newer_than(known) and written + longest_swap >= file.stamp.changed
+}
+
 fn match_by_search(known: Sighting, evidence: Evidence) -> Verdict {
   originals = evidence.leads.filter(lead => lead.file.is_same_file(known))
   in_place = originals.first_where(lead => lead.file.path == known.path)
     else originals.first_where(lead => lead.file.has_place_of(known))
   if in_place is some(lead) { return :follow(lead.file, :same_file) }
 
+  // If the watcher saw another file take the name, the original may well be a backup by now.
+  is_contested = evidence.witness is :saved(_) | :swapped(_) | :contested
   match originals[..] {
     [] => match_by_contents(known, evidence)
+    [_] if is_contested => :ask(:name_reused)
     [original] => match_moved(known, original.file, evidence.leads)
     else => :ask(:several_names)
   }

@@ -103,3 +103,38 @@ test "a question stays open when only one copy is left, until the file itself is
 }
 
 expect verdict_on([]) == :missing
+
+fn verdict_with(witness: Witness, files: [Sighting]) -> Verdict {
+  decide(report(), none, Evidence { ..evidence_of(files), witness })
+}
+
+test "a watched save goes to the new document, whatever its backup is called" {
+  saved = newcomer("/c/report.txt")
+  expect verdict_with(:saved(saved.path), [moved(report(), "/c/version 1.txt"), saved])
+    == :follow(saved, :watched_save)
+}
+
+test "a swap is a save only if the file had just been written" {
+  var swapped = newcomer("/c/report.txt")
+  expect verdict_with(:swapped(swapped.path), [swapped]) == :follow(swapped, :watched_save)
+  swapped.stamp.changed += 10s
+  expect verdict_with(:swapped(swapped.path), [swapped]) == :ask(:replaced)
+}
+
+test "the watcher can vouch for an edited file that has no birth time" {
+  known = without_birth(report())
+  now = edited(moved(known, "/c/vase.txt"), "mended")
+  expect decide(known, none, Evidence { ..evidence_of([now]), witness: :followed(now.path) })
+    == :follow(now, :watched)
+}
+
+test "the watcher isn't believed against the disk" {
+  expect verdict_with(:followed("/c/report.txt"), [newcomer("/c/report.txt")]) == :ask(:replaced)
+  expect verdict_with(:followed("/c/report.txt~"), [moved(report(), "/c/report.txt~")])
+    == :ask(:set_aside)
+}
+
+test "the original isn't followed once the watcher has seen its name taken" {
+  witness: Witness = each(:contested, :saved("/c/report.txt"))
+  expect verdict_with(witness, [moved(report(), "/c/version 1.txt")]) == :ask(:name_reused)
+}

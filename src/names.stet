@@ -14,6 +14,15 @@ pub fn is_within(path: Str, folder: Str) -> Bool {
   path == folder or below(path, folder) is not none
 }
 
+pub fn join(folder: Str, rest: Str) -> Text {
+  if rest.is_empty() { folder } else { "{folder}/{rest}" }
+}
+
+// Returns what becomes of `path` when the folder `from` is renamed to `to`.
+pub fn rebase(path: Str, from: Str, to: Str) -> Text {
+  if is_within(path, from) { "{to}{path[from.size..]}" } else { path }
+}
+
 const backup_endings: List<Text> = ["~", ".bak", ".backup", ".old", ".orig", "_original"]
 const draft_endings: List<Text> = [".new", ".part", ".swp", ".temp", ".wbk", "___"]
 
@@ -42,6 +51,7 @@ pub fn document_of(backup: Str) -> Str? {
 expect name_of("/c/a b.jpg") == "a b.jpg" and folder_of("/c/a b.jpg") == "/c"
 expect below("/c/d/a", "/c") == "d/a"
 expect not is_within("/coins/a", "/c")
+expect rebase("/c/d/a", "/c/d", "/e") == "/e/a" and rebase("/c/da", "/c/d", "/e") == "/c/da"
 expect is_scratch(each("/c/a.txt~", "/c/A.BAK", "/c/~WRL0001.tmp", "/c/.a.txt.x1", "/c/sedA1b2C3"))
 expect not is_scratch(each("/c/a.txt", "/.c/a.txt", "/c/sedan.jpg", "/c/old.txt", "/c/1921.4.tif"))
 expect document_of("/c/a.jpg_original") == "/c/a.jpg" and document_of("/c/a.jpg") is none

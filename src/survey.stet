@@ -1,8 +1,11 @@
 // One walk through the whole collection, which notes the files that might be the ones sought.
+import file_details
 import file_trees
 import io
 import system
+import unix { Metadata }
 import ./collection { Collection, Top }
+import ./names
 import ./sighting { Sighting }
 
 // Each Map has a key for what's sought, and the paths that were found with it.
@@ -32,7 +35,9 @@ pub fn Survey.of(collection: Collection, sought: [Sighting]) -> Survey {
 }
 
 fn Survey.walk(edit self, top: Top) {
-  file_trees.walk_in(io.Folder.open_to_read(top.path), entry => {
+  folder = top.open_folder(top.name)
+  @note_folder(top.name, file_details.metadata_of(folder))
+  file_trees.walk_in(folder, entry => {
     @note(top, entry) catch e { @failures.push(e) }
     :enter
   })
@@ -46,17 +51,20 @@ fn Survey.note(edit self, top: Top, entry: file_trees.WalkEntry) {
   if entry.event is not :found(:file | :folder) { return }
   metadata = file_trees.metadata_of(entry) else return
   if metadata.kind is :folder {
-    @devices.add(metadata.device)
-    if edit @folders_by_inode.get(metadata.inode) is some(paths) { paths.push(path_of(top, entry)) }
+    @note_folder(path_of(top, entry), metadata)
   } else {
     if edit @by_inode.get(metadata.inode) is some(paths) { paths.push(path_of(top, entry)) }
     if edit @by_size.get(metadata.size) is some(paths) { paths.push(path_of(top, entry)) }
   }
 }
 
+fn Survey.note_folder(edit self, path: Str, metadata: Metadata) {
+  @devices.add(metadata.device)
+  if edit @folders_by_inode.get(metadata.inode) is some(paths) { paths.push(path) }
+}
+
 fn path_of(top: Top, entry: file_trees.WalkEntry) -> Text {
-  if entry.relative_path.is_empty() { return top.name }
-  "{top.name}/{system.decode_file_name(entry.relative_path)}"
+  names.join(top.name, system.decode_file_name(entry.relative_path))
 }
 
 pub fn Survey.files_with_inode(self, inode: Int) -> List<Text> { @by_inode.get(inode) else [] }

@@ -28,6 +28,8 @@ fn event_text(event: Event) -> Text {
 
 table basis_text(basis: Basis) -> Str {
   :same_file               => "matched by inode"
+  :watched                 => "seen as it happened"
+  :watched_save            => "saved as a new file, seen as it happened"
   :backup_left             => "saved as a new file, which left the old one as a backup"
   :same_place_and_contents => "restored, with the same contents"
   :only_copy               => "moved by copying: the only file with the same name, time and contents"
@@ -35,7 +37,7 @@ table basis_text(basis: Basis) -> Str {
 
 pub table doubt_text(doubt: Doubt) -> Str {
   :replaced      => "the file is gone, and a different one has its name"
-  :name_reused   => "the file has moved, and a new one has its name"
+  :name_reused   => "the file has moved, and another one has taken its name"
   :set_aside     => "the file now has the name of a backup or a draft"
   :several_names => "the file has moved, and has several names"
   :copies        => "the file is gone, and its contents are found elsewhere"

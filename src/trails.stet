@@ -1,0 +1,240 @@
+// Follows documents through what the watcher reports, and tells a save from a rename.
+import ./matching { Witness, longest_save }
+import ./names
+import ./watcher { Happening }
+
+// How sure it is that the file at the end of a trail is the document, from most sure to least.
+type Standing = untouched | followed | saved | swapped | imported | contested | unknown
+
+type Trail {
+  at: Text?,                 // Where the document is, if it's still in sight.
+  vacated: List<Text> = [],  // The names that it has left, where an editor may yet put a new one.
+  vacated_in_turn: Int = 0,
+  standing: Standing = :untouched,
+}
+
+// Where a file came from when it took a name.
+type Source =
+  | created           // It was made under that name.
+  | draft(turn: Int)  // It was just made, under a name such as editors use.
+  | recent            // It was just made, under some other name.
+  | outside
+  | existing
+
+type NewFile { turn: Int, written: MonotonicTime }
+
+pub type Trails {
+  by_reference: Map<Text, Trail> = Map(),
+  references_by_name: Map<Text, List<Text>> = Map(),
+  new_files: Map<Text, NewFile> = Map(),
+  turn: Int = 0,  // Counts the happenings, to tell which of two came first.
+}
+
+pub fn Trails.new() -> Trails { Trails {} }
+
+// Starts a trail. The reference's file has to be at `path`, with nothing about it left to report.
+pub fn Trails.begin(edit self, reference: Str, path: Str) { @put(reference, Trail { at: path }) }
+
+pub fn Trails.end(edit self, reference: Str) { _ = @take_out(reference) }
+
+pub fn Trails.witness(self, reference: Str) -> Witness {
+  trail = @by_reference.get(reference) else return :nothing
+  match (trail.standing, trail.at) {
+    (:untouched | :unknown, _) | (:followed, none) => :nothing
+    (:followed, some(path)) => :followed(path)
+    (:saved, some(path)) => :saved(path)
+    (:swapped | :imported, some(path)) => :swapped(path)
+    (:contested, _) | (_, none) => :contested
+  }
+}
+
+// Returns the names where more may happen to the document.
+pub fn Trails.names_of(self, reference: Str) -> List<Text> {
+  @by_reference.get(reference)?.names() else []
+}
+
+// Whether an editor seems to be halfway through saving it.
+pub fn Trails.is_set_aside(self, reference: Str) -> Bool {
+  @by_reference.get(reference)?.is_set_aside() else false
+}
+
+pub fn Trails.forget_old_drafts(edit self, now: MonotonicTime) {
+  @new_files.retain((_, file) => now - file.written <= longest_save)
+}
+
+// Returns the references that the happening concerns.
+pub fn Trails.note(edit self, happening: Happening, now: MonotonicTime) -> List<Text> {
+  @turn += 1
+  turn = @turn
+  match happening {
+    :created(path) => {
+      @new_files[path] = NewFile { turn, written: now }
+      @change_named(path, (edit trail) => trail.meet(path, :created))
+    }
+    :written(path) => {
+      if edit @new_files.get(path) is some(file) { file.written = now }
+      @change_named(path, (edit trail) => if trail.at == path { trail.rewrite(:followed) })
+    }
+    :touched(path) => @change_named(path, (edit trail) => trail.lower(:followed))
+    :removed(path) => {
+      _ = @new_files.swap_remove(path)
+      @change_named(path, (edit trail) => if trail.at == path { trail.leave_for(none, turn) })
+    }
+    :arrived(path) => {
+      _ = @new_files.swap_remove(path)
+      @change_named(path, (edit trail) => trail.meet(path, :outside))
+    }
+    :moved(from, to) => @move(from, to)
+    :exchanged(first, second) => @exchange(first, second)
+    :folder_moved(from, to) => {
+      @rebase_new_files(from, to)
+      @change_within(from, (edit trail) => trail.rebase(from, to))
+    }
+    :folder_left(path) => {
+      @new_files.retain((name, _) => not names.is_within(name, path))
+      @change_within(path, (edit trail) => trail.lose_sight())
+    }
+    :folder_arrived(_) => []
+    :lost => panic("the trails are dropped when events are lost")
+  }
+}
+
+fn Trails.move(edit self, from: Str, to: Str) -> List<Text> {
+  (source, turn) = (@source_of(from, to), @turn)
+  for name in [from, to] { _ = @new_files.swap_remove(name) }
+  @change(@named(from) + @named(to), (edit trail) => {
+    if trail.at == from { trail.leave_for(to, turn) } else { trail.meet(to, source) }
+  })
+}
+
+// Exchanging a draft with a document saves it. Any other exchange is left for a search to sort out.
+fn Trails.exchange(edit self, first: Str, second: Str) -> List<Text> {
+  if @source_of(first, second) is not :existing { return @move(first, second) }
+  if @source_of(second, first) is not :existing { return @move(second, first) }
+  @change(@named(first) + @named(second), (edit trail) => trail.lose_sight())
+}
+
+fn Trails.source_of(self, from: Str, to: Str) -> Source {
+  file = @new_files.get(from) else return :existing
+  if @named(from).any(reference => @by_reference[reference].at == from) { return :existing }
+  is_named_as_draft = names.is_scratch(from) or names.name_of(from).starts_with(names.name_of(to))
+  if is_named_as_draft { :draft(file.turn) } else { :recent }
+}
+
+fn Trails.rebase_new_files(edit self, from: Str, to: Str) {
+  for name in @new_files.keys().filter(name => names.is_within(name, from)) {
+    @new_files[names.rebase(name, from, to)] =
+      @new_files.swap_remove(name) else panic("it's listed")
+  }
+}
+
+fn Trails.named(self, path: Str) -> List<Text> { @references_by_name.get(path) else [] }
+
+fn Trails.change_named(edit self, path: Str, change: fn(edit Trail)) -> List<Text> {
+  @change(@named(path), change)
+}
+
+fn Trails.change_within(edit self, folder: Str, change: fn(edit Trail)) -> List<Text> {
+  var references = List<Text>()
+  for name, named in @references_by_name {
+    if names.is_within(name, folder) { references.extend(named) }
+  }
+
+  @change(references, change)
+}
+
+fn Trails.change(edit self, take references: List<Text>, change: fn(edit Trail)) -> List<Text> {
+  references.sort()
+  references.dedup()
+  for reference in references {
+    var trail = @take_out(reference) else panic("only a reference with a trail is indexed")
+    change(edit trail)
+    @put(reference, trail)
+  }
+
+  references
+}
+
+fn Trails.put(edit self, reference: Str, take trail: Trail) {
+  @end(reference)
+  for name in trail.names() { @references_by_name.get_or_insert(name, []).push(reference) }
+  @by_reference[reference] = trail
+}
+
+fn Trails.take_out(edit self, reference: Str) -> Trail? {
+  trail = try @by_reference.swap_remove(reference)
+  for name in trail.names() {
+    edit named = @references_by_name.get(name) else continue
+    named.retain(other => other != reference)
+    if named.is_empty() { _ = @references_by_name.swap_remove(name) }
+  }
+
+  trail
+}
+
+fn Trail.names(self) -> List<Text> {
+  if @at is some(path) { @vacated + [path] } else { @vacated }
+}
+
+fn Trail.is_set_aside(self) -> Bool {
+  @at is some(path) and names.is_scratch(path) and not @vacated.is_empty()
+}
+
+fn Trail.lower(edit self, standing: Standing) {
+  if Int(standing) > Int(@standing) { @standing = standing }
+}
+
+// An imported file is judged by its times, so there's no telling once they've been overwritten.
+fn Trail.rewrite(edit self, standing: Standing) {
+  @lower(if @standing is :imported { :contested } else { standing })
+}
+
+fn Trail.leave_for(edit self, destination: Str?, turn: Int) {
+  if not @is_set_aside() {
+    @vacated.push(@at else panic("it was just seen to leave"))
+    @vacated_in_turn = turn
+  }
+
+  @vacated.retain(name => name != destination)
+  @at = destination
+  @lower(:followed)
+}
+
+// Another file has taken the name `path`.
+fn Trail.meet(edit self, path: Str, source: Source) {
+  if @at != path and not @vacated.has(path) { return }
+  if source is :existing and @at is some(now) and now != path and not @is_set_aside() {
+    // The document was renamed, and then another was given its name.
+    @vacated.retain(name => name != path)
+    return
+  }
+
+  @rewrite(@standing_of_newcomer(path, source))
+  @at = path
+  @vacated = []
+}
+
+fn Trail.standing_of_newcomer(self, path: Str, source: Source) -> Standing {
+  is_last_vacated = @vacated.last() == path
+  is_expected = @at == path or (is_last_vacated and @is_set_aside())
+  match source {
+    :created if is_expected and @at != path => :saved
+    :draft(_) if is_expected => :saved
+
+    // An editor writes its draft before it moves the document away, whatever it calls the backup.
+    :draft(turn) if is_last_vacated and turn < @vacated_in_turn => :saved
+    :recent if is_expected => :swapped
+    :outside if is_expected => :imported
+    else => :contested
+  }
+}
+
+fn Trail.rebase(edit self, from: Str, to: Str) {
+  @at = @at.map(path => names.rebase(path, from, to))
+  @vacated = @vacated.map(path => names.rebase(path, from, to))
+  @lower(:followed)
+}
+
+fn Trail.lose_sight(edit self) {
+  @lower(if @standing is :untouched | :followed { :unknown } else { :contested })
+}

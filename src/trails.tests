@@ -1,0 +1,88 @@
+// Each case is a list of happenings, such as "new t, mv t a", for a document that starts at /a.
+fn happening_of(step: Str) -> Happening {
+  match step.split(' ').list()[..] {
+    ["new", name] => :created("/{name}")
+    ["write", name] => :written("/{name}")
+    ["rm", name] => :removed("/{name}")
+    ["import", name] => :arrived("/{name}")
+    ["mv", from, to] => :moved("/{from}", "/{to}")
+    ["exchange", first, second] => :exchanged("/{first}", "/{second}")
+    ["mvdir", from, to] => :folder_moved("/{from}", "/{to}")
+    else => panic("there's no such step: {step}")
+  }
+}
+
+fn after(steps: Str, start: Str = "/a") -> Witness {
+  var trails = Trails.new()
+  trails.begin("R", start)
+  trails.begin("other", "/linked")
+  for step in steps.split(',') {
+    _ = trails.note(happening_of(step.trim()), Clock.monotonic())
+  }
+
+  trails.witness("R")
+}
+
+test "renames and folder moves are followed" {
+  expect after("mv a b, mv b c, write c") == :followed("/c")
+  expect after("mv a a.tmp, mv a.tmp b") == :followed("/b")
+  expect after("mv a b, mv c a") == :followed("/b")
+  expect after("mvdir d e, mv e/a e/b, mvdir e f/e", start: "/d/a") == :followed("/f/e/b")
+  expect after("mvdir d e", start: "/dd/a") == :nothing
+}
+
+test "each way that editors save is recognized" {
+  steps = each(
+    "new .t, write .t, mv .t a",
+    "new a.Xq3f, mv a.Xq3f a",
+    "mv a a~, new a, write a, rm a~",
+    "new ~WRD1.tmp, mv a ~WRL1.tmp, mv ~WRD1.tmp a, rm ~WRL1.tmp",
+    "new .t, mv a versions/1, mv .t a",
+    "new .t, rm a, mv .t a",
+    "new a~, new .t, mv .t a",
+    "new .t, exchange .t a, rm .t",
+    "new .t, exchange a .t",
+    "mv a a~, new a, mv a a~, new a",
+  )
+
+  expect after(steps) == :saved("/a")
+}
+
+test "a save and a move can come in either order" {
+  expect after("new .t, mv .t a, mv a b") == :saved("/b")
+  expect after("mv a b, mv b b~, new b") == :saved("/b")
+  expect after("new d/.t, mvdir d e, mv e/.t e/a", start: "/d/a") == :saved("/e/a")
+}
+
+test "a file with no draft's name has to be judged by its times" {
+  expect after(each("new b, mv b a", "import a", "mv a a~, import a")) == :swapped("/a")
+}
+
+test "a file that merely takes the name isn't a save" {
+  steps = each(
+    "mv b a",
+    "rm a, new a",
+    "mv a b, new a",
+    "mv a b, new .t, mv .t a",
+    "mv a a~, mv b a",
+    "mv b a, new .t, mv .t a",
+    "import a, write a",
+    "mv linked linked~, new linked, mv linked a",
+  )
+
+  expect after(steps) == :contested
+}
+
+test "swapping two documents' names isn't a save" {
+  expect after("new b, mv b t.tmp, mv a b, mv t.tmp a") == :followed("/b")
+  expect after("exchange a b, new .t, mv .t a") == :nothing
+}
+
+test "a draft that was abandoned long ago is just another file" {
+  var trails = Trails.new()
+  trails.begin("R", "/a")
+  _ = trails.note(:created("/.t"), Clock.monotonic())
+  trails.forget_old_drafts(Clock.monotonic() + 2m)
+  expect trails.note(:moved("/.t", "/a"), Clock.monotonic()) == ["R"]
+  expect trails.witness("R") == :contested
+}

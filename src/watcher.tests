@@ -1,0 +1,66 @@
+import system { Disks, FakeDisk }
+import unix { FakeWatch }
+
+fn disk() -> FakeDisk {
+  var made = FakeDisk.new()
+  for path in ["c/pottery/greek/vase", "c/urn", "d/jug", "d/roman/lamp", "outside/box/coin"] {
+    made.files[path] = []
+  }
+
+  made
+}
+
+with Fs, Disk, Disks, FileInfo, FileControl = disk(), Watch = FakeWatch.new()
+
+fn start() -> Watcher { Watcher.start(Collection.new(["/here/c", "/here/d"])) }
+
+test "what happens in a renamed folder is reported under its new name" {
+  var watcher = start()
+  io.rename("c/pottery", "d/ceramics")
+  io.rename("d/ceramics/greek/vase", "c/vase")
+  expect watcher.next() == [
+    :folder_moved("/here/c/pottery", "/here/d/ceramics"),
+    :moved("/here/d/ceramics/greek/vase", "/here/c/vase"),
+  ]
+}
+
+test "a folder is watched from when it arrives until it leaves" {
+  var watcher = start()
+  io.rename("outside/box", "c/box")
+  expect watcher.next() == [:folder_arrived("/here/c/box")]
+  io.rename("c/box/coin", "outside/coin")
+  io.rename("c/box", "outside/box")
+  io.rename("outside/coin", "outside/box/coin")
+  expect watcher.next() == [:removed("/here/c/box/coin"), :folder_left("/here/c/box")]
+}
+
+test "a folder that's renamed before its creation has been read is watched" {
+  var watcher = start()
+  io.make_folders("c/new/inner")
+  io.rename("c/new", "c/newer")
+  _ = watcher.next()
+  io.rename("c/urn", "c/newer/inner/urn")
+  expect watcher.next() == [:moved("/here/c/urn", "/here/c/newer/inner/urn")]
+}
+
+test "an exchange isn't taken for two moves" {
+  var watcher = start()
+  _ = io.swap("c/urn", "d/jug")
+  expect watcher.next() == [:exchanged("/here/c/urn", "/here/d/jug")]
+}
+
+test "an overflow, the loss of a top and an exchange of folders all mean starting again" {
+  var watcher = start()
+  match each(0..3) {
+    0 => Watch.emit(1, :events_lost, false, 0, [])
+    1 => io.rename("d", "e")
+    else => _ = io.swap("c/pottery/greek", "d/roman")
+  }
+
+  expect watcher.next() == [:lost]
+}
+
+test "running out of watches is a failure" {
+  Fs.max_watches = 2
+  expect start() fails error.Error { .. }
+}
