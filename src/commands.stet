@@ -4,9 +4,12 @@ import io
 import system
 import tasks
 import ./collection { Collection }
+import ./examiner
 import ./ledger { Ledger, Link, Reference }
+import ./session
 import ./sighting { Sighting }
 import ./store { Store }
+import ./tracker { News }
 import ./wording
 
 pub data Catalog { collection: Collection, store: Store }
@@ -50,8 +53,13 @@ fn Catalog.read_file(self, path: Str) -> Sighting {
 
 // Prints a path only after checking that the reference's file is there.
 pub fn Catalog.locate(self, reference: Reference) -> u8 {
-  link = link_in(@store.load(), reference)
-  if @is_in_place(link) {
+  var link = link_in(@store.load(), reference)
+  if link.status is not :retired and not examiner.is_in_place(link, @collection) {
+    session.catch_up(@collection, @store, reference, _ => {})
+    link = link_in(@store.load(), reference)
+  }
+
+  if examiner.is_in_place(link, @collection) {
     io.write_stdout(concat([system.raw_name_bytes(link.file.path), "\n"]))
     return 0
   }
@@ -67,8 +75,21 @@ pub fn Catalog.locate(self, reference: Reference) -> u8 {
   needs_attention
 }
 
-fn Catalog.is_in_place(self, link: Link) -> Bool {
-  link.status is :found and @collection.open(link.file.path) is some(file) and file.is_as(link.file)
+pub fn Catalog.scan(self) -> u8 {
+  session.catch_up(@collection, @store, none, print_news)
+  var unplaced = 0
+  for _, link in @store.load().links {
+    if link.status is :retired { continue }
+    if not (examiner.is_in_place(link, @collection) catch _ { false }) { unplaced += 1 }
+  }
+
+  if unplaced == 0 { return 0 }
+  io.print_error("{unplaced.with_noun("reference has", "references have")} no certain place")
+  needs_attention
+}
+
+fn print_news(news: News) {
+  Console.print("{news.reference}\t{wording.entry_line(news.entry)}")
 }
 
 pub fn Catalog.show_history(self, reference: Reference) {

@@ -26,6 +26,11 @@ type Samples {
   is_complete: Bool = true,
 }
 
+// Whether the link's file is just as it was recorded. This reads none of it.
+pub fn is_in_place(link: Link, collection: Collection) -> Bool {
+  link.status is :found and collection.open(link.file.path) is some(file) and file.is_as(link.file)
+}
+
 pub fn Examiner.new(collection: Collection, ledger: Ledger) -> Examiner {
   var examiner = Examiner { collection }
   for _, link in ledger.links {

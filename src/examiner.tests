@@ -1,6 +1,5 @@
 import io
 import system { FakeDisk }
-import ./matching { Verdict }
 
 fn disk() -> FakeDisk {
   var made = FakeDisk.new()

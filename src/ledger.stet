@@ -66,6 +66,19 @@ pub fn Ledger.retire(edit self, reference: Str, now: Moment) {
   link.note(:retired, now)
 }
 
+// Returns the references that have been linked or changed since `earlier`.
+pub fn Ledger.changed_since(self, earlier: Ledger) -> List<Text> {
+  @links.keys().filter(reference => earlier.links.get(reference) != @links[reference])
+}
+
+pub fn Finding.is_news(self) -> Bool {
+  match @verdict {
+    :follow(file, _) => @examined.status is not :found or file != @examined.file
+    :ask(doubt) => @examined.status != :in_doubt(doubt, @candidates)
+    :missing => @examined.status is not :missing
+  }
+}
+
 // Acts on a finding, unless the registrar has changed the link since it was examined.
 pub fn Ledger.apply(edit self, finding: Finding, now: Moment) {
   if edit @links.get(finding.reference) is some(link) and link == finding.examined {

@@ -20,6 +20,7 @@ type Command =
   | link(reference: Reference, file: cli.File, Relink)  // tie a reference to a file
   | locate(reference: Reference)                        // print where its file is now
   | history(reference: Reference)                       // print how it got there
+  | scan                                                // check every link now
 
 data Relink {
   replace: Bool,  // even if it's tied to another file
@@ -52,6 +53,7 @@ fn run(command: Command, catalog: Catalog) -> u8 {
     :link(reference, file, relink) => catalog.link(reference, file.path(), relink.replace)
     :locate(reference) => return catalog.locate(reference)
     :history(reference) => catalog.show_history(reference)
+    :scan => return catalog.scan()
   }
 
   0

@@ -3,7 +3,7 @@
 import io
 import ./names
 import server/scenarios {
-  CommandResult, check_all_or_nothing, check_concurrent, main_host, run_command, write_file,
+  CommandResult, check_all_or_nothing, check_concurrent, main_host, run_command, wait, write_file,
 }
 
 fn with_museum(scene: fn()) {
@@ -102,5 +102,68 @@ test "two links at once act as if one came after the other" with scenarios {
       "link {each("V", "R")} reports/vase.txt",
       reads: ["where V", "where R"],
     )
+  })
+}
+
+fn link_all() {
+  for link in ["V photos/pottery/vase.jpg", "U photos/pottery/urn.jpg", "R reports/vase.txt"] {
+    _ = run_ok("link {link}")
+  }
+
+  wait(2s)
+}
+
+test "a scan follows what was renamed and moved while nothing watched" with scenarios {
+  with_museum(() => {
+    link_all()
+    move("photos/pottery/urn.jpg", "reports/amphora.jpg")
+    move("photos/pottery", "photos/ceramics")
+    expect run_ok("scan").lines().size == 2 and run_ok("scan") == ""
+    expect place_of("V") == "photos/ceramics/vase.jpg" and place_of("U") == "reports/amphora.jpg"
+    expect events_of("V")[1..] == ["moved with its folder (matched by inode)"]
+  })
+}
+
+test "where scans by itself, and follows two files that have swapped names" with scenarios {
+  with_museum(() => {
+    link_all()
+    staff(() => {
+      _ = io.swap("photos/pottery/vase.jpg", "photos/pottery/urn.jpg")
+    })
+
+    expect place_of("V") == "photos/pottery/urn.jpg" and place_of("U") == "photos/pottery/vase.jpg"
+  })
+}
+
+test "a save that left a backup is recognized afterward" with scenarios {
+  with_museum(() => {
+    link_all()
+    move("reports/vase.txt", "reports/vase.txt~")
+    write_file("reports/vase.txt", "mended")
+    expect place_of("R") == "reports/vase.txt"
+    expect events_of("R")[1..] == ["saved as a new file, which left the old one as a backup"]
+  })
+}
+
+test "a file that leaves the collection is missing until it comes back" with scenarios {
+  with_museum(() => {
+    link_all()
+    move("reports/vase.txt", "on loan.txt")
+    expect run_command("scan").exit_code == 3
+    expect run_command("where R").stderr == "R is missing; it was last at /here/reports/vase.txt\n"
+    move("on loan.txt", "photos/returned.txt")
+    expect place_of("R") == "photos/returned.txt"
+  })
+}
+
+test "links on an unplugged disk are left alone, and the rest still work" with scenarios {
+  with_museum(() => {
+    link_all()
+    move("reports", "unplugged")
+    move("photos/pottery", "photos/ceramics")
+    expect run_command("scan").exit_code == 3 and place_of("V") == "photos/ceramics/vase.jpg"
+    expect run_command("where R").exit_code == 1
+    move("unplugged", "reports")
+    expect place_of("R") == "reports/vase.txt" and events_of("R").size == 1
   })
 }

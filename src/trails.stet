@@ -101,7 +101,11 @@ pub fn Trails.note(edit self, happening: Happening, now: MonotonicTime) -> List<
 
 fn Trails.move(edit self, from: Str, to: Str) -> List<Text> {
   (source, turn) = (@source_of(from, to), @turn)
-  for name in [from, to] { _ = @new_files.swap_remove(name) }
+  _ = @new_files.swap_remove(to)
+  if @new_files.swap_remove(from) is some(file) and source is :draft(_) and names.is_scratch(to) {
+    @new_files[to] = file
+  }
+
   @change(@named(from) + @named(to), (edit trail) => {
     if trail.at == from { trail.leave_for(to, turn) } else { trail.meet(to, source) }
   })

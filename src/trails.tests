@@ -34,6 +34,7 @@ test "renames and folder moves are followed" {
 test "each way that editors save is recognized" {
   steps = each(
     "new .t, write .t, mv .t a",
+    "new .t, mv .t .u, mv .u a",
     "new a.Xq3f, mv a.Xq3f a",
     "mv a a~, new a, write a, rm a~",
     "new ~WRD1.tmp, mv a ~WRL1.tmp, mv ~WRD1.tmp a, rm ~WRL1.tmp",

@@ -23,7 +23,7 @@ pub type Happening =
   | folder_arrived(Text)
   | folder_left(Text)
   | folder_moved(Text, Text)
-  | lost  // Something was missed, so start again with a new Watcher.
+  | lost  // Something was missed, so `restart`.
 
 pub type Watcher {
   collection: Collection,
@@ -39,14 +39,22 @@ const lull = 20ms
 const longest_read = 250ms
 
 pub fn Watcher.start(collection: Collection) -> Watcher {
-  handle = match Watch.open() {
+  var watcher = Watcher { collection, handle: open_queue() }
+  _ = watcher.cover_all()
+  watcher
+}
+
+// The old watches are dropped first, since there may not be room for two sets.
+pub fn Watcher.restart(edit self) {
+  self = Watcher { collection: copy @collection, handle: open_queue() }
+  _ = @cover_all()
+}
+
+fn open_queue() -> unix.Watcher {
+  match Watch.open() {
     :ok(opened) => opened
     :failed(reason) => fail error.other("inotify can't be started: {reason}")
   }
-
-  var watcher = Watcher { collection, handle }
-  _ = watcher.cover_all()
-  watcher
 }
 
 // Adds any folders that have appeared unannounced, as by a mount. Returns false if a watched folder
@@ -59,7 +67,7 @@ pub fn Watcher.cover_all(edit self) -> Bool {
 
 // Waits up to `wait` for something to happen, and returns all that has, in order.
 pub fn Watcher.next(edit self, wait: Duration = lull) -> List<Happening> {
-  changes = @read_queue(wait)
+  changes = @read_queue(max(wait, lull))
   var happenings = List<Happening>(), at = 0
   while at < changes.size {
     (happening, count) = @interpret(changes[at..])

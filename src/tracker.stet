@@ -1,0 +1,213 @@
+// Keeps the ledger up to date with the collection, for a moment or for good.
+//
+// The disk can change while it's being examined. So a look is followed by a read of the watcher's
+// queue, and what it found is dropped for any file that wasn't still.
+import io
+import ./activity { Activity }
+import ./collection { Collection }
+import ./examiner { Examiner }
+import ./ledger { Entry, Finding, Ledger }
+import ./store { Store }
+import ./survey { Survey }
+import ./trails { Trails }
+import ./watcher { Watcher }
+
+// How long a file has to be left alone before anything is decided about it.
+const settle_time = 1s
+
+// The same, while a document has a backup's name and its editor has yet to write the new one.
+const set_aside_time = 10s
+
+// The least time between looks.
+const tick = 200ms
+
+pub type Tracker {
+  collection: Collection,
+  store: Store,
+  watcher: Watcher,
+  activity: Activity,
+  ledger: Ledger = Ledger.new(),
+
+  // A link has a trail only if it was found in place, and nothing has been missed since.
+  trails: Trails = Trails.new(),
+  pending: Set<Text> = Set(),  // The links that have to be examined.
+  warnings: Set<Text> = Set(),
+  next_look: MonotonicTime,
+}
+
+// What has been added to a reference's history.
+pub data News { reference: Text, entry: Entry }
+
+// What one look at the pending links found.
+type Look { unchanged: List<Text> = [], findings: List<Finding> = [] }
+
+pub fn Tracker.start(collection: Collection, store: Store) -> Tracker {
+  watcher = Watcher.start(collection)
+  now = Clock.monotonic()
+  var tracker = Tracker { collection, store, watcher, activity: Activity.new(now), next_look: now }
+  tracker.reload()
+  tracker
+}
+
+// Takes up what the registrar has changed in the ledger.
+pub fn Tracker.reload(edit self) {
+  latest = @store.load()
+  for reference in latest.changed_since(@ledger) { @start_over(reference) }
+  @ledger = latest
+}
+
+fn Tracker.start_over(edit self, reference: Str) {
+  @trails.end(reference)
+  @pending.add(reference)
+}
+
+// Listens until the next look is due, and takes it if anything is pending.
+pub fn Tracker.step(edit self) -> List<News> {
+  while @next_look > Clock.monotonic() { @listen(@next_look - Clock.monotonic()) }
+  began = Clock.monotonic()
+  @next_look = began + tick
+  @activity.forget_before(began - set_aside_time)
+  @trails.forget_old_drafts(began)
+  if @pending.is_empty() { return [] }
+
+  var look = @look(began)
+  @listen()
+  look.unchanged.retain(reference => @activity.is_quiet_since(@path_of(reference), began))
+  look.findings.retain(finding => @still_holds(finding, began))
+  @accept(look)
+}
+
+// Whether there's more to find out about this reference, or with none, about any.
+pub fn Tracker.is_pending(self, reference: Str?) -> Bool {
+  if reference is some(one) { @pending.has(one) } else { not @pending.is_empty() }
+}
+
+fn Tracker.path_of(self, reference: Str) -> Text { @ledger.links[reference].file.path }
+
+fn Tracker.listen(edit self, wait: Duration = 0s) {
+  happenings = @watcher.next(wait)
+  now = Clock.monotonic()
+  for happening in happenings {
+    if happening is :lost { return @restart() }
+    @activity.note(happening, now)
+    @pending.extend(@trails.note(happening, now))
+  }
+}
+
+fn Tracker.restart(edit self) {
+  Log.line("catalog: some changes were missed, so every link will be checked")
+  @watcher.restart()
+  @activity = Activity.new(Clock.monotonic())
+  @trails = Trails.new()
+  @pending.extend(@ledger.links.keys())
+}
+
+fn Tracker.look(edit self, began: MonotonicTime) -> Look {
+  var look = Look {}, changed = List<Text>()
+  for reference in @pending.keys() {
+    link = @ledger.links[reference]
+    is_unchanged = (link.status is :retired or examiner.is_in_place(link, @collection)) catch e {
+      @give_up(reference, e)
+      continue
+    }
+
+    if is_unchanged {
+      look.unchanged.push(reference)
+    } else if @has_settled(reference, began) {
+      changed.push(reference)
+    }
+  }
+
+  if not changed.is_empty() { look.findings = @examine(changed) }
+  look
+}
+
+fn Tracker.examine(edit self, references: [Text]) -> List<Finding> {
+  var inquiry = Examiner.new(@collection, @ledger)
+  var findings = List<Finding>(), unfound = List<Text>()
+  for reference in references {
+    glanced = inquiry.glance(
+      reference,
+      @ledger.links[reference],
+      @trails.witness(reference),
+    ) catch e {
+      @give_up(reference, e)
+      continue
+    }
+
+    if glanced is some(finding) { findings.push(finding) } else { unfound.push(reference) }
+  }
+
+  if unfound.is_empty() { return findings }
+  survey = Survey.of(@collection, unfound.flat_map(reference => @ledger.links[reference].files()))
+  for failure in survey.failures { @warn(failure) }
+  for reference in unfound {
+    witness = @trails.witness(reference)
+    findings.push(inquiry.search(reference, @ledger.links[reference], witness, survey) catch e {
+      @give_up(reference, e)
+      continue
+    })
+  }
+
+  findings
+}
+
+// Leaves a link as it is. If the file was only being written to, the next look tries again.
+fn Tracker.give_up(edit self, reference: Str, failure: io.Error) {
+  if failure.reason is :changed | :busy { return }
+  @warn(failure)
+  _ = @pending.swap_remove(reference)
+}
+
+fn Tracker.warn(edit self, failure: io.Error) {
+  if @warnings.add("{failure}") { Log.line("catalog: can't check {failure}") }
+}
+
+fn Tracker.has_settled(self, reference: Str, began: MonotonicTime) -> Bool {
+  wait = if @trails.is_set_aside(reference) { set_aside_time } else { settle_time }
+  @activity.is_quiet_since(@path_of(reference), began - settle_time)
+    and @trails.names_of(reference).all(path => @activity.is_quiet_since(path, began - wait))
+}
+
+fn Tracker.still_holds(self, finding: Finding, began: MonotonicTime) -> Bool {
+  // A walk can miss a file that's moved meanwhile, so it can't say what isn't there.
+  rests_on_absence = finding.verdict is not :follow(_, :same_file | :watched | :watched_save)
+  if rests_on_absence and @activity.has_moves_since(began) { return false }
+
+  @has_settled(finding.reference, began)
+    and finding.candidates.all(file => @activity.is_quiet_since(file.path, began - settle_time))
+}
+
+fn Tracker.accept(edit self, look: Look) -> List<News> {
+  updates = look.findings.filter(finding => finding.is_news())
+  var overtaken = Set<Text>(), news = List<News>()
+  if not updates.is_empty() {
+    @ledger = @store.change((edit latest) => {
+      overtaken = Set.of(latest.changed_since(@ledger))
+      now = Clock.now()
+      for finding in updates { latest.apply(finding, now) }
+    })
+  }
+
+  for reference in look.unchanged { @finish(reference) }
+  for finding in look.findings {
+    if overtaken.has(finding.reference) { continue }
+    @finish(finding.reference)
+    for entry in @ledger.links[finding.reference].history[finding.examined.history.size..] {
+      news.push(News { reference: finding.reference, entry })
+    }
+  }
+
+  for reference in overtaken { @start_over(reference) }
+  news
+}
+
+fn Tracker.finish(edit self, reference: Str) {
+  _ = @pending.swap_remove(reference)
+  link = @ledger.links[reference]
+  if link.status is :found {
+    @trails.begin(reference, link.file.path)
+  } else {
+    @trails.end(reference)
+  }
+}
