@@ -23,7 +23,7 @@ const clock_tick = 20ms
 pub fn Catalog.link(self, reference: Reference, path: Path, may_replace: Bool) {
   file = @read_file(io.real_path(path))
   _ = @store.change((edit ledger) => tie(edit ledger, reference, file, may_replace))
-  @confirm("{reference}\t{wording.shown(file.path)}")
+  @confirm(reference, "{reference}\t{wording.shown(file.path)}")
 }
 
 fn tie(edit ledger: Ledger, reference: Reference, file: Sighting, may_replace: Bool) {
@@ -41,9 +41,12 @@ fn tie(edit ledger: Ledger, reference: Reference, file: Sighting, may_replace: B
 
 // Tells the registrar that her links are saved. By then the disk's clock has to have ticked, so
 // that whatever is done to the files next gets a later time.
-fn Catalog.confirm(self, message: Str) {
+fn Catalog.confirm(self, reference: Str?, message: Str) {
   _ = tasks.sleep(clock_tick)
   Console.print(message)
+  session.tell_watcher(@collection, @store, reference) catch e {
+    Log.line("catalog: that's saved, but the watcher couldn't be told: {e}")
+  }
 }
 
 fn Catalog.read_file(self, path: Str) -> Sighting {
@@ -87,6 +90,8 @@ pub fn Catalog.scan(self) -> u8 {
   io.print_error("{unplaced.with_noun("reference has", "references have")} no certain place")
   needs_attention
 }
+
+pub fn Catalog.watch(self) { session.watch(@collection, @store, print_news) }
 
 fn print_news(news: News) {
   Console.print("{news.reference}\t{wording.entry_line(news.entry)}")

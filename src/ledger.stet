@@ -66,9 +66,10 @@ pub fn Ledger.retire(edit self, reference: Str, now: Moment) {
   link.note(:retired, now)
 }
 
-// Returns the references that have been linked or changed since `earlier`.
+// Returns the references that differ in `earlier`. One is gone only if the ledger was restored.
 pub fn Ledger.changed_since(self, earlier: Ledger) -> List<Text> {
   @links.keys().filter(reference => earlier.links.get(reference) != @links[reference])
+    + earlier.links.keys().filter(reference => not @links.has(reference))
 }
 
 pub fn Finding.is_news(self) -> Bool {

@@ -21,6 +21,7 @@ type Command =
   | locate(reference: Reference)                        // print where its file is now
   | history(reference: Reference)                       // print how it got there
   | scan                                                // check every link now
+  | watch                                               // follow changes until stopped
 
 data Relink {
   replace: Bool,  // even if it's tied to another file
@@ -54,6 +55,7 @@ fn run(command: Command, catalog: Catalog) -> u8 {
     :locate(reference) => return catalog.locate(reference)
     :history(reference) => catalog.show_history(reference)
     :scan => return catalog.scan()
+    :watch => catalog.watch()
   }
 
   0

@@ -1,9 +1,11 @@
 // These tests run the real main on a simulated machine, whose disk keeps no birth times. The
 // scripts in test/ use a real disk.
 import io
+import tasks
 import ./names
 import server/scenarios {
-  CommandResult, check_all_or_nothing, check_concurrent, main_host, run_command, wait, write_file,
+  CommandResult, HostProcess, check_all_or_nothing, check_concurrent, main_host, run_command,
+  start_command, wait, write_file,
 }
 
 fn with_museum(scene: fn()) {
@@ -165,5 +167,112 @@ test "links on an unplugged disk are left alone, and the rest still work" with s
     expect run_command("where R").exit_code == 1
     move("unplugged", "reports")
     expect place_of("R") == "reports/vase.txt" and events_of("R").size == 1
+  })
+}
+
+fn start_watcher() -> HostProcess {
+  watcher = start_command("watch")
+  wait(2s)
+  watcher
+}
+
+fn save(path: Path, contents: Str) { staff(() => io.save(path, contents)) }
+
+test "the watcher follows saves, edits and moves, which a scan alone couldn't" with scenarios {
+  with_museum(() => {
+    watcher = start_watcher()
+    link_all()
+    save("reports/vase.txt", "mended")
+    write_file("photos/pottery/vase.jpg", "a retouched vase")
+    move("photos/pottery", "reports/ceramics")
+    expect place_of("R") == "reports/vase.txt" and place_of("V") == "reports/ceramics/vase.jpg"
+    expect events_of("R")[1..] == ["saved as a new file, seen as it happened"]
+    expect events_of("V")[1..] == ["moved with its folder (seen as it happened)", "edited in place"]
+    expect watcher.stdout().lines().size == 4
+  })
+}
+
+test "a save right after the link is seen" with scenarios {
+  with_museum(() => {
+    _ = start_watcher()
+    _ = run_ok("link R reports/vase.txt")
+    save("reports/vase.txt", "mended")
+    expect place_of("R") == "reports/vase.txt"
+  })
+}
+
+test "a slow editor's backup isn't followed" with scenarios {
+  with_museum(() => {
+    link_all()
+    _ = start_watcher()
+    move("reports/vase.txt", "reports/vase.txt~")
+    wait(5s)
+    write_file("reports/vase.txt", "mended")
+    expect place_of("R") == "reports/vase.txt" and events_of("R").size == 2
+  })
+}
+
+test "a file that never settles doesn't hold up the others" with scenarios {
+  with_museum(() => {
+    link_all()
+    watcher = start_watcher()
+    move("photos/pottery/vase.jpg", "photos/amphora.jpg")
+    for count in 0..10 {
+      write_file("reports/vase.txt", "draft {count}")
+      wait(300ms)
+    }
+
+    expect watcher.stdout().starts_with("V\t") and watcher.stdout().lines().size == 1
+  })
+}
+
+test "the watcher notices a missing file's return" with scenarios {
+  with_museum(() => {
+    link_all()
+    watcher = start_watcher()
+    move("photos/pottery", "on loan")
+    wait(3s)
+    move("on loan", "photos/returned")
+    wait(3s)
+    expect watcher.stdout().count("went missing") == 2
+      and watcher.stdout().count("found again") == 2
+  })
+}
+
+test "a watcher that's stopped records the save that it has just seen" with scenarios {
+  with_museum(() => {
+    link_all()
+    watcher = start_watcher()
+    expect run_command("watch").stderr == "catalog: a watcher is running already\n"
+    save("reports/vase.txt", "mended")
+    watcher.signal(:term)
+    expect watcher.wait_for_exit(10s) == 0
+    expect place_of("R") == "reports/vase.txt"
+  })
+}
+
+test "a watcher with a full disk keeps what it has seen until it can be saved" with scenarios {
+  with_museum(() => {
+    link_all()
+    watcher = start_watcher()
+    save("reports/vase.txt", "mended")
+    main_host().edit_disk(disk => disk.free_bytes = 0)
+    wait(5s)
+    expect watcher.stderr().contains("the ledger wasn't saved")
+    main_host().edit_disk(disk => disk.free_bytes = 1_000_000)
+    expect place_of("R") == "reports/vase.txt"
+  })
+}
+
+test "links made at once beside a busy watcher are all kept" with scenarios {
+  with_museum(() => {
+    link_all()
+    _ = start_watcher()
+    move("photos/pottery", "photos/ceramics")
+    wait(each(0s, 1s, 1.2s))
+    _ = tasks.map(["A", "B", "C"], reference => run_ok("link {reference} reports/vase.txt"))
+    save("reports/vase.txt", "mended")
+    for reference in ["A", "B", "C", "R"] { expect place_of(reference) == "reports/vase.txt" }
+    expect place_of("V") == "photos/ceramics/vase.jpg"
   })
 }

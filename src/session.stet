@@ -1,17 +1,66 @@
-// Runs a tracker on behalf of a command.
+// Runs the tracker on behalf of the commands.
+//
+// Only one process tracks at a time. If a command did so beside the watcher, it would have to ask
+// the registrar about saves that the watcher had seen. So it leaves a request instead: a file that
+// holds a reference, or is empty for all, and that the watcher removes once it has caught up.
+import codec
+import error
+import file_trees
 import io
+import sockets
+import tasks
 import ./collection { Collection }
 import ./store { Store }
-import ./tracker { News, Tracker }
+import ./tracker { News, Tracker, Unsaved }
 
 // How long a command waits for files to settle.
 const patience = 15s
 
+// How long it waits for a watcher that's busy, and how often it looks for the answer.
+const longest_wait = 2m
+const poll_interval = 50ms
+
+const recheck_interval = 10m
+
+// How long a watcher that's told to stop waits for what it has seen to settle.
+const parting_time = 3s
+
+type Request { reference: Text?, deadline: MonotonicTime }
+
 // Brings one link up to date, or with none, all of them. One that keeps changing is left as it is.
 pub fn catch_up(collection: Collection, store: Store, reference: Str?, report: fn(News)) {
-  _lock = io.lock("{store.folder}/tracking")
+  _lock = try_lock(tracking_lock(store)) else (ask_or_take_over(store, reference) else return)
   var tracker = Tracker.start(collection, store)
   settle(edit tracker, reference, patience, report)
+}
+
+// Returns once the watcher, if there is one, is following what has just been linked.
+pub fn tell_watcher(collection: Collection, store: Store, reference: Str?) {
+  if try_lock(watching_lock(store)) is none {
+    catch_up(collection, store, reference, _ => {})
+  }
+}
+
+// Returns the lock if its holder ends without answering, as another command does.
+fn ask_or_take_over(store: Store, reference: Str?) -> io.Lock? {
+  io.make_folders(requests_folder(store), durable: false)
+  request: Path = "{requests_folder(store)}/{codec.hex(Random.bytes(16))}"
+  io.save(request, reference else "", durable: false)
+  deadline = Clock.monotonic() + longest_wait
+  while io.exists(request) {
+    if try_lock(tracking_lock(store)) is some(lock) {
+      io.remove(request, durable: false)
+      return lock
+    }
+
+    if Clock.monotonic() >= deadline {
+      fail error.other("the watcher is busy, or has been suspended")
+    }
+
+    _ = tasks.sleep(poll_interval)
+  }
+
+  none
 }
 
 // However long a look takes, one is begun after the time is up.
@@ -23,3 +72,68 @@ fn settle(edit tracker: Tracker, reference: Str?, limit: Duration, report: fn(Ne
     if is_last { return }
   }
 }
+
+// Tracks the collection until a signal says to stop.
+pub fn watch(collection: Collection, store: Store, report: fn(News)) {
+  // A command holds this lock for an instant, to see whether there's a watcher.
+  _watching = io.lock(watching_lock(store), 1s) catch io.Error { reason: :busy, .. } {
+    fail error.other("a watcher is running already")
+  }
+
+  _tracking = io.lock(tracking_lock(store))
+  io.make_folders(requests_folder(store), durable: false)
+  var tracker = Tracker.start(collection, store), requests = Map<Text, Request>()
+  var next_recheck = Clock.monotonic() + recheck_interval
+  _ = sockets.until_signal([:int, :term, :hup], parting_time * 3, () => {
+    Log.line("catalog: watching")
+
+    // A look that was cut short would take the files that it hadn't read for unreadable ones.
+    while not tasks.is_canceled() {
+      tasks.uncanceled(forever, () => serve(edit tracker, store, edit requests, report))
+      if Clock.monotonic() >= next_recheck {
+        tasks.uncanceled(forever, () => tracker.recheck(none))
+        next_recheck = Clock.monotonic() + recheck_interval
+      }
+    }
+
+    tasks.uncanceled(forever, () => {
+      tracker.listen()
+      settle(edit tracker, none, parting_time, report)
+    })
+  })
+}
+
+// Takes one step, and answers the requests that it has dealt with.
+fn serve(edit tracker: Tracker, store: Store, edit requests: Map<Text, Request>, report: fn(News)) {
+  take_requests(edit tracker, store, edit requests)
+  began = Clock.monotonic()
+  all_news = tracker.step() catch Unsaved(failure) { return Log.line("catalog: {failure}") }
+  for news in all_news { report(news) }
+  for name, request in copy requests {
+    if tracker.is_pending(request.reference) and began < request.deadline { continue }
+    io.remove("{requests_folder(store)}/{name}", durable: false)
+    _ = requests.swap_remove(name)
+  }
+}
+
+fn take_requests(edit tracker: Tracker, store: Store, edit requests: Map<Text, Request>) {
+  for name in io.list_names(requests_folder(store)) {
+    if requests.has(name) or file_trees.is_unfinished(name) { continue }
+    text = io.read_text("{requests_folder(store)}/{name}") catch io.Error { reason: :missing, .. } {
+      continue
+    }
+
+    reference: Text? = if text.is_empty() { none } else { text }
+    tracker.reload()
+    tracker.recheck(reference)
+    requests[name] = Request { reference, deadline: Clock.monotonic() + patience }
+  }
+}
+
+fn try_lock(path: Path) -> io.Lock? {
+  io.lock(path, 0s) catch io.Error { reason: :busy, .. } { none }
+}
+
+fn watching_lock(store: Store) -> Path { "{store.folder}/watching" }
+fn tracking_lock(store: Store) -> Path { "{store.folder}/tracking" }
+fn requests_folder(store: Store) -> Path { "{store.folder}/requests" }

@@ -21,6 +21,11 @@ const set_aside_time = 10s
 // The least time between looks.
 const tick = 200ms
 
+// A lost file is sought again after any change, but for no more than a tenth of the time.
+const rest_per_search = 9
+
+const retry_time = 10s
+
 pub type Tracker {
   collection: Collection,
   store: Store,
@@ -33,6 +38,17 @@ pub type Tracker {
   pending: Set<Text> = Set(),  // The links that have to be examined.
   warnings: Set<Text> = Set(),
   next_look: MonotonicTime,
+
+  // Whether anything has happened since the links that have no place were last sought.
+  is_search_stale: Bool = false,
+  next_search: MonotonicTime,
+}
+
+// The ledger couldn't be saved. The tracker keeps what it has seen, and tries again.
+pub data Unsaved { cause: LogLine }
+
+pub Unsaved is Shown {
+  fn text(self) -> LogLine { "the ledger wasn't saved: {@cause}" }
 }
 
 // What has been added to a reference's history.
@@ -44,21 +60,44 @@ type Look { unchanged: List<Text> = [], findings: List<Finding> = [] }
 pub fn Tracker.start(collection: Collection, store: Store) -> Tracker {
   watcher = Watcher.start(collection)
   now = Clock.monotonic()
-  var tracker = Tracker { collection, store, watcher, activity: Activity.new(now), next_look: now }
+  var tracker = Tracker {
+    collection,
+    store,
+    watcher,
+    activity: Activity.new(now),
+    next_look: now,
+    next_search: now,
+  }
+
   tracker.reload()
   tracker
 }
 
 // Takes up what the registrar has changed in the ledger.
 pub fn Tracker.reload(edit self) {
-  latest = @store.load()
-  for reference in latest.changed_since(@ledger) { @start_over(reference) }
-  @ledger = latest
+  earlier = replace(edit @ledger, @store.load())
+  for reference in @ledger.changed_since(earlier) { @start_over(reference) }
 }
 
 fn Tracker.start_over(edit self, reference: Str) {
   @trails.end(reference)
-  @pending.add(reference)
+  if @ledger.links.has(reference) {
+    @pending.add(reference)
+  } else {
+    _ = @pending.swap_remove(reference)
+  }
+}
+
+// Examines one link again, or with none, all of them. Not every change raises an event: a mount
+// doesn't, and nor does a write from another machine.
+pub fn Tracker.recheck(edit self, reference: Str?) {
+  if reference is some(one) {
+    if @ledger.links.has(one) { @pending.add(one) }
+  } else {
+    @listen()
+    if not @watcher.cover_all() { @restart() }
+    @pending.extend(@ledger.links.keys())
+  }
 }
 
 // Listens until the next look is due, and takes it if anything is pending.
@@ -68,6 +107,7 @@ pub fn Tracker.step(edit self) -> List<News> {
   @next_look = began + tick
   @activity.forget_before(began - set_aside_time)
   @trails.forget_old_drafts(began)
+  if @is_search_stale and began >= @next_search { @seek_unplaced(began) }
   if @pending.is_empty() { return [] }
 
   var look = @look(began)
@@ -77,6 +117,14 @@ pub fn Tracker.step(edit self) -> List<News> {
   @accept(look)
 }
 
+fn Tracker.seek_unplaced(edit self, now: MonotonicTime) {
+  @is_search_stale = false
+  @next_search = now + settle_time
+  for reference, link in @ledger.links {
+    if link.status is :missing | :in_doubt(_, _) { @pending.add(reference) }
+  }
+}
+
 // Whether there's more to find out about this reference, or with none, about any.
 pub fn Tracker.is_pending(self, reference: Str?) -> Bool {
   if reference is some(one) { @pending.has(one) } else { not @pending.is_empty() }
@@ -84,11 +132,13 @@ pub fn Tracker.is_pending(self, reference: Str?) -> Bool {
 
 fn Tracker.path_of(self, reference: Str) -> Text { @ledger.links[reference].file.path }
 
-fn Tracker.listen(edit self, wait: Duration = 0s) {
+// Notes all that has happened so far.
+pub fn Tracker.listen(edit self, wait: Duration = 0s) {
   happenings = @watcher.next(wait)
   now = Clock.monotonic()
   for happening in happenings {
     if happening is :lost { return @restart() }
+    @is_search_stale = true
     @activity.note(happening, now)
     @pending.extend(@trails.note(happening, now))
   }
@@ -139,6 +189,7 @@ fn Tracker.examine(edit self, references: [Text]) -> List<Finding> {
   }
 
   if unfound.is_empty() { return findings }
+  began = Clock.monotonic()
   survey = Survey.of(@collection, unfound.flat_map(reference => @ledger.links[reference].files()))
   for failure in survey.failures { @warn(failure) }
   for reference in unfound {
@@ -149,6 +200,8 @@ fn Tracker.examine(edit self, references: [Text]) -> List<Finding> {
     })
   }
 
+  ended = Clock.monotonic()
+  @next_search = ended + max(settle_time, (ended - began) * rest_per_search)
   findings
 }
 
@@ -186,10 +239,16 @@ fn Tracker.accept(edit self, look: Look) -> List<News> {
       overtaken = Set.of(latest.changed_since(@ledger))
       now = Clock.now()
       for finding in updates { latest.apply(finding, now) }
-    })
+    }) catch e {
+      @next_look = Clock.monotonic() + retry_time
+      fail Unsaved { cause: "{e}" }
+    }
   }
 
-  for reference in look.unchanged { @finish(reference) }
+  for reference in look.unchanged {
+    if not overtaken.has(reference) { @finish(reference) }
+  }
+
   for finding in look.findings {
     if overtaken.has(finding.reference) { continue }
     @finish(finding.reference)
