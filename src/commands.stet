@@ -10,7 +10,7 @@ import ./session
 import ./sighting { Sighting }
 import ./store { Store }
 import ./tracker { News }
-import ./wording
+import ./wording { State }
 
 pub data Catalog { collection: Collection, store: Store }
 
@@ -28,15 +28,43 @@ pub fn Catalog.link(self, reference: Reference, path: Path, may_replace: Bool) {
 
 fn tie(edit ledger: Ledger, reference: Reference, file: Sighting, may_replace: Bool) {
   if ledger.links.get(reference) is some(link) and link.status is not :retired {
-    is_repeat =
-      link.status is :found and link.file.path == file.path and file.is_same_file(link.file)
-    if is_repeat { return }
+    if is_tied_to(link, file) { return }
     if not may_replace {
       fail error.other("{reference} is linked already; to change its file, add --replace")
     }
   }
 
   ledger.confirm(reference, file, Clock.now())
+}
+
+// The choice is by path and not by number, so that it can't come to mean another candidate.
+pub fn Catalog.choose(self, reference: Reference, path: Path) {
+  file = @read_file(io.real_path(path))
+  _ = @store.change((edit ledger) => {
+    link = link_in(ledger, reference)
+    if is_tied_to(link, file) { return }
+    :in_doubt(_, candidates) = link.status else fail error.other("{reference} isn't in doubt")
+    if not candidates.any(offered => offered.path == file.path and file.is_same_file(offered)) {
+      fail error.other("{file.path} wasn't offered; review again, or use link --replace")
+    }
+
+    ledger.confirm(reference, file, Clock.now())
+  })
+
+  @confirm(reference, "{reference}\t{wording.shown(file.path)}")
+}
+
+fn is_tied_to(link: Link, file: Sighting) -> Bool {
+  link.status is :found and link.file.path == file.path and file.is_same_file(link.file)
+}
+
+pub fn Catalog.retire(self, reference: Reference) {
+  _ = @store.change((edit ledger) => {
+    _ = link_in(ledger, reference)
+    ledger.retire(reference, Clock.now())
+  })
+
+  @confirm(reference, "{reference} is retired")
 }
 
 // Tells the registrar that her links are saved. By then the disk's clock has to have ticked, so
@@ -62,33 +90,59 @@ pub fn Catalog.locate(self, reference: Reference) -> u8 {
     link = link_in(@store.load(), reference)
   }
 
-  if examiner.is_in_place(link, @collection) {
+  state = @state_of(link)
+  if state is :found {
     io.write_stdout(concat([system.raw_name_bytes(link.file.path), "\n"]))
     return 0
   }
 
-  state = match link.status {
-    :found => "has changed, and hasn't settled"
-    :missing => "is missing"
-    :in_doubt(_, _) => "is in doubt, and is waiting for review"
-    :retired => "is retired"
-  }
-
-  io.print_error("{reference} {state}; it was last at {wording.shown(link.file.path)}")
+  io.print_error("{reference} {state.phrase}; it was last at {wording.shown(link.file.path)}")
   needs_attention
 }
 
 pub fn Catalog.scan(self) -> u8 {
   session.catch_up(@collection, @store, none, print_news)
-  var unplaced = 0
-  for _, link in @store.load().links {
-    if link.status is :retired { continue }
-    if not (examiner.is_in_place(link, @collection) catch _ { false }) { unplaced += 1 }
-  }
-
+  unplaced = @store.load().links.count((_, link) => @state_of(link).needs_attention)
   if unplaced == 0 { return 0 }
   io.print_error("{unplaced.with_noun("reference has", "references have")} no certain place")
   needs_attention
+}
+
+pub fn Catalog.list(self) {
+  for reference, link in @up_to_date_links() {
+    Console.print("{reference}\t{@state_of(link).word}\t{wording.shown(link.file.path)}")
+  }
+}
+
+// Prints each reference that has no certain place, with the files to choose from.
+pub fn Catalog.review(self) -> u8 {
+  var exit_code: u8 = 0
+  for reference, link in @up_to_date_links() {
+    state = @state_of(link)
+    if not state.needs_attention { continue }
+    Console.print(wording.question(reference, link, state))
+    exit_code = needs_attention
+  }
+
+  exit_code
+}
+
+fn Catalog.up_to_date_links(self) -> Map<Text, Link> {
+  session.catch_up(@collection, @store, none, _ => {})
+  @store.load().links
+}
+
+// A link counts as found only if its file is there at this moment.
+fn Catalog.state_of(self, link: Link) -> State {
+  match link.status {
+    :found => {
+      is_there = examiner.is_in_place(link, @collection) catch _ { return :unreadable }
+      if is_there { :found } else { :unsettled }
+    }
+    :missing => :missing
+    :in_doubt(_, _) => :in_doubt
+    :retired => :retired
+  }
 }
 
 pub fn Catalog.watch(self) { session.watch(@collection, @store, print_news) }

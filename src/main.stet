@@ -18,10 +18,14 @@ data Options { command: Command }
 
 type Command =
   | link(reference: Reference, file: cli.File, Relink)  // tie a reference to a file
-  | locate(reference: Reference)                        // print where its file is now
-  | history(reference: Reference)                       // print how it got there
-  | scan                                                // check every link now
-  | watch                                               // follow changes until stopped
+  | locate(reference: Reference)  // print where its file is now
+  | history(reference: Reference)  // print how it got there
+  | list  // print every reference, its state and its path
+  | review  // print the doubtful and missing ones
+  | choose(reference: Reference, file: cli.File)  // settle a doubt
+  | retire(reference: Reference)  // stop following a reference
+  | scan  // check every link now
+  | watch  // follow changes until stopped
 
 data Relink {
   replace: Bool,  // even if it's tied to another file
@@ -54,6 +58,10 @@ fn run(command: Command, catalog: Catalog) -> u8 {
     :link(reference, file, relink) => catalog.link(reference, file.path(), relink.replace)
     :locate(reference) => return catalog.locate(reference)
     :history(reference) => catalog.show_history(reference)
+    :list => catalog.list()
+    :review => return catalog.review()
+    :choose(reference, file) => catalog.choose(reference, file.path())
+    :retire(reference) => catalog.retire(reference)
     :scan => return catalog.scan()
     :watch => catalog.watch()
   }

@@ -276,3 +276,74 @@ test "links made at once beside a busy watcher are all kept" with scenarios {
     expect place_of("V") == "photos/ceramics/vase.jpg"
   })
 }
+
+// Leaves the report with two copies and no original.
+fn put_report_in_doubt() {
+  link_all()
+  for path in ["reports/one.txt", "reports/two.txt"] { write_file(path, "cracked") }
+  move("reports/vase.txt", "shredded.txt")
+  expect run_command("scan").exit_code == 3
+}
+
+test "the registrar chooses between two copies" with scenarios {
+  with_museum(() => {
+    put_report_in_doubt()
+    review = run_command("review")
+    expect review.exit_code == 3
+    expect review.stdout.lines().map(line => copy line.cut_text(", modified").0) == [
+      "R is in doubt: the file is gone, and its contents are found elsewhere",
+      "  was     /here/reports/vase.txt (7 bytes",
+      "  may be  /here/reports/one.txt (an identical copy, 7 bytes",
+      "  may be  /here/reports/two.txt (an identical copy, 7 bytes",
+    ]
+
+    expect run_command("choose R photos/pottery/urn.jpg").exit_code == 1
+    _ = run_ok("choose R reports/two.txt")
+    expect place_of("R") == "reports/two.txt" and events_of("R").last() == "chosen by the registrar"
+    expect run_ok("review") == "" and run_command("choose R reports/one.txt").exit_code == 1
+  })
+}
+
+test "a question waits for her, and its candidates are followed meanwhile" with scenarios {
+  with_museum(() => {
+    put_report_in_doubt()
+    move("reports/one.txt", "gone.txt")
+    write_file("reports/two.txt", "mended")
+    expect run_command("choose R reports/two.txt").exit_code == 1
+    move("reports/two.txt", "photos/second.txt")
+    expect run_command("where R").exit_code == 3
+    _ = run_ok("choose R photos/second.txt")
+  })
+}
+
+test "a crash loses no choice" with scenarios {
+  with_museum(() => {
+    put_report_in_doubt()
+    check_all_or_nothing("choose R reports/two.txt", reads: ["list"])
+  })
+}
+
+test "a crash during a scan loses no link" with scenarios {
+  with_museum(() => {
+    link_all()
+    move("photos/pottery", "photos/ceramics")
+    check_all_or_nothing("scan", reads: ["list"])
+  })
+}
+
+test "a retired reference keeps its history, and can be linked again" with scenarios {
+  with_museum(() => {
+    link_all()
+    _ = run_ok("retire U")
+    move("photos/pottery/urn.jpg", "sold.jpg")
+    expect run_ok("list") == """
+      V\tfound\t/here/photos/pottery/vase.jpg
+      U\tretired\t/here/photos/pottery/urn.jpg
+      R\tfound\t/here/reports/vase.txt
+
+      """
+    expect run_ok("scan") == "" and run_command("retire X").exit_code == 1
+    _ = run_ok("link U reports/vase.txt")
+    expect events_of("U").size == 3
+  })
+}

@@ -1,15 +1,52 @@
 // How links, their history and their questions are put to the registrar.
 import printf
 import time
-import ./ledger { Entry, Event }
+import ./ledger { Entry, Event, Link }
 import ./matching { Basis, Doubt }
+import ./sighting { Sighting }
+
+// How a link stands at the moment of asking.
+pub table State | word: Str    | phrase: Str                       | needs_attention: Bool {
+  found         | "found"      | "is in place"                     | false
+  unsettled     | "unsettled"  | "has changed, and hasn't settled" | true
+  unreadable    | "unreadable" | "can't be checked"                | true
+  missing       | "missing"    | "is missing"                      | true
+  in_doubt      | "in doubt"   | "is in doubt"                     | true
+  retired       | "retired"    | "is retired"                      | false
+}
 
 // Staff choose the names, so one may hold a line break or a terminal's escape.
 pub fn shown(path: Str) -> Text { printf.replace_control_chars(path) }
 
 pub fn entry_line(entry: Entry) -> Text {
-  "{time.format(entry.at.round_down(1ms))}\t{shown(entry.path)}\t{event_text(entry.event)}"
+  "{time_text(entry.at)}\t{shown(entry.path)}\t{event_text(entry.event)}"
 }
+
+pub fn question(reference: Str, link: Link, state: State) -> Text {
+  was = "  was     {shown(link.file.path)} ({details(link.file)})"
+  :in_doubt(doubt, candidates) = link.status else return "{reference} {state.phrase}\n{was}"
+  var text = "{reference} {state.phrase}: {doubt_text(doubt)}\n{was}"
+  for file in candidates {
+    text.add("\n  may be  {shown(file.path)} ({likeness(file, link.file)}, {details(file)})")
+  }
+
+  text
+}
+
+fn details(file: Sighting) -> Text {
+  "{file.stamp.size.with_noun("byte", "bytes")}, modified {time_text(file.stamp.modified)}"
+}
+
+fn likeness(file: Sighting, known: Sighting) -> Str {
+  match (file.is_same_file(known), file.has_contents_of(known)) {
+    (true, true) => "the original"
+    (true, false) => "the original with different contents"
+    (false, true) => "an identical copy"
+    (false, false) => "different contents"
+  }
+}
+
+fn time_text(moment: Moment) -> Text { time.format(moment.round_down(1ms)) }
 
 fn event_text(event: Event) -> Text {
   match event {
@@ -35,7 +72,7 @@ table basis_text(basis: Basis) -> Str {
   :only_copy               => "moved by copying: the only file with the same name, time and contents"
 }
 
-pub table doubt_text(doubt: Doubt) -> Str {
+table doubt_text(doubt: Doubt) -> Str {
   :replaced      => "the file is gone, and a different one has its name"
   :name_reused   => "the file has moved, and another one has taken its name"
   :set_aside     => "the file now has the name of a backup or a draft"
