@@ -26,11 +26,36 @@ pub fn Catalog.link(self, reference: Reference, path: Path, may_replace: Bool) {
   @confirm(reference, "{reference}\t{wording.shown(file.path)}")
 }
 
+// Links a whole catalog, from lines that have a reference, a tab and a full path. One bad line
+// means that none is linked.
+pub fn Catalog.import_links(self) {
+  var rows = List<(Reference, Sighting)>(), line_number = 0
+  io.each_stdin_line(line => {
+    line_number += 1
+    if line.is_empty() { return }
+    rows.push(@read_row(line) catch e { fail error.other("line {line_number}: {e}") })
+  })
+
+  _ = @store.change((edit ledger) => {
+    for (reference, file) in rows { tie(edit ledger, reference, file, may_replace: false) }
+  })
+
+  @confirm(none, "{rows.size.with_noun("link is", "links are")} saved")
+}
+
+fn Catalog.read_row(self, line: [u8]) -> (Reference, Sighting) {
+  (name, some(path)) =
+    line.cut('\t') else fail error.other("expected a reference, a tab and a path")
+  text = name.utf8() else fail error.other("the reference isn't UTF-8")
+  reference = Reference.of(text) else fail error.other("{text} can't be a reference")
+  (reference, @read_file(system.decode_file_name(path)))
+}
+
 fn tie(edit ledger: Ledger, reference: Reference, file: Sighting, may_replace: Bool) {
   if ledger.links.get(reference) is some(link) and link.status is not :retired {
     if is_tied_to(link, file) { return }
     if not may_replace {
-      fail error.other("{reference} is linked already; to change its file, add --replace")
+      fail error.other("{reference} is linked already; to change its file, use link --replace")
     }
   }
 

@@ -18,6 +18,7 @@ data Options { command: Command }
 
 type Command =
   | link(reference: Reference, file: cli.File, Relink)  // tie a reference to a file
+  | import_links  // link lines of REFERENCE, tab, PATH
   | locate(reference: Reference)  // print where its file is now
   | history(reference: Reference)  // print how it got there
   | list  // print every reference, its state and its path
@@ -32,7 +33,7 @@ data Relink {
 }
 
 Options is cli.Cli { command as "COMMAND" }
-Command is cli.Cli { locate as "where" }
+Command is cli.Cli { locate as "where", import_links as "import" }
 
 data Config is Json { folders: Folders }
 type Folders = List<Path> where not it.is_empty(), "has to list at least one folder"
@@ -56,6 +57,7 @@ fn open_catalog() -> Catalog {
 fn run(command: Command, catalog: Catalog) -> u8 {
   match command {
     :link(reference, file, relink) => catalog.link(reference, file.path(), relink.replace)
+    :import_links => catalog.import_links()
     :locate(reference) => return catalog.locate(reference)
     :history(reference) => catalog.show_history(reference)
     :list => catalog.list()

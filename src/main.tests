@@ -347,3 +347,23 @@ test "a retired reference keeps its history, and can be linked again" with scena
     expect events_of("U").size == 3
   })
 }
+
+test "an import links every line, or none" with scenarios {
+  with_museum(() => {
+    good = "V\t/here/photos/pottery/vase.jpg\r\n\nR\t/here/reports/vase.txt\n"
+    for bad in [
+      "U",
+      "\t/here/reports/vase.txt",
+      "U\treports/vase.txt",
+      "U\t/here/reports/../elsewhere.txt",
+      "U\t/here/reports//vase.txt",
+      "U\t/here/reports/",
+      "V\t/here/reports/vase.txt",
+    ] {
+      expect run_command("import", input: good + bad).exit_code == 1 and run_ok("list") == ""
+    }
+
+    expect run_command("import", input: good) == CommandResult { stdout: "2 links are saved\n" }
+    expect place_of("V") == "photos/pottery/vase.jpg" and place_of("R") == "reports/vase.txt"
+  })
+}
