@@ -3,9 +3,10 @@
 import io
 import tasks
 import ./names
+import ./staff { act, write }
 import server/scenarios {
   CommandResult, HostProcess, check_all_or_nothing, check_concurrent, main_host, run_command,
-  start_command, wait, write_file,
+  start_command, wait,
 }
 
 fn with_museum(scene: fn()) {
@@ -30,12 +31,7 @@ fn run_ok(arguments: Str) -> Text {
   result.stdout
 }
 
-// Does something to the files, as a member of staff.
-fn staff(act: fn() fails io.Error) {
-  main_host().run_function(() => act() catch e { panic("{e}") })
-}
-
-fn move(from: Path, to: Path) { staff(() => io.rename(from, to)) }
+fn move(from: Path, to: Path) { act(() => io.rename(from, to)) }
 
 fn place_of(reference: Str) -> Text { run_ok("where {reference}").trim().trim_prefix("/here/") }
 
@@ -76,7 +72,7 @@ test "what can't be linked or found is refused" with scenarios {
 test "folders that are relative, overlap or hold the ledger are refused" with scenarios {
   with_museum(() => {
     for folders in ["", `"photos"`, `"/here/photos", "/here/photos/pottery"`, `"/here"`] {
-      write_file("home/folders.json", "\{\"folders\": [{folders}]}")
+      write("home/folders.json", "\{\"folders\": [{folders}]}")
       expect run_command("where V").exit_code == 2
     }
   })
@@ -129,7 +125,7 @@ test "a scan follows what was renamed and moved while nothing watched" with scen
 test "where scans by itself, and follows two files that have swapped names" with scenarios {
   with_museum(() => {
     link_all()
-    staff(() => {
+    act(() => {
       _ = io.swap("photos/pottery/vase.jpg", "photos/pottery/urn.jpg")
     })
 
@@ -141,7 +137,7 @@ test "a save that left a backup is recognized afterward" with scenarios {
   with_museum(() => {
     link_all()
     move("reports/vase.txt", "reports/vase.txt~")
-    write_file("reports/vase.txt", "mended")
+    write("reports/vase.txt", "mended")
     expect place_of("R") == "reports/vase.txt"
     expect events_of("R")[1..] == ["saved as a new file, which left the old one as a backup"]
   })
@@ -176,14 +172,14 @@ fn start_watcher() -> HostProcess {
   watcher
 }
 
-fn save(path: Path, contents: Str) { staff(() => io.save(path, contents)) }
+fn save(path: Path, contents: Str) { act(() => io.save(path, contents)) }
 
 test "the watcher follows saves, edits and moves, which a scan alone couldn't" with scenarios {
   with_museum(() => {
     watcher = start_watcher()
     link_all()
     save("reports/vase.txt", "mended")
-    write_file("photos/pottery/vase.jpg", "a retouched vase")
+    write("photos/pottery/vase.jpg", "a retouched vase")
     move("photos/pottery", "reports/ceramics")
     expect place_of("R") == "reports/vase.txt" and place_of("V") == "reports/ceramics/vase.jpg"
     expect events_of("R")[1..] == ["saved as a new file, seen as it happened"]
@@ -207,7 +203,7 @@ test "a slow editor's backup isn't followed" with scenarios {
     _ = start_watcher()
     move("reports/vase.txt", "reports/vase.txt~")
     wait(5s)
-    write_file("reports/vase.txt", "mended")
+    write("reports/vase.txt", "mended")
     expect place_of("R") == "reports/vase.txt" and events_of("R").size == 2
   })
 }
@@ -218,7 +214,7 @@ test "a file that never settles doesn't hold up the others" with scenarios {
     watcher = start_watcher()
     move("photos/pottery/vase.jpg", "photos/amphora.jpg")
     for count in 0..10 {
-      write_file("reports/vase.txt", "draft {count}")
+      write("reports/vase.txt", "draft {count}")
       wait(300ms)
     }
 
@@ -280,7 +276,7 @@ test "links made at once beside a busy watcher are all kept" with scenarios {
 // Leaves the report with two copies and no original.
 fn put_report_in_doubt() {
   link_all()
-  for path in ["reports/one.txt", "reports/two.txt"] { write_file(path, "cracked") }
+  for name in ["one", "two"] { write("reports/{name}.txt", "cracked") }
   move("reports/vase.txt", "shredded.txt")
   expect run_command("scan").exit_code == 3
 }
@@ -308,7 +304,7 @@ test "a question waits for her, and its candidates are followed meanwhile" with 
   with_museum(() => {
     put_report_in_doubt()
     move("reports/one.txt", "gone.txt")
-    write_file("reports/two.txt", "mended")
+    write("reports/two.txt", "mended")
     expect run_command("choose R reports/two.txt").exit_code == 1
     move("reports/two.txt", "photos/second.txt")
     expect run_command("where R").exit_code == 3
@@ -366,4 +362,21 @@ test "an import links every line, or none" with scenarios {
     expect run_command("import", input: good) == CommandResult { stdout: "2 links are saved\n" }
     expect place_of("V") == "photos/pottery/vase.jpg" and place_of("R") == "reports/vase.txt"
   })
+}
+
+fn reorganize(steps: [staff.Step]) {
+  with_museum(() => {
+    var museum = staff.Museum.open()
+    for step in steps { museum.take_step(step) }
+    museum.check()
+  })
+}
+
+test "whatever staff do, no reference is on the wrong file" (steps: List<staff.Step>)
+    with scenarios {
+  reorganize(steps)
+}
+
+test "the watcher follows any mix of renames and saves" (steps: List<staff.Step>) with scenarios {
+  reorganize(steps.filter(step => step is not :upset(_)))
 }

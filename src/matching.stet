@@ -5,7 +5,7 @@ import ./sighting { Sighting }
 pub const longest_save = 1m
 
 // How long an editor may take from writing a draft's last byte to swapping it in.
-const longest_swap = 2s
+pub const longest_swap = 2s
 
 // A file that has something in common with a reference's: its place, inode or contents.
 pub data Lead {
@@ -138,9 +138,12 @@ fn match_moved(known: Sighting, original: Sighting, leads: [Lead]) -> Verdict {
   if are_all_old { :follow(original, :same_file) } else { :ask(:name_reused) }
 }
 
-// A save makes the new document just before it sets the backup aside, or afterward.
+// A save makes the new document at about the time that it sets the backup aside.
 fn is_saved_with(backup: Sighting, heir: Sighting, known: Sighting) -> Bool {
-  heir.is_newer_than(known) and heir.stamp.made() + longest_save >= backup.stamp.changed
+  set_aside = backup.stamp.changed
+  names.is_backup_of(backup.path, heir.path)
+    and heir.is_newer_than(known)
+    and set_aside - longest_save <= heir.stamp.made() <= set_aside + longest_save
 }
 
 fn is_set_aside(file: Sighting, known: Sighting) -> Bool {

@@ -5,6 +5,13 @@ fn report() -> Sighting { file("/c/report.txt", 7, "cracked") }
 // A file that was made after the report was last seen.
 fn newcomer(path: Str, contents: Str = "mended") -> Sighting { file(path, 8, contents, born: 200) }
 
+// The report, renamed just as a newcomer was made.
+fn backup_at(path: Str) -> Sighting {
+  var backup = moved(report(), path)
+  backup.stamp.changed = newcomer(path).stamp.made()
+  backup
+}
+
 // What a move to another disk leaves.
 fn copy_at(path: Str, inode: Int = 9) -> Sighting {
   var made = on_device(file(path, inode, "cracked", born: 200), 2)
@@ -29,20 +36,24 @@ test "a file goes with its folder, whatever has taken its old path" {
 }
 
 test "a save that left a backup goes to the edited document" {
-  backup = moved(report(), each("/c/report.txt~", "/c/report.bak", "/c/~WRL0001.tmp"))
+  backup = backup_at(each("/c/report.txt~", "/c/report.bak", "/c/~WRL0001.tmp"))
   saved = newcomer("/c/report.txt")
   expect verdict_on([backup, saved]) == :follow(saved, :backup_left)
 }
 
 test "a backup is never followed, even if the document is gone or isn't new" {
-  backup = moved(report(), "/c/report.txt~")
+  backup = backup_at("/c/report.txt~")
   expect verdict_on([backup]) == :ask(:set_aside)
   expect verdict_on([backup, file("/c/report.txt", 8, "older")]) == :ask(:set_aside)
 }
 
-test "a file that was made long before the backup was set aside isn't a save" {
-  var backup = moved(report(), "/c/report.txt~")
-  backup.stamp.changed = Moment.from_seconds(5000)
+test "a backup that's named after another document doesn't vouch for the old name" {
+  expect verdict_on([backup_at("/c/vase.txt~"), newcomer("/c/report.txt")]) == :ask(:set_aside)
+}
+
+test "a file that was made long before or after the backup was set aside isn't a save" {
+  var backup = backup_at("/c/report.txt~")
+  backup.stamp.changed = Moment.from_seconds(each(110, 5000))
   expect verdict_on([backup, newcomer("/c/report.txt")]) == :ask(:set_aside)
 }
 

@@ -36,8 +36,26 @@ pub fn is_scratch(path: Str) -> Bool {
     or name.starts_with("tmp")
     or name.contains(".tmp")
     or (name.starts_with("sed") and name.size == 9 and not name.has('.'))
-    or (name.size == 8 and name.parse_digits(16) is not none)  // Excel's
+    or is_excels(name)
 }
+
+// Whether `path` is `document` with a suffix, as a.txt.bak and a.txt.Xq3f are.
+pub fn is_named_after(path: Str, document: Str) -> Bool {
+  suffix = path.strip_prefix(document) else return false
+  suffix.get(0) is some('.' | '~' | '_') and not suffix.has('/')
+}
+
+// Whether a file with a scratch name can be the backup of this document and of no other.
+pub fn is_backup_of(backup: Str, document: Str) -> Bool {
+  name = name_of(backup).lower_ascii()
+  is_words_or_excels = (name.starts_with("~") and name.ends_with(".tmp")) or is_excels(name)
+  folder_of(backup) == folder_of(document)
+    and (is_named_after(backup, document)
+      or backup == "{document.cut_last('.').0}.bak"
+      or is_words_or_excels)
+}
+
+fn is_excels(name: Str) -> Bool { name.size == 8 and name.parse_digits(16) is not none }
 
 // Returns the document that a backup is named after, as a.txt for a.txt.bak.
 pub fn document_of(backup: Str) -> Str? {
@@ -55,3 +73,5 @@ expect rebase("/c/d/a", "/c/d", "/e") == "/e/a" and rebase("/c/da", "/c/d", "/e"
 expect is_scratch(each("/c/a.txt~", "/c/A.BAK", "/c/~WRL0001.tmp", "/c/.a.txt.x1", "/c/sedA1b2C3"))
 expect not is_scratch(each("/c/a.txt", "/.c/a.txt", "/c/sedan.jpg", "/c/old.txt", "/c/1921.4.tif"))
 expect document_of("/c/a.jpg_original") == "/c/a.jpg" and document_of("/c/a.jpg") is none
+expect is_backup_of(each("/c/a.txt~", "/c/a.txt.~1~", "/c/a.bak", "/c/~WRL1.tmp"), "/c/a.txt")
+expect not is_backup_of(each("/c/b.txt~", "/d/a.txt~", "/c/a.txt2~", "/c/a.txt_/b~"), "/c/a.txt")

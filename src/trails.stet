@@ -1,10 +1,10 @@
 // Follows documents through what the watcher reports, and tells a save from a rename.
-import ./matching { Witness, longest_save }
+import ./matching { Witness, longest_save, longest_swap }
 import ./names
 import ./watcher { Happening }
 
 // How sure it is that the file at the end of a trail is the document, from most sure to least.
-type Standing = untouched | followed | saved | swapped | imported | contested | unknown
+type Standing = untouched | followed | saved | swapped | imported | unknown | contested
 
 type Trail {
   at: Text?,                 // Where the document is, if it's still in sight.
@@ -84,8 +84,8 @@ pub fn Trails.note(edit self, happening: Happening, now: MonotonicTime) -> List<
       _ = @new_files.swap_remove(path)
       @change_named(path, (edit trail) => trail.meet(path, :outside))
     }
-    :moved(from, to) => @move(from, to)
-    :exchanged(first, second) => @exchange(first, second)
+    :moved(from, to) => @move(from, to, now)
+    :exchanged(first, second) => @exchange(first, second, now)
     :folder_moved(from, to) => {
       @rebase_new_files(from, to)
       @change_within(from, (edit trail) => trail.rebase(from, to))
@@ -99,30 +99,43 @@ pub fn Trails.note(edit self, happening: Happening, now: MonotonicTime) -> List<
   }
 }
 
-fn Trails.move(edit self, from: Str, to: Str) -> List<Text> {
-  (source, turn) = (@source_of(from, to), @turn)
+fn Trails.move(edit self, from: Str, to: Str, now: MonotonicTime) -> List<Text> {
+  (source, turn) = (@source_of(from, to, now), @turn)
   _ = @new_files.swap_remove(to)
   if @new_files.swap_remove(from) is some(file) and source is :draft(_) and names.is_scratch(to) {
     @new_files[to] = file
   }
 
   @change(@named(from) + @named(to), (edit trail) => {
-    if trail.at == from { trail.leave_for(to, turn) } else { trail.meet(to, source) }
+    if trail.at == from { return trail.leave_for(to, turn) }
+    if trail.standing is :unknown { trail.lower(:contested) }
+    trail.meet(to, source)
   })
 }
 
-// Exchanging a draft with a document saves it. Any other exchange is left for a search to sort out.
-fn Trails.exchange(edit self, first: Str, second: Str) -> List<Text> {
-  if @source_of(first, second) is not :existing { return @move(first, second) }
-  if @source_of(second, first) is not :existing { return @move(second, first) }
-  @change(@named(first) + @named(second), (edit trail) => trail.lose_sight())
+// Exchanging a draft with a document saves it. With any other new file it might, and an exchange of
+// two old ones may really be a rename that was undone, so it's left for a search to sort out.
+fn Trails.exchange(edit self, first: Str, second: Str, now: MonotonicTime) -> List<Text> {
+  (forward, back, turn) = (@source_of(first, second, now), @source_of(second, first, now), @turn)
+  if forward is :draft(_) { return @move(first, second, now) }
+  if back is :draft(_) { return @move(second, first, now) }
+  for name in [first, second] { _ = @new_files.swap_remove(name) }
+  @change(@named(first) + @named(second), (edit trail) => {
+    if trail.at == first {
+      trail.leave_for(second, turn)
+    } else if trail.at == second {
+      trail.leave_for(first, turn)
+    }
+
+    if forward is :recent or back is :recent { trail.lower(:contested) } else { trail.lose_sight() }
+  })
 }
 
-fn Trails.source_of(self, from: Str, to: Str) -> Source {
+fn Trails.source_of(self, from: Str, to: Str, now: MonotonicTime) -> Source {
   file = @new_files.get(from) else return :existing
   if @named(from).any(reference => @by_reference[reference].at == from) { return :existing }
-  is_named_as_draft = names.is_scratch(from) or names.name_of(from).starts_with(names.name_of(to))
-  if is_named_as_draft { :draft(file.turn) } else { :recent }
+  if names.is_scratch(from) or names.is_named_after(from, to) { return :draft(file.turn) }
+  if now - file.written <= longest_swap { :recent } else { :existing }
 }
 
 fn Trails.rebase_new_files(edit self, from: Str, to: Str) {
@@ -213,7 +226,7 @@ fn Trail.meet(edit self, path: Str, source: Source) {
     return
   }
 
-  @rewrite(@standing_of_newcomer(path, source))
+  @rewrite(if @standing is :unknown { :contested } else { @standing_of_newcomer(path, source) })
   @at = path
   @vacated = []
 }

@@ -68,6 +68,8 @@ test "a file that merely takes the name isn't a save" {
     "mv a a~, mv b a",
     "mv b a, new .t, mv .t a",
     "import a, write a",
+    "new b, exchange b a",
+    "new d/a, mv a b, mv d/a a",
     "mv linked linked~, new linked, mv linked a",
   )
 
@@ -76,7 +78,8 @@ test "a file that merely takes the name isn't a save" {
 
 test "swapping two documents' names isn't a save" {
   expect after("new b, mv b t.tmp, mv a b, mv t.tmp a") == :followed("/b")
-  expect after("exchange a b, new .t, mv .t a") == :nothing
+  expect after("exchange a b") == :nothing
+  expect after("exchange a b, new .t, mv {each("a", "b")} v1, mv .t {each("a", "b")}") == :contested
 }
 
 test "a draft that was abandoned long ago is just another file" {
@@ -85,5 +88,16 @@ test "a draft that was abandoned long ago is just another file" {
   _ = trails.note(:created("/.t"), Clock.monotonic())
   trails.forget_old_drafts(Clock.monotonic() + 2m)
   expect trails.note(:moved("/.t", "/a"), Clock.monotonic()) == ["R"]
+  expect trails.witness("R") == :contested
+}
+
+test "a later save doesn't cover up an overwrite by a file from a few seconds before" {
+  var trails = Trails.new()
+  trails.begin("R", "/a")
+  _ = trails.note(:created("/b"), Clock.monotonic())
+  for step in ["mv b a", "mv a a~", "new a"] {
+    _ = trails.note(happening_of(step), Clock.monotonic() + 3s)
+  }
+
   expect trails.witness("R") == :contested
 }
