@@ -1,0 +1,72 @@
+#!/usr/bin/env python3
+# A large collection: LINKS references (20,000 unless it's set), and as many files that aren't
+# linked. All the files are the same size, as scans often are.
+import json, os, shutil, subprocess, time
+
+program = os.environ["PROGRAM"]
+count = int(os.environ.get("LINKS", 20_000))
+top = os.path.realpath("c")
+os.environ["CATALOG_HOME"] = "home"
+os.mkdir("home")
+with open("home/folders.json", "w") as config:
+    json.dump({"folders": [top]}, config)
+
+
+def run(*arguments, input=None, code=0):
+    began = time.monotonic()
+    done = subprocess.run([program, *arguments], input=input, capture_output=True, text=True)
+    print(f"{arguments[0]}: {time.monotonic() - began:.1f} s")
+    assert done.returncode == code, done.stderr
+    return done.stdout
+
+
+def path(wing, number, name="scan"):
+    return f"{top}/{wing}/{number // 100}/{name}{number}.tif"
+
+
+def expect_all_at(wing, name="scan"):
+    lines = run("list").splitlines()
+    assert lines == [f"R{n}\tfound\t{path(wing, n, name)}" for n in range(count)], lines[:3]
+
+
+for wing in ["east", "unlinked"]:
+    for n in range(count):
+        os.makedirs(os.path.dirname(path(wing, n)), exist_ok=True)
+        with open(path(wing, n), "w") as file:
+            file.write(f"{wing} {n}".ljust(30))
+
+run("import", input="".join(f"R{n}\t{path('east', n)}\n" for n in range(count)))
+assert run("where", "R7") == path("east", 7) + "\n"
+
+print("A folder is moved with no watcher.")
+os.rename(f"{top}/east", f"{top}/west")
+expect_all_at("west")
+
+print("It's copied and deleted, as in a move to another disk.")
+shutil.copytree(f"{top}/west", f"{top}/north")
+shutil.rmtree(f"{top}/west")
+expect_all_at("north")
+
+watcher = subprocess.Popen([program, "watch"], stdout=subprocess.DEVNULL, stderr=subprocess.PIPE)
+try:
+    assert b"watching" in watcher.stderr.readline()
+    run("scan")
+
+    print("Every file is renamed under the watcher, and then every folder.")
+    for n in range(count):
+        os.rename(path("north", n), path("north", n, "plate"))
+    os.mkdir(f"{top}/south")
+    time.sleep(1)
+    for folder in os.listdir(f"{top}/north"):
+        os.rename(f"{top}/north/{folder}", f"{top}/south/{folder}")
+    run("scan")
+    expect_all_at("south", "plate")
+
+    print("Everything is deleted.")
+    shutil.rmtree(f"{top}/south")
+    assert run("review", code=3).count("is missing") == count
+    with open(f"/proc/{watcher.pid}/status") as status:
+        print(*(line.strip() for line in status if line.startswith("VmHWM")))
+finally:
+    watcher.kill()
+    watcher.wait()
