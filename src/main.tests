@@ -380,3 +380,13 @@ test "whatever staff do, no reference is on the wrong file" (steps: List<staff.S
 test "the watcher follows any mix of renames and saves" (steps: List<staff.Step>) with scenarios {
   reorganize(steps.filter(step => step is not :upset(_)))
 }
+
+test "a copy of the recorded version, put in its place, counts as a restore" with scenarios {
+  reorganize([
+    :upset(:kill_or_start_watcher),
+    :upset(:duplicate(0, 2)),
+    :save(0, :swaps_draft_in),
+    :rename(0, 5),
+    :rename(2, 0),
+  ])
+}

@@ -26,7 +26,7 @@ pub type Upset =
 // Documents 0 to 2 are linked, each by its number.
 pub type Museum {
   documents: List<Int?> = [0, 1, none, 2, 3, none],  // The document in each place.
-  last_contents: Map<Int, Text> = Map(),
+  saved_unseen: Set<Int> = Set(),                    // Since the last check, and with no watcher.
   folders: List<Text> = ["east", "west"],
   watcher: HostProcess? = none,
   count: Int = 10,
@@ -60,9 +60,7 @@ fn Museum.next_number(edit self) -> Int {
 }
 
 fn Museum.next_version(edit self, document: Int) -> Text {
-  contents = "document {document}, version {@next_number()}"
-  @last_contents[document] = contents
-  contents
+  "document {document}, version {@next_number()}"
 }
 
 fn Museum.start_watcher(edit self) {
@@ -120,7 +118,9 @@ fn Museum.save(edit self, place: Place, editor: Editor) {
   // With no watcher, a save that leaves the old inode is only told from a rename by the new file
   // at the recorded name. Other moves can hide that from any program (see NOTES.md).
   if @watcher is none and editor is :keeps_versions { @check() }
-  contents = @next_version(@documents[place] else return)
+  document = @documents[place] else return
+  contents = @next_version(document)
+  if @watcher is none { @saved_unseen.add(document) }
   version: Path = "{@folder(place)}/version {@next_number()}"
   path = @path(place)
   draft: Path = "{@folder(place)}/.draft"
@@ -128,7 +128,7 @@ fn Museum.save(edit self, place: Place, editor: Editor) {
     :in_place => write(path, contents)
     :swaps_draft_in => act(() => io.save(path, contents))
     :sets_backup_aside => {
-      if @documents[place] == 3 { @has_remade_unlinked = true }
+      if document == 3 { @has_remade_unlinked = true }
       act(() => io.rename(path, "{path}~"))
       write(path, contents)
     }
@@ -200,8 +200,12 @@ pub fn Museum.check(edit self) {
       else panic("{document} is on the backup {path}")
     if @documents[place] == document { continue }
 
-    // An identical copy may stand in for a document, but only for one that no longer exists.
-    expect not @documents.has(document) and read_file(path) == @last_contents[document]
+    // A copy of it may stand in for a document, but only once the recorded file no longer exists.
+    expect not @documents.has(document) or @saved_unseen.has(document)
+    expect read_file(path)?.starts_with("document {document},") == true
+    if @documents.find(document) is some(stray) { @documents[stray] = @next_number() }
     @documents[place] = document
   }
+
+  @saved_unseen.clear()
 }
