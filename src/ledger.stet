@@ -35,6 +35,16 @@ pub data Link { file: Sighting, status: Status, history: List<Entry> }
 pub data Finding { reference: Text, examined: Link, verdict: Verdict, candidates: List<Sighting> }
 
 pub type Ledger { pub readonly links: Map<Text, Link> = Map() }
+  // No reference is ever dropped, and its history only grows.
+  claim every method { keeps_history(old self, self) }
+
+spec fn keeps_history(before: Ledger, after: Ledger) -> Bool {
+  every reference, link in before.links {
+    after.links.get(reference) is some(later)
+      and later.history.size >= link.history.size
+      and later.history[..link.history.size] == link.history
+  }
+}
 
 pub Ledger is Bytes { is_saved = true }
 
@@ -51,6 +61,8 @@ pub fn Link.files(self) -> List<Sighting> {
 
 // Records the registrar's own word that `reference` belongs to `file`.
 pub fn Ledger.confirm(edit self, reference: Reference, file: Sighting, now: Moment) {
+  claim @links.get(reference) is some(link) and link.file == file and link.status is :found
+
   edit link = @links.get_or_insert(reference, Link { file, status: :found, history: [] })
   event: Event = if link.status is :in_doubt(_, _) { :chosen } else { :linked }
   link.file = file
@@ -82,18 +94,40 @@ pub fn Finding.is_news(self) -> Bool {
 
 // Acts on a finding, unless the registrar has changed the link since it was examined.
 pub fn Ledger.apply(edit self, finding: Finding, now: Moment) {
+  claim every reference, link in old @links {
+    if reference != finding.reference or link != finding.examined { @links.get(reference) == link }
+  }
+
+  // A reference never changes its path in silence.
+  claim every reference, link in old @links {
+    @links.get(reference) is some(later)
+      and (later.file.path == link.file.path
+        or (later.history.size > link.history.size
+          and later.history[later.history.size - 1].path == later.file.path))
+  }
+
   if edit @links.get(finding.reference) is some(link) and link == finding.examined {
     link.apply(finding, now)
   }
 }
 
 fn Link.apply(edit self, finding: Finding, now: Moment) {
+  claim @history.size >= old @history.size and @history[..old @history.size] == old @history
+  claim @file.path == old @file.path
+    or (@history.size > old @history.size and @history[@history.size - 1].path == @file.path)
+
   match finding.verdict {
     :follow(file, basis) => {
       events = @events_on_way_to(file, basis)
       @file = file
       @status = :found
-      for event in events { @note(event, now) }
+      for count, event in events {
+        invariant @file.path == file.path and @history.size == old @history.size + count
+        invariant @history[..old @history.size] == old @history
+        invariant count == 0 or @history[@history.size - 1].path == file.path
+
+        @note(event, now)
+      }
     }
     :ask(doubt) => {
       if @doubt() is none { @note(:questioned(doubt), now) }

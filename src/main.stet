@@ -35,6 +35,9 @@ data Relink {
 Options is cli.Cli { command as "COMMAND" }
 Command is cli.Cli { locate as "where", import_links as "import" }
 
+// The registrar is never told that a link is made until the ledger has been saved.
+claim before commands.Catalog.confirm(_, _, _) { Store.change returned _ }
+
 data Config is Json { folders: Folders }
 type Folders = List<Path> where not it.is_empty(), "has to list at least one folder"
 

@@ -58,10 +58,117 @@ pub type Verdict = follow(Sighting, Basis) | ask(Doubt) | missing
 // `known` is the reference's file as it was last recorded, and `open` is the question that the
 // registrar has yet to answer about it.
 pub fn decide(known: Sighting, open: Doubt?, evidence: Evidence) -> Verdict {
+  spec leads = evidence.leads
+  spec is_unwatched = evidence.witness is :nothing
+
+  // Only a file that was found is followed, and never another reference's or one named as a backup.
+  claim if result is :follow(file, _) {
+    any lead in leads { lead.file == file }
+  }
+
+  claim if result is :follow(file, _) and open is none {
+    every lead in leads {
+      if lead.file == file { not lead.is_anothers_file and not lead.has_anothers_contents }
+    }
+  }
+
+  claim if result is :follow(file, _) and file.path != known.path and names.is_scratch(file.path) {
+    names.name_of(file.path) == names.name_of(known.path)
+  }
+
+  // An inode number never carries a reference by itself. It takes the birth time, the contents, or
+  // the file's own place with the original left beside it as a backup.
+  claim if is_unwatched and result is :follow(file, _) {
+    shares_birth(file, known)
+      or shares_contents(file, known)
+      or (shares_place(file, known) and any lead in leads {
+        (shares_birth(lead.file, known) or shares_contents(lead.file, known))
+          and names.is_backup_of(lead.file.path, file.path)
+      })
+  }
+
+  // Two copies are the registrar's to choose between, unless one has the file's inode or place.
+  claim if is_unwatched
+      and leads.size >= 2
+      and every lead in leads { is_stranger(lead.file, known) } {
+    result is :ask(_)
+  }
+
+  // Nothing answers a question for her, other than the unchanged file coming back to its path.
+  claim if open is some(doubt) {
+    result == :ask(doubt)
+      or (result is :follow(file, _)
+        and file.path == known.path
+        and shares_inode(file, known)
+        and shares_contents(file, known))
+  }
+
+  // A save that was watched goes to the new document, whatever has become of the old one.
+  claim every saved in leads {
+    if open is none
+        and are_free(leads)
+        and have_own_paths(leads)
+        and evidence.witness == :saved(saved.file.path)
+        and not shares_inode(saved.file, known)
+        and not names.is_scratch(saved.file.path) {
+      result == :follow(saved.file, :watched_save)
+    }
+  }
+
+  // A moved file is followed, edited or not, however many copies there are in other places.
+  claim every moved in leads {
+    if open is none
+        and is_unwatched
+        and are_free(leads)
+        and have_own_paths(leads)
+        and moved.file.stamp.identity == known.stamp.identity
+        and shares_birth(moved.file, known)
+        and not names.is_scratch(moved.file.path)
+        and every other in leads { other == moved or is_stranger(other.file, known) } {
+      result == :follow(moved.file, :same_file)
+    }
+  }
+
+  claim (result is :missing) == (open is none and leads.is_empty())
+
   if open is some(doubt) { return await_answer(known, doubt, evidence.leads) }
   verdict = match_by_witness(known, evidence) else match_by_search(known, evidence)
   if verdict is :follow(file, _) and is_anothers(file, evidence.leads) { return :ask(:anothers) }
   verdict
+}
+
+// The claims' own terms. They read the recorded facts, and none of the tests that the code applies.
+spec fn shares_inode(file: Sighting, known: Sighting) -> Bool {
+  file.stamp.identity.inode == known.stamp.identity.inode
+}
+
+spec fn shares_birth(file: Sighting, known: Sighting) -> Bool {
+  shares_inode(file, known)
+    and known.stamp.identity.born is not none
+    and file.stamp.identity.born == known.stamp.identity.born
+}
+
+spec fn shares_contents(file: Sighting, known: Sighting) -> Bool {
+  file.fingerprint.whole == known.fingerprint.whole
+}
+
+spec fn shares_place(file: Sighting, known: Sighting) -> Bool {
+  file.path == known.path
+    or (file.folder == known.folder and names.name_of(file.path) == names.name_of(known.path))
+}
+
+spec fn is_stranger(file: Sighting, known: Sighting) -> Bool {
+  not shares_inode(file, known) and not shares_place(file, known)
+}
+
+spec fn are_free(leads: [Lead]) -> Bool {
+  every lead in leads { not lead.is_anothers_file and not lead.has_anothers_contents }
+}
+
+spec fn have_own_paths(leads: [Lead]) -> Bool {
+  every i in 0..leads.size {
+    every j in 0..i { leads[i].file.path != leads[j].file.path }
+  }
 }
 
 // A question outlives its rivals, since the one that remains needn't be the right one. It's only

@@ -24,6 +24,8 @@ pub fn Store.load(self) -> Ledger {
 
 // Every change goes through here, and is durable when this returns.
 pub fn Store.change<E>(self, change: fn(edit Ledger) fails E) -> Ledger {
+  claim if succeeds { io.save(durable: true) returned _ }
+
   _lock = io.lock("{@folder}/")
   var ledger = @load()
   change(edit ledger)
