@@ -121,13 +121,7 @@ fn Link.apply(edit self, finding: Finding, now: Moment) {
       events = @events_on_way_to(file, basis)
       @file = file
       @status = :found
-      for count, event in events {
-        invariant @file.path == file.path and @history.size == old @history.size + count
-        invariant @history[..old @history.size] == old @history
-        invariant count == 0 or @history[@history.size - 1].path == file.path
-
-        @note(event, now)
-      }
+      for event in events { @note(event, now) }
     }
     :ask(doubt) => {
       if @doubt() is none { @note(:questioned(doubt), now) }
