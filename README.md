@@ -44,15 +44,15 @@ These hold for any evidence that the matching is given. Gathering that evidence 
 from inotify is only tested, and so is knowing which names are backups'.
 - With no word from the watcher, an inode number never carries a reference by itself. It takes the
   birth time, the contents, or the file's own place with the original left as its backup.
-- With no word from the watcher, two copies that have neither the file's inode nor its place always
-  mean a question.
+- With no word from the watcher, she's always asked if all that's found is two or more copies that
+  have neither the file's inode nor its place.
 - Matching never answers an open question, unless the file's inode and contents are back at its path.
-- A reference is never moved to a new name of the kind that backups have, or to a file that the
+- Matching never moves a reference to a new name of the kind that backups have, or to a file that the
   evidence says is another reference's.
-- If no question is open and no other reference's file is involved, a watched save goes to the new
-  document, and a file with the recorded inode and birth time is followed however many copies there
-  are in other places. The exceptions are names like a backup's, and cases with a second name for the
-  inode or a newcomer in the old place, which are only tested.
+- A watched save to a new inode goes to the new document. An unwatched move is followed by inode and
+  birth time, however many copies there are in other places. Both hold if no question is open, no
+  other reference's file is involved, and the name isn't like a backup's. Unwatched saves, and moves
+  that leave a hard link or a newcomer in the old place, are only tested.
 
 And of the ledger:
 - None of its operations drops a reference or rewrites history, and a verdict never changes a path

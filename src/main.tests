@@ -320,6 +320,7 @@ test "a crash loses no choice" with scenarios {
 }
 
 test "a crash during a scan loses no link" with scenarios {
+  set_time_limit(120s)
   with_museum(() => {
     link_all()
     move("photos/pottery", "photos/ceramics")
