@@ -12,7 +12,7 @@ fn backup_at(path: Str) -> Sighting {
   backup
 }
 
-// What a move to another disk leaves.
+// A new copy on another disk, with the report's time.
 fn copy_at(path: Str, inode: Int = 9) -> Sighting {
   var made = on_device(file(path, inode, "cracked", born: 200), 2)
   made.stamp.modified = report().stamp.modified
@@ -78,9 +78,9 @@ test "a restored file keeps its reference" {
     == :follow(restored, :same_place_and_contents)
 }
 
-test "a move to another disk is followed, unless there may be a second copy" {
-  only = copy_at("/d/report.txt")
-  expect verdict_on([only]) == :follow(only, :only_copy)
+test "a copy in another place is a question, even if it's alone and has the same name and time" {
+  only = on_device(copy_at("/d/report.txt"), each(1, 2))
+  expect verdict_on([only]) == :ask(:copies)
   expect verdict_on([only, copy_at("/e/report.txt", 10)]) == :ask(:copies)
   expect decide(report(), none, Evidence { ..evidence_of([only]), is_complete: false })
     == :ask(:copies)
