@@ -17,6 +17,8 @@ class Museum:
         self.is_calm, self.watcher = seed % 2 == 0, None
         self.places, self.contents, self.last_move = {}, {}, None
         self.erased = set()  # The documents whose inodes have been replaced with no watcher.
+        # Where each linked document was last found, and wherever a watcher may have followed it.
+        self.own_places = {document: set() for document in linked}
         for folder in self.folders + [f"{top}/home"]:
             os.makedirs(folder)
         with open(f"{top}/home/folders.json", "w") as config:
@@ -59,7 +61,7 @@ class Museum:
     def step(self):
         steps = ["rename", "rename", "folder", "edit", "swap", "backup", "pause"]
         if not self.is_calm:
-            steps += ["replace", "duplicate", "watcher"]
+            steps += ["replace", "delete", "duplicate", "copy", "watcher"]
         step, document = self.random.choice(steps), self.random.choice(list(self.places))
         place = self.places[document]
         path = self.path(place)
@@ -68,6 +70,7 @@ class Museum:
             free = self.free_place()
             if self.last_move != (free, place):  # inotify would report that as an exchange.
                 os.rename(path, self.path(free))
+                self.note_move(document, place, free)
                 self.places[document], self.last_move = free, (place, free)
         elif step == "folder":
             name = f"{self.top}/c/wing {self.number()}"
@@ -93,13 +96,26 @@ class Museum:
             stranger = self.number()
             self.places[stranger] = self.random.choice([place, self.free_place()])
             self.write(stranger, self.path(self.places[stranger]))
-        elif step == "duplicate" and len(self.places) < 13:
+        elif step == "delete" and len(self.places) > 6:
+            os.remove(path)
+            del self.places[document]
+        elif step in ("duplicate", "copy") and len(self.places) < 13:
             twin, free = self.number(), self.free_place()
+            same_name = free // 5 * 5 + place % 5
+            if step == "copy" and same_name not in self.places.values():
+                free = same_name
             subprocess.check_call(["cp", "-p", path, self.path(free)])
             self.places[twin], self.contents[twin] = free, self.contents[document]
         elif step == "watcher":
             self.check()
             self.start_or_kill_watcher()
+
+    # A watcher may follow a document itself, or once that's gone, a copy that has restored it.
+    def note_move(self, moved, place, destination):
+        for document, places in self.own_places.items():
+            may_be_followed = moved == document or document not in self.places
+            if self.watcher and may_be_followed and place in places:
+                places.add(destination)
 
     def check(self):
         at = {self.path(place): document for document, place in self.places.items()}
@@ -108,8 +124,10 @@ class Museum:
             document = int(name)
             if state != "found":
                 assert not self.is_calm and state in ("missing", "in doubt"), line
-            elif at.get(path) != document:
-                # A copy of it may stand in for a document whose file no longer exists.
+                continue
+            if at.get(path) != document:
+                # A copy may restore a document whose file is gone, but only in its own place.
+                assert path in map(self.path, self.own_places[document]), line
                 assert document not in self.places or document in self.erased, line
                 assert self.contents.get(at.get(path), "").startswith(f"document {document},"), line
                 twin, stray = at[path], self.places.pop(document, None)
@@ -118,6 +136,7 @@ class Museum:
                 self.contents[twin] = "a stray"
                 if stray is not None:
                     self.places[twin] = stray
+            self.own_places[document] = {self.places[document]}
         self.erased.clear()
 
 

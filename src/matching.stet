@@ -60,6 +60,7 @@ pub type Verdict = follow(Sighting, Basis) | ask(Doubt) | missing
 pub fn decide(known: Sighting, open: Doubt?, evidence: Evidence) -> Verdict {
   spec leads = evidence.leads
   spec is_unwatched = evidence.witness is :nothing
+  spec saved_path = path_saved_at(evidence.witness)
 
   // Only a file that was found is followed, and never another reference's or one named as a backup.
   claim if result is :follow(file, _) {
@@ -76,21 +77,27 @@ pub fn decide(known: Sighting, open: Doubt?, evidence: Evidence) -> Verdict {
     names.name_of(file.path) == names.name_of(known.path)
   }
 
+  // A reference never goes to a copy in another place. If it goes to any file but the original,
+  // that one is in the original's place, or the watcher saw it saved.
+  claim if result is :follow(file, _) {
+    may_be_original(file, known) or shares_place(file, known) or saved_path == file.path
+  }
+
   // An inode number never carries a reference by itself. It takes the birth time, the contents, or
   // the file's own place with the original left beside it as a backup.
   claim if is_unwatched and result is :follow(file, _) {
     shares_birth(file, known)
-      or shares_contents(file, known)
+      or (shares_contents(file, known) and not is_stranger(file, known))
       or (shares_place(file, known) and any lead in leads {
         (shares_birth(lead.file, known) or shares_contents(lead.file, known))
           and names.is_backup_of(lead.file.path, file.path)
       })
   }
 
-  // Two copies are the registrar's to choose between, unless one has the file's inode or place.
-  claim if is_unwatched
-      and leads.size >= 2
-      and every lead in leads { is_stranger(lead.file, known) } {
+  // If all that's found is one or more copies in other places, the registrar is asked.
+  claim if not leads.is_empty() and every lead in leads {
+    is_stranger(lead.file, known) and saved_path != lead.file.path
+  } {
     result is :ask(_)
   }
 
@@ -116,6 +123,18 @@ pub fn decide(known: Sighting, open: Doubt?, evidence: Evidence) -> Verdict {
   }
 
   // A moved file is followed, edited or not, however many copies there are in other places.
+  claim every moved in leads {
+    if open is none
+        and evidence.witness == :followed(moved.file.path)
+        and are_free(leads)
+        and have_own_paths(leads)
+        and moved.file.stamp.identity == known.stamp.identity
+        and not names.is_scratch(moved.file.path) {
+      result == :follow(moved.file, :watched)
+    }
+  }
+
+  // So is one that was moved unwatched, if it has a birth time.
   claim every moved in leads {
     if open is none
         and is_unwatched
@@ -146,6 +165,15 @@ spec fn shares_birth(file: Sighting, known: Sighting) -> Bool {
   shares_inode(file, known)
     and known.stamp.identity.born is not none
     and file.stamp.identity.born == known.stamp.identity.born
+}
+
+// With no birth time, the inode has to be on the same disk.
+spec fn may_be_original(file: Sighting, known: Sighting) -> Bool {
+  shares_birth(file, known) or file.stamp.identity == known.stamp.identity
+}
+
+spec fn path_saved_at(witness: Witness) -> Text? {
+  if witness is :saved(path) | :swapped(path) { path } else { none }
 }
 
 spec fn shares_contents(file: Sighting, known: Sighting) -> Bool {

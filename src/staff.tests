@@ -33,6 +33,9 @@ pub type Museum {
   is_upset: Bool = false,
   has_remade_unlinked: Bool = false,
   last_move: (Place, Place)? = none,
+
+  // Where each linked document was last found, and wherever a watcher may have followed it since.
+  own_places: List<Set<Place>> = [Set(), Set(), Set()],
 }
 
 pub fn Museum.open() -> Museum {
@@ -104,6 +107,7 @@ pub fn Museum.take_step(edit self, step: Step) {
 fn Museum.move(edit self, from: Place, to: Place) {
   if from == to or @documents[from] is none { return }
   act(() => io.rename(@path(from), @path(to)))
+  @note_move(from, to)
   @documents[to] = @documents[from].take()
 
   // inotify reports a rename that's undone at once just as it does an exchange.
@@ -112,6 +116,15 @@ fn Museum.move(edit self, from: Place, to: Place) {
 
   // An unlinked file that has just been made anew could be an editor's draft.
   if @documents[to] == 3 and @has_remade_unlinked { @is_upset = true }
+}
+
+// A watcher may follow the document itself, or once that's gone, a copy that has restored it.
+fn Museum.note_move(edit self, from: Place, to: Place) {
+  if @watcher is none { return }
+  for document in 0..3 {
+    may_be_followed = @documents[from] == document or not @documents.has(document)
+    if may_be_followed and @own_places[document].has(from) { @own_places[document].add(to) }
+  }
 }
 
 fn Museum.save(edit self, place: Place, editor: Editor) {
@@ -160,6 +173,8 @@ fn Museum.upset(edit self, upset: Upset) {
     :exchange(first, second) => {
       if first == second or @documents[first] is none or @documents[second] is none { return }
       act(() => { _ = io.swap(@path(first), @path(second)) })
+      @note_move(first, second)
+      @note_move(second, first)
       @documents.swap(first, second)
     }
     :duplicate(from, to) => {
@@ -198,9 +213,11 @@ pub fn Museum.check(edit self) {
 
     place = List.filled_by(6, at => at).find_where(at => path == "/here/{@path(at)}")
       else panic("{document} is on the backup {path}")
+    own_places = replace(edit @own_places[document], Set.of([place]))
     if @documents[place] == document { continue }
 
-    // A copy of it may stand in for a document, but only once the recorded file no longer exists.
+    // A copy may restore a document, but only in its own place, and once the recorded file is gone.
+    expect own_places.has(place)
     expect not @documents.has(document) or @saved_unseen.has(document)
     expect read_file(path)?.starts_with("document {document},") == true
     if @documents.find(document) is some(stray) { @documents[stray] = @next_number() }
