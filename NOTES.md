@@ -1,19 +1,12 @@
 # Notes
 
 ## Open questions
-- **A save that nobody watched, and that left no backup.** All that can be seen afterward is a new
-  file at the old name, just as if the document had been deleted and its name given to another.
-  Reports made from one template look alike, so similar contents wouldn't settle it either. The
-  registrar is asked, and the new file is offered to her.
-- **A lone identical copy.** The spec gives her the choice between two copies, and doesn't say what
-  to do with one. It's followed only if it looks like a restore or a move between disks (see below).
-  So a reference whose file is gone can go to a byte-for-byte copy that was made for another purpose.
-- **An unwatched save combined with a rename** can leave the disk exactly as something else would,
-  and then rule 1 or 4 can break. Asking would mean asking about every unwatched rename or backup.
-  - If the backup has an ordinary name, such as `version 2`, and the document was also renamed, it
-    looks like a plain rename. The reference follows the original, which is the old version.
-  - If the document was moved away, and an unrelated file made within a minute of the save took its
-    name, that file looks like the saved document.
+- **Should a question close by itself in more cases?** Say that a file with a copy elsewhere is gone
+  for long enough that she's asked. If it then comes back under another path, or a copy is put in
+  its place, the question stays open by rule 3, and that file is offered to her. With no copy
+  elsewhere it would only have been missing, and would be followed.
+- **A copy that the disk reports as the original** looks like a moved file, so rules 8 and 9 can't
+  both be kept for it, and it's followed. README.md gives the two ways that this can happen.
 
 ## What must always hold
 1. A reference never slides silently onto the wrong file.
@@ -23,6 +16,11 @@
 5. A link that she was told is confirmed survives any crash, and so does its history.
 6. A reference follows its file through renames and folder moves, whether or not they were watched.
 7. The collection is only ever read.
+8. A reference never goes to a copy in another place unless the registrar chooses it.
+9. A file that was only renamed or moved on its own disk is followed without a question, however
+   many copies it has elsewhere.
+
+The limits in README.md are the only exceptions to rules 1, 4 and 8.
 
 ## Other rules
 Following a file
@@ -35,11 +33,11 @@ Following a file
 - Unwatched, a save is recognized if the original is beside the new file as its backup, and was set
   aside within a minute of the new file's making. src/names.stet lists the names of drafts and backups.
 - If the file is gone, one with the same contents in its place counts as a restore.
-- Failing that, a copy is followed only if it's the only one, is new, has the same name and time, no
-  other reference has those contents, and the whole collection could be read.
 - Several references may share a file. Symbolic links inside the collection aren't followed.
 
 Asking
+- An unwatched save that leaves no backup is a question, and the new file is offered. It looks just
+  as if the document had been deleted and its name given to another.
 - She's asked if a file is renamed like a backup with no new document, or is overwritten with the
   contents of another reference's file.
 - A question stays open until she answers, or the file is back unchanged at its path. Its candidates
@@ -56,5 +54,6 @@ Timing
 
 The ledger
 - A damaged ledger is reported, and never overwritten. If the watcher can't save, it keeps trying.
+- A link whose history says "moved by copying" stays on that copy. No new entry says that.
 - A reference can't be empty, have control characters, or begin or end with a space.
 - `where` prints a path's exact bytes. Other commands replace control characters and invalid bytes.

@@ -20,11 +20,7 @@ pub type Examiner {
 }
 
 // The files of one size, by their samples, and then by their whole contents once they've been read.
-type Samples {
-  unread: Map<Digest, List<Text>> = Map(),
-  read: Map<Digest, List<Sighting>> = Map(),
-  is_complete: Bool = true,
-}
+type Samples { unread: Map<Digest, List<Text>> = Map(), read: Map<Digest, List<Sighting>> = Map() }
 
 // Whether the link's file is just as it was recorded. This reads none of it.
 pub fn is_in_place(link: Link, collection: Collection) -> Bool {
@@ -47,7 +43,7 @@ pub fn Examiner.new(collection: Collection, ledger: Ledger) -> Examiner {
 // Returns a finding if it takes no search: the file is at its path, or where the watcher saw it go.
 pub fn Examiner.glance(edit self, reference: Str, link: Link, witness: Witness) -> Finding? {
   file = try @sight(witness.path() else link.file.path)
-  finding = @finding(reference, link, [file], witness, is_complete: false)
+  finding = @finding(reference, link, [file], witness)
   :follow(_, basis) = finding.verdict else return none
   is_unmoved = basis is :same_file and file.path == link.file.path
   if is_unmoved or basis is :watched | :watched_save { finding } else { none }
@@ -62,7 +58,7 @@ pub fn Examiner.search(
   survey: Survey,
 ) -> Finding {
   known = link.file
-  var files = @in_place_of(known, survey), is_complete = survey.covers(known)
+  var files = @in_place_of(known, survey)
   if witness.path() is some(path) and @sight(path) is some(file) { files.push(file) }
   for sought in link.files() { files.append(@with_inode_of(sought, survey)) }
 
@@ -72,13 +68,8 @@ pub fn Examiner.search(
     if @sight(document) is some(file) { files.push(file) }
   }
 
-  if originals.is_empty() {
-    (copies, has_read_all) = @copies_of(known, survey)
-    files.append(copies)
-    is_complete = is_complete and has_read_all
-  }
-
-  @finding(reference, link, files, witness, is_complete)
+  if originals.is_empty() { files.append(@copies_of(known, survey)) }
+  @finding(reference, link, files, witness)
 }
 
 fn Examiner.finding(
@@ -87,13 +78,11 @@ fn Examiner.finding(
   link: Link,
   files: [Sighting],
   witness: Witness,
-  is_complete: Bool,
 ) -> Finding {
   var candidates = files.sorted_by(file => file.path[..])
   candidates.dedup_by(file => file.path[..])
   leads = candidates.map(file => @lead(file, link.file))
-  evidence = Evidence { leads, witness, is_complete, has_twin: @has_linked_twin(link.file) }
-  verdict = matching.decide(link.file, link.doubt(), evidence)
+  verdict = matching.decide(link.file, link.doubt(), Evidence { leads, witness })
   Finding { reference, examined: link, verdict, candidates }
 }
 
@@ -135,35 +124,26 @@ fn Examiner.with_inode_of(edit self, known: Sighting, survey: Survey) -> List<Si
   files
 }
 
-// Also returns whether every file that might be a copy could be read.
-fn Examiner.copies_of(edit self, known: Sighting, survey: Survey) -> (List<Sighting>, Bool) {
+// Leaves out any file that can't be read.
+fn Examiner.copies_of(edit self, known: Sighting, survey: Survey) -> List<Sighting> {
   size = known.stamp.size
   var samples = @samples_by_size.swap_remove(size) else @sample(survey.files_of_size(size))
   for path in (samples.unread.swap_remove(known.fingerprint.sample) else []) {
-    sighted = @sight(path) catch _ {
-      samples.is_complete = false
-      continue
-    }
-
+    sighted = @sight(path) catch _ { continue }
     if sighted is some(file) {
       samples.read.get_or_insert(file.fingerprint.whole, []).push(file)
     }
   }
 
   copies = copy (samples.read.get(known.fingerprint.whole)?.first_items(max_copies) else [])
-  is_complete = samples.is_complete
   @samples_by_size[size] = samples
-  (copies, is_complete)
+  copies
 }
 
 fn Examiner.sample(self, paths: [Text]) -> Samples {
   var samples = Samples {}
   for path in paths {
-    sampled = @collection.open(path)?.sample() catch _ {
-      samples.is_complete = false
-      continue
-    }
-
+    sampled = @collection.open(path)?.sample() catch _ { continue }
     if sampled is some(digest) { samples.unread.get_or_insert(digest, []).push(path) }
   }
 

@@ -74,10 +74,10 @@ test "a file that's been overwritten is offered wherever its folder has gone" {
   expect summary(finding) == "replaced: ceramics/vase"
 }
 
-test "a survey doesn't vouch for a collection that it can't all read" {
+test "a survey reports a folder that it can't read" {
   vase = (museum().open("/here/c/pottery/vase") else panic("the disk starts with it")).read()
-  expect Survey.of(museum(), [vase]).covers(vase)
-  expect not Survey.of(Collection.new(["/here/c", "/here/unplugged"]), [vase]).covers(vase)
+  expect Survey.of(museum(), [vase]).failures.is_empty()
+  expect Survey.of(Collection.new(["/here/c", "/here/unplugged"]), [vase]).failures.size == 1
 }
 
 test "a survey counts the top among the folders" {

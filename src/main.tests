@@ -2,6 +2,8 @@
 // scripts in test/ use a real disk.
 import io
 import tasks
+import ./ledger { Finding }
+import ./matching
 import ./names
 import ./staff { act, write }
 import server/scenarios {
@@ -309,6 +311,30 @@ test "a question waits for her, and its candidates are followed meanwhile" with 
     move("reports/two.txt", "photos/second.txt")
     expect run_command("where R").exit_code == 3
     _ = run_ok("choose R photos/second.txt")
+  })
+}
+
+// Saves what a release that followed lone copies would have.
+fn record_move_by_copying(reference: Str, path: Str) {
+  copied = Collection.new(["/here/photos"]).open(path) else panic("the copy has been made")
+  verdict: matching.Verdict = :follow(copied.read(), :only_copy)
+  _ = Store.open("home/saved").change((edit saved) => {
+    examined = saved.links[reference]
+    saved.apply(Finding { reference, examined, verdict, candidates: [] }, Clock.now())
+  })
+}
+
+test "a link that was moved by copying keeps its file and its history" with scenarios {
+  with_museum(() => {
+    link_all()
+    write("photos/vase.jpg", "a vase")
+    act(() => io.remove("photos/pottery/vase.jpg"))
+    act(() => record_move_by_copying("V", "/here/photos/vase.jpg") catch e { panic("{e}") })
+    expect run_ok("scan") == "" and place_of("V") == "photos/vase.jpg"
+    expect events_of("V") == [
+      "linked by the registrar",
+      "moved by copying: the only file with the same name, time and contents",
+    ]
   })
 }
 

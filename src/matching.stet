@@ -22,12 +22,7 @@ pub type Witness =
   | swapped(Text)   // A file was put at this path, and only its times can say whether by a save.
   | contested       // Another file took its name, and not in the way that a save does.
 
-pub data Evidence {
-  leads: List<Lead>,
-  witness: Witness = :nothing,
-  is_complete: Bool = true,  // The whole collection could be read, so there are no other leads.
-  has_twin: Bool = false,  // Another reference's file has, or had, the same contents as this one's.
-}
+pub data Evidence { leads: List<Lead>, witness: Witness = :nothing }
 
 // Why a reference goes to a file.
 pub type Basis =
@@ -36,7 +31,7 @@ pub type Basis =
   | watched_save
   | backup_left
   | same_place_and_contents
-  | only_copy
+  | only_copy  // No verdict gives this, but saved histories may have it.
 
 pub table Basis.is_new_inode(self) -> Bool {
   :same_file or :watched => false
@@ -249,7 +244,7 @@ fn match_by_search(known: Sighting, evidence: Evidence) -> Verdict {
   // If the watcher saw another file take the name, the original may well be a backup by now.
   is_contested = evidence.witness is :saved(_) | :swapped(_) | :contested
   match originals[..] {
-    [] => match_by_contents(known, evidence)
+    [] => match_by_contents(known, evidence.leads)
     [_] if is_contested => :ask(:name_reused)
     [original] => match_moved(known, original.file, evidence.leads)
     else => :ask(:several_names)
@@ -285,29 +280,15 @@ fn is_set_aside(file: Sighting, known: Sighting) -> Bool {
   names.is_scratch(file.path) and not file.has_name_of(known)
 }
 
-// The original is nowhere to be found.
-fn match_by_contents(known: Sighting, evidence: Evidence) -> Verdict {
-  newcomers = evidence.leads.filter(lead => lead.file.has_place_of(known))
+// The original is nowhere to be found. A copy in another place may have been made for any purpose,
+// and a move to another disk looks just the same.
+fn match_by_contents(known: Sighting, leads: [Lead]) -> Verdict {
+  newcomers = leads.filter(lead => lead.file.has_place_of(known))
   if newcomers[..] is [newcomer] and newcomer.file.has_contents_of(known) {
     return :follow(newcomer.file, :same_place_and_contents)
   }
 
   if not newcomers.is_empty() { return :ask(:replaced) }
-
-  is_uncontested = evidence.is_complete and not evidence.has_twin
-  if evidence.leads[..] is [only] and is_uncontested and is_moved_copy(only.file, known) {
-    return :follow(only.file, :only_copy)
-  }
-
-  if evidence.leads.any(lead => lead.file.has_contents_of(known)) { return :ask(:copies) }
-  if evidence.leads.is_empty() { :missing } else { :ask(:inode_alone) }
-}
-
-// A move to another disk makes a new file with the same name, time and contents. Contents alone
-// won't do: a blank form is identical to every other.
-fn is_moved_copy(file: Sighting, known: Sighting) -> Bool {
-  file.has_contents_of(known)
-    and file.has_name_of(known)
-    and file.is_newer_than(known)
-    and file.stamp.modified == known.stamp.modified
+  if leads.any(lead => lead.file.has_contents_of(known)) { return :ask(:copies) }
+  if leads.is_empty() { :missing } else { :ask(:inode_alone) }
 }

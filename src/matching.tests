@@ -82,13 +82,11 @@ test "a copy in another place is a question, even if it's alone and has the same
   only = on_device(copy_at("/d/report.txt"), each(1, 2))
   expect verdict_on([only]) == :ask(:copies)
   expect verdict_on([only, copy_at("/e/report.txt", 10)]) == :ask(:copies)
-  expect decide(report(), none, Evidence { ..evidence_of([only]), is_complete: false })
-    == :ask(:copies)
 }
 
-test "a copy that two references could claim goes to neither" {
-  evidence = Evidence { ..evidence_of([copy_at("/d/report.txt")]), has_twin: true }
-  expect decide(report(), none, evidence) == :ask(:copies)
+test "a copy that's another reference's file is a question like any other" {
+  taken = Lead { file: copy_at("/d/report.txt"), is_anothers_file: true }
+  expect decide(report(), none, Evidence { leads: [taken] }) == :ask(:copies)
 }
 
 test "a duplicate that was there all along, or that has another name or time, is a question" {
@@ -103,7 +101,7 @@ test "two names for the file are a question, unless one is the old name" {
 }
 
 test "another reference's file or contents are never taken over" {
-  taken = Lead { file: copy_at("/d/report.txt"), is_anothers_file: true }
+  taken = Lead { file: copy_at("/c/report.txt"), is_anothers_file: true }
   overwritten = Lead { file: edited(report(), "urn"), has_anothers_contents: true }
   expect decide(report(), none, Evidence { leads: [each(taken, overwritten)] }) == :ask(:anothers)
 }

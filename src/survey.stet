@@ -13,7 +13,6 @@ pub type Survey {
   by_inode: Map<Int, List<Text>> = Map(),
   folders_by_inode: Map<Int, List<Text>> = Map(),
   by_size: Map<Int, List<Text>> = Map(),
-  devices: Set<Int> = Set(),
   pub readonly failures: List<io.Error> = [],
 }
 
@@ -59,7 +58,6 @@ fn Survey.note(edit self, top: Top, entry: file_trees.WalkEntry) {
 }
 
 fn Survey.note_folder(edit self, path: Str, metadata: Metadata) {
-  @devices.add(metadata.device)
   if edit @folders_by_inode.get(metadata.inode) is some(paths) { paths.push(path) }
 }
 
@@ -72,10 +70,4 @@ pub fn Survey.files_of_size(self, size: Int) -> List<Text> { @by_size.get(size) 
 
 pub fn Survey.folders_with_inode(self, inode: Int) -> List<Text> {
   @folders_by_inode.get(inode) else []
-}
-
-// Whether `file` would have been found if it were still in the collection. It wouldn't in a folder
-// that can't be read, or on a disk that's no longer mounted.
-pub fn Survey.covers(self, file: Sighting) -> Bool {
-  @failures.is_empty() and @devices.has(file.stamp.identity.device)
 }

@@ -1,7 +1,7 @@
 #!/usr/bin/env python3
 # A large collection: LINKS references (20,000 unless it's set), and as many files that aren't
 # linked. All the files are the same size, as scans often are.
-import json, os, shutil, subprocess, time
+import json, os, re, shutil, subprocess, time
 
 program = os.environ["PROGRAM"]
 count = int(os.environ.get("LINKS", 20_000))
@@ -42,10 +42,17 @@ print("A folder is moved with no watcher.")
 os.rename(f"{top}/east", f"{top}/west")
 expect_all_at("west")
 
-print("It's copied and deleted, as in a move to another disk.")
+print("It's copied and taken away, as in a move to another disk.")
 shutil.copytree(f"{top}/west", f"{top}/north")
-shutil.rmtree(f"{top}/west")
-expect_all_at("north")
+os.rename(f"{top}/west", "away")
+offers = re.findall(r"may be  (.*) \(an identical copy", run("review", code=3))
+assert offers == [path("north", n) for n in range(count)], offers[:3]
+assert run("where", "R7", code=3) == ""
+
+print("The originals come back, and the copies are deleted.")
+os.rename("away", f"{top}/west")
+expect_all_at("west")
+shutil.rmtree(f"{top}/north")
 
 watcher = subprocess.Popen([program, "watch"], stdout=subprocess.DEVNULL, stderr=subprocess.PIPE)
 try:
@@ -54,11 +61,11 @@ try:
 
     print("Every file is renamed under the watcher, and then every folder.")
     for n in range(count):
-        os.rename(path("north", n), path("north", n, "plate"))
+        os.rename(path("west", n), path("west", n, "plate"))
     os.mkdir(f"{top}/south")
     time.sleep(1)
-    for folder in os.listdir(f"{top}/north"):
-        os.rename(f"{top}/north/{folder}", f"{top}/south/{folder}")
+    for folder in os.listdir(f"{top}/west"):
+        os.rename(f"{top}/west/{folder}", f"{top}/south/{folder}")
     run("scan")
     expect_all_at("south", "plate")
 
