@@ -78,6 +78,19 @@ test "a restored file keeps its reference" {
     == :follow(restored, :same_place_and_contents)
 }
 
+test "a file is restored in its moved folder, if a birth time shows that it's the same folder" {
+  var known = report()
+  var copied = Sighting { ..newcomer("/d/report.txt", "cracked"), folder: known.folder }
+  expect verdict_on([copied]) == :follow(copied, :same_place_and_contents)
+
+  // This may be a new folder that was given the inode of a deleted one.
+  known.folder.born = none
+  copied.folder.born = none
+  expect decide(known, none, evidence_of([copied])) == :ask(:copies)
+  copied.path = known.path
+  expect decide(known, none, evidence_of([copied])) == :follow(copied, :same_place_and_contents)
+}
+
 test "a copy in another place is a question, even if it's alone and has the same name and time" {
   only = on_device(copy_at("/d/report.txt"), each(1, 2))
   expect verdict_on([only]) == :ask(:copies)
