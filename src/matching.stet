@@ -78,6 +78,15 @@ pub fn decide(known: Sighting, open: Doubt?, evidence: Evidence) -> Verdict {
     may_be_original(file, known) or shares_place(file, known) or saved_path == file.path
   }
 
+  // Nor does a folder's inode number make another path its place. That takes the folder's birth
+  // time, the original being found in that folder, or the watcher.
+  claim if result is :follow(file, _) and file.path != known.path and saved_path != file.path {
+    (file.folder == known.folder and known.folder.born is not none) or any lead in leads {
+      may_be_original(lead.file, known)
+        and names.folder_of(lead.file.path) == names.folder_of(file.path)
+    }
+  }
+
   // An inode number never carries a reference by itself. It takes the birth time, the contents, or
   // the file's own place with the original left beside it as a backup.
   claim if is_unwatched and result is :follow(file, _) {
