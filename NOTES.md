@@ -32,7 +32,8 @@ Following a file
   2 seconds of being written. Deleting a file and making another of that name isn't a save.
 - Unwatched, a save is recognized if the original is beside the new file as its backup, and was set
   aside within a minute of the new file's making. src/names.stet lists the names of drafts and backups.
-- If the file is gone, one with the same contents in its place counts as a restore.
+- If the file is gone, one with the same contents in its place counts as a restore. On a disk with
+  no birth times it has to be at the same path, since another folder may have reused the inode.
 - Several references may share a file. Symbolic links inside the collection aren't followed.
 
 Asking

@@ -68,6 +68,8 @@ from inotify is only tested, and so is knowing which names are backups'.
   place, or on one that the watcher saw saved. The inode has to have the recorded birth time, or if
   there's none, be on the same disk. So a copy in another place is never followed, within the limits
   above.
+- A folder's inode number alone never takes a reference to another path. That takes the folder's
+  birth time, a file with the recorded inode in that folder, or a watched save.
 - If all that's found is one or more copies that have neither the file's inode nor its place, and the
   watcher saw none of them saved as the document, she's always asked.
 - With no word from the watcher, an inode number never carries a reference by itself. It takes the

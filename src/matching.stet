@@ -294,6 +294,8 @@ fn is_set_aside(file: Sighting, known: Sighting) -> Bool {
 fn match_by_contents(known: Sighting, leads: [Lead]) -> Verdict {
   newcomers = leads.filter(lead => lead.file.has_place_of(known))
   if newcomers[..] is [newcomer] and newcomer.file.has_contents_of(known) {
+    // With no birth time, a folder at another path may only have inherited the inode number.
+    if newcomer.file.path != known.path and known.folder.born is none { return :ask(:copies) }
     return :follow(newcomer.file, :same_place_and_contents)
   }
 
