@@ -20,7 +20,8 @@
 9. A file that was only renamed or moved on its own disk is followed without a question, however
    many copies it has elsewhere.
 
-The limits in README.md are the only exceptions to rules 1, 4 and 8.
+README.md gives the limits of rules 1, 4 and 8. Rule 9 gives way where a move may have been part of
+a save, and to a question that's open already.
 
 ## Other rules
 Following a file
@@ -55,6 +56,6 @@ Timing
 
 The ledger
 - A damaged ledger is reported, and never overwritten. If the watcher can't save, it keeps trying.
-- A link whose history says "moved by copying" stays on that copy. No new entry says that.
+- Older histories may say "moved by copying". Those links are kept, and followed like any other.
 - A reference can't be empty, have control characters, or begin or end with a space.
 - `where` prints a path's exact bytes. Other commands replace control characters and invalid bytes.

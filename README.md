@@ -36,8 +36,9 @@ exit code is 1 for a failure, 2 for a wrong command line or setup, and 3 if `whe
 CATALOG_HOME, which is the file to back up. NOTES.md says when a file is followed and when the
 registrar is asked.
 
-With 100,000 references among 200,000 small files, `where` takes 0.1 s, a check of all of them 3 s,
-and following all of them at once 10 s, in about 450 MB. A new or edited file is read in full.
+With 100,000 references among 200,000 small files, `where` takes 0.1 s for a file that's in place,
+`choose` 1 s, a check of all of them 4 s, and following or asking about all of them at once 10 s, in
+about 500 MB. A new or edited file is read in full.
 
 ## Copies
 If a reference's file is gone and a copy is found in another place, the registrar is asked, whatever
@@ -70,16 +71,16 @@ from inotify is only tested, and so is knowing which names are backups'.
   above.
 - A folder's inode number alone never takes a reference to another path. That takes the folder's
   birth time, a file with the recorded inode in that folder, or a watched save.
-- If all that's found is one or more copies that have neither the file's inode nor its place, and the
-  watcher saw none of them saved as the document, she's always asked.
+- If all that's found is one or more copies that have neither the file's inode nor its place, and
+  the watcher saw none of them saved as the document, she's always asked.
 - With no word from the watcher, an inode number never carries a reference by itself. It takes the
   birth time, the contents, or the file's own place with the original left as its backup.
 - Matching never answers an open question, unless the file's inode and contents are back at its path.
 - Matching never moves a reference to a new name of the kind that backups have, or to a file that the
   evidence says is another reference's.
 - A watched save to a new inode goes to the new document. A watched move is followed, and so is an
-  unwatched one by inode and birth time, however many copies there are in other places. These hold if
-  no question is open, no other reference's file is involved, and the name isn't like a backup's.
+  unwatched one by inode and birth time, however many copies there are in other places. These hold
+  if no question is open, no other reference's file is involved, and the name isn't like a backup's.
   Restores, unwatched saves, and unwatched moves that have no birth time to go by or leave a hard
   link or a newcomer in the old place, are only tested.
 
