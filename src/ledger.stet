@@ -38,11 +38,21 @@ pub type Ledger { pub readonly links: Map<Text, Link> = Map() }
   // No reference is ever dropped, and its history only grows.
   claim every method { keeps_history(old self, self) }
 
-spec fn keeps_history(before: Ledger, after: Ledger) -> Bool {
+pub spec fn keeps_history(before: Ledger, after: Ledger) -> Bool {
   every reference, link in before.links {
     after.links.get(reference) is some(later)
       and later.history.size >= link.history.size
       and later.history[..link.history.size] == link.history
+  }
+}
+
+// Whether `link` is what a finding calls for. Only a verdict to follow gives it another file.
+pub spec fn bears_out(link: Link, finding: Finding) -> Bool {
+  match finding.verdict {
+    :follow(file, _) => link.file == file and link.status is :found
+    :ask(doubt) =>
+      link.file == finding.examined.file and link.status == :in_doubt(doubt, finding.candidates)
+    :missing => link.file == finding.examined.file and link.status is :missing
   }
 }
 
@@ -62,6 +72,9 @@ pub fn Link.files(self) -> List<Sighting> {
 // Records the registrar's own word that `reference` belongs to `file`.
 pub fn Ledger.confirm(edit self, reference: Reference, file: Sighting, now: Moment) {
   claim @links.get(reference) is some(link) and link.file == file and link.status is :found
+  claim every other: Text {
+    other == reference or @links.get(other) == (old @links).get(other)
+  }
 
   edit link = @links.get_or_insert(reference, Link { file, status: :found, history: [] })
   event: Event = if link.status is :in_doubt(_, _) { :chosen } else { :linked }
@@ -72,6 +85,11 @@ pub fn Ledger.confirm(edit self, reference: Reference, file: Sighting, now: Mome
 
 // Stops following a reference, and keeps its history.
 pub fn Ledger.retire(edit self, reference: Str, now: Moment) {
+  claim @links.get(reference) is some(link) and link.status is :retired
+  claim every other: Text {
+    other == reference or @links.get(other) == (old @links).get(other)
+  }
+
   edit link = @links.get(reference) else panic("only a linked reference is retired")
   if link.status is :retired { return }
   link.status = :retired
@@ -85,6 +103,8 @@ pub fn Ledger.changed_since(self, earlier: Ledger) -> List<Text> {
 }
 
 pub fn Finding.is_news(self) -> Bool {
+  claim result == not bears_out(@examined, self)
+
   match @verdict {
     :follow(file, _) => @examined.status is not :found or file != @examined.file
     :ask(doubt) => @examined.status != :in_doubt(doubt, @candidates)
@@ -92,10 +112,50 @@ pub fn Finding.is_news(self) -> Bool {
   }
 }
 
+// Whether no other of `findings` is about the same reference.
+pub spec fn is_only(finding: Finding, findings: [Finding]) -> Bool {
+  every other in findings { other.reference != finding.reference or other == finding }
+}
+
+pub fn Ledger.apply_all(edit self, findings: [Finding], now: Moment) {
+  claim every reference, link in old @links {
+    if every finding in findings { finding.reference != reference } {
+      @links.get(reference) == link
+    }
+  }
+
+  claim every finding in findings {
+    if is_only(finding, findings) and (old @links).get(finding.reference) == finding.examined {
+      @links.get(finding.reference) is some(link) and bears_out(link, finding)
+    }
+  }
+
+  for at, next in findings {
+    invariant keeps_history(old self, self)
+    invariant every reference, link in old @links {
+      if every finding in findings[..at] { finding.reference != reference } {
+        @links.get(reference) == link
+      }
+    }
+
+    invariant every finding in findings[..at] {
+      if is_only(finding, findings) and (old @links).get(finding.reference) == finding.examined {
+        @links.get(finding.reference) is some(link) and bears_out(link, finding)
+      }
+    }
+
+    @apply(next, now)
+  }
+}
+
 // Acts on a finding, unless the registrar has changed the link since it was examined.
 pub fn Ledger.apply(edit self, finding: Finding, now: Moment) {
   claim every reference, link in old @links {
     if reference != finding.reference or link != finding.examined { @links.get(reference) == link }
+  }
+
+  claim if (old @links).get(finding.reference) == finding.examined {
+    @links.get(finding.reference) is some(link) and bears_out(link, finding)
   }
 
   // A reference never changes its path in silence.

@@ -6,7 +6,7 @@ import io
 import ./activity { Activity }
 import ./collection { Collection }
 import ./examiner { Examiner }
-import ./ledger { Entry, Finding, Ledger }
+import ./ledger { Entry, Finding, Ledger, bears_out, is_only }
 import ./store { Store }
 import ./survey { Survey }
 import ./trails { Trails }
@@ -232,13 +232,28 @@ fn Tracker.still_holds(self, finding: Finding, began: MonotonicTime) -> Bool {
 }
 
 fn Tracker.accept(edit self, look: Look) -> List<News> {
+  // The tracker's ledger changes only to one that has been saved.
+  claim identical(@ledger, old @ledger)
+    or (last Store.change returned saved and identical(@ledger, saved))
+
+  // It then holds each verdict, unless the registrar has changed that link meanwhile.
+  claim every finding in look.findings {
+    if succeeds
+        and is_only(finding, look.findings)
+        and (old @ledger).links.get(finding.reference) == finding.examined
+        and every Store.load returned stored {
+          stored.links.get(finding.reference) == finding.examined
+        } {
+      @ledger.links.get(finding.reference) is some(link) and bears_out(link, finding)
+    }
+  }
+
   updates = look.findings.filter(finding => finding.is_news())
   var overtaken = Set<Text>(), news = List<News>()
   if not updates.is_empty() {
     @ledger = @store.change((edit latest) => {
       overtaken = Set.of(latest.changed_since(@ledger))
-      now = Clock.now()
-      for finding in updates { latest.apply(finding, now) }
+      latest.apply_all(updates, Clock.now())
     }) catch e {
       @next_look = Clock.monotonic() + retry_time
       fail Unsaved { cause: "{e}" }
