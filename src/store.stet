@@ -3,7 +3,7 @@ import bytes
 import error
 import io
 import sha256
-import ./ledger { Ledger }
+import ./ledger { Ledger, keeps_history }
 
 pub data Store { folder: Path }
 
@@ -14,24 +14,64 @@ pub fn Store.open(folder: Path) -> Store {
   Store { folder }
 }
 
+fn Store.ledger_path(self) -> Path { "{@folder}/ledger" }
+
+// Whether these bytes are the saved form of `ledger`: a checksum, and then what it's the sum of.
+spec fn holds(saved: [u8], ledger: Ledger) -> Bool {
+  saved.size >= checksum_size
+    and bytes.spells(saved[checksum_size..], ledger)
+    and saved[..checksum_size] == sha256.sha256_of(saved[checksum_size..])
+}
+
 pub fn Store.load(self) -> Ledger {
-  saved = io.read("{@folder}/ledger") catch io.Error { reason: :missing, .. } {
-    return Ledger.new()
+  claim before io.read(path, _) { path == @ledger_path() }
+
+  // What was saved reads back as the same links.
+  claim every io.read(_, _) returned saved {
+    every ledger: Ledger {
+      if holds(saved, ledger) { succeeds and result.links == ledger.links }
+    }
   }
+
+  // A ledger that can't be read is never taken for an empty one.
+  claim if succeeds {
+    io.read returned _ or io.read failed io.Error { reason: :missing, .. }
+  }
+
+  saved = io.read(@ledger_path()) catch io.Error { reason: :missing, .. } { return Ledger.new() }
 
   decode(saved) else fail error.other("the ledger is damaged, so restore it from a backup")
 }
 
 // Every change goes through here, and is durable when this returns.
 pub fn Store.change<E>(self, change: fn(edit Ledger) fails E) -> Ledger {
-  claim if succeeds { io.save(durable: true) returned _ }
+  claim if succeeds {
+    any io.save(path, saved, durable) returned _ {
+      path == @ledger_path() and holds(saved, result) and durable
+    }
+  }
+
+  // It's read and saved once, after taking the lock, and no reference or history is lost between.
+  claim io.save.calls.size <= 1
+  claim before Store.load(store) { store == self and io.lock returned _ }
+  claim before encode(ledger) {
+    last Store.load returned earlier and keeps_history(earlier, ledger)
+  }
+
+  claim before io.save(_, saved, _) { last encode returned encoded and saved == encoded }
 
   _lock = io.lock("{@folder}/")
   var ledger = @load()
   change(edit ledger)
-  body = bytes.encode(ledger)
-  io.save("{@folder}/ledger", concat([sha256.sha256(body), body]))
+  io.save(@ledger_path(), encode(ledger))
   ledger
+}
+
+fn encode(ledger: Ledger) -> List<u8> {
+  claim holds(result, ledger)
+
+  body = bytes.encode(ledger)
+  concat([sha256.sha256(body), body])
 }
 
 fn decode(saved: [u8]) -> Ledger? {

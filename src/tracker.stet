@@ -249,6 +249,16 @@ fn Tracker.accept(edit self, look: Look) -> List<News> {
   }
 
   updates = look.findings.filter(finding => finding.is_news())
+  prove every finding in look.findings {
+    if is_only(finding, look.findings) {
+      if bears_out(finding.examined, finding) {
+        every update in updates { update.reference != finding.reference }
+      } else {
+        updates.has(finding) and is_only(finding, updates)
+      }
+    }
+  }
+
   var overtaken = Set<Text>(), news = List<News>()
   if not updates.is_empty() {
     @ledger = @store.change((edit latest) => {
@@ -257,6 +267,16 @@ fn Tracker.accept(edit self, look: Look) -> List<News> {
     }) catch e {
       @next_look = Clock.monotonic() + retry_time
       fail Unsaved { cause: "{e}" }
+    }
+  }
+
+  prove every finding in look.findings {
+    if is_only(finding, look.findings)
+        and (old @ledger).links.get(finding.reference) == finding.examined
+        and every Store.load returned stored {
+          stored.links.get(finding.reference) == finding.examined
+        } {
+      @ledger.links.get(finding.reference) is some(link) and bears_out(link, finding)
     }
   }
 
