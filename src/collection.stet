@@ -61,6 +61,8 @@ pub fn Top.open_folder(self, path: Str) -> io.Folder {
 // Returns none if there's no regular file at `path`. Fails if that can't be told, as when its whole
 // top is gone.
 pub fn Collection.open(self, path: Str) -> Opened? {
+  claim if succeeds and result is some(opened) { opened.path == path }
+
   parent = names.folder_of(path)
   top = try @top_of(parent)
   open_in(top.open_folder(parent), path) catch io.Error {
@@ -121,6 +123,8 @@ pub fn Opened.sample(self) -> Digest {
 
 // Reads the whole file. Fails with `changed` if someone writes to it meanwhile.
 pub fn Opened.read(self) -> Sighting {
+  claim if succeeds { result.path == @path and result.stamp == @stamp }
+
   var hash = sha256.Sha256.new()
   @file.read_with(piece => hash.add(piece))
   fingerprint = Fingerprint { sample: @sample(), whole: hash.digest() }

@@ -5,7 +5,7 @@ import system
 import tasks
 import ./collection { Collection }
 import ./examiner
-import ./ledger { Ledger, Link, Reference }
+import ./ledger { Ledger, Link, Reference, keeps_history }
 import ./session
 import ./sighting { Sighting }
 import ./store { Store }
@@ -20,7 +20,35 @@ const needs_attention: u8 = 3
 // Disks stamp files by a clock that ticks more often than this.
 const clock_tick = 20ms
 
+// Whether `ledger` has the reference on this very file, at this path.
+spec fn has_link(ledger: Ledger, reference: Str, file: Sighting) -> Bool {
+  ledger.links.get(reference) is some(link)
+    and link.status is :found
+    and link.file.path == file.path
+    and link.file.stamp.identity.inode == file.stamp.identity.inode
+    and link.file.stamp.identity.born == file.stamp.identity.born
+}
+
+// Whether the ledger that was last saved has the reference on the file that `path` leads to, and
+// every other reference as it was.
+spec fn is_saved(reference: Str, path: Path) -> Bool {
+  last io.real_path(given) returned real
+    and given == path
+    and last Catalog.read_file returned file
+    and file.path == real
+    and last Store.load returned earlier
+    and last Store.change returned saved
+    and has_link(saved, reference, file)
+    and every other: Text {
+      other == reference or saved.links.get(other) == earlier.links.get(other)
+    }
+}
+
 pub fn Catalog.link(self, reference: Reference, path: Path, may_replace: Bool) {
+  claim before Catalog.confirm(_, _, _) { is_saved(reference, path) }
+  claim if succeeds { Catalog.confirm called }
+  claim never uses Stdout except [Catalog.confirm]
+
   file = @read_file(io.real_path(path))
   _ = @store.change((edit ledger) => tie(edit ledger, reference, file, may_replace))
   @confirm(reference, "{reference}\t{wording.shown(file.path)}")
@@ -29,15 +57,31 @@ pub fn Catalog.link(self, reference: Reference, path: Path, may_replace: Bool) {
 // Links a whole catalog, from lines that have a reference, a tab and a full path. One bad line
 // means that none is linked.
 pub fn Catalog.import_links(self) {
-  var rows = List<(Reference, Sighting)>(), line_number = 0
-  io.each_stdin_line(line => {
+  claim before Catalog.confirm(_, _, _) {
+    last Store.change returned saved
+      and every Catalog.read_row returned row { has_link(saved, row.0, row.1) }
+  }
+
+  claim if succeeds { Catalog.confirm called and Catalog.read_row never failed }
+  claim never uses Stdout except [Catalog.confirm]
+
+  var input = io.stdin(), rows = List<(Reference, Sighting)>(), line_number = 0
+  while input.read_line() is some(line) {
+    invariant every Catalog.read_row returned row { rows.has(row) }
+
     line_number += 1
-    if line.is_empty() { return }
+    if line.is_empty() { continue }
     rows.push(@read_row(line) catch e { fail error.other("line {line_number}: {e}") })
-  })
+  }
 
   _ = @store.change((edit ledger) => {
-    for (reference, file) in rows { tie(edit ledger, reference, file, may_replace: false) }
+    spec earlier = ledger
+    for at, (reference, file) in rows {
+      invariant keeps_history(earlier, ledger)
+      invariant every row in rows[..at] { has_link(ledger, row.0, row.1) }
+
+      tie(edit ledger, reference, file, may_replace: false)
+    }
   })
 
   @confirm(none, "{rows.size.with_noun("link is", "links are")} saved")
@@ -52,6 +96,19 @@ fn Catalog.read_row(self, line: [u8]) -> (Reference, Sighting) {
 }
 
 fn tie(edit ledger: Ledger, reference: Reference, file: Sighting, may_replace: Bool) {
+  claim if succeeds { has_link(ledger, reference, file) }
+  claim keeps_history(old ledger, ledger)
+  claim every other: Text {
+    other == reference or ledger.links.get(other) == (old ledger).links.get(other)
+  }
+
+  // Without --replace, only a new or a retired reference is given a file.
+  claim if not may_replace
+      and (old ledger).links.get(reference) is some(link)
+      and link.status is not :retired {
+    ledger.links.get(reference) == link
+  }
+
   if ledger.links.get(reference) is some(link) and link.status is not :retired {
     if is_tied_to(link, file) { return }
     if not may_replace {
@@ -64,6 +121,10 @@ fn tie(edit ledger: Ledger, reference: Reference, file: Sighting, may_replace: B
 
 // The choice is by path and not by number, so that it can't come to mean another candidate.
 pub fn Catalog.choose(self, reference: Reference, path: Path) {
+  claim before Catalog.confirm(_, _, _) { is_saved(reference, path) }
+  claim if succeeds { Catalog.confirm called }
+  claim never uses Stdout except [Catalog.confirm]
+
   file = @read_file(io.real_path(path))
   _ = @store.change((edit ledger) => {
     link = link_in(ledger, reference)
@@ -103,6 +164,8 @@ fn Catalog.confirm(self, reference: Str?, message: Str) {
 }
 
 fn Catalog.read_file(self, path: Str) -> Sighting {
+  claim if succeeds { result.path == path }
+
   if not @collection.has(path) { fail error.other("{path} isn't in the collection's folders") }
   (@collection.open(path) else fail error.other("{path} isn't a regular file")).read()
 }

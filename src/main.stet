@@ -10,6 +10,7 @@ import settings
 import ./collection { Collection }
 import ./commands { Catalog }
 import ./ledger { Reference }
+import ./session
 import ./store { Store }
 
 // Keeps catalog references attached to their files, in the folders that $CATALOG_HOME/folders.json
@@ -37,6 +38,11 @@ Command is cli.Cli { locate as "where", import_links as "import" }
 
 // The registrar is never told that a link is made until the ledger has been saved.
 claim before commands.Catalog.confirm(_, _, _) { Store.change returned _ }
+
+// Only she confirms a link, and only Store.change saves one. The other save is of a request.
+claim never uses ledger.Ledger.confirm except [Catalog.link, Catalog.import_links, Catalog.choose]
+claim never uses io.save except [Store.change, session.ask_or_take_over]
+claim never uses files except [files.read, io.make_folders, io.lock, io.save, io.remove]
 
 data Config is Json { folders: Folders }
 type Folders = List<Path> where not it.is_empty(), "has to list at least one folder"
