@@ -172,6 +172,26 @@ fn Catalog.read_file(self, path: Str) -> Sighting {
 
 // Prints a path only after checking that the reference's file is there.
 pub fn Catalog.locate(self, reference: Reference) -> u8 {
+  claim before io.write_stdout(line) {
+    last Store.load returned saved
+      and saved.links.get(reference) is some(link)
+      and link.status is :found
+      and last examiner.is_in_place(checked, _) returned true
+      and checked == link
+      and line == system.raw_name_bytes(link.file.path) + "\n".bytes
+  }
+
+  claim never uses Stdout except [io.write_stdout]
+  claim if succeeds { (result == 0) == (io.write_stdout returned _) }
+
+  // Nor is a found link's path held back once its file has been seen in place.
+  claim if succeeds
+      and last Store.load returned saved
+      and saved.links.get(reference)?.status is some(:found)
+      and last examiner.is_in_place returned true {
+    result == 0
+  }
+
   var link = link_in(@store.load(), reference)
   if link.status is not :retired and not examiner.is_in_place(link, @collection) {
     session.catch_up(@collection, @store, reference, _ => {})

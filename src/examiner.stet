@@ -24,6 +24,13 @@ type Samples { unread: Map<Digest, List<Text>> = Map(), read: Map<Digest, List<S
 
 // Whether the link's file is just as it was recorded. This reads none of it.
 pub fn is_in_place(link: Link, collection: Collection) -> Bool {
+  claim if succeeds and result {
+    link.status is :found
+      and any Collection.open returned some(opened) {
+        opened.path == link.file.path and opened.stamp == link.file.stamp
+      }
+  }
+
   link.status is :found and collection.open(link.file.path) is some(file) and file.is_as(link.file)
 }
 
