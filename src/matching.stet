@@ -64,7 +64,7 @@ pub fn decide(known: Sighting, open: Doubt?, evidence: Evidence) -> Verdict {
 
   claim if result is :follow(file, _) and open is none {
     every lead in leads {
-      if lead.file == file { not lead.is_anothers_file and not lead.has_anothers_contents }
+      if lead.file == file { is_free(lead) }
     }
   }
 
@@ -117,7 +117,7 @@ pub fn decide(known: Sighting, open: Doubt?, evidence: Evidence) -> Verdict {
   // A save that was watched goes to the new document, whatever has become of the old one.
   claim every saved in leads {
     if open is none
-        and are_free(leads)
+        and is_free(saved)
         and have_own_paths(leads)
         and evidence.witness == :saved(saved.file.path)
         and not shares_inode(saved.file, known)
@@ -130,7 +130,7 @@ pub fn decide(known: Sighting, open: Doubt?, evidence: Evidence) -> Verdict {
   claim every moved in leads {
     if open is none
         and evidence.witness == :followed(moved.file.path)
-        and are_free(leads)
+        and is_free(moved)
         and have_own_paths(leads)
         and moved.file.stamp.identity == known.stamp.identity
         and not names.is_scratch(moved.file.path) {
@@ -138,17 +138,56 @@ pub fn decide(known: Sighting, open: Doubt?, evidence: Evidence) -> Verdict {
     }
   }
 
-  // So is one that was moved unwatched, if it has a birth time.
+  // So is one that was moved unwatched, if it has a birth time or is unchanged.
   claim every moved in leads {
     if open is none
         and is_unwatched
-        and are_free(leads)
+        and is_free(moved)
         and have_own_paths(leads)
-        and moved.file.stamp.identity == known.stamp.identity
-        and shares_birth(moved.file, known)
+        and is_original(moved.file, known)
         and not names.is_scratch(moved.file.path)
         and every other in leads { other == moved or is_stranger(other.file, known) } {
       result == :follow(moved.file, :same_file)
+    }
+  }
+
+  // A save that wasn't watched goes to the edited document, if it left the original as a backup.
+  claim every backup in leads {
+    every saved in leads {
+      if open is none
+          and is_unwatched
+          and is_free(saved)
+          and have_own_paths(leads)
+          and is_original(backup.file, known)
+          and is_left_by_save(backup.file, saved.file, known)
+          and not shares_inode(saved.file, known)
+          and every other in leads {
+            other == backup or other == saved or is_stranger(other.file, known)
+          } {
+        result == :follow(saved.file, :backup_left)
+      }
+    }
+  }
+
+  // Whatever a backup is called, a reference doesn't leave a newer file in its place to go to it,
+  // unless the watcher saw the document go.
+  claim if result is :follow(file, _) and not shares_place(file, known) {
+    evidence.witness == :followed(file.path) or saved_path == file.path or every lead in leads {
+      not (shares_place(lead.file, known) and made_at(lead.file) > known.seen)
+    }
+  }
+
+  // A restore is followed, watched or not: the file is gone, and its contents are in its place.
+  claim every restored in leads {
+    if open is none
+        and (saved_path is none or saved_path == restored.file.path)
+        and is_free(restored)
+        and have_own_paths(leads)
+        and shares_contents(restored.file, known)
+        and shares_place(restored.file, known)
+        and (restored.file.path == known.path or known.folder.born is not none)
+        and every other in leads { other == restored or is_stranger(other.file, known) } {
+      result is :follow(file, _) and file == restored.file
     }
   }
 
@@ -176,12 +215,30 @@ spec fn may_be_original(file: Sighting, known: Sighting) -> Bool {
   shares_birth(file, known) or file.stamp.identity == known.stamp.identity
 }
 
+spec fn is_original(file: Sighting, known: Sighting) -> Bool {
+  file.stamp.identity == known.stamp.identity
+    and (shares_birth(file, known)
+      or (shares_contents(file, known) and file.stamp.modified == known.stamp.modified))
+}
+
+spec fn made_at(file: Sighting) -> Moment { file.stamp.identity.born else file.stamp.modified }
+
+// `saved` is new and in the file's place, and `backup` got a backup's name within a minute of that.
+spec fn is_left_by_save(backup: Sighting, saved: Sighting, known: Sighting) -> Bool {
+  shares_place(saved, known)
+    and made_at(saved) > known.seen
+    and backup.stamp.changed - 1m <= made_at(saved) <= backup.stamp.changed + 1m
+    and names.is_scratch(backup.path)
+    and names.name_of(backup.path) != names.name_of(known.path)
+    and names.is_backup_of(backup.path, saved.path)
+}
+
 spec fn path_saved_at(witness: Witness) -> Text? {
   if witness is :saved(path) | :swapped(path) { path } else { none }
 }
 
 spec fn shares_contents(file: Sighting, known: Sighting) -> Bool {
-  file.fingerprint.whole == known.fingerprint.whole
+  file.fingerprint.whole == known.fingerprint.whole and file.stamp.size == known.stamp.size
 }
 
 spec fn shares_place(file: Sighting, known: Sighting) -> Bool {
@@ -193,9 +250,7 @@ spec fn is_stranger(file: Sighting, known: Sighting) -> Bool {
   not shares_inode(file, known) and not shares_place(file, known)
 }
 
-spec fn are_free(leads: [Lead]) -> Bool {
-  every lead in leads { not lead.is_anothers_file and not lead.has_anothers_contents }
-}
+spec fn is_free(lead: Lead) -> Bool { not lead.is_anothers_file and not lead.has_anothers_contents }
 
 spec fn have_own_paths(leads: [Lead]) -> Bool {
   every i in 0..leads.size {
