@@ -30,7 +30,8 @@ Following a file
 - A file's *place* is its path, or its name in its folder wherever that folder has gone.
 - The watcher takes these for a save: a new file with a draft's name is renamed over the document;
   the document gets a backup's name and a new one is made; or a new file is renamed over it within
-  2 seconds of being written. Deleting a file and making another of that name isn't a save.
+  2 seconds of being made or written, for which a date in the future doesn't count. Deleting a file
+  and making another of that name isn't a save.
 - Unwatched, a save is recognized if the original is beside the new file as its backup, and was set
   aside within a minute of the new file's making. src/names.stet lists the names of drafts and backups.
 - If the file is gone, one with the same contents in its place counts as a restore. On a disk with

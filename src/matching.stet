@@ -55,7 +55,7 @@ pub type Verdict = follow(Sighting, Basis) | ask(Doubt) | missing
 pub fn decide(known: Sighting, open: Doubt?, evidence: Evidence) -> Verdict {
   spec leads = evidence.leads
   spec is_unwatched = evidence.witness is :nothing
-  spec saved_path = path_saved_at(evidence.witness)
+  spec witness = evidence.witness
 
   // Only a file that was found is followed, and never another reference's or one named as a backup.
   claim if result is :follow(file, _) {
@@ -75,12 +75,22 @@ pub fn decide(known: Sighting, open: Doubt?, evidence: Evidence) -> Verdict {
   // A reference never goes to a copy in another place. If it goes to any file but the original,
   // that one is in the original's place, or the watcher saw it saved.
   claim if result is :follow(file, _) {
-    may_be_original(file, known) or shares_place(file, known) or saved_path == file.path
+    may_be_original(file, known) or shares_place(file, known) or is_seen_saved(file, known, witness)
+  }
+
+  // Being in its place isn't enough for a different file. That takes a save: one that the watcher
+  // saw, or one that left the original as its backup.
+  claim if result is :follow(file, _) and not may_be_original(file, known) {
+    shares_contents(file, known) or is_seen_saved(file, known, witness) or any lead in leads {
+      may_be_original(lead.file, known) and is_left_by_save(lead.file, file, known)
+    }
   }
 
   // Nor does a folder's inode number make another path its place. That takes the folder's birth
   // time, the original being found in that folder, or the watcher.
-  claim if result is :follow(file, _) and file.path != known.path and saved_path != file.path {
+  claim if result is :follow(file, _)
+      and file.path != known.path
+      and not is_seen_saved(file, known, witness) {
     (file.folder == known.folder and known.folder.born is not none) or any lead in leads {
       may_be_original(lead.file, known)
         and names.folder_of(lead.file.path) == names.folder_of(file.path)
@@ -100,7 +110,7 @@ pub fn decide(known: Sighting, open: Doubt?, evidence: Evidence) -> Verdict {
 
   // If all that's found is one or more copies in other places, the registrar is asked.
   claim if not leads.is_empty() and every lead in leads {
-    is_stranger(lead.file, known) and saved_path != lead.file.path
+    is_stranger(lead.file, known) and not is_seen_saved(lead.file, known, witness)
   } {
     result is :ask(_)
   }
@@ -119,7 +129,7 @@ pub fn decide(known: Sighting, open: Doubt?, evidence: Evidence) -> Verdict {
     if open is none
         and is_free(saved)
         and have_own_paths(leads)
-        and evidence.witness == :saved(saved.file.path)
+        and is_seen_saved(saved.file, known, witness)
         and not shares_inode(saved.file, known)
         and not names.is_scratch(saved.file.path) {
       result == :follow(saved.file, :watched_save)
@@ -129,7 +139,7 @@ pub fn decide(known: Sighting, open: Doubt?, evidence: Evidence) -> Verdict {
   // A moved file is followed, edited or not, however many copies there are in other places.
   claim every moved in leads {
     if open is none
-        and evidence.witness == :followed(moved.file.path)
+        and witness == :followed(moved.file.path)
         and is_free(moved)
         and have_own_paths(leads)
         and moved.file.stamp.identity == known.stamp.identity
@@ -172,7 +182,7 @@ pub fn decide(known: Sighting, open: Doubt?, evidence: Evidence) -> Verdict {
   // Whatever a backup is called, a reference doesn't leave a newer file in its place to go to it,
   // unless the watcher saw the document go.
   claim if result is :follow(file, _) and not shares_place(file, known) {
-    evidence.witness == :followed(file.path) or saved_path == file.path or every lead in leads {
+    witness == :followed(file.path) or is_seen_saved(file, known, witness) or every lead in leads {
       not (shares_place(lead.file, known) and made_at(lead.file) > known.seen)
     }
   }
@@ -180,7 +190,7 @@ pub fn decide(known: Sighting, open: Doubt?, evidence: Evidence) -> Verdict {
   // A restore is followed, watched or not: the file is gone, and its contents are in its place.
   claim every restored in leads {
     if open is none
-        and (saved_path is none or saved_path == restored.file.path)
+        and (path_saved_at(witness) else restored.file.path) == restored.file.path
         and is_free(restored)
         and have_own_paths(leads)
         and shares_contents(restored.file, known)
@@ -233,6 +243,17 @@ spec fn is_left_by_save(backup: Sighting, saved: Sighting, known: Sighting) -> B
     and names.is_backup_of(backup.path, saved.path)
 }
 
+// A swap counts only if the file is newer than the record, and was made or written as it was
+// swapped.
+spec fn is_seen_saved(file: Sighting, known: Sighting, witness: Witness) -> Bool {
+  swapped = file.stamp.changed
+  witness == :saved(file.path)
+    or (witness == :swapped(file.path)
+      and made_at(file) > known.seen
+      and (swapped - 2s <= made_at(file) <= swapped + 2s
+        or swapped - 2s <= file.stamp.modified <= swapped + 2s))
+}
+
 spec fn path_saved_at(witness: Witness) -> Text? {
   if witness is :saved(path) | :swapped(path) { path } else { none }
 }
@@ -251,6 +272,11 @@ spec fn is_stranger(file: Sighting, known: Sighting) -> Bool {
 }
 
 spec fn is_free(lead: Lead) -> Bool { not lead.is_anothers_file and not lead.has_anothers_contents }
+
+spec fn is_only_in_place(lead: Lead, leads: [Lead], known: Sighting) -> Bool {
+  have_own_paths(leads)
+    and every other in leads { shares_place(other.file, known) == (other == lead) }
+}
 
 spec fn have_own_paths(leads: [Lead]) -> Bool {
   every i in 0..leads.size {
@@ -293,10 +319,15 @@ fn match_by_witness(known: Sighting, evidence: Evidence) -> Verdict? {
   }
 }
 
-// Whether a file was written just before it was renamed, which is when it last changed.
+// Whether a file was made or written just as it was renamed, which is when it last changed. A time
+// in the future says nothing about that, and cameras give plenty.
 fn is_fresh(file: Sighting, known: Sighting) -> Bool {
-  written = max(file.stamp.made(), file.stamp.modified)
-  file.is_newer_than(known) and written + longest_swap >= file.stamp.changed
+  file.is_newer_than(known)
+    and (is_at_swap(file.stamp.made(), file) or is_at_swap(file.stamp.modified, file))
+}
+
+fn is_at_swap(time: Moment, file: Sighting) -> Bool {
+  file.stamp.changed - longest_swap <= time <= file.stamp.changed + longest_swap
 }
 
 fn match_by_search(known: Sighting, evidence: Evidence) -> Verdict {
@@ -317,6 +348,12 @@ fn match_by_search(known: Sighting, evidence: Evidence) -> Verdict {
 
 // The original has left its place. Either it was moved, or a save left it behind as a backup.
 fn match_moved(known: Sighting, original: Sighting, leads: [Lead]) -> Verdict {
+  claim every saved in leads {
+    if is_only_in_place(saved, leads, known) and is_left_by_save(original, saved.file, known) {
+      result == :follow(saved.file, :backup_left)
+    }
+  }
+
   newcomers = leads.filter(lead => lead.file.has_place_of(known))
   if is_set_aside(original, known) {
     [heir] = newcomers[..] else return :ask(:set_aside)
@@ -347,6 +384,14 @@ fn is_set_aside(file: Sighting, known: Sighting) -> Bool {
 // The original is nowhere to be found. A copy in another place may have been made for any purpose,
 // and a move to another disk looks just the same.
 fn match_by_contents(known: Sighting, leads: [Lead]) -> Verdict {
+  claim every restored in leads {
+    if is_only_in_place(restored, leads, known)
+        and shares_contents(restored.file, known)
+        and (restored.file.path == known.path or known.folder.born is not none) {
+      result == :follow(restored.file, :same_place_and_contents)
+    }
+  }
+
   newcomers = leads.filter(lead => lead.file.has_place_of(known))
   if newcomers[..] is [newcomer] and newcomer.file.has_contents_of(known) {
     // With no birth time, a folder at another path may only have inherited the inode number.

@@ -143,6 +143,19 @@ test "a swap is a save only if the file had just been written" {
   expect verdict_with(:swapped(swapped.path), [swapped]) == :ask(:replaced)
 }
 
+test "an old file isn't a save just because it's dated in the future" {
+  var swapped = each(newcomer("/c/report.txt"), without_birth(file("/c/report.txt", 8, "older")))
+  swapped.stamp.changed = Moment.from_seconds(5000)
+  swapped.stamp.modified = Moment.from_seconds(each(5003, 4_000_000_000))
+  expect verdict_with(:swapped(swapped.path), [swapped]) == :ask(:replaced)
+}
+
+test "a download that's dated in the future is a save if it has only just been made" {
+  var swapped = newcomer("/c/report.txt")
+  swapped.stamp.modified = Moment.from_seconds(4_000_000_000)
+  expect verdict_with(:swapped(swapped.path), [swapped]) == :follow(swapped, :watched_save)
+}
+
 test "the watcher can vouch for an edited file that has no birth time" {
   known = without_birth(report())
   now = edited(moved(known, "/c/vase.txt"), "mended")

@@ -61,8 +61,11 @@ expect_at twice d/twice.jpg
 
 # With a watcher.
 start_watcher
-for name in sed vim word hardlink outside overwritten clobbered; do link $name c/$name.txt; done
+for name in sed vim word hardlink outside overwritten clobbered postdated; do
+  link $name c/$name.txt
+done
 link carried c/ceramics/carried.txt
+sleep 0.1; echo "from a camera whose clock is wrong" > photo; touch -d '+10 years' photo
 sed -i s/all/more/ c/sed.txt
 mv c/vim.txt c/vim.txt~; echo "edited in vim" > c/vim.txt; rm c/vim.txt~
 echo "edited in Word" > c/~WRD1.tmp; mv c/word.txt c/versions/1.txt; mv c/~WRD1.tmp c/word.txt
@@ -75,6 +78,8 @@ for name in sed vim word hardlink outside; do expect_at $name c/$name.txt; done
 expect_at carried d/ceramics/carried.txt
 expect_unplaced overwritten 'in doubt'
 expect_unplaced clobbered 'in doubt'
+sleep 2.1; mv photo c/postdated.txt
+expect_unplaced postdated 'in doubt'
 
 # The queue overflows while the watcher is suspended, and the rename's events are lost.
 kill -STOP $watcher
