@@ -2,9 +2,10 @@
 // collection may have thousands of huge scans that are all the same size.
 import ./collection { Collection, Opened }
 import ./ledger { Finding, Ledger, Link }
-import ./matching { Evidence, Lead, Witness }
+import ./matching { Evidence, Witness }
 import ./names
-import ./sighting { Digest, Identity, Sighting }
+import ./owners { Owners }
+import ./sighting { Digest, Sighting }
 import ./survey { Survey }
 
 // A blank form may have thousands of copies, and more than this would be no help to choose from.
@@ -13,8 +14,7 @@ const max_copies = 20
 // It remembers what it has read, so make a new one for each look at the collection.
 pub type Examiner {
   collection: Collection,
-  linked_by_inode: Map<Int, List<Sighting>> = Map(),
-  linked_by_contents: Map<Digest, List<Identity>> = Map(),
+  pub readonly owners: Owners,
   read_by_inode: Map<Int, List<Sighting>> = Map(),
   samples_by_size: Map<Int, Samples> = Map(),
 }
@@ -35,12 +35,9 @@ pub fn is_in_place(link: Link, collection: Collection) -> Bool {
 }
 
 pub fn Examiner.new(collection: Collection, ledger: Ledger) -> Examiner {
-  var examiner = Examiner { collection }
+  var examiner = Examiner { collection, owners: Owners.of(ledger) }
   for _, link in ledger.links {
     if link.status is :retired { continue }
-    identity = link.file.stamp.identity
-    examiner.linked_by_inode.get_or_insert(identity.inode, []).push(link.file)
-    examiner.linked_by_contents.get_or_insert(link.file.fingerprint.whole, []).push(identity)
     for file in link.files() { examiner.remember(file) }
   }
 
@@ -88,26 +85,9 @@ fn Examiner.finding(
 ) -> Finding {
   var candidates = files.sorted_by(file => file.path[..])
   candidates.dedup_by(file => file.path[..])
-  leads = candidates.map(file => @lead(file, link.file))
+  leads = candidates.map(file => @owners.lead(file, link.file))
   verdict = matching.decide(link.file, link.doubt(), Evidence { leads, witness })
   Finding { reference, examined: link, verdict, candidates }
-}
-
-fn Examiner.lead(self, file: Sighting, known: Sighting) -> Lead {
-  is_linked = @linked_by_inode.get(file.stamp.identity.inode) is some(linked)
-    and linked.any(other => file.is_same_file(other))
-  Lead {
-    file,
-    is_anothers_file: is_linked and not file.is_same_file(known),
-    has_anothers_contents: @has_linked_twin(file) and not file.has_contents_of(known),
-  }
-}
-
-// Whether a reference is tied to a different file with the same contents.
-fn Examiner.has_linked_twin(self, file: Sighting) -> Bool {
-  file.stamp.size > 0
-    and @linked_by_contents.get(file.fingerprint.whole) is some(twins)
-    and twins.any(twin => twin != file.stamp.identity)
 }
 
 fn Examiner.in_place_of(edit self, known: Sighting, survey: Survey) -> List<Sighting> {

@@ -11,15 +11,23 @@ with Fs, Disk, FileInfo, FileControl = disk()
 
 fn museum() -> Collection { Collection.new(["/here/c"]) }
 
-// Links the vase and the urn, makes a change, and searches for the vase.
-fn finding_after<E>(change: fn() fails E) -> Finding {
+fn linked_vase_and_urn() -> Ledger {
   var ledger = Ledger.new()
   for name in ["vase", "urn"] {
     opened = museum().open("/here/c/pottery/{name}") else panic("the disk starts with it")
     ledger.confirm(name, opened.read(), Clock.now())
   }
 
+  ledger
+}
+
+fn finding_after<E>(change: fn() fails E) -> Finding {
+  ledger = linked_vase_and_urn()
   change()
+  search_for_vase(ledger)
+}
+
+fn search_for_vase(ledger: Ledger) -> Finding {
   link = ledger.links["vase"]
   var examiner = Examiner.new(museum(), ledger)
   examiner.search("vase", link, :nothing, Survey.of(museum(), link.files()))
@@ -84,4 +92,14 @@ test "a survey counts the top among the folders" {
   io.save("c/coin", "a coin")
   coin = (museum().open("/here/c/coin") else panic("it was just saved")).read()
   expect Survey.of(museum(), [coin]).folders_with_inode(coin.folder.inode) == ["/here/c"]
+}
+
+test "another reference's file isn't taken for a restore, unless that reference is retired" {
+  io.save("c/pottery/urn", "a vase")
+  is_retired = each(false, true)
+  var ledger = linked_vase_and_urn()
+  if is_retired { ledger.retire("urn", Clock.now()) }
+  io.rename("c/pottery/urn", "c/pottery/vase")
+  expect summary(search_for_vase(ledger))
+    == if is_retired { "pottery/vase" } else { "anothers: pottery/vase" }
 }
