@@ -4,7 +4,7 @@ import ./collection { Collection, Opened }
 import ./ledger { Finding, Ledger, Link }
 import ./matching { Evidence, Witness }
 import ./names
-import ./owners { Owners }
+import ./owners { Owners, has_anothers_contents, is_anothers_file }
 import ./sighting { Digest, Sighting }
 import ./survey { Survey }
 
@@ -22,6 +22,15 @@ pub type Examiner {
 // The files of one size, by their samples, and then by their whole contents once they've been read.
 type Samples { unread: Map<Digest, List<Text>> = Map(), read: Map<Digest, List<Sighting>> = Map() }
 
+// Whether a finding is about the reference's link in `ledger`, and takes nothing from another.
+pub spec fn is_fair(finding: Finding, ledger: Ledger) -> Bool {
+  known = finding.examined.file
+  ledger.links.get(finding.reference) == finding.examined
+    and if finding.verdict is :follow(file, _) and finding.examined.status is not :in_doubt(_, _) {
+      not is_anothers_file(file, known, ledger) and not has_anothers_contents(file, known, ledger)
+    }
+}
+
 // Whether the link's file is just as it was recorded. This reads none of it.
 pub fn is_in_place(link: Link, collection: Collection) -> Bool {
   claim if succeeds and result {
@@ -35,6 +44,8 @@ pub fn is_in_place(link: Link, collection: Collection) -> Bool {
 }
 
 pub fn Examiner.new(collection: Collection, ledger: Ledger) -> Examiner {
+  claim identical(result.owners.ledger, ledger)
+
   var examiner = Examiner { collection, owners: Owners.of(ledger) }
   for _, link in ledger.links {
     if link.status is :retired { continue }
@@ -46,6 +57,11 @@ pub fn Examiner.new(collection: Collection, ledger: Ledger) -> Examiner {
 
 // Returns a finding if it takes no search: the file is at its path, or where the watcher saw it go.
 pub fn Examiner.glance(edit self, reference: Str, link: Link, witness: Witness) -> Finding? {
+  claim identical(@owners, old @owners)
+  claim if succeeds and result is some(finding) and @owners.ledger.links.get(reference) == link {
+    is_fair(finding, @owners.ledger)
+  }
+
   file = try @sight(witness.path() else link.file.path)
   finding = @finding(reference, link, [file], witness)
   :follow(_, basis) = finding.verdict else return none
@@ -61,6 +77,11 @@ pub fn Examiner.search(
   witness: Witness,
   survey: Survey,
 ) -> Finding {
+  claim identical(@owners, old @owners)
+  claim if succeeds and @owners.ledger.links.get(reference) == link {
+    is_fair(result, @owners.ledger)
+  }
+
   known = link.file
   var files = @in_place_of(known, survey)
   if witness.path() is some(path) and @sight(path) is some(file) { files.push(file) }
@@ -83,6 +104,21 @@ fn Examiner.finding(
   files: [Sighting],
   witness: Witness,
 ) -> Finding {
+  // Matching is given the link's own record and each path once, and its verdict is passed on.
+  claim before matching.decide(known, open, evidence) {
+    known == link.file
+      and (open is none) == (link.status is not :in_doubt(_, _))
+      and evidence.witness == witness
+      and matching.have_own_paths(evidence.leads)
+      and every lead in evidence.leads { files.has(lead.file) }
+      and every file in files {
+        any lead in evidence.leads { lead.file.path == file.path }
+      }
+  }
+
+  claim last matching.decide returned verdict and result.verdict == verdict
+  claim if @owners.ledger.links.get(reference) == link { is_fair(result, @owners.ledger) }
+
   var candidates = files.sorted_by(file => file.path[..])
   candidates.dedup_by(file => file.path[..])
   leads = candidates.map(file => @owners.lead(file, link.file))

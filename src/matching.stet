@@ -278,7 +278,7 @@ spec fn is_only_in_place(lead: Lead, leads: [Lead], known: Sighting) -> Bool {
     and every other in leads { shares_place(other.file, known) == (other == lead) }
 }
 
-spec fn have_own_paths(leads: [Lead]) -> Bool {
+pub spec fn have_own_paths(leads: [Lead]) -> Bool {
   every i in 0..leads.size {
     every j in 0..i { leads[i].file.path != leads[j].file.path }
   }

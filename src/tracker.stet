@@ -5,7 +5,7 @@
 import io
 import ./activity { Activity }
 import ./collection { Collection }
-import ./examiner { Examiner }
+import ./examiner { Examiner, is_fair }
 import ./ledger { Entry, Finding, Ledger, bears_out, is_only }
 import ./store { Store }
 import ./survey { Survey }
@@ -102,6 +102,11 @@ pub fn Tracker.recheck(edit self, reference: Str?) {
 
 // Listens until the next look is due, and takes it if anything is pending.
 pub fn Tracker.step(edit self) -> List<News> {
+  // No reference is put on a file that the ledger gives to another, or that has another's contents.
+  claim before Tracker.accept(tracker, look) {
+    every finding in look.findings { is_fair(finding, tracker.ledger) }
+  }
+
   while @next_look > Clock.monotonic() { @listen(@next_look - Clock.monotonic()) }
   began = Clock.monotonic()
   @next_look = began + tick
@@ -153,6 +158,11 @@ fn Tracker.restart(edit self) {
 }
 
 fn Tracker.look(edit self, began: MonotonicTime) -> Look {
+  claim identical(@ledger, old @ledger)
+  claim if succeeds {
+    every finding in result.findings { is_fair(finding, @ledger) }
+  }
+
   var look = Look {}, changed = List<Text>()
   for reference in @pending.keys() {
     link = @ledger.links[reference]
@@ -173,6 +183,11 @@ fn Tracker.look(edit self, began: MonotonicTime) -> Look {
 }
 
 fn Tracker.examine(edit self, references: [Text]) -> List<Finding> {
+  claim identical(@ledger, old @ledger)
+  claim if succeeds {
+    every finding in result { is_fair(finding, @ledger) }
+  }
+
   var inquiry = Examiner.new(@collection, @ledger)
   var findings = List<Finding>(), unfound = List<Text>()
   for reference in references {
