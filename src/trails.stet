@@ -29,6 +29,18 @@ pub type Trails {
   new_files: Map<Text, NewFile> = Map(),
   turn: Int = 0,  // Counts the happenings, to tell which of two came first.
 }
+  // A trail can be found by each of its names, so it hears of all that happens to them.
+  claim every reference, trail in @by_reference {
+    every name: Text {
+      if has_name(trail, name) { is_filed(@references_by_name, name, reference) }
+    }
+  }
+
+spec fn is_filed(index: Map<Text, List<Text>>, name: Str, reference: Str) -> Bool {
+  index.get(name) is some(named) and named.has(reference)
+}
+
+spec fn has_name(trail: Trail, name: Str) -> Bool { trail.at == name or trail.vacated.has(name) }
 
 pub fn Trails.new() -> Trails { Trails {} }
 
@@ -161,24 +173,70 @@ fn Trails.change_within(edit self, folder: Str, change: fn(edit Trail)) -> List<
 }
 
 fn Trails.change(edit self, take references: List<Text>, change: fn(edit Trail)) -> List<Text> {
+  claim every reference: Text { result.has(reference) == (old references).has(reference) }
+  claim every reference, trail in old @by_reference {
+    @by_reference.get(reference) is some(later)
+      and if result.has(reference) { later == changed(trail, change) } else { later == trail }
+  }
+
   references.sort()
   references.dedup()
-  for reference in references {
-    var trail = @take_out(reference) else panic("only a reference with a trail is indexed")
-    change(edit trail)
-    @put(reference, trail)
+  prove every j in 0..references.size {
+    every i in 0..j { references[i] != references[j] }
+  }
+
+  for at, reference in references {
+    invariant every other, earlier in old @by_reference {
+      @by_reference.get(other) is some(later)
+        and if references[..at].has(other) {
+          later == changed(earlier, change)
+        } else {
+          later == earlier
+        }
+    }
+
+    prove not references[..at].has(reference)
+    trail = @take_out(reference) else panic("only a reference with a trail is indexed")
+    @put(reference, changed(trail, change))
   }
 
   references
 }
 
+fn changed(take trail: Trail, change: fn(edit Trail)) -> Trail {
+  change(edit trail)
+  trail
+}
+
 fn Trails.put(edit self, reference: Str, take trail: Trail) {
+  claim @by_reference.get(reference) == old trail
+  claim every other: Text {
+    other == reference or @by_reference.get(other) == (old @by_reference).get(other)
+  }
+
   @end(reference)
-  for name in trail.names() { @references_by_name.get_or_insert(name, []).push(reference) }
+  trail_names = trail.names()
+  for at, name in trail_names {
+    invariant every other, kept in @by_reference {
+      every its: Text {
+        if has_name(kept, its) { is_filed(@references_by_name, its, other) }
+      }
+    }
+
+    invariant every done in trail_names[..at] { is_filed(@references_by_name, done, reference) }
+
+    @references_by_name.get_or_insert(name, []).push(reference)
+  }
+
   @by_reference[reference] = trail
 }
 
 fn Trails.take_out(edit self, reference: Str) -> Trail? {
+  claim result == (old @by_reference).get(reference) and not @by_reference.has(reference)
+  claim every other: Text {
+    other == reference or @by_reference.get(other) == (old @by_reference).get(other)
+  }
+
   trail = try @by_reference.swap_remove(reference)
   for name in trail.names() {
     edit named = @references_by_name.get(name) else continue
