@@ -139,6 +139,11 @@ fn Tracker.path_of(self, reference: Str) -> Text { @ledger.links[reference].file
 
 // Notes all that has happened so far.
 pub fn Tracker.listen(edit self, wait: Duration = 0s) {
+  // Once events have been lost, the watcher vouches for nothing.
+  claim if succeeds and any Watcher.next returned happenings { happenings.has(:lost) } {
+    every reference: Text { @trails.witness(reference) is :nothing }
+  }
+
   happenings = @watcher.next(wait)
   now = Clock.monotonic()
   for happening in happenings {
@@ -183,6 +188,10 @@ fn Tracker.look(edit self, began: MonotonicTime) -> Look {
 }
 
 fn Tracker.examine(edit self, references: [Text]) -> List<Finding> {
+  claim before Examiner.finding(_, reference, _, _, witness) {
+    witness == (old @trails).witness(reference)
+  }
+
   claim identical(@ledger, old @ledger)
   claim if succeeds {
     every finding in result { is_fair(finding, @ledger) }

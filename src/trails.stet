@@ -50,6 +50,20 @@ pub fn Trails.begin(edit self, reference: Str, path: Str) { @put(reference, Trai
 pub fn Trails.end(edit self, reference: Str) { _ = @take_out(reference) }
 
 pub fn Trails.witness(self, reference: Str) -> Witness {
+  claim (result.path() is not none)
+    == (@by_reference.get(reference) is some(trail)
+      and vouches(trail)
+      and trail.standing is not :untouched)
+  claim if @by_reference.get(reference) is some(trail) {
+    match result {
+      :followed(path) => trail.at == path and trail.standing is :followed
+      :saved(path) => trail.at == path and trail.standing is :saved
+      :swapped(path) => trail.at == path and trail.standing is :swapped | :imported
+      :nothing => trail.standing is :untouched | :followed | :unknown
+      :contested => trail.standing is not :untouched | :followed
+    }
+  }
+
   trail = @by_reference.get(reference) else return :nothing
   match (trail.standing, trail.at) {
     (:untouched | :unknown, _) | (:followed, none) => :nothing
@@ -76,6 +90,41 @@ pub fn Trails.forget_old_drafts(edit self, now: MonotonicTime) {
 
 // Returns the references that the happening concerns.
 pub fn Trails.note(edit self, happening: Happening, now: MonotonicTime) -> List<Text> {
+  claim are_kept(old self, self, result)
+  claim is_justified(happening, old self, self, now)
+
+  // A trail keeps to its file through a rename or a folder's move.
+  claim every reference, trail in old @by_reference {
+    if vouches(trail) and trail.at is some(path) and @by_reference.get(reference) is some(later) {
+      match happening {
+        :moved(from, to) if from == path => vouches(later) and later.at == to
+        :folder_moved(from, to) => vouches(later) and later.at == names.rebase(path, from, to)
+        else => true
+      }
+    }
+  }
+
+  // It goes to the new document when a draft is swapped in or a backup has been set aside.
+  claim every reference, trail in old @by_reference {
+    if trail.standing is :untouched | :followed | :saved
+        and @by_reference.get(reference) is some(later) {
+      match happening {
+        :moved(_, path) if trail.at == path and is_save(happening, path, trail, old self) =>
+          later.standing is :saved and later.at == path
+        :created(path) if is_save(happening, path, trail, old self) =>
+          later.standing is :saved and later.at == path
+        else => true
+      }
+    }
+  }
+
+  // A file counts as new only if it was seen to be made. Folders' moves are left out.
+  claim every name, _ in @new_files {
+    happening is :folder_moved(_, _)
+      or happening == :created(name)
+      or any earlier, _ in old @new_files { carries(happening, earlier, name) }
+  }
+
   @turn += 1
   turn = @turn
   match happening {
@@ -111,7 +160,114 @@ pub fn Trails.note(edit self, happening: Happening, now: MonotonicTime) -> List<
   }
 }
 
+// No trail is dropped, or changed without being `reported`, and a doubt is never forgotten.
+spec fn are_kept(before: Trails, after: Trails, reported: [Text]) -> Bool {
+  every reference, trail in before.by_reference {
+    after.by_reference.get(reference) is some(later)
+      and (later == trail or reported.has(reference))
+      and Int(later.standing) >= Int(trail.standing)
+  }
+}
+
+// Each trail that's vouched for has kept to the same file, or gone to a new one by a save or a
+// swap.
+spec fn is_justified(
+  happening: Happening,
+  before: Trails,
+  after: Trails,
+  now: MonotonicTime,
+) -> Bool {
+  every reference, trail in before.by_reference {
+    if after.by_reference.get(reference) is some(later)
+        and vouches(later)
+        and later.at is some(path) {
+      (trail.at is some(earlier)
+          and carries(happening, earlier, path)
+          and (later.standing == trail.standing or later.standing is :followed))
+        or (later.standing is :saved | :swapped | :imported
+          and is_save(happening, path, trail, before))
+        or (later.standing is :swapped | :imported and is_swap(happening, path, trail, before, now))
+    }
+  }
+}
+
+// Whether the watcher would say that the file at the trail's end is the document, or may be.
+spec fn vouches(trail: Trail) -> Bool {
+  trail.at is not none and trail.standing is not :unknown | :contested
+}
+
+// Whether the happening leaves at `later` the very file that was at `path`.
+spec fn carries(happening: Happening, path: Str, later: Str) -> Bool {
+  match happening {
+    :created(name) | :arrived(name) | :removed(name) => name != path and later == path
+    :written(_) | :touched(_) | :folder_arrived(_) => later == path
+    :moved(from, to) => if from == path { later == to } else { to != path and later == path }
+    :exchanged(first, second) => if first == path {
+      later == second
+    } else if second == path {
+      later == first
+    } else {
+      later == path
+    }
+    :folder_moved(from, to) => later == names.rebase(path, from, to)
+    :folder_left(folder) => not names.is_within(path, folder) and later == path
+    :lost => false
+  }
+}
+
+// Whether `from` was seen to be made, has a draft's name, and is no reference's document.
+spec fn is_draft(trails: Trails, from: Str, to: Str) -> Bool {
+  trails.new_files.has(from)
+    and (names.is_scratch(from) or names.is_named_after(from, to))
+    and every _, trail in trails.by_reference { trail.at != from }
+}
+
+// Whether the happening is the last step of a save of the trail's document, which leaves it at
+// `path`.
+spec fn is_save(happening: Happening, path: Str, trail: Trail, trails: Trails) -> Bool {
+  is_its_name = trail.at == path or trail.vacated.last() == path
+  match happening {
+    :created(name) => name == path
+      and trail.vacated.last() == path
+      and trail.at is some(backup)
+      and backup != path
+      and names.is_scratch(backup)
+    :moved(from, to) => is_its_name and to == path and is_draft(trails, from, to)
+    :exchanged(first, second) => is_its_name
+      and ((second == path and is_draft(trails, first, second))
+        or (first == path and is_draft(trails, second, first)))
+    else => false
+  }
+}
+
+// Whether it gives the document's name to a file from outside, or to one that has just been
+// written.
+spec fn is_swap(
+  happening: Happening,
+  path: Str,
+  trail: Trail,
+  trails: Trails,
+  now: MonotonicTime,
+) -> Bool {
+  (trail.at == path or trail.vacated.last() == path) and match happening {
+    :arrived(name) => name == path
+    :moved(from, to) =>
+      to == path and trails.new_files.get(from) is some(file) and now - file.written <= 2s
+    else => false
+  }
+}
+
 fn Trails.move(edit self, from: Str, to: Str, now: MonotonicTime) -> List<Text> {
+  claim are_kept(old self, self, result)
+  claim is_justified(:moved(from, to), old self, self, now)
+  claim every name, _ in @new_files {
+    if name == to {
+      (old @new_files).has(from)
+    } else {
+      name != from and (old @new_files).has(name)
+    }
+  }
+
   (source, turn) = (@source_of(from, to, now), @turn)
   _ = @new_files.swap_remove(to)
   if @new_files.swap_remove(from) is some(file) and source is :draft(_) and names.is_scratch(to) {
@@ -128,10 +284,17 @@ fn Trails.move(edit self, from: Str, to: Str, now: MonotonicTime) -> List<Text> 
 // Exchanging a draft with a document saves it. With any other new file it might, and an exchange of
 // two old ones may really be a rename that was undone, so it's left for a search to sort out.
 fn Trails.exchange(edit self, first: Str, second: Str, now: MonotonicTime) -> List<Text> {
+  claim are_kept(old self, self, result)
+  claim is_justified(:exchanged(first, second), old self, self, now)
+  claim every name, _ in @new_files {
+    (old @new_files).has(if name == first { second } else if name == second { first } else { name })
+  }
+
   (forward, back, turn) = (@source_of(first, second, now), @source_of(second, first, now), @turn)
   if forward is :draft(_) { return @move(first, second, now) }
   if back is :draft(_) { return @move(second, first, now) }
-  for name in [first, second] { _ = @new_files.swap_remove(name) }
+  _ = @new_files.swap_remove(first)
+  _ = @new_files.swap_remove(second)
   @change(@named(first) + @named(second), (edit trail) => {
     if trail.at == first {
       trail.leave_for(second, turn)
@@ -144,6 +307,8 @@ fn Trails.exchange(edit self, first: Str, second: Str, now: MonotonicTime) -> Li
 }
 
 fn Trails.source_of(self, from: Str, to: Str, now: MonotonicTime) -> Source {
+  claim (result is :draft(_)) == is_draft(self, from, to)
+
   file = @new_files.get(from) else return :existing
   if @named(from).any(reference => @by_reference[reference].at == from) { return :existing }
   if names.is_scratch(from) or names.is_named_after(from, to) { return :draft(file.turn) }
@@ -164,9 +329,33 @@ fn Trails.change_named(edit self, path: Str, change: fn(edit Trail)) -> List<Tex
 }
 
 fn Trails.change_within(edit self, folder: Str, change: fn(edit Trail)) -> List<Text> {
+  claim every reference, trail in old @by_reference {
+    @by_reference.get(reference) is some(later)
+      and (if result.has(reference) {
+        changed(trail, change) returns _ and later == changed(trail, change)
+      } else {
+        later == trail
+      })
+      and if trail.at is some(path) and names.is_within(path, folder) { result.has(reference) }
+  }
+
   var references = List<Text>()
   for name, named in @references_by_name {
+    invariant every done, its in @references_by_name {
+      if not _rest.has(done) and names.is_within(done, folder) {
+        every reference in its { references.has(reference) }
+      }
+    }
+
     if names.is_within(name, folder) { references.extend(named) }
+  }
+
+  prove every reference, trail in @by_reference {
+    if trail.at is some(path) and names.is_within(path, folder) {
+      has_name(trail, path)
+        and is_filed(@references_by_name, path, reference)
+        and references.has(reference)
+    }
   }
 
   @change(references, change)
@@ -176,7 +365,11 @@ fn Trails.change(edit self, take references: List<Text>, change: fn(edit Trail))
   claim every reference: Text { result.has(reference) == (old references).has(reference) }
   claim every reference, trail in old @by_reference {
     @by_reference.get(reference) is some(later)
-      and if result.has(reference) { later == changed(trail, change) } else { later == trail }
+      and if result.has(reference) {
+        changed(trail, change) returns _ and later == changed(trail, change)
+      } else {
+        later == trail
+      }
   }
 
   references.sort()
@@ -189,7 +382,7 @@ fn Trails.change(edit self, take references: List<Text>, change: fn(edit Trail))
     invariant every other, earlier in old @by_reference {
       @by_reference.get(other) is some(later)
         and if references[..at].has(other) {
-          later == changed(earlier, change)
+          changed(earlier, change) returns _ and later == changed(earlier, change)
         } else {
           later == earlier
         }
