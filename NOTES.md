@@ -35,7 +35,8 @@ Following a file
 - Unwatched, a save is recognized if the original is beside the new file as its backup, and was set
   aside within a minute of the new file's making. src/names.stet lists the names of drafts and backups.
 - If the file is gone, one with the same contents in its place counts as a restore. On a disk with
-  no birth times it has to be at the same path, since another folder may have reused the inode.
+  no birth times it has to be at the same path, since another folder may have reused the inode,
+  and it's a question if a file elsewhere has the old inode, since that may be the edited original.
 - Several references may share a file. Symbolic links inside the collection aren't followed.
 
 Asking

@@ -17,6 +17,8 @@ class Museum:
         self.is_calm, self.watcher = seed % 2 == 0, None
         self.places, self.contents, self.last_move = {}, {}, None
         self.erased = set()  # The documents whose inodes have been replaced with no watcher.
+        self.backed_up = set()  # Those that have been saved with a backup in their recorded place.
+        self.misled = set()  # Those that have then met the second limit in README.md.
         # Where each linked document was last found, and wherever a watcher may have followed it.
         self.own_places = {document: set() for document in linked}
         for folder in self.folders + [f"{top}/home"]:
@@ -86,8 +88,8 @@ class Museum:
         elif step == "backup" and (document in linked or not self.is_calm):
             os.rename(path, f"{path}~")
             self.write(document, path)
-            if not self.watcher:  # Further moves could hide this save from any program.
-                self.check()
+            if not self.watcher and place in self.own_places.get(document, []):
+                self.backed_up.add(document)
         elif step == "pause":
             time.sleep(self.random.uniform(0.8, 1.4))
         elif step == "replace":  # The stranger is likely to get the inode.
@@ -122,12 +124,17 @@ class Museum:
         for line in self.run("list").splitlines():
             name, state, path = line.split("\t")
             document = int(name)
+            if document in self.misled:
+                continue
             if state != "found":
                 assert not self.is_calm and state in ("missing", "in doubt"), line
                 continue
             if at.get(path) != document:
                 # A copy may restore a document whose file is gone, but only in its own place.
                 assert path in map(self.path, self.own_places[document]), line
+                if document in self.backed_up:
+                    self.misled.add(document)
+                    continue
                 assert document not in self.places or document in self.erased, line
                 assert self.contents.get(at.get(path), "").startswith(f"document {document},"), line
                 twin, stray = at[path], self.places.pop(document, None)
@@ -138,6 +145,7 @@ class Museum:
                     self.places[twin] = stray
             self.own_places[document] = {self.places[document]}
         self.erased.clear()
+        self.backed_up.clear()
 
 
 def play(seed):

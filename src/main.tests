@@ -391,11 +391,13 @@ test "an import links every line, or none" with scenarios {
   })
 }
 
-fn reorganize(steps: [staff.Step]) {
+// `misled` is how many references should have met the limits in README.md, if that's known.
+fn reorganize(steps: [staff.Step], misled: Int? = none) {
   with_museum(() => {
     var museum = staff.Museum.open()
     for step in steps { museum.take_step(step) }
     museum.check()
+    expect misled is none or misled == museum.misled.size
   })
 }
 
@@ -405,7 +407,42 @@ test "whatever staff do, no reference is on the wrong file" (steps: List<staff.S
 }
 
 test "the watcher follows any mix of renames and saves" (steps: List<staff.Step>) with scenarios {
-  reorganize(steps.filter(step => step is not :upset(_)))
+  reorganize(steps.filter(step => step is not :upset(_)), misled: 0)
+}
+
+const stop_watching: staff.Step = :upset(:kill_or_start_watcher)
+
+test "with no watcher, a mix of renames and saves misleads only as README.md says" (
+  steps: List<staff.Step>,
+) with scenarios {
+  reorganize([stop_watching] + steps.filter(step => step != stop_watching))
+}
+
+test "each unwatched save is tried with a move, and a newcomer in the old place" with scenarios {
+  set_time_limit(120s)
+  editor = each(staff.Editor.all)
+  before: List<staff.Step> = each([], [:rename(0, 2)])
+  place: staff.Place = if before.is_empty() { 0 } else { 2 }
+  after: List<staff.Step> = each([], [:rename(place, 5)], [:rename_folder(0)])
+  newcomer: List<staff.Step> =
+    each([], [:rename(1, 0)], [:rename(4, 0)], [:upset(:create(0))], [:lunch, :upset(:create(0))])
+
+  reorganize([stop_watching] + before + [:save(place, editor)] + after + newcomer)
+}
+
+test "the limits are real, and the watcher lifts them" with scenarios {
+  steps: List<staff.Step> = each(
+    [:save(0, :keeps_versions), :rename(0, 2)],
+    [:rename(0, 2), :save(2, :keeps_versions)],
+    [:save(0, :sets_backup_aside), :rename(0, 2), :upset(:create(0))],
+  )
+
+  is_watched = each(false, true)
+  if is_watched {
+    reorganize(steps, misled: 0)
+  } else {
+    reorganize([stop_watching] + steps, misled: 1)
+  }
 }
 
 test "a copy of the recorded version, put in its place, counts as a restore" with scenarios {
@@ -416,4 +453,9 @@ test "a copy of the recorded version, put in its place, counts as a restore" wit
     :rename(0, 5),
     :rename(2, 0),
   ])
+}
+
+test "a copy isn't a restore while the edited original may be elsewhere" with scenarios {
+  start: List<staff.Step> = each([], [stop_watching])
+  reorganize(start + [:upset(:duplicate(0, 2)), :upset(:exchange(0, 2)), :save(2, :in_place)])
 }

@@ -78,12 +78,14 @@ pub fn decide(known: Sighting, open: Doubt?, evidence: Evidence) -> Verdict {
     may_be_original(file, known) or shares_place(file, known) or is_seen_saved(file, known, witness)
   }
 
-  // Being in its place isn't enough for a different file. That takes a save: one that the watcher
-  // saw, or one that left the original as its backup.
+  // Being in its place isn't enough for a different file. That takes a restore with no sign of the
+  // original, a save that the watcher saw, or one that left the original as its backup.
   claim if result is :follow(file, _) and not may_be_original(file, known) {
-    shares_contents(file, known) or is_seen_saved(file, known, witness) or any lead in leads {
-      may_be_original(lead.file, known) and is_left_by_save(lead.file, file, known)
-    }
+    (shares_contents(file, known) and every lead in leads { not may_be_original(lead.file, known) })
+      or is_seen_saved(file, known, witness)
+      or any lead in leads {
+        may_be_original(lead.file, known) and is_left_by_save(lead.file, file, known)
+      }
   }
 
   // Nor does a folder's inode number make another path its place. That takes the folder's birth
@@ -387,7 +389,8 @@ fn match_by_contents(known: Sighting, leads: [Lead]) -> Verdict {
   claim every restored in leads {
     if is_only_in_place(restored, leads, known)
         and shares_contents(restored.file, known)
-        and (restored.file.path == known.path or known.folder.born is not none) {
+        and (restored.file.path == known.path or known.folder.born is not none)
+        and every other in leads { other == restored or not shares_inode(other.file, known) } {
       result == :follow(restored.file, :same_place_and_contents)
     }
   }
@@ -396,6 +399,13 @@ fn match_by_contents(known: Sighting, leads: [Lead]) -> Verdict {
   if newcomers[..] is [newcomer] and newcomer.file.has_contents_of(known) {
     // With no birth time, a folder at another path may only have inherited the inode number.
     if newcomer.file.path != known.path and known.folder.born is none { return :ask(:copies) }
+
+    // Nor can the original be told from a file that has inherited its inode, once it's been edited.
+    may_be_elsewhere = leads.any(lead => {
+      lead != newcomer and lead.file.stamp.identity.may_be(known.stamp.identity)
+    })
+
+    if may_be_elsewhere { return :ask(:inode_alone) }
     return :follow(newcomer.file, :same_place_and_contents)
   }
 

@@ -78,6 +78,12 @@ test "a restored file keeps its reference" {
     == :follow(restored, :same_place_and_contents)
 }
 
+test "a copy in the file's place is a question, if an edited file elsewhere has its inode" {
+  known = without_birth(report())
+  files = [without_birth(newcomer("/c/report.txt", "cracked")), edited(moved(known, "/c/b"), "new")]
+  expect decide(known, none, evidence_of(files)) == :ask(:inode_alone)
+}
+
 test "a file is restored in its moved folder, if a birth time shows that it's the same folder" {
   var known = report()
   var copied = Sighting { ..newcomer("/d/report.txt", "cracked"), folder: known.folder }

@@ -11,6 +11,7 @@ pub type Step =
   | rename_folder(Place)
   | save(Place, Editor)
   | pause
+  | lunch  // Longer than any save takes.
   | check
   | upset(Upset)
 
@@ -23,10 +24,19 @@ pub type Upset =
   | create(Place)
   | kill_or_start_watcher
 
+// Where a linked document was found, and how it has been saved with no watcher since.
+type Record { place: Place, saves: List<Save> = [] }
+
+// `old_version` is the name that the file before it was kept under, while that lasts.
+type Save { editor: Editor, place: Place, at: Moment, old_version: Text? }
+
 // Documents 0 to 2 are linked, each by its number.
 pub type Museum {
   documents: List<Int?> = [0, 1, none, 2, 3, none],  // The document in each place.
-  saved_unseen: Set<Int> = Set(),                    // Since the last check, and with no watcher.
+  written: Map<Int, Moment> = Map(),                 // When each was last written.
+  erased_unseen: Set<Int> = Set(),                   // An unwatched save may have freed its inode.
+  records: Map<Int, Record> = Map(),                 // Of the last check, if no watcher ran on.
+  pub readonly misled: Set<Int> = Set(),             // Those that have met a limit in README.md.
   folders: List<Text> = ["east", "west"],
   watcher: HostProcess? = none,
   count: Int = 10,
@@ -63,6 +73,7 @@ fn Museum.next_number(edit self) -> Int {
 }
 
 fn Museum.next_version(edit self, document: Int) -> Text {
+  @written[document] = Clock.now()
   "document {document}, version {@next_number()}"
 }
 
@@ -94,6 +105,7 @@ pub fn Museum.take_step(edit self, step: Step) {
       wait(1.1s)
       @last_move = none
     }
+    :lunch => if @watcher is none { wait(2m) }
     :check => @check()
     :upset(upset) => {
       @is_upset = true
@@ -128,13 +140,11 @@ fn Museum.note_move(edit self, from: Place, to: Place) {
 }
 
 fn Museum.save(edit self, place: Place, editor: Editor) {
-  // With no watcher, a save that leaves the old inode is only told from a rename by the new file
-  // at the recorded name. Other moves can hide that from any program (see NOTES.md).
-  if @watcher is none and editor is :keeps_versions { @check() }
   document = @documents[place] else return
   contents = @next_version(document)
-  if @watcher is none { @saved_unseen.add(document) }
-  version: Path = "{@folder(place)}/version {@next_number()}"
+  if @watcher is none and editor is not :in_place | :keeps_versions { @erased_unseen.add(document) }
+  version_name = "version {@next_number()}"
+  version: Path = "{@folder(place)}/{version_name}"
   path = @path(place)
   draft: Path = "{@folder(place)}/.draft"
   match editor {
@@ -161,7 +171,26 @@ fn Museum.save(edit self, place: Place, editor: Editor) {
     }
   }
 
-  if @watcher is none and editor is :sets_backup_aside | :keeps_versions { @check() }
+  @note_save(document, place, editor, version_name)
+}
+
+fn Museum.note_save(edit self, document: Int, place: Place, editor: Editor, version_name: Str) {
+  backup_name = "{place % 3}.jpg~"
+  old_version: Text? = match editor {
+    :keeps_versions => version_name
+    :sets_backup_aside => backup_name
+    :in_place | :swaps_draft_in | :exchanges => none
+  }
+
+  for _, edit record in @records {
+    for edit save in record.saves {
+      if save.place == place and save.old_version == old_version { save.old_version = none }
+    }
+  }
+
+  if edit @records.get(document) is some(record) {
+    record.saves.push(Save { editor, place, at: Clock.now(), old_version })
+  }
 }
 
 fn Museum.upset(edit self, upset: Upset) {
@@ -180,7 +209,9 @@ fn Museum.upset(edit self, upset: Upset) {
     :duplicate(from, to) => {
       if @documents[to] is not none { return }
       write(@path(to), read_file(@path(from).display()) else return)
-      @documents[to] = @next_number()
+      copied = @next_number()
+      @documents[to] = copied
+      @written[copied] = Clock.now()
     }
     :delete(place) => {
       act(() => io.remove(@path(place)))
@@ -204,25 +235,72 @@ fn Museum.upset(edit self, upset: Upset) {
 pub fn Museum.check(edit self) {
   listed = run_command("list")
   expect listed.exit_code == 0 and listed.stdout.lines().size == 3
+  var records = Map<Int, Record>()
   for document, line in listed.stdout.lines() {
     [_, state, path] = line.split('\t').list()[..] else panic("a line has three columns")
+    if @misled.has(document) { continue }
     if state != "found" {
       expect @is_upset and state is "missing" | "in doubt"
+      expect not @has_left_clear_signs(document)
+      continue
+    }
+
+    if @is_beyond_telling(document, path) {
+      @misled.add(document)
       continue
     }
 
     place = List.filled_by(6, at => at).find_where(at => path == "/here/{@path(at)}")
       else panic("{document} is on the backup {path}")
+    if @watcher is none { records[document] = Record { place } }
     own_places = replace(edit @own_places[document], Set.of([place]))
-    if @documents[place] == document { continue }
+    occupant = @documents[place] else panic("{document} is at {path}, which is empty")
+    if occupant == document { continue }
 
     // A copy may restore a document, but only in its own place, and once the recorded file is gone.
     expect own_places.has(place)
-    expect not @documents.has(document) or @saved_unseen.has(document)
+    expect not @documents.has(document) or @erased_unseen.has(document)
     expect read_file(path)?.starts_with("document {document},") == true
     if @documents.find(document) is some(stray) { @documents[stray] = @next_number() }
     @documents[place] = document
+    @written[document] = @written[occupant]
   }
 
-  @saved_unseen.clear()
+  @erased_unseen.clear()
+  @records = records
+}
+
+// Whether it has to be found, though nothing watched: it was only moved and its place is free, or
+// it was saved once in its place, with a backup.
+fn Museum.has_left_clear_signs(self, document: Int) -> Bool {
+  record = @records.get(document) else return false
+  occupant = @documents[record.place]
+  match record.saves[..] {
+    [] => occupant == document or (occupant is none and @documents.has(document))
+    [save] => occupant == document and is_backup_beside(save, record.place)
+    else => false
+  }
+}
+
+// Whether the reference is on the wrong file in one of the first two ways that README.md gives
+// under Limits. Both take a save that kept the recorded file, and a move, with no watcher.
+fn Museum.is_beyond_telling(self, document: Int, path: Str) -> Bool {
+  record = @records.get(document) else return false
+  save = record.saves.first() else return false
+  occupant = @documents[record.place]
+  if occupant == document { return false }
+
+  // Only another reference's file can be known not to be the saved document.
+  if save.editor is :keeps_versions and save.old_version is some(name) {
+    return path == "/here/{@folder(save.place)}/{name}" and occupant is none | some(0..=2)
+  }
+
+  is_backup_beside(save, record.place)
+    and path == "/here/{@path(record.place)}"
+    and occupant is some(stranger)
+    and save.at - 1m <= @written[stranger] <= save.at + 1m
+}
+
+fn is_backup_beside(save: Save, place: Place) -> Bool {
+  save.editor is :sets_backup_aside and save.place == place and save.old_version is not none
 }
