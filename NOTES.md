@@ -37,6 +37,7 @@ Following a file
 - If the file is gone, one with the same contents in its place counts as a restore. On a disk with
   no birth times it has to be at the same path, since another folder may have reused the inode,
   and it's a question if a file elsewhere has the old inode, since that may be the edited original.
+  On any disk it's a question if the watcher saw the copy arrive while the document had another name.
 - Several references may share a file. Symbolic links inside the collection aren't followed.
 
 Asking

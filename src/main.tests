@@ -459,3 +459,15 @@ test "a copy isn't a restore while the edited original may be elsewhere" with sc
   start: List<staff.Step> = each([], [stop_watching])
   reorganize(start + [:upset(:duplicate(0, 2)), :upset(:exchange(0, 2)), :save(2, :in_place)])
 }
+
+test "nor is it one once the watcher has seen the document go on elsewhere" with scenarios {
+  steps: List<staff.Step> = each(
+    [:save(0, :swaps_draft_in), :rename(0, 5), :upset(:duplicate(2, 0))],
+    [:rename(0, 5), :upset(:duplicate(2, 0)), :save(5, :swaps_draft_in)],
+    [:save(0, :swaps_draft_in), :upset(:exchange(0, 2))],
+    [:upset(:exchange(0, 2)), :save(2, :swaps_draft_in)],
+  )
+
+  copy_it: List<staff.Step> = [:upset(:duplicate(0, 2))]
+  reorganize(copy_it + steps)
+}

@@ -21,6 +21,7 @@ pub type Witness =
   | saved(Text)     // An editor put a new version at this path.
   | swapped(Text)   // A file was put at this path, and only its times can say whether by a save.
   | contested       // Another file took its name, and not in the way that a save does.
+  | displaced       // The same, while the document lived on under another name.
 
 pub data Evidence { leads: List<Lead>, witness: Witness = :nothing }
 
@@ -79,9 +80,11 @@ pub fn decide(known: Sighting, open: Doubt?, evidence: Evidence) -> Verdict {
   }
 
   // Being in its place isn't enough for a different file. That takes a restore with no sign of the
-  // original, a save that the watcher saw, or one that left the original as its backup.
+  // document elsewhere, a save that the watcher saw, or one that left the original as its backup.
   claim if result is :follow(file, _) and not may_be_original(file, known) {
-    (shares_contents(file, known) and every lead in leads { not may_be_original(lead.file, known) })
+    (shares_contents(file, known)
+        and witness is not :displaced
+        and every lead in leads { not may_be_original(lead.file, known) })
       or is_seen_saved(file, known, witness)
       or any lead in leads {
         may_be_original(lead.file, known) and is_left_by_save(lead.file, file, known)
@@ -193,6 +196,7 @@ pub fn decide(known: Sighting, open: Doubt?, evidence: Evidence) -> Verdict {
   claim every restored in leads {
     if open is none
         and (path_saved_at(witness) else restored.file.path) == restored.file.path
+        and witness is not :displaced
         and is_free(restored)
         and have_own_paths(leads)
         and shares_contents(restored.file, known)
@@ -339,9 +343,9 @@ fn match_by_search(known: Sighting, evidence: Evidence) -> Verdict {
   if in_place is some(lead) { return :follow(lead.file, :same_file) }
 
   // If the watcher saw another file take the name, the original may well be a backup by now.
-  is_contested = evidence.witness is :saved(_) | :swapped(_) | :contested
+  is_contested = evidence.witness is :saved(_) | :swapped(_) | :contested | :displaced
   match originals[..] {
-    [] => match_by_contents(known, evidence.leads)
+    [] => match_by_contents(known, evidence.leads, evidence.witness)
     [_] if is_contested => :ask(:name_reused)
     [original] => match_moved(known, original.file, evidence.leads)
     else => :ask(:several_names)
@@ -385,9 +389,10 @@ fn is_set_aside(file: Sighting, known: Sighting) -> Bool {
 
 // The original is nowhere to be found. A copy in another place may have been made for any purpose,
 // and a move to another disk looks just the same.
-fn match_by_contents(known: Sighting, leads: [Lead]) -> Verdict {
+fn match_by_contents(known: Sighting, leads: [Lead], witness: Witness) -> Verdict {
   claim every restored in leads {
     if is_only_in_place(restored, leads, known)
+        and witness is not :displaced
         and shares_contents(restored.file, known)
         and (restored.file.path == known.path or known.folder.born is not none)
         and every other in leads { other == restored or not shares_inode(other.file, known) } {
@@ -397,6 +402,9 @@ fn match_by_contents(known: Sighting, leads: [Lead]) -> Verdict {
 
   newcomers = leads.filter(lead => lead.file.has_place_of(known))
   if newcomers[..] is [newcomer] and newcomer.file.has_contents_of(known) {
+    // The document may have been saved under its other name, which would have freed its inode.
+    if witness is :displaced { return :ask(:name_reused) }
+
     // With no birth time, a folder at another path may only have inherited the inode number.
     if newcomer.file.path != known.path and known.folder.born is none { return :ask(:copies) }
 

@@ -11,6 +11,7 @@ type Trail {
   vacated: List<Text> = [],  // The names that it has left, where an editor may yet put a new one.
   vacated_in_turn: Int = 0,
   standing: Standing = :untouched,
+  is_displaced: Bool = false,  // Its name went to another file while it had a different one.
 }
 
 // Where a file came from when it took a name.
@@ -60,7 +61,8 @@ pub fn Trails.witness(self, reference: Str) -> Witness {
       :saved(path) => trail.at == path and trail.standing is :saved
       :swapped(path) => trail.at == path and trail.standing is :swapped | :imported
       :nothing => trail.standing is :untouched | :followed | :unknown
-      :contested => trail.standing is not :untouched | :followed
+      :contested => trail.standing is not :untouched | :followed and not trail.is_displaced
+      :displaced => trail.standing is not :untouched | :followed and trail.is_displaced
     }
   }
 
@@ -70,7 +72,7 @@ pub fn Trails.witness(self, reference: Str) -> Witness {
     (:followed, some(path)) => :followed(path)
     (:saved, some(path)) => :saved(path)
     (:swapped | :imported, some(path)) => :swapped(path)
-    (:contested, _) | (_, none) => :contested
+    (:contested, _) | (_, none) => if trail.is_displaced { :displaced } else { :contested }
   }
 }
 
@@ -113,6 +115,21 @@ pub fn Trails.note(edit self, happening: Happening, now: MonotonicTime) -> List<
           later.standing is :saved and later.at == path
         :created(path) if is_save(happening, path, trail, old self) =>
           later.standing is :saved and later.at == path
+        else => true
+      }
+    }
+  }
+
+  // If it's drawn to a doubtful file while the document is elsewhere, that's remembered.
+  claim every reference, trail in old @by_reference {
+    if trail.standing is :untouched | :followed | :saved | :swapped
+        and @by_reference.get(reference) is some(later)
+        and later.standing is :contested {
+      match (happening, trail.at) {
+        (:created(name) | :arrived(name), some(path)) if name != path =>
+          later.at == path or later.is_displaced
+        (:moved(from, to), some(path)) if from != path and to != path =>
+          later.at == path or later.is_displaced
         else => true
       }
     }
@@ -166,6 +183,7 @@ spec fn are_kept(before: Trails, after: Trails, reported: [Text]) -> Bool {
     after.by_reference.get(reference) is some(later)
       and (later == trail or reported.has(reference))
       and Int(later.standing) >= Int(trail.standing)
+      and (later.is_displaced or not trail.is_displaced)
   }
 }
 
@@ -302,6 +320,7 @@ fn Trails.exchange(edit self, first: Str, second: Str, now: MonotonicTime) -> Li
       trail.leave_for(first, turn)
     }
 
+    trail.is_displaced = true
     if forward is :recent or back is :recent { trail.lower(:contested) } else { trail.lose_sight() }
   })
 }
@@ -477,7 +496,14 @@ fn Trail.meet(edit self, path: Str, source: Source) {
     return
   }
 
-  @rewrite(if @standing is :unknown { :contested } else { @standing_of_newcomer(path, source) })
+  standing: Standing = if @standing is :unknown {
+    :contested
+  } else {
+    @standing_of_newcomer(path, source)
+  }
+
+  @rewrite(standing)
+  if standing is :contested and @at is some(now) and now != path { @is_displaced = true }
   @at = path
   @vacated = []
 }

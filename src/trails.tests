@@ -63,23 +63,31 @@ test "a file that merely takes the name isn't a save" {
   steps = each(
     "mv b a",
     "rm a, new a",
-    "mv a b, new a",
-    "mv a b, new .t, mv .t a",
-    "mv a a~, mv b a",
     "mv b a, new .t, mv .t a",
     "import a, write a",
-    "new b, exchange b a",
-    "new d/a, mv a b, mv d/a a",
     "mv linked linked~, new linked, mv linked a",
   )
 
   expect after(steps) == :contested
 }
 
+test "if the document had gone on to another name by then, that's told too" {
+  steps = each(
+    "mv a b, new a",
+    "mv a b, new .t, mv .t a",
+    "mv a a~, mv b a",
+    "new b, exchange b a",
+    "new d/a, mv a b, mv d/a a",
+    "new .t, mv .t a, mv a b, import a",
+  )
+
+  expect after(steps) == :displaced
+}
+
 test "swapping two documents' names isn't a save" {
   expect after("new b, mv b t.tmp, mv a b, mv t.tmp a") == :followed("/b")
   expect after("exchange a b") == :nothing
-  expect after("exchange a b, new .t, mv {each("a", "b")} v1, mv .t {each("a", "b")}") == :contested
+  expect after("exchange a b, new .t, mv {each("a", "b")} v1, mv .t {each("a", "b")}") == :displaced
 }
 
 test "a draft that was abandoned long ago is just another file" {

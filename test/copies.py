@@ -115,6 +115,14 @@ def master_is_restored(museum):
     assert museum.last_event() == "restored, with the same contents"
 
 
+def master_is_saved_and_renamed_as_a_copy_takes_its_place(museum):
+    museum.step("cp -p photos/vase.jpg exhibition/")
+    museum.step("cd photos; sed -i s/a/the/ vase.jpg; mv vase.jpg urn.jpg; cp ../exhibition/* .")
+    museum.expect_question(
+        ("exhibition/vase.jpg", "an identical copy"), ("photos/vase.jpg", "an identical copy")
+    )
+
+
 def master_is_renamed(museum):
     museum.step("cp -p photos/vase.jpg exhibition/")
     museum.step("mv photos/vase.jpg photos/amphora.jpg")
@@ -128,6 +136,7 @@ def play(case, is_watched):
 
 either = [master_is_deleted, folder_moves_to_another_disk, master_is_renamed]
 watched = either + [master_comes_back_retouched, master_comes_back_unchanged]
+watched += [master_is_saved_and_renamed_as_a_copy_takes_its_place]
 unwatched = either + [master_is_saved_and_renamed, master_is_restored]
 cases = [(case, True) for case in watched] + [(case, False) for case in unwatched]
 with concurrent.futures.ThreadPoolExecutor(len(cases)) as pool:
