@@ -7,6 +7,9 @@
   elsewhere it would only have been missing, and would be followed.
 - **A copy that the disk reports as the original** looks like a moved file, so rules 8 and 9 can't
   both be kept for it, and it's followed. README.md gives the two ways that this can happen.
+- **Should a folder that can't be read hold up a restore?** A file that's moved into one unwatched
+  counts as gone, so a copy in its place is followed. Asking would be safer, but a single
+  `lost+found` would then make every restore a question.
 
 ## What must always hold
 1. A reference never slides silently onto the wrong file.
@@ -48,7 +51,10 @@ Asking
 - A question stays open until she answers, or the file is back unchanged at its path. Its candidates
   are kept up to date, and include at most 20 identical copies. Empty files don't count as copies.
 - A missing file is sought again whenever the collection changes. If a file or one of the listed
-  folders can't be read at all, its links are left as they are.
+  folders can't be read at all, its links are left as they are. A file that's moved unwatched into a
+  folder that can't be read is missing until it can be, and a copy that can't be read isn't offered.
+- What happens below a folder that the watcher couldn't list counts as unwatched. Once the folder can
+  be read, that lasts until the next check of every link.
 
 Timing
 - Nothing is decided until a file has been left alone for a second, or 10 while it has a backup's

@@ -1,5 +1,6 @@
 // These tests run the real main on a simulated machine, whose disk keeps no birth times. The
 // scripts in test/ use a real disk.
+import file_details
 import io
 import tasks
 import ./ledger { Finding }
@@ -470,4 +471,120 @@ test "nor is it one once the watcher has seen the document go on elsewhere" with
 
   copy_it: List<staff.Step> = [:upset(:duplicate(0, 2))]
   reorganize(copy_it + steps)
+}
+
+fn set_mode(path: Path, mode: Int) { act(() => file_details.chmod(path, mode)) }
+fn forbid(path: Path) { set_mode(path, 0) }
+fn allow(path: Path) { set_mode(path, 0o755) }
+
+fn state_of(reference: Str) -> Text {
+  line = run_command("list").stdout.lines().first_where(line => line.starts_with("{reference}\t"))
+  copy (line?.split('\t').get(1) else panic("{reference} is listed"))
+}
+
+test "a file that can't be read keeps its link, and the rest still work" with scenarios {
+  with_museum(() => {
+    link_all()
+    write("reports/copy.jpg", "a vase")
+    if each(false, true) { _ = start_watcher() }
+    private: Path = each("photos/pottery/vase.jpg", "photos/pottery", "photos")
+    forbid(private)
+    move("reports/vase.txt", "reports/1921.4.txt")
+    expect run_command("scan").exit_code == 3 and place_of("R") == "reports/1921.4.txt"
+    expect state_of("V") == "unreadable"
+    expect run_command("review").stdout.starts_with("V can't be checked\n")
+    expect run_command("where V") is CommandResult { exit_code: 1, stdout: "", .. }
+    expect run_command("link W photos/pottery/vase.jpg").exit_code == 1
+    allow(private)
+    expect place_of("V") == "photos/pottery/vase.jpg" and events_of("V").size == 1
+  })
+}
+
+test "a moved file that can't be read doesn't lose its reference to a copy" with scenarios {
+  with_museum(() => {
+    link_all()
+    move("reports/vase.txt", "reports/private.txt")
+    forbid("reports/private.txt")
+    write(each("reports/vase.txt", "reports/copy.txt"), "cracked")
+    expect run_command("scan").exit_code == 3 and events_of("R").size == 1
+    expect run_command("where R") is CommandResult { exit_code: 3, stdout: "", .. }
+  })
+}
+
+test "a file in a folder that can't be read is missing until it can" with scenarios {
+  with_museum(() => {
+    link_all()
+    move("reports/vase.txt", "photos/pottery/vase.txt")
+    forbid("photos/pottery")
+    expect state_of("R") == "missing"
+    allow("photos/pottery")
+    expect place_of("R") == "photos/pottery/vase.txt"
+  })
+}
+
+test "a copy that can't be read isn't offered until it can" with scenarios {
+  with_museum(() => {
+    put_report_in_doubt()
+    write("reports/three.txt", "cracked")
+    forbid("reports/three.txt")
+    expect run_command("review").stdout.count("may be") == 2
+    allow("reports/three.txt")
+    expect run_command("review").stdout.count("may be") == 3
+  })
+}
+
+test "a watched save is remembered until the new document can be read" with scenarios {
+  with_museum(() => {
+    link_all()
+    watcher = start_watcher()
+    save("reports/vase.txt", "mended")
+    forbid("reports/vase.txt")
+    wait(2m)
+    expect state_of("R") == "unreadable" and watcher.stderr().count("can't check") == 1
+    allow("reports/vase.txt")
+    expect place_of("R") == "reports/vase.txt"
+    expect events_of("R")[1..] == ["saved as a new file, seen as it happened"]
+  })
+}
+
+test "a link that the watcher couldn't check at first is followed once it has" with scenarios {
+  with_museum(() => {
+    link_all()
+    forbid("photos/pottery")
+    _ = start_watcher()
+    allow("photos/pottery")
+    expect place_of("V") == "photos/pottery/vase.jpg"
+    expect run_ok("scan") == ""
+    save("photos/pottery/vase.jpg", "a retouched vase")
+    expect place_of("V") == "photos/pottery/vase.jpg"
+  })
+}
+
+test "the watcher doesn't vouch for a file in a folder that it couldn't watch" with scenarios {
+  with_museum(() => {
+    act(() => io.make_folders("photos/private"))
+    move("photos/pottery", "photos/private/pottery")
+    _ = run_ok("link V photos/private/pottery/vase.jpg")
+    set_mode("photos/private", 0o311)  // It can be passed through, but not listed.
+    _ = start_watcher()
+    move("photos/private/pottery/vase.jpg", "photos/private/pottery/amphora.jpg")
+    move("photos/private/pottery/urn.jpg", "photos/private/pottery/vase.jpg")
+    allow("photos/private")
+    move("photos/private", "photos/public")
+    wait(100ms)
+    save("photos/public/pottery/vase.jpg", "a retouched urn")
+    wait(3s)
+    expect state_of("V") == "in doubt"
+  })
+}
+
+test "a ledger that can't be read or written is left as it is" with scenarios {
+  with_museum(() => {
+    link_all()
+    private: Path = each("home/saved/ledger", "home/saved")
+    set_mode(private, each(0, 0o300, 0o500))
+    expect run_command("link W reports/vase.txt") is CommandResult { exit_code: 1, stdout: "", .. }
+    allow(private)
+    expect run_ok("list").lines().size == 3
+  })
 }

@@ -7,6 +7,7 @@ import ./activity { Activity }
 import ./collection { Collection }
 import ./examiner { Examiner, is_fair }
 import ./ledger { Entry, Finding, Ledger, bears_out, is_only }
+import ./names
 import ./store { Store }
 import ./survey { Survey }
 import ./trails { Trails }
@@ -33,7 +34,8 @@ pub type Tracker {
   activity: Activity,
   ledger: Ledger = Ledger.new(),
 
-  // A link has a trail only if it was found in place, and nothing has been missed since.
+  // A link has a trail only if it was found in place in a watched folder, and nothing has been
+  // missed since.
   trails: Trails = Trails.new(),
   pending: Set<Text> = Set(),  // The links that have to be examined.
   warnings: Set<Text> = Set(),
@@ -323,7 +325,7 @@ fn Tracker.accept(edit self, look: Look) -> List<News> {
 fn Tracker.finish(edit self, reference: Str) {
   _ = @pending.swap_remove(reference)
   link = @ledger.links[reference]
-  if link.status is :found {
+  if link.status is :found and @watcher.is_watching(names.folder_of(link.file.path)) {
     @trails.begin(reference, link.file.path)
   } else {
     @trails.end(reference)

@@ -65,6 +65,9 @@ pub fn Watcher.cover_all(edit self) -> Bool {
   is_consistent
 }
 
+// A file may be readable in a folder that isn't watched, as below one that can't be listed.
+pub fn Watcher.is_watching(self, folder: Str) -> Bool { @ids.has(folder) }
+
 // Waits up to `wait` for something to happen, and returns all that has, in order.
 pub fn Watcher.next(edit self, wait: Duration = lull) -> List<Happening> {
   changes = @read_queue(max(wait, lull))

@@ -1,3 +1,4 @@
+import file_details
 import system { Disks, FakeDisk }
 import unix { FakeWatch }
 
@@ -41,6 +42,16 @@ test "a folder that's renamed before its creation has been read is watched" {
   _ = watcher.next()
   io.rename("c/urn", "c/newer/inner/urn")
   expect watcher.next() == [:moved("/here/c/urn", "/here/c/newer/inner/urn")]
+}
+
+test "a folder that can't be listed is watched once it can" {
+  Fs.denied = ["c/pottery"]
+  var watcher = start()
+  expect watcher.is_watching("/here/c") and not watcher.is_watching("/here/c/pottery")
+  Fs.denied = []
+  file_details.chmod("c/pottery", 0o755)
+  expect watcher.next() == [:folder_arrived("/here/c/pottery")]
+  expect watcher.is_watching("/here/c/pottery/greek")
 }
 
 test "an exchange isn't taken for two moves" {
