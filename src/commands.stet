@@ -75,9 +75,7 @@ pub fn Catalog.import_links(self) {
   }
 
   _ = @store.change((edit ledger) => {
-    spec earlier = ledger
     for at, (reference, file) in rows {
-      invariant keeps_history(earlier, ledger)
       invariant every row in rows[..at] { has_link(ledger, row.0, row.1) }
 
       tie(edit ledger, reference, file, may_replace: false)

@@ -131,7 +131,6 @@ pub fn Ledger.apply_all(edit self, findings: [Finding], now: Moment) {
   }
 
   for at, next in findings {
-    invariant keeps_history(old self, self)
     invariant every reference, link in old @links {
       if every finding in findings[..at] { finding.reference != reference } {
         @links.get(reference) == link

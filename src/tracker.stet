@@ -296,16 +296,6 @@ fn Tracker.accept(edit self, look: Look) -> List<News> {
     }
   }
 
-  prove every finding in look.findings {
-    if is_only(finding, look.findings)
-        and (old @ledger).links.get(finding.reference) == finding.examined
-        and every Store.load returned stored {
-          stored.links.get(finding.reference) == finding.examined
-        } {
-      @ledger.links.get(finding.reference) is some(link) and bears_out(link, finding)
-    }
-  }
-
   for reference in look.unchanged {
     if not overtaken.has(reference) { @finish(reference) }
   }

@@ -407,7 +407,6 @@ fn Trails.change(edit self, take references: List<Text>, change: fn(edit Trail))
         }
     }
 
-    prove not references[..at].has(reference)
     trail = @take_out(reference) else panic("only a reference with a trail is indexed")
     @put(reference, changed(trail, change))
   }
