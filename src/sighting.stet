@@ -47,6 +47,19 @@ pub fn Sighting.has_contents_of(self, other: Sighting) -> Bool {
 // Inode numbers are reused, so one has to be backed by the birth time, or where there's none, by
 // the size, time and contents. A disk can get a new device number whenever it's mounted.
 pub fn Sighting.is_same_file(self, other: Sighting) -> Bool {
+  // Other modules' claims use this test, so these pin it down.
+  spec is_unchanged = @stamp.size == other.stamp.size
+    and @stamp.modified == other.stamp.modified
+    and @fingerprint.whole == other.fingerprint.whole
+  claim if @stamp.identity == other.stamp.identity {
+    result == (@stamp.identity.born is not none or is_unchanged)
+  }
+
+  claim if result {
+    @stamp.identity.inode == other.stamp.identity.inode
+      and @stamp.identity.born == other.stamp.identity.born
+  }
+
   (mine, theirs) = (@stamp.identity, other.stamp.identity)
   if mine.inode != theirs.inode or mine.born != theirs.born { return false }
   is_intact = @stamp.modified == other.stamp.modified and @has_contents_of(other)
