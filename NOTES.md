@@ -24,7 +24,7 @@
    many copies it has elsewhere.
 
 README.md gives the limits of rules 1, 4 and 8. Rule 9 gives way where a move may have been part of
-a save, and to a question that's open already.
+a save, to a question that's open already, and where the file can't be read in its new place.
 
 ## Other rules
 Following a file
@@ -40,7 +40,7 @@ Following a file
 - If the file is gone, one with the same contents in its place counts as a restore. On a disk with
   no birth times it has to be at the same path, since another folder may have reused the inode,
   and it's a question if a file elsewhere has the old inode, since that may be the edited original.
-  On any disk it's a question if the watcher saw the copy arrive while the document had another name.
+  So it is on any disk if the watcher saw the copy arrive while the document had another name.
 - Several references may share a file. Symbolic links inside the collection aren't followed.
 
 Asking

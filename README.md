@@ -49,13 +49,17 @@ same contents in the file's own place count as a restore, unless she has been as
 ## Limits
 With no watcher, some mixes of a save and a rename leave the disk exactly as something else would.
 The reference then ends up on the wrong file, with no question. Keep the watcher running to avoid
-these.
+these, and let it list every folder.
 - The editor kept the old version under an ordinary name, such as `version 2`, and the document was
-  then renamed. That looks like a plain rename, so the reference follows the old version.
+  renamed, before or after, or deleted. That looks like a plain rename, so the reference follows the
+  old version.
 - The editor left a backup, the document was moved away, and an unrelated file made within a minute
   of the save took its name. That looks like the save, so the reference goes to the unrelated file.
 - The document was saved as a new file and renamed, and a copy of the old version was put in its
   place. That looks like a restore, so the reference goes to the outdated copy.
+
+A file in a folder that can't be read, or outside the collection, counts as gone. So if it's moved
+there unseen and a copy is put in its place, that's a restore.
 
 Watched or not, two kinds of copy are taken for the file itself once it's gone.
 - A copy in a snapshot or on a cloned disk, which keeps the inode number and birth time. Keep those
@@ -63,12 +67,21 @@ Watched or not, two kinds of copy are taken for the file itself once it's gone.
 - On a disk with no birth times, a copy that keeps the file's time and is given its freed inode.
 
 ## What's proved
-These hold for any evidence that the matching is given. Gathering that evidence from the disk and
-from inotify is only tested, and so is knowing which names are backups'.
-- Matching only ever puts a reference on a file that has the recorded inode, on one in the file's own
-  place, or on one that the watcher saw saved. The inode has to have the recorded birth time, or if
-  there's none, be on the same disk. So a copy in another place is never followed, within the limits
-  above.
+The proofs start from what the disk and inotify report, and end at the bytes that are saved or
+printed. Each part says where it stops.
+
+**Matching,** for any files that it's shown. Finding and reading those files is only tested, and so
+is knowing which names are drafts' and backups'.
+- A reference only ever goes to a file that has the recorded inode, to one in the file's own place,
+  or to one that the watcher saw saved. The inode has to have the recorded birth time, or if there's
+  none, be on the same disk. So a copy in another place is never followed, within the limits above.
+- A file that was swapped in with no draft's name counts as seen saved only if it's newer than the
+  record, and was made or written within 2 seconds of the swap.
+- In the file's own place, a different file has to be one that the watcher saw saved, a new one made
+  within a minute of the original's becoming its backup, or a restore. A restore has the same
+  contents, and neither the files shown nor the watcher suggest that the document is elsewhere.
+- Unless the watcher saw the document go, a reference never leaves a newer file in its place to go
+  elsewhere, so it doesn't follow a backup away from the document, whatever the backup is called.
 - A folder's inode number alone never takes a reference to another path. That takes the folder's
   birth time, a file with the recorded inode in that folder, or a watched save.
 - If all that's found is one or more copies that have neither the file's inode nor its place, and
@@ -76,25 +89,54 @@ from inotify is only tested, and so is knowing which names are backups'.
 - With no word from the watcher, an inode number never carries a reference by itself. It takes the
   birth time, the contents, or the file's own place with the original left as its backup.
 - Matching never answers an open question, unless the file's inode and contents are back at its path.
-- Matching never moves a reference to a new name of the kind that backups have, or to a file that the
-  evidence says is another reference's.
-- A watched save to a new inode goes to the new document. A watched move is followed, and so is an
-  unwatched one by inode and birth time, however many copies there are in other places. These hold
-  if no question is open, no other reference's file is involved, and the name isn't like a backup's.
-  Restores, unwatched saves, and unwatched moves that have no birth time to go by or leave a hard
-  link or a newcomer in the old place, are only tested.
+  Nor does it move a reference to a new name of the kind that backups have.
+- A watched save to a new inode and a watched move are followed. So is an unwatched move of a file
+  that has a birth time or is unchanged, an unwatched save in the file's place with its backup, and
+  a restore at its path or in a folder that has its birth time, however many copies there are in
+  other places. These hold if no question is open, the file and its contents aren't another
+  reference's, and a new name isn't like a backup's. An unwatched case in which a further file has
+  the inode or the old place is only tested.
 
-And of the ledger:
-- None of its operations drops a reference or rewrites history, and a verdict never changes a path
-  without an entry for it, or touches a link that has changed since it was examined.
-- A link isn't confirmed to the registrar until a durable save of the ledger has succeeded.
+**Other references.** The tracker never puts a reference on a file that its ledger gives to another,
+unless they shared it already, or on one that has taken on another's contents. Retired references
+and empty contents don't count, and nor does a file that comes back to close its own question.
+
+**The watcher's trails,** for any events. Turning inotify's records into events, starting a trail,
+and waiting for files to settle are only tested.
+- A trail that the watcher vouches for stays with the same file, or goes to a new one by a save or a
+  swap. A save renames or exchanges a draft into the document's name, or makes a file there once the
+  document has a draft's or a backup's name. A swap brings a file from outside, or one written in the
+  last 2 seconds.
+- A draft is a file that was seen to be made, and isn't on a trail. Keeping track of drafts through
+  a folder's move is only tested.
+- It does follow a rename, a folder's move, a draft that's renamed over the document, and a new
+  document that's made after the old one was set aside. The other ways to save are only tested.
+- A trail never forgets a doubt, and after lost events the watcher vouches for nothing.
+
+**The ledger.** That `io.save` survives a crash, and that the lock keeps others out, are only tested.
+- `link`, `choose` and `import` confirm nothing until a durable save has succeeded, of a ledger that
+  has each reference on the file that she named. `link` and `choose` leave every other link as it
+  was. Splitting an import's lines into references and paths is only tested.
+- The bytes that were saved read back as the same links. A ledger that the disk refuses to read is
+  never taken for an empty one. Refusing a damaged one is only tested.
+- No save drops a reference or rewrites history. A verdict never changes a path without an entry for
+  it, or touches a link that has changed since it was examined.
+- Once the tracker accepts a verdict, the ledger holds it: the link is on the verdict's file, or for
+  a question or a loss, still on its old one. This supposes one verdict for each reference in a look,
+  and that she hasn't changed the link meanwhile. Which links are looked at, and when, is only
+  tested.
+- `where` prints only the path of a link that's found, and only after opening a file there that has
+  the recorded inode, size and times. It exits with 0 just when it has printed one, and always prints
+  it if that check passes. What `list`, `review` and `history` print is only tested.
 
 ## What's only tested
 - src/main.tests runs the program on a simulated machine. It tries a kill, a power cut and a failing
-  disk at each step of `link`, `choose` and `scan`, runs commands at the same time, and compares
-  random reorganizing with a model.
+  disk at each step of `link`, `choose` and `scan`, runs commands at the same time, and takes away
+  permission to read files, folders and the ledger. It compares random renames and saves, watched
+  and not, with a model that allows only the wrong files that Limits lists.
 - test/run.sh uses a real disk, with a queue overflow and a killed watcher. test/copies.py makes
-  copies there, test/large.py is the large collection, and slow/staff.py reorganizes at random.
+  copies there, test/permissions.sh shuts files and folders, test/large.py is the large collection,
+  and slow/staff.py reorganizes at random.
 
 At run time, the ledger's checksum is checked on every read, and writing anywhere but `saved/` is
 refused.
