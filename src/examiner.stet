@@ -121,6 +121,16 @@ fn Examiner.finding(
 
   var candidates = files.sorted_by(file => file.path[..])
   candidates.dedup_by(file => file.path[..])
+
+  // These steps spare the prover a long search.
+  prove every j in 0..candidates.size {
+    every i in 0..j { candidates[i].path != candidates[j].path }
+  }
+
+  prove every file in files {
+    any kept in candidates { kept.path == file.path }
+  }
+
   leads = candidates.map(file => @owners.lead(file, link.file))
   verdict = matching.decide(link.file, link.doubt(), Evidence { leads, witness })
   Finding { reference, examined: link, verdict, candidates }
