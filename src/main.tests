@@ -211,6 +211,17 @@ test "a slow editor's backup isn't followed" with scenarios {
   })
 }
 
+test "the next scan isn't a save of one that was given a temporary number" with scenarios {
+  with_museum(() => {
+    link_all()
+    _ = start_watcher()
+    move("photos/pottery/vase.jpg", "photos/pottery/TMP.2027.4.jpg")
+    wait(4s)
+    write("photos/pottery/vase.jpg", "another vase")
+    expect state_of("V") == "in doubt"
+  })
+}
+
 test "a file that never settles doesn't hold up the others" with scenarios {
   with_museum(() => {
     link_all()
