@@ -55,6 +55,13 @@ pub fn is_backup_of(backup: Str, document: Str) -> Bool {
       or is_words_or_excels)
 }
 
+// The same, but it may also be hidden or in another folder, as only the watcher can tell.
+pub fn is_named_as_backup_of(backup: Str, document: Str) -> Bool {
+  (name, original) = (name_of(backup), "/{name_of(document)}")
+  is_scratch(backup)
+    and (is_backup_of("/{name}", original) or is_backup_of("/{name.trim_prefix(".")}", original))
+}
+
 fn is_excels(name: Str) -> Bool { name.size == 8 and name.parse_digits(16) is not none }
 
 // Returns the document that a backup is named after, as a.txt for a.txt.bak.
@@ -75,3 +82,5 @@ expect not is_scratch(each("/c/a.txt", "/.c/a.txt", "/c/sedan.jpg", "/c/old.txt"
 expect document_of("/c/a.jpg_original") == "/c/a.jpg" and document_of("/c/a.jpg") is none
 expect is_backup_of(each("/c/a.txt~", "/c/a.txt.~1~", "/c/a.bak", "/c/~WRL1.tmp"), "/c/a.txt")
 expect not is_backup_of(each("/c/b.txt~", "/d/a.txt~", "/c/a.txt2~", "/c/a.txt_/b~"), "/c/a.txt")
+expect is_named_as_backup_of(each("/d/a.txt~", "/c/.a.txt.old", "/c/~WRL1.tmp"), "/c/a.txt")
+expect not is_named_as_backup_of(each("/c/b.txt~", "/c/TMP.4.txt", "/c/#1 a.txt"), "/c/a.txt")

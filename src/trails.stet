@@ -243,19 +243,31 @@ spec fn is_draft(trails: Trails, from: Str, to: Str) -> Bool {
 // Whether the happening is the last step of a save of the trail's document, which leaves it at
 // `path`.
 spec fn is_save(happening: Happening, path: Str, trail: Trail, trails: Trails) -> Bool {
-  is_its_name = trail.at == path or trail.vacated.last() == path
   match happening {
-    :created(name) => name == path
-      and trail.vacated.last() == path
-      and trail.at is some(backup)
-      and backup != path
-      and names.is_scratch(backup)
-    :moved(from, to) => is_its_name and to == path and is_draft(trails, from, to)
-    :exchanged(first, second) => is_its_name
-      and ((second == path and is_draft(trails, first, second))
-        or (first == path and is_draft(trails, second, first)))
+    :created(name) => name == path and is_backed_up(trail, path)
+    :moved(from, to) => to == path and is_its_draft(trails, trail, from, to)
+    :exchanged(first, second) => (second == path and is_its_draft(trails, trail, first, second))
+      or (first == path and is_its_draft(trails, trail, second, first))
     else => false
   }
+}
+
+// Whether the document has left `path` for a name that its own backup would have.
+spec fn is_backed_up(trail: Trail, path: Str) -> Bool {
+  trail.vacated.last() == path
+    and trail.at is some(backup)
+    and backup != path
+    and names.is_named_as_backup_of(backup, path)
+}
+
+// If the document has gone on to any other name, the draft has to have been made before it left.
+spec fn is_its_draft(trails: Trails, trail: Trail, from: Str, to: Str) -> Bool {
+  is_draft(trails, from, to)
+    and (trail.at == to
+      or is_backed_up(trail, to)
+      or (trail.vacated.last() == to
+        and trails.new_files.get(from) is some(draft)
+        and draft.turn < trail.vacated_in_turn))
 }
 
 // Whether it gives the document's name to a file from outside, or to one that has just been
@@ -267,7 +279,7 @@ spec fn is_swap(
   trails: Trails,
   now: MonotonicTime,
 ) -> Bool {
-  (trail.at == path or trail.vacated.last() == path) and match happening {
+  (trail.at == path or is_backed_up(trail, path)) and match happening {
     :arrived(name) => name == path
     :moved(from, to) =>
       to == path and trails.new_files.get(from) is some(file) and now - file.written <= 2s
