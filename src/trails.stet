@@ -521,7 +521,8 @@ fn Trail.meet(edit self, path: Str, source: Source) {
 
 fn Trail.standing_of_newcomer(self, path: Str, source: Source) -> Standing {
   is_last_vacated = @vacated.last() == path
-  is_expected = @at == path or (is_last_vacated and @is_set_aside())
+  has_backup = @at is some(backup) and names.is_named_as_backup_of(backup, path)
+  is_expected = @at == path or (is_last_vacated and has_backup)
   match source {
     :created if is_expected and @at != path => :saved
     :draft(_) if is_expected => :saved
