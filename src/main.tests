@@ -222,6 +222,19 @@ test "the next scan isn't a save of one that was given a temporary number" with 
   })
 }
 
+test "a draft that's brought in from outside doesn't leave the reference on the backup"
+    with scenarios {
+  with_museum(() => {
+    link_all()
+    _ = start_watcher()
+    write("draft", "mended")
+    move("draft", "reports/vase.txt.tmp")
+    move("reports/vase.txt", "reports/vase.txt.1")
+    move("reports/vase.txt.tmp", "reports/vase.txt")
+    expect state_of("R") == "in doubt"
+  })
+}
+
 test "a file that never settles doesn't hold up the others" with scenarios {
   with_museum(() => {
     link_all()
