@@ -235,6 +235,32 @@ test "a draft that's brought in from outside doesn't leave the reference on the 
   })
 }
 
+test "a save with any sign of a draft or a backup never leaves the reference behind"
+    with scenarios {
+  set_time_limit(120s)
+  (draft, backup): (Path, Path) = each(
+    ("reports/.draft", "reports/version 1.txt"),
+    ("reports/vase.txt@", "reports/version 1.txt"),
+    ("reports/.saving/vase.txt", "reports/version 1.txt"),
+    ("reports/new version.txt", "reports/vase.txt1"),
+  )
+
+  with_museum(() => {
+    link_all()
+    (is_watched_early, drafts_age) = each((true, 0s), (true, 3s), (true, 62s), (false, 0s))
+    if is_watched_early { _ = start_watcher() }
+    act(() => io.make_folders("reports/.saving"))
+    write(draft, "mended")
+    wait(drafts_age)
+    if not is_watched_early and each(false, true) { _ = start_watcher() }
+    move("reports/vase.txt", backup)
+    if backup.display() == "reports/vase.txt1" { wait(each(0s, 5s)) }
+    move(draft, "reports/vase.txt")
+    if state_of("R") == "in doubt" { _ = run_ok("choose R reports/vase.txt") }
+    expect place_of("R") == "reports/vase.txt"
+  })
+}
+
 test "a file that never settles doesn't hold up the others" with scenarios {
   with_museum(() => {
     link_all()
