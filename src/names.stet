@@ -45,6 +45,14 @@ pub fn is_named_after(path: Str, document: Str) -> Bool {
   suffix.get(0) is some('.' | '~' | '_') and not suffix.has('/')
 }
 
+// Whether its name or its folder's suggests that `path` is a draft of `document`. This is only ever
+// a reason to ask.
+pub fn may_be_draft_of(path: Str, document: Str) -> Bool {
+  is_scratch(path)
+    or path.starts_with(document)
+    or (folder_of(path) != folder_of(document) and is_scratch(folder_of(path)))
+}
+
 // Whether a file with a scratch name can be the backup of this document and of no other.
 pub fn is_backup_of(backup: Str, document: Str) -> Bool {
   name = name_of(backup).lower_ascii()

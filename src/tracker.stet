@@ -243,7 +243,7 @@ fn Tracker.warn(edit self, failure: io.Error) {
 }
 
 fn Tracker.has_settled(self, reference: Str, began: MonotonicTime) -> Bool {
-  wait = if @trails.is_set_aside(reference) { set_aside_time } else { settle_time }
+  wait = if @trails.may_be_backup(reference) { set_aside_time } else { settle_time }
   @activity.is_quiet_since(@path_of(reference), began - settle_time)
     and @trails.names_of(reference).all(path => @activity.is_quiet_since(path, began - wait))
 }

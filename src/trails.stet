@@ -19,6 +19,7 @@ type Source =
   | created           // It was made under that name.
   | draft(turn: Int)  // It was just made, under a name such as editors use.
   | recent            // It was just made, under some other name.
+  | suspect           // It's named like a draft, but wasn't seen to be made just now.
   | outside
   | existing
 
@@ -28,6 +29,8 @@ pub type Trails {
   by_reference: Map<Text, Trail> = Map(),
   references_by_name: Map<Text, List<Text>> = Map(),
   new_files: Map<Text, NewFile> = Map(),
+  // The scratch name that an ordinary file last took, as when names are swapped.
+  parked: Text? = none,
   turn: Int = 0,  // Counts the happenings, to tell which of two came first.
 }
   // A trail can be found by each of its names, so it hears of all that happens to them.
@@ -82,8 +85,8 @@ pub fn Trails.names_of(self, reference: Str) -> List<Text> {
 }
 
 // Whether an editor seems to be halfway through saving it.
-pub fn Trails.is_set_aside(self, reference: Str) -> Bool {
-  @by_reference.get(reference)?.is_set_aside() else false
+pub fn Trails.may_be_backup(self, reference: Str) -> Bool {
+  @by_reference.get(reference)?.may_be_backup() else false
 }
 
 pub fn Trails.forget_old_drafts(edit self, now: MonotonicTime) {
@@ -304,6 +307,11 @@ fn Trails.move(edit self, from: Str, to: Str, now: MonotonicTime) -> List<Text> 
     @new_files[to] = file
   }
 
+  if @parked == from { @parked = none }
+  if source is :existing | :recent and names.is_scratch(to) and @named(from).is_empty() {
+    @parked = to
+  }
+
   @change(@named(from) + @named(to), (edit trail) => {
     if trail.at == from { return trail.leave_for(to, turn) }
     if trail.standing is :unknown { trail.lower(:contested) }
@@ -340,10 +348,13 @@ fn Trails.exchange(edit self, first: Str, second: Str, now: MonotonicTime) -> Li
 fn Trails.source_of(self, from: Str, to: Str, now: MonotonicTime) -> Source {
   claim (result is :draft(_)) == is_draft(self, from, to)
 
-  file = @new_files.get(from) else return :existing
   if @named(from).any(reference => @by_reference[reference].at == from) { return :existing }
-  if names.is_scratch(from) or names.is_named_after(from, to) { return :draft(file.turn) }
-  if now - file.written <= longest_swap { :recent } else { :existing }
+  if @new_files.get(from) is some(file) {
+    if names.is_scratch(from) or names.is_named_after(from, to) { return :draft(file.turn) }
+    if now - file.written <= longest_swap { return :recent }
+  }
+
+  if names.may_be_draft_of(from, to) and @parked != from { :suspect } else { :existing }
 }
 
 fn Trails.rebase_new_files(edit self, from: Str, to: Str) {
@@ -478,6 +489,12 @@ fn Trail.is_set_aside(self) -> Bool {
   @at is some(path) and names.is_scratch(path) and not @vacated.is_empty()
 }
 
+// A name such as a.txt.1 is followed in the end, but only if nothing takes the old one first.
+fn Trail.may_be_backup(self) -> Bool {
+  @is_set_aside()
+    or (@at is some(path) and @vacated.last() is some(earlier) and path.starts_with(earlier))
+}
+
 fn Trail.lower(edit self, standing: Standing) {
   if Int(standing) > Int(@standing) { @standing = standing }
 }
@@ -501,7 +518,7 @@ fn Trail.leave_for(edit self, destination: Str?, turn: Int) {
 // Another file has taken the name `path`.
 fn Trail.meet(edit self, path: Str, source: Source) {
   if @at != path and not @vacated.has(path) { return }
-  if source is :existing and @at is some(now) and now != path and not @is_set_aside() {
+  if source is :existing and @at is some(now) and now != path and not @may_be_backup() {
     // The document was renamed, and then another was given its name.
     @vacated.retain(name => name != path)
     return
