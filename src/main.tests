@@ -523,6 +523,22 @@ test "nor is it one once the watcher has seen the document go on elsewhere" with
   reorganize(copy_it + steps)
 }
 
+test "a report that's filed in a new folder doesn't lose its reference to an old copy"
+    with scenarios {
+  with_museum(() => {
+    link_all()
+    _ = start_watcher()
+    act(() => {
+      io.save("reports/vase.txt", "mended", durable: false)
+      io.make_folders("reports/done", durable: false)
+      io.rename("reports/vase.txt", "reports/done/vase.txt", durable: false)
+    })
+
+    write("reports/vase.txt", "cracked")
+    expect state_of("R") == "in doubt"
+  })
+}
+
 fn set_mode(path: Path, mode: Int) { act(() => file_details.chmod(path, mode)) }
 fn forbid(path: Path) { set_mode(path, 0) }
 fn allow(path: Path) { set_mode(path, 0o755) }
