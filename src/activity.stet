@@ -15,7 +15,8 @@ pub fn Activity.new(now: MonotonicTime) -> Activity {
 
 pub fn Activity.note(edit self, happening: Happening, now: MonotonicTime) {
   match happening {
-    :created(path) | :written(path) | :touched(path) | :removed(path) => @last_change[path] = now
+    :created(path) | :written(path) | :touched(path) | :removed(path) | :left(path) =>
+      @last_change[path] = now
     :arrived(path) | :folder_arrived(path) | :folder_left(path) => @note_move(path, now)
     :moved(from, to) | :exchanged(from, to) | :folder_moved(from, to) => {
       @note_move(from, now)

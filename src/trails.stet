@@ -138,6 +138,13 @@ pub fn Trails.note(edit self, happening: Happening, now: MonotonicTime) -> List<
     }
   }
 
+  // So is a document's leaving sight, since it lives on whatever takes its name.
+  claim every reference, trail in old @by_reference {
+    if happening is :left(path) and trail.at == path {
+      @by_reference.get(reference) is some(later) and later.is_displaced
+    }
+  }
+
   // A file counts as new only if it was seen to be made. Folders' moves are left out.
   claim every name, _ in @new_files {
     happening is :folder_moved(_, _)
@@ -157,7 +164,7 @@ pub fn Trails.note(edit self, happening: Happening, now: MonotonicTime) -> List<
       @change_named(path, (edit trail) => if trail.at == path { trail.rewrite(:followed) })
     }
     :touched(path) => @change_named(path, (edit trail) => trail.lower(:followed))
-    :removed(path) => {
+    :removed(path) | :left(path) => {
       _ = @new_files.swap_remove(path)
       @change_named(path, (edit trail) => if trail.at == path { trail.leave_for(none, turn) })
     }
@@ -220,7 +227,7 @@ spec fn vouches(trail: Trail) -> Bool {
 // Whether the happening leaves at `later` the very file that was at `path`.
 spec fn carries(happening: Happening, path: Str, later: Str) -> Bool {
   match happening {
-    :created(name) | :arrived(name) | :removed(name) => name != path and later == path
+    :created(name) | :arrived(name) | :removed(name) | :left(name) => name != path and later == path
     :written(_) | :touched(_) | :folder_arrived(_) => later == path
     :moved(from, to) => if from == path { later == to } else { to != path and later == path }
     :exchanged(first, second) => if first == path {

@@ -16,7 +16,8 @@ pub type Happening =
   | created(Text)
   | written(Text)
   | touched(Text)  // Its metadata changed, or it was closed.
-  | removed(Text)  // It was deleted, or moved to somewhere that isn't watched.
+  | removed(Text)
+  | left(Text)  // It was moved to somewhere that isn't watched, such as a folder that's just made.
   | arrived(Text)  // It was moved here from somewhere that isn't watched.
   | moved(Text, Text)
   | exchanged(Text, Text)  // Two files swapped names, or one went there and straight back.
@@ -136,8 +137,8 @@ fn Watcher.path_of(self, change: Change) -> Text? {
   if change.name.is_empty() { folder } else { "{folder}/{system.decode_file_name(change.name)}" }
 }
 
-// The halves of a move are all but always adjacent. If not, it counts as a removal and an arrival,
-// and a search finds the file.
+// The halves of a move are all but always adjacent. If not, it counts as a departure and an
+// arrival, and a search finds the file.
 fn Watcher.move_at(self, changes: [Change]) -> (Text, Text)? {
   [away, here, ..] = changes else return none
   is_pair = away.kind is :moved_away and here.kind is :moved_here and away.move_id == here.move_id
@@ -149,7 +150,8 @@ fn file_change(change: Change, path: Text) -> Happening {
     :created => :created(path)
     :written => :written(path)
     :closed_after_write | :metadata_changed => :touched(path)
-    :removed | :moved_away => :removed(path)
+    :removed => :removed(path)
+    :moved_away => :left(path)
     :moved_here => :arrived(path)
     :watch_ended | :events_lost | :unreadable => :lost
   }

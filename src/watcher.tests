@@ -32,7 +32,7 @@ test "a folder is watched from when it arrives until it leaves" {
   io.rename("c/box/coin", "outside/coin")
   io.rename("c/box", "outside/box")
   io.rename("outside/coin", "outside/box/coin")
-  expect watcher.next() == [:removed("/here/c/box/coin"), :folder_left("/here/c/box")]
+  expect watcher.next() == [:left("/here/c/box/coin"), :folder_left("/here/c/box")]
 }
 
 test "a folder that's renamed before its creation has been read is watched" {
