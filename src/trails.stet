@@ -11,7 +11,7 @@ type Trail {
   vacated: List<Text> = [],  // The names that it has left, where an editor may yet put a new one.
   vacated_in_turn: Int = 0,
   standing: Standing = :untouched,
-  is_displaced: Bool = false,  // Its name went to another file while it had a different one.
+  is_displaced: Bool = false,  // It may live on elsewhere, whatever has taken its name.
 }
 
 // Where a file came from when it took a name.
@@ -166,7 +166,10 @@ pub fn Trails.note(edit self, happening: Happening, now: MonotonicTime) -> List<
     :touched(path) => @change_named(path, (edit trail) => trail.lower(:followed))
     :removed(path) | :left(path) => {
       _ = @new_files.swap_remove(path)
-      @change_named(path, (edit trail) => if trail.at == path { trail.leave_for(none, turn) })
+      @change_named(path, (edit trail) => if trail.at == path {
+        trail.leave_for(none, turn)
+        if happening is :left(_) { trail.is_displaced = true }
+      })
     }
     :arrived(path) => {
       _ = @new_files.swap_remove(path)
