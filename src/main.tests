@@ -539,6 +539,18 @@ test "a report that's filed in a new folder doesn't lose its reference to an old
   })
 }
 
+test "a document that's saved and renamed is offered when another takes its name" with scenarios {
+  with_museum(() => {
+    link_all()
+    _ = start_watcher()
+    save("reports/vase.txt", "mended")
+    move("reports/vase.txt", "reports/1921.4.txt")
+    write("reports/vase.txt", each("cracked", "another report"))
+    expect state_of("R") == "in doubt"
+    _ = run_ok("choose R reports/1921.4.txt")
+  })
+}
+
 fn set_mode(path: Path, mode: Int) { act(() => file_details.chmod(path, mode)) }
 fn forbid(path: Path) { set_mode(path, 0) }
 fn allow(path: Path) { set_mode(path, 0o755) }
