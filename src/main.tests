@@ -551,6 +551,29 @@ test "a document that's saved and renamed is offered when another takes its name
   })
 }
 
+test "however its name is taken, she can choose a document that the watcher saw go" with scenarios {
+  with_museum(() => {
+    link_all()
+    _ = start_watcher()
+    (name, renamed): (Path, Path) = ("photos/pottery/vase.jpg", "photos/pottery/amphora.jpg")
+    save(name, "a retouched vase")
+    newcomer: Path? = each(none, "scan.jpg", "photos/scan.jpg")
+    if newcomer is some(path) { write(path, "a vase") }
+    if newcomer?.display() == "photos/scan.jpg" and each(false, true) {
+      act(() => { _ = io.swap("photos/scan.jpg", name) })
+      move("photos/scan.jpg", renamed)
+    } else {
+      move(name, renamed)
+      if newcomer is some(path) { move(path, name) } else { write(name, "a vase") }
+    }
+
+    folder = each("pottery", "ceramics")
+    if folder != "pottery" { move("photos/pottery", "photos/{folder}") }
+    _ = run_command("scan")
+    _ = run_ok("choose V photos/{folder}/amphora.jpg")
+  })
+}
+
 fn set_mode(path: Path, mode: Int) { act(() => file_details.chmod(path, mode)) }
 fn forbid(path: Path) { set_mode(path, 0) }
 fn allow(path: Path) { set_mode(path, 0o755) }
