@@ -84,7 +84,7 @@ pub fn Examiner.search(
 
   known = link.file
   var files = @in_place_of(known, survey)
-  if witness.path() is some(path) and @sight(path) is some(file) { files.push(file) }
+  if witness.last_seen_at() is some(path) and @sight(path) is some(file) { files.push(file) }
   for sought in link.files() { files.append(@with_inode_of(sought, survey)) }
 
   originals = files.filter(file => file.is_same_file(known))

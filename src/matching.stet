@@ -17,11 +17,11 @@ pub data Lead {
 // What the watcher saw happen to a reference's file since it was last recorded.
 pub type Witness =
   | nothing
-  | followed(Text)  // It has been moved or written to, and is now at this path.
-  | saved(Text)     // An editor put a new version at this path.
-  | swapped(Text)   // A file was put at this path, and only its times can say whether by a save.
-  | contested       // Another file took its name, and not in the way that a save does.
-  | displaced       // The same, while the document lived on under another name.
+  | followed(Text)    // It has been moved or written to, and is now at this path.
+  | saved(Text)       // An editor put a new version at this path.
+  | swapped(Text)     // A file was put at this path, and only its times can say whether by a save.
+  | contested         // Another file took its name, and not in the way that a save does.
+  | displaced(Text?)  // The same, while the document lived on, at this path if that's known.
 
 pub data Evidence { leads: List<Lead>, witness: Witness = :nothing }
 
@@ -83,7 +83,7 @@ pub fn decide(known: Sighting, open: Doubt?, evidence: Evidence) -> Verdict {
   // document elsewhere, a save that the watcher saw, or one that left the original as its backup.
   claim if result is :follow(file, _) and not may_be_original(file, known) {
     (shares_contents(file, known)
-        and witness is not :displaced
+        and witness is not :displaced(_)
         and every lead in leads { not may_be_original(lead.file, known) })
       or is_seen_saved(file, known, witness)
       or any lead in leads {
@@ -196,7 +196,7 @@ pub fn decide(known: Sighting, open: Doubt?, evidence: Evidence) -> Verdict {
   claim every restored in leads {
     if open is none
         and (path_saved_at(witness) else restored.file.path) == restored.file.path
-        and witness is not :displaced
+        and witness is not :displaced(_)
         and is_free(restored)
         and have_own_paths(leads)
         and shares_contents(restored.file, known)
@@ -312,6 +312,11 @@ pub fn Witness.path(self) -> Str? {
   if self is :followed(path) | :saved(path) | :swapped(path) { path } else { none }
 }
 
+// Where the watcher last saw the document, even if it doesn't vouch for that.
+pub fn Witness.last_seen_at(self) -> Str? {
+  if self is :displaced(some(path)) { path } else { @path() }
+}
+
 // Returns none unless the disk bears the watcher out.
 fn match_by_witness(known: Sighting, evidence: Evidence) -> Verdict? {
   path = try evidence.witness.path()
@@ -343,7 +348,7 @@ fn match_by_search(known: Sighting, evidence: Evidence) -> Verdict {
   if in_place is some(lead) { return :follow(lead.file, :same_file) }
 
   // If the watcher saw another file take the name, the original may well be a backup by now.
-  is_contested = evidence.witness is :saved(_) | :swapped(_) | :contested | :displaced
+  is_contested = evidence.witness is :saved(_) | :swapped(_) | :contested | :displaced(_)
   match originals[..] {
     [] => match_by_contents(known, evidence.leads, evidence.witness)
     [_] if is_contested => :ask(:name_reused)
@@ -392,7 +397,7 @@ fn is_set_aside(file: Sighting, known: Sighting) -> Bool {
 fn match_by_contents(known: Sighting, leads: [Lead], witness: Witness) -> Verdict {
   claim every restored in leads {
     if is_only_in_place(restored, leads, known)
-        and witness is not :displaced
+        and witness is not :displaced(_)
         and shares_contents(restored.file, known)
         and (restored.file.path == known.path or known.folder.born is not none)
         and every other in leads { other == restored or not shares_inode(other.file, known) } {
@@ -400,11 +405,11 @@ fn match_by_contents(known: Sighting, leads: [Lead], witness: Witness) -> Verdic
     }
   }
 
+  // The document may have been saved under its other name, which would have freed its inode.
+  if witness is :displaced(_) and not leads.is_empty() { return :ask(:name_reused) }
+
   newcomers = leads.filter(lead => lead.file.has_place_of(known))
   if newcomers[..] is [newcomer] and newcomer.file.has_contents_of(known) {
-    // The document may have been saved under its other name, which would have freed its inode.
-    if witness is :displaced { return :ask(:name_reused) }
-
     // With no birth time, a folder at another path may only have inherited the inode number.
     if newcomer.file.path != known.path and known.folder.born is none { return :ask(:copies) }
 

@@ -176,6 +176,6 @@ test "the watcher isn't believed against the disk" {
 }
 
 test "the original isn't followed once the watcher has seen its name taken" {
-  witness: Witness = each(:contested, :displaced, :saved("/c/report.txt"))
+  witness: Witness = each(:contested, :displaced(none), :saved("/c/report.txt"))
   expect verdict_with(witness, [moved(report(), "/c/version 1.txt")]) == :ask(:name_reused)
 }

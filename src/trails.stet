@@ -12,6 +12,7 @@ type Trail {
   vacated_in_turn: Int = 0,
   standing: Standing = :untouched,
   is_displaced: Bool = false,  // It may live on elsewhere, whatever has taken its name.
+  left_behind: Text? = none,   // Where it was when the trail was drawn to a doubtful file.
 }
 
 // Where a file came from when it took a name.
@@ -65,7 +66,7 @@ pub fn Trails.witness(self, reference: Str) -> Witness {
       :swapped(path) => trail.at == path and trail.standing is :swapped | :imported
       :nothing => trail.standing is :untouched | :followed | :unknown
       :contested => trail.standing is not :untouched | :followed and not trail.is_displaced
-      :displaced => trail.standing is not :untouched | :followed and trail.is_displaced
+      :displaced(_) => trail.standing is not :untouched | :followed and trail.is_displaced
     }
   }
 
@@ -75,7 +76,11 @@ pub fn Trails.witness(self, reference: Str) -> Witness {
     (:followed, some(path)) => :followed(path)
     (:saved, some(path)) => :saved(path)
     (:swapped | :imported, some(path)) => :swapped(path)
-    (:contested, _) | (_, none) => if trail.is_displaced { :displaced } else { :contested }
+    (:contested, _) | (_, none) => if trail.is_displaced {
+      :displaced(trail.left_behind else trail.at)
+    } else {
+      :contested
+    }
   }
 }
 
@@ -541,7 +546,11 @@ fn Trail.meet(edit self, path: Str, source: Source) {
   }
 
   @rewrite(standing)
-  if standing is :contested and @at is some(now) and now != path { @is_displaced = true }
+  if standing is :contested and @at is some(now) and now != path {
+    @is_displaced = true
+    if @left_behind is none { @left_behind = now }
+  }
+
   @at = path
   @vacated = []
 }
@@ -564,6 +573,7 @@ fn Trail.standing_of_newcomer(self, path: Str, source: Source) -> Standing {
 
 fn Trail.rebase(edit self, from: Str, to: Str) {
   @at = @at.map(path => names.rebase(path, from, to))
+  @left_behind = @left_behind.map(path => names.rebase(path, from, to))
   @vacated = @vacated.map(path => names.rebase(path, from, to))
   @lower(:followed)
 }

@@ -81,13 +81,14 @@ test "if the document had gone on to another name by then, that's told too" {
     "new .t, mv .t a, mv a b, import a",
   )
 
-  expect after(steps) == :displaced
+  expect after(steps) == :displaced(if steps.has('~') { "/a~" } else { "/b" })
 }
 
 test "swapping two documents' names isn't a save" {
   expect after("new b, mv b t.tmp, mv a b, mv t.tmp a") == :followed("/b")
   expect after("exchange a b") == :nothing
-  expect after("exchange a b, new .t, mv {each("a", "b")} v1, mv .t {each("a", "b")}") == :displaced
+  expect after("exchange a b, new .t, mv {each("a", "b")} v1, mv .t {each("a", "b")}")
+    is :displaced(_)
 }
 
 test "a draft that was abandoned long ago is just another file" {

@@ -119,7 +119,9 @@ def master_is_saved_and_renamed_as_a_copy_takes_its_place(museum):
     museum.step("cp -p photos/vase.jpg exhibition/")
     museum.step("cd photos; sed -i s/a/the/ vase.jpg; mv vase.jpg urn.jpg; cp ../exhibition/* .")
     museum.expect_question(
-        ("exhibition/vase.jpg", "an identical copy"), ("photos/vase.jpg", "an identical copy")
+        ("exhibition/vase.jpg", "an identical copy"),
+        ("photos/urn.jpg", "different contents"),
+        ("photos/vase.jpg", "an identical copy"),
     )
 
 
