@@ -60,6 +60,19 @@ test "an exchange isn't taken for two moves" {
   expect watcher.next() == [:exchanged("/here/c/urn", "/here/d/jug")]
 }
 
+// Reports a change in /here/c that the disk hasn't made.
+fn Watcher.report(self, kind: unix.ChangeKind, name: Str, move_id: Int = 0) {
+  Watch.emit(@ids["/here/c"], kind, false, move_id, name)
+}
+
+test "a move is seen whole though another file is written between its halves" {
+  var watcher = start()
+  watcher.report(:moved_away, "urn", 1)
+  watcher.report(:written, "film")
+  watcher.report(:moved_here, "urn~", 1)
+  expect watcher.next() == [:moved("/here/c/urn", "/here/c/urn~"), :written("/here/c/film")]
+}
+
 test "an overflow, the loss of a top and an exchange of folders all mean starting again" {
   var watcher = start()
   match each(0..3) {
