@@ -73,6 +73,41 @@ test "a move is seen whole though another file is written between its halves" {
   expect watcher.next() == [:moved("/here/c/urn", "/here/c/urn~"), :written("/here/c/film")]
 }
 
+type Deed = rename | exchange | take_out | bring_in
+
+test "someone else's writes never change what staff are seen to do" (
+  deeds: List<(Deed, [Bool; 4])>,
+) {
+  var watcher = start(), expected = List<Happening>()
+  for number, (deed, has_write_after) in deeds {
+    (first, second, id) = ("{number}a", "{number}b", 2 * number + 1)
+    (from, to) = ("/here/c/{first}", "/here/c/{second}")
+    records: List<(unix.ChangeKind, Text, Int)> = [
+      (:moved_away, first, id),
+      (:moved_here, second, id),
+      (:moved_away, second, id + 1),
+      (:moved_here, first, id + 1),
+    ]
+
+    (begin, end, happening): (Int, Int, Happening) = match deed {
+      :rename => (0, 2, :moved(from, to))
+      :exchange => (0, 4, :exchanged(from, to))
+      :take_out => (0, 1, :left(from))
+      :bring_in => (1, 2, :arrived(to))
+    }
+
+    expected.push(happening)
+    for at, (kind, name, move_id) in records[begin..end] {
+      watcher.report(kind, name, move_id)
+      if not has_write_after[at] { continue }
+      watcher.report(:written, "film")
+      expected.push(:written("/here/c/film"))
+    }
+  }
+
+  expect watcher.next() == expected
+}
+
 test "an overflow, the loss of a top and an exchange of folders all mean starting again" {
   var watcher = start()
   match each(0..3) {
