@@ -71,13 +71,13 @@ pub fn Watcher.is_watching(self, folder: Str) -> Bool { @ids.has(folder) }
 
 // Waits up to `wait` for something to happen, and returns all that has, in order.
 pub fn Watcher.next(edit self, wait: Duration = lull) -> List<Happening> {
-  changes = @read_queue(max(wait, lull))
+  changes = with_moves_joined(@read_queue(max(wait, lull)))
   var happenings = List<Happening>(), at = 0
   while at < changes.size {
     (happening, count) = @interpret(changes[at..])
     at += count
     if happening is :lost { return [:lost] }
-    if happening is some(known) { happenings.push(known) }
+    if happening is some(known) { add_happening(edit happenings, known) }
   }
 
   // Only now do the names on record match the disk. A moved folder keeps its watches, but it may
@@ -89,6 +89,36 @@ pub fn Watcher.next(edit self, wait: Duration = lull) -> List<Happening> {
   }
 
   happenings
+}
+
+// What other programs do can come between the two halves of a move. If a read ends there, it counts
+// as a departure and an arrival, and a search finds the file.
+fn with_moves_joined(changes: [Change]) -> List<Change> {
+  var arrivals = Map<Int, Change>(), joined = List<Change>()
+  for change in changes {
+    if change.kind is :moved_here { arrivals[change.move_id] = change }
+  }
+
+  for change in changes {
+    if change.kind is not :moved_here { joined.push(change) }
+    if change.kind is :moved_away | :moved_here
+        and arrivals.swap_remove(change.move_id) is some(half) {
+      joined.push(half)
+    }
+  }
+
+  joined
+}
+
+// An exchange is reported as a move there and a move back, and writes can come between those too.
+fn add_happening(edit happenings: List<Happening>, happening: Happening) {
+  if happening is :moved(from, to)
+      and happenings.find_last_where(earlier => earlier is not :written(_)) is some(at)
+      and happenings[at] == :moved(to, from) {
+    happenings[at] = :exchanged(to, from)
+  } else {
+    happenings.push(happening)
+  }
 }
 
 fn Watcher.read_queue(self, wait: Duration) -> List<Change> {
@@ -125,7 +155,6 @@ fn Watcher.interpret(edit self, changes: [Change]) -> (Happening?, Int) {
 
   if @move_at(changes) is some((from, to)) {
     if change.is_folder { return (@move_folder(from, to), 2) }
-    if @move_at(changes[2..]) == (to, from) { return (:exchanged(from, to), 4) }
     return (:moved(from, to), 2)
   }
 
@@ -137,8 +166,6 @@ fn Watcher.path_of(self, change: Change) -> Text? {
   if change.name.is_empty() { folder } else { "{folder}/{system.decode_file_name(change.name)}" }
 }
 
-// The halves of a move are all but always adjacent. If not, it counts as a departure and an
-// arrival, and a search finds the file.
 fn Watcher.move_at(self, changes: [Change]) -> (Text, Text)? {
   [away, here, ..] = changes else return none
   is_pair = away.kind is :moved_away and here.kind is :moved_here and away.move_id == here.move_id
