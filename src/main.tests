@@ -275,6 +275,20 @@ test "a file that never settles doesn't hold up the others" with scenarios {
   })
 }
 
+test "a stream of new files doesn't hold up a question" with scenarios {
+  with_museum(() => {
+    link_all()
+    watcher = start_watcher()
+    move("photos/pottery/urn.jpg", "photos/pottery/vase.jpg")
+    for _ in 0..300 {
+      act(() => io.save("reports/upload.txt", "more", durable: false))
+      wait(10ms)
+    }
+
+    expect watcher.stdout().count("in doubt") == 1
+  })
+}
+
 test "the watcher notices a missing file's return" with scenarios {
   with_museum(() => {
     link_all()
