@@ -289,6 +289,31 @@ test "a stream of new files doesn't hold up a question" with scenarios {
   })
 }
 
+test "whatever becomes of a file is recorded while others are being saved" with scenarios {
+  set_time_limit(120s)
+  with_museum(() => {
+    link_all()
+    watcher = start_watcher()
+    move("reports/vase.txt", "shredded.txt")
+    (newcomer, news): (Path, Str) =
+      each(("outside.txt", "went missing"), ("reports/copy.txt", "in doubt"))
+
+    write(newcomer, "cracked")
+    drafts: List<Path> = each([], ["photos/.draft"], ["photos/.draft", "reports/upload.part"])
+    names_in_turn: List<Path> = drafts + ["reports/upload"]
+    for _ in 0..300 {
+      write(names_in_turn[0], "more")
+      for at, draft in drafts {
+        act(() => io.rename(draft, names_in_turn[at + 1], durable: false))
+      }
+
+      wait(10ms)
+    }
+
+    expect watcher.stdout().count(news) == 1
+  })
+}
+
 test "the watcher notices a missing file's return" with scenarios {
   with_museum(() => {
     link_all()
