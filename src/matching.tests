@@ -63,6 +63,11 @@ test "a new file at the old name may be a save, and an old one can't be" {
   expect verdict_on([original, file("/c/report.txt", 8, "older")]) == :follow(original, :same_file)
 }
 
+test "a draft that was begun before the record, and finished after it, may be a save" {
+  draft = edited(file("/c/report.txt", 8, "men", born: 90), "mended")
+  expect verdict_on([moved(report(), "/c/version 1.txt"), draft]) == :ask(:name_reused)
+}
+
 test "a different file at the same path is a question, even with the same inode" {
   expect verdict_on([file("/c/report.txt", each(7, 8), "other", born: 200)]) == :ask(:replaced)
 }
