@@ -192,6 +192,15 @@ pub fn decide(known: Sighting, open: Doubt?, evidence: Evidence) -> Verdict {
     }
   }
 
+  // Nor does it leave one that has been written since, unless that's another reference's file.
+  claim if is_unwatched and result is :follow(file, _) and not shares_place(file, known) {
+    every lead in leads {
+      if shares_place(lead.file, known) and lead.file.stamp.modified > known.seen {
+        lead.is_anothers_file
+      }
+    }
+  }
+
   // A restore is followed, watched or not: the file is gone, and its contents are in its place.
   claim every restored in leads {
     if open is none
