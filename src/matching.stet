@@ -381,7 +381,7 @@ fn match_moved(known: Sighting, original: Sighting, leads: [Lead]) -> Verdict {
     return :follow(heir.file, :backup_left)
   }
 
-  // A file that was already somewhere else can't be what an editor saved.
+  // A file that was already complete somewhere else can't be what an editor saved.
   are_all_old = newcomers.all(lead => {
     lead.file.predates(known) or (lead.is_anothers_file and not lead.file.is_newer_than(known))
   })

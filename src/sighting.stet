@@ -79,7 +79,7 @@ pub fn Sighting.has_place_of(self, earlier: Sighting) -> Bool {
 
 pub fn Sighting.is_newer_than(self, earlier: Sighting) -> Bool { @stamp.made() > earlier.seen }
 
-// Whether this file certainly existed already when `earlier` was seen.
+// Whether this file was certainly finished already when `earlier` was seen.
 pub fn Sighting.predates(self, earlier: Sighting) -> Bool {
-  @stamp.identity.born is some(born) and born + clock_slack < earlier.seen
+  @stamp.identity.born is some(born) and max(born, @stamp.modified) + clock_slack < earlier.seen
 }
