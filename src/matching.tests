@@ -68,6 +68,18 @@ test "a draft that was begun before the record, and finished after it, may be a 
   expect verdict_on([moved(report(), "/c/version 1.txt"), draft]) == :ask(:name_reused)
 }
 
+// The file after its folder has been renamed, and its disk has been given another device number.
+fn remounted(take earlier: Sighting) -> Sighting {
+  earlier.path = names.rebase(earlier.path, "/c", "/d")
+  earlier.folder.device = 2
+  on_device(earlier, 2)
+}
+
+test "an old version isn't followed in a renamed folder on a disk that was mounted again" {
+  files = [moved(report(), "/c/version 1.txt"), newcomer("/c/report.txt")]
+  expect verdict_on(files.map(earlier => remounted(earlier))) == :ask(:name_reused)
+}
+
 test "a different file at the same path is a question, even with the same inode" {
   expect verdict_on([file("/c/report.txt", each(7, 8), "other", born: 200)]) == :ask(:replaced)
 }
