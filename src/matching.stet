@@ -188,15 +188,16 @@ pub fn decide(known: Sighting, open: Doubt?, evidence: Evidence) -> Verdict {
   // unless the watcher saw the document go.
   claim if result is :follow(file, _) and not shares_place(file, known) {
     witness == :followed(file.path) or is_seen_saved(file, known, witness) or every lead in leads {
-      not (shares_place(lead.file, known) and made_at(lead.file) > known.seen)
+      lead.file == file
+        or not (may_share_place(lead.file, known) and made_at(lead.file) > known.seen)
     }
   }
 
   // Nor does it leave one that has been written since, unless that's another reference's file.
   claim if is_unwatched and result is :follow(file, _) and not shares_place(file, known) {
     every lead in leads {
-      if shares_place(lead.file, known) and lead.file.stamp.modified > known.seen {
-        lead.is_anothers_file
+      if may_share_place(lead.file, known) and lead.file.stamp.modified > known.seen {
+        lead.file == file or lead.is_anothers_file
       }
     }
   }
@@ -280,6 +281,15 @@ spec fn shares_contents(file: Sighting, known: Sighting) -> Bool {
 spec fn shares_place(file: Sighting, known: Sighting) -> Bool {
   file.path == known.path
     or (file.folder == known.folder and names.name_of(file.path) == names.name_of(known.path))
+}
+
+// A disk can get a new device number whenever it's mounted.
+spec fn may_share_place(file: Sighting, known: Sighting) -> Bool {
+  shares_place(file, known)
+    or (file.folder.inode == known.folder.inode
+      and known.folder.born is not none
+      and file.folder.born == known.folder.born
+      and names.name_of(file.path) == names.name_of(known.path))
 }
 
 spec fn is_stranger(file: Sighting, known: Sighting) -> Bool {
