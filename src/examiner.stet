@@ -140,7 +140,7 @@ fn Examiner.in_place_of(edit self, known: Sighting, survey: Survey) -> List<Sigh
   var files = List<Sighting>()
   for folder in [copy names.folder_of(known.path)] + survey.folders_with_inode(known.folder.inode) {
     file = @sight("{folder}/{names.name_of(known.path)}") else continue
-    if file.has_place_of(known) { files.push(file) }
+    if file.may_have_place_of(known) { files.push(file) }
   }
 
   files

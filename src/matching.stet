@@ -161,7 +161,7 @@ pub fn decide(known: Sighting, open: Doubt?, evidence: Evidence) -> Verdict {
         and have_own_paths(leads)
         and is_original(moved.file, known)
         and not names.is_scratch(moved.file.path)
-        and every other in leads { other == moved or is_stranger(other.file, known) } {
+        and every other in leads { other == moved or is_bystander(other.file, known) } {
       result == :follow(moved.file, :same_file)
     }
   }
@@ -212,7 +212,7 @@ pub fn decide(known: Sighting, open: Doubt?, evidence: Evidence) -> Verdict {
         and shares_contents(restored.file, known)
         and shares_place(restored.file, known)
         and (restored.file.path == known.path or known.folder.born is not none)
-        and every other in leads { other == restored or is_stranger(other.file, known) } {
+        and every other in leads { other == restored or is_bystander(other.file, known) } {
       result is :follow(file, _) and file == restored.file
     }
   }
@@ -294,6 +294,10 @@ spec fn may_share_place(file: Sighting, known: Sighting) -> Bool {
 
 spec fn is_stranger(file: Sighting, known: Sighting) -> Bool {
   not shares_inode(file, known) and not shares_place(file, known)
+}
+
+spec fn is_bystander(file: Sighting, known: Sighting) -> Bool {
+  not shares_inode(file, known) and not may_share_place(file, known)
 }
 
 spec fn is_free(lead: Lead) -> Bool { not lead.is_anothers_file and not lead.has_anothers_contents }
@@ -384,15 +388,16 @@ fn match_moved(known: Sighting, original: Sighting, leads: [Lead]) -> Verdict {
     }
   }
 
-  newcomers = leads.filter(lead => lead.file.has_place_of(known))
   if is_set_aside(original, known) {
+    newcomers = leads.filter(lead => lead.file.has_place_of(known))
     [heir] = newcomers[..] else return :ask(:set_aside)
     if not is_saved_with(original, heir.file, known) { return :ask(:set_aside) }
     return :follow(heir.file, :backup_left)
   }
 
   // A file that was already complete somewhere else can't be what an editor saved.
-  are_all_old = newcomers.all(lead => {
+  rivals = leads.filter(lead => lead.file != original and lead.file.may_have_place_of(known))
+  are_all_old = rivals.all(lead => {
     lead.file.predates(known) or (lead.is_anothers_file and not lead.file.is_newer_than(known))
   })
 
@@ -419,7 +424,7 @@ fn match_by_contents(known: Sighting, leads: [Lead], witness: Witness) -> Verdic
         and witness is not :displaced(_)
         and shares_contents(restored.file, known)
         and (restored.file.path == known.path or known.folder.born is not none)
-        and every other in leads { other == restored or not shares_inode(other.file, known) } {
+        and every other in leads { other == restored or is_bystander(other.file, known) } {
       result == :follow(restored.file, :same_place_and_contents)
     }
   }
@@ -429,6 +434,10 @@ fn match_by_contents(known: Sighting, leads: [Lead], witness: Witness) -> Verdic
 
   newcomers = leads.filter(lead => lead.file.has_place_of(known))
   if newcomers[..] is [newcomer] and newcomer.file.has_contents_of(known) {
+    // The document's own folder may be the one that has another device number.
+    has_rival = leads.any(lead => lead != newcomer and lead.file.may_have_place_of(known))
+    if has_rival { return :ask(:replaced) }
+
     // With no birth time, a folder at another path may only have inherited the inode number.
     if newcomer.file.path != known.path and known.folder.born is none { return :ask(:copies) }
 
@@ -441,7 +450,7 @@ fn match_by_contents(known: Sighting, leads: [Lead], witness: Witness) -> Verdic
     return :follow(newcomer.file, :same_place_and_contents)
   }
 
-  if not newcomers.is_empty() { return :ask(:replaced) }
+  if leads.any(lead => lead.file.may_have_place_of(known)) { return :ask(:replaced) }
   if leads.any(lead => lead.file.has_contents_of(known)) { return :ask(:copies) }
   if leads.is_empty() { :missing } else { :ask(:inode_alone) }
 }

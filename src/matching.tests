@@ -80,6 +80,13 @@ test "an old version isn't followed in a renamed folder on a disk that was mount
   expect verdict_on(files.map(earlier => remounted(earlier))) == :ask(:name_reused)
 }
 
+test "on a disk that was mounted again, a folder's move is followed and a copy isn't" {
+  expect verdict_on([remounted(report())]) == :follow(remounted(report()), :same_file)
+  copied = newcomer("/c/report.txt", "cracked")
+  expect verdict_on([remounted(copied)]) == :ask(:replaced)
+  expect verdict_on([copied, remounted(newcomer("/c/report.txt"))]) == :ask(:replaced)
+}
+
 test "a different file at the same path is a question, even with the same inode" {
   expect verdict_on([file("/c/report.txt", each(7, 8), "other", born: 200)]) == :ask(:replaced)
 }

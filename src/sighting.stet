@@ -77,6 +77,12 @@ pub fn Sighting.has_place_of(self, earlier: Sighting) -> Bool {
   @path == earlier.path or (@folder == earlier.folder and @has_name_of(earlier))
 }
 
+// The same, on a disk that may have been mounted again. A clone looks just like that, so this is
+// only ever a reason to ask.
+pub fn Sighting.may_have_place_of(self, earlier: Sighting) -> Bool {
+  @path == earlier.path or (@folder.may_be(earlier.folder) and @has_name_of(earlier))
+}
+
 pub fn Sighting.is_newer_than(self, earlier: Sighting) -> Bool { @stamp.made() > earlier.seen }
 
 // Whether this file was certainly finished already when `earlier` was seen.
