@@ -59,6 +59,12 @@ expect_unplaced twice 'in doubt'
 "$PROGRAM" choose twice d/twice.jpg > /dev/null
 expect_at twice d/twice.jpg
 
+# She confirms a file that has been overwritten, and isn't then asked about it.
+link confirmed c/confirmed.jpg
+cp d/twice.jpg c/confirmed.jpg
+"$PROGRAM" link --replace confirmed c/confirmed.jpg > /dev/null
+expect_at confirmed c/confirmed.jpg
+
 # With a watcher.
 start_watcher
 for name in sed vim word hardlink outside overwritten clobbered postdated; do
