@@ -100,6 +100,11 @@ fn tie(edit ledger: Ledger, reference: Reference, file: Sighting, may_replace: B
     other == reference or ledger.links.get(other) == (old ledger).links.get(other)
   }
 
+  // With --replace, her word is for the contents that the file has now.
+  claim if may_replace {
+    succeeds and ledger.links.get(reference) is some(link) and link.file.has_contents_of(file)
+  }
+
   // Without --replace, only a new or a retired reference is given a file.
   claim if not may_replace
       and (old ledger).links.get(reference) is some(link)
