@@ -113,7 +113,7 @@ fn tie(edit ledger: Ledger, reference: Reference, file: Sighting, may_replace: B
   }
 
   if ledger.links.get(reference) is some(link) and link.status is not :retired {
-    if is_tied_to(link, file) { return }
+    if is_tied_to(link, file) and (file.has_contents_of(link.file) or not may_replace) { return }
     if not may_replace {
       fail error.other("{reference} is linked already; to change its file, use link --replace")
     }
