@@ -200,6 +200,30 @@ test "a save right after the link is seen" with scenarios {
   })
 }
 
+// Does what a link command has done if it's killed just after its save.
+fn link_without_telling(reference: Reference, path: Str) {
+  act(() => {
+    {
+      opened = Collection.new(["/here/reports"]).open(path) else panic("the scene has it")
+      file = opened.read()
+      _ = Store.open("home/saved")
+        .change((edit saved) => saved.confirm(reference, file, Clock.now()))
+    } catch e {
+      panic("{e}")
+    }
+  })
+}
+
+test "the watcher's regular check takes up a link that it wasn't told of" with scenarios {
+  with_museum(() => {
+    _ = start_watcher()
+    link_without_telling("R", "/here/reports/vase.txt")
+    wait(11m)
+    save("reports/vase.txt", "mended")
+    expect place_of("R") == "reports/vase.txt"
+  })
+}
+
 test "a slow editor's backup isn't followed" with scenarios {
   with_museum(() => {
     link_all()
