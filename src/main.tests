@@ -224,6 +224,22 @@ test "the watcher's regular check takes up a link that it wasn't told of" with s
   })
 }
 
+test "any full check reads the ledger, and one that can't doesn't end the watcher" with scenarios {
+  set_time_limit(120s)
+  with_museum(() => {
+    watcher = start_watcher()
+    link_without_telling("R", "/here/reports/vase.txt")
+    is_asked = each(false, true)
+    for mode in [0, 0o644] {
+      set_mode("home/saved/ledger", mode)
+      if is_asked { _ = run_command("scan") } else { wait(10.1m) }
+    }
+
+    save("reports/vase.txt", "mended")
+    expect watcher.exit_code() is none and place_of("R") == "reports/vase.txt"
+  })
+}
+
 test "a slow editor's backup isn't followed" with scenarios {
   with_museum(() => {
     link_all()
