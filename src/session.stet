@@ -124,7 +124,6 @@ fn take_requests(edit tracker: Tracker, store: Store, edit requests: Map<Text, R
     }
 
     reference: Text? = if text.is_empty() { none } else { text }
-    tracker.reload()
     tracker.recheck(reference)
     requests[name] = Request { reference, deadline: Clock.monotonic() + patience }
   }

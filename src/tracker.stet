@@ -76,7 +76,7 @@ pub fn Tracker.start(collection: Collection, store: Store) -> Tracker {
 }
 
 // Takes up what the registrar has changed in the ledger.
-pub fn Tracker.reload(edit self) {
+fn Tracker.reload(edit self) {
   earlier = replace(edit @ledger, @store.load())
   for reference in @ledger.changed_since(earlier) { @start_over(reference) }
 }
@@ -93,6 +93,8 @@ fn Tracker.start_over(edit self, reference: Str) {
 // Examines one link again, or with none, all of them. Not every change raises an event: a mount
 // doesn't, and nor does a write from another machine.
 pub fn Tracker.recheck(edit self, reference: Str?) {
+  // Every save reads the ledger again, so it's safe to carry on with the one in hand.
+  @reload() catch e { Log.line("catalog: {e}") }
   if reference is some(one) {
     if @ledger.links.has(one) { @pending.add(one) }
   } else {
