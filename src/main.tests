@@ -740,6 +740,18 @@ test "a link that the watcher couldn't check at first is followed once it has" w
   })
 }
 
+test "a save is seen soon after its folder becomes readable" with scenarios {
+  with_museum(() => {
+    link_all()
+    forbid("photos/pottery")
+    _ = start_watcher()
+    allow("photos/pottery")
+    wait(3s)
+    save("photos/pottery/vase.jpg", "a retouched vase")
+    expect place_of("V") == "photos/pottery/vase.jpg"
+  })
+}
+
 test "the watcher doesn't vouch for a file in a folder that it couldn't watch" with scenarios {
   with_museum(() => {
     act(() => io.make_folders("photos/private"))
