@@ -740,12 +740,13 @@ test "a link that the watcher couldn't check at first is followed once it has" w
   })
 }
 
-test "a save is seen soon after its folder becomes readable" with scenarios {
+test "a save is seen soon after its file or folder becomes readable" with scenarios {
   with_museum(() => {
     link_all()
-    forbid("photos/pottery")
+    private: Path = each("photos/pottery/vase.jpg", "photos/pottery")
+    set_mode(private, each(0, 0o311))
     _ = start_watcher()
-    allow("photos/pottery")
+    allow(private)
     wait(3s)
     save("photos/pottery/vase.jpg", "a retouched vase")
     expect place_of("V") == "photos/pottery/vase.jpg"
