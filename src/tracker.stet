@@ -6,7 +6,7 @@ import io
 import ./activity { Activity }
 import ./collection { Collection }
 import ./examiner { Examiner, is_fair }
-import ./ledger { Entry, Finding, Ledger, bears_out, is_only }
+import ./ledger { Entry, Finding, Ledger, Link, bears_out, is_only }
 import ./names
 import ./store { Store }
 import ./survey { Survey }
@@ -126,11 +126,13 @@ pub fn Tracker.step(edit self) -> List<News> {
   @accept(look)
 }
 
+// This also takes up a link that couldn't be read or watched before.
 fn Tracker.seek_unplaced(edit self, now: MonotonicTime) {
   @is_search_stale = false
   @next_search = now + settle_time
   for reference, link in @ledger.links {
-    if link.status is :missing | :in_doubt(_, _) { @pending.add(reference) }
+    lacks_trail = not @trails.has(reference) and @may_have_trail(link)
+    if lacks_trail or link.status is :missing | :in_doubt(_, _) { @pending.add(reference) }
   }
 }
 
@@ -317,9 +319,13 @@ fn Tracker.accept(edit self, look: Look) -> List<News> {
 fn Tracker.finish(edit self, reference: Str) {
   _ = @pending.swap_remove(reference)
   link = @ledger.links[reference]
-  if link.status is :found and @watcher.is_watching(names.folder_of(link.file.path)) {
+  if @may_have_trail(link) {
     @trails.begin(reference, link.file.path)
   } else {
     @trails.end(reference)
   }
+}
+
+fn Tracker.may_have_trail(self, link: Link) -> Bool {
+  link.status is :found and @watcher.is_watching(names.folder_of(link.file.path))
 }

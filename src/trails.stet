@@ -54,6 +54,8 @@ pub fn Trails.begin(edit self, reference: Str, path: Str) { @put(reference, Trai
 
 pub fn Trails.end(edit self, reference: Str) { _ = @take_out(reference) }
 
+pub fn Trails.has(self, reference: Str) -> Bool { @by_reference.has(reference) }
+
 pub fn Trails.witness(self, reference: Str) -> Witness {
   claim (result.path() is not none)
     == (@by_reference.get(reference) is some(trail)

@@ -199,7 +199,7 @@ fn Watcher.folder_change(edit self, change: Change, path: Text) -> Happening? {
   if change.kind is :created | :moved_here or not @ids.has(path) {
     :folder_arrived(path)
   } else {
-    none
+    :touched(path)
   }
 }
 
