@@ -191,6 +191,27 @@ test "the watcher follows saves, edits and moves, which a scan alone couldn't" w
   })
 }
 
+// Makes the listed folder reports a symbolic link to one on another disk.
+fn keep_reports_on_a_disk() {
+  act(() => {
+    io.make_folders("disk")
+    io.rename("reports", "disk/reports")
+    file_details.make_symlink("/here/disk/reports", "reports")
+  })
+}
+
+test "links behind a symbolic link to an unplugged disk are left alone" with scenarios {
+  with_museum(() => {
+    keep_reports_on_a_disk()
+    link_all()
+    move("disk", "unplugged")
+    _ = start_watcher()
+    move("unplugged", "disk")
+    expect run_ok("scan") == "" and place_of("R") == "disk/reports/vase.txt"
+    expect events_of("R").size == 1
+  })
+}
+
 test "a save right after the link is seen" with scenarios {
   with_museum(() => {
     _ = start_watcher()
