@@ -212,6 +212,33 @@ test "links behind a symbolic link to an unplugged disk are left alone" with sce
   })
 }
 
+test "however a listed folder is out of reach, its links wait and the rest work" with scenarios {
+  with_museum(() => {
+    keep_reports_on_a_disk()
+    link_all()
+    watched_from = each("never", "before", "meanwhile")
+    if watched_from == "before" { _ = start_watcher() }
+    is_shut = each(false, true)
+    if is_shut { forbid("disk") } else { move("disk", "unplugged") }
+    if watched_from == "meanwhile" { _ = start_watcher() }
+    expect state_of("R") == "unreadable" and place_of("V") == "photos/pottery/vase.jpg"
+
+    if is_shut { allow("disk") } else { move("unplugged", "disk") }
+    expect run_ok("scan") == "" and events_of("R").size == 1
+    move("disk/reports/vase.txt", "disk/reports/1921.4.txt")
+    expect place_of("R") == "disk/reports/1921.4.txt"
+  })
+}
+
+test "a file is linked by the folder's listed path or by its real one" with scenarios {
+  with_museum(() => {
+    keep_reports_on_a_disk()
+    path = each("/here/reports/vase.txt", "/here/disk/reports/vase.txt")
+    expect run_command(each("import", "link R {path}"), input: "R\t{path}").exit_code == 0
+    expect place_of("R") == "disk/reports/vase.txt"
+  })
+}
+
 test "a save right after the link is seen" with scenarios {
   with_museum(() => {
     _ = start_watcher()
