@@ -11,7 +11,10 @@ import ./sighting { Digest, Fingerprint, Identity, Sighting, Stamp }
 // One of the folders that the operator has listed. `name` is its path with links resolved.
 pub data Top { path: Path, name: Text }
 
-pub type Collection { pub readonly tops: List<Top> }
+pub type Collection {
+  pub readonly tops: List<Top>,
+  unresolved: io.Error?,  // Why a top can't be reached. Its name is then the one that was listed.
+}
 
 // A file that has been opened, and not yet read.
 pub type Opened {
@@ -25,13 +28,17 @@ pub type Opened {
 const sample_block_size = 4096
 
 pub fn Collection.new(folders: [Path]) -> Collection {
-  var tops = List<Top>()
+  var tops = List<Top>(), unresolved: io.Error? = none
   for path in folders {
     given = path.display().trim_suffix("/")
     if not given.starts_with("/") { fail error.other("{path} has to be a full path, below /") }
 
     // A disk that's unplugged mustn't keep the other folders from being used.
-    name = io.real_path(path) catch io.Error { reason: :missing, .. } { copy given }
+    name = io.real_path(path) catch e {
+      unresolved = e
+      copy given
+    }
+
     if tops.any(top => names.is_within(name, top.name) or names.is_within(top.name, name)) {
       fail error.other("{path} overlaps another of the collection's folders")
     }
@@ -39,7 +46,23 @@ pub fn Collection.new(folders: [Path]) -> Collection {
     tops.push(Top { path, name })
   }
 
-  Collection { tops }
+  Collection { tops, unresolved }
+}
+
+// Works out again where the listed folders lead, since a disk or a link may have come or gone.
+pub fn Collection.as_it_is_now(self) -> Collection { Collection.new(@tops.map(top => top.path)) }
+
+pub fn Collection.names(self) -> List<Text> { @tops.map(top => top.name) }
+
+// Returns the collection's own name for a path that begins as one of its folders was listed.
+pub fn Collection.name_for(self, path: Str) -> Text {
+  for top in @tops {
+    if names.below(path, top.path.display().trim_suffix("/")) is some(inner) {
+      return "{top.name}/{inner}"
+    }
+  }
+
+  path
 }
 
 pub fn Collection.top_of(self, path: Str) -> Top? {
@@ -64,7 +87,12 @@ pub fn Collection.open(self, path: Str) -> Opened? {
   claim if succeeds and result is some(opened) { opened.path == path }
 
   parent = names.folder_of(path)
-  top = try @top_of(parent)
+  top = @top_of(parent) else {
+    // It may be below the top whose real name isn't known.
+    if @unresolved is some(failure) { fail failure }
+    return none
+  }
+
   open_in(top.open_folder(parent), path) catch io.Error {
     reason: :missing | :not_folder | :is_folder | :link | :not_file,
     ..,

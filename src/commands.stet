@@ -90,7 +90,7 @@ fn Catalog.read_row(self, line: [u8]) -> (Reference, Sighting) {
     line.cut('\t') else fail error.other("expected a reference, a tab and a path")
   text = name.utf8() else fail error.other("the reference isn't UTF-8")
   reference = Reference.of(text) else fail error.other("{text} can't be a reference")
-  (reference, @read_file(system.decode_file_name(path)))
+  (reference, @read_file(@collection.name_for(system.decode_file_name(path))))
 }
 
 fn tie(edit ledger: Ledger, reference: Reference, file: Sighting, may_replace: Bool) {

@@ -119,11 +119,18 @@ pub fn Tracker.step(edit self) -> List<News> {
   if @is_search_stale and began >= @next_search { @seek_unplaced(began) }
   if @pending.is_empty() { return [] }
 
+  @find_tops()
   var look = @look(began)
   @listen()
   look.unchanged.retain(reference => @activity.is_quiet_since(@path_of(reference), began))
   look.findings.retain(finding => @still_holds(finding, began))
   @accept(look)
+}
+
+fn Tracker.find_tops(edit self) {
+  earlier = @collection.names()
+  @collection = @collection.as_it_is_now()
+  if @collection.names() != earlier { @restart() }
 }
 
 // This also takes up a link that couldn't be read or watched before.
@@ -162,7 +169,7 @@ pub fn Tracker.listen(edit self, wait: Duration = 0s) {
 
 fn Tracker.restart(edit self) {
   Log.line("catalog: some changes were missed, so every link will be checked")
-  @watcher.restart()
+  @watcher.restart(@collection)
   @activity = Activity.new(Clock.monotonic())
   @trails = Trails.new()
   @pending.extend(@ledger.links.keys())

@@ -46,8 +46,8 @@ pub fn Watcher.start(collection: Collection) -> Watcher {
 }
 
 // The old watches are dropped first, since there may not be room for two sets.
-pub fn Watcher.restart(edit self) {
-  self = Watcher { collection: copy @collection, handle: open_queue() }
+pub fn Watcher.restart(edit self, collection: Collection) {
+  self = Watcher { collection, handle: open_queue() }
   _ = @cover_all()
 }
 
