@@ -12,9 +12,10 @@ with open("home/folders.json", "w") as config:
     json.dump({"folders": [top]}, config)
 
 
-def run(*arguments, input=None, code=0):
+def run(*arguments, input=None, code=0, timeout=None):
     began = time.monotonic()
-    done = subprocess.run([program, *arguments], input=input, capture_output=True, text=True)
+    command = [program, *arguments]
+    done = subprocess.run(command, input=input, capture_output=True, text=True, timeout=timeout)
     print(f"{arguments[0]}: {time.monotonic() - began:.1f} s")
     assert done.returncode == code, done.stderr
     return done.stdout
@@ -72,6 +73,15 @@ try:
     print("Everything is deleted.")
     shutil.rmtree(f"{top}/south")
     assert run("review", code=3).count("is missing") == count
+
+    print("As many references share one register, which is written in pieces.")
+    with open(f"{top}/register", "wb", buffering=0) as register:
+        run("import", input="".join(f"A{n}\t{register.name}\n" for n in range(count)))
+        for _ in range(100):
+            register.write(b"a page")
+            time.sleep(0.002)
+    assert run("where", "A7", timeout=count / 400) == f"{register.name}\n"
+
     with open(f"/proc/{watcher.pid}/status") as status:
         print(*(line.strip() for line in status if line.startswith("VmHWM")))
 finally:
