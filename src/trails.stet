@@ -28,7 +28,7 @@ type NewFile { turn: Int, written: MonotonicTime }
 
 pub type Trails {
   by_reference: Map<Text, Trail> = Map(),
-  references_by_name: Map<Text, List<Text>> = Map(),
+  references_by_name: Map<Text, Set<Text>> = Map(),
   new_files: Map<Text, NewFile> = Map(),
   // The scratch name that an ordinary file last took, as when names are swapped.
   parked: Text? = none,
@@ -41,7 +41,7 @@ pub type Trails {
     }
   }
 
-spec fn is_filed(index: Map<Text, List<Text>>, name: Str, reference: Str) -> Bool {
+spec fn is_filed(index: Map<Text, Set<Text>>, name: Str, reference: Str) -> Bool {
   index.get(name) is some(named) and named.has(reference)
 }
 
@@ -381,7 +381,7 @@ fn Trails.rebase_new_files(edit self, from: Str, to: Str) {
   }
 }
 
-fn Trails.named(self, path: Str) -> List<Text> { @references_by_name.get(path) else [] }
+fn Trails.named(self, path: Str) -> List<Text> { @references_by_name.get(path)?.keys() else [] }
 
 fn Trails.change_named(edit self, path: Str, change: fn(edit Trail)) -> List<Text> {
   @change(@named(path), change)
@@ -406,7 +406,7 @@ fn Trails.change_within(edit self, folder: Str, change: fn(edit Trail)) -> List<
       }
     }
 
-    if names.is_within(name, folder) { references.extend(named) }
+    if names.is_within(name, folder) { references.append(named.keys()) }
   }
 
   prove every reference, trail in @by_reference {
@@ -476,7 +476,7 @@ fn Trails.put(edit self, reference: Str, take trail: Trail) {
 
     invariant every done in trail_names[..at] { is_filed(@references_by_name, done, reference) }
 
-    @references_by_name.get_or_insert(name, []).push(reference)
+    @references_by_name.get_or_insert(name, Set()).add(reference)
   }
 
   @by_reference[reference] = trail
@@ -491,7 +491,7 @@ fn Trails.take_out(edit self, reference: Str) -> Trail? {
   trail = try @by_reference.swap_remove(reference)
   for name in trail.names() {
     edit named = @references_by_name.get(name) else continue
-    named.retain(other => other != reference)
+    _ = named.swap_remove(reference)
     if named.is_empty() { _ = @references_by_name.swap_remove(name) }
   }
 
