@@ -131,6 +131,15 @@ def master_is_renamed(museum):
     museum.expect_at("photos/amphora.jpg")
 
 
+def master_is_retouched_keeping_its_size_and_time(museum):
+    museum.step("head -c 100000 /dev/zero > photos/vase.jpg; touch -d 2020-01-01 photos/vase.jpg")
+    museum.expect_at("photos/vase.jpg")
+    retouch = "echo x | dd of=vase.jpg bs=1 seek=10000 conv=notrunc status=none"
+    museum.step(f"cd photos; {retouch}; touch -d 2020-01-01 vase.jpg")
+    museum.expect_at("photos/vase.jpg")
+    assert museum.run("history 1921.4").count("edited in place") == 2
+
+
 def play(case, is_watched):
     with contextlib.ExitStack() as cleanup:
         case(Museum(cleanup, is_watched))
@@ -139,6 +148,7 @@ def play(case, is_watched):
 either = [master_is_deleted, folder_moves_to_another_disk, master_is_renamed]
 watched = either + [master_comes_back_retouched, master_comes_back_unchanged]
 watched += [master_is_saved_and_renamed_as_a_copy_takes_its_place]
+watched += [master_is_retouched_keeping_its_size_and_time]
 unwatched = either + [master_is_saved_and_renamed, master_is_restored]
 cases = [(case, True) for case in watched] + [(case, False) for case in unwatched]
 with concurrent.futures.ThreadPoolExecutor(len(cases)) as pool:
