@@ -11,6 +11,7 @@ type Trail {
   vacated: List<Text> = [],  // The names that it has left, where an editor may yet put a new one.
   vacated_in_turn: Int = 0,
   standing: Standing = :untouched,
+  is_written: Bool = false,
   is_displaced: Bool = false,  // It may live on elsewhere, whatever has taken its name.
   left_behind: Text? = none,   // Where it was when the trail was drawn to a doubtful file.
 }
@@ -55,6 +56,11 @@ pub fn Trails.begin(edit self, reference: Str, path: Str) { @put(reference, Trai
 pub fn Trails.end(edit self, reference: Str) { _ = @take_out(reference) }
 
 pub fn Trails.has(self, reference: Str) -> Bool { @by_reference.has(reference) }
+
+// Whether the watcher saw the document written to.
+pub fn Trails.is_written(self, reference: Str) -> Bool {
+  @by_reference.get(reference)?.is_written else false
+}
 
 pub fn Trails.witness(self, reference: Str) -> Witness {
   claim (result.path() is not none)
@@ -149,6 +155,13 @@ pub fn Trails.note(edit self, happening: Happening, now: MonotonicTime) -> List<
   claim every reference, trail in old @by_reference {
     if happening is :left(path) and trail.at == path {
       @by_reference.get(reference) is some(later) and later.is_displaced
+    }
+  }
+
+  // Nor is a write ever forgotten, since the file's times may not show it.
+  claim every reference, trail in old @by_reference {
+    if trail.is_written or (happening is :written(path) and trail.at == path) {
+      @is_written(reference)
     }
   }
 
