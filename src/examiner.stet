@@ -55,6 +55,11 @@ pub fn Examiner.new(collection: Collection, ledger: Ledger) -> Examiner {
   examiner
 }
 
+// Has a file read in full again, even if its size and time are as they were.
+pub fn Examiner.forget(edit self, file: Sighting) {
+  _ = @read_by_inode.swap_remove(file.stamp.identity.inode)
+}
+
 // Returns a finding if it takes no search: the file is at its path, or where the watcher saw it go.
 pub fn Examiner.glance(edit self, reference: Str, link: Link, witness: Witness) -> Finding? {
   claim identical(@owners, old @owners)

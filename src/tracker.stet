@@ -211,6 +211,10 @@ fn Tracker.examine(edit self, references: [Text]) -> List<Finding> {
   }
 
   var inquiry = Examiner.new(@collection, @ledger)
+  for reference in references {
+    if @trails.is_written(reference) { inquiry.forget(@ledger.links[reference].file) }
+  }
+
   var findings = List<Finding>(), unfound = List<Text>()
   for reference in references {
     glanced = inquiry.glance(

@@ -181,7 +181,10 @@ pub fn Trails.note(edit self, happening: Happening, now: MonotonicTime) -> List<
     }
     :written(path) => {
       if edit @new_files.get(path) is some(file) { file.written = now }
-      @change_named(path, (edit trail) => if trail.at == path { trail.rewrite(:followed) })
+      @change_named(path, (edit trail) => if trail.at == path {
+        trail.rewrite(:followed)
+        trail.is_written = true
+      })
     }
     :touched(path) => @change_named(path, (edit trail) => trail.lower(:followed))
     :removed(path) | :left(path) => {
@@ -217,6 +220,7 @@ spec fn are_kept(before: Trails, after: Trails, reported: [Text]) -> Bool {
       and (later == trail or reported.has(reference))
       and Int(later.standing) >= Int(trail.standing)
       and (later.is_displaced or not trail.is_displaced)
+      and (later.is_written or not trail.is_written)
   }
 }
 
