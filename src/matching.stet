@@ -429,10 +429,14 @@ fn match_by_contents(known: Sighting, leads: [Lead], witness: Witness) -> Verdic
     }
   }
 
-  // The document may have been saved under its other name, which would have freed its inode.
-  if witness is :displaced(_) and not leads.is_empty() { return :ask(:name_reused) }
-
   newcomers = leads.filter(lead => lead.file.has_place_of(known))
+
+  // The document may have been saved under its other name, which would have freed its inode.
+  if witness is :displaced(path)
+      and (not newcomers.is_empty() or leads.any(lead => lead.file.path == path)) {
+    return :ask(:name_reused)
+  }
+
   if newcomers[..] is [newcomer] and newcomer.file.has_contents_of(known) {
     // The document's own folder may be the one that has another device number.
     has_rival = leads.any(lead => lead != newcomer and lead.file.may_have_place_of(known))

@@ -158,7 +158,7 @@ pub fn Trails.note(edit self, happening: Happening, now: MonotonicTime) -> List<
     }
   }
 
-  // Nor is a write ever forgotten, since the file's times may not show it.
+  // A write is never forgotten, since the file's times may not show it.
   claim every reference, trail in old @by_reference {
     if trail.is_written or (happening is :written(path) and trail.at == path) {
       @is_written(reference)
@@ -213,7 +213,7 @@ pub fn Trails.note(edit self, happening: Happening, now: MonotonicTime) -> List<
   }
 }
 
-// No trail is dropped, or changed without being `reported`, and a doubt is never forgotten.
+// No trail is dropped, or changed without being `reported`, and no doubt or write is forgotten.
 spec fn are_kept(before: Trails, after: Trails, reported: [Text]) -> Bool {
   every reference, trail in before.by_reference {
     after.by_reference.get(reference) is some(later)
@@ -342,9 +342,7 @@ fn Trails.move(edit self, from: Str, to: Str, now: MonotonicTime) -> List<Text> 
   }
 
   if @parked == from { @parked = none }
-  if source is :existing | :recent and names.is_scratch(to) and @named(from).is_empty() {
-    @parked = to
-  }
+  if source is :existing | :recent and names.is_scratch(to) { @parked = to }
 
   @change(@named(from) + @named(to), (edit trail) => {
     if trail.at == from { return trail.leave_for(to, turn) }
