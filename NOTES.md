@@ -10,6 +10,15 @@
 - **Should a folder that can't be read hold up a restore?** A file that's moved into one unwatched
   counts as gone, so a copy in its place is followed. Asking would be safer, but a single
   `lost+found` would then make every restore a question.
+- **Should a folder have backups too?** If `reports` becomes `reports.bak` and an edited copy takes
+  its name, the references go to `reports.bak` with no question, by rule 6. They follow a file into
+  a `.Trash` folder too, and to its last hard link. The alternative is to ask about each file.
+- **Should every change of a file's metadata have it read again?** An unwatched edit that keeps the
+  size, the time and three sampled blocks isn't noticed. Noticing it would mean reading the whole
+  collection after each `chmod -R`.
+- **Should a file that's moved into a brand-new folder be a question?** The watcher can't see into a
+  folder in its first instant, so it finds the file by a search. README.md gives what that misses.
+  Asking would close the gap, at the cost of rule 9 for any script that sorts files into folders.
 
 ## What must always hold
 1. A reference never slides silently onto the wrong file.
@@ -32,15 +41,16 @@ Following a file
   the inode, size, time and contents, or the watcher's having seen what happened.
 - A file's *place* is its path, or its name in its folder wherever that folder has gone.
 - The watcher takes these for a save: a new file with a draft's name is renamed over the document;
-  the document gets a backup's name and a new one is made; or a new file is renamed over it within
-  2 seconds of being made or written, for which a date in the future doesn't count. Deleting a file
-  and making another of that name isn't a save.
+  the document is named as its own backup and a new one is made; or a new file is renamed over it
+  within 2 seconds of being made or written, for which a date in the future doesn't count. Deleting
+  a file and making another of that name isn't a save.
 - Unwatched, a save is recognized if the original is beside the new file as its backup, and was set
   aside within a minute of the new file's making. src/names.stet lists the names of drafts and backups.
 - If the file is gone, one with the same contents in its place counts as a restore. On a disk with
   no birth times it has to be at the same path, since another folder may have reused the inode,
   and it's a question if a file elsewhere has the old inode, since that may be the edited original.
-  So it is on any disk if the watcher saw the copy arrive while the document had another name.
+  So it is on any disk if the watcher saw the copy arrive while the document had another name,
+  or within a second of its being moved out of sight.
 - Several references may share a file. Symbolic links inside the collection aren't followed.
 
 Asking
@@ -48,23 +58,33 @@ Asking
   as if the document had been deleted and its name given to another.
 - She's asked if a file is renamed like a backup with no new document, or is overwritten with the
   contents of another reference's file.
+- She's asked if a renamed file's old name goes to what may be an editor's draft. Watched, that's a
+  new file or one named like a draft, or any file if the new name only adds to the old, as `a.txt.1`
+  does. Unwatched, it's one that may have been made or written since the record. The file is offered
+  where the watcher last saw it. A symbolic link that's left in its place at once is a question too.
 - A question stays open until she answers, or the file is back unchanged at its path. Its candidates
   are kept up to date, and include at most 20 identical copies. Empty files don't count as copies.
 - A missing file is sought again whenever the collection changes. If a file or one of the listed
   folders can't be read at all, its links are left as they are. A file that's moved unwatched into a
   folder that can't be read is missing until it can be, and a copy that can't be read isn't offered.
-- What happens below a folder that the watcher couldn't list counts as unwatched. Once the folder can
-  be read, that lasts until the next check of every link.
+- What happens below a folder that the watcher couldn't list counts as unwatched, until about a
+  second after the folder can be read.
+- While a listed folder is out of reach, a link that's under none of the others is left as it is.
 
 Timing
 - Nothing is decided until a file has been left alone for a second, or 10 while it has a backup's
-  name. History has one step for all that happened in that time, dated when it was noticed, in UTC.
+  name or one that adds to its old name. History has one step for all that happened in that time,
+  dated when it was noticed, in UTC.
+- A loss, a question, a restore or an unwatched save waits for a search during which no folder was
+  made or moved, and no existing file was moved.
 - A command waits up to 15 seconds for files to settle, and up to 2 minutes for a busy watcher.
 - The watcher checks every link when it starts, after an overflow, and every 10 minutes, which is how
   it notices mounts and changes made from other machines. Only one watcher can run.
 
 The ledger
-- A damaged ledger is reported, and never overwritten. If the watcher can't save, it keeps trying.
+- A damaged ledger is reported, and never overwritten. If a running watcher can't read or save it,
+  it keeps trying.
+- Repeating a link changes nothing, except that `link --replace` records contents that have changed.
 - Older histories may say "moved by copying". Those links are kept, and followed like any other.
 - A reference can't be empty, have control characters, or begin or end with a space.
 - `where` prints a path's exact bytes. Other commands replace control characters and invalid bytes.

@@ -59,7 +59,13 @@ these, and let it list every folder.
   place. That looks like a restore, so the reference goes to the outdated copy.
 
 A file in a folder that can't be read, or outside the collection, counts as gone. So if it's moved
-there unseen and a copy is put in its place, that's a restore.
+there and a copy is put in its place, unseen or over a second later, that's a restore.
+
+The watcher has two blind spots.
+- A file that's moved into a folder the instant that the folder is made is out of sight for about a
+  second. If it's saved within a second of that move, the limits above apply, or it goes missing.
+- If the old version is kept under an unrelated name, such as `version 2`, the reference follows it
+  when the new document comes over a second later, or is an older file with an ordinary name.
 
 Watched or not, two kinds of copy are taken for the file itself once it's gone.
 - A copy in a snapshot or on a cloned disk, which keeps the inode number and birth time. Keep those
@@ -82,6 +88,9 @@ is knowing which names are drafts' and backups'.
   contents, and neither the files shown nor the watcher suggest that the document is elsewhere.
 - Unless the watcher saw the document go, a reference never leaves a newer file in its place to go
   elsewhere, so it doesn't follow a backup away from the document, whatever the backup is called.
+  With no word from the watcher, the same goes for an older file there that has been written since,
+  unless it's another reference's. Both hold if the disk has a new device number, given birth times.
+  Neither applies to a file that has gone with its whole folder.
 - A folder's inode number alone never takes a reference to another path. That takes the folder's
   birth time, a file with the recorded inode in that folder, or a watched save.
 - If all that's found is one or more copies that have neither the file's inode nor its place, and
@@ -105,18 +114,20 @@ and empty contents don't count, and nor does a file that comes back to close its
 and waiting for files to settle are only tested.
 - A trail that the watcher vouches for stays with the same file, or goes to a new one by a save or a
   swap. A save renames or exchanges a draft into the document's name, or makes a file there once the
-  document has a draft's or a backup's name. A swap brings a file from outside, or one written in the
-  last 2 seconds.
+  document is named as its own backup. A swap brings a file from outside, or one written in the last
+  2 seconds. If the document has gone to any other name, only a draft from before it left counts.
 - A draft is a file that was seen to be made, and isn't on a trail. Keeping track of drafts through
   a folder's move is only tested.
 - It does follow a rename, a folder's move, a draft that's renamed over the document, and a new
-  document that's made after the old one was set aside. The other ways to save are only tested.
-- A trail never forgets a doubt, and after lost events the watcher vouches for nothing.
+  document that's made after the old one became its backup. The other ways to save are only tested.
+- A trail never forgets a doubt, a write or the document's leaving sight, and after lost events the
+  watcher vouches for nothing. That it doubts a rename which may be part of a save is only tested,
+  and so is reading a written file again.
 
 **The ledger.** That `io.save` survives a crash, and that the lock keeps others out, are only tested.
 - `link`, `choose` and `import` confirm nothing until a durable save has succeeded, of a ledger that
   has each reference on the file that she named. `link` and `choose` leave every other link as it
-  was. Splitting an import's lines into references and paths is only tested.
+  was. Turning an import's lines into references and paths is only tested.
 - The bytes that were saved read back as the same links. A ledger that the disk refuses to read is
   never taken for an empty one. Refusing a damaged one is only tested.
 - No save drops a reference or rewrites history. A verdict never changes a path without an entry for
