@@ -1,45 +1,20 @@
 #!/usr/bin/env python3
 # Staff copy files, keeping their names and times. This takes a real disk, since only a birth time
-# shows that such a copy is new. The cases run side by side, each in a museum of its own.
-import concurrent.futures, contextlib, json, os, re, subprocess, tempfile, time
+# shows that such a copy is new.
+import re, time
+from museum import Museum, play_all
 
-program = os.path.abspath(os.environ["PROGRAM"])
 
-
-class Museum:
-    """Starts with 1921.4 linked to photos/vase.jpg, in the first of two listed folders."""
+class Photos(Museum):
+    """Starts with 1921.4 linked to photos/vase.jpg."""
 
     def __init__(self, cleanup, is_watched):
-        def new_folder(parent):
-            return os.path.realpath(cleanup.enter_context(tempfile.TemporaryDirectory(dir=parent)))
-
-        self.top, self.outside, home = new_folder("."), new_folder("."), new_folder(".")
-
-        # Where there's no second disk, the annex is on the first.
-        self.annex = new_folder("/dev/shm" if os.access("/dev/shm", os.W_OK) else ".")
-        self.env = dict(os.environ, CATALOG_HOME=home)
-        with open(f"{home}/folders.json", "w") as config:
-            json.dump({"folders": [self.top, self.annex]}, config)
+        super().__init__(cleanup)
         self.step("mkdir photos exhibition web; echo 'a vase' > photos/vase.jpg")
         if is_watched:
-            pipes = dict(stdout=subprocess.DEVNULL, stderr=subprocess.PIPE)
-            watcher = subprocess.Popen([program, "watch"], env=self.env, **pipes)
-            cleanup.enter_context(watcher)
-            cleanup.callback(watcher.kill)
-            assert b"watching" in watcher.stderr.readline()
+            self.start_watcher()
         self.run("link 1921.4 photos/vase.jpg")
         time.sleep(2)
-
-    def step(self, command):
-        subprocess.run(command, shell=True, cwd=self.top, check=True)
-        time.sleep(2)
-
-    def run(self, arguments, code=0):
-        command = [program, *arguments.split()]
-        done = subprocess.run(command, cwd=self.top, env=self.env, capture_output=True, text=True)
-        printed = done.stdout.replace(f"{self.top}/", "")
-        assert done.returncode == code, (arguments, done.returncode, printed, done.stderr)
-        return printed
 
     def expect_at(self, path):
         assert self.run("where 1921.4") == f"{path}\n"
@@ -140,21 +115,9 @@ def master_is_retouched_keeping_its_size_and_time(museum):
     assert museum.run("history 1921.4").count("edited in place") == 2
 
 
-def play(case, is_watched):
-    with contextlib.ExitStack() as cleanup:
-        case(Museum(cleanup, is_watched))
-
-
 either = [master_is_deleted, folder_moves_to_another_disk, master_is_renamed]
 watched = either + [master_comes_back_retouched, master_comes_back_unchanged]
 watched += [master_is_saved_and_renamed_as_a_copy_takes_its_place]
 watched += [master_is_retouched_keeping_its_size_and_time]
 unwatched = either + [master_is_saved_and_renamed, master_is_restored]
-cases = [(case, True) for case in watched] + [(case, False) for case in unwatched]
-with concurrent.futures.ThreadPoolExecutor(len(cases)) as pool:
-    outcomes = [pool.submit(play, *case) for case in cases]
-for (case, is_watched), outcome in zip(cases, outcomes):
-    if outcome.exception():
-        print(f"{case.__name__} failed, {'watched' if is_watched else 'unwatched'}")
-for outcome in outcomes:
-    outcome.result()
+play_all(Photos, watched, unwatched)
