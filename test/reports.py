@@ -1,0 +1,87 @@
+#!/usr/bin/env python3
+# What can befall a folder of reports on a real disk.
+import re, time
+from museum import Museum, play_all
+
+set_aside = "the file is now in a backup folder or the trash"
+
+
+class Reports(Museum):
+    """Starts with A linked to reports/a.txt, and B to reports/b.txt."""
+
+    def __init__(self, cleanup, is_watched):
+        super().__init__(cleanup)
+        self.step("mkdir reports; echo cracked > reports/a.txt; echo faded > reports/b.txt")
+        if is_watched:
+            self.start_watcher()
+        self.run("link A reports/a.txt")
+        self.run("link B reports/b.txt")
+        time.sleep(2)
+
+    def expect_at(self, reference, path):
+        assert self.run(f"where {reference}") == f"{path}\n"
+
+    def expect_question(self, reference, was, *offers):
+        """Returns the reason that's given."""
+        assert self.run(f"where {reference}", code=3) == ""
+        assert f"{reference}\tin doubt\t{was}" in self.run("list").splitlines()
+        review = self.run("review", code=3)
+        reason, lines = re.search(f"{reference} is in doubt: (.*)\n((?:  .*\n)*)", review).groups()
+        assert re.findall(r"may be  (.*) \(", lines) == list(offers), review
+        return reason
+
+
+def edited_copy_takes_the_folders_name(museum):
+    museum.step("cp -r reports work; echo mended >> work/a.txt")
+    museum.step("mv reports reports.bak; mv work reports")
+    for reference, name in [("A", "a.txt"), ("B", "b.txt")]:
+        was = f"reports/{name}"
+        assert museum.expect_question(reference, was, f"reports.bak/{name}", was) == set_aside
+    museum.run("choose A reports/a.txt")
+    museum.expect_at("A", "reports/a.txt")
+    museum.expect_question("B", "reports/b.txt", "reports.bak/b.txt", "reports/b.txt")
+
+
+def folder_is_set_aside_and_brought_back(museum):
+    museum.step("mv reports reports.OLD")
+    museum.run("scan", code=3)
+    assert museum.run("review", code=3).startswith(f"A is in doubt: {set_aside}\n")
+    museum.step("mv reports.OLD reports")
+    for reference, name in [("A", "a.txt"), ("B", "b.txt")]:
+        museum.expect_at(reference, f"reports/{name}")
+        assert "reports.OLD" not in museum.run(f"history {reference}")
+
+
+def file_is_trashed_and_written_anew(museum):
+    museum.step("mkdir -p .Trash-1000/files; mv reports/a.txt .Trash-1000/files/; sleep 3")
+    museum.step("echo mended > reports/a.txt")
+    museum.expect_question("A", "reports/a.txt", ".Trash-1000/files/a.txt", "reports/a.txt")
+    museum.expect_at("B", "reports/b.txt")
+
+
+def file_is_chosen_in_the_bin(museum):
+    binned = "#recycle/2027/reports"
+    museum.step("mkdir -p '#recycle/2027'; mv reports '#recycle/2027/'")
+    museum.expect_question("A", "reports/a.txt", f"{binned}/a.txt")
+    museum.expect_question("B", "reports/b.txt", f"{binned}/b.txt")
+    museum.run(f"choose A {binned}/a.txt")
+    museum.step(f"cd '{binned}'; mv a.txt c.txt")
+    museum.expect_at("A", f"{binned}/c.txt")
+    museum.step(f"mkdir x.bak; mv '{binned}/c.txt' x.bak/")
+    museum.expect_question("A", f"{binned}/c.txt", "x.bak/c.txt")
+
+
+def folder_gets_ordinary_names(museum):
+    folder = "reports-2026"
+    museum.step(f"mv reports {folder}; mkdir reports; echo new > reports/a.txt")
+    museum.expect_at("A", f"{folder}/a.txt")
+    for name in ["tmp", "20270106", "scans_original", "old", "Trash pit finds"]:
+        museum.step(f"mv '{folder}' '{name}'")
+        museum.expect_at("A", f"{name}/a.txt")
+        assert museum.run("review") == ""
+        folder = name
+
+
+either = [edited_copy_takes_the_folders_name, folder_is_set_aside_and_brought_back]
+either += [file_is_trashed_and_written_anew, file_is_chosen_in_the_bin, folder_gets_ordinary_names]
+play_all(Reports, watched=either, unwatched=either)
