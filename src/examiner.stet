@@ -121,6 +121,11 @@ fn Examiner.finding(
       }
   }
 
+  // No reference is sent into a backup folder or the trash.
+  claim if result.verdict is :follow(file, _) {
+    matching.is_no_further_aside(file, link.file, @collection.names())
+  }
+
   claim last matching.decide returned verdict and result.verdict == verdict
   claim if @owners.ledger.links.get(reference) == link { is_fair(result, @owners.ledger) }
 

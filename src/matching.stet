@@ -300,6 +300,13 @@ spec fn is_bystander(file: Sighting, known: Sighting) -> Bool {
   not shares_inode(file, known) and not may_share_place(file, known)
 }
 
+// Whether any backup folder or trash that `file` is in has the name of one that `known` was in.
+pub spec fn is_no_further_aside(file: Sighting, known: Sighting, tops: [Text]) -> Bool {
+  file.path == known.path or every name in names.folders_above(file.path, tops) {
+    if names.is_set_aside_folder(name) { names.folders_above(known.path, tops).has(name) }
+  }
+}
+
 spec fn is_free(lead: Lead) -> Bool { not lead.is_anothers_file and not lead.has_anothers_contents }
 
 spec fn is_only_in_place(lead: Lead, leads: [Lead], known: Sighting) -> Bool {

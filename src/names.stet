@@ -81,6 +81,29 @@ pub fn document_of(backup: Str) -> Str? {
   none
 }
 
+const backup_folder_endings: List<Text> = ["~", ".bak", ".backup", ".old", ".orig"]
+const recycle_bins: List<Text> = ["#recycle", ".recycle", "@recycle", "$recycle.bin"]
+
+// Whether a folder of this name is a backup or the trash.
+pub fn is_set_aside_folder(name: Str) -> Bool {
+  lower = name.lower_ascii()
+  backup_folder_endings.any(ending => lower.ends_with(ending))
+    or lower.starts_with(".trash")
+    or recycle_bins.has(lower)
+}
+
+// Returns the names of the folders between a file and the one of `tops` that it's below. If it's
+// below none, as after folders.json has changed, that's all of its folders.
+pub fn folders_above(path: Str, tops: [Text]) -> List<Text> {
+  inner = if tops.first_where(top => is_within(path, top)) is some(top) {
+    path.trim_prefix(top)
+  } else {
+    path
+  }
+
+  folder_of(inner).split('/').filter(name => not name.is_empty()).map(name => copy name)
+}
+
 expect name_of("/c/a b.jpg") == "a b.jpg" and folder_of("/c/a b.jpg") == "/c"
 expect below("/c/d/a", "/c") == "d/a"
 expect not is_within("/coins/a", "/c")
@@ -92,3 +115,11 @@ expect is_backup_of(each("/c/a.txt~", "/c/a.txt.~1~", "/c/a.bak", "/c/~WRL1.tmp"
 expect not is_backup_of(each("/c/b.txt~", "/d/a.txt~", "/c/a.txt2~", "/c/a.txt_/b~"), "/c/a.txt")
 expect is_named_as_backup_of(each("/d/a.txt~", "/c/.a.txt.old", "/c/~WRL1.tmp"), "/c/a.txt")
 expect not is_named_as_backup_of(each("/c/b.txt~", "/c/TMP.4.txt", "/c/#1 a.txt"), "/c/a.txt")
+expect is_set_aside_folder(each("a~", "a.bak", "a.Backup", "a.OLD", "a.orig", ".bak", "~"))
+expect is_set_aside_folder(each(".Trash", ".Trash-1000", ".trashes", "#recycle", "#Recycle"))
+expect is_set_aside_folder(each(".recycle", "@Recycle", "$RECYCLE.BIN", "$Recycle.Bin"))
+expect not is_set_aside_folder(each("tmp", "20270106", "scans_original", "old", "Trash pit finds"))
+expect not is_set_aside_folder(each("~a", "a.bak.d", "gold", "a.Trash", "#recycled", "a#recycle"))
+expect folders_above("/c.old/d/e/a~", ["/c", "/c.old"]) == ["d", "e"]
+expect folders_above("/c.old/a~", ["/c.old"]).is_empty()
+expect folders_above("/c/d/a", ["/e"]) == ["c", "d"]
