@@ -10,9 +10,6 @@
 - **Should a folder that can't be read hold up a restore?** A file that's moved into one unwatched
   counts as gone, so a copy in its place is followed. Asking would be safer, but a single
   `lost+found` would then make every restore a question.
-- **Should a folder have backups too?** If `reports` becomes `reports.bak` and an edited copy takes
-  its name, the references go to `reports.bak` with no question, by rule 6. They follow a file into
-  a `.Trash` folder too, and to its last hard link. The alternative is to ask about each file.
 - **Should every change of a file's metadata have it read again?** An unwatched edit that keeps the
   size, the time and three sampled blocks isn't noticed. Noticing it would mean reading the whole
   collection after each `chmod -R`.
@@ -31,9 +28,12 @@
 8. A reference never goes to a copy in another place unless the registrar chooses it.
 9. A file that was only renamed or moved on its own disk is followed without a question, however
    many copies it has elsewhere.
+10. A reference never goes into a backup folder or the trash unless the registrar chooses it.
 
-README.md gives the limits of rules 1, 4 and 8. Rule 9 gives way where a move may have been part of
-a save, to a question that's open already, and where the file can't be read in its new place.
+README.md gives the limits of rules 1, 4 and 8, and the folders that rule 10 means. Rules 4, 6 and 9
+give way to rule 10, which makes no other move or save a question. Rule 9 also gives way where a
+move may have been part of a save, to a question that's open already, and where the file can't be
+read in its new place.
 
 ## Other rules
 Following a file
@@ -62,6 +62,9 @@ Asking
   new file or one named like a draft, or any file if the new name only adds to the old, as `a.txt.1`
   does. Unwatched, it's one that may have been made or written since the record. The file is offered
   where the watcher last saw it. A symbolic link that's left in its place at once is a question too.
+- A set-aside folder is one that the recorded path has only if it's spelled the same, so a move from
+  `a.bak` to `a.BAK` is a question. If the recorded path is no longer below a listed folder, all of
+  its folders count. The file stays on offer if it's saved there while she's being asked.
 - A question stays open until she answers, or the file is back unchanged at its path. Its candidates
   are kept up to date, and include at most 20 identical copies. Empty files don't count as copies.
 - A missing file is sought again whenever the collection changes. If a file or one of the listed

@@ -46,6 +46,17 @@ the copy's name, times or disk, and whether or not the watcher ran. `review` off
 `choose` takes it. **So a move between disks is a question too,** for each file that was moved. The
 same contents in the file's own place count as a restore, unless she has been asked already.
 
+## Backup folders and the trash
+A folder below a listed one is *set aside* if its name, in any letter case:
+- ends in `~`, `.bak`, `.backup`, `.old` or `.orig`, or
+- begins with `.Trash`, or is `#recycle`, `.recycle`, `@Recycle` or `$RECYCLE.BIN`.
+
+If a reference would go to a path with such a folder at any depth, and its recorded path has no
+folder of that name, the registrar is asked instead, whether or not the watcher ran. `review` offers
+the file there, and any at the old path. She may link or choose a file in such a folder, and it's
+then followed as usual. Like any question, it closes by itself only when the file is back unchanged
+at its path.
+
 ## Limits
 With no watcher, some mixes of a save and a rename leave the disk exactly as something else would.
 The reference then ends up on the wrong file, with no question. Keep the watcher running to avoid
@@ -77,7 +88,8 @@ The proofs start from what the disk and inotify report, and end at the bytes tha
 printed. Each part says where it stops.
 
 **Matching,** for any files that it's shown. Finding and reading those files is only tested, and so
-is knowing which names are drafts' and backups'.
+is knowing which names are drafts', backups' and the trash's, and which folders a path has below a
+listed one.
 - A reference only ever goes to a file that has the recorded inode, to one in the file's own place,
   or to one that the watcher saw saved. The inode has to have the recorded birth time, or if there's
   none, be on the same disk. So a copy in another place is never followed, within the limits above.
@@ -99,12 +111,14 @@ is knowing which names are drafts' and backups'.
   birth time, the contents, or the file's own place with the original left as its backup.
 - Matching never answers an open question, unless the file's inode and contents are back at its path.
   Nor does it move a reference to a new name of the kind that backups have.
+- A reference never goes into a set-aside folder, unless its recorded path has one of that name.
 - A watched save to a new inode and a watched move are followed. So is an unwatched move of a file
   that has a birth time or is unchanged, an unwatched save in the file's place with its backup, and
   a restore at its path or in a folder that has its birth time, however many copies there are in
   other places. These hold if no question is open, the file and its contents aren't another
-  reference's, and a new name isn't like a backup's. An unwatched case in which a further file has
-  the inode or the old place is only tested.
+  reference's, and a new name isn't like a backup's. If one of them would go into a set-aside folder,
+  she's asked, with that as the reason. An unwatched case in which a further file has the inode or
+  the old place is only tested.
 
 **Other references.** The tracker never puts a reference on a file that its ledger gives to another,
 unless they shared it already, or on one that has taken on another's contents. Retired references
@@ -146,8 +160,8 @@ and waiting for files to settle are only tested.
   permission to read files, folders and the ledger. It compares random renames and saves, watched
   and not, with a model that allows only the wrong files that Limits lists.
 - test/run.sh uses a real disk, with a queue overflow and a killed watcher. test/copies.py makes
-  copies there, test/permissions.sh shuts files and folders, test/large.py is the large collection,
-  and slow/staff.py reorganizes at random.
+  copies there, test/reports.py sets folders aside, test/permissions.sh shuts files and folders,
+  test/large.py is the large collection, and slow/staff.py reorganizes at random.
 
 At run time, the ledger's checksum is checked on every read, and writing anywhere but `saved/` is
 refused.

@@ -92,6 +92,13 @@ pub fn Examiner.search(
   if witness.last_seen_at() is some(path) and @sight(path) is some(file) { files.push(file) }
   for sought in link.files() { files.append(@with_inode_of(sought, survey)) }
 
+  // A file that was set aside stays on offer, even if a save gives it another inode.
+  if link.status is :in_doubt(:folder_set_aside, offers) {
+    for offer in offers {
+      if not files.has(offer) { files.append(@in_place_of(offer, survey)) }
+    }
+  }
+
   originals = files.filter(file => file.is_same_file(known))
   for original in originals {
     document = names.document_of(original.path) else continue
@@ -110,8 +117,9 @@ fn Examiner.finding(
   witness: Witness,
 ) -> Finding {
   // Matching is given the link's own record and each path once, and its verdict is passed on.
-  claim before matching.decide(known, open, evidence) {
+  claim before matching.decide(known, open, evidence, tops) {
     known == link.file
+      and tops == @collection.names()
       and (open is none) == (link.status is not :in_doubt(_, _))
       and evidence.witness == witness
       and matching.have_own_paths(evidence.leads)
@@ -142,7 +150,8 @@ fn Examiner.finding(
   }
 
   leads = candidates.map(file => @owners.lead(file, link.file))
-  verdict = matching.decide(link.file, link.doubt(), Evidence { leads, witness })
+  verdict =
+    matching.decide(link.file, link.doubt(), Evidence { leads, witness }, @collection.names())
   Finding { reference, examined: link, verdict, candidates }
 }
 

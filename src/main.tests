@@ -492,10 +492,10 @@ test "a question waits for her, and its candidates are followed meanwhile" with 
   })
 }
 
-// Saves what a release that followed lone copies would have.
-fn record_move_by_copying(reference: Str, path: Str) {
-  copied = Collection.new(["/here/photos"]).open(path) else panic("the copy has been made")
-  verdict: matching.Verdict = :follow(copied.read(), :only_copy)
+// Saves a move that only an earlier release would have followed.
+fn record_move(reference: Str, path: Str, basis: matching.Basis) {
+  opened = Collection.new(["/here/photos"]).open(path) else panic("the file has been put there")
+  verdict: matching.Verdict = :follow(opened.read(), basis)
   _ = Store.open("home/saved").change((edit saved) => {
     examined = saved.links[reference]
     saved.apply(Finding { reference, examined, verdict, candidates: [] }, Clock.now())
@@ -507,12 +507,29 @@ test "a link that was moved by copying keeps its file and its history" with scen
     link_all()
     write("photos/vase.jpg", "a vase")
     act(() => io.remove("photos/pottery/vase.jpg"))
-    act(() => record_move_by_copying("V", "/here/photos/vase.jpg") catch e { panic("{e}") })
+    act(() => record_move("V", "/here/photos/vase.jpg", :only_copy) catch e { panic("{e}") })
     expect run_ok("scan") == "" and place_of("V") == "photos/vase.jpg"
     expect events_of("V") == [
       "linked by the registrar",
       "moved by copying: the only file with the same name, time and contents",
     ]
+  })
+}
+
+test "a link that was followed into a backup folder stays found, and goes with it" with scenarios {
+  with_museum(() => {
+    _ = run_ok("link V photos/pottery/vase.jpg")
+    move("photos/pottery", "photos/pottery.bak")
+    act(() => record_move("V", "/here/photos/pottery.bak/vase.jpg", :same_file) catch e {
+      panic("{e}")
+    })
+
+    if each(false, true) { _ = start_watcher() }
+    expect run_ok("scan") == "" and place_of("V") == "photos/pottery.bak/vase.jpg"
+    expect events_of("V") == ["linked by the registrar", "moved with its folder (matched by inode)"]
+    act(() => io.make_folders("photos/archive"))
+    move("photos/pottery.bak", "photos/archive/pottery.bak")
+    expect place_of("V") == "photos/archive/pottery.bak/vase.jpg"
   })
 }
 

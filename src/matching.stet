@@ -48,12 +48,13 @@ pub type Doubt =
   | copies
   | inode_alone
   | anothers
+  | folder_set_aside
 
 pub type Verdict = follow(Sighting, Basis) | ask(Doubt) | missing
 
 // `known` is the reference's file as it was last recorded, and `open` is the question that the
-// registrar has yet to answer about it.
-pub fn decide(known: Sighting, open: Doubt?, evidence: Evidence) -> Verdict {
+// registrar has yet to answer about it. `tops` are the listed folders.
+pub fn decide(known: Sighting, open: Doubt?, evidence: Evidence, tops: [Text]) -> Verdict {
   spec leads = evidence.leads
   spec is_unwatched = evidence.witness is :nothing
   spec witness = evidence.witness
@@ -72,6 +73,9 @@ pub fn decide(known: Sighting, open: Doubt?, evidence: Evidence) -> Verdict {
   claim if result is :follow(file, _) and file.path != known.path and names.is_scratch(file.path) {
     names.name_of(file.path) == names.name_of(known.path)
   }
+
+  // Nor is one followed into a backup folder or the trash.
+  claim if result is :follow(file, _) { is_no_further_aside(file, known, tops) }
 
   // A reference never goes to a copy in another place. If it goes to any file but the original,
   // that one is in the original's place, or the watcher saw it saved.
@@ -137,7 +141,7 @@ pub fn decide(known: Sighting, open: Doubt?, evidence: Evidence) -> Verdict {
         and is_seen_saved(saved.file, known, witness)
         and not shares_inode(saved.file, known)
         and not names.is_scratch(saved.file.path) {
-      result == :follow(saved.file, :watched_save)
+      result == on_finding(saved.file, :watched_save, known, tops)
     }
   }
 
@@ -149,7 +153,7 @@ pub fn decide(known: Sighting, open: Doubt?, evidence: Evidence) -> Verdict {
         and have_own_paths(leads)
         and moved.file.stamp.identity == known.stamp.identity
         and not names.is_scratch(moved.file.path) {
-      result == :follow(moved.file, :watched)
+      result == on_finding(moved.file, :watched, known, tops)
     }
   }
 
@@ -162,7 +166,7 @@ pub fn decide(known: Sighting, open: Doubt?, evidence: Evidence) -> Verdict {
         and is_original(moved.file, known)
         and not names.is_scratch(moved.file.path)
         and every other in leads { other == moved or is_bystander(other.file, known) } {
-      result == :follow(moved.file, :same_file)
+      result == on_finding(moved.file, :same_file, known, tops)
     }
   }
 
@@ -179,7 +183,7 @@ pub fn decide(known: Sighting, open: Doubt?, evidence: Evidence) -> Verdict {
           and every other in leads {
             other == backup or other == saved or is_stranger(other.file, known)
           } {
-        result == :follow(saved.file, :backup_left)
+        result == on_finding(saved.file, :backup_left, known, tops)
       }
     }
   }
@@ -213,7 +217,11 @@ pub fn decide(known: Sighting, open: Doubt?, evidence: Evidence) -> Verdict {
         and shares_place(restored.file, known)
         and (restored.file.path == known.path or known.folder.born is not none)
         and every other in leads { other == restored or is_bystander(other.file, known) } {
-      result is :follow(file, _) and file == restored.file
+      if is_no_further_aside(restored.file, known, tops) {
+        result is :follow(file, _) and file == restored.file
+      } else {
+        result == :ask(:folder_set_aside)
+      }
     }
   }
 
@@ -221,7 +229,9 @@ pub fn decide(known: Sighting, open: Doubt?, evidence: Evidence) -> Verdict {
 
   if open is some(doubt) { return await_answer(known, doubt, evidence.leads) }
   verdict = match_by_witness(known, evidence) else match_by_search(known, evidence)
-  if verdict is :follow(file, _) and is_anothers(file, evidence.leads) { return :ask(:anothers) }
+  :follow(file, _) = verdict else return verdict
+  if is_anothers(file, evidence.leads) { return :ask(:anothers) }
+  if enters_set_aside_folder(file, known, tops) { return :ask(:folder_set_aside) }
   verdict
 }
 
@@ -307,6 +317,15 @@ pub spec fn is_no_further_aside(file: Sighting, known: Sighting, tops: [Text]) -
   }
 }
 
+// The verdict once `file` is known to be the document.
+spec fn on_finding(file: Sighting, basis: Basis, known: Sighting, tops: [Text]) -> Verdict {
+  if is_no_further_aside(file, known, tops) {
+    :follow(file, basis)
+  } else {
+    :ask(:folder_set_aside)
+  }
+}
+
 spec fn is_free(lead: Lead) -> Bool { not lead.is_anothers_file and not lead.has_anothers_contents }
 
 spec fn is_only_in_place(lead: Lead, leads: [Lead], known: Sighting) -> Bool {
@@ -336,6 +355,12 @@ fn is_anothers(file: Sighting, leads: [Lead]) -> Bool {
   leads.any(lead => {
     lead.file.path == file.path and (lead.is_anothers_file or lead.has_anothers_contents)
   })
+}
+
+fn enters_set_aside_folder(file: Sighting, known: Sighting, tops: [Text]) -> Bool {
+  earlier = names.folders_above(known.path, tops)
+  names.folders_above(file.path, tops)
+    .any(name => names.is_set_aside_folder(name) and not earlier.has(name))
 }
 
 pub fn Witness.path(self) -> Str? {

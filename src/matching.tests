@@ -1,5 +1,7 @@
 import ./samples { edited, file, moved, on_device, without_birth }
 
+const listed: List<Text> = ["/c", "/d", "/e"]
+
 fn report() -> Sighting { file("/c/report.txt", 7, "cracked") }
 
 // A file that was made after the report was last seen.
@@ -23,7 +25,7 @@ fn evidence_of(files: [Sighting]) -> Evidence {
   Evidence { leads: files.map(file => Lead { file }) }
 }
 
-fn verdict_on(files: [Sighting]) -> Verdict { decide(report(), none, evidence_of(files)) }
+fn verdict_on(files: [Sighting]) -> Verdict { decide(report(), none, evidence_of(files), listed) }
 
 test "a moved and edited file is followed, and not an exact copy of it" {
   original = edited(moved(report(), "/c/1921/vase.txt"), "mended")
@@ -93,7 +95,7 @@ test "a different file at the same path is a question, even with the same inode"
 
 test "without birth times, an inode is only a reason to ask" {
   other = without_birth(file("/c/other.txt", 7, "other"))
-  expect decide(without_birth(report()), none, evidence_of([other])) == :ask(:inode_alone)
+  expect decide(without_birth(report()), none, evidence_of([other]), listed) == :ask(:inode_alone)
 }
 
 test "a restored file keeps its reference" {
@@ -105,7 +107,7 @@ test "a restored file keeps its reference" {
 test "a copy in the file's place is a question, if an edited file elsewhere has its inode" {
   known = without_birth(report())
   files = [without_birth(newcomer("/c/report.txt", "cracked")), edited(moved(known, "/c/b"), "new")]
-  expect decide(known, none, evidence_of(files)) == :ask(:inode_alone)
+  expect decide(known, none, evidence_of(files), listed) == :ask(:inode_alone)
 }
 
 test "a file is restored in its moved folder, if a birth time shows that it's the same folder" {
@@ -116,9 +118,10 @@ test "a file is restored in its moved folder, if a birth time shows that it's th
   // This may be a new folder that was given the inode of a deleted one.
   known.folder.born = none
   copied.folder.born = none
-  expect decide(known, none, evidence_of([copied])) == :ask(:copies)
+  expect decide(known, none, evidence_of([copied]), listed) == :ask(:copies)
   copied.path = known.path
-  expect decide(known, none, evidence_of([copied])) == :follow(copied, :same_place_and_contents)
+  expect decide(known, none, evidence_of([copied]), listed)
+    == :follow(copied, :same_place_and_contents)
 }
 
 test "a copy in another place is a question, even if it's alone and has the same name and time" {
@@ -129,7 +132,7 @@ test "a copy in another place is a question, even if it's alone and has the same
 
 test "a copy that's another reference's file is a question like any other" {
   taken = Lead { file: copy_at("/d/report.txt"), is_anothers_file: true }
-  expect decide(report(), none, Evidence { leads: [taken] }) == :ask(:copies)
+  expect decide(report(), none, Evidence { leads: [taken] }, listed) == :ask(:copies)
 }
 
 test "a duplicate that was there all along, or that has another name or time, is a question" {
@@ -146,18 +149,19 @@ test "two names for the file are a question, unless one is the old name" {
 test "another reference's file or contents are never taken over" {
   taken = Lead { file: copy_at("/c/report.txt"), is_anothers_file: true }
   overwritten = Lead { file: edited(report(), "urn"), has_anothers_contents: true }
-  expect decide(report(), none, Evidence { leads: [each(taken, overwritten)] }) == :ask(:anothers)
+  expect decide(report(), none, Evidence { leads: [each(taken, overwritten)] }, listed)
+    == :ask(:anothers)
 }
 
 test "a question stays open when only one copy is left, until the file itself is back" {
-  expect decide(report(), :copies, evidence_of([copy_at("/d/report.txt")])) == :ask(:copies)
-  expect decide(report(), :copies, evidence_of([report()])) == :follow(report(), :same_file)
+  expect decide(report(), :copies, evidence_of([copy_at("/d/report.txt")]), listed) == :ask(:copies)
+  expect decide(report(), :copies, evidence_of([report()]), listed) == :follow(report(), :same_file)
 }
 
 expect verdict_on([]) == :missing
 
 fn verdict_with(witness: Witness, files: [Sighting]) -> Verdict {
-  decide(report(), none, Evidence { ..evidence_of(files), witness })
+  decide(report(), none, Evidence { ..evidence_of(files), witness }, listed)
 }
 
 test "a watched save goes to the new document, whatever its backup is called" {
@@ -189,8 +193,12 @@ test "a download that's dated in the future is a save if it has only just been m
 test "the watcher can vouch for an edited file that has no birth time" {
   known = without_birth(report())
   now = edited(moved(known, "/c/vase.txt"), "mended")
-  expect decide(known, none, Evidence { ..evidence_of([now]), witness: :followed(now.path) })
-    == :follow(now, :watched)
+  expect decide(
+    known,
+    none,
+    Evidence { ..evidence_of([now]), witness: :followed(now.path) },
+    listed,
+  ) == :follow(now, :watched)
 }
 
 test "the watcher isn't believed against the disk" {
@@ -207,4 +215,26 @@ test "the original isn't followed once the watcher has seen its name taken" {
 test "a document that left sight isn't said to have lost its name if nothing took it" {
   expect verdict_with(:displaced(none), [copy_at("/d/report.txt")]) == :ask(:copies)
   expect verdict_with(:displaced(none), []) == :missing
+}
+
+test "a restore or a save doesn't take a reference into a backup folder either" {
+  files: List<Sighting> = each(
+    [newcomer("/c/report.txt", "cracked")],
+    [backup_at("/c/report.txt~"), newcomer("/c/report.txt")],
+  )
+
+  aside = files.map(found => Sighting { ..found, path: names.rebase(found.path, "/c", "/d/c.bak") })
+  expect verdict_on(aside) == :ask(:folder_set_aside)
+}
+
+test "a file in the trash that's doubtful anyway keeps its own reason" {
+  binned = moved(report(), "/c/.Trash/report.txt")
+  expect verdict_on([binned, newcomer("/c/report.txt")]) == :ask(:name_reused)
+  overwritten = Lead { file: edited(binned, "urn"), has_anothers_contents: true }
+  expect decide(report(), none, Evidence { leads: [overwritten] }, listed) == :ask(:anothers)
+}
+
+test "a file stays found in its backup folder when the listed folder gets another path" {
+  (known, now) = (moved(report(), "/gone/a.bak/report.txt"), moved(report(), "/c/a.bak/report.txt"))
+  expect decide(known, none, evidence_of([now]), listed) == :follow(now, :same_file)
 }
