@@ -28,7 +28,7 @@ class Museum:
         assert b"watching" in self.watcher.stderr.readline()
 
     def step(self, command):
-        subprocess.run(command, shell=True, cwd=self.top, check=True)
+        subprocess.run(command, shell=True, cwd=self.top, env=self.env, check=True)
         time.sleep(2)
 
     def run(self, arguments, code=0):

@@ -1,9 +1,12 @@
 #!/usr/bin/env python3
-# What can befall a folder of reports on a real disk.
+# What can befall a folder of reports, and its watcher, on a real disk.
 import re, time
 from museum import Museum, play_all
 
 set_aside = "the file is now in a backup folder or the trash"
+remove_requests = 'rm -r "$CATALOG_HOME/saved/requests"'
+add_binary_file = r'printf "\377\376" > "$CATALOG_HOME/saved/requests/.DS_Store"'
+add_folder = 'mkdir -p "$CATALOG_HOME/saved/requests/@eaDir"'
 
 
 class Reports(Museum):
@@ -82,6 +85,38 @@ def folder_gets_ordinary_names(museum):
         folder = name
 
 
+def expect_save_to_be_seen(museum):
+    museum.step("sed -i s/cracked/mended/ reports/a.txt")
+    museum.run("scan")
+    assert museum.watcher.poll() is None
+    museum.expect_at("A", "reports/a.txt")
+    assert museum.run("history A").endswith("\tsaved as a new file, seen as it happened\n")
+
+
+def requests_are_removed(museum):
+    museum.step(remove_requests)
+    expect_save_to_be_seen(museum)
+
+
+def binary_file_is_among_the_requests(museum):
+    museum.step(add_binary_file)
+    expect_save_to_be_seen(museum)
+
+
+def folder_is_among_the_requests(museum):
+    museum.step(add_folder)
+    expect_save_to_be_seen(museum)
+
+
+def watcher_starts_with_strays(museum):
+    museum.step(f"{add_folder}; {add_binary_file}")
+    museum.start_watcher()
+    museum.run("scan")
+    expect_save_to_be_seen(museum)
+
+
 either = [edited_copy_takes_the_folders_name, folder_is_set_aside_and_brought_back]
 either += [file_is_trashed_and_written_anew, file_is_chosen_in_the_bin, folder_gets_ordinary_names]
-play_all(Reports, watched=either, unwatched=either)
+watched = [requests_are_removed, binary_file_is_among_the_requests, folder_is_among_the_requests]
+unwatched = [watcher_starts_with_strays]
+play_all(Reports, either + watched, either + unwatched)
