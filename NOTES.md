@@ -29,6 +29,7 @@
 9. A file that was only renamed or moved on its own disk is followed without a question, however
    many copies it has elsewhere.
 10. A reference never goes into a backup folder or the trash unless the registrar chooses it.
+11. A stray file among the requests, or the loss of their folder, never stops the watcher.
 
 README.md gives the limits of rules 1, 4 and 8, and the folders that rule 10 means. Rules 4, 6 and 9
 give way to rule 10, which makes no other move or save a question. Rule 9 also gives way where a
@@ -83,6 +84,11 @@ Timing
 - A command waits up to 15 seconds for files to settle, and up to 2 minutes for a busy watcher.
 - The watcher checks every link when it starts, after an overflow, and every 10 minutes, which is how
   it notices mounts and changes made from other machines. Only one watcher can run.
+
+The requests that commands leave for the watcher
+- Anything else in saved/requests is left alone. If the folder is lost, it's made again, and the
+  commands that were waiting ask again. If it can't be used, the watcher says so and keeps trying.
+- The watcher exits with 1 if the whole of saved/ is lost, since its locks are in there.
 
 The ledger
 - A damaged ledger is reported, and never overwritten. If a running watcher can't read or save it,

@@ -157,8 +157,9 @@ and waiting for files to settle are only tested.
 ## What's only tested
 - src/main.tests runs the program on a simulated machine. It tries a kill, a power cut and a failing
   disk at each step of `link`, `choose` and `scan`, runs commands at the same time, and takes away
-  permission to read files, folders and the ledger. It compares random renames and saves, watched
-  and not, with a model that allows only the wrong files that Limits lists.
+  permission to read files, folders and the ledger. It leaves strays in `saved/requests`, and removes
+  that folder under the watcher. It compares random renames and saves, watched and not, with a model
+  that allows only the wrong files that Limits lists.
 - test/run.sh uses a real disk, with a queue overflow and a killed watcher. test/copies.py makes
   copies there, test/reports.py sets folders aside, test/permissions.sh shuts files and folders,
   test/large.py is the large collection, and slow/staff.py reorganizes at random.

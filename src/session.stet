@@ -5,7 +5,7 @@
 // holds a reference, or is empty for all, and that the watcher removes once it has caught up.
 import codec
 import error
-import file_trees
+import file_details
 import io
 import sockets
 import tasks
@@ -25,6 +25,9 @@ const recheck_interval = 10m
 // How long a watcher that's told to stop waits for what it has seen to settle.
 const parting_time = 3s
 
+// A request is named by this many random bytes, in hex.
+const request_id_size = 16
+
 type Request { reference: Text?, deadline: MonotonicTime }
 
 // Brings one link up to date, or with none, all of them. One that keeps changing is left as it is.
@@ -43,24 +46,29 @@ pub fn tell_watcher(collection: Collection, store: Store, reference: Str?) {
 
 // Returns the lock if its holder ends without answering, as another command does.
 fn ask_or_take_over(store: Store, reference: Str?) -> io.Lock? {
-  io.make_folders(requests_folder(store), durable: false)
-  request: Path = "{requests_folder(store)}/{codec.hex(Random.bytes(16))}"
-  io.save(request, reference else "", durable: false)
   deadline = Clock.monotonic() + longest_wait
-  while io.exists(request) {
-    if try_lock(tracking_lock(store)) is some(lock) {
-      io.remove(request, durable: false)
-      return lock
+  request: Path = "{requests_folder(store)}/{codec.hex(Random.bytes(request_id_size))}"
+  loop {
+    folder = open_requests(store)
+    io.save(request, reference else "", durable: false)
+    while io.exists(request) {
+      if try_lock(tracking_lock(store)) is some(lock) {
+        io.remove(request, durable: false)
+        return lock
+      }
+
+      if Clock.monotonic() >= deadline {
+        fail error.other("the watcher is busy, or has been suspended")
+      }
+
+      _ = tasks.sleep(poll_interval)
     }
 
-    if Clock.monotonic() >= deadline {
-      fail error.other("the watcher is busy, or has been suspended")
+    // A request that was lost with its folder hasn't been answered.
+    if io.stat(requests_folder(store))?.inode == file_details.metadata_of(folder).inode {
+      return none
     }
-
-    _ = tasks.sleep(poll_interval)
   }
-
-  none
 }
 
 // However long a look takes, one is begun after the time is up.
@@ -81,7 +89,6 @@ pub fn watch(collection: Collection, store: Store, report: fn(News)) {
   }
 
   _tracking = io.lock(tracking_lock(store))
-  io.make_folders(requests_folder(store), durable: false)
   var tracker = Tracker.start(collection, store), requests = Map<Text, Request>()
   var next_recheck = Clock.monotonic() + recheck_interval
   _ = sockets.until_signal([:int, :term, :hup], parting_time * 3, () => {
@@ -111,22 +118,42 @@ fn serve(edit tracker: Tracker, store: Store, edit requests: Map<Text, Request>,
   for news in all_news { report(news) }
   for name, request in copy requests {
     if tracker.is_pending(request.reference) and began < request.deadline { continue }
-    io.remove("{requests_folder(store)}/{name}", durable: false)
+    io.remove("{requests_folder(store)}/{name}", durable: false) catch e {
+      tracker.warn(e)
+      continue
+    }
+
     _ = requests.swap_remove(name)
   }
 }
 
 fn take_requests(edit tracker: Tracker, store: Store, edit requests: Map<Text, Request>) {
-  for name in io.list_names(requests_folder(store)) {
-    if requests.has(name) or file_trees.is_unfinished(name) { continue }
-    text = io.read_text("{requests_folder(store)}/{name}") catch io.Error { reason: :missing, .. } {
-      continue
-    }
+  // With the locks gone, nothing would keep a second watcher out.
+  if not io.exists(store.folder) { fail io.error(store.folder, :missing) }
 
+  texts = read_new_requests(store, requests) catch e { return tracker.warn(e) }
+  for name, text in texts {
     reference: Text? = if text.is_empty() { none } else { text }
     tracker.recheck(reference)
     requests[name] = Request { reference, deadline: Clock.monotonic() + patience }
   }
+}
+
+// Other programs leave files of their own in the folder, and those are left alone.
+fn read_new_requests(store: Store, taken: Map<Text, Request>) -> Map<Text, Text> {
+  folder = open_requests(store)
+  var texts = Map<Text, Text>()
+  for name in folder.list_names() {
+    if taken.has(name) or codec.from_hex(name)?.size != request_id_size { continue }
+    texts[name] = folder.read_text(name) catch _ { continue }
+  }
+
+  texts
+}
+
+fn open_requests(store: Store) -> io.Folder {
+  io.make_folders(requests_folder(store), durable: false)
+  io.Folder.open_to_read(requests_folder(store))
 }
 
 fn try_lock(path: Path) -> io.Lock? {

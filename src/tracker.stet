@@ -253,7 +253,8 @@ fn Tracker.give_up(edit self, reference: Str, failure: io.Error) {
   _ = @pending.swap_remove(reference)
 }
 
-fn Tracker.warn(edit self, failure: io.Error) {
+// Logs each failure once.
+pub fn Tracker.warn(edit self, failure: io.Error) {
   if @warnings.add("{failure}") { Log.line("catalog: can't check {failure}") }
 }
 
