@@ -64,8 +64,10 @@ these, and let it list every folder.
 - The editor kept the old version under an ordinary name, such as `version 2`, and the document was
   renamed, before or after, or deleted. That looks like a plain rename, so the reference follows the
   old version.
-- The editor left a backup, the document was moved away, and an unrelated file made within a minute
-  of the save took its name. That looks like the save, so the reference goes to the unrelated file.
+- The editor left a backup, the document was moved away or deleted, and a new file took its name: one
+  made since the reference was last recorded, and within a minute of the save. That looks like the
+  save, so the reference goes to the new file, though it's unrelated or only a copy. An older file is
+  a question, and so is one with the contents of another reference's.
 - The document was saved as a new file and renamed, and a copy of the old version was put in its
   place. That looks like a restore, so the reference goes to the outdated copy.
 

@@ -7,6 +7,7 @@ import concurrent.futures, json, os, random, subprocess, sys, tempfile, time
 
 program = os.path.abspath(os.environ["PROGRAM"])
 linked = range(6)
+settle_time, longest_save = 1, 60
 
 
 class Museum:
@@ -17,8 +18,11 @@ class Museum:
         self.is_calm, self.watcher = seed % 2 == 0, None
         self.places, self.contents, self.last_move = {}, {}, None
         self.erased = set()  # The documents whose inodes have been replaced with no watcher.
-        self.backed_up = set()  # Those that have been saved with a backup in their recorded place.
+        self.backups = {}  # Where and when a document's recorded file became a backup, unwatched.
         self.misled = set()  # Those that have then met the second limit in README.md.
+        self.made = {}  # When each document's present file was made.
+        self.found = {}  # The contents of each one that the last check found.
+        self.unrecorded = set()  # Those that have changed since then with no watcher.
         # Where each linked document was last found, and wherever a watcher may have followed it.
         self.own_places = {document: set() for document in linked}
         for folder in self.folders + [f"{top}/home"]:
@@ -29,6 +33,8 @@ class Museum:
             self.places[document] = self.free_place()
             self.write(document, self.path(self.places[document]))
         time.sleep(1.1)
+        # The earliest that each document's last record can be from.
+        self.recorded = dict.fromkeys(linked, time.time())
         self.run("import", "".join(f"{d}\t{self.path(self.places[d])}\n" for d in linked))
 
     def run(self, command, input=""):
@@ -46,8 +52,19 @@ class Museum:
 
     def write(self, document, path):
         self.contents[document] = f"document {document}, version {self.number()}"
+        is_new = not os.path.exists(path)
         with open(path, "w") as file:
             file.write(self.contents[document])
+        if is_new:
+            self.made[document] = time.time()
+
+    def rename(self, document, free):
+        place = self.places[document]
+        if self.last_move != (free, place):  # inotify would report that as an exchange.
+            self.note_change(document)
+            os.rename(self.path(place), self.path(free))
+            self.note_move(document, place, free)
+            self.places[document], self.last_move = free, (place, free)
 
     def start_or_kill_watcher(self):
         if self.watcher:
@@ -60,36 +77,45 @@ class Museum:
             self.watcher.stderr.readline()
             self.check()
 
-    def step(self):
+    def random_step(self):
         steps = ["rename", "rename", "folder", "edit", "swap", "backup", "pause"]
         if not self.is_calm:
-            steps += ["replace", "delete", "duplicate", "copy", "watcher"]
-        step, document = self.random.choice(steps), self.random.choice(list(self.places))
+            steps += ["replace", "delete", "duplicate", "copy", "watcher", "usurp"]
+        self.step(self.random.choice(steps), *self.random.sample(list(self.places), 2))
+
+    def step(self, step, document, other=None):
         place = self.places[document]
         path = self.path(place)
-        self.log.append((step, document, place))
+        self.log.append((step, document, place, other))
+        if step in ("edit", "swap", "backup"):
+            self.note_change(document)
         if step == "rename":
-            free = self.free_place()
-            if self.last_move != (free, place):  # inotify would report that as an exchange.
-                os.rename(path, self.path(free))
-                self.note_move(document, place, free)
-                self.places[document], self.last_move = free, (place, free)
+            self.rename(document, self.free_place())
+        elif step == "usurp":  # The second limit, or a near miss, which single steps seldom reach.
+            self.step("backup", document)
+            self.step("rename", document)
+            if place not in self.places.values():
+                self.rename(other, place)
         elif step == "folder":
+            for carried, its_place in self.places.items():
+                if its_place // 5 == place // 5:
+                    self.note_change(carried)
             name = f"{self.top}/c/wing {self.number()}"
             os.rename(self.folders[place // 5], name)
             self.folders[place // 5] = name
         elif step == "edit":
             self.write(document, path)
         elif step == "swap":
-            if not self.watcher:
+            if not self.watcher and document not in self.backups:
                 self.erased.add(document)
             self.write(document, f"{path}.tmp")
             os.rename(f"{path}.tmp", path)
         elif step == "backup" and (document in linked or not self.is_calm):
             os.rename(path, f"{path}~")
             self.write(document, path)
-            if not self.watcher and place in self.own_places.get(document, []):
-                self.backed_up.add(document)
+            if not self.watcher:
+                self.erased.update(d for d, (kept, _) in self.backups.items() if kept == place)
+                self.backups.setdefault(document, (place, time.time()))
         elif step == "pause":
             time.sleep(self.random.uniform(0.8, 1.4))
         elif step == "replace":  # The stranger is likely to get the inode.
@@ -108,9 +134,16 @@ class Museum:
                 free = same_name
             subprocess.check_call(["cp", "-p", path, self.path(free)])
             self.places[twin], self.contents[twin] = free, self.contents[document]
+            self.made[twin] = time.time()
         elif step == "watcher":
             self.check()
             self.start_or_kill_watcher()
+
+    def note_change(self, document):
+        if self.watcher:
+            self.recorded[document] = time.time() + settle_time
+        else:
+            self.unrecorded.add(document)
 
     # A watcher may follow a document itself, or once that's gone, a copy that has restored it.
     def note_move(self, moved, place, destination):
@@ -119,8 +152,21 @@ class Museum:
             if self.watcher and may_be_followed and place in places:
                 places.add(destination)
 
+    # The second limit: the recorded file has become the backup of a new, unrelated one.
+    def looks_like_save(self, document, stranger):
+        if document not in self.found or document not in self.backups or document in self.erased:
+            return False
+        place, saved = self.backups[document]
+        others = [contents for other, contents in self.found.items() if other != document]
+        return (
+            self.places.get(stranger) == place
+            and self.made[stranger] > self.recorded[document]
+            and abs(self.made[stranger] - saved) <= longest_save
+            and self.contents[stranger] not in others
+        )
+
     def check(self):
-        at = {self.path(place): document for document, place in self.places.items()}
+        at, found = {self.path(place): document for document, place in self.places.items()}, {}
         for line in self.run("list").splitlines():
             name, state, path = line.split("\t")
             document = int(name)
@@ -132,7 +178,7 @@ class Museum:
             if at.get(path) != document:
                 # A copy may restore a document whose file is gone, but only in its own place.
                 assert path in map(self.path, self.own_places[document]), line
-                if document in self.backed_up:
+                if self.looks_like_save(document, at.get(path)):
                     self.misled.add(document)
                     continue
                 assert document not in self.places or document in self.erased, line
@@ -141,23 +187,34 @@ class Museum:
                 self.places[document] = self.places.pop(twin)
                 self.contents[document] = self.contents[twin]
                 self.contents[twin] = "a stray"
+                self.made[document], self.made[twin] = self.made[twin], self.made[document]
                 if stray is not None:
                     self.places[twin] = stray
             self.own_places[document] = {self.places[document]}
-        self.erased.clear()
-        self.backed_up.clear()
+            found[document] = self.contents[document]
+        self.recorded.update(dict.fromkeys(self.unrecorded, time.time()))
+        self.found, self.unrecorded, self.erased, self.backups = found, set(), set(), {}
 
 
-def play(seed):
+def at_random(museum):
+    for _ in range(60):
+        museum.random_step()
+
+
+def old_file_takes_a_saved_documents_name(museum):
+    museum.start_or_kill_watcher()
+    museum.step("usurp", 0, 7)
+
+
+def play(seed, scene=at_random):
     with tempfile.TemporaryDirectory() as top:
         museum = Museum(os.path.realpath(top), seed)
         try:
             museum.start_or_kill_watcher()
-            for _ in range(60):
-                museum.step()
+            scene(museum)
             museum.check()
         except AssertionError as failure:
-            return f"seed {seed}: {failure}\n{museum.log}"
+            return f"{scene.__name__}, seed {seed}: {failure}\n{museum.log}"
         finally:
             if museum.watcher:
                 museum.start_or_kill_watcher()
@@ -165,6 +222,7 @@ def play(seed):
 
 runs = int(sys.argv[1]) if len(sys.argv) > 1 else 100
 with concurrent.futures.ThreadPoolExecutor(24) as pool:
-    failures = [failure for failure in pool.map(play, range(runs)) if failure]
-print(*failures, f"{len(failures)} of {runs} runs failed", sep="\n")
+    outcomes = [play(1, old_file_takes_a_saved_documents_name), *pool.map(play, range(runs))]
+failures = [failure for failure in outcomes if failure]
+print(*failures, f"{len(failures)} of {len(outcomes)} runs failed", sep="\n")
 sys.exit(bool(failures))

@@ -1,6 +1,7 @@
 // Staff reorganize at random, while a model remembers where each document really is.
 import io
 import server/scenarios { HostProcess, main_host, read_file, run_command, start_command, wait }
+import ./store { Store }
 
 pub type Place = Int where 0 <= it < 6
 
@@ -24,8 +25,8 @@ pub type Upset =
   | create(Place)
   | kill_or_start_watcher
 
-// Where a linked document was found, and how it has been saved with no watcher since.
-type Record { place: Place, saves: List<Save> = [] }
+// Where and when a linked document was recorded, and how it has been saved with no watcher since.
+type Record { place: Place, at: Moment, saves: List<Save> = [] }
 
 // `old_version` is the name that the file before it was kept under, while that lasts.
 type Save { editor: Editor, place: Place, at: Moment, old_version: Text? }
@@ -252,7 +253,10 @@ pub fn Museum.check(edit self) {
 
     place = List.filled_by(6, at => at).find_where(at => path == "/here/{@path(at)}")
       else panic("{document} is on the backup {path}")
-    if @watcher is none { records[document] = Record { place } }
+    if @watcher is none {
+      records[document] = Record { place, at: time_of_record(document) }
+    }
+
     own_places = replace(edit @own_places[document], Set.of([place]))
     occupant = @documents[place] else panic("{document} is at {path}, which is empty")
     if occupant == document { continue }
@@ -268,6 +272,13 @@ pub fn Museum.check(edit self) {
 
   @erased_unseen.clear()
   @records = records
+}
+
+fn time_of_record(document: Int) -> Moment {
+  main_host().run_function(() => {
+    ledger = Store { folder: "home/saved" }.load() catch e { panic("{e}") }
+    ledger.links["{document}"].file.seen
+  })
 }
 
 // Whether it has to be found, though nothing watched: it was only moved and its place is free, or
@@ -298,6 +309,7 @@ fn Museum.is_beyond_telling(self, document: Int, path: Str) -> Bool {
   is_backup_beside(save, record.place)
     and path == "/here/{@path(record.place)}"
     and occupant is some(stranger)
+    and record.at < @written[stranger]
     and save.at - 1m <= @written[stranger] <= save.at + 1m
 }
 

@@ -14,6 +14,7 @@ class Reports(Museum):
 
     def __init__(self, cleanup, is_watched):
         super().__init__(cleanup)
+        self.step("echo unrelated > other.txt")
         self.step("mkdir reports; echo cracked > reports/a.txt; echo faded > reports/b.txt")
         if is_watched:
             self.start_watcher()
@@ -85,6 +86,12 @@ def folder_gets_ordinary_names(museum):
         folder = name
 
 
+def old_file_takes_a_saved_reports_name(museum):
+    museum.step("mv reports/a.txt reports/a.txt~; echo mended > reports/a.txt")
+    museum.step("mv reports/a.txt reports/c.txt; mv other.txt reports/a.txt")
+    museum.expect_question("A", "reports/a.txt", "reports/a.txt", "reports/a.txt~")
+
+
 def expect_save_to_be_seen(museum):
     museum.step("sed -i s/cracked/mended/ reports/a.txt")
     museum.run("scan")
@@ -118,5 +125,5 @@ def watcher_starts_with_strays(museum):
 either = [edited_copy_takes_the_folders_name, folder_is_set_aside_and_brought_back]
 either += [file_is_trashed_and_written_anew, file_is_chosen_in_the_bin, folder_gets_ordinary_names]
 watched = [requests_are_removed, binary_file_is_among_the_requests, folder_is_among_the_requests]
-unwatched = [watcher_starts_with_strays]
+unwatched = [old_file_takes_a_saved_reports_name, watcher_starts_with_strays]
 play_all(Reports, either + watched, either + unwatched)
