@@ -1,21 +1,7 @@
 # Notes
 
 ## Open questions
-- **Should a question close by itself in more cases?** Say that a file with a copy elsewhere is gone
-  for long enough that she's asked. If it then comes back under another path, or a copy is put in
-  its place, the question stays open by rule 3, and that file is offered to her. With no copy
-  elsewhere it would only have been missing, and would be followed.
-- **A copy that the disk reports as the original** looks like a moved file, so rules 8 and 9 can't
-  both be kept for it, and it's followed. README.md gives the two ways that this can happen.
-- **Should a folder that can't be read hold up a restore?** A file that's moved into one unwatched
-  counts as gone, so a copy in its place is followed. Asking would be safer, but a single
-  `lost+found` would then make every restore a question.
-- **Should every change of a file's metadata have it read again?** An unwatched edit that keeps the
-  size, the time and three sampled blocks isn't noticed. Noticing it would mean reading the whole
-  collection after each `chmod -R`.
-- **Should a file that's moved into a brand-new folder be a question?** The watcher can't see into a
-  folder in its first instant, so it finds the file by a search. README.md gives what that misses.
-  Asking would close the gap, at the cost of rule 9 for any script that sorts files into folders.
+None.
 
 ## What must always hold
 1. A reference never slides silently onto the wrong file.

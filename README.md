@@ -34,7 +34,7 @@ Every command works with or without the watcher, but with it there are far fewer
 exit code is 1 for a failure, 2 for a wrong command line or setup, and 3 if `where`, `review` or
 `scan` finds a reference with no certain place. The links are all in `saved/ledger` under
 CATALOG_HOME, which is the file to back up. NOTES.md says when a file is followed and when the
-registrar is asked.
+registrar is asked. A question closes by itself only when the file is back unchanged at its path.
 
 With 100,000 references among 200,000 small files, `where` takes 0.1 s for a file that's in place,
 `choose` 1 s, a check of all of them 4 s, and following or asking about all of them at once 10 s, in
@@ -54,8 +54,7 @@ A folder below a listed one is *set aside* if its name, in any letter case:
 If a reference would go to a path with such a folder at any depth, and its recorded path has no
 folder of that name, the registrar is asked instead, whether or not the watcher ran. `review` offers
 the file there, and any at the old path. She may link or choose a file in such a folder, and it's
-then followed as usual. Like any question, it closes by itself only when the file is back unchanged
-at its path.
+then followed as usual.
 
 ## Limits
 With no watcher, some mixes of a save and a rename leave the disk exactly as something else would.
@@ -71,16 +70,26 @@ these, and let it list every folder.
 - The document was saved as a new file and renamed, and a copy of the old version was put in its
   place. That looks like a restore, so the reference goes to the outdated copy.
 
-A file in a folder that can't be read, or outside the collection, counts as gone. So if it's moved
-there and a copy is put in its place, unseen or over a second later, that's a restore.
+A folder that can't be read doesn't hold up a restore. A file in one, or outside the collection,
+counts as gone. So if it's moved there and a copy is put in its place, unseen or over a second later,
+the reference goes to the copy.
+
+A reference follows its file's last hard link, unless that's in a backup folder or the trash. After
+an unwatched save and a rename, that's the old version.
+
+An unwatched edit that keeps the size, the time and the sampled blocks isn't noticed. Those are the
+first, middle and last 4 KB.
+
+The watcher and the commands must run under one account.
 
 The watcher has two blind spots.
-- A file that's moved into a folder the instant that the folder is made is out of sight for about a
-  second. If it's saved within a second of that move, the limits above apply, or it goes missing.
+- A save within a second of a move into a brand-new folder counts as unwatched, since the watcher
+  can't see into a folder in its first instant. The limits above apply, or the file goes missing.
 - If the old version is kept under an unrelated name, such as `version 2`, the reference follows it
   when the new document comes over a second later, or is an older file with an ordinary name.
 
-Watched or not, two kinds of copy are taken for the file itself once it's gone.
+Watched or not, a copy that the disk reports as the original is followed, once the file itself is
+gone. There are two kinds.
 - A copy in a snapshot or on a cloned disk, which keeps the inode number and birth time. Keep those
   out of the listed folders.
 - On a disk with no birth times, a copy that keeps the file's time and is given its freed inode.
