@@ -50,10 +50,21 @@ offers = re.findall(r"may be  (.*) \(an identical copy", run("review", code=3))
 assert offers == [path("north", n) for n in range(count)], offers[:3]
 assert run("where", "R7", code=3) == ""
 
-print("The originals come back, and the copies are deleted.")
+print("The originals come back.")
 os.rename("away", f"{top}/west")
 expect_all_at("west")
-shutil.rmtree(f"{top}/north")
+
+print("They become a backup, and the copies take their place.")
+os.rename(f"{top}/west", f"{top}/west.bak")
+os.rename(f"{top}/north", f"{top}/west")
+run("scan", code=3)
+offers = re.findall(r"may be  (.*) \(", run("review", code=3))
+assert offers == [path(wing, n) for n in range(count) for wing in ["west.bak", "west"]], offers[:3]
+
+print("The copies are deleted, and the backup gets its name back.")
+shutil.rmtree(f"{top}/west")
+os.rename(f"{top}/west.bak", f"{top}/west")
+expect_all_at("west")
 
 watcher = subprocess.Popen([program, "watch"], stdout=subprocess.DEVNULL, stderr=subprocess.PIPE)
 try:
