@@ -49,9 +49,9 @@ Asking
   new file or one named like a draft, or any file if the new name only adds to the old, as `a.txt.1`
   does. Unwatched, it's one that may have been made or written since the record. The file is offered
   where the watcher last saw it. A symbolic link that's left in its place at once is a question too.
-- A set-aside folder is one that the recorded path has only if it's spelled the same, so a move from
+- A set-aside folder's name is compared exactly with those in the recorded path, so a move from
   `a.bak` to `a.BAK` is a question. If the recorded path is no longer below a listed folder, all of
-  its folders count. The file stays on offer if it's saved there while she's being asked.
+  its folders count. A file that's offered for that reason stays on offer if it's saved there.
 - A question stays open until she answers, or the file is back unchanged at its path. Its candidates
   are kept up to date, and include at most 20 identical copies. Empty files don't count as copies.
 - A missing file is sought again whenever the collection changes. If a file or one of the listed
