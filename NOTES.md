@@ -16,6 +16,10 @@ None.
    many copies it has elsewhere.
 10. A reference never goes into a backup folder or the trash unless the registrar chooses it.
 11. A stray file among the requests, or the loss of their folder, never stops the watcher.
+12. `relocate` puts a reference only on its own counterpart, and only if that has exactly the
+    recorded contents. Every other reference stays as `scan` would leave it.
+13. A crash leaves all of a `relocate`'s links or none, and never loses one that was printed as
+    `linked`.
 
 README.md gives the limits of rules 1, 4 and 8, and the folders that rule 10 means. Rules 4, 6 and 9
 give way to rule 10, which makes no other move or save a question. Rule 9 also gives way where a
@@ -70,6 +74,20 @@ Timing
 - A command waits up to 15 seconds for files to settle, and up to 2 minutes for a busy watcher.
 - The watcher checks every link when it starts, after an overflow, and every 10 minutes, which is how
   it notices mounts and changes made from other machines. Only one watcher can run.
+
+Relocating a folder
+- Symbolic links in `TO` itself are resolved, as they are for `link`. In `FROM`, `.` and `..` are
+  worked out from the text alone.
+- A reference is also `unsettled` if its counterpart is written to while it's read, or if the first
+  check couldn't record a change to its old file, so that `list` calls it unsettled too.
+- An old file that's deleted or moved during the run has changed. One that goes out of reach hasn't.
+  For a reference in doubt, the old file is whatever is at its recorded path, and any offered file
+  that is the original or has its place.
+- A reference is `taken` or `contested` if that's so when the run starts or when it saves.
+
+Importing
+- `import --replace` takes full paths and follows no symbolic link below a listed folder, as plain
+  `import` does. A line may be repeated, and the listed and real paths of a file count as one.
 
 The requests that commands leave for the watcher
 - Anything else in saved/requests is left alone. If the folder is lost, it's made again, and the
