@@ -20,7 +20,7 @@ folders.json that lists the collection's folders by their full paths.
 | Command | What it does |
 |-|-|
 | `link REF FILE` | Ties a reference to a file. Changing it later takes `--replace` |
-| `import` | Links lines of a reference, a tab and a full path from standard input, all or none |
+| `import` | Links lines of a reference, a tab and a full path from standard input, all or none. With `--replace`, it changes existing links too |
 | `where REF` | Prints the file's path, after checking that the file is there |
 | `history REF` | Prints what has been recorded: when, where, and on what evidence |
 | `list` | Prints every reference, its state and its last certain path |

@@ -56,7 +56,7 @@ pub fn Catalog.link(self, reference: Reference, path: Path, may_replace: Bool) {
 
 // Links a whole catalog, from lines that have a reference, a tab and a full path. One bad line
 // means that none is linked.
-pub fn Catalog.import_links(self) {
+pub fn Catalog.import_links(self, may_replace: Bool) {
   claim before Catalog.confirm(_, _, _) {
     last Store.change returned saved
       and every Catalog.read_row returned row { has_link(saved, row.0, row.1) }
@@ -66,19 +66,28 @@ pub fn Catalog.import_links(self) {
   claim never uses Stdout except [Catalog.confirm]
 
   var input = io.stdin(), rows = List<(Reference, Sighting)>(), line_number = 0
+  var first_files = Map<Text, Sighting>()
   while input.read_line() is some(line) {
     invariant every Catalog.read_row returned row { rows.has(row) }
 
     line_number += 1
     if line.is_empty() { continue }
-    rows.push(@read_row(line) catch e { fail error.other("line {line_number}: {e}") })
+    row = @read_row(line) catch e { fail error.other("line {line_number}: {e}") }
+    (reference, file) = row
+
+    // With --replace, nothing else would keep a later line from undoing an earlier one.
+    if may_replace and not is_same_at_same_path(file, first_files.get_or_insert(reference, file)) {
+      fail error.other("line {line_number}: {reference} is given two different files")
+    }
+
+    rows.push(row)
   }
 
   _ = @store.change((edit ledger) => {
     for at, (reference, file) in rows {
       invariant every row in rows[..at] { has_link(ledger, row.0, row.1) }
 
-      tie(edit ledger, reference, file, may_replace: false)
+      tie(edit ledger, reference, file, may_replace)
     }
   })
 
@@ -144,7 +153,11 @@ pub fn Catalog.choose(self, reference: Reference, path: Path) {
 }
 
 fn is_tied_to(link: Link, file: Sighting) -> Bool {
-  link.status is :found and link.file.path == file.path and file.is_same_file(link.file)
+  link.status is :found and is_same_at_same_path(file, link.file)
+}
+
+fn is_same_at_same_path(file: Sighting, other: Sighting) -> Bool {
+  file.path == other.path and file.is_same_file(other)
 }
 
 pub fn Catalog.retire(self, reference: Reference) {

@@ -19,7 +19,7 @@ data Options { command: Command }
 
 type Command =
   | link(reference: Reference, file: cli.File, Relink)  // tie a reference to a file
-  | import_links  // link lines of REFERENCE, tab, PATH
+  | import_links(Relink)  // link lines of REFERENCE, tab, PATH
   | locate(reference: Reference)  // print where its file is now
   | history(reference: Reference)  // print how it got there
   | list  // print every reference, its state and its path
@@ -66,7 +66,7 @@ fn open_catalog() -> Catalog {
 fn run(command: Command, catalog: Catalog) -> u8 {
   match command {
     :link(reference, file, relink) => catalog.link(reference, file.path(), relink.replace)
-    :import_links => catalog.import_links()
+    :import_links(relink) => catalog.import_links(relink.replace)
     :locate(reference) => return catalog.locate(reference)
     :history(reference) => catalog.show_history(reference)
     :list => catalog.list()

@@ -678,6 +678,34 @@ test "an import links every line, or none" with scenarios {
   })
 }
 
+test "import --replace changes links as link --replace does, or changes none" with scenarios {
+  with_museum(() => {
+    put_report_in_doubt()
+    if each(false, true) { _ = start_watcher() }
+    good = "V\t/here/reports/one.txt\nR\t/here/reports/two.txt\nU\t/here/photos/pottery/urn.jpg\n"
+    before = run_ok("list")
+    expect run_command("import", input: good).exit_code == 1
+    for bad in ["N\t/here/reports/none.txt", "V\t/here/reports/two.txt"] {
+      refused = run_command("import --replace", input: good + bad)
+      expect refused.exit_code == 1 and refused.stderr.starts_with("catalog: line 4: ")
+      expect run_ok("list") == before
+    }
+
+    expect run_command("import --replace", input: good + good).exit_code == 0
+    expect events_of("V").size == 2 and events_of("U").size == 1
+    expect events_of("R").last() == "chosen by the registrar"
+    expect place_of("V") == "reports/one.txt" and place_of("R") == "reports/two.txt"
+  })
+}
+
+test "a crash leaves all of an import's replacements, or none" with scenarios {
+  with_museum(() => {
+    link_all()
+    swapped = "V\t/here/photos/pottery/urn.jpg\nU\t/here/photos/pottery/vase.jpg\n"
+    check_all_or_nothing("import --replace", input: swapped, reads: ["where V", "where U"])
+  })
+}
+
 // `misled` is how many references should have met the limits in README.md, if that's known.
 fn reorganize(steps: [staff.Step], misled: Int? = none) {
   with_museum(() => {
