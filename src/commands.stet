@@ -6,6 +6,8 @@ import tasks
 import ./collection { Collection }
 import ./examiner
 import ./ledger { Ledger, Link, Reference, keeps_history }
+import ./names
+import ./relocation { Relocation, Route }
 import ./session
 import ./sighting { Sighting }
 import ./store { Store }
@@ -160,6 +162,42 @@ fn is_same_at_same_path(file: Sighting, other: Sighting) -> Bool {
   file.path == other.path and file.is_same_file(other)
 }
 
+// Links each reference below the folder `from` to the same path below `to`, if that's a true copy.
+pub fn Catalog.relocate(self, from: Str, to: Path) -> u8 {
+  route = Route { to: @folder_at(to), from: full_path_of(from) }
+  session.catch_up(@collection, @store, none, _ => {})
+  relocation = Relocation.plan(route, @store.load(), @collection)
+  if relocation.items.is_empty() {
+    fail error.other("there's no reference to relocate below {from}")
+  }
+
+  _ = @store.change((edit ledger) => relocation.carry_out(edit ledger, Clock.now()))
+
+  // The watcher hears first, since whatever reads the report may be slow, or stop halfway.
+  _ = tasks.sleep(clock_tick)
+  @tell_watcher(none)
+  report(relocation)
+  if relocation.is_complete() { 0 } else { needs_attention }
+}
+
+fn Catalog.folder_at(self, path: Path) -> Text {
+  real = io.real_path(path)
+  if not @collection.has(real) { fail error.other("{real} isn't in the collection's folders") }
+  if io.stat(path)?.kind is not some(:folder) { fail error.other("{real} isn't a folder") }
+  real
+}
+
+// The path needn't exist, so no symbolic link in it is resolved.
+fn full_path_of(path: Str) -> Text {
+  if path.starts_with("/") { return names.normalized(path) }
+  names.normalized("{io.real_path(".")}/{path}")
+}
+
+fn report(relocation: Relocation) {
+  for reference, item in relocation.items { Console.print(wording.outcome_line(reference, item)) }
+  io.print_error(wording.outcome_counts(relocation.items))
+}
+
 pub fn Catalog.retire(self, reference: Reference) {
   _ = @store.change((edit ledger) => {
     _ = link_in(ledger, reference)
@@ -174,6 +212,10 @@ pub fn Catalog.retire(self, reference: Reference) {
 fn Catalog.confirm(self, reference: Str?, message: Str) {
   _ = tasks.sleep(clock_tick)
   Console.print(message)
+  @tell_watcher(reference)
+}
+
+fn Catalog.tell_watcher(self, reference: Str?) {
   session.tell_watcher(@collection, @store, reference) catch e {
     Log.line("catalog: that's saved, but the watcher couldn't be told: {e}")
   }

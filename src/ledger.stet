@@ -24,6 +24,7 @@ pub type Event =
   | went_missing
   | questioned(Doubt)
   | retired
+  | relocated
 
 // `at` is when the event was noticed, and `path` is where it left the reference.
 pub data Entry { at: Moment, event: Event, path: Text }
@@ -81,6 +82,14 @@ pub fn Ledger.confirm(edit self, reference: Reference, file: Sighting, now: Mome
   link.file = file
   link.status = :found
   link.note(event, now)
+}
+
+// Records her word that the reference's folder has been copied, and that `file` is its copy there.
+pub fn Ledger.relocate(edit self, reference: Str, file: Sighting, now: Moment) {
+  edit link = @links.get(reference) else panic("only a linked reference is relocated")
+  link.file = file
+  link.status = :found
+  link.note(:relocated, now)
 }
 
 // Stops following a reference, and keeps its history.

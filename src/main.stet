@@ -25,6 +25,7 @@ type Command =
   | list  // print every reference, its state and its path
   | review  // print the doubtful and missing ones
   | choose(reference: Reference, file: cli.File)  // settle a doubt
+  | relocate(from: cli.File, to: cli.File)  // take a folder's references to its copy
   | retire(reference: Reference)  // stop following a reference
   | scan  // check every link now
   | watch  // follow changes until stopped
@@ -72,6 +73,7 @@ fn run(command: Command, catalog: Catalog) -> u8 {
     :list => catalog.list()
     :review => return catalog.review()
     :choose(reference, file) => catalog.choose(reference, file.path())
+    :relocate(from, to) => return catalog.relocate(from.text(), to.path())
     :retire(reference) => catalog.retire(reference)
     :scan => return catalog.scan()
     :watch => catalog.watch()

@@ -1048,3 +1048,163 @@ test "a ledger that can't be read or written is left as it is" with scenarios {
     expect run_ok("list").lines().size == 3
   })
 }
+
+// Links V, U and R, and copies the pottery to the other listed folder.
+fn copy_pottery() {
+  link_all()
+  act(() => io.make_folders("reports/new"))
+  write("reports/new/vase.jpg", "a vase")
+  write("reports/new/urn.jpg", "an urn")
+  wait(2s)
+}
+
+const relocate_pottery = "relocate photos/pottery reports/new"
+
+// Returns each line's reference and outcome, and checks the exit code against them.
+fn outcomes_in(result: CommandResult) -> Text {
+  words = result.stdout.lines().map(line => line.cut_last('\t').0.replace("\t", " "))
+  expect result.exit_code == if words.all(word => word.ends_with(" linked")) { 0 } else { 3 }
+  words.join(", ")
+}
+
+fn outcomes_of(arguments: Str) -> Text { outcomes_in(run_command(arguments)) }
+
+test "a folder's references go to its copy, whatever has become of the old one" with scenarios {
+  with_museum(() => {
+    copy_pottery()
+    match each("kept", "removed", "unlisted", "unplugged", "shut") {
+      "removed" => act(() => io.remove_tree("photos/pottery"))
+      "unlisted" => write("home/folders.json", `{"folders": ["/here/reports"]}`)
+      "unplugged" => move("photos", "unplugged")
+      "shut" => forbid("photos/pottery")
+      else => {}
+    }
+
+    if each(false, true) { _ = start_watcher() }
+    result = run_command(relocate_pottery)
+    expect result.exit_code == 0
+    expect result.stdout
+      == "V\tlinked\t/here/reports/new/vase.jpg\nU\tlinked\t/here/reports/new/urn.jpg\n"
+    expect result.stderr.lines().last()
+      == "2 linked, 0 absent, 0 unreadable, 0 taken, 0 differs, 0 contested"
+    expect run_ok("history V").ends_with("/here/reports/new/vase.jpg\trelocated by the registrar\n")
+    expect place_of("V") == "reports/new/vase.jpg" and events_of("R").size == 1
+    expect run_command("review").exit_code == 0
+  })
+}
+
+test "the watcher follows a relocated file at once, and forgets the old one" with scenarios {
+  with_museum(() => {
+    copy_pottery()
+    _ = start_watcher()
+    expect outcomes_of(relocate_pottery) == "V linked, U linked"
+    save("reports/new/vase.jpg", "a retouched vase")
+    move("photos/pottery", "photos/ceramics")
+    expect place_of("V") == "reports/new/vase.jpg" and place_of("U") == "reports/new/urn.jpg"
+    expect run_ok("scan") == "" and events_of("U").size == 2
+  })
+}
+
+test "the folders may be spelled in any way, but FROM only by whole names" with scenarios {
+  with_museum(() => {
+    copy_pottery()
+    act(() => {
+      file_details.make_symlink("/here/photos/pottery", "old")
+      file_details.make_symlink("/here/reports/new", "new")
+    })
+
+    for from in ["photos/pot", "photos/pottery/vase.jpg", "old", "/photos/pottery"] {
+      expect run_command("relocate {from} reports/new")
+        is CommandResult { exit_code: 1, stdout: "", .. }
+    }
+
+    from = each("/here/photos/pottery/", "./photos//pottery/.", "none/../photos/pottery")
+    to = each("/here/reports/new/", "photos/../reports/new", "new")
+    expect outcomes_of("relocate {from} {to}") == "V linked, U linked"
+    expect place_of("V") == "reports/new/vase.jpg"
+  })
+}
+
+test "TO has to be a folder in the collection" with scenarios {
+  with_museum(() => {
+    copy_pottery()
+    act(() => file_details.make_symlink("/here/home", "reports/way-out"))
+    for to in ["reports/new/vase.jpg", "reports/none", "home", ".", "reports/way-out"] {
+      refused = run_command("relocate photos/pottery {to}")
+      expect refused.exit_code == 1 and refused.stdout == "" and refused.stderr != ""
+    }
+
+    expect events_of("V").size == 1
+  })
+}
+
+test "retired references aren't covered, nor those that have arrived inside FROM" with scenarios {
+  with_museum(() => {
+    copy_pottery()
+    _ = run_ok("retire U")
+    move("reports/new", "photos/pottery/new")
+    inward = "relocate photos/pottery photos/pottery/new"
+    expect outcomes_of(inward) == "V linked" and run_command(inward).exit_code == 1
+    expect run_command("relocate photos photos").exit_code == 1
+    expect outcomes_of("relocate photos/pottery/new photos/pottery") == "V linked"
+  })
+}
+
+// What can be wrong with V's counterpart, or with V, in the order that it's reported.
+table Flaw      | outcome: Str {
+  no_file       | "absent"
+  symlink       | "absent"
+  shut          | "unreadable"
+  anothers      | "taken"
+  edited_copy   | "differs"
+  later_version | "contested"
+}
+
+test "a reference gets the first outcome that applies, and is left as it was" with scenarios {
+  set_time_limit(120s)
+  flaws = [each(Flaw.all), each(Flaw.all)]
+  if Int(flaws[0]) > Int(flaws[1]) { return }
+  counterpart: Path = "reports/new/vase.jpg"
+  with_museum(() => {
+    copy_pottery()
+    for flaw in reverse flaws {
+      match flaw {
+        :no_file | :symlink => {
+          act(() => io.remove(counterpart))
+          if flaw is :symlink {
+            act(() => file_details.make_symlink("../vase.jpg", counterpart))
+          }
+
+          write("reports/vase.jpg", "a vase")
+        }
+        :shut => forbid(counterpart)
+        :anothers => _ = run_ok("link X {counterpart}")
+        :edited_copy => write(counterpart, "a vast")
+        :later_version => save("photos/pottery/vase.jpg", "a retouched vase")
+      }
+    }
+
+    (state, history) = (state_of("V"), events_of("V"))
+    expect outcomes_of(relocate_pottery) == "V {flaws[0].outcome}, U linked"
+    expect state_of("V") == state and events_of("V") == history
+  })
+}
+
+test "an edit that hasn't been recorded yet counts" with scenarios {
+  with_museum(() => {
+    copy_pottery()
+    is_watched = each(false, true)
+    if is_watched { _ = start_watcher() }
+    write("photos/pottery/vase.jpg", "a retouched vase")
+
+    // With no birth times, an edit that wasn't watched is a question.
+    if not is_watched {
+      expect outcomes_of(relocate_pottery) == "V contested, U linked"
+      _ = run_ok("choose V photos/pottery/vase.jpg")
+    }
+
+    expect outcomes_of(relocate_pottery).starts_with("V differs")
+    write("reports/new/vase.jpg", "a retouched vase")
+    expect outcomes_of(relocate_pottery) == "V linked"
+  })
+}

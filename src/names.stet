@@ -23,6 +23,20 @@ pub fn rebase(path: Str, from: Str, to: Str) -> Text {
   if is_within(path, from) { "{to}{path[from.size..]}" } else { path }
 }
 
+// Works out any `.` and `..` in a full path, from its text alone. The root comes out empty.
+pub fn normalized(path: Str) -> Text {
+  var result = ""
+  for name in path.split('/') {
+    if name == ".." {
+      result.truncate(folder_of(result).size)
+    } else if name is not "" | "." {
+      result.add("/{name}")
+    }
+  }
+
+  result
+}
+
 const backup_endings: List<Text> = ["~", ".bak", ".backup", ".old", ".orig", "_original"]
 const draft_endings: List<Text> = [".new", ".part", ".swp", ".temp", ".wbk", "___"]
 
@@ -108,6 +122,8 @@ expect name_of("/c/a b.jpg") == "a b.jpg" and folder_of("/c/a b.jpg") == "/c"
 expect below("/c/d/a", "/c") == "d/a"
 expect not is_within("/coins/a", "/c")
 expect rebase("/c/d/a", "/c/d", "/e") == "/e/a" and rebase("/c/da", "/c/d", "/e") == "/c/da"
+expect normalized(each("/c/d", "/c/d/", "//c/./d/.", "/c/e/../d", "/../c/d/e/..")) == "/c/d"
+expect normalized(each("/", "/c/..")) == "" and normalized("/c/...") == "/c/..."
 expect is_scratch(each("/c/a.txt~", "/c/A.BAK", "/c/~WRL0001.tmp", "/c/.a.txt.x1", "/c/sedA1b2C3"))
 expect not is_scratch(each("/c/a.txt", "/.c/a.txt", "/c/sedan.jpg", "/c/old.txt", "/c/1921.4.tif"))
 expect document_of("/c/a.jpg_original") == "/c/a.jpg" and document_of("/c/a.jpg") is none

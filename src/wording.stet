@@ -3,6 +3,7 @@ import printf
 import time
 import ./ledger { Entry, Event, Link }
 import ./matching { Basis, Doubt }
+import ./relocation { Item, Obstacle, Outcome }
 import ./sighting { Sighting }
 
 // How a link stands at the moment of asking.
@@ -28,6 +29,24 @@ pub fn question(reference: Str, link: Link, state: State) -> Text {
   var text = "{reference} {state.phrase}: {doubt_text(doubt)}\n{was}"
   for file in candidates {
     text.add("\n  may be  {shown(file.path)} ({likeness(file, link.file)}, {details(file)})")
+  }
+
+  text
+}
+
+pub fn outcome_line(reference: Str, item: Item) -> Text {
+  word = match item.outcome {
+    :linked(_) => "linked"
+    :left(obstacle) => obstacle.name
+  }
+
+  "{reference}\t{word}\t{shown(item.counterpart)}"
+}
+
+pub fn outcome_counts(items: Map<Text, Item>) -> Text {
+  var text = "{items.count((_, item) => item.outcome is :linked(_))} linked"
+  for obstacle in Obstacle.all {
+    text.add(", {items.count((_, item) => item.outcome == :left(obstacle))} {obstacle.name}")
   }
 
   text
@@ -60,6 +79,7 @@ fn event_text(event: Event) -> Text {
     :went_missing => "went missing"
     :questioned(doubt) => "in doubt: {doubt_text(doubt)}"
     :retired => "retired by the registrar"
+    :relocated => "relocated by the registrar"
   }
 }
 
