@@ -1208,3 +1208,47 @@ test "an edit that hasn't been recorded yet counts" with scenarios {
     expect outcomes_of(relocate_pottery) == "V linked"
   })
 }
+
+fn hard_link(from: Path, at: Path) { act(() => file_details.make_hard_link(from, at)) }
+
+test "references go to one file only if they shared one, whatever the hard links" with scenarios {
+  with_museum(() => {
+    copy_pottery()
+    (was_shared, is_shared) = (each(false, true), each(false, true))
+    (twin, twins_copy): (Path, Path) = ("photos/pottery/twin.jpg", "reports/new/twin.jpg")
+    if was_shared { hard_link("photos/pottery/vase.jpg", twin) } else { write(twin, "a vase") }
+    if is_shared {
+      hard_link("reports/new/vase.jpg", twins_copy)
+    } else {
+      write(twins_copy, "a vase")
+    }
+
+    _ = run_ok("link W photos/pottery/vase.jpg")
+    _ = run_ok("link T {twin}")
+    word = if is_shared and not was_shared { "taken" } else { "linked" }
+    expect outcomes_of(relocate_pottery) == "V {word}, U linked, W {word}, T {word}"
+  })
+}
+
+test "a hard link to the old file isn't taken by those that share it" with scenarios {
+  with_museum(() => {
+    copy_pottery()
+    act(() => io.remove("reports/new/vase.jpg"))
+    hard_link("photos/pottery/vase.jpg", "reports/new/vase.jpg")
+    _ = run_ok("link W reports/new/vase.jpg")
+    expect outcomes_of(relocate_pottery) == "V linked, U linked"
+  })
+}
+
+test "two references that had one path in turn don't both get its counterpart" with scenarios {
+  with_museum(() => {
+    copy_pottery()
+    move("photos/pottery/vase.jpg", "on loan.jpg")
+    expect state_of("V") == "in doubt"
+    write("photos/pottery/vase.jpg", "a vase")
+    _ = run_ok("link W photos/pottery/vase.jpg")
+    expect outcomes_of(relocate_pottery) == "V taken, U linked, W taken"
+    _ = run_ok("retire W")
+    expect outcomes_of(relocate_pottery) == "V linked"
+  })
+}

@@ -3,7 +3,7 @@ import ./collection { Collection }
 import ./ledger { Ledger, Link }
 import ./names
 import ./owners { Owners }
-import ./sighting { Sighting }
+import ./sighting { Identity, Sighting }
 
 pub data Route { from: Text, to: Text }
 
@@ -39,7 +39,26 @@ pub fn Relocation.plan(route: Route, ledger: Ledger, collection: Collection) -> 
     items[reference] = Item { examined: link, counterpart, outcome }
   }
 
-  Relocation { items }
+  var relocation = Relocation { items }
+  relocation.keep_apart()
+  relocation
+}
+
+// References that have different files mustn't come to share one, as they would if the copy has
+// hard links where the old folder had none.
+fn Relocation.keep_apart(edit self) {
+  var first_claimants = Map<Identity, Sighting>(), disputed = Set<Identity>()
+  for _, item in @items {
+    :linked(file) = item.outcome else continue
+    first = first_claimants.get_or_insert(file.stamp.identity, item.examined.file)
+    if not item.examined.file.is_same_file(first) { disputed.add(file.stamp.identity) }
+  }
+
+  for _, edit item in @items {
+    if item.outcome is :linked(file) and disputed.has(file.stamp.identity) {
+      item.outcome = :left(:taken)
+    }
+  }
 }
 
 // Returns the outcome as far as it doesn't depend on the reference, since many may share a path.
