@@ -166,12 +166,12 @@ fn is_same_at_same_path(file: Sighting, other: Sighting) -> Bool {
 pub fn Catalog.relocate(self, from: Str, to: Path) -> u8 {
   route = Route { to: @folder_at(to), from: full_path_of(from) }
   session.catch_up(@collection, @store, none, _ => {})
-  relocation = Relocation.plan(route, @store.load(), @collection)
+  var relocation = Relocation.plan(route, @store.load(), @collection)
   if relocation.items.is_empty() {
     fail error.other("there's no reference to relocate below {from}")
   }
 
-  _ = @store.change((edit ledger) => relocation.carry_out(edit ledger, Clock.now()))
+  _ = @store.change((edit ledger) => relocation.carry_out(edit ledger, @collection))
 
   // The watcher hears first, since whatever reads the report may be slow, or stop halfway.
   _ = tasks.sleep(clock_tick)

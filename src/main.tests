@@ -2,6 +2,7 @@
 // scripts in test/ use a real disk.
 import file_details
 import io
+import sim
 import tasks
 import ./ledger { Finding }
 import ./matching
@@ -1086,7 +1087,7 @@ test "a folder's references go to its copy, whatever has become of the old one" 
     expect result.stdout
       == "V\tlinked\t/here/reports/new/vase.jpg\nU\tlinked\t/here/reports/new/urn.jpg\n"
     expect result.stderr.lines().last()
-      == "2 linked, 0 absent, 0 unreadable, 0 taken, 0 differs, 0 contested"
+      == "2 linked, 0 absent, 0 unreadable, 0 taken, 0 differs, 0 contested, 0 unsettled"
     expect run_ok("history V").ends_with("/here/reports/new/vase.jpg\trelocated by the registrar\n")
     expect place_of("V") == "reports/new/vase.jpg" and events_of("R").size == 1
     expect run_command("review").exit_code == 0
@@ -1250,5 +1251,166 @@ test "two references that had one path in turn don't both get its counterpart" w
     expect outcomes_of(relocate_pottery) == "V taken, U linked, W taken"
     _ = run_ok("retire W")
     expect outcomes_of(relocate_pottery) == "V linked"
+  })
+}
+
+test "the watcher and other commands carry on while a counterpart is being read" with scenarios {
+  with_museum(() => {
+    copy_pottery()
+    is_watched = each(false, true)
+    if is_watched { _ = start_watcher() }
+    expect main_host().edit_disk(disk => disk.stall("reports/new/urn.jpg"))
+    relocator = start_command(relocate_pottery)
+    wait(5s)
+    _ = run_ok("link N reports/vase.txt")
+    if is_watched { save("reports/vase.txt", "mended") }
+    expect run_command("scan").exit_code == 0 and relocator.exit_code() is none
+    _ = main_host().edit_disk(disk => disk.stall(none))
+    expect relocator.wait_for_exit(10s) == 0 and place_of("N") == "reports/vase.txt"
+  })
+}
+
+// Runs `meanwhile` after a relocation has read every counterpart, and before it saves.
+fn outcomes_with(meanwhile: fn()) -> Text {
+  _ = run_command("scan")
+  lock = main_host().run_function(() => io.lock("home/saved/") catch e { panic("{e}") })
+  relocator = start_command(relocate_pottery)
+  wait(5s)
+  relocator.signal(:stop)
+  _ = take lock
+  meanwhile()
+  relocator.signal(:cont)
+  exit_code = relocator.wait_for_exit(1m) else panic("nothing holds it up now")
+  outcomes_in(CommandResult { exit_code, stdout: relocator.stdout() })
+}
+
+table Interruption          | outcome: Str {
+  retired                   | "unsettled"
+  relinked                  | "unsettled"
+  relinked_to_counterpart   | "unsettled"
+  retired_and_linked_again  | "unsettled"
+  old_file_edited           | "unsettled"
+  old_file_saved            | "unsettled"
+  old_file_moved            | "unsettled"
+  counterpart_edited        | "unsettled"
+  counterpart_saved_as_is   | "unsettled"
+  counterpart_removed       | "unsettled"
+  counterpart_shut          | "unsettled"
+  counterpart_linked        | "taken"
+  old_file_shut             | "linked"
+  another_reference_retired | "linked"
+}
+
+test "what happens to a reference before the save is taken into account" with scenarios {
+  set_time_limit(120s)
+  (old_file, counterpart): (Path, Path) = ("photos/pottery/vase.jpg", "reports/new/vase.jpg")
+  with_museum(() => {
+    copy_pottery()
+    if each(false, true) { _ = start_watcher() }
+    interruption = each(Interruption.all)
+    outcomes = outcomes_with(() => {
+      match interruption {
+        :retired => _ = run_ok("retire V")
+        :relinked => _ = run_ok("link V reports/vase.txt --replace")
+        :relinked_to_counterpart => _ = run_ok("link V {counterpart} --replace")
+        :retired_and_linked_again => _ = ["retire V", "link V {old_file}"].map(line => run_ok(line))
+        :old_file_edited => write(old_file, "a vast")
+        :old_file_saved => save(old_file, "a retouched vase")
+        :old_file_moved => move(old_file, "photos/vase.jpg")
+        :counterpart_edited => write(counterpart, "a vast")
+        :counterpart_saved_as_is => save(counterpart, "a vase")
+        :counterpart_removed => act(() => io.remove(counterpart))
+        :counterpart_shut => forbid(counterpart)
+        :counterpart_linked => _ = run_ok("link X {counterpart}")
+        :old_file_shut => forbid(old_file)
+        :another_reference_retired => _ = run_ok("retire R")
+      }
+
+      wait(each(0s, 3s))  // The watcher has recorded it, or hasn't yet.
+    })
+
+    expect outcomes == "V {interruption.outcome}, U linked"
+    expect events_of("V").has("relocated by the registrar") == (interruption.outcome == "linked")
+  })
+}
+
+test "a reference in doubt is unsettled by its old file, and not by another copy" with scenarios {
+  with_museum(() => {
+    copy_pottery()
+    move("photos/pottery", each("photos/pottery.bak", "on loan"))
+    if each(false, true) { _ = start_watcher() }
+    is_set_aside = run_command("review").stdout.contains("pottery.bak")
+    is_remade = not is_set_aside or each(false, true)
+    outcomes = outcomes_with(() => {
+      act(() => io.make_folders("photos/pottery"))
+      write(
+        if is_remade { "photos/pottery/vase.jpg" } else { "photos/pottery.bak/vase.jpg" },
+        "new",
+      )
+      write("photos/spare urn.jpg", "an urn")
+      wait(each(0s, 3s))
+    })
+
+    expect outcomes == "V unsettled, U linked"
+  })
+}
+
+test "an old file that never settles keeps its reference" with scenarios {
+  with_museum(() => {
+    copy_pottery()
+    if each(false, true) { _ = start_watcher() }
+    write("photos/pottery/vase.jpg", "draft")
+    relocator = start_command(relocate_pottery)
+    while relocator.exit_code() is none {
+      write("photos/pottery/vase.jpg", "draft")
+      wait(300ms)
+    }
+
+    expect relocator.stdout().starts_with("V\tunsettled\t") and relocator.exit_code() == 3
+  })
+}
+
+test "a counterpart that's written at any moment is never called unreadable" with scenarios {
+  set_time_limit(120s)
+  with_museum(() => {
+    copy_pottery()
+    _ = run_ok("retire U")
+    operation = each(1..=160)
+    (result, rewrite) = sim.pause_at_file_operation(
+      operation,
+      1m,
+      () => run_command(relocate_pottery),
+      _ => scenarios.write_file("reports/new/vase.jpg", "a retouched vase"),
+    )
+
+    if operation == 160 { expect rewrite is none }  // So no operation was left out.
+    expect outcomes_in(result) is "V differs" | "V unsettled" | "V linked"
+  })
+}
+
+test "of two relocations at once, only one links a reference" with scenarios {
+  with_museum(() => {
+    copy_pottery()
+    outcomes = outcomes_with(() => { expect outcomes_of(relocate_pottery) == "V linked, U linked" })
+    expect outcomes == "V unsettled, U unsettled" and events_of("V").size == 2
+  })
+}
+
+test "a crash leaves all of a relocation's links, or none" with scenarios {
+  set_time_limit(120s)
+  with_museum(() => {
+    copy_pottery()
+
+    // A read that fails makes just one counterpart unreadable, so the next test has those.
+    check_all_or_nothing(relocate_pottery, reads: ["list"], except: [:error])
+  })
+}
+
+test "a failing disk loses no link that a relocation has reported" with scenarios {
+  set_time_limit(120s)
+  with_museum(() => {
+    copy_pottery()
+    _ = run_ok("retire U")
+    check_all_or_nothing(relocate_pottery, reads: ["list"])
   })
 }

@@ -8,7 +8,7 @@ import ./sighting { Identity, Sighting }
 pub data Route { from: Text, to: Text }
 
 // Why a reference is left as it is.
-pub type Obstacle = absent | unreadable | taken | differs | contested
+pub type Obstacle = absent | unreadable | taken | differs | contested | unsettled
 
 pub type Outcome = linked(Sighting) | left(Obstacle)
 
@@ -63,7 +63,10 @@ fn Relocation.keep_apart(edit self) {
 
 // Returns the outcome as far as it doesn't depend on the reference, since many may share a path.
 fn read(path: Str, collection: Collection) -> Outcome {
-  file = collection.open(path)?.read() catch _ { return :left(:unreadable) }
+  file = collection.open(path)?.read() catch e {
+    return :left(if e.reason is :changed { :unsettled } else { :unreadable })
+  }
+
   :linked(file else return :left(:absent))
 }
 
@@ -74,10 +77,58 @@ fn obstacle_to(file: Sighting, link: Link, owners: Owners) -> Obstacle? {
   none
 }
 
-pub fn Relocation.carry_out(self, edit ledger: Ledger, now: Moment) {
+// Makes the links that still hold in `ledger`, which may have changed since the plan was made.
+pub fn Relocation.carry_out(edit self, edit ledger: Ledger, collection: Collection) {
+  @recheck(ledger, collection)
+  now = Clock.now()
   for reference, item in @items {
     if item.outcome is :linked(file) { ledger.relocate(reference, file, now) }
   }
+}
+
+// This reads no file's contents, since the ledger is locked meanwhile.
+fn Relocation.recheck(edit self, ledger: Ledger, collection: Collection) {
+  owners = Owners.of(ledger)
+  for reference, edit item in @items {
+    :linked(file) = item.outcome else continue
+    if ledger.links.get(reference) is some(link)
+        and link.status is not :retired
+        and link.file == item.examined.file
+        and does_record_stand(item.examined, collection)
+        and (is_unchanged(file, collection) catch _ { false }) {
+      if obstacle_to(file, link, owners) is some(obstacle) { item.outcome = :left(obstacle) }
+    } else {
+      item.outcome = :left(:unsettled)
+    }
+  }
+}
+
+// Whether nothing is seen to have happened to the link's old file since it was last checked. The
+// ledger can't say, since there may be no watcher, or it may be waiting for the file to settle.
+fn does_record_stand(link: Link, collection: Collection) -> Bool {
+  known = link.file
+  old_files: List<Sighting> = match link.status {
+    :found => [known]
+    :in_doubt(_, offers) => offers.filter(offer => {
+      offer.stamp.identity.may_be(known.stamp.identity) or offer.may_have_place_of(known)
+    })
+    :missing | :retired => []
+  }
+
+  // The record stands for a file that's unlisted or out of reach.
+  for file in old_files {
+    if collection.has(file.path) and not (is_unchanged(file, collection) catch _ { true }) {
+      return false
+    }
+  }
+
+  if old_files.any(file => file.path == known.path) { return true }
+  newcomer = collection.open(known.path) catch _ { return true }
+  newcomer is none
+}
+
+fn is_unchanged(file: Sighting, collection: Collection) -> Bool {
+  collection.open(file.path) is some(opened) and opened.is_as(file)
 }
 
 pub fn Relocation.is_complete(self) -> Bool { @items.all((_, item) => item.outcome is :linked(_)) }
