@@ -163,7 +163,7 @@ fn is_same_at_same_path(file: Sighting, other: Sighting) -> Bool {
 }
 
 // Links each reference below the folder `from` to the same path below `to`, if that's a true copy.
-pub fn Catalog.relocate(self, from: Str, to: Path) -> u8 {
+pub fn Catalog.relocate(self, from: Str, to: Path, is_dry_run: Bool) -> u8 {
   route = Route { to: @folder_at(to), from: full_path_of(from) }
   session.catch_up(@collection, @store, none, _ => {})
   var relocation = Relocation.plan(route, @store.load(), @collection)
@@ -171,12 +171,17 @@ pub fn Catalog.relocate(self, from: Str, to: Path) -> u8 {
     fail error.other("there's no reference to relocate below {from}")
   }
 
-  _ = @store.change((edit ledger) => relocation.carry_out(edit ledger, @collection))
+  if is_dry_run {
+    relocation.recheck(@store.load(), @collection)
+  } else {
+    _ = @store.change((edit ledger) => relocation.carry_out(edit ledger, @collection))
 
-  // The watcher hears first, since whatever reads the report may be slow, or stop halfway.
-  _ = tasks.sleep(clock_tick)
-  @tell_watcher(none)
-  report(relocation)
+    // The watcher hears first, since whatever reads the report may be slow, or stop halfway.
+    _ = tasks.sleep(clock_tick)
+    @tell_watcher(none)
+  }
+
+  report(relocation, if is_dry_run { "would link" } else { "linked" })
   if relocation.is_complete() { 0 } else { needs_attention }
 }
 
@@ -193,9 +198,12 @@ fn full_path_of(path: Str) -> Text {
   names.normalized("{io.real_path(".")}/{path}")
 }
 
-fn report(relocation: Relocation) {
-  for reference, item in relocation.items { Console.print(wording.outcome_line(reference, item)) }
-  io.print_error(wording.outcome_counts(relocation.items))
+fn report(relocation: Relocation, linked_word: Str) {
+  for reference, item in relocation.items {
+    Console.print(wording.outcome_line(reference, item, linked_word))
+  }
+
+  io.print_error(wording.outcome_counts(relocation.items, linked_word))
 }
 
 pub fn Catalog.retire(self, reference: Reference) {

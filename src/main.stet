@@ -25,13 +25,17 @@ type Command =
   | list  // print every reference, its state and its path
   | review  // print the doubtful and missing ones
   | choose(reference: Reference, file: cli.File)  // settle a doubt
-  | relocate(from: cli.File, to: cli.File)  // take a folder's references to its copy
+  | relocate(from: cli.File, to: cli.File, Relocate)  // take a folder's references to its copy
   | retire(reference: Reference)  // stop following a reference
   | scan  // check every link now
   | watch  // follow changes until stopped
 
 data Relink {
   replace: Bool,  // even if it's tied to another file
+}
+
+data Relocate {
+  dry_run: Bool,  // say what would be linked, and link nothing
 }
 
 Options is cli.Cli { command as "COMMAND" }
@@ -73,7 +77,7 @@ fn run(command: Command, catalog: Catalog) -> u8 {
     :list => catalog.list()
     :review => return catalog.review()
     :choose(reference, file) => catalog.choose(reference, file.path())
-    :relocate(from, to) => return catalog.relocate(from.text(), to.path())
+    :relocate(from, to, options) => return catalog.relocate(from.text(), to.path(), options.dry_run)
     :retire(reference) => catalog.retire(reference)
     :scan => return catalog.scan()
     :watch => catalog.watch()

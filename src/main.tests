@@ -1068,7 +1068,14 @@ fn outcomes_in(result: CommandResult) -> Text {
   words.join(", ")
 }
 
-fn outcomes_of(arguments: Str) -> Text { outcomes_in(run_command(arguments)) }
+// Tries a dry run first, which has to foretell the real one.
+fn outcomes_of(arguments: Str) -> Text {
+  foretold = run_command("{arguments} --dry-run")
+  result = run_command(arguments)
+  expect foretold.stdout == result.stdout.replace("\tlinked\t", "\twould link\t")
+  expect foretold.exit_code == result.exit_code
+  outcomes_in(result)
+}
 
 test "a folder's references go to its copy, whatever has become of the old one" with scenarios {
   with_museum(() => {
@@ -1091,6 +1098,18 @@ test "a folder's references go to its copy, whatever has become of the old one" 
     expect run_ok("history V").ends_with("/here/reports/new/vase.jpg\trelocated by the registrar\n")
     expect place_of("V") == "reports/new/vase.jpg" and events_of("R").size == 1
     expect run_command("review").exit_code == 0
+  })
+}
+
+test "a dry run records what a scan would, and nothing else" with scenarios {
+  with_museum(() => {
+    copy_pottery()
+    act(() => io.remove_tree("photos/pottery"))
+    expect run_command("{relocate_pottery} --dry-run").stderr
+      == "2 would link, 0 absent, 0 unreadable, 0 taken, 0 differs, 0 contested, 0 unsettled\n"
+    expect events_of("V")[1..]
+      == ["in doubt: the file is gone, and its contents are found elsewhere"]
+    expect run_command("scan") is CommandResult { exit_code: 3, stdout: "", .. }
   })
 }
 

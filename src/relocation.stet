@@ -86,8 +86,8 @@ pub fn Relocation.carry_out(edit self, edit ledger: Ledger, collection: Collecti
   }
 }
 
-// This reads no file's contents, since the ledger is locked meanwhile.
-fn Relocation.recheck(edit self, ledger: Ledger, collection: Collection) {
+// Withdraws the links that no longer hold. It reads no contents, since the ledger may be locked.
+pub fn Relocation.recheck(edit self, ledger: Ledger, collection: Collection) {
   owners = Owners.of(ledger)
   for reference, edit item in @items {
     :linked(file) = item.outcome else continue

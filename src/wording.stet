@@ -3,7 +3,7 @@ import printf
 import time
 import ./ledger { Entry, Event, Link }
 import ./matching { Basis, Doubt }
-import ./relocation { Item, Obstacle, Outcome }
+import ./relocation { Item, Obstacle }
 import ./sighting { Sighting }
 
 // How a link stands at the moment of asking.
@@ -34,17 +34,17 @@ pub fn question(reference: Str, link: Link, state: State) -> Text {
   text
 }
 
-pub fn outcome_line(reference: Str, item: Item) -> Text {
+pub fn outcome_line(reference: Str, item: Item, linked_word: Str) -> Text {
   word = match item.outcome {
-    :linked(_) => "linked"
+    :linked(_) => linked_word
     :left(obstacle) => obstacle.name
   }
 
   "{reference}\t{word}\t{shown(item.counterpart)}"
 }
 
-pub fn outcome_counts(items: Map<Text, Item>) -> Text {
-  var text = "{items.count((_, item) => item.outcome is :linked(_))} linked"
+pub fn outcome_counts(items: Map<Text, Item>, linked_word: Str) -> Text {
+  var text = "{items.count((_, item) => item.outcome is :linked(_))} {linked_word}"
   for obstacle in Obstacle.all {
     text.add(", {items.count((_, item) => item.outcome == :left(obstacle))} {obstacle.name}")
   }
