@@ -17,8 +17,11 @@ class Museum:
         # Where there's no second disk, the annex is on the first.
         self.annex = new_folder("/dev/shm" if os.access("/dev/shm", os.W_OK) else ".")
         self.env = dict(os.environ, CATALOG_HOME=self.home)
+        self.list_folders(self.top, self.annex)
+
+    def list_folders(self, *folders):
         with open(f"{self.home}/folders.json", "w") as config:
-            json.dump({"folders": [self.top, self.annex]}, config)
+            json.dump({"folders": folders}, config)
 
     def start_watcher(self):
         pipes = dict(stdout=subprocess.DEVNULL, stderr=subprocess.PIPE)
@@ -31,9 +34,10 @@ class Museum:
         subprocess.run(command, shell=True, cwd=self.top, env=self.env, check=True)
         time.sleep(2)
 
-    def run(self, arguments, code=0):
+    def run(self, arguments, code=0, input=None):
         command = [program, *arguments.split()]
-        done = subprocess.run(command, cwd=self.top, env=self.env, capture_output=True, text=True)
+        streams = dict(input=input, capture_output=True, text=True)
+        done = subprocess.run(command, cwd=self.top, env=self.env, **streams)
         printed = done.stdout.replace(f"{self.top}/", "")
         assert done.returncode == code, (arguments, done.returncode, printed, done.stderr)
         return printed
