@@ -77,13 +77,20 @@ pub fn Owners.lead(self, file: Sighting, known: Sighting) -> Lead {
   claim result.is_anothers_file == is_anothers_file(file, known, @ledger)
   claim result.has_anothers_contents == has_anothers_contents(file, known, @ledger)
 
-  is_linked = @by_inode.get(file.stamp.identity.inode) is some(linked)
-    and linked.any(other => file.is_same_file(other))
   Lead {
     file,
-    is_anothers_file: is_linked and not file.is_same_file(known),
+    is_anothers_file: @is_taken(file, known),
     has_anothers_contents: @has_linked_twin(file) and not file.has_contents_of(known),
   }
+}
+
+// Whether some reference has `file`, and it isn't the `known` one.
+pub fn Owners.is_taken(self, file: Sighting, known: Sighting) -> Bool {
+  claim result == is_anothers_file(file, known, @ledger)
+
+  not file.is_same_file(known)
+    and @by_inode.get(file.stamp.identity.inode) is some(linked)
+    and linked.any(other => file.is_same_file(other))
 }
 
 // Whether a reference is tied to a different file with the same contents.

@@ -71,7 +71,7 @@ fn read(path: Str, collection: Collection) -> Outcome {
 }
 
 fn obstacle_to(file: Sighting, link: Link, owners: Owners) -> Obstacle? {
-  if owners.lead(file, link.file).is_anothers_file { return :taken }
+  if owners.is_taken(file, link.file) { return :taken }
   if not file.has_contents_of(link.file) { return :differs }
   if link.files().any(offer => not offer.has_contents_of(link.file)) { return :contested }
   none
