@@ -5,9 +5,9 @@ import system
 import tasks
 import ./collection { Collection }
 import ./examiner
-import ./ledger { Ledger, Link, Reference, keeps_history }
+import ./ledger { Ledger, Link, Reference, is_relocated_to, keeps_history }
 import ./names
-import ./relocation { Relocation, Route }
+import ./relocation { Relocation, Route, is_true_copy }
 import ./session
 import ./sighting { Sighting }
 import ./store { Store }
@@ -26,9 +26,13 @@ const clock_tick = 20ms
 spec fn has_link(ledger: Ledger, reference: Str, file: Sighting) -> Bool {
   ledger.links.get(reference) is some(link)
     and link.status is :found
-    and link.file.path == file.path
-    and link.file.stamp.identity.inode == file.stamp.identity.inode
-    and link.file.stamp.identity.born == file.stamp.identity.born
+    and shares_path_and_inode(link.file, file)
+}
+
+spec fn shares_path_and_inode(file: Sighting, other: Sighting) -> Bool {
+  file.path == other.path
+    and file.stamp.identity.inode == other.stamp.identity.inode
+    and file.stamp.identity.born == other.stamp.identity.born
 }
 
 // Whether the ledger that was last saved has the reference on the file that `path` leads to, and
@@ -71,6 +75,11 @@ pub fn Catalog.import_links(self, may_replace: Bool) {
   var first_files = Map<Text, Sighting>()
   while input.read_line() is some(line) {
     invariant every Catalog.read_row returned row { rows.has(row) }
+    invariant every row in rows {
+      if may_replace {
+        first_files.get(row.0) is some(first) and shares_path_and_inode(row.1, first)
+      }
+    }
 
     line_number += 1
     if line.is_empty() { continue }
@@ -164,6 +173,31 @@ fn is_same_at_same_path(file: Sighting, other: Sighting) -> Bool {
 
 // Links each reference below the folder `from` to the same path below `to`, if that's a true copy.
 pub fn Catalog.relocate(self, from: Str, to: Path, is_dry_run: Bool) -> u8 {
+  // Nothing is reported as linked until it's saved.
+  claim before report(reported, linked_word) {
+    if is_dry_run {
+      linked_word == "would link"
+    } else {
+      last Catalog.save_relocation returned saved and identical(reported, saved)
+    }
+  }
+
+  claim before Relocation.plan(route, _, _) {
+    last full_path_of(given) returned full
+      and given == from
+      and last Catalog.folder_at returned folder
+      and route == Route { from: full, to: folder }
+      and session.catch_up returned _
+  }
+
+  claim before Catalog.save_relocation(_, given) {
+    last Relocation.plan returned planned and identical(given, planned)
+  }
+
+  claim Catalog.save_relocation.calls.size <= if is_dry_run { 0 } else { 1 }
+  claim if succeeds { report called }
+  claim never uses Stdout except [report]
+
   route = Route { to: @folder_at(to), from: full_path_of(from) }
   session.catch_up(@collection, @store, none, _ => {})
   var relocation = Relocation.plan(route, @store.load(), @collection)
@@ -174,7 +208,7 @@ pub fn Catalog.relocate(self, from: Str, to: Path, is_dry_run: Bool) -> u8 {
   if is_dry_run {
     relocation.recheck(@store.load(), @collection)
   } else {
-    _ = @store.change((edit ledger) => relocation.carry_out(edit ledger, @collection))
+    relocation = @save_relocation(relocation)
 
     // The watcher hears first, since whatever reads the report may be slow, or stop halfway.
     _ = tasks.sleep(clock_tick)
@@ -183,6 +217,34 @@ pub fn Catalog.relocate(self, from: Str, to: Path, is_dry_run: Bool) -> u8 {
 
   report(relocation, if is_dry_run { "would link" } else { "linked" })
   if relocation.is_complete() { 0 } else { needs_attention }
+}
+
+spec fn has_carried_out(relocation: Relocation, earlier: Ledger, saved: Ledger) -> Bool {
+  (every reference, item in relocation.items {
+    if item.outcome is :linked(_) { earlier.links.has(reference) }
+  })
+    and every reference, link in earlier.links {
+      saved.links.get(reference) is some(later)
+        and if relocation.items.get(reference)?.outcome is some(:linked(file)) {
+          is_relocated_to(later, file) and is_true_copy(file, link.file, relocation.route)
+        } else {
+          later == link
+        }
+    }
+}
+
+fn Catalog.save_relocation(self, take relocation: Relocation) -> Relocation {
+  // It's all in one save, which changes no other link.
+  claim Store.change.calls.size <= 1
+  claim if succeeds {
+    last Store.load returned earlier
+      and last Store.change returned saved
+      and has_carried_out(result, earlier, saved)
+      and result.route == (old relocation).route
+  }
+
+  _ = @store.change((edit ledger) => relocation.carry_out(edit ledger, @collection))
+  relocation
 }
 
 fn Catalog.folder_at(self, path: Path) -> Text {

@@ -84,8 +84,21 @@ pub fn Ledger.confirm(edit self, reference: Reference, file: Sighting, now: Mome
   link.note(event, now)
 }
 
+pub spec fn is_relocated_to(link: Link, file: Sighting) -> Bool {
+  link.file == file
+    and link.status is :found
+    and link.history.last() is some(entry)
+    and entry.event is :relocated
+    and entry.path == file.path
+}
+
 // Records her word that the reference's folder has been copied, and that `file` is its copy there.
 pub fn Ledger.relocate(edit self, reference: Str, file: Sighting, now: Moment) {
+  claim @links.get(reference) is some(link) and is_relocated_to(link, file)
+  claim every other: Text {
+    other == reference or @links.get(other) == (old @links).get(other)
+  }
+
   edit link = @links.get(reference) else panic("only a linked reference is relocated")
   link.file = file
   link.status = :found

@@ -46,6 +46,7 @@ claim before commands.Catalog.confirm(_, _, _) { Store.change returned _ }
 
 // Only she confirms a link, and only Store.change saves one. The other save is of a request.
 claim never uses ledger.Ledger.confirm except [Catalog.link, Catalog.import_links, Catalog.choose]
+claim never uses ledger.Ledger.relocate except [Catalog.save_relocation]
 claim never uses io.save except [Store.change, session.ask_or_take_over]
 claim never uses files except [files.read, io.make_folders, io.lock, io.save, io.remove]
 
