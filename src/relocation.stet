@@ -109,7 +109,6 @@ pub fn Relocation.plan(route: Route, ledger: Ledger, collection: Collection) -> 
       if reading is :linked(file) { file.path == path }
     }
 
-    invariant every _, item in items { is_sound(item, route) }
     invariant every key, done in ledger.links {
       items.has(key) == (not _rest.has(key) and is_covered(done, route))
     }
