@@ -83,6 +83,7 @@ Relocating a folder
 - An old file that's deleted or moved during the run has changed. One that goes out of reach hasn't.
   For a reference in doubt, the old file is whatever is at its recorded path, and any offered file
   that is the original or has its place.
+- A `link` that changes nothing doesn't count as relinking.
 - A reference is `taken` or `contested` if that's so when the run starts or when it saves.
 
 Importing

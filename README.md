@@ -26,25 +26,73 @@ folders.json that lists the collection's folders by their full paths.
 | `list` | Prints every reference, its state and its last certain path |
 | `review` | Prints the doubtful and missing references, with the files that each may be |
 | `choose REF FILE` | Settles a doubt with one of those files |
+| `relocate FROM TO` | Takes the references below a folder to its copy, checking every file. `--dry-run` links nothing |
 | `retire REF` | Stops following a reference, and keeps its history |
 | `scan` | Checks every link now |
 | `watch` | Follows changes until it's stopped, and prints them. Restart it if folders.json changes |
 
 Every command works with or without the watcher, but with it there are far fewer questions. The
 exit code is 1 for a failure, 2 for a wrong command line or setup, and 3 if `where`, `review` or
-`scan` finds a reference with no certain place. The links are all in `saved/ledger` under
-CATALOG_HOME, which is the file to back up. NOTES.md says when a file is followed and when the
-registrar is asked. A question closes by itself only when the file is back unchanged at its path.
+`scan` finds a reference with no certain place, or `relocate` leaves one behind. The links are all
+in `saved/ledger` under CATALOG_HOME, which is the file to back up. NOTES.md says when a file is
+followed and when the registrar is asked. A question closes by itself only when the file is back
+unchanged at its path.
 
 With 100,000 references among 200,000 small files, `where` takes 0.1 s for a file that's in place,
-`choose` 1 s, a check of all of them 4 s, and following or asking about all of them at once 10 s, in
-about 500 MB. A new or edited file is read in full.
+`choose` 1 s, a check of all of them 4 s, and following, asking about or relocating all of them at
+once 10 s, in about 500 MB. A new or edited file is read in full.
 
 ## Copies
 If a reference's file is gone and a copy is found in another place, the registrar is asked, whatever
 the copy's name, times or disk, and whether or not the watcher ran. `review` offers the copy, and
-`choose` takes it. **So a move between disks is a question too,** for each file that was moved. The
-same contents in the file's own place count as a restore, unless she has been asked already.
+`choose` takes it. **So a move between disks is a question too,** for each file that was moved, and
+`relocate` answers for a whole folder at once. The same contents in the file's own place count as a
+restore, unless she has been asked already.
+
+## Moving to a new server
+Say that /srv/photos is going to a server that's mounted at /mnt/vault.
+
+1. Copy the folder, with `rsync -aH /srv/photos/ /mnt/vault/photos/` or any other tool.
+2. Add /mnt/vault/photos to folders.json, and restart the watcher. Keep /srv/photos listed for now,
+   so that what staff have edited since the copy is noticed.
+3. If you like, see what would happen: `catalog relocate /srv/photos /mnt/vault/photos --dry-run`.
+   That takes as long as the real run, since every copy is read in full.
+4. Have staff change to the new folder, and run
+   `catalog relocate /srv/photos /mnt/vault/photos > outcomes.tsv`. The watcher and other commands
+   carry on meanwhile. All the links are saved together at the end, so if it's stopped, run it again.
+5. If it exits with 3, deal with the lines that don't say `linked`, as the table below suggests, and
+   run it again. It then covers only what's left. Copy just those files again, since staff may have
+   edited the others in their new place.
+6. For leftovers that you've looked at and want anyway, keep their lines in outcomes.tsv, delete the
+   rest, and run `cut -f 1,3 outcomes.tsv | catalog import --replace`. That links them all or none,
+   and giving one reference two different paths is a bad line.
+7. Check that `catalog list` shows only retired references below /srv/photos. Take it off
+   folders.json, restart the watcher, and remove the folder. Files that no reference has weren't
+   checked.
+
+If the old folder is already gone, unlisted or out of reach, its files' last records stand, and the
+same command works. So if the tracker is moving too, run `catalog scan` before you copy CATALOG_HOME,
+and list just the new folder on the new machine.
+
+`relocate` first checks every link, as `scan` does. It then covers each reference below FROM that
+isn't retired, or if TO is FROM or inside it, already found below TO. A reference's *counterpart* is
+the same path below TO. It prints the reference, the first of these outcomes that applies, and the
+counterpart's path, with tabs between. The counts go to standard error.
+
+| Outcome | What it means | What to do |
+|-|-|-|
+| `absent` | No regular file is there. Symbolic links below TO aren't followed | Copy the file |
+| `unreadable` | The counterpart can't be read | Mend its permissions, or copy it again |
+| `taken` | Another reference has that file, or one with a different file would go there too | Retire or relink the other, or undo the hard link |
+| `differs` | The counterpart doesn't have the recorded contents | Copy the file again, or see step 6 |
+| `contested` | `review` offers a file with other contents, which may be a later version | Answer with `choose` |
+| `unsettled` | It would be linked, but it was relinked or retired during the run, or one of its two files changed | Run it again |
+| `linked` | The reference is on its counterpart, and any question is closed. A dry run says `would link` | |
+
+TO has to be a folder in the collection, on any disk, and may be a backup folder. FROM is compared
+with the paths that `list` prints, by whole folder names, without resolving symbolic links. It exits
+with 1 and links nothing if TO won't do, or no reference is covered. Once a reference has been
+relocated, releases from before `relocate` can't read the ledger.
 
 ## Backup folders and the trash
 A folder below a listed one is *set aside* if its name, in any letter case:
@@ -79,6 +127,9 @@ an unwatched save and a rename, that's the old version.
 
 An unwatched edit that keeps the size, the time and the sampled blocks isn't noticed. Those are the
 first, middle and last 4 KB.
+
+`relocate` looks at each old file and counterpart once more, and then saves. With many references
+that takes a few seconds, and it misses an edit that's made to an old file in between.
 
 The watcher and the commands must run under one account.
 
@@ -135,6 +186,17 @@ listed one.
 unless they shared it already, or on one that has taken on another's contents. Retired references
 and empty contents don't count, and nor does a file that comes back to close its own question.
 
+**Relocating.** Working out FROM and TO, reading the files, noticing that one has changed since, and
+printing the lines are only tested. So is that a reference with nothing in its way does get linked.
+- It covers just the references that are described above, after a check of the links has run.
+- It puts a reference only on its own counterpart, and only if that has the recorded size and
+  SHA-256 of its whole contents. The history then ends with that path and the relocation.
+- It links none that's retired, contested or on a different record when it saves, and takes no file
+  that the ledger gives to another, unless they share it. References that go to one file had the
+  same inode and birth time.
+- The links are made in one durable save, which leaves every other link as it was, and comes before
+  anything is reported. A dry run never makes that save.
+
 **The watcher's trails,** for any events. Turning inotify's records into events, starting a trail,
 and waiting for files to settle are only tested.
 - A trail that the watcher vouches for stays with the same file, or goes to a new one by a save or a
@@ -167,13 +229,15 @@ and waiting for files to settle are only tested.
 
 ## What's only tested
 - src/main.tests runs the program on a simulated machine. It tries a kill, a power cut and a failing
-  disk at each step of `link`, `choose` and `scan`, runs commands at the same time, and takes away
-  permission to read files, folders and the ledger. It leaves strays in `saved/requests`, and removes
-  that folder under the watcher. It compares random renames and saves, watched and not, with a model
-  that allows only the wrong files that Limits lists.
+  disk at each step of `link`, `choose`, `scan`, `import --replace` and `relocate`, runs commands at
+  the same time, and takes away permission to read files, folders and the ledger. It changes links
+  and files in the middle of a `relocate`. It leaves strays in `saved/requests`, and removes that
+  folder under the watcher. It compares random renames and saves, watched and not, with a model that
+  allows only the wrong files that Limits lists.
 - test/run.sh uses a real disk, with a queue overflow and a killed watcher. test/copies.py makes
-  copies there, test/reports.py sets folders aside, test/permissions.sh shuts files and folders,
-  test/large.py is the large collection, and slow/staff.py reorganizes at random.
+  copies there, test/reports.py sets folders aside, test/relocations.py relocates them, and
+  test/permissions.sh shuts files and folders. test/large.py is the large collection,
+  test/large_relocation.py times and kills a large `relocate`, and slow/staff.py reorganizes at random.
 
 At run time, the ledger's checksum is checked on every read, and writing anywhere but `saved/` is
 refused.
