@@ -20,6 +20,10 @@ None.
     recorded contents. Every other reference stays as `scan` would leave it.
 13. A crash leaves all of a `relocate`'s links or none, and never loses one that was printed as
     `linked`.
+14. `pick` links only the file that `review` last printed with that number, however the offers have
+    changed since.
+15. A `pick` that has printed its line survives any crash. One that's refused links nothing, and
+    leaves the question open.
 
 README.md gives the limits of rules 1, 4 and 8, and the folders that rule 10 means. Rules 4, 6 and 9
 give way to rule 10, which makes no other move or save a question. Rule 9 also gives way where a
@@ -64,6 +68,15 @@ Asking
 - What happens below a folder that the watcher couldn't list counts as unwatched, until about a
   second after the folder can be read.
 - While a listed folder is out of reach, a link that's under none of the others is left as it is.
+
+Answering by number
+- A question has no numbers until `review` has printed it. One that closes and is asked again needs
+  another `review`.
+- `pick` refuses a file that has been moved, removed or replaced since that `review`, or is no longer
+  offered. As with `choose`, one that was edited in place is still that file, given a birth time.
+- Unlike `choose`, a `pick` that's repeated exits with 1, since the reference isn't in doubt.
+- `N` is digits alone, and may begin with zeros. However large it is, it's not a wrong command line.
+- If `review` can't save its numbers, it says so and prints the offers without them.
 
 Timing
 - Nothing is decided until a file has been left alone for a second, or 10 while it has a backup's
