@@ -562,8 +562,8 @@ test "the registrar chooses between two copies" with scenarios {
     expect review.stdout.lines().map(line => copy line.cut_text(", modified").0) == [
       "R is in doubt: the file is gone, and its contents are found elsewhere",
       "  was     /here/reports/vase.txt (7 bytes",
-      "  may be  /here/reports/one.txt (an identical copy, 7 bytes",
-      "  may be  /here/reports/two.txt (an identical copy, 7 bytes",
+      "  may be  [1] /here/reports/one.txt (an identical copy, 7 bytes",
+      "  may be  [2] /here/reports/two.txt (an identical copy, 7 bytes",
     ]
 
     expect run_command("choose R photos/pottery/urn.jpg").exit_code == 1
@@ -872,7 +872,7 @@ test "however a file gets into the trash, she's asked and can choose it" with sc
       "replaced" => {
         act(() => io.make_folders("photos/pottery"))
         write(was, "another vase")
-        expect run_command("review").stdout.contains("may be  /here/{was} (")
+        expect run_command("review").stdout.contains("may be  [1] /here/{was} (")
       }
       else => {}
     }

@@ -27,8 +27,9 @@ pub fn question(reference: Str, link: Link, state: State) -> Text {
   was = "  was     {shown(link.file.path)} ({details(link.file)})"
   :in_doubt(doubt, candidates) = link.status else return "{reference} {state.phrase}\n{was}"
   var text = "{reference} {state.phrase}: {doubt_text(doubt)}\n{was}"
-  for file in candidates {
-    text.add("\n  may be  {shown(file.path)} ({likeness(file, link.file)}, {details(file)})")
+  for at, file in candidates {
+    text.add("\n  may be  [{at + 1}] ")
+    text.add("{shown(file.path)} ({likeness(file, link.file)}, {details(file)})")
   }
 
   text

@@ -24,7 +24,7 @@ class Photos(Museum):
         assert self.run("where 1921.4", code=3) == ""
         assert self.run("list") == "1921.4\tin doubt\tphotos/vase.jpg\n"
         review = self.run("review", code=3)
-        assert re.findall(r"may be  (.*) \((.*?),", review) == list(offers), review
+        assert re.findall(r"may be  \[\d+\] (.*) \((.*?),", review) == list(offers), review
 
     def wait_for_question(self):
         """Lets the watcher decide before the next step, however slow the machine is."""

@@ -46,7 +46,7 @@ expect_all_at("west")
 print("It's copied and taken away, as in a move to another disk.")
 shutil.copytree(f"{top}/west", f"{top}/north")
 os.rename(f"{top}/west", "away")
-offers = re.findall(r"may be  (.*) \(an identical copy", run("review", code=3))
+offers = re.findall(r"may be  \[1\] (.*) \(an identical copy", run("review", code=3))
 assert offers == [path("north", n) for n in range(count)], offers[:3]
 assert run("where", "R7", code=3) == ""
 
@@ -58,7 +58,7 @@ print("They become a backup, and the copies take their place.")
 os.rename(f"{top}/west", f"{top}/west.bak")
 os.rename(f"{top}/north", f"{top}/west")
 run("scan", code=3)
-offers = re.findall(r"may be  (.*) \(", run("review", code=3))
+offers = re.findall(r"may be  \[[12]\] (.*) \(", run("review", code=3))
 assert offers == [path(wing, n) for n in range(count) for wing in ["west.bak", "west"]], offers[:3]
 
 print("The copies are deleted, and the backup gets its name back.")

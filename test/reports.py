@@ -31,7 +31,7 @@ class Reports(Museum):
         assert f"{reference}\tin doubt\t{was}" in self.run("list").splitlines()
         review = self.run("review", code=3)
         reason, lines = re.search(f"{reference} is in doubt: (.*)\n((?:  .*\n)*)", review).groups()
-        assert re.findall(r"may be  (.*) \(", lines) == list(offers), review
+        assert re.findall(r"may be  \[\d+\] (.*) \(", lines) == list(offers), review
         return reason
 
 
