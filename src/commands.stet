@@ -7,6 +7,7 @@ import ./collection { Collection }
 import ./examiner
 import ./ledger { Ledger, Link, Reference, is_relocated_to, keeps_history }
 import ./names
+import ./numbering { Numbering }
 import ./relocation { Relocation, Route, is_true_copy }
 import ./session
 import ./sighting { Sighting }
@@ -352,15 +353,30 @@ pub fn Catalog.list(self) {
 
 // Prints each reference that has no certain place, with the files to choose from.
 pub fn Catalog.review(self) -> u8 {
+  links = @up_to_date_links()
+  is_numbered = @number_offers(links)
   var exit_code: u8 = 0
-  for reference, link in @up_to_date_links() {
+  for reference, link in links {
     state = @state_of(link)
     if not state.needs_attention { continue }
-    Console.print(wording.question(reference, link, state))
+    Console.print(wording.question(reference, link, state, is_numbered))
     exit_code = needs_attention
   }
 
   exit_code
+}
+
+// Returns whether the numbers may be printed. One that wasn't saved would be taken for the same
+// number in an earlier review.
+fn Catalog.number_offers(self, links: Map<Text, Link>) -> Bool {
+  numbering = Numbering.of(links)
+  if numbering.questions.is_empty() { return true }
+  @store.save_numbering(numbering) catch e {
+    Log.line("catalog: the offers have no numbers, since those couldn't be saved: {e}")
+    return false
+  }
+
+  true
 }
 
 fn Catalog.up_to_date_links(self) -> Map<Text, Link> {

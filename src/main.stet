@@ -44,10 +44,11 @@ Command is cli.Cli { locate as "where", import_links as "import" }
 // The registrar is never told that a link is made until the ledger has been saved.
 claim before commands.Catalog.confirm(_, _, _) { Store.change returned _ }
 
-// Only she confirms a link, and only Store.change saves one. The other save is of a request.
+// Only she confirms a link, and only Store.change saves one. The other saves are of a request,
+// and of review's numbers.
 claim never uses ledger.Ledger.confirm except [Catalog.link, Catalog.import_links, Catalog.choose]
 claim never uses ledger.Ledger.relocate except [Catalog.save_relocation]
-claim never uses io.save except [Store.change, session.ask_or_take_over]
+claim never uses io.save except [Store.change, Store.save_numbering, session.ask_or_take_over]
 claim never uses files except [files.read, io.make_folders, io.lock, io.save, io.remove]
 
 data Config is Json { folders: Folders }

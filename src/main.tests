@@ -433,7 +433,7 @@ test "a watcher with a full disk keeps what it has seen until it can be saved" w
     link_all()
     watcher = start_watcher()
     save("reports/vase.txt", "mended")
-    main_host().edit_disk(disk => disk.free_bytes = 0)
+    fill_disk()
     wait(5s)
     expect watcher.stderr().contains("the ledger wasn't saved")
     main_host().edit_disk(disk => disk.free_bytes = 1_000_000)
@@ -570,6 +570,28 @@ test "the registrar chooses between two copies" with scenarios {
     _ = run_ok("choose R reports/two.txt")
     expect place_of("R") == "reports/two.txt" and events_of("R").last() == "chosen by the registrar"
     expect run_ok("review") == "" and run_command("choose R reports/one.txt").exit_code == 1
+  })
+}
+
+fn fill_disk() { main_host().edit_disk(disk => disk.free_bytes = 0) }
+
+test "review still prints its questions if their numbers can't be saved" with scenarios {
+  with_museum(() => {
+    put_report_in_doubt()
+    numbered = run_command("review")
+    fill_disk()
+    review = run_command("review")
+    expect review.exit_code == 3 and numbered.stderr == ""
+    expect review.stdout == numbered.stdout.replace("[1] ", "").replace("[2] ", "")
+    expect review.stderr.starts_with("catalog: the offers have no numbers")
+  })
+}
+
+test "a review with no questions needs no room on the disk" with scenarios {
+  with_museum(() => {
+    link_all()
+    fill_disk()
+    expect run_ok("review") == ""
   })
 }
 

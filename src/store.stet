@@ -1,9 +1,11 @@
 // The ledger on disk: one file that's replaced whole, so a crash leaves the old one or the new.
+// The numbers that `review` gave are kept beside it, in the same way.
 import bytes
 import error
 import io
 import sha256
 import ./ledger { Ledger, keeps_history }
+import ./numbering { Numbering }
 
 pub data Store { folder: Path }
 
@@ -78,4 +80,11 @@ fn decode(saved: [u8]) -> Ledger? {
   body = try saved.slice(checksum_size, saved.size)
   if sha256.sha256(body) != saved[..checksum_size] { return none }
   bytes.try_decode<Ledger>(body)
+}
+
+fn Store.numbering_path(self) -> Path { "{@folder}/numbering" }
+
+// This has to be durable, or a power cut could bring back an earlier review's numbers.
+pub fn Store.save_numbering(self, numbering: Numbering) {
+  io.save(@numbering_path(), bytes.encode(numbering))
 }

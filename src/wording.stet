@@ -23,12 +23,13 @@ pub fn entry_line(entry: Entry) -> Text {
   "{time_text(entry.at)}\t{shown(entry.path)}\t{event_text(entry.event)}"
 }
 
-pub fn question(reference: Str, link: Link, state: State) -> Text {
+pub fn question(reference: Str, link: Link, state: State, is_numbered: Bool) -> Text {
   was = "  was     {shown(link.file.path)} ({details(link.file)})"
   :in_doubt(doubt, candidates) = link.status else return "{reference} {state.phrase}\n{was}"
   var text = "{reference} {state.phrase}: {doubt_text(doubt)}\n{was}"
   for at, file in candidates {
-    text.add("\n  may be  [{at + 1}] ")
+    text.add("\n  may be  ")
+    if is_numbered { text.add("[{at + 1}] ") }
     text.add("{shown(file.path)} ({likeness(file, link.file)}, {details(file)})")
   }
 

@@ -1,0 +1,24 @@
+// The files that `review` gave numbers to. A question's offers are kept up to date, so a place in
+// the ledger's list may have gone to another file by the time that the registrar answers.
+import bytes { Bytes }
+import ./ledger { Link }
+import ./sighting { Sighting }
+
+pub data Numbering { questions: Map<Text, Question> = Map() }
+
+// A history grows when a question opens or closes, and not in between. So its size tells this
+// question from a later one about the same reference.
+pub data Question { history_size: Int, offers: List<Sighting> }
+
+pub Numbering is Bytes { is_saved = true }
+
+pub fn Numbering.of(links: Map<Text, Link>) -> Numbering {
+  var questions = Map<Text, Question>()
+  for reference, link in links {
+    if link.status is :in_doubt(_, offers) {
+      questions[reference] = Question { history_size: link.history.size, offers }
+    }
+  }
+
+  Numbering { questions }
+}
