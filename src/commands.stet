@@ -7,7 +7,7 @@ import ./collection { Collection }
 import ./examiner
 import ./ledger { Ledger, Link, Reference, is_relocated_to, keeps_history }
 import ./names
-import ./numbering { Numbering }
+import ./numbering { Numbering, OfferNumber }
 import ./relocation { Relocation, Route, is_true_copy }
 import ./session
 import ./sighting { Sighting }
@@ -143,7 +143,6 @@ fn tie(edit ledger: Ledger, reference: Reference, file: Sighting, may_replace: B
   ledger.confirm(reference, file, Clock.now())
 }
 
-// The choice is by path and not by number, so that it can't come to mean another candidate.
 pub fn Catalog.choose(self, reference: Reference, path: Path) {
   claim before Catalog.confirm(_, _, _) { is_saved(reference, path) }
   claim if succeeds { Catalog.confirm called }
@@ -153,8 +152,8 @@ pub fn Catalog.choose(self, reference: Reference, path: Path) {
   _ = @store.change((edit ledger) => {
     link = link_in(ledger, reference)
     if is_tied_to(link, file) { return }
-    :in_doubt(_, candidates) = link.status else fail error.other("{reference} isn't in doubt")
-    if not candidates.any(offered => offered.path == file.path and file.is_same_file(offered)) {
+    if link.doubt() is none { fail error.other("{reference} isn't in doubt") }
+    if not is_on_offer(file, link) {
       fail error.other("{file.path} wasn't offered; review again, or use link --replace")
     }
 
@@ -162,6 +161,30 @@ pub fn Catalog.choose(self, reference: Reference, path: Path) {
   })
 
   @confirm(reference, "{reference}\t{wording.shown(file.path)}")
+}
+
+// The number means the file that `review` last printed it for, whatever the offers' order is now.
+pub fn Catalog.pick(self, reference: Reference, number: OfferNumber) {
+  asked = link_in(@store.load(), reference)
+  numbering = @store.load_numbering()
+  path = numbering.offer(reference, asked, number).path
+  file = (@collection.open(path) else fail error.other("{path} is gone; review again")).read()
+  _ = @store.change((edit ledger) => {
+    // The question may have been answered while the file was being read.
+    link = link_in(ledger, reference)
+    offer = numbering.offer(reference, link, number)
+    if not (file.is_same_file(offer) and is_on_offer(file, link)) {
+      fail error.other("offer {number} has changed since the last review; review again")
+    }
+
+    ledger.confirm(reference, file, Clock.now())
+  })
+
+  @confirm(reference, "{reference}\t{wording.shown(file.path)}")
+}
+
+fn is_on_offer(file: Sighting, link: Link) -> Bool {
+  link.status is :in_doubt(_, offers) and offers.any(offer => is_same_at_same_path(file, offer))
 }
 
 fn is_tied_to(link: Link, file: Sighting) -> Bool {

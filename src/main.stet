@@ -10,6 +10,7 @@ import settings
 import ./collection { Collection }
 import ./commands { Catalog }
 import ./ledger { Reference }
+import ./numbering { OfferNumber }
 import ./session
 import ./store { Store }
 
@@ -25,6 +26,7 @@ type Command =
   | list  // print every reference, its state and its path
   | review  // print the doubtful and missing ones
   | choose(reference: Reference, file: cli.File)  // settle a doubt
+  | pick(reference: Reference, n: OfferNumber)  // settle it with a number from review
   | relocate(from: cli.File, to: cli.File, Relocate)  // take a folder's references to its copy
   | retire(reference: Reference)  // stop following a reference
   | scan  // check every link now
@@ -46,7 +48,13 @@ claim before commands.Catalog.confirm(_, _, _) { Store.change returned _ }
 
 // Only she confirms a link, and only Store.change saves one. The other saves are of a request,
 // and of review's numbers.
-claim never uses ledger.Ledger.confirm except [Catalog.link, Catalog.import_links, Catalog.choose]
+claim never uses ledger.Ledger.confirm except [
+  Catalog.link,
+  Catalog.import_links,
+  Catalog.choose,
+  Catalog.pick,
+]
+
 claim never uses ledger.Ledger.relocate except [Catalog.save_relocation]
 claim never uses io.save except [Store.change, Store.save_numbering, session.ask_or_take_over]
 claim never uses files except [files.read, io.make_folders, io.lock, io.save, io.remove]
@@ -79,6 +87,7 @@ fn run(command: Command, catalog: Catalog) -> u8 {
     :list => catalog.list()
     :review => return catalog.review()
     :choose(reference, file) => catalog.choose(reference, file.path())
+    :pick(reference, number) => catalog.pick(reference, number)
     :relocate(from, to, options) => return catalog.relocate(from.text(), to.path(), options.dry_run)
     :retire(reference) => catalog.retire(reference)
     :scan => return catalog.scan()

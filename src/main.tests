@@ -607,6 +607,94 @@ test "a question waits for her, and its candidates are followed meanwhile" with 
   })
 }
 
+// Has review give the numbers 1 and 2 to reports/one.txt and reports/two.txt.
+fn review_report() {
+  put_report_in_doubt()
+  expect run_command("review").exit_code == 3
+}
+
+// Returns the reason that's given.
+fn refusal_of(arguments: Str) -> Text {
+  history = events_of("R")
+  refused = run_command("pick {arguments}")
+  expect refused.exit_code == 1 and refused.stdout == "" and events_of("R") == history
+  refused.stderr.trim().trim_prefix("catalog: ").replace("\"", "")
+}
+
+test "the registrar picks a copy by its number, and it's followed from then on" with scenarios {
+  with_museum(() => {
+    _ = start_watcher()
+    review_report()
+    expect run_ok("pick R {each("2", "02")}") == "R\t/here/reports/two.txt\n"
+    expect events_of("R").last() == "chosen by the registrar"
+    save("reports/two.txt", "mended")
+    expect place_of("R") == "reports/two.txt" and run_ok("review") == ""
+    for number in 1..=2 { expect refusal_of("R {number}") == "R isn't in doubt" }
+  })
+}
+
+test "a pick with no question or no such offer is refused" with scenarios {
+  with_museum(() => {
+    review_report()
+    for number in ["", "0", "00", "-1", "+1", "1.0", "two", "''", "1 2"] {
+      expect run_command("pick R {number}") is CommandResult { exit_code: 2, stdout: "", .. }
+    }
+
+    for number in ["3", "99999999999999999999"] {
+      expect refusal_of("R {number}") == "R had no offer {number} in the last review"
+    }
+
+    expect refusal_of("Q 1") == "Q has never been linked"
+    expect refusal_of("V 1") == "V isn't in doubt"
+    expect run_command("choose R 2").exit_code == 1 and state_of("R") == "in doubt"
+    expect run_ok("pick R 1") == "R\t/here/reports/one.txt\n"
+  })
+}
+
+test "a number keeps its file when the offers change, until the next review" with scenarios {
+  with_museum(() => {
+    review_report()
+    if each(false, true) { _ = start_watcher() }
+    write("photos/new.txt", "cracked")
+    expect state_of("R") == "in doubt" and refusal_of("R 3").contains("no offer 3")
+    is_reviewed = each(false, true)
+    if is_reviewed { _ = run_command("review") }
+    _ = run_ok("pick R 2")
+    expect place_of("R") == if is_reviewed { "reports/one.txt" } else { "reports/two.txt" }
+  })
+}
+
+test "a number whose file has gone doesn't pass to another" with scenarios {
+  with_museum(() => {
+    review_report()
+    match each("removed", "moved", "replaced", "swapped") {
+      "removed" => move("reports/one.txt", "gone.txt")
+      "moved" => move("reports/one.txt", "reports/zero.txt")
+      "replaced" => save("reports/one.txt", "cracked")
+      else => act(() => { _ = io.swap("reports/one.txt", "reports/two.txt") })
+    }
+
+    if each(false, true) { _ = run_command("scan") }
+    expect refusal_of("R 1").ends_with("review again") and state_of("R") == "in doubt"
+    _ = run_command("review")
+    _ = run_ok("pick R 1")
+  })
+}
+
+test "a question has no numbers until it's reviewed, whatever an earlier one had" with scenarios {
+  with_museum(() => {
+    put_report_in_doubt()
+    if each(false, true) {
+      _ = run_command("review")
+      _ = run_ok("pick R 1")
+      move("reports/one.txt", "gone.txt")
+      expect state_of("R") == "in doubt"
+    }
+
+    expect refusal_of("R 2") == "the offers for R have no numbers yet; run review"
+  })
+}
+
 // Saves a move that only an earlier release would have followed.
 fn record_move(reference: Str, path: Str, basis: matching.Basis) {
   opened = Collection.new(["/here/photos"]).open(path) else panic("the file has been put there")

@@ -88,3 +88,9 @@ fn Store.numbering_path(self) -> Path { "{@folder}/numbering" }
 pub fn Store.save_numbering(self, numbering: Numbering) {
   io.save(@numbering_path(), bytes.encode(numbering))
 }
+
+pub fn Store.load_numbering(self) -> Numbering {
+  saved = io.read(@numbering_path()) catch io.Error { reason: :missing, .. } { return Numbering {} }
+
+  bytes.try_decode<Numbering>(saved) else fail error.other("the numbers are damaged; review again")
+}
