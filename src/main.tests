@@ -695,6 +695,61 @@ test "a question has no numbers until it's reviewed, whatever an earlier one had
   })
 }
 
+test "a crash loses no pick" with scenarios {
+  with_museum(() => {
+    review_report()
+    check_all_or_nothing("pick R 2", reads: ["list"])
+  })
+}
+
+test "a pick and another answer at once act as if one came after the other" with scenarios {
+  set_time_limit(120s)
+  with_museum(() => {
+    review_report()
+    other = each("pick R 1", "choose R reports/one.txt", "retire R", "link W reports/two.txt")
+    check_concurrent("pick R 2", other, reads: ["list"])
+  })
+}
+
+test "a pick is refused if its question is asked anew while it reads the file" with scenarios {
+  with_museum(() => {
+    review_report()
+    expect main_host().edit_disk(disk => disk.stall("reports/two.txt"))
+    picker = start_command("pick R 2")
+    wait(1s)
+    picker.signal(:stop)
+    _ = main_host().edit_disk(disk => disk.stall(none))
+    _ = run_ok("pick R 1")
+    move("reports/one.txt", "gone.txt")
+    expect run_command("review").stdout.contains("[1] /here/reports/two.txt")
+    picker.signal(:cont)
+    expect picker.wait_for_exit(10s) == 1 and picker.stdout() == "" and state_of("R") == "in doubt"
+  })
+}
+
+test "a review that can't save its numbers leaves the last ones standing" with scenarios {
+  with_museum(() => {
+    review_report()
+    write("photos/new.txt", "cracked")
+    _ = run_command("scan")
+    fill_disk()
+    expect run_command("review").stdout.contains("may be  /here/photos/new.txt")
+    expect refusal_of("R 2").contains("ledger")
+    main_host().edit_disk(disk => disk.free_bytes = 1_000_000)
+    expect run_ok("pick R 2") == "R\t/here/reports/two.txt\n"
+  })
+}
+
+test "damaged numbers are refused, and the next review replaces them" with scenarios {
+  with_museum(() => {
+    review_report()
+    write("home/saved/numbering", each("", "a note"))
+    expect refusal_of("R 2") == "the numbers are damaged; review again"
+    _ = run_command("review")
+    expect run_ok("pick R 2") == "R\t/here/reports/two.txt\n"
+  })
+}
+
 // Saves a move that only an earlier release would have followed.
 fn record_move(reference: Str, path: Str, basis: matching.Basis) {
   opened = Collection.new(["/here/photos"]).open(path) else panic("the file has been put there")

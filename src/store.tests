@@ -1,4 +1,5 @@
 import system { FakeDisk }
+import ./numbering { Question }
 import ./samples { file }
 
 with Fs, Disk, FileInfo, FileControl = FakeDisk.new()
@@ -23,4 +24,15 @@ test "a damaged ledger is reported, and is never saved over" (position: u16, is_
   Fs.files["saved/ledger"] = damaged
   expect link_vase(store) fails error.Error { .. }
   expect Fs.files["saved/ledger"] == damaged
+}
+
+test "a power cut doesn't bring back an earlier review's numbers" {
+  store = Store.open("saved")
+  for path in ["/c/a", "/c/b"] {
+    question = Question { history_size: 2, offers: [file(path, 7, "vase")] }
+    store.save_numbering(Numbering { questions: Map.of_pairs([("1", question)]) })
+  }
+
+  Disk.restart(each(0..10))
+  expect store.load_numbering().questions["1"].offers == [file("/c/b", 7, "vase")]
 }
