@@ -1,0 +1,150 @@
+#!/usr/bin/env python3
+# Answering questions by number, on a real disk.
+import os, re, shutil, subprocess, time
+from museum import Museum, play_all, program
+
+
+class Copies(Museum):
+    """A is linked to r/a.txt, which has copies in x and y, and B to r/b.txt, with one in x."""
+
+    def __init__(self, cleanup, is_watched):
+        super().__init__(cleanup)
+        self.list_folders(self.top)
+        self.step("mkdir r x y; echo cracked > r/a.txt; echo faded > r/b.txt")
+        if is_watched:
+            self.start_watcher()
+        self.run("link A r/a.txt")
+        self.run("link B r/b.txt")
+        self.step("cp r/a.txt r/b.txt x; cp r/a.txt y")
+
+    def remove_originals(self):
+        self.step("rm r/*")
+
+    def review(self):
+        """Returns each reference's offers, having checked that they're numbered from 1."""
+        offers = {}
+        for name, lines in re.findall(r"(\w+) is .*\n((?:  .*\n)*)", self.run("review", code=3)):
+            numbered = re.findall(r"  may be  \[(\d+)\] (.*) \(", lines)
+            assert [int(n) for n, _ in numbered] == list(range(1, lines.count("may be") + 1)), lines
+            offers[name] = [path for _, path in numbered]
+        return offers
+
+    def expect_at(self, reference, path):
+        assert self.run(f"where {reference}") == f"{path}\n"
+
+    def expect_pick(self, reference, number, path):
+        assert self.run(f"pick {reference} {number}") == f"{reference}\t{path}\n"
+        self.expect_at(reference, path)
+        assert self.run(f"history {reference}").endswith(f"\t{path}\tchosen by the registrar\n")
+
+    def expect_refusal(self, arguments, code=1):
+        histories = [self.run(f"history {reference}") for reference in "AB"]
+        assert self.run(f"pick {arguments}", code) == ""
+        assert [self.run(f"history {reference}") for reference in "AB"] == histories
+
+
+def one_review_serves_for_every_question(museum):
+    museum.remove_originals()
+    assert museum.review() == {"A": ["x/a.txt", "y/a.txt"], "B": ["x/b.txt"]}
+    museum.expect_pick("A", 2, "y/a.txt")
+    museum.expect_pick("B", 1, "x/b.txt")
+    assert museum.run("review") == ""
+
+
+def picked_file_is_followed(museum):
+    museum.remove_originals()
+    museum.review()
+    museum.expect_pick("A", 1, "x/a.txt")
+    museum.step("sed -i.bak s/cracked/mended/ x/a.txt")
+    museum.step("mv x z")
+    museum.expect_at("A", "z/a.txt")
+    museum.expect_refusal("A 2")
+    museum.expect_at("A", "z/a.txt")
+
+
+def wrong_picks_change_nothing(museum):
+    museum.remove_originals()
+    museum.review()
+    for arguments in ["A 3", "B 2", "Q 1"]:
+        museum.expect_refusal(arguments)
+    for arguments in ["A 0", "A two", "A"]:
+        museum.expect_refusal(arguments, code=2)
+    museum.expect_pick("A", 1, "x/a.txt")
+
+
+def there_are_twelve_offers(museum):
+    museum.step("for n in $(seq -w 11); do cp r/b.txt y/b$n.txt; done")
+    museum.remove_originals()
+    assert museum.review()["B"] == ["x/b.txt"] + [f"y/b{n:02}.txt" for n in range(1, 12)]
+    museum.expect_pick("B", 12, "y/b11.txt")
+
+
+def offers_name_isnt_utf8(museum):
+    path = os.fsdecode(b"x/b\xe9.txt")
+    museum.step(f"mv x/b.txt {path}")
+    museum.remove_originals()
+    [shown] = museum.review()["B"]
+    assert museum.run("pick B 1") == f"B\t{shown}\n"
+    printed = subprocess.check_output([program, "where", "B"], env=museum.env)
+    assert printed == os.fsencode(f"{museum.top}/{path}\n")
+
+
+def another_file_has_the_old_name(museum):
+    museum.step("rm r/*; echo mended > r/a.txt")
+    assert museum.review()["A"] == ["r/a.txt", "x/a.txt", "y/a.txt"]
+    museum.expect_pick("A", 1, "r/a.txt")
+
+
+def reference_is_missing_or_retired(museum):
+    museum.step("echo chipped > r/c.txt")
+    museum.run("link C r/c.txt")
+    museum.remove_originals()
+    assert museum.review()["C"] == [] and "C is missing\n" in museum.run("review", code=3)
+    museum.expect_refusal("C 1")
+    museum.run("retire B")
+    museum.expect_refusal("B 1")
+
+
+def pick_is_killed(museum):
+    museum.remove_originals()
+    museum.review()
+    ledger = f"{museum.home}/saved/ledger"
+    shutil.copy(ledger, museum.outside)
+    for delay in [0, 0.001, 0.002, 0.004, 0.008, 0.016, 0.032, None]:
+        streams = dict(stdout=subprocess.PIPE, bufsize=0)
+        with subprocess.Popen([program, "pick", "A", "2"], env=museum.env, **streams) as picker:
+            printed = picker.stdout.readline() if delay is None else time.sleep(delay)
+            picker.kill()
+            printed = printed or picker.stdout.read()
+        assert printed or delay is not None
+        line = museum.run("list").splitlines()[0]
+        assert line == "A\tfound\ty/a.txt" or (line == "A\tin doubt\tr/a.txt" and not printed), line
+        shutil.copy(f"{museum.outside}/ledger", f"{museum.home}/restored")
+        os.rename(f"{museum.home}/restored", ledger)
+
+
+def offers_change_after_the_review(museum):
+    museum.remove_originals()
+    museum.review()
+    museum.step("cp x/a.txt x/0.txt; cp x/b.txt y; rm x/b.txt")
+    museum.run("scan", code=3)
+    museum.expect_pick("A", 2, "y/a.txt")
+    museum.expect_refusal("B 1")
+    assert museum.review() == {"B": ["y/b.txt"]}
+    museum.expect_pick("B", 1, "y/b.txt")
+
+
+def offers_are_replaced_or_edited_after_the_review(museum):
+    museum.remove_originals()
+    museum.review()
+    museum.step("rm x/a.txt; cp y/a.txt x; echo mended >> x/b.txt")
+    museum.run("scan", code=3)
+    museum.expect_refusal("A 1")
+    museum.expect_pick("B", 1, "x/b.txt")
+
+
+cases = [one_review_serves_for_every_question, picked_file_is_followed, wrong_picks_change_nothing]
+cases += [there_are_twelve_offers, offers_name_isnt_utf8, another_file_has_the_old_name]
+cases += [reference_is_missing_or_retired, pick_is_killed, offers_change_after_the_review]
+cases += [offers_are_replaced_or_edited_after_the_review]
+play_all(Copies, cases, cases)
