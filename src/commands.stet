@@ -165,22 +165,28 @@ pub fn Catalog.choose(self, reference: Reference, path: Path) {
 
 // The number means the file that `review` last printed it for, whatever the offers' order is now.
 pub fn Catalog.pick(self, reference: Reference, number: OfferNumber) {
-  asked = link_in(@store.load(), reference)
-  numbering = @store.load_numbering()
-  path = numbering.offer(reference, asked, number).path
-  file = (@collection.open(path) else fail error.other("{path} is gone; review again")).read()
-  _ = @store.change((edit ledger) => {
-    // The question may have been answered while the file was being read.
+  question = copy @store.load_numbering().questions.get(reference)
+  offer = question?.offer(number)
+
+  // The file is read before the ledger is locked, and the ledger has the first say in a refusal.
+  found = if offer is some(shown) { @collection.open(shown.path)?.read() } else { none }
+  saved = @store.change((edit ledger) => {
     link = link_in(ledger, reference)
-    offer = numbering.offer(reference, link, number)
-    if not (file.is_same_file(offer) and is_on_offer(file, link)) {
+    if link.doubt() is none { fail error.other("{reference} isn't in doubt") }
+    if question?.history_size != link.history.size {
+      fail error.other("the offers for {reference} have no numbers yet; run review")
+    }
+
+    shown = offer else fail error.other("{reference} had no offer {number} in the last review")
+    file = found else fail error.other("{shown.path} is gone; review again")
+    if not (file.is_same_file(shown) and is_on_offer(file, link)) {
       fail error.other("offer {number} has changed since the last review; review again")
     }
 
     ledger.confirm(reference, file, Clock.now())
   })
 
-  @confirm(reference, "{reference}\t{wording.shown(file.path)}")
+  @confirm(reference, "{reference}\t{wording.shown(saved.links[reference].file.path)}")
 }
 
 fn is_on_offer(file: Sighting, link: Link) -> Bool {

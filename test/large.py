@@ -61,6 +61,11 @@ run("scan", code=3)
 offers = re.findall(r"may be  \[[12]\] (.*) \(", run("review", code=3))
 assert offers == [path(wing, n) for n in range(count) for wing in ["west.bak", "west"]], offers[:3]
 
+print("Two of the questions are answered, by path and by number.")
+last = count - 1
+assert run("choose", "R0", path("west.bak", 0)) == f"R0\t{path('west.bak', 0)}\n"
+assert run("pick", f"R{last}", "1") == f"R{last}\t{path('west.bak', last)}\n"
+
 print("The copies are deleted, and the backup gets its name back.")
 shutil.rmtree(f"{top}/west")
 os.rename(f"{top}/west.bak", f"{top}/west")
