@@ -7,7 +7,7 @@ import ./collection { Collection }
 import ./examiner
 import ./ledger { Ledger, Link, Reference, is_relocated_to, keeps_history }
 import ./names
-import ./numbering { Numbering, OfferNumber }
+import ./numbering { Numbering, OfferNumber, Question }
 import ./relocation { Relocation, Route, is_true_copy }
 import ./session
 import ./sighting { Sighting }
@@ -163,8 +163,39 @@ pub fn Catalog.choose(self, reference: Reference, path: Path) {
   @confirm(reference, "{reference}\t{wording.shown(file.path)}")
 }
 
+// Whether the ledger that was last saved answers the reference's open question with `file`, and has
+// every other reference as it was.
+spec fn is_answered(reference: Str, question: Question, file: Sighting) -> Bool {
+  last Store.load returned earlier
+    and earlier.links.get(reference) is some(asked)
+    and asked.status is :in_doubt(_, _)
+    and asked.history.size == question.history_size
+    and last Store.change returned saved
+    and has_link(saved, reference, file)
+    and saved.links[reference].file.is_same_file(file)
+    and every other: Text {
+      other == reference or saved.links.get(other) == earlier.links.get(other)
+    }
+}
+
 // The number means the file that `review` last printed it for, whatever the offers' order is now.
 pub fn Catalog.pick(self, reference: Reference, number: OfferNumber) {
+  claim before Catalog.confirm(_, _, _) {
+    last Store.load_numbering returned numbering
+      and numbering.questions.get(reference) is some(reviewed)
+      and number.to_int() is some(n)
+      and 1 <= n <= reviewed.offers.size
+      and is_answered(reference, reviewed, reviewed.offers[n - 1])
+  }
+
+  claim if succeeds { Catalog.confirm called }
+  claim never uses Stdout except [Catalog.confirm]
+
+  // A refusal prints nothing and saves nothing. Only the disk can fail it once a save has begun.
+  claim if fails {
+    Catalog.confirm never called and (io.save never called or io.save failed _)
+  }
+
   question = copy @store.load_numbering().questions.get(reference)
   offer = question?.offer(number)
 
@@ -382,6 +413,14 @@ pub fn Catalog.list(self) {
 
 // Prints each reference that has no certain place, with the files to choose from.
 pub fn Catalog.review(self) -> u8 {
+  // Offers are given numbers only once they've been saved, in that order.
+  claim before wording.question(reference, link, _, is_numbered) {
+    if is_numbered and link.status is :in_doubt(_, offers) {
+      last Store.save_numbering(_, saved) returned _
+        and saved.questions.get(reference) == Question { history_size: link.history.size, offers }
+    }
+  }
+
   links = @up_to_date_links()
   is_numbered = @number_offers(links)
   var exit_code: u8 = 0

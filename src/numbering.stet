@@ -20,6 +20,12 @@ pub data Question { history_size: Int, offers: List<Sighting> }
 pub Numbering is Bytes { is_saved = true }
 
 pub fn Numbering.of(links: Map<Text, Link>) -> Numbering {
+  claim every reference, link in links {
+    if link.status is :in_doubt(_, offers) {
+      result.questions.get(reference) == Question { history_size: link.history.size, offers }
+    }
+  }
+
   var questions = Map<Text, Question>()
   for reference, link in links {
     if link.status is :in_doubt(_, offers) {

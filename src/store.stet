@@ -86,10 +86,25 @@ fn Store.numbering_path(self) -> Path { "{@folder}/numbering" }
 
 // This has to be durable, or a power cut could bring back an earlier review's numbers.
 pub fn Store.save_numbering(self, numbering: Numbering) {
+  claim before io.save(path, saved, durable) {
+    path == @numbering_path() and bytes.spells(saved, numbering) and durable
+  }
+
+  claim if succeeds { io.save returned _ }
+
   io.save(@numbering_path(), bytes.encode(numbering))
 }
 
 pub fn Store.load_numbering(self) -> Numbering {
+  claim before io.read(path, _) { path == @numbering_path() }
+
+  // What was saved reads back as the same numbers.
+  claim every io.read(_, _) returned saved {
+    every numbering: Numbering {
+      if bytes.spells(saved, numbering) { succeeds and result.questions == numbering.questions }
+    }
+  }
+
   saved = io.read(@numbering_path()) catch io.Error { reason: :missing, .. } { return Numbering {} }
 
   bytes.try_decode<Numbering>(saved) else fail error.other("the numbers are damaged; review again")
