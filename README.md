@@ -24,8 +24,9 @@ folders.json that lists the collection's folders by their full paths.
 | `where REF` | Prints the file's path, after checking that the file is there |
 | `history REF` | Prints what has been recorded: when, where, and on what evidence |
 | `list` | Prints every reference, its state and its last certain path |
-| `review` | Prints the doubtful and missing references, with the files that each may be |
+| `review` | Prints the doubtful and missing references, and numbers the files that each may be |
 | `choose REF FILE` | Settles a doubt with one of those files |
+| `pick REF N` | Settles a doubt with the file that `review` numbered N |
 | `relocate FROM TO` | Takes the references below a folder to its copy, checking every file. `--dry-run` links nothing |
 | `retire REF` | Stops following a reference, and keeps its history |
 | `scan` | Checks every link now |
@@ -39,15 +40,31 @@ followed and when the registrar is asked. A question closes by itself only when 
 unchanged at its path.
 
 With 100,000 references among 200,000 small files, `where` takes 0.1 s for a file that's in place,
-`choose` 1 s, a check of all of them 4 s, and following, asking about or relocating all of them at
-once 10 s, in about 500 MB. A new or edited file is read in full.
+`choose` or `pick` 1 s, a check of all of them 4 s, and following, asking about or relocating all of
+them at once 10 s, in about 500 MB. A new or edited file is read in full.
+
+## Answering a question
+Run `review` once, and go down it with `pick`.
+
+    $ catalog review
+    A is in doubt: the file is gone, and its contents are found elsewhere
+      was     /c/r/a.txt (8 bytes, modified …)
+      may be  [1] /c/x/a.txt (an identical copy, 8 bytes, modified …)
+      may be  [2] /c/y/a.txt (an identical copy, 8 bytes, modified …)
+    $ catalog pick A 2
+    A	/c/y/a.txt
+
+A number means the file that the latest `review` gave it to, even if other copies have come or gone
+since. If that file has been moved, removed or replaced, or the question is newer than the review,
+`pick` exits with 1, and you review again. **Each `review` numbers the offers afresh, whoever runs
+it,** so go by the latest one. The numbers are in `saved/numbering`, which needs no backup.
 
 ## Copies
 If a reference's file is gone and a copy is found in another place, the registrar is asked, whatever
 the copy's name, times or disk, and whether or not the watcher ran. `review` offers the copy, and
-`choose` takes it. **So a move between disks is a question too,** for each file that was moved, and
-`relocate` answers for a whole folder at once. The same contents in the file's own place count as a
-restore, unless she has been asked already.
+`choose` or `pick` takes it. **So a move between disks is a question too,** for each file that was
+moved, and `relocate` answers for a whole folder at once. The same contents in the file's own place
+count as a restore, unless she has been asked already.
 
 ## Moving to a new server
 Say that /srv/photos is going to a server that's mounted at /mnt/vault.
@@ -85,7 +102,7 @@ counterpart's path, with tabs between. The counts go to standard error.
 | `unreadable` | The counterpart can't be read | Mend its permissions, or copy it again |
 | `taken` | Another reference has that file, or one with a different file would go there too | Retire or relink the other, or undo the hard link |
 | `differs` | The counterpart doesn't have the recorded contents | Copy the file again, or see step 6 |
-| `contested` | `review` offers a file with other contents, which may be a later version | Answer with `choose` |
+| `contested` | `review` offers a file with other contents, which may be a later version | Answer with `choose` or `pick` |
 | `unsettled` | It would be linked, but it was relinked or retired during the run, or one of its two files changed | Run it again |
 | `linked` | The reference is on its counterpart, and any question is closed. A dry run says `would link` | |
 
@@ -197,6 +214,15 @@ printing the lines are only tested. So is that a reference with nothing in its w
 - The links are made in one durable save, which leaves every other link as it was, and comes before
   anything is reported. A dry run never makes that save.
 
+**Answering by number.** Printing each number beside its file is only tested. So is that a `pick`
+with nothing in its way succeeds, and that a question which is asked anew has a longer history.
+- `review` has its offers numbered only after a durable save of them, in their order. The bytes that
+  were saved read back as the same offers.
+- `pick` prints nothing until a durable save has succeeded, of a ledger that has the reference on the
+  saved offer with that number: at its path, with its inode and birth time. The reference was in
+  doubt until then, with a history as long as at the review. Every other link is left as it was.
+- A `pick` that fails prints no line and saves nothing, unless it's the save itself that fails.
+
 **The watcher's trails,** for any events. Turning inotify's records into events, starting a trail,
 and waiting for files to settle are only tested.
 - A trail that the watcher vouches for stays with the same file, or goes to a new one by a save or a
@@ -229,15 +255,16 @@ and waiting for files to settle are only tested.
 
 ## What's only tested
 - src/main.tests runs the program on a simulated machine. It tries a kill, a power cut and a failing
-  disk at each step of `link`, `choose`, `scan`, `import --replace` and `relocate`, runs commands at
-  the same time, and takes away permission to read files, folders and the ledger. It changes links
-  and files in the middle of a `relocate`. It leaves strays in `saved/requests`, and removes that
-  folder under the watcher. It compares random renames and saves, watched and not, with a model that
-  allows only the wrong files that Limits lists.
+  disk at each step of `link`, `choose`, `pick`, `scan`, `import --replace` and `relocate`, runs
+  commands at the same time, and takes away permission to read files, folders and the ledger. It
+  changes links and files in the middle of a `relocate`, and offers between a `review` and a `pick`.
+  It leaves strays in `saved/requests`, and removes that folder under the watcher. It compares random
+  renames and saves, watched and not, with a model that allows only the wrong files that Limits lists.
 - test/run.sh uses a real disk, with a queue overflow and a killed watcher. test/copies.py makes
-  copies there, test/reports.py sets folders aside, test/relocations.py relocates them, and
-  test/permissions.sh shuts files and folders. test/large.py is the large collection,
-  test/large_relocation.py times and kills a large `relocate`, and slow/staff.py reorganizes at random.
+  copies there, test/reports.py sets folders aside, test/relocations.py relocates them, test/picks.py
+  answers by number, and test/permissions.sh shuts files and folders. test/large.py is the large
+  collection, test/large_relocation.py times and kills a large `relocate`, and slow/staff.py
+  reorganizes at random.
 
 At run time, the ledger's checksum is checked on every read, and writing anywhere but `saved/` is
 refused.
