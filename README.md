@@ -164,91 +164,103 @@ gone. There are two kinds.
 
 ## What's proved
 The proofs start from what the disk and inotify report, and end at the bytes that are saved or
-printed. Each part says where it stops.
+printed. Finding and reading files is only tested. So is knowing which names are drafts', backups'
+and the trash's, and which folders a path has below a listed one. Each part says where else it stops,
+and REVIEWS.md lists the bugs that have been found in these gaps.
 
-**Matching,** for any files that it's shown. Finding and reading those files is only tested, and so
-is knowing which names are drafts', backups' and the trash's, and which folders a path has below a
-listed one.
+**Matching** decides which of the files that were found is the reference's. A file's *place* is its
+path, or its name in its folder wherever that folder has gone.
 - A reference only ever goes to a file that has the recorded inode, to one in the file's own place,
   or to one that the watcher saw saved. The inode has to have the recorded birth time, or if there's
   none, be on the same disk. So a copy in another place is never followed, within the limits above.
-- A file that was swapped in with no draft's name counts as seen saved only if it's newer than the
-  record, and was made or written within 2 seconds of the swap.
+- A file that was swapped in with no draft's name counts as saved only if it's newer than the record,
+  and was made or written within 2 seconds of its change time. That stands for the time of the swap,
+  but a `touch` afterwards alters it.
 - In the file's own place, a different file has to be one that the watcher saw saved, a new one made
   within a minute of the original's becoming its backup, or a restore. A restore has the same
-  contents, and neither the files shown nor the watcher suggest that the document is elsewhere.
-- Unless the watcher saw the document go, a reference never leaves a newer file in its place to go
-  elsewhere, so it doesn't follow a backup away from the document, whatever the backup is called.
-  With no word from the watcher, the same goes for an older file there that has been written since,
-  unless it's another reference's. Both hold if the disk has a new device number, given birth times.
-  Neither applies to a file that has gone with its whole folder.
+  contents, and neither the files found nor the watcher suggest that the document is elsewhere.
+- If a newer file is in its place, a reference doesn't go elsewhere, unless the watcher saw the
+  document go. So it doesn't follow a backup, whatever that's called. Unwatched, the same goes for an
+  older file there that has been written since, unless it's another reference's. Given birth times,
+  both hold if the disk has a new device number. Neither covers a file that went with its folder.
 - A folder's inode number alone never takes a reference to another path. That takes the folder's
   birth time, a file with the recorded inode in that folder, or a watched save.
-- If all that's found is one or more copies that have neither the file's inode nor its place, and
-  the watcher saw none of them saved as the document, she's always asked.
-- With no word from the watcher, an inode number never carries a reference by itself. It takes the
-  birth time, the contents, or the file's own place with the original left as its backup.
+- If all that's found is copies in other places, with other inodes, and the watcher saw none of them
+  saved as the document, the registrar is always asked.
+- Unwatched, an inode number never carries a reference by itself. It takes the birth time, the
+  contents, or the file's own place with the original left as its backup.
 - Matching never answers an open question, unless the file's inode and contents are back at its path.
   Nor does it move a reference to a new name of the kind that backups have.
 - A reference never goes into a set-aside folder, unless its recorded path has one of that name.
-- A watched save to a new inode and a watched move are followed. So is an unwatched move of a file
-  that has a birth time or is unchanged, an unwatched save in the file's place with its backup, and
-  a restore at its path or in a folder that has its birth time, however many copies there are in
-  other places. These hold if no question is open, the file and its contents aren't another
-  reference's, and a new name isn't like a backup's. If one of them would go into a set-aside folder,
-  she's asked, with that as the reason. An unwatched case in which a further file has the inode or
-  the old place is only tested.
+- These are followed, however many copies there are in other places:
+  - a move, or a save to a new inode, that the watcher reports;
+  - an unwatched move of a file that has a birth time or is unchanged;
+  - an unwatched save in the file's place, with its backup beside it;
+  - a restore at the file's path, or in its folder if that has a birth time.
 
-**Other references.** The tracker never puts a reference on a file that its ledger gives to another,
-unless they shared it already, or on one that has taken on another's contents. Retired references
-and empty contents don't count, and nor does a file that comes back to close its own question.
+  That supposes that no question is open, the file and its contents aren't another reference's, and
+  a new name isn't like a backup's. If it would go into a set-aside folder, she's asked, with that as
+  the reason. It's not proved of a move or an unwatched save once the disk has a new device number,
+  nor of an unwatched case in which a further file has the inode or the old place.
 
-**Relocating.** Working out FROM and TO, reading the files, noticing that one has changed since, and
+**Other references.** A reference is never followed to a file that the ledger gives to another,
+unless they shared it already, or to one that has taken on another's recorded contents. Retired
+references and empty contents don't count, and nor does a file that comes back to close its own
+question. This goes by the ledger as it was before the check. So it doesn't cover another's file that
+has been edited or saved since, or two references that go to one new file in the same check.
+
+**Relocating.** Working out FROM and TO, noticing that a file has changed since it was read, and
 printing the lines are only tested. So is that a reference with nothing in its way does get linked.
 - It covers just the references that are described above, after a check of the links has run.
 - It puts a reference only on its own counterpart, and only if that has the recorded size and
   SHA-256 of its whole contents. The history then ends with that path and the relocation.
-- It links none that's retired, contested or on a different record when it saves, and takes no file
-  that the ledger gives to another, unless they share it. References that go to one file had the
-  same inode and birth time.
+- It links no reference that's retired or contested when it saves, or whose file has been recorded
+  anew during the run. It takes no file that the ledger gives to another, unless they share it.
+  References that go to one file had the same inode and birth time.
 - The links are made in one durable save, which leaves every other link as it was, and comes before
   anything is reported. A dry run never makes that save.
 
 **Answering by number.** Printing each number beside its file is only tested. So is that a `pick`
-with nothing in its way succeeds, and that a question which is asked anew has a longer history.
-- `review` has its offers numbered only after a durable save of them, in their order. The bytes that
-  were saved read back as the same offers.
-- `pick` prints nothing until a durable save has succeeded, of a ledger that has the reference on the
-  saved offer with that number: at its path, with its inode and birth time. The reference was in
-  doubt until then, with a history as long as at the review. Every other link is left as it was.
-- A `pick` that fails prints no line and saves nothing, unless it's the save itself that fails.
+with nothing in its way succeeds, and that a later question isn't taken for the one she reviewed.
+- `review` numbers its offers only after a durable save of them, in their order. The bytes that were
+  saved read back as the same offers.
+- `pick` links only the saved offer with that number: the same path, inode and birth time, though its
+  contents may have changed since. The reference has to be in doubt, with nothing added to its history
+  since the review. Every other link is left as it was.
+- `pick` prints nothing until that link is durably saved. One that fails prints no line and saves
+  nothing, unless it's the save itself that fails.
 
-**The watcher's trails,** for any events. Turning inotify's records into events, starting a trail,
-and waiting for files to settle are only tested.
-- A trail that the watcher vouches for stays with the same file, or goes to a new one by a save or a
-  swap. A save renames or exchanges a draft into the document's name, or makes a file there once the
-  document is named as its own backup. A swap brings a file from outside, or one written in the last
-  2 seconds. If the document has gone to any other name, only a draft from before it left counts.
-- A draft is a file that was seen to be made, and isn't on a trail. Keeping track of drafts through
-  a folder's move is only tested.
-- It does follow a rename, a folder's move, a draft that's renamed over the document, and a new
+**The watcher** keeps a *trail* for each document, which says where it has gone and whether that's
+certain. Only tested are which folders are watched, turning inotify's records into paths, starting a
+trail, remembering the name that a document last left, and waiting for files to settle.
+- A trail that's certain stays with the same file, or goes to a new one by a save or a swap.
+  - A save renames or exchanges a draft into the document's name, or makes a file there once the
+    document is named as its own backup.
+  - A swap brings in a file from outside, or one written in the last 2 seconds.
+  - If the document has gone to a name that isn't its backup's, only a draft that was made before it
+    left can take the trail. That draft may be an unrelated file.
+- A draft is a file with a draft's name that was seen to be made, and isn't on a trail. Keeping track
+  of drafts through a folder's move is only tested.
+- A trail does follow a rename, a folder's move, a draft that's renamed over the document, and a new
   document that's made after the old one became its backup. The other ways to save are only tested.
-- A trail never forgets a doubt, a write or the document's leaving sight, and after lost events the
-  watcher vouches for nothing. That it doubts a rename which may be part of a save is only tested,
-  and so is reading a written file again.
+- A trail never forgets a doubt, a write, or that the file itself was moved out of sight. That doesn't
+  cover a file that leaves with its folder. After lost events, no trail is relied on. That a rename
+  which may be part of a save is doubted is only tested, and so is reading a written file again.
 
-**The ledger.** That `io.save` survives a crash, and that the lock keeps others out, are only tested.
+**The ledger.** That a durable save survives a crash, and that the lock keeps others out, are only
+tested.
 - `link`, `choose` and `import` confirm nothing until a durable save has succeeded, of a ledger that
   has each reference on the file that she named. `link` and `choose` leave every other link as it
   was. Turning an import's lines into references and paths is only tested.
 - The bytes that were saved read back as the same links. A ledger that the disk refuses to read is
-  never taken for an empty one. Refusing a damaged one is only tested.
-- No save drops a reference or rewrites history. A verdict never changes a path without an entry for
-  it, or touches a link that has changed since it was examined.
-- Once the tracker accepts a verdict, the ledger holds it: the link is on the verdict's file, or for
-  a question or a loss, still on its old one. This supposes one verdict for each reference in a look,
-  and that she hasn't changed the link meanwhile. Which links are looked at, and when, is only
+  never taken for an empty one, but one that has been deleted is. Refusing a damaged one is only
   tested.
+- No save drops a reference or rewrites history. Matching never changes a path without a line in the
+  history, or touches a link that has changed since it was checked.
+- What matching decides goes into the ledger: the link is on the file that was followed, or for a
+  question or a loss, still on its old one. This supposes that a check decides once about each
+  reference, and that she hasn't changed the link meanwhile. Which links are checked, and when, is
+  only tested.
 - `where` prints only the path of a link that's found, and only after opening a file there that has
   the recorded inode, size and times. It exits with 0 just when it has printed one, and always prints
   it if that check passes. What `list`, `review` and `history` print is only tested.
