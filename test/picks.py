@@ -143,8 +143,19 @@ def offers_are_replaced_or_edited_after_the_review(museum):
     museum.expect_pick("B", 1, "x/b.txt")
 
 
+def offer_is_saved(museum):
+    museum.step("rm y/a.txt r/a.txt")
+    assert museum.review() == {"A": ["x/a.txt"]}
+    museum.step("sed -i.bak s/cracked/mended/ x/a.txt")
+    offers = re.findall(r"may be  \[\d\] (.*) \((.*?),", museum.run("review", code=3))
+    assert offers == [("x/a.txt", "different contents"), ("x/a.txt.bak", "an identical copy")], offers
+    museum.step("rm x/a.txt.bak; sed -i s/mended/glued/ x/a.txt")
+    assert museum.review() == {"A": ["x/a.txt"]}
+    museum.expect_pick("A", 1, "x/a.txt")
+
+
 cases = [one_review_serves_for_every_question, picked_file_is_followed, wrong_picks_change_nothing]
 cases += [there_are_twelve_offers, offers_name_isnt_utf8, another_file_has_the_old_name]
 cases += [reference_is_missing_or_retired, pick_is_killed, offers_change_after_the_review]
-cases += [offers_are_replaced_or_edited_after_the_review]
+cases += [offers_are_replaced_or_edited_after_the_review, offer_is_saved]
 play_all(Copies, cases, cases)

@@ -121,6 +121,20 @@ def old_file_is_saved_with_no_backup(museum):
     assert museum.run("list").startswith(f"A\t{state}\told/r/a.txt\n")
 
 
+def later_version_is_lost_from_sight(museum):
+    museum.run("retire B")
+    museum.copy()
+    museum.step("rm old/r/a.txt; echo mended > old/r/a.txt")
+    museum.expect_outcomes("old/r new/r --dry-run", A="contested")
+    museum.step("mv old/r/a.txt old/r/later.txt")
+    museum.step("sed -i s/mended/glued/ old/r/later.txt")
+    museum.expect_outcomes(A="contested")
+    museum.step("rm old/r/later.txt")
+    museum.expect_outcomes(A="contested")
+    museum.run("choose A new/r/a.txt")
+    museum.expect_at("A", "new/r/a.txt")
+
+
 def files_are_shared_or_taken(museum):
     museum.copy()
     museum.run("link A2 old/r/a.txt")
@@ -162,4 +176,5 @@ cases = [old_folder_is_removed, old_file_is_edited_after_the_copy, old_folder_is
 cases += [old_folder_is_out_of_reach, copy_is_damaged_or_a_symbolic_link, files_are_shared_or_taken]
 cases += [old_file_is_saved_with_no_backup, copy_takes_the_folders_name, destination_wont_do]
 cases += [copy_is_a_listed_folder_on_another_disk, folders_name_isnt_utf8]
+cases += [later_version_is_lost_from_sight]
 play_all(Move, cases, cases)
