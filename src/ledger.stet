@@ -39,11 +39,30 @@ pub type Ledger { pub readonly links: Map<Text, Link> = Map() }
   // No reference is ever dropped, and its history only grows.
   claim every method { keeps_history(old self, self) }
 
+  // A question never forgets that it has offered other contents. Closing one adds to the history.
+  claim every method {
+    every reference, link in old @links {
+      if is_contested(link)
+          and @links.get(reference) is some(later)
+          and later.history.size == link.history.size {
+        is_contested(later)
+      }
+    }
+  }
+
 pub spec fn keeps_history(before: Ledger, after: Ledger) -> Bool {
   every reference, link in before.links {
     after.links.get(reference) is some(later)
       and later.history.size >= link.history.size
       and later.history[..link.history.size] == link.history
+  }
+}
+
+// Whether the link's open question has offered a file that may be a later version.
+pub spec fn is_contested(link: Link) -> Bool {
+  link.status is :in_doubt(_, offers) and any offer in offers {
+    offer.fingerprint.whole != link.file.fingerprint.whole
+      or offer.stamp.size != link.file.stamp.size
   }
 }
 

@@ -1375,6 +1375,83 @@ test "a reference gets the first outcome that applies, and is left as it was" wi
   })
 }
 
+// What staff may do to a copy that's on offer.
+type Handling =
+  | edit_in_place
+  | save
+  | save_with_backup
+  | save_slowly
+  | remove_and_remake
+  | save_privately
+  | rename
+  | rename_folder_and_save
+
+type Spare { folder: Text = "spare", name: Text = "vase.jpg" }
+
+fn Spare.folder_path(self) -> Path { "photos/{@folder}" }
+fn Spare.path(self) -> Path { "{@folder_path()}/{@name}" }
+
+// Leaves the copy with these contents.
+fn Spare.handle(edit self, handling: Handling, contents: Str) {
+  (path, folder) = (@path(), @folder_path())
+  match handling {
+    :edit_in_place => write(path, contents)
+    :save => save(path, contents)
+    :save_with_backup | :save_slowly | :remove_and_remake => {
+      if handling is :remove_and_remake {
+        act(() => io.remove(path))
+      } else {
+        move(path, "{path}~")
+      }
+
+      if handling is not :save_with_backup { _ = run_command("scan") }
+      write(path, contents)
+    }
+    :save_privately => {
+      save(path, contents)
+      forbid(path)
+      _ = run_command("scan")
+      allow(path)
+    }
+    :rename => {
+      @name = "new {@name}"
+      move(path, @path())
+      write(@path(), contents)
+    }
+    :rename_folder_and_save => {
+      @folder = "new {@folder}"
+      move(folder, @folder_path())
+      save(@path(), contents)
+    }
+  }
+}
+
+test "whatever is done to an offer, it's offered as it is now, and a later version counts for good" (
+  is_watched: Bool,
+  steps: [(Handling, Bool); 3],
+) with scenarios {
+  set_time_limit(120s)
+  with_museum(() => {
+    copy_pottery()
+    var spare = Spare {}, had_later_version = false
+    act(() => io.make_folders(spare.folder_path()))
+    write(spare.path(), "a vase")
+    move("photos/pottery/vase.jpg", "shredded.jpg")
+    if is_watched { _ = start_watcher() }
+    expect state_of("V") == "in doubt"
+    for (handling, is_later) in steps {
+      spare.handle(handling, if is_later { "a retouched vase" } else { "a vase" })
+      likeness = if is_later { "different contents" } else { "an identical copy" }
+      expect run_command("review").stdout.contains("] /here/{spare.path()} ({likeness},")
+      had_later_version = had_later_version or is_later
+    }
+
+    act(() => io.remove_tree(spare.folder_path()))
+    outcome = if had_later_version { "contested" } else { "linked" }
+    expect outcomes_of(relocate_pottery) == "V {outcome}, U linked"
+  })
+}
+
 test "an edit that hasn't been recorded yet counts" with scenarios {
   with_museum(() => {
     copy_pottery()

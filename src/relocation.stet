@@ -1,6 +1,6 @@
 // Takes the references below one folder to the same paths below its copy.
 import ./collection { Collection, Opened }
-import ./ledger { Ledger, Link, is_relocated_to }
+import ./ledger { Ledger, Link, is_contested, is_relocated_to }
 import ./names
 import ./owners { Owners, is_anothers_file }
 import ./sighting { Identity, Sighting }
@@ -44,11 +44,6 @@ spec fn is_covered(link: Link, route: Route) -> Bool {
   is_below(link.file.path, route.from)
     and link.status is not :retired
     and not (is_inward and link.status is :found and is_below(link.file.path, route.to))
-}
-
-spec fn is_contested(link: Link) -> Bool {
-  link.status is :in_doubt(_, offers)
-    and any offer in offers { not shares_contents(offer, link.file) }
 }
 
 // Whether `ledger` lets the link go to `file`: it isn't another's, and no later version is on
