@@ -24,6 +24,7 @@ None.
     changed since.
 15. A `pick` that has printed its line survives any crash. One that's refused links nothing, and
     leaves the question open.
+16. `relocate` never links a reference whose open question has offered other contents.
 
 README.md gives the limits of rules 1, 4 and 8, and the folders that rule 10 means. Rules 4, 6 and 9
 give way to rule 10, which makes no other move or save a question. Rule 9 also gives way where a
@@ -59,9 +60,12 @@ Asking
   where the watcher last saw it. A symbolic link that's left in its place at once is a question too.
 - A set-aside folder's name is compared exactly with those in the recorded path, so a move from
   `a.bak` to `a.BAK` is a question. If the recorded path is no longer below a listed folder, all of
-  its folders count. A file that's offered for that reason stays on offer if it's saved there.
+  its folders count.
 - A question stays open until she answers, or the file is back unchanged at its path. Its candidates
   are kept up to date, and include at most 20 identical copies. Empty files don't count as copies.
+- Whatever takes the place where an offer was last seen is offered too, even after the place has stood
+  empty. An offer's old place stops counting once a check has seen it renamed, unless the new name may
+  be a backup's or a draft's.
 - A missing file is sought again whenever the collection changes. If a file or one of the listed
   folders can't be read at all, its links are left as they are. A file that's moved unwatched into a
   folder that can't be read is missing until it can be, and a copy that can't be read isn't offered.

@@ -66,6 +66,10 @@ the copy's name, times or disk, and whether or not the watcher ran. `review` off
 moved, and `relocate` answers for a whole folder at once. The same contents in the file's own place
 count as a restore, unless she has been asked already.
 
+While the question is open, whatever takes an offer's place is offered too, so an offer that's saved
+stays on offer. A copy may be missed if it's saved before being offered, or is renamed and saved
+between two checks. `link --replace` takes a file that isn't offered.
+
 ## Moving to a new server
 Say that /srv/photos is going to a server that's mounted at /mnt/vault.
 
@@ -102,7 +106,7 @@ counterpart's path, with tabs between. The counts go to standard error.
 | `unreadable` | The counterpart can't be read | Mend its permissions, or copy it again |
 | `taken` | Another reference has that file, or one with a different file would go there too | Retire or relink the other, or undo the hard link |
 | `differs` | The counterpart doesn't have the recorded contents | Copy the file again, or see step 6 |
-| `contested` | `review` offers a file with other contents, which may be a later version | Answer with `choose` or `pick` |
+| `contested` | Its open question has offered a file with other contents, which may be a later version, even if that can't be found any more | Answer with `choose` or `pick` |
 | `unsettled` | It would be linked, but it was relinked or retired during the run, or one of its two files changed | Run it again |
 | `linked` | The reference is on its counterpart, and any question is closed. A dry run says `would link` | |
 

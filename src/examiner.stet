@@ -74,7 +74,9 @@ pub fn Examiner.glance(edit self, reference: Str, link: Link, witness: Witness) 
   if is_unmoved or basis is :watched | :watched_save { finding } else { none }
 }
 
-// `survey` has to have sought the link's `files`.
+pub fn sought_for(link: Link) -> List<Sighting> { [link.file] + link.offer_places() }
+
+// `survey` has to have sought the files that `sought_for` gives.
 pub fn Examiner.search(
   edit self,
   reference: Str,
@@ -92,11 +94,13 @@ pub fn Examiner.search(
   if witness.last_seen_at() is some(path) and @sight(path) is some(file) { files.push(file) }
   for sought in link.files() { files.append(@with_inode_of(sought, survey)) }
 
-  // A file that was set aside stays on offer, even if a save gives it another inode.
-  if link.status is :in_doubt(:folder_set_aside, offers) {
-    for offer in offers {
-      if not files.has(offer) { files.append(@in_place_of(offer, survey)) }
-    }
+  // Whatever takes an offer's place is offered too, once it can be read.
+  for offer in link.offer_places() {
+    if files.has(offer) { continue }
+    files.append(@in_place_of(offer, survey) catch e {
+      if e.reason is :changed | :busy { fail e }
+      continue
+    })
   }
 
   originals = files.filter(file => file.is_same_file(known))

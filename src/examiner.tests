@@ -30,7 +30,7 @@ fn finding_after<E>(change: fn() fails E) -> Finding {
 fn search_for_vase(ledger: Ledger) -> Finding {
   link = ledger.links["vase"]
   var examiner = Examiner.new(museum(), ledger)
-  examiner.search("vase", link, :nothing, Survey.of(museum(), link.files()))
+  examiner.search("vase", link, :nothing, Survey.of(museum(), sought_for(link)))
 }
 
 fn summary(finding: Finding) -> Text {

@@ -1,6 +1,7 @@
 // Every reference, the file that it's tied to, and how it got there.
 import bytes { Bytes }
 import ./matching { Basis, Doubt, Verdict }
+import ./names
 import ./sighting { Sighting }
 
 pub type Reference = Text
@@ -30,7 +31,16 @@ pub type Event =
 pub data Entry { at: Moment, event: Event, path: Text }
 
 // Unless the status is `found`, `file` is where the reference was last certain to be.
-pub data Link { file: Sighting, status: Status, history: List<Entry> }
+pub data Link {
+  file: Sighting,
+  status: Status,
+  history: List<Entry>,
+  past_offers: PastOffers = PastOffers {},
+}
+
+// What an open question remembers of its earlier offers. `vacated` has those that have left a
+// place where a later version may yet be put.
+pub data PastOffers { had_other_contents: Bool = false, vacated: List<Sighting> = [] }
 
 // A verdict on a link. `candidates` are what the registrar may choose from, if she has to.
 pub data Finding { reference: Text, examined: Link, verdict: Verdict, candidates: List<Sighting> }
@@ -60,10 +70,11 @@ pub spec fn keeps_history(before: Ledger, after: Ledger) -> Bool {
 
 // Whether the link's open question has offered a file that may be a later version.
 pub spec fn is_contested(link: Link) -> Bool {
-  link.status is :in_doubt(_, offers) and any offer in offers {
-    offer.fingerprint.whole != link.file.fingerprint.whole
-      or offer.stamp.size != link.file.stamp.size
-  }
+  link.status is :in_doubt(_, offers)
+    and (link.past_offers.had_other_contents or any offer in offers {
+      offer.fingerprint.whole != link.file.fingerprint.whole
+        or offer.stamp.size != link.file.stamp.size
+    })
 }
 
 // Whether `link` is what a finding calls for. Only a verdict to follow gives it another file.
@@ -84,9 +95,44 @@ pub fn Link.doubt(self) -> Doubt? {
   if @status is :in_doubt(doubt, _) { doubt } else { none }
 }
 
-// Returns the link's own file, and any that the registrar has been offered for it.
-pub fn Link.files(self) -> List<Sighting> {
-  if @status is :in_doubt(_, candidates) { [@file] + candidates } else { [@file] }
+pub fn Link.offers(self) -> [Sighting] {
+  if @status is :in_doubt(_, candidates) { candidates } else { [] }
+}
+
+// Returns the link's own file, and any that the registrar is offered for it.
+pub fn Link.files(self) -> List<Sighting> { [@file] + @offers() }
+
+// Returns each offer as it was last seen, even if it has gone from there since.
+pub fn Link.offer_places(self) -> List<Sighting> { @past_offers.vacated + @offers() }
+
+pub fn Link.has_offered_other_contents(self) -> Bool {
+  claim result == is_contested(self)
+
+  @status is :in_doubt(_, offers)
+    and (@past_offers.had_other_contents or offers.any(offer => not offer.has_contents_of(@file)))
+}
+
+fn Link.set_status(edit self, take status: Status) {
+  @past_offers = match status {
+    :in_doubt(_, offers) => PastOffers {
+      had_other_contents: @has_offered_other_contents(),
+      vacated: @places_vacated_for(offers),
+    }
+    :found | :missing | :retired => PastOffers {}
+  }
+
+  @status = status
+}
+
+// A place is given up once its file is seen under a new name, unless that may be part of a save.
+fn Link.places_vacated_for(self, offers: [Sighting]) -> List<Sighting> {
+  earlier = Set.of(@offers().map(offer => copy offer.path))
+  @offer_places().filter(place => not offers.any(offer => {
+    if offer.path == place.path { return offer.folder == place.folder }
+    offer.is_same_file(place)
+      and not earlier.has(offer.path)
+      and not names.may_be_draft_of(offer.path, place.path)
+  }))
 }
 
 // Records the registrar's own word that `reference` belongs to `file`.
@@ -99,7 +145,7 @@ pub fn Ledger.confirm(edit self, reference: Reference, file: Sighting, now: Mome
   edit link = @links.get_or_insert(reference, Link { file, status: :found, history: [] })
   event: Event = if link.status is :in_doubt(_, _) { :chosen } else { :linked }
   link.file = file
-  link.status = :found
+  link.set_status(:found)
   link.note(event, now)
 }
 
@@ -120,7 +166,7 @@ pub fn Ledger.relocate(edit self, reference: Str, file: Sighting, now: Moment) {
 
   edit link = @links.get(reference) else panic("only a linked reference is relocated")
   link.file = file
-  link.status = :found
+  link.set_status(:found)
   link.note(:relocated, now)
 }
 
@@ -133,7 +179,7 @@ pub fn Ledger.retire(edit self, reference: Str, now: Moment) {
 
   edit link = @links.get(reference) else panic("only a linked reference is retired")
   if link.status is :retired { return }
-  link.status = :retired
+  link.set_status(:retired)
   link.note(:retired, now)
 }
 
@@ -220,16 +266,16 @@ fn Link.apply(edit self, finding: Finding, now: Moment) {
     :follow(file, basis) => {
       events = @events_on_way_to(file, basis)
       @file = file
-      @status = :found
+      @set_status(:found)
       for event in events { @note(event, now) }
     }
     :ask(doubt) => {
       if @doubt() is none { @note(:questioned(doubt), now) }
-      @status = :in_doubt(doubt, finding.candidates)
+      @set_status(:in_doubt(doubt, finding.candidates))
     }
     :missing => {
       if @status is not :missing { @note(:went_missing, now) }
-      @status = :missing
+      @set_status(:missing)
     }
   }
 }

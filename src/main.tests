@@ -607,6 +607,31 @@ test "a question waits for her, and its candidates are followed meanwhile" with 
   })
 }
 
+test "an offer's old name stops counting once it's seen to be renamed" with scenarios {
+  with_museum(() => {
+    put_report_in_doubt()
+    move("reports/one.txt", "reports/first.txt")
+    _ = run_command("scan")
+    write("reports/one.txt", "another report")
+    expect not run_command("review").stdout.contains("one.txt")
+  })
+}
+
+test "a later question doesn't inherit what an earlier one offered" with scenarios {
+  with_museum(() => {
+    put_report_in_doubt()
+    save("reports/one.txt", "mended")
+    _ = run_command("scan")
+    act(() => io.remove("reports/one.txt"))
+    _ = run_command("scan")
+    _ = run_ok("choose R reports/two.txt")
+    write("reports/one.txt", "another report")
+    move("reports/two.txt", "shredded.txt")
+    write("photos/two.txt", "cracked")
+    expect outcomes_of("relocate reports photos") == "R linked"
+  })
+}
+
 // Has review give the numbers 1 and 2 to reports/one.txt and reports/two.txt.
 fn review_report() {
   put_report_in_doubt()

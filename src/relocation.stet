@@ -183,7 +183,7 @@ fn obstacle_to(file: Sighting, link: Link, owners: Owners) -> Obstacle? {
 
   if owners.is_taken(file, link.file) { return :taken }
   if not file.has_contents_of(link.file) { return :differs }
-  if link.files().any(offer => not offer.has_contents_of(link.file)) { return :contested }
+  if link.has_offered_other_contents() { return :contested }
   none
 }
 

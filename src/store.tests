@@ -1,4 +1,6 @@
+import codec
 import system { FakeDisk }
+import ./ledger { Finding }
 import ./numbering { Question }
 import ./samples { file }
 
@@ -24,6 +26,28 @@ test "a damaged ledger is reported, and is never saved over" (position: u16, is_
   Fs.files["saved/ledger"] = damaged
   expect link_vase(store) fails error.Error { .. }
   expect Fs.files["saved/ledger"] == damaged
+}
+
+// A release from before questions remembered their past offers saved this.
+const earlier_ledger = """
+  ygAMn8JLylhsEbTmDRb1VxJW0ibtqHRV8WpsCDxwkCSBJHNiQTGDrsukzan9ogOvLq1CscnATuoARC9jL2HBTPDA
+  HaAARC9jL2HC3G/AHaChBcYNs2wvlrHJ9/6E3p2yrnfe/PqDeQYFB4OmAAgBAAADg3kGBQeDpgAbLkTN+gEbAOH1
+  BUQvYy9hgkQUL3JYILBfKYYF9HFuTqni18E6sS6GGyrMZH6EExgbwhAm4YmrWCCwXymGBfRxbk6p4tfBOrEuhhsq
+  zGR+hBMYG8IQJuGJq4XGDbNsL5axyff+hN6dsq533vz6g3kGBQeDpgAHAQAABIN5BgUHg6YAGy5EzfoBGwDh9QVE
+  L2MvYYJEFC9yWCAw5DbLOCSRux8DkDJkH+qA1F4UJIX+MDH+B0Ld1959KlggMOQ2yzgkkbsfA5AyZB/qgNReFCSF
+  /jAx/gdC3dfefSo=
+  """
+
+test "an earlier release's question opens, and stays contested when its offer goes" {
+  store = Store.open("saved")
+  Fs.files["saved/ledger"] =
+    codec.from_base64(earlier_ledger.replace("\n", "")) else panic("base64")
+  examined = store.load().links["1"]
+  expect examined.file == file("/c/a", 7, "vase")
+  expect examined.status == :in_doubt(:replaced, [file("/c/a", 8, "urn")])
+  finding = Finding { reference: "1", examined, verdict: :ask(:replaced), candidates: [] }
+  _ = store.change((edit saved) => saved.apply(finding, Moment.epoch()))
+  expect store.load().links["1"].has_offered_other_contents()
 }
 
 test "a power cut doesn't bring back an earlier review's numbers" {

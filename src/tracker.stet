@@ -231,7 +231,8 @@ fn Tracker.examine(edit self, references: [Text]) -> List<Finding> {
 
   if unfound.is_empty() { return findings }
   began = Clock.monotonic()
-  survey = Survey.of(@collection, unfound.flat_map(reference => @ledger.links[reference].files()))
+  sought = unfound.flat_map(reference => examiner.sought_for(@ledger.links[reference]))
+  survey = Survey.of(@collection, sought)
   for failure in survey.failures { @warn(failure) }
   for reference in unfound {
     witness = @trails.witness(reference)
