@@ -57,3 +57,31 @@ expect_line private found c/private
 
 sed -i s/all/more/ c/shut/report
 expect_line report found c/shut/report
+
+# expect_outcomes FOLDER OUTCOMES [FLAG]
+expect_outcomes() {
+  code=0
+  "$PROGRAM" relocate $1/old $1/new ${3-} > outcomes 2> /dev/null || code=$?
+  [ $code = 3 ] && [ "$(cut -f 2 outcomes | paste -sd ,)" = "$2" ] || {
+    echo "$1 should give $2, and exit with 3"; cat outcomes; exit 1
+  }
+}
+
+# A later version that can't be read isn't left behind.
+for top in c/watched c/unwatched; do
+  mkdir -p $top/old/d
+  for name in a.txt d/b.txt c.txt; do
+    echo "all about $top/$name" > $top/old/$name
+    "$PROGRAM" link $top/$name $top/old/$name > /dev/null
+  done
+
+  cp -r $top/old $top/new
+  sleep 2
+  echo more >> $top/old/a.txt; chmod 0 $top/old/a.txt $top/old/d
+  sleep 2
+  expect_outcomes $top "unreadable,unreadable,would link" --dry-run
+  expect_outcomes $top unreadable,unreadable,linked
+  chmod 644 $top/old/a.txt; chmod 755 $top/old/d
+  expect_outcomes $top differs,linked
+  [ -z "$watcher" ] || { kill $watcher; wait $watcher; watcher=; }
+done

@@ -98,6 +98,12 @@ def old_folder_is_out_of_reach(museum):
     expect_forms_to_keep_their_names(museum, lambda: museum.step("mv old away"))
 
 
+def listed_folder_is_removed(museum):
+    museum.copy()
+    museum.step("rm -r old")
+    museum.expect_outcomes(A="linked", B="linked")
+
+
 def copy_is_damaged_or_a_symbolic_link(museum):
     museum.step("head -c 1000000 /dev/zero > old/r/a.txt")
     museum.run("scan")
@@ -176,5 +182,5 @@ cases = [old_folder_is_removed, old_file_is_edited_after_the_copy, old_folder_is
 cases += [old_folder_is_out_of_reach, copy_is_damaged_or_a_symbolic_link, files_are_shared_or_taken]
 cases += [old_file_is_saved_with_no_backup, copy_takes_the_folders_name, destination_wont_do]
 cases += [copy_is_a_listed_folder_on_another_disk, folders_name_isnt_utf8]
-cases += [later_version_is_lost_from_sight]
+cases += [later_version_is_lost_from_sight, listed_folder_is_removed]
 play_all(Move, cases, cases)
