@@ -1274,7 +1274,7 @@ test "a folder's references go to its copy, whatever has become of the old one" 
       "removed" => act(() => io.remove_tree("photos/pottery"))
       "unlisted" => write("home/folders.json", `{"folders": ["/here/reports"]}`)
       "unplugged" => move("photos", "unplugged")
-      "shut" => forbid("photos/pottery")
+      "shut" => forbid("photos")
       else => {}
     }
 
@@ -1365,6 +1365,7 @@ table Flaw      | outcome: Str {
   no_file       | "absent"
   symlink       | "absent"
   shut          | "unreadable"
+  old_file_shut | "unreadable"
   anothers      | "taken"
   edited_copy   | "differs"
   later_version | "contested"
@@ -1388,6 +1389,7 @@ test "a reference gets the first outcome that applies, and is left as it was" wi
           write("reports/vase.jpg", "a vase")
         }
         :shut => forbid(counterpart)
+        :old_file_shut => forbid("photos/pottery/vase.jpg")
         :anothers => _ = run_ok("link X {counterpart}")
         :edited_copy => write(counterpart, "a vast")
         :later_version => save("photos/pottery/vase.jpg", "a retouched vase")
@@ -1583,7 +1585,8 @@ table Interruption          | outcome: Str {
   counterpart_removed       | "unsettled"
   counterpart_shut          | "unsettled"
   counterpart_linked        | "taken"
-  old_file_shut             | "linked"
+  old_file_shut             | "unreadable"
+  old_listed_folder_shut    | "linked"
   another_reference_retired | "linked"
 }
 
@@ -1609,6 +1612,7 @@ test "what happens to a reference before the save is taken into account" with sc
         :counterpart_shut => forbid(counterpart)
         :counterpart_linked => _ = run_ok("link X {counterpart}")
         :old_file_shut => forbid(old_file)
+        :old_listed_folder_shut => forbid("photos")
         :another_reference_retired => _ = run_ok("retire R")
       }
 
@@ -1617,6 +1621,63 @@ test "what happens to a reference before the save is taken into account" with sc
 
     expect outcomes == "V {interruption.outcome}, U linked"
     expect events_of("V").has("relocated by the registrar") == (interruption.outcome == "linked")
+  })
+}
+
+test "wherever a later version is, it isn't left behind for being shut away" with scenarios {
+  set_time_limit(120s)
+  (state, folder): (Str, Path) = each(
+    ("found", "photos/pottery"),
+    ("missing", "photos/pottery"),
+    ("in doubt", "photos/pottery"),
+    ("in doubt", "photos/pottery.bak"),
+    ("in doubt", "photos/pottery/filed"),
+  )
+
+  later: Path = "{folder}/vase.jpg"
+  with_museum(() => {
+    copy_pottery()
+    _ = run_ok("retire U")
+    act(() => io.make_folders(folder))
+    if folder.display().ends_with(".bak") {
+      move("photos/pottery/vase.jpg", later)
+    } else if state != "found" {
+      move("photos/pottery/vase.jpg", "shredded.jpg")
+      if folder.display().ends_with("filed") { write(later, "a vase") }
+    }
+
+    if state == "missing" { move("reports/new/vase.jpg", "in transit.jpg") }
+    expect state_of("V") == state
+    if state == "missing" { write("reports/new/vase.jpg", "a vase") }
+    if each(false, true) { _ = start_watcher() }
+    shut = each(later, folder)
+    outcomes = if each(false, true) {
+      outcomes_with(() => save_and_shut(later, shut))
+    } else {
+      save_and_shut(later, shut)
+      outcomes_of(relocate_pottery)
+    }
+
+    expect outcomes == "V unreadable"
+    allow(shut)
+    expect outcomes_of(relocate_pottery) is "V differs" | "V contested"
+  })
+}
+
+fn save_and_shut(path: Path, shut: Path) {
+  save(path, "a retouched vase")
+  forbid(shut)
+}
+
+test "a copy elsewhere that can't be read doesn't hold a reference back" with scenarios {
+  with_museum(() => {
+    copy_pottery()
+    act(() => io.make_folders("photos/private"))
+    write("photos/private/vase.jpg", "a vase")
+    move("photos/pottery/vase.jpg", "shredded.jpg")
+    expect run_command("review").stdout.contains("private/vase.jpg")
+    forbid(each("photos/private/vase.jpg", "photos/private"))
+    expect outcomes_of(relocate_pottery) == "V linked, U linked"
   })
 }
 
