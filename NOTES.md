@@ -97,9 +97,11 @@ Relocating a folder
   worked out from the text alone.
 - A reference is also `unsettled` if its counterpart is written to while it's read, or if the first
   check couldn't record a change to its old file, so that `list` calls it unsettled too.
-- An old file that's deleted or moved during the run has changed. One that goes out of reach hasn't.
-  For a reference in doubt, the old file is whatever is at its recorded path, and any offered file
-  that is the original or has its place.
+- An old file that's deleted or moved during the run has changed. One whose listed folder goes out of
+  reach hasn't. For a reference in doubt, the old file is whatever is at its recorded path, and any
+  offered file that is the original or has its place.
+- A reference is `unreadable` if its old file can't be opened when the run ends, unless it's `absent`.
+  So is one in doubt if an offer below `FROM` can't be, since that may be a later version too.
 - A `link` that changes nothing doesn't count as relinking.
 - A reference is `taken` or `contested` if that's so when the run starts or when it saves.
 

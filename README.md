@@ -82,8 +82,8 @@ Say that /srv/photos is going to a server that's mounted at /mnt/vault.
    `catalog relocate /srv/photos /mnt/vault/photos > outcomes.tsv`. The watcher and other commands
    carry on meanwhile. All the links are saved together at the end, so if it's stopped, run it again.
 5. If it exits with 3, deal with the lines that don't say `linked`, as the table below suggests, and
-   run it again. It then covers only what's left. Copy just those files again, since staff may have
-   edited the others in their new place.
+   run it again. It then covers only what's left. Don't copy the whole folder again, since staff may
+   have edited files in their new place.
 6. For leftovers that you've looked at and want anyway, keep their lines in outcomes.tsv, delete the
    rest, and run `cut -f 1,3 outcomes.tsv | catalog import --replace`. That links them all or none,
    and giving one reference two different paths is a bad line.
@@ -91,9 +91,9 @@ Say that /srv/photos is going to a server that's mounted at /mnt/vault.
    folders.json, restart the watcher, and remove the folder. Files that no reference has weren't
    checked.
 
-If the old folder is already gone, unlisted or out of reach, its files' last records stand, and the
-same command works. So if the tracker is moving too, run `catalog scan` before you copy CATALOG_HOME,
-and list just the new folder on the new machine.
+If the whole of the old listed folder is gone, unlisted or out of reach, its files' last records
+stand, and the same command works. So if the tracker is moving too, run `catalog scan` before you copy
+CATALOG_HOME, and list just the new folder on the new machine.
 
 `relocate` first checks every link, as `scan` does. It then covers each reference below FROM that
 isn't retired, or if TO is FROM or inside it, already found below TO. A reference's *counterpart* is
@@ -103,9 +103,9 @@ counterpart's path, with tabs between. The counts go to standard error.
 | Outcome | What it means | What to do |
 |-|-|-|
 | `absent` | No regular file is there. Symbolic links below TO aren't followed | Copy the file |
-| `unreadable` | The counterpart can't be read | Mend its permissions, or copy it again |
+| `unreadable` | The counterpart can't be read, or the old file can't be checked though its listed folder can be read | Mend the permissions, and run it again |
 | `taken` | Another reference has that file, or one with a different file would go there too | Retire or relink the other, or undo the hard link |
-| `differs` | The counterpart doesn't have the recorded contents | Copy the file again, or see step 6 |
+| `differs` | The counterpart doesn't have the recorded contents | First find out which is later, since either may have been edited. Copy the old file again only if that's the later one. To keep the new one, see step 6 |
 | `contested` | Its open question has offered a file with other contents, which may be a later version, even if that can't be found any more | Answer with `choose` or `pick` |
 | `unsettled` | It would be linked, but it was relinked or retired during the run, or one of its two files changed | Run it again |
 | `linked` | The reference is on its counterpart, and any question is closed. A dry run says `would link` | |
@@ -141,7 +141,8 @@ these, and let it list every folder.
 
 A folder that can't be read doesn't hold up a restore. A file in one, or outside the collection,
 counts as gone. So if it's moved there and a copy is put in its place, unseen or over a second later,
-the reference goes to the copy.
+the reference goes to the copy. And if it's moved there unseen, `relocate` takes it for deleted, so
+open any folder that it says it can't check before you remove the old one.
 
 A reference follows its file's last hard link, unless that's in a backup folder or the trash. After
 an unwatched save and a rename, that's the old version.

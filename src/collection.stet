@@ -102,6 +102,17 @@ pub fn Collection.open(self, path: Str) -> Opened? {
   }
 }
 
+// Whether there's no telling what's at `path`, though its listed folder can be read.
+pub fn Collection.is_shut(self, path: Str) -> Bool {
+  top = @top_of(path) else return false
+  _ = @open(path) catch _ {
+    _ = top.open_folder(top.name) catch _ { return false }
+    return true
+  }
+
+  false
+}
+
 fn open_in(folder: io.Folder, path: Str) -> Opened? {
   seen = Clock.now()
   file = folder.open(names.name_of(path))

@@ -227,12 +227,25 @@ pub fn Relocation.recheck(edit self, ledger: Ledger, collection: Collection) {
 
   owners = Owners.of(ledger)
   for reference, edit item in @items {
+    if item.outcome is not :left(:absent) and @route.may_hide_later_version(item, collection) {
+      item.outcome = :left(:unreadable)
+    }
+
     :linked(file) = item.outcome else continue
     latest = ledger.links.get(reference)
     if late_obstacle_to(file, item.examined, latest, owners, collection) is some(obstacle) {
       item.outcome = :left(obstacle)
     }
   }
+}
+
+// Whether the old file can't be checked, or an offer that would be removed along with it.
+fn Route.may_hide_later_version(self, item: Item, collection: Collection) -> Bool {
+  known = item.examined.file
+  collection.is_shut(known.path) or item.examined.offer_places().any(offer => {
+    (offer.may_be_version_of(known) or names.is_within(offer.path, @from))
+      and collection.is_shut(offer.path)
+  })
 }
 
 fn late_obstacle_to(
@@ -260,13 +273,11 @@ fn does_record_stand(link: Link, collection: Collection) -> Bool {
   known = link.file
   old_files: List<Sighting> = match link.status {
     :found => [known]
-    :in_doubt(_, offers) => offers.filter(offer => {
-      offer.stamp.identity.may_be(known.stamp.identity) or offer.may_have_place_of(known)
-    })
+    :in_doubt(_, offers) => offers.filter(offer => offer.may_be_version_of(known))
     :missing | :retired => []
   }
 
-  // The record stands for a file that's unlisted or out of reach.
+  // The record stands if the listed folder is out of reach. A file that's shut doesn't get here.
   for file in old_files {
     if collection.has(file.path) and not (is_unchanged(file, collection) catch _ { true }) {
       return false

@@ -83,6 +83,11 @@ pub fn Sighting.may_have_place_of(self, earlier: Sighting) -> Bool {
   @path == earlier.path or (@folder.may_be(earlier.folder) and @has_name_of(earlier))
 }
 
+// Whether this file has the inode or the place of `earlier`, and so is more than a copy of it.
+pub fn Sighting.may_be_version_of(self, earlier: Sighting) -> Bool {
+  @stamp.identity.may_be(earlier.stamp.identity) or @may_have_place_of(earlier)
+}
+
 pub fn Sighting.is_newer_than(self, earlier: Sighting) -> Bool { @stamp.made() > earlier.seen }
 
 // Whether this file was certainly finished already when `earlier` was seen.
