@@ -1,0 +1,50 @@
+#!/usr/bin/env python3
+# Staff's mistakes that look like edits and saves, on a real disk.
+import re
+from museum import Museum, play_all
+
+
+class Reports(Museum):
+    """A is linked to a.txt, and B to b.txt."""
+
+    def __init__(self, cleanup, is_watched):
+        super().__init__(cleanup)
+        self.is_watched = is_watched
+        self.list_folders(self.top)
+        self.step("echo cracked > a.txt; echo faded > b.txt")
+        if is_watched:
+            self.start_watcher()
+        self.run("link A a.txt")
+        self.run("link B b.txt")
+        self.step("true")
+
+    def expect_at(self, reference, path):
+        assert self.run(f"where {reference}") == f"{path}\n"
+
+    def expect_question(self, reference, *offers):
+        review = self.run("review", code=3)
+        [lines] = re.findall(rf"^{reference} is in doubt.*\n((?:  .*\n)*)", review, re.M) or [""]
+        assert re.findall(r"may be  \[\d+\] (.*) \(", lines) == list(offers), review
+        assert self.run(f"where {reference}", code=3) == ""
+
+
+def edited_report_is_copied_over_another(museum):
+    museum.step("echo more >> b.txt; cp b.txt a.txt")
+    museum.expect_question("A", "a.txt")
+    if not museum.is_watched:
+        museum.expect_question("B", "b.txt")
+    museum.run("choose B b.txt")
+    museum.step("true")
+    museum.expect_question("A", "a.txt")
+    museum.expect_at("B", "b.txt")
+
+
+def identical_reports_get_the_same_line(museum):
+    museum.step("cp a.txt b.txt")
+    museum.run("link B b.txt --replace")
+    museum.step("echo more >> a.txt; echo more >> b.txt")
+    assert museum.run("review") == ""
+
+
+cases = [edited_report_is_copied_over_another, identical_reports_get_the_same_line]
+play_all(Reports, cases, cases)
