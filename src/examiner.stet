@@ -31,6 +31,25 @@ pub spec fn is_fair(finding: Finding, ledger: Ledger) -> Bool {
     }
 }
 
+// Whether links that are followed to the same new contents had the same before, or had one inode.
+pub spec fn stay_distinct(findings: [Finding]) -> Bool {
+  every one in findings {
+    every other in findings {
+      (known, others) = (one.examined.file, other.examined.file)
+      if new_contents(one) is some(contents) and new_contents(other) == contents {
+        known.fingerprint.whole == others.fingerprint.whole
+          or known.stamp.identity == others.stamp.identity
+      }
+    }
+  }
+}
+
+pub spec fn new_contents(finding: Finding) -> Digest? {
+  :follow(file, _) = finding.verdict else return none
+  is_new = file.fingerprint.whole != finding.examined.file.fingerprint.whole
+  if is_new and file.stamp.size > 0 { file.fingerprint.whole } else { none }
+}
+
 // Whether the link's file is just as it was recorded. This reads none of it.
 pub fn is_in_place(link: Link, collection: Collection) -> Bool {
   claim if succeeds and result {

@@ -5,7 +5,7 @@
 import io
 import ./activity { Activity }
 import ./collection { Collection }
-import ./examiner { Examiner, is_fair }
+import ./examiner { Examiner, is_fair, stay_distinct }
 import ./ledger { Entry, Finding, Ledger, Link, bears_out, is_only }
 import ./names
 import ./store { Store }
@@ -110,6 +110,9 @@ pub fn Tracker.step(edit self) -> List<News> {
   claim before Tracker.accept(tracker, look) {
     every finding in look.findings { is_fair(finding, tracker.ledger) }
   }
+
+  // Nor do two that differ come to have the same contents in one look.
+  claim before Tracker.accept(_, look) { stay_distinct(look.findings) }
 
   while @next_look > Clock.monotonic() { @listen(@next_look - Clock.monotonic()) }
   began = Clock.monotonic()
