@@ -25,8 +25,9 @@ None.
 15. A `pick` that has printed its line survives any crash. One that's refused links nothing, and
     leaves the question open.
 16. `relocate` never links a reference whose open question has offered other contents.
+17. References with different contents are never later found with the same, unless empty or chosen.
 
-README.md gives the limits of rules 1, 4 and 8, and the folders that rule 10 means. Rules 4, 6 and 9
+README.md gives the limits of rules 1, 4, 8 and 17, and the folders that rule 10 means. Rules 4, 6 and 9
 give way to rule 10, which makes no other move or save a question. Rule 9 also gives way where a
 move may have been part of a save, to a question that's open already, and where the file can't be
 read in its new place.
@@ -54,6 +55,10 @@ Asking
   as if the document had been deleted and its name given to another.
 - She's asked if a file is renamed like a backup with no new document, or is overwritten with the
   contents of another reference's file.
+- If one check finds that references which differed have the same new contents, she's asked about
+  each that changed. One that's in doubt counts with the contents of an offer that's its original or
+  has its place. References that share a file raise no question, and nor do those whose last records
+  were identical or empty. If a check comes between two like edits, the second is a question.
 - She's asked if a renamed file's old name goes to what may be an editor's draft. Watched, that's a
   new file or one named like a draft, or any file if the new name only adds to the old, as `a.txt.1`
   does. Unwatched, it's one that may have been made or written since the record. The file is offered
@@ -86,6 +91,7 @@ Timing
 - Nothing is decided until a file has been left alone for a second, or 10 while it has a backup's
   name or one that adds to its old name. History has one step for all that happened in that time,
   dated when it was noticed, in UTC.
+- An edit also waits while another reference's file that looks the same has yet to settle.
 - A loss, a question, a restore or an unwatched save waits for a search during which no folder was
   made or moved, and no existing file was moved.
 - A command waits up to 15 seconds for files to settle, and up to 2 minutes for a busy watcher.

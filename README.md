@@ -135,7 +135,7 @@ these, and let it list every folder.
 - The editor left a backup, the document was moved away or deleted, and a new file took its name: one
   made since the reference was last recorded, and within a minute of the save. That looks like the
   save, so the reference goes to the new file, though it's unrelated or only a copy. An older file is
-  a question, and so is one with the contents of another reference's.
+  a question, and so is one with another reference's recorded contents.
 - The document was saved as a new file and renamed, and a copy of the old version was put in its
   place. That looks like a restore, so the reference goes to the outdated copy.
 
@@ -146,6 +146,11 @@ open any folder that it says it can't check before you remove the old one.
 
 A reference follows its file's last hard link, unless that's in a backup folder or the trash. After
 an unwatched save and a rename, that's the old version.
+
+If a file is overwritten with another reference's, she's asked, even if that one had just been edited.
+The mistake goes unnoticed if either file is edited again before a check, watched or not. It can also
+pass for an edit if the check doesn't see the other's edit: that file can't be read, is in doubt and
+hasn't been sought since, or was written from another machine.
 
 An unwatched edit that keeps the size, the time and the sampled blocks isn't noticed. Those are the
 first, middle and last 4 KB.
@@ -211,8 +216,10 @@ path, or its name in its folder wherever that folder has gone.
 **Other references.** A reference is never followed to a file that the ledger gives to another,
 unless they shared it already, or to one that has taken on another's recorded contents. Retired
 references and empty contents don't count, and nor does a file that comes back to close its own
-question. This goes by the ledger as it was before the check. So it doesn't cover another's file that
-has been edited or saved since, or two references that go to one new file in the same check.
+question. That goes by the ledger as it was before the check. Within one check, two references are
+never followed to the same new contents, unless those are empty, or their records had the same
+contents or inode. Only tested are that both edits come to one check, that the offers of a reference
+in doubt count too, that she's then asked, and that identical references raise no question.
 
 **Relocating.** Working out FROM and TO, noticing that a file has changed since it was read, and
 printing the lines are only tested. So is that a reference with nothing in its way does get linked.

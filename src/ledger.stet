@@ -199,6 +199,13 @@ pub fn Finding.is_news(self) -> Bool {
   }
 }
 
+// Returns the file that's followed, if it has new contents. Being empty is nothing to have.
+pub fn Finding.edited_file(self) -> read Sighting? {
+  :follow(file, _) = @verdict else return none
+  is_new = file.fingerprint.whole != @examined.file.fingerprint.whole
+  if is_new and file.stamp.size > 0 { file } else { none }
+}
+
 // Whether no other of `findings` is about the same reference.
 pub spec fn is_only(finding: Finding, findings: [Finding]) -> Bool {
   every other in findings { other.reference != finding.reference or other == finding }

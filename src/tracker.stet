@@ -5,9 +5,11 @@
 import io
 import ./activity { Activity }
 import ./collection { Collection }
+import ./convergence
 import ./examiner { Examiner, is_fair, stay_distinct }
 import ./ledger { Entry, Finding, Ledger, Link, bears_out, is_only }
 import ./names
+import ./sighting { Digest }
 import ./store { Store }
 import ./survey { Survey }
 import ./trails { Trails }
@@ -127,6 +129,7 @@ pub fn Tracker.step(edit self) -> List<News> {
   @listen()
   look.unchanged.retain(reference => @activity.is_quiet_since(@path_of(reference), began))
   look.findings.retain(finding => @still_holds(finding, began))
+  @hold_back_lookalikes(edit look)
   @accept(look)
 }
 
@@ -181,7 +184,8 @@ fn Tracker.restart(edit self) {
 fn Tracker.look(edit self, began: MonotonicTime) -> Look {
   claim identical(@ledger, old @ledger)
   claim if succeeds {
-    every finding in result.findings { is_fair(finding, @ledger) }
+    stay_distinct(result.findings)
+      and every finding in result.findings { is_fair(finding, @ledger) }
   }
 
   var look = Look {}, changed = List<Text>()
@@ -210,7 +214,7 @@ fn Tracker.examine(edit self, references: [Text]) -> List<Finding> {
 
   claim identical(@ledger, old @ledger)
   claim if succeeds {
-    every finding in result { is_fair(finding, @ledger) }
+    stay_distinct(result) and every finding in result { is_fair(finding, @ledger) }
   }
 
   var inquiry = Examiner.new(@collection, @ledger)
@@ -232,12 +236,34 @@ fn Tracker.examine(edit self, references: [Text]) -> List<Finding> {
     if glanced is some(finding) { findings.push(finding) } else { unfound.push(reference) }
   }
 
-  if unfound.is_empty() { return findings }
+  findings.append(@search(edit inquiry, unfound))
+  prove every finding in findings { is_fair(finding, @ledger) }
+  disputed = convergence.withdraw_disputed(edit findings, @ledger)
+
+  // A glance doesn't find all that she may choose from.
+  for finding in @search(edit inquiry, disputed) {
+    invariant stay_distinct(findings) and every kept in findings { is_fair(kept, @ledger) }
+
+    findings.push(Finding { ..finding, verdict: :ask(:anothers) })
+  }
+
+  findings
+}
+
+fn Tracker.search(edit self, edit inquiry: Examiner, references: [Text]) -> List<Finding> {
+  claim identical(@ledger, old @ledger) and identical(@trails, old @trails)
+  claim identical(inquiry.owners, (old inquiry).owners)
+  claim if succeeds and identical(inquiry.owners.ledger, @ledger) {
+    every finding in result { is_fair(finding, @ledger) }
+  }
+
+  var findings = List<Finding>()
+  if references.is_empty() { return findings }
   began = Clock.monotonic()
-  sought = unfound.flat_map(reference => examiner.sought_for(@ledger.links[reference]))
+  sought = references.flat_map(reference => examiner.sought_for(@ledger.links[reference]))
   survey = Survey.of(@collection, sought)
   for failure in survey.failures { @warn(failure) }
-  for reference in unfound {
+  for reference in references {
     witness = @trails.witness(reference)
     findings.push(inquiry.search(reference, @ledger.links[reference], witness, survey) catch e {
       @give_up(reference, e)
@@ -275,6 +301,31 @@ fn Tracker.still_holds(self, finding: Finding, began: MonotonicTime) -> Bool {
 
   @has_settled(finding.reference, began)
     and finding.candidates.all(file => @activity.is_quiet_since(file.path, began - settle_time))
+}
+
+// An edit waits for any other reference's file that looks the same and has yet to settle, so that
+// one look judges both.
+fn Tracker.hold_back_lookalikes(self, edit look: Look) {
+  claim every finding in look.findings { (old look).findings.has(finding) }
+
+  sizes = Set.of(look.findings.filter_map(finding => finding.edited_file()?.stamp.size))
+  if sizes.is_empty() { return }
+  settled = Set.of(look.unchanged + look.findings.map(finding => copy finding.reference))
+  var unsettled = Set<(Int, Digest)>()
+  for reference in @pending {
+    if settled.has(reference) or @ledger.links[reference].status is not :found { continue }
+    witness = @trails.witness(reference)
+    opened =
+      (@collection.open(witness.path() else @path_of(reference)) catch _ { continue }) else continue
+    if sizes.has(opened.stamp.size) {
+      unsettled.add((opened.stamp.size, opened.sample() catch _ { continue }))
+    }
+  }
+
+  look.findings.retain(finding => {
+    file = finding.edited_file() else return true
+    not unsettled.has((file.stamp.size, file.fingerprint.sample))
+  })
 }
 
 fn Tracker.accept(edit self, look: Look) -> List<News> {

@@ -1,7 +1,7 @@
 #!/usr/bin/env python3
 # Staff's mistakes that look like edits and saves, on a real disk.
 import re
-from museum import Museum, play_all
+from museum import Museum, play_all, program
 
 
 class Reports(Museum):
@@ -46,5 +46,23 @@ def identical_reports_get_the_same_line(museum):
     assert museum.run("review") == ""
 
 
+def references_share_a_file_that_was_edited_between_their_links(museum):
+    museum.step(f"echo more >> a.txt; '{program}' link C a.txt > /dev/null; echo more >> a.txt")
+    assert museum.run("review") == ""
+
+
+def edited_report_is_moved_over_another(museum):
+    museum.step("echo more >> b.txt; mv b.txt a.txt")
+    museum.expect_question("A", "a.txt")
+    museum.expect_at("B", "a.txt")
+
+
+def overwritten_report_has_a_backup(museum):
+    museum.step("echo more >> b.txt; cp --backup b.txt a.txt")
+    museum.expect_question("A", "a.txt", "a.txt~")
+
+
 cases = [edited_report_is_copied_over_another, identical_reports_get_the_same_line]
+cases += [references_share_a_file_that_was_edited_between_their_links]
+cases += [edited_report_is_moved_over_another, overwritten_report_has_a_backup]
 play_all(Reports, cases, cases)
