@@ -62,7 +62,44 @@ def overwritten_report_has_a_backup(museum):
     museum.expect_question("A", "a.txt", "a.txt~")
 
 
+def file_scan(museum, pause, filed):
+    museum.step("mkdir inbox pottery; echo 'a vase' > inbox/scan.jpg")
+    museum.run("link S inbox/scan.jpg")
+    museum.step(
+        f"sleep 2; echo 'an urn' > inbox/scan.jpg.part; sleep {pause};"
+        f" mv inbox/scan.jpg {filed}; mv inbox/scan.jpg.part inbox/scan.jpg"
+    )
+    museum.expect_question("S", *sorted(["inbox/scan.jpg", filed]))
+
+
+def scan_is_filed_while_the_next_waits(museum):
+    file_scan(museum, 5, "pottery/vase.jpg")
+
+
+def scan_is_filed_just_as_the_next_is_written(museum):
+    file_scan(museum, 0, "pottery/vase.jpg")
+
+
+def scan_is_filed_in_its_own_folder(museum):
+    file_scan(museum, 5, "inbox/vase.jpg")
+
+
+def editors_saves_are_followed(museum):
+    for number, save in enumerate([
+        "echo $n > .a.tmp; mv a.txt 'version 2'; mv .a.tmp a.txt",
+        "echo $n > a.txt.part; sleep 5; mv a.txt.part a.txt",
+        "echo $n > a.txt.part; sleep 5; mv a.txt a.txt~; mv a.txt.part a.txt",
+        "echo $n > '~WRD0000.tmp'; sleep 5; mv a.txt '~WRL0001.tmp'; mv '~WRD0000.tmp' a.txt;"
+        " rm '~WRL0001.tmp'",
+    ]):
+        museum.step(f"n={number}; {save}")
+        museum.expect_at("A", "a.txt")
+        assert museum.run("history A").count("saved as a new file") == number + 1
+
+
 cases = [edited_report_is_copied_over_another, identical_reports_get_the_same_line]
 cases += [references_share_a_file_that_was_edited_between_their_links]
 cases += [edited_report_is_moved_over_another, overwritten_report_has_a_backup]
-play_all(Reports, cases, cases)
+watched = [scan_is_filed_while_the_next_waits, scan_is_filed_just_as_the_next_is_written]
+watched += [scan_is_filed_in_its_own_folder, editors_saves_are_followed]
+play_all(Reports, cases + watched, cases)
