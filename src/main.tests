@@ -311,6 +311,88 @@ test "the next scan isn't a save of one that was given a temporary number" with 
   })
 }
 
+// Where the vase may go from photos/pottery while a draft waits for its name.
+table Filing     | path: Str                    | is_scratch: Bool | has_stayed: Bool {
+  renamed        | "photos/pottery/amphora.jpg" | false            | true
+  numbered       | "photos/pottery/vase.jpg.1"  | false            | true
+  filed          | "reports/amphora.jpg"        | false            | false
+  filed_as_it_is | "reports/vase.jpg"           | false            | false
+  lent           | "on loan.jpg"                | false            | false
+  backed_up      | "photos/pottery/vase.jpg~"   | true             | true
+  backed_up_afar | "reports/vase.jpg.bak"       | true             | false
+  hidden         | "reports/.previous"          | true             | false
+}
+
+test "a waiting draft is a save only beside the document and fresh, or after a backup"
+    with scenarios {
+  set_time_limit(120s)
+  (filing, age, is_watcher_late) = (each(Filing.all), each(0s, 1.5s, 3s), each(false, true))
+  (here, name, draft): (Path, Path, Path) =
+    (".", "photos/pottery/vase.jpg", "photos/pottery/vase.jpg.part")
+  with_museum(() => {
+    link_all()
+    watcher = start_watcher()
+    if is_watcher_late { watcher.signal(:stop) }
+    write(draft, "another vase")
+    wait(age)
+    move(name, here.inside(filing.path) else panic("it's a valid path"))
+    move(draft, name)
+    if is_watcher_late {
+      wait(5s)
+      watcher.signal(:cont)
+    }
+
+    if filing.is_scratch or (filing.has_stayed and age <= 2s) {
+      expect place_of("V") == name.display()
+    } else {
+      review = run_command("review").stdout
+      expect review.starts_with("V is in doubt") and review.contains("] /here/{name} (")
+      expect filing is :lent or review.contains("] /here/{filing.path} (")
+    }
+  })
+}
+
+test "a file that's filed under its own name hasn't become a backup, whatever that name is"
+    with scenarios {
+  with_museum(() => {
+    move("photos/pottery/vase.jpg", "photos/19210004")
+    _ = run_ok("link V photos/19210004")
+    _ = start_watcher()
+    is_waiting = each(false, true)
+    if is_waiting { write("photos/19210004.part", "another vase") }
+    move("photos/19210004", "reports/19210004")
+    if is_waiting {
+      move("photos/19210004.part", "photos/19210004")
+    } else {
+      write("photos/19210004", "another vase")
+    }
+
+    expect state_of("V") == "in doubt"
+  })
+}
+
+test "a draft is offered wherever it has gone, even if the document went to another disk"
+    with scenarios {
+  with_museum(() => {
+    link_all()
+    _ = start_watcher()
+    write("photos/pottery/.next", "another vase")
+    if each(false, true) {
+      move("photos/pottery/vase.jpg", "reports/amphora.jpg")
+    } else {
+      write("reports/amphora.jpg", "a vase")
+      act(() => io.remove("photos/pottery/vase.jpg"))
+    }
+
+    move("photos/pottery/.next", "photos/pottery/vase.jpg")
+    name: Path = each("photos/pottery/vase.jpg", "photos/next.jpg")
+    move("photos/pottery/vase.jpg", name)
+    review = run_command("review").stdout
+    expect review.contains("[1] /here/{name} (")
+      and review.contains("[2] /here/reports/amphora.jpg (")
+  })
+}
+
 test "a draft that's brought in from outside doesn't leave the reference on the backup"
     with scenarios {
   with_museum(() => {

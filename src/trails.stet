@@ -8,6 +8,7 @@ type Standing = untouched | followed | saved | swapped | imported | unknown | co
 
 type Trail {
   at: Text?,                 // Where the document is, if it's still in sight.
+  gone_from: Text? = none,   // Where it last was, if it isn't.
   vacated: List<Text> = [],  // The names that it has left, where an editor may yet put a new one.
   vacated_in_turn: Int = 0,
   standing: Standing = :untouched,
@@ -127,9 +128,9 @@ pub fn Trails.note(edit self, happening: Happening, now: MonotonicTime) -> List<
     if trail.standing is :untouched | :followed | :saved
         and @by_reference.get(reference) is some(later) {
       match happening {
-        :moved(_, path) if trail.at == path and is_save(happening, path, trail, old self) =>
+        :moved(_, path) if trail.at == path and is_save(happening, path, trail, old self, now) =>
           later.standing is :saved and later.at == path
-        :created(path) if is_save(happening, path, trail, old self) =>
+        :created(path) if is_save(happening, path, trail, old self, now) =>
           later.standing is :saved and later.at == path
         else => true
       }
@@ -240,7 +241,7 @@ spec fn is_justified(
           and carries(happening, earlier, path)
           and (later.standing == trail.standing or later.standing is :followed))
         or (later.standing is :saved | :swapped | :imported
-          and is_save(happening, path, trail, before))
+          and is_save(happening, path, trail, before, now))
         or (later.standing is :swapped | :imported and is_swap(happening, path, trail, before, now))
     }
   }
@@ -279,12 +280,19 @@ spec fn is_draft(trails: Trails, from: Str, to: Str) -> Bool {
 
 // Whether the happening is the last step of a save of the trail's document, which leaves it at
 // `path`.
-spec fn is_save(happening: Happening, path: Str, trail: Trail, trails: Trails) -> Bool {
+spec fn is_save(
+  happening: Happening,
+  path: Str,
+  trail: Trail,
+  trails: Trails,
+  now: MonotonicTime,
+) -> Bool {
   match happening {
     :created(name) => name == path and is_backed_up(trail, path)
-    :moved(from, to) => to == path and is_its_draft(trails, trail, from, to)
-    :exchanged(first, second) => (second == path and is_its_draft(trails, trail, first, second))
-      or (first == path and is_its_draft(trails, trail, second, first))
+    :moved(from, to) => to == path and is_its_draft(trails, trail, from, to, now)
+    :exchanged(first, second) => (second == path
+        and is_its_draft(trails, trail, first, second, now))
+      or (first == path and is_its_draft(trails, trail, second, first, now))
     else => false
   }
 }
@@ -298,13 +306,26 @@ spec fn is_backed_up(trail: Trail, path: Str) -> Bool {
 }
 
 // If the document has gone on to any other name, the draft has to have been made before it left.
-spec fn is_its_draft(trails: Trails, trail: Trail, from: Str, to: Str) -> Bool {
+// Unless that's a backup's or a draft's name, it has to be in the same folder, and the draft fresh.
+spec fn is_its_draft(trails: Trails, trail: Trail, from: Str, to: Str, now: MonotonicTime) -> Bool {
   is_draft(trails, from, to)
     and (trail.at == to
       or is_backed_up(trail, to)
       or (trail.vacated.last() == to
         and trails.new_files.get(from) is some(draft)
-        and draft.turn < trail.vacated_in_turn))
+        and draft.turn < trail.vacated_in_turn
+        and (has_left_for_scratch(trail, to)
+          or (has_stayed(trail, to) and now - draft.written <= 2s))))
+}
+
+spec fn has_left_for_scratch(trail: Trail, path: Str) -> Bool {
+  (trail.at else trail.gone_from) is some(last)
+    and names.is_scratch(last)
+    and names.name_of(last) != names.name_of(path)
+}
+
+spec fn has_stayed(trail: Trail, path: Str) -> Bool {
+  trail.at is some(renamed) and names.folder_of(renamed) == names.folder_of(path)
 }
 
 // Whether it gives the document's name to a file from outside, or to one that has just been
@@ -543,6 +564,7 @@ fn Trail.leave_for(edit self, destination: Str?, turn: Int) {
   }
 
   @vacated.retain(name => name != destination)
+  if destination is none { @gone_from = @at }
   @at = destination
   @lower(:followed)
 }
