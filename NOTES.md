@@ -1,7 +1,9 @@
 # Notes
 
 ## Open questions
-None.
+- Has a deleted document "stayed in its folder"? It's taken not to have, since a move to another disk
+  looks just the same. So a save that writes a draft, deletes the document and then renames the draft
+  is a question.
 
 ## What must always hold
 1. A reference never slides silently onto the wrong file.
@@ -41,6 +43,9 @@ Following a file
   the document is named as its own backup and a new one is made; or a new file is renamed over it
   within 2 seconds of being made or written, for which a date in the future doesn't count. Deleting
   a file and making another of that name isn't a save.
+- A draft that was waiting when the document left its name is a save too, if the document left for a
+  backup's or a draft's name, or stayed in its folder and the draft was written in the last 2 seconds.
+  Otherwise she's asked, and both are offered. A file that keeps its name hasn't taken a backup's.
 - Unwatched, a save is recognized if the original is beside the new file as its backup, and was set
   aside within a minute of the new file's making. src/names.stet lists the names of drafts and backups.
 - If the file is gone, one with the same contents in its place counts as a restore. On a disk with

@@ -160,7 +160,14 @@ that takes a few seconds, and it misses an edit that's made to an old file in be
 
 The watcher and the commands must run under one account.
 
-The watcher has two blind spots.
+Even the watcher takes an unrelated file for a save, if it was waiting under a draft's name such as
+`scan.jpg.part`, and takes the document's name in one of these ways.
+- It's renamed straight over the document.
+- The document has just been renamed within its folder, and the draft was written in the last 2
+  seconds. So file a scan in another folder.
+- The document has just been given a name like a backup's or a draft's, such as `TMP.4.jpg`.
+
+The watcher also has blind spots. REVIEWS.md has more than these two.
 - A save within a second of a move into a brand-new folder counts as unwatched, since the watcher
   can't see into a folder in its first instant. The limits above apply, or the file goes missing.
 - If the old version is kept under an unrelated name, such as `version 2`, the reference follows it
@@ -250,7 +257,9 @@ trail, remembering the name that a document last left, and waiting for files to 
     document is named as its own backup.
   - A swap brings in a file from outside, or one written in the last 2 seconds.
   - If the document has gone to a name that isn't its backup's, only a draft that was made before it
-    left can take the trail. That draft may be an unrelated file.
+    left can take the trail. Unless that name is like a backup's or a draft's, the document has to be
+    in the same folder, and the draft's last write to have been heard of in the last 2 seconds. That
+    draft may be an unrelated file. Allowing for a watcher that hears late is only tested.
 - A draft is a file with a draft's name that was seen to be made, and isn't on a trail. Keeping track
   of drafts through a folder's move is only tested.
 - A trail does follow a rename, a folder's move, a draft that's renamed over the document, and a new

@@ -110,7 +110,10 @@ pub fn Examiner.search(
 
   known = link.file
   var files = @in_place_of(known, survey)
-  if witness.last_seen_at() is some(path) and @sight(path) is some(file) { files.push(file) }
+  for path in witness.last_seen_at() {
+    if @sight(path) is some(file) { files.push(file) }
+  }
+
   for sought in link.files() { files.append(@with_inode_of(sought, survey)) }
 
   // Whatever takes an offer's place is offered too, once it can be read.

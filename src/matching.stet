@@ -17,11 +17,11 @@ pub data Lead {
 // What the watcher saw happen to a reference's file since it was last recorded.
 pub type Witness =
   | nothing
-  | followed(Text)    // It has been moved or written to, and is now at this path.
-  | saved(Text)       // An editor put a new version at this path.
-  | swapped(Text)     // A file was put at this path, and only its times can say whether by a save.
-  | contested         // Another file took its name, and not in the way that a save does.
-  | displaced(Text?)  // The same, while the document lived on, at this path if that's known.
+  | followed(Text)  // It has been moved or written to, and is now at this path.
+  | saved(Text)  // An editor put a new version at this path.
+  | swapped(Text)  // A file was put at this path, and only its times can say whether by a save.
+  | contested  // Another file took its name, and not in the way that a save does.
+  | displaced(List<Text>)  // The same, while it may have lived on. The two were last seen here.
 
 pub data Evidence { leads: List<Lead>, witness: Witness = :nothing }
 
@@ -367,9 +367,13 @@ pub fn Witness.path(self) -> Str? {
   if self is :followed(path) | :saved(path) | :swapped(path) { path } else { none }
 }
 
-// Where the watcher last saw the document, even if it doesn't vouch for that.
-pub fn Witness.last_seen_at(self) -> Str? {
-  if self is :displaced(some(path)) { path } else { @path() }
+// Where the watcher last saw what may be the document, even if it doesn't vouch for that.
+pub fn Witness.last_seen_at(self) -> List<Text> {
+  match self {
+    :followed(path) | :saved(path) | :swapped(path) => [path]
+    :displaced(paths) => paths
+    :nothing | :contested => []
+  }
 }
 
 // Returns none unless the disk bears the watcher out.
@@ -464,8 +468,8 @@ fn match_by_contents(known: Sighting, leads: [Lead], witness: Witness) -> Verdic
   newcomers = leads.filter(lead => lead.file.has_place_of(known))
 
   // The document may have been saved under its other name, which would have freed its inode.
-  if witness is :displaced(path)
-      and (not newcomers.is_empty() or leads.any(lead => lead.file.path == path)) {
+  if witness is :displaced(paths)
+      and (not newcomers.is_empty() or leads.any(lead => paths.has(lead.file.path))) {
     return :ask(:name_reused)
   }
 

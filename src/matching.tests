@@ -208,13 +208,13 @@ test "the watcher isn't believed against the disk" {
 }
 
 test "the original isn't followed once the watcher has seen its name taken" {
-  witness: Witness = each(:contested, :displaced(none), :saved("/c/report.txt"))
+  witness: Witness = each(:contested, :displaced([]), :saved("/c/report.txt"))
   expect verdict_with(witness, [moved(report(), "/c/version 1.txt")]) == :ask(:name_reused)
 }
 
 test "a document that left sight isn't said to have lost its name if nothing took it" {
-  expect verdict_with(:displaced(none), [copy_at("/d/report.txt")]) == :ask(:copies)
-  expect verdict_with(:displaced(none), []) == :missing
+  expect verdict_with(:displaced([]), [copy_at("/d/report.txt")]) == :ask(:copies)
+  expect verdict_with(:displaced([]), []) == :missing
 }
 
 test "a restore or a save doesn't take a reference into a backup folder either" {

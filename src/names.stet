@@ -81,6 +81,7 @@ pub fn is_backup_of(backup: Str, document: Str) -> Bool {
 pub fn is_named_as_backup_of(backup: Str, document: Str) -> Bool {
   (name, original) = (name_of(backup), "/{name_of(document)}")
   is_scratch(backup)
+    and name != name_of(document)
     and (is_backup_of("/{name}", original) or is_backup_of("/{name.trim_prefix(".")}", original))
 }
 
@@ -131,6 +132,7 @@ expect is_backup_of(each("/c/a.txt~", "/c/a.txt.~1~", "/c/a.bak", "/c/~WRL1.tmp"
 expect not is_backup_of(each("/c/b.txt~", "/d/a.txt~", "/c/a.txt2~", "/c/a.txt_/b~"), "/c/a.txt")
 expect is_named_as_backup_of(each("/d/a.txt~", "/c/.a.txt.old", "/c/~WRL1.tmp"), "/c/a.txt")
 expect not is_named_as_backup_of(each("/c/b.txt~", "/c/TMP.4.txt", "/c/#1 a.txt"), "/c/a.txt")
+expect not is_named_as_backup_of("/d/19210004", "/c/19210004")
 expect is_set_aside_folder(each("a~", "a.bak", "a.Backup", "a.OLD", "a.orig", ".bak", "~"))
 expect is_set_aside_folder(each(".Trash", ".Trash-1000", ".trashes", "#recycle", "#Recycle"))
 expect is_set_aside_folder(each(".recycle", "@Recycle", "$RECYCLE.BIN", "$Recycle.Bin"))

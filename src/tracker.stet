@@ -42,6 +42,7 @@ pub type Tracker {
   pending: Set<Text> = Set(),  // The links that have to be examined.
   warnings: Set<Text> = Set(),
   next_look: MonotonicTime,
+  last_listen: MonotonicTime,  // When it began. Whatever hasn't been heard yet came after that.
 
   // Whether anything has happened since the links that have no place were last sought.
   is_search_stale: Bool = false,
@@ -70,6 +71,7 @@ pub fn Tracker.start(collection: Collection, store: Store) -> Tracker {
     watcher,
     activity: Activity.new(now),
     next_look: now,
+    last_listen: now,
     next_search: now,
   }
 
@@ -163,13 +165,14 @@ pub fn Tracker.listen(edit self, wait: Duration = 0s) {
     every reference: Text { @trails.witness(reference) is :nothing }
   }
 
+  earliest = replace(edit @last_listen, Clock.monotonic())
   happenings = @watcher.next(wait)
   now = Clock.monotonic()
   for happening in happenings {
     if happening is :lost { return @restart() }
     @is_search_stale = true
     @activity.note(happening, now)
-    @pending.extend(@trails.note(happening, now))
+    @pending.extend(@trails.note(happening, now, lag: now - earliest))
   }
 }
 

@@ -19,14 +19,17 @@ type Trail {
 
 // Where a file came from when it took a name.
 type Source =
-  | created           // It was made under that name.
-  | draft(turn: Int)  // It was just made, under a name such as editors use.
-  | recent            // It was just made, under some other name.
-  | suspect           // It's named like a draft, but wasn't seen to be made just now.
+  | created       // It was made under that name.
+  | draft(Draft)  // It was just made, under a name such as editors use.
+  | recent        // It was just made, under some other name.
+  | suspect       // It's named like a draft, but wasn't seen to be made just now.
   | outside
   | existing
 
-type NewFile { turn: Int, written: MonotonicTime }
+// `written` is when its last write was heard of, which may have been up to `lag` late.
+type NewFile { turn: Int, written: MonotonicTime, lag: Duration }
+
+type Draft { turn: Int, age: Duration, lag: Duration }
 
 pub type Trails {
   by_reference: Map<Text, Trail> = Map(),
@@ -86,7 +89,7 @@ pub fn Trails.witness(self, reference: Str) -> Witness {
     (:saved, some(path)) => :saved(path)
     (:swapped | :imported, some(path)) => :swapped(path)
     (:contested, _) | (_, none) => if trail.is_displaced {
-      :displaced(trail.left_behind else trail.at)
+      :displaced([trail.left_behind, trail.at].filter_map(path => path))
     } else {
       :contested
     }
@@ -107,8 +110,13 @@ pub fn Trails.forget_old_drafts(edit self, now: MonotonicTime) {
   @new_files.retain((_, file) => now - file.written <= longest_save)
 }
 
-// Returns the references that the happening concerns.
-pub fn Trails.note(edit self, happening: Happening, now: MonotonicTime) -> List<Text> {
+// Returns the references that the happening concerns. It may have been queued for as long as `lag`.
+pub fn Trails.note(
+  edit self,
+  happening: Happening,
+  now: MonotonicTime,
+  lag: Duration = 0s,
+) -> List<Text> {
   claim are_kept(old self, self, result)
   claim is_justified(happening, old self, self, now)
 
@@ -177,11 +185,11 @@ pub fn Trails.note(edit self, happening: Happening, now: MonotonicTime) -> List<
   turn = @turn
   match happening {
     :created(path) => {
-      @new_files[path] = NewFile { turn, written: now }
+      @new_files[path] = NewFile { turn, written: now, lag }
       @change_named(path, (edit trail) => trail.meet(path, :created))
     }
     :written(path) => {
-      if edit @new_files.get(path) is some(file) { file.written = now }
+      if edit @new_files.get(path) is some(file) { file = NewFile { ..file, written: now, lag } }
       @change_named(path, (edit trail) => if trail.at == path {
         trail.rewrite(:followed)
         trail.is_written = true
@@ -306,7 +314,6 @@ spec fn is_backed_up(trail: Trail, path: Str) -> Bool {
 }
 
 // If the document has gone on to any other name, the draft has to have been made before it left.
-// Unless that's a backup's or a draft's name, it has to be in the same folder, and the draft fresh.
 spec fn is_its_draft(trails: Trails, trail: Trail, from: Str, to: Str, now: MonotonicTime) -> Bool {
   is_draft(trails, from, to)
     and (trail.at == to
@@ -314,18 +321,19 @@ spec fn is_its_draft(trails: Trails, trail: Trail, from: Str, to: Str, now: Mono
       or (trail.vacated.last() == to
         and trails.new_files.get(from) is some(draft)
         and draft.turn < trail.vacated_in_turn
-        and (has_left_for_scratch(trail, to)
-          or (has_stayed(trail, to) and now - draft.written <= 2s))))
+        and may_have_been_saved(trail, to, now - draft.written)))
 }
 
-spec fn has_left_for_scratch(trail: Trail, path: Str) -> Bool {
-  (trail.at else trail.gone_from) is some(last)
-    and names.is_scratch(last)
-    and names.name_of(last) != names.name_of(path)
-}
-
-spec fn has_stayed(trail: Trail, path: Str) -> Bool {
-  trail.at is some(renamed) and names.folder_of(renamed) == names.folder_of(path)
+// Whether a draft of this age may be the save of a document that has left `path`. The document has
+// a backup's or a draft's name, or else it's in the same folder and the draft is fresh.
+spec fn may_have_been_saved(trail: Trail, path: Str, age: Duration) -> Bool {
+  opaque
+  ((trail.at else trail.gone_from) is some(last)
+      and names.is_scratch(last)
+      and names.name_of(last) != names.name_of(path))
+    or (trail.at is some(renamed)
+      and names.folder_of(renamed) == names.folder_of(path)
+      and age <= 2s)
 }
 
 // Whether it gives the document's name to a file from outside, or to one that has just been
@@ -400,11 +408,20 @@ fn Trails.exchange(edit self, first: Str, second: Str, now: MonotonicTime) -> Li
 
 fn Trails.source_of(self, from: Str, to: Str, now: MonotonicTime) -> Source {
   claim (result is :draft(_)) == is_draft(self, from, to)
+  claim if result is :draft(draft) {
+    @new_files.get(from) is some(file)
+      and draft.turn == file.turn
+      and draft.age == now - file.written
+  }
 
   if @named(from).any(reference => @by_reference[reference].at == from) { return :existing }
   if @new_files.get(from) is some(file) {
-    if names.is_scratch(from) or names.is_named_after(from, to) { return :draft(file.turn) }
-    if now - file.written <= longest_swap { return :recent }
+    age = now - file.written
+    if names.is_scratch(from) or names.is_named_after(from, to) {
+      return :draft(Draft { turn: file.turn, age, lag: file.lag })
+    }
+
+    if age <= longest_swap { return :recent }
   }
 
   if names.may_be_draft_of(from, to) and @parked != from { :suspect } else { :existing }
@@ -590,24 +607,46 @@ fn Trail.meet(edit self, path: Str, source: Source) {
     if @left_behind is none { @left_behind = now }
   }
 
+  // A move to another disk looks like a deletion.
+  if standing is :contested and source is :draft(draft) and @was_awaited_by(draft, path) {
+    @is_displaced = true
+  }
+
   @at = path
   @vacated = []
 }
 
 fn Trail.standing_of_newcomer(self, path: Str, source: Source) -> Standing {
-  is_last_vacated = @vacated.last() == path
   has_backup = @at is some(backup) and names.is_named_as_backup_of(backup, path)
-  is_expected = @at == path or (is_last_vacated and has_backup)
+  is_expected = @at == path or (@vacated.last() == path and has_backup)
   match source {
     :created if is_expected and @at != path => :saved
     :draft(_) if is_expected => :saved
-
-    // An editor writes its draft before it moves the document away, whatever it calls the backup.
-    :draft(turn) if is_last_vacated and turn < @vacated_in_turn => :saved
+    :draft(draft) if @was_awaited_by(draft, path) => @standing_of_waiting(draft, path)
     :recent if is_expected => :swapped
     :outside if is_expected => :imported
     else => :contested
   }
+}
+
+// Whether the draft was there already when the document left `path`.
+fn Trail.was_awaited_by(self, draft: Draft, path: Str) -> Bool {
+  @vacated.last() == path and draft.turn < @vacated_in_turn
+}
+
+// An editor writes its draft before it moves the document away, whatever it calls the backup. But
+// the next scan may be waiting too, while staff file the last.
+fn Trail.standing_of_waiting(self, draft: Draft, path: Str) -> Standing {
+  claim result is :contested
+    or (result is :saved | :swapped and may_have_been_saved(self, path, draft.age))
+
+  last = (@at else @gone_from) else return :contested
+  if names.is_scratch(last) and names.name_of(last) != names.name_of(path) { return :saved }
+  has_stayed = @at is not none and names.folder_of(last) == names.folder_of(path)
+  if not has_stayed or draft.age > longest_swap { return :contested }
+
+  // If the watcher was behind, only the file's own times can say how long it waited.
+  if draft.age + draft.lag <= longest_swap { :saved } else { :swapped }
 }
 
 fn Trail.rebase(edit self, from: Str, to: Str) {

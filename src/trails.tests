@@ -38,8 +38,8 @@ test "each way that editors save is recognized" {
     "new a.Xq3f, mv a.Xq3f a",
     "mv a a~, new a, write a, rm a~",
     "new ~WRD1.tmp, mv a ~WRL1.tmp, mv ~WRD1.tmp a, rm ~WRL1.tmp",
-    "new .t, mv a versions/1, mv .t a",
-    "new .t, rm a, mv .t a",
+    "new .t, mv a version1, mv .t a",
+    "new .t, mv a a~, rm a~, mv .t a",
     "new a~, new .t, mv .t a",
     "new .t, exchange .t a, rm .t",
     "new .t, exchange a .t",
@@ -81,7 +81,15 @@ test "if the document had gone on to another name by then, that's told too" {
     "new .t, mv .t a, mv a b, import a",
   )
 
-  expect after(steps) == :displaced(if steps.has('~') { "/a~" } else { "/b" })
+  document = if steps.has('~') { "/a~" } else { "/b" }
+  expect after(steps)
+    == :displaced(if steps.contains("exchange") { [document] } else { [document, "/a"] })
+}
+
+test "a waiting draft isn't a save if the document has left its folder" {
+  expect after("new .t, mv a versions/1, mv .t a") == :displaced(["/versions/1", "/a"])
+  expect after("new .t, mv a a~, mv a~ filed/b, mv .t a") == :displaced(["/filed/b", "/a"])
+  expect after("new .t, rm a, mv .t a") == :displaced(["/a"])
 }
 
 test "swapping two documents' names isn't a save" {

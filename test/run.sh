@@ -67,14 +67,15 @@ expect_at confirmed c/confirmed.jpg
 
 # With a watcher.
 start_watcher
-for name in sed vim word hardlink outside overwritten clobbered postdated; do
+for name in sed vim word filed hardlink outside overwritten clobbered postdated; do
   link $name c/$name.txt
 done
 link carried c/ceramics/carried.txt
 sleep 0.1; echo "from a camera whose clock is wrong" > photo; touch -d '+10 years' photo
 sed -i s/all/more/ c/sed.txt
 mv c/vim.txt c/vim.txt~; echo "edited in vim" > c/vim.txt; rm c/vim.txt~
-echo "edited in Word" > c/~WRD1.tmp; mv c/word.txt c/versions/1.txt; mv c/~WRD1.tmp c/word.txt
+echo "edited in Word" > c/~WRD1.tmp; mv c/word.txt c/word1.txt; mv c/~WRD1.tmp c/word.txt
+echo "another report" > c/~WRD2.tmp; mv c/filed.txt c/versions/1.txt; mv c/~WRD2.tmp c/filed.txt
 ln c/hardlink.txt c/versions/2.txt; sed -i s/all/more/ c/hardlink.txt
 echo "written elsewhere" > draft; mv draft c/outside.txt
 mv c/stranger.txt c/overwritten.txt
@@ -82,6 +83,7 @@ cp d/twice.jpg c/clobbered.txt
 mv c/ceramics d/ceramics; sed -i s/all/more/ d/ceramics/carried.txt
 for name in sed vim word hardlink outside; do expect_at $name c/$name.txt; done
 expect_at carried d/ceramics/carried.txt
+expect_unplaced filed 'in doubt'
 expect_unplaced overwritten 'in doubt'
 expect_unplaced clobbered 'in doubt'
 sleep 2.1; mv photo c/postdated.txt
