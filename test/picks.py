@@ -140,6 +140,8 @@ def offers_are_replaced_or_edited_after_the_review(museum):
     museum.step("rm x/a.txt; cp y/a.txt x; echo mended >> x/b.txt")
     museum.run("scan", code=3)
     museum.expect_refusal("A 1")
+    museum.expect_refusal("B 1")
+    museum.review()
     museum.expect_pick("B", 1, "x/b.txt")
 
 
@@ -154,8 +156,36 @@ def offer_is_saved(museum):
     museum.expect_pick("A", 1, "x/a.txt")
 
 
+def review_one_offer(museum):
+    museum.step("rm y/a.txt r/a.txt")
+    assert museum.review() == {"A": ["x/a.txt"]}
+
+
+def expect_another_review_after(museum, change):
+    review_one_offer(museum)
+    museum.step(change)
+    museum.expect_refusal("A 1")
+    assert museum.review() == {"A": ["x/a.txt"]}
+
+
+def offer_is_overwritten_with_anothers_report(museum):
+    expect_another_review_after(museum, "cp r/b.txt x/a.txt")
+
+
+def offer_gains_a_line(museum):
+    expect_another_review_after(museum, "echo more >> x/a.txt")
+    museum.expect_pick("A", 1, "x/a.txt")
+
+
+def offers_mode_is_changed(museum):
+    review_one_offer(museum)
+    museum.step("chmod g+w x/a.txt")
+    museum.expect_pick("A", 1, "x/a.txt")
+
+
 cases = [one_review_serves_for_every_question, picked_file_is_followed, wrong_picks_change_nothing]
 cases += [there_are_twelve_offers, offers_name_isnt_utf8, another_file_has_the_old_name]
 cases += [reference_is_missing_or_retired, pick_is_killed, offers_change_after_the_review]
 cases += [offers_are_replaced_or_edited_after_the_review, offer_is_saved]
+cases += [offer_is_overwritten_with_anothers_report, offer_gains_a_line, offers_mode_is_changed]
 play_all(Copies, cases, cases)
