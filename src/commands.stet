@@ -163,8 +163,8 @@ pub fn Catalog.choose(self, reference: Reference, path: Path) {
   @confirm(reference, "{reference}\t{wording.shown(file.path)}")
 }
 
-// Whether the ledger that was last saved answers the reference's open question with `file`, and has
-// every other reference as it was.
+// Whether the ledger that was last saved answers the reference's open question with `file` and its
+// contents, and has every other reference as it was.
 spec fn is_answered(reference: Str, question: Question, file: Sighting) -> Bool {
   last Store.load returned earlier
     and earlier.links.get(reference) is some(asked)
@@ -173,6 +173,8 @@ spec fn is_answered(reference: Str, question: Question, file: Sighting) -> Bool 
     and last Store.change returned saved
     and has_link(saved, reference, file)
     and saved.links[reference].file.is_same_file(file)
+    and saved.links[reference].file.fingerprint.whole == file.fingerprint.whole
+    and saved.links[reference].file.stamp.size == file.stamp.size
     and every other: Text {
       other == reference or saved.links.get(other) == earlier.links.get(other)
     }

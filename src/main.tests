@@ -920,6 +920,36 @@ test "a pick is refused if its question is asked anew while it reads the file" w
   })
 }
 
+test "a pick is refused if the offer is written to while it runs, but not for its mode"
+    with scenarios {
+  set_time_limit(120s)
+  with_museum(() => {
+    review_report()
+    is_written = each(false, true)
+    is_being_read = each(false, true)
+    lock = main_host().run_function(() => io.lock("home/saved/") catch e { panic("{e}") })
+    if is_being_read {
+      expect main_host().edit_disk(disk => disk.stall("reports/two.txt"))
+    }
+
+    picker = start_command("pick R 2")
+    wait(1s)
+    picker.signal(:stop)
+    _ = main_host().edit_disk(disk => disk.stall(none))
+    if is_written {
+      write("reports/two.txt", "mended!")
+    } else {
+      set_mode("reports/two.txt", 0o664)
+    }
+
+    _ = take lock
+    picker.signal(:cont)
+    expect picker.wait_for_exit(10s) == if is_written { 1 } else { 0 }
+    expect picker.stderr().ends_with("review again\n") == is_written
+    expect (state_of("R") == "in doubt") == is_written
+  })
+}
+
 test "a review that can't save its numbers leaves the last ones standing" with scenarios {
   with_museum(() => {
     review_report()

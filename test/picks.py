@@ -177,6 +177,17 @@ def offer_gains_a_line(museum):
     museum.expect_pick("A", 1, "x/a.txt")
 
 
+def offer_is_edited_between_the_sampled_blocks_and_keeps_its_time(museum):
+    museum.step("head -c 100000 /dev/zero | tee r/a.txt > x/a.txt")
+    museum.run("link A r/a.txt --replace")
+    edit = "printf x | dd of=x/a.txt bs=1 seek=10000 conv=notrunc status=none"
+    time_kept = f"{museum.outside}/time"
+    change = f"touch -r x/a.txt {time_kept}; {edit}; touch -r {time_kept} x/a.txt"
+    expect_another_review_after(museum, change)
+    assert "x/a.txt (different contents" in museum.run("review", code=3)
+    museum.expect_pick("A", 1, "x/a.txt")
+
+
 def offers_mode_is_changed(museum):
     review_one_offer(museum)
     museum.step("chmod g+w x/a.txt")
@@ -188,4 +199,5 @@ cases += [there_are_twelve_offers, offers_name_isnt_utf8, another_file_has_the_o
 cases += [reference_is_missing_or_retired, pick_is_killed, offers_change_after_the_review]
 cases += [offers_are_replaced_or_edited_after_the_review, offer_is_saved]
 cases += [offer_is_overwritten_with_anothers_report, offer_gains_a_line, offers_mode_is_changed]
+cases += [offer_is_edited_between_the_sampled_blocks_and_keeps_its_time]
 play_all(Copies, cases, cases)
