@@ -28,6 +28,7 @@
     leaves the question open.
 16. `relocate` never links a reference whose open question has offered other contents.
 17. References with different contents are never later found with the same, unless empty or chosen.
+18. `pick` links only the contents that `review` described.
 
 README.md gives the limits of rules 1, 4, 8 and 17, and the folders that rule 10 means. Rules 4, 6 and 9
 give way to rule 10, which makes no other move or save a question. Rule 9 also gives way where a
@@ -87,7 +88,8 @@ Answering by number
 - A question has no numbers until `review` has printed it. One that closes and is asked again needs
   another `review`.
 - `pick` refuses a file that has been moved, removed or replaced since that `review`, or is no longer
-  offered. As with `choose`, one that was edited in place is still that file, given a birth time.
+  offered, or whose contents have changed. A new mode doesn't count, and a new time alone counts only
+  on a disk with no birth times. `choose` takes an offer that was edited in place, given a birth time.
 - Unlike `choose`, a `pick` that's repeated exits with 1, since the reference isn't in doubt.
 - `N` is digits alone, and may begin with zeros. However large it is, it's not a wrong command line.
 - If `review` can't save its numbers, it says so and prints the offers without them.

@@ -41,7 +41,8 @@ unchanged at its path.
 
 With 100,000 references among 200,000 small files, `where` takes 0.1 s for a file that's in place,
 `choose` or `pick` 1 s, a check of all of them 4 s, and following, asking about or relocating all of
-them at once 10 s, in about 500 MB. A new or edited file is read in full.
+them at once 10 s, in about 500 MB. A new or edited file is read in full, and so is an offer that's
+been renamed or given a new mode.
 
 ## Answering a question
 Run `review` once, and go down it with `pick`.
@@ -55,9 +56,9 @@ Run `review` once, and go down it with `pick`.
     A	/c/y/a.txt
 
 A number means the file that the latest `review` gave it to, even if other copies have come or gone
-since. If that file has been moved, removed or replaced, or the question is newer than the review,
-`pick` exits with 1, and you review again. **Each `review` numbers the offers afresh, whoever runs
-it,** so go by the latest one. The numbers are in `saved/numbering`, which needs no backup.
+since. If that file has been edited, moved, removed or replaced, or the question is newer than the
+review, `pick` exits with 1, and you review again. **Each `review` numbers the offers afresh, whoever
+runs it,** so go by the latest one. The numbers are in `saved/numbering`, which needs no backup.
 
 ## Copies
 If a reference's file is gone and a copy is found in another place, the registrar is asked, whatever
@@ -153,7 +154,8 @@ pass for an edit if the check doesn't see the other's edit: that file can't be r
 hasn't been sought since, or was written from another machine.
 
 An unwatched edit that keeps the size, the time and the sampled blocks isn't noticed. Those are the
-first, middle and last 4 KB.
+first, middle and last 4 KB. A file that's on offer is read again after any change, but if such an
+edit came before the question, `review` misdescribes it, and `pick` refuses it. Use `choose` then.
 
 `relocate` looks at each old file and counterpart once more, and then saves. With many references
 that takes a few seconds, and it misses an edit that's made to an old file in between.
@@ -243,9 +245,10 @@ printing the lines are only tested. So is that a reference with nothing in its w
 with nothing in its way succeeds, and that a later question isn't taken for the one she reviewed.
 - `review` numbers its offers only after a durable save of them, in their order. The bytes that were
   saved read back as the same offers.
-- `pick` links only the saved offer with that number: the same path, inode and birth time, though its
-  contents may have changed since. The reference has to be in doubt, with nothing added to its history
-  since the review. Every other link is left as it was.
+- `pick` links only the saved offer with that number: the same path, inode and birth time, and the
+  same size and SHA-256 as it read them. The reference has to be in doubt, with nothing added to its
+  history since the review. Every other link is left as it was. Noticing an edit that's made after
+  that read is only tested.
 - `pick` prints nothing until that link is durably saved. One that fails prints no line and saves
   nothing, unless it's the save itself that fails.
 

@@ -10,7 +10,7 @@ import ./names
 import ./numbering { Numbering, OfferNumber, Question }
 import ./relocation { Relocation, Route, is_true_copy }
 import ./session
-import ./sighting { Sighting }
+import ./sighting { Sighting, Stamp }
 import ./store { Store }
 import ./tracker { News }
 import ./wording { State }
@@ -202,7 +202,7 @@ pub fn Catalog.pick(self, reference: Reference, number: OfferNumber) {
   offer = question?.offer(number)
 
   // The file is read before the ledger is locked, and the ledger has the first say in a refusal.
-  found = if offer is some(shown) { @collection.open(shown.path)?.read() } else { none }
+  found = if offer is some(shown) { @read_offer(shown.path) } else { none }
   saved = @store.change((edit ledger) => {
     link = link_in(ledger, reference)
     if link.doubt() is none { fail error.other("{reference} isn't in doubt") }
@@ -212,7 +212,8 @@ pub fn Catalog.pick(self, reference: Reference, number: OfferNumber) {
 
     shown = offer else fail error.other("{reference} had no offer {number} in the last review")
     file = found else fail error.other("{shown.path} is gone; review again")
-    if not (file.is_same_file(shown) and is_on_offer(file, link)) {
+    is_as_shown = file.is_same_file(shown) and file.has_contents_of(shown) and @is_unwritten(file)
+    if not (is_as_shown and is_on_offer(file, link)) {
       fail error.other("offer {number} has changed since the last review; review again")
     }
 
@@ -220,6 +221,21 @@ pub fn Catalog.pick(self, reference: Reference, number: OfferNumber) {
   })
 
   @confirm(reference, "{reference}\t{wording.shown(saved.links[reference].file.path)}")
+}
+
+// A change of mode spoils a read too, so it gets a second try.
+fn Catalog.read_offer(self, path: Str) -> Sighting? {
+  for _ in 0..2 {
+    return @collection.open(path)?.read() catch io.Error { reason: :changed, .. } { continue }
+  }
+
+  fail error.other("{path} is being changed; review again")
+}
+
+// Whether the file is still as it was read, but for its mode.
+fn Catalog.is_unwritten(self, file: Sighting) -> Bool {
+  @collection.open(file.path) is some(opened)
+    and Stamp { ..opened.stamp, changed: file.stamp.changed } == file.stamp
 }
 
 fn is_on_offer(file: Sighting, link: Link) -> Bool {

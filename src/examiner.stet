@@ -16,6 +16,7 @@ pub type Examiner {
   collection: Collection,
   pub readonly owners: Owners,
   read_by_inode: Map<Int, List<Sighting>> = Map(),
+  offered_inodes: Set<Int> = Set(),
   samples_by_size: Map<Int, Samples> = Map(),
 }
 
@@ -69,6 +70,7 @@ pub fn Examiner.new(collection: Collection, ledger: Ledger) -> Examiner {
   for _, link in ledger.links {
     if link.status is :retired { continue }
     for file in link.files() { examiner.remember(file) }
+    for offer in link.offers() { examiner.offered_inodes.add(offer.stamp.identity.inode) }
   }
 
   examiner
@@ -230,12 +232,15 @@ fn Examiner.sample(self, paths: [Text]) -> Samples {
 
 fn Examiner.sight(edit self, path: Str) -> Sighting? { @read(try @collection.open(path)) }
 
-// Doesn't read a file again just because it has moved.
+// Doesn't read a file again just because it has moved, unless it's on offer. Then any change
+// counts, since `pick` would refuse it for as long as `review` described it wrongly.
 fn Examiner.read(edit self, opened: Opened) -> Sighting {
   if @read_by_inode.get(opened.stamp.identity.inode) is some(earlier) {
     if earlier.first_where(file => opened.is_as(file)) is some(file) { return file }
+    is_offered = @offered_inodes.has(opened.stamp.identity.inode)
     for file in earlier {
       if opened.stamp.is_unchanged_since(file.stamp)
+          and (not is_offered or opened.stamp.changed == file.stamp.changed)
           and opened.sample() == file.fingerprint.sample {
         return opened.with_fingerprint(file.fingerprint)
       }
