@@ -120,7 +120,7 @@ pub fn Examiner.search(
 
   // Whatever takes an offer's place is offered too, once it can be read.
   for offer in link.offer_places() {
-    if files.has(offer) { continue }
+    if files.any(file => file.folder == offer.folder and file.path == offer.path) { continue }
     files.append(@in_place_of(offer, survey) catch e {
       if e.reason is :changed | :busy { fail e }
       continue
@@ -252,6 +252,9 @@ fn Examiner.read(edit self, opened: Opened) -> Sighting {
   file
 }
 
+// Thousands of references may have the same offer.
 fn Examiner.remember(edit self, file: Sighting) {
-  @read_by_inode.get_or_insert(file.stamp.identity.inode, []).push(file)
+  edit earlier = @read_by_inode.get_or_insert(file.stamp.identity.inode, [])
+  is_repeat = earlier.last() is some(last) and Sighting { ..file, seen: last.seen } == last
+  if not is_repeat { earlier.push(file) }
 }
