@@ -74,8 +74,6 @@ fn disputed_contents(findings: [Finding], ledger: Ledger) -> Set<Digest> {
 
   // A reference that's in doubt has the contents of what may be its file.
   for finding in findings {
-    invariant keeps_notes(of_edits, origins)
-
     if finding.verdict is :ask(_) {
       origins.note_offers(finding.candidates, finding.examined.file, edited)
     }

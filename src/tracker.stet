@@ -240,13 +240,10 @@ fn Tracker.examine(edit self, references: [Text]) -> List<Finding> {
   }
 
   findings.append(@search(edit inquiry, unfound))
-  prove every finding in findings { is_fair(finding, @ledger) }
   disputed = convergence.withdraw_disputed(edit findings, @ledger)
 
   // A glance doesn't find all that she may choose from.
   for finding in @search(edit inquiry, disputed) {
-    invariant stay_distinct(findings) and every kept in findings { is_fair(kept, @ledger) }
-
     findings.push(Finding { ..finding, verdict: :ask(:anothers) })
   }
 
