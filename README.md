@@ -37,7 +37,8 @@ exit code is 1 for a failure, 2 for a wrong command line or setup, and 3 if `whe
 `scan` finds a reference with no certain place, or `relocate` leaves one behind. The links are all
 in `saved/ledger` under CATALOG_HOME, which is the file to back up. NOTES.md says when a file is
 followed and when the registrar is asked. A question closes by itself only when the file is back
-unchanged at its path.
+unchanged at its path. An earlier release's ledger opens, but once this one has saved it, earlier
+releases call it damaged.
 
 With 100,000 references among 200,000 small files, `where` takes 0.1 s for a file that's in place,
 `choose` or `pick` 1 s, a check of all of them 4 s, and following, asking about or relocating all of
@@ -113,8 +114,7 @@ counterpart's path, with tabs between. The counts go to standard error.
 
 TO has to be a folder in the collection, on any disk, and may be a backup folder. FROM is compared
 with the paths that `list` prints, by whole folder names, without resolving symbolic links. It exits
-with 1 and links nothing if TO won't do, or no reference is covered. Once a reference has been
-relocated, releases from before `relocate` can't read the ledger.
+with 1 and links nothing if TO won't do, or no reference is covered.
 
 ## Backup folders and the trash
 A folder below a listed one is *set aside* if its name, in any letter case:
@@ -230,14 +230,17 @@ never followed to the same new contents, unless those are empty, or their record
 contents or inode. Only tested are that both edits come to one check, that the offers of a reference
 in doubt count too, that she's then asked, and that identical references raise no question.
 
-**Relocating.** Working out FROM and TO, noticing that a file has changed since it was read, and
-printing the lines are only tested. So is that a reference with nothing in its way does get linked.
+**Relocating.** Working out FROM and TO, noticing that a file has changed since it was read or that
+an old one can't be checked, and printing the lines are only tested. So is that a reference with
+nothing in its way does get linked.
 - It covers just the references that are described above, after a check of the links has run.
 - It puts a reference only on its own counterpart, and only if that has the recorded size and
   SHA-256 of its whole contents. The history then ends with that path and the relocation.
 - It links no reference that's retired or contested when it saves, or whose file has been recorded
   anew during the run. It takes no file that the ledger gives to another, unless they share it.
   References that go to one file had the same inode and birth time.
+- A question that has offered other contents stays contested until something is added to its history.
+  That only closing it does so is only tested, and so is offering what takes an offer's place.
 - The links are made in one durable save, which leaves every other link as it was, and comes before
   anything is reported. A dry run never makes that save.
 
@@ -294,13 +297,14 @@ tested.
   disk at each step of `link`, `choose`, `pick`, `scan`, `import --replace` and `relocate`, runs
   commands at the same time, and takes away permission to read files, folders and the ledger. It
   changes links and files in the middle of a `relocate`, and offers between a `review` and a `pick`.
+  It saves and removes offers, makes reports the same, and files scans under a watcher that's late.
   It leaves strays in `saved/requests`, and removes that folder under the watcher. It compares random
   renames and saves, watched and not, with a model that allows only the wrong files that Limits lists.
 - test/run.sh uses a real disk, with a queue overflow and a killed watcher. test/copies.py makes
   copies there, test/reports.py sets folders aside, test/relocations.py relocates them, test/picks.py
-  answers by number, and test/permissions.sh shuts files and folders. test/large.py is the large
-  collection, test/large_relocation.py times and kills a large `relocate`, and slow/staff.py
-  reorganizes at random.
+  answers by number, test/mixups.py makes mistakes that look like saves, and test/permissions.sh shuts
+  files and folders. test/large.py is the large collection, test/large_relocation.py times and kills a
+  large `relocate`, and slow/staff.py reorganizes at random.
 
 At run time, the ledger's checksum is checked on every read, and writing anywhere but `saved/` is
 refused.

@@ -1,4 +1,7 @@
 # Reviews
+Mended since: in the first review, bug 1 but for its swapped names, bug 4 where the file keeps its
+name, the waiting download and the overwritten offer; in the second, bug 1 and the later version that
+can't be read.
 
 ## 2027-01-07, of commit 6bfcef9
 I ran the built program on ext4 and tmpfs, with and without the watcher. I tried saves mixed with
