@@ -785,6 +785,20 @@ test "an offer's old name stops counting once it's seen to be renamed" with scen
   })
 }
 
+test "an offer that can't be read is warned of, and doesn't hide another's save" with scenarios {
+  with_museum(() => {
+    put_report_in_doubt()
+    is_replaced = each(false, true)
+    if is_replaced { rewrite("reports/one.txt", "private", :with_backup) }
+    forbid("reports/one.txt")
+    rewrite("reports/two.txt", "mended", :with_backup)
+    review = run_command("review")
+    expect review.stdout.contains("/here/reports/two.txt (different contents")
+    expect review.stdout.contains("/here/reports/one.txt (") == not is_replaced
+    expect review.stderr.contains("can't check") and review.stderr.contains("one.txt")
+  })
+}
+
 test "a later question doesn't inherit what an earlier one offered" with scenarios {
   with_museum(() => {
     put_report_in_doubt()
