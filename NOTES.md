@@ -30,9 +30,9 @@
 17. References with different contents are never later found with the same, unless empty or chosen.
 18. `pick` links only the contents that `review` described.
 
-README.md gives the limits of rules 1, 4, 8 and 17, and the folders that rule 10 means. Rules 4, 6 and 9
-give way to rule 10, which makes no other move or save a question. Rule 9 also gives way where a
-move may have been part of a save, to a question that's open already, and where the file can't be
+README.md gives the limits of rules 1, 4, 8 and 17, and the folders that rule 10 means. Rules 4, 6
+and 9 give way to rule 10, which makes no other move or save a question. Rule 9 also gives way where
+a move may have been part of a save, to a question that's open already, and where the file can't be
 read in its new place.
 
 ## Other rules
@@ -76,7 +76,7 @@ Asking
   are kept up to date, and include at most 20 identical copies. Empty files don't count as copies.
 - Whatever takes the place where an offer was last seen is offered too, even after the place has stood
   empty. An offer's old place stops counting once a check has seen it renamed, unless the new name may
-  be a backup's or a draft's.
+  be a backup's or a draft's. An offer that's been made unreadable stays as it was, with a warning.
 - A missing file is sought again whenever the collection changes. If a file or one of the listed
   folders can't be read at all, its links are left as they are. A file that's moved unwatched into a
   folder that can't be read is missing until it can be, and a copy that can't be read isn't offered.

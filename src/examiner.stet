@@ -1,5 +1,6 @@
 // Gathers the evidence about links from the disk. It reads as few files in full as it can, since a
 // collection may have thousands of huge scans that are all the same size.
+import io
 import ./collection { Collection, Opened }
 import ./ledger { Finding, Ledger, Link }
 import ./matching { Evidence, Witness }
@@ -15,6 +16,7 @@ const max_copies = 20
 pub type Examiner {
   collection: Collection,
   pub readonly owners: Owners,
+  pub readonly failures: List<io.Error> = [],  // Those that the searches have gone on without.
   read_by_inode: Map<Int, List<Sighting>> = Map(),
   offered_inodes: Set<Int> = Set(),
   samples_by_size: Map<Int, Samples> = Map(),
@@ -116,13 +118,22 @@ pub fn Examiner.search(
     if @sight(path) is some(file) { files.push(file) }
   }
 
-  for sought in link.files() { files.append(@with_inode_of(sought, survey)) }
+  files.append(@with_inode_of(known, survey))
+
+  // An offer that can't be read stays on offer while its inode is at its path.
+  for offer in link.offers() {
+    files.append(@with_inode_of(offer, survey) catch e {
+      @pass_over(e)
+      if not survey.files_with_inode(offer.stamp.identity.inode).has(offer.path) { continue }
+      [offer]
+    })
+  }
 
   // Whatever takes an offer's place is offered too, once it can be read.
   for offer in link.offer_places() {
     if files.any(file => file.folder == offer.folder and file.path == offer.path) { continue }
     files.append(@in_place_of(offer, survey) catch e {
-      if e.reason is :changed | :busy { fail e }
+      @pass_over(e)
       continue
     })
   }
@@ -135,6 +146,12 @@ pub fn Examiner.search(
 
   if originals.is_empty() { files.append(@copies_of(known, survey)) }
   @finding(reference, link, files, witness)
+}
+
+// A file that's only being written to is worth waiting for.
+fn Examiner.pass_over(edit self, failure: io.Error) {
+  if failure.reason is :changed | :busy { fail failure }
+  @failures.push(failure)
 }
 
 fn Examiner.finding(

@@ -271,6 +271,7 @@ fn Tracker.search(edit self, edit inquiry: Examiner, references: [Text]) -> List
     })
   }
 
+  for failure in inquiry.failures { @warn(failure) }
   ended = Clock.monotonic()
   @next_search = ended + max(settle_time, (ended - began) * rest_per_search)
   findings
