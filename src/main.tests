@@ -1163,6 +1163,21 @@ test "the limits are real, and the watcher lifts them" with scenarios {
   }
 }
 
+test "a saved document is a question too, if it's copied to where another was" with scenarios {
+  with_museum(() => {
+    var museum = staff.Museum.open()
+    steps: List<staff.Step> = [
+      stop_watching,
+      :upset(:delete(0)),
+      :save(1, :sets_backup_aside),
+      :upset(:duplicate(1, 0)),
+    ]
+    for step in steps { museum.take_step(step) }
+    museum.check()
+    expect state_of("0") == "in doubt" and state_of("1") == "in doubt"
+  })
+}
+
 test "a copy of the recorded version, put in its place, counts as a restore" with scenarios {
   reorganize([
     :upset(:kill_or_start_watcher),

@@ -1,6 +1,7 @@
 // Staff reorganize at random, while a model remembers where each document really is.
 import io
 import server/scenarios { HostProcess, main_host, read_file, run_command, start_command, wait }
+import ./sighting { Sighting }
 import ./store { Store }
 
 pub type Place = Int where 0 <= it < 6
@@ -254,7 +255,7 @@ pub fn Museum.check(edit self) {
     place = List.filled_by(6, at => at).find_where(at => path == "/here/{@path(at)}")
       else panic("{document} is on the backup {path}")
     if @watcher is none {
-      records[document] = Record { place, at: time_of_record(document) }
+      records[document] = Record { place, at: recorded_file(document).seen }
     }
 
     own_places = replace(edit @own_places[document], Set.of([place]))
@@ -274,23 +275,40 @@ pub fn Museum.check(edit self) {
   @records = records
 }
 
-fn time_of_record(document: Int) -> Moment {
+fn recorded_file(document: Int) -> Sighting {
   main_host().run_function(() => {
     ledger = Store { folder: "home/saved" }.load() catch e { panic("{e}") }
-    ledger.links["{document}"].file.seen
+    ledger.links["{document}"].file
   })
 }
 
 // Whether it has to be found, though nothing watched: it was only moved and its place is free, or
-// it was saved once in its place, with a backup.
+// it was saved once in its place, with a backup, and no other reference has come to look the same.
 fn Museum.has_left_clear_signs(self, document: Int) -> Bool {
   record = @records.get(document) else return false
   occupant = @documents[record.place]
   match record.saves[..] {
     [] => occupant == document or (occupant is none and @documents.has(document))
-    [save] => occupant == document and is_backup_beside(save, record.place)
+    [save] => occupant == document
+      and is_backup_beside(save, record.place)
+      and not @is_copied_over_another(document, record.place)
     else => false
   }
+}
+
+// Whether a copy of the document has another linked one's place, or has been given its inode.
+fn Museum.is_copied_over_another(self, document: Int, own_place: Place) -> Bool {
+  contents = read_file(@path(own_place).display())
+  for place in 0..6 {
+    if place == own_place or read_file(@path(place).display()) != contents { continue }
+    inode = main_host().run_function(() => io.stat(@path(place))?.inode catch e { panic("{e}") })
+    for other in 0..3 {
+      has_its_inode = inode == recorded_file(other).stamp.identity.inode
+      if other != document and (@own_places[other].has(place) or has_its_inode) { return true }
+    }
+  }
+
+  false
 }
 
 // Whether the reference is on the wrong file in one of the first two ways that README.md gives
