@@ -1,0 +1,109 @@
+#!/usr/bin/env python3
+# An editor saves by writing a draft, deleting the document and renaming the draft. A move to another
+# disk looks much the same, so these take real disks.
+import re, time
+from museum import Museum, play_all
+
+
+class Reports(Museum):
+    """A is linked to a.txt and B to b.txt, and there's a folder d."""
+
+    def __init__(self, cleanup, is_watched):
+        super().__init__(cleanup)
+        self.is_watched = is_watched
+        self.step("mkdir d; echo cracked > a.txt; echo faded > b.txt")
+        if is_watched:
+            self.start_watcher()
+        self.run("link A a.txt")
+        self.run("link B b.txt")
+        self.step("true")
+
+    def step(self, command):
+        super().step(command)
+        time.sleep(1)
+
+    def expect_saved(self, path="a.txt"):
+        assert self.run("where A") == f"{path}\n"
+        assert self.run("review") == ""
+        assert "in doubt" not in self.run("history A")
+
+    def expect_question(self, *offers):
+        review = self.run("review", code=3)
+        assert review.startswith("A is in doubt"), review
+        assert re.findall(r"may be  \[\d+\] (.*) \(", review) == sorted(offers, key=self.full), review
+        assert self.run("where A", code=3) == ""
+
+    def full(self, path):
+        return path if path.startswith("/") else f"{self.top}/{path}"
+
+
+def save(contents="new"):
+    return f"echo {contents} > ps1A2B.tmp; rm a.txt; mv ps1A2B.tmp a.txt"
+
+
+def document_is_saved(museum):
+    museum.step(save())
+    if not museum.is_watched:
+        return museum.expect_question("a.txt")
+    museum.expect_saved()
+    assert museum.run("history A").endswith("\tsaved as a new file, seen as it happened\n")
+
+
+def slow_save_is_followed_by_two_more_and_a_rename(museum):
+    lines = "for n in 1 2 3 4 5; do sleep 1; echo $n >> a.txt.tmp; done"
+    museum.step(f"{lines}; rm a.txt; mv a.txt.tmp a.txt")
+    museum.step(save("second"))
+    museum.step(save("third"))
+    museum.step("mv a.txt c.txt")
+    museum.expect_saved("c.txt")
+
+
+def older_copy_does_not_count(museum):
+    museum.step(f"cp a.txt d/copy.txt; sleep 5; {save()}")
+    museum.expect_saved()
+
+
+def copy_in_its_own_folder_does_not_count(museum):
+    museum.step("echo new > a.tmp; cp a.txt a.txt.bak; rm a.txt; mv a.tmp a.txt")
+    museum.expect_saved()
+
+
+def document_is_copied_and_deleted(museum):
+    museum.step("echo next > a.txt.part; cp -p a.txt d/vase.txt; rm a.txt; mv a.txt.part a.txt")
+    museum.expect_question("a.txt", "d/vase.txt")
+
+
+def document_goes_to_another_disk(museum):
+    filed = f"{museum.annex}/vase.txt"
+    museum.step(f"echo next > a.txt.part; mv a.txt '{filed}'; mv a.txt.part a.txt")
+    museum.expect_question("a.txt", filed)
+
+
+def draft_has_another_references_contents(museum):
+    museum.step("cp b.txt a.tmp; rm a.txt; mv a.tmp a.txt")
+    museum.expect_question("a.txt")
+    assert museum.run("where B") == "b.txt\n"
+
+
+def question_after(steps, *others):
+    def case(museum):
+        museum.step(steps.replace("OUT", f"'{museum.outside}'"))
+        museum.expect_question("a.txt", *others)
+
+    case.__name__ = steps
+    return case
+
+
+watched = [document_is_saved, slow_save_is_followed_by_two_more_and_a_rename]
+watched += [older_copy_does_not_count, copy_in_its_own_folder_does_not_count]
+watched += [document_is_copied_and_deleted, document_goes_to_another_disk]
+watched += [draft_has_another_references_contents]
+watched += [
+    question_after("echo new > a.txt.part; sleep 5; rm a.txt; mv a.txt.part a.txt"),
+    question_after("echo new > a.txt.part; rm a.txt; sleep 5; mv a.txt.part a.txt"),
+    question_after("rm a.txt; echo new > a.txt.part; mv a.txt.part a.txt"),
+    question_after("rm a.txt; echo new > a.txt"),
+    question_after("echo new > a.txt.part; mv a.txt OUT/; mv a.txt.part a.txt"),
+    question_after("echo new > a.txt.part; mv a.txt d/; mv a.txt.part a.txt", "d/a.txt"),
+]
+play_all(Reports, watched, [document_is_saved])
