@@ -393,6 +393,74 @@ test "a draft is offered wherever it has gone, even if the document went to anot
   })
 }
 
+fn delete(path: Path) { act(() => io.remove(path)) }
+
+// Saves the vase as an editor does that deletes the document, with `meanwhile` just before that.
+fn save_by_deleting(meanwhile: fn()) {
+  write("photos/pottery/ps1A2B.tmp", "a retouched vase")
+  meanwhile()
+  delete("photos/pottery/vase.jpg")
+  move("photos/pottery/ps1A2B.tmp", "photos/pottery/vase.jpg")
+}
+
+fn expect_vase_saved(path: Str = "photos/pottery/vase.jpg") {
+  expect place_of("V") == path and run_ok("review") == ""
+  expect events_of("V").last() == "saved as a new file, seen as it happened"
+}
+
+fn expect_vase_in_doubt(offers: [Text]) {
+  review = run_command("review").stdout
+  expect review.starts_with("V is in doubt")
+  for path in offers { expect review.contains("] /here/{path} (") }
+}
+
+test "a deleted document is saved by a draft that was waiting and is fresh, and by no other"
+    with scenarios {
+  set_time_limit(120s)
+  draft: Path = each("photos/pottery/ps1A2B.tmp", "photos/pottery/vase.jpg.Xq3f", "reports/.next")
+  (is_waiting, age, is_watcher_late) = (each(true, false), each(0s, 1.9s, 2.5s), each(false, true))
+  with_museum(() => {
+    link_all()
+    watcher = start_watcher()
+    if is_watcher_late { watcher.signal(:stop) }
+    if not is_waiting { delete("photos/pottery/vase.jpg") }
+    write(draft, "a retouched vase")
+    wait(age)
+    if is_waiting { delete("photos/pottery/vase.jpg") }
+    move(draft, "photos/pottery/vase.jpg")
+    if is_watcher_late {
+      wait(5s)
+      watcher.signal(:cont)
+    }
+
+    if is_waiting and age <= 2s {
+      expect_vase_saved()
+    } else {
+      expect_vase_in_doubt(["photos/pottery/vase.jpg"])
+    }
+  })
+}
+
+test "a deletion is a question just when the contents have lately been put in another folder"
+    with scenarios {
+  set_time_limit(120s)
+  other: Path = each("photos/pottery/2.jpg", "photos/2.jpg", "reports/vase.jpg", "reports/2.bak")
+  (contents, age, is_rewritten) = (each("a vase", "a bowl"), each(0s, 1.9s, 3s), each(false, true))
+  with_museum(() => {
+    if is_rewritten { write(other, "an old picture") }
+    link_all()
+    _ = start_watcher()
+    write(other, contents)
+    wait(age)
+    save_by_deleting(() => {})
+    if contents == "a vase" and age <= 2s and other.display() != "photos/pottery/2.jpg" {
+      expect_vase_in_doubt(["photos/pottery/vase.jpg", other.display()])
+    } else {
+      expect_vase_saved()
+    }
+  })
+}
+
 test "a draft that's brought in from outside doesn't leave the reference on the backup"
     with scenarios {
   with_museum(() => {

@@ -9,6 +9,7 @@ type Standing = untouched | followed | saved | swapped | imported | unknown | co
 type Trail {
   at: Text?,                 // Where the document is, if it's still in sight.
   gone_from: Text? = none,   // Where it last was, if it isn't.
+  is_deleted: Bool = false,  // It went from there by being deleted, and not by a rename.
   vacated: List<Text> = [],  // The names that it has left, where an editor may yet put a new one.
   vacated_in_turn: Int = 0,
   standing: Standing = :untouched,
@@ -145,6 +146,23 @@ pub fn Trails.note(
     }
   }
 
+  // Wherever the document has gone, a draft that may be its save is never doubted.
+  claim every reference, trail in old @by_reference {
+    if trail.standing is not :imported | :unknown | :contested
+        and happening is :moved(from, to)
+        and is_its_draft(old self, trail, from, to, now) {
+      @by_reference.get(reference) is some(later) and vouches(later) and later.at == to
+    }
+  }
+
+  // A document counts as deleted just when it's seen to be.
+  claim every reference, trail in old @by_reference {
+    if @by_reference.get(reference) is some(later) and later.at is none {
+      later.is_deleted
+        == if trail.at is some(path) { happening == :removed(path) } else { trail.is_deleted }
+    }
+  }
+
   // If it's drawn to a doubtful file while the document is elsewhere, that's remembered.
   claim every reference, trail in old @by_reference {
     if trail.standing is :untouched | :followed | :saved | :swapped
@@ -200,6 +218,7 @@ pub fn Trails.note(
       _ = @new_files.swap_remove(path)
       @change_named(path, (edit trail) => if trail.at == path {
         trail.leave_for(none, turn)
+        trail.is_deleted = happening is :removed(_)
         if happening is :left(_) { trail.is_displaced = true }
       })
     }
@@ -325,15 +344,15 @@ spec fn is_its_draft(trails: Trails, trail: Trail, from: Str, to: Str, now: Mono
 }
 
 // Whether a draft of this age may be the save of a document that has left `path`. The document has
-// a backup's or a draft's name, or else it's in the same folder and the draft is fresh.
+// a backup's or a draft's name, or else it's in the same folder or was deleted there, and the draft
+// is fresh.
 spec fn may_have_been_saved(trail: Trail, path: Str, age: Duration) -> Bool {
   opaque
-  ((trail.at else trail.gone_from) is some(last)
-      and names.is_scratch(last)
-      and names.name_of(last) != names.name_of(path))
-    or (trail.at is some(renamed)
-      and names.folder_of(renamed) == names.folder_of(path)
-      and age <= 2s)
+  (trail.at else trail.gone_from) is some(last)
+    and ((names.is_scratch(last) and names.name_of(last) != names.name_of(path))
+      or ((trail.at is not none or trail.is_deleted)
+        and names.folder_of(last) == names.folder_of(path)
+        and age <= 2s))
 }
 
 // Whether it gives the document's name to a file from outside, or to one that has just been
@@ -637,8 +656,8 @@ fn Trail.was_awaited_by(self, draft: Draft, path: Str) -> Bool {
 // An editor writes its draft before it moves the document away, whatever it calls the backup. But
 // the next scan may be waiting too, while staff file the last.
 fn Trail.standing_of_waiting(self, draft: Draft, path: Str) -> Standing {
-  claim result is :contested
-    or (result is :saved | :swapped and may_have_been_saved(self, path, draft.age))
+  claim result is :saved | :swapped | :contested
+  claim (result is not :contested) == may_have_been_saved(self, path, draft.age)
 
   last = (@at else @gone_from) else return :contested
   if names.is_scratch(last) and names.name_of(last) != names.name_of(path) { return :saved }
