@@ -1,9 +1,8 @@
 # Notes
 
 ## Open questions
-- Has a deleted document "stayed in its folder"? It's taken not to have, since a move to another disk
-  looks just the same. So a save that writes a draft, deletes the document and then renames the draft
-  is a question.
+- Does an empty file count as the fresh copy of an empty document that's deleted? It's taken to, for
+  the sake of rule 20, though empty files count as copies nowhere else.
 
 ## What must always hold
 1. A reference never slides silently onto the wrong file.
@@ -29,11 +28,15 @@
 16. `relocate` never links a reference whose open question has offered other contents.
 17. References with different contents are never later found with the same, unless empty or chosen.
 18. `pick` links only the contents that `review` described.
+19. After a watched save that deletes the document before it renames the draft, the reference is on
+    the edited document, with no question.
+20. An unchanged document that's moved to an ordinary name in another folder of the collection, on any
+    disk, never loses its reference to a waiting draft without a question.
 
-README.md gives the limits of rules 1, 4, 8 and 17, and the folders that rule 10 means. Rules 4, 6
-and 9 give way to rule 10, which makes no other move or save a question. Rule 9 also gives way where
-a move may have been part of a save, to a question that's open already, and where the file can't be
-read in its new place.
+README.md gives the limits of rules 1, 4, 8, 17, 19 and 20, and the folders that rule 10 means.
+Rules 4, 6, 9 and 19 give way to rule 10, which makes no other move or save a question. Rule 9 also
+gives way where a move may have been part of a save, to a question that's open already, and where the
+file can't be read in its new place. Rule 19 gives way to rule 20.
 
 ## Other rules
 Following a file
@@ -47,6 +50,12 @@ Following a file
 - A draft that was waiting when the document left its name is a save too, if the document left for a
   backup's or a draft's name, or stayed in its folder and the draft was written in the last 2 seconds.
   Otherwise she's asked, and both are offered. A file that keeps its name hasn't taken a backup's.
+- A document that the watcher sees deleted has stayed in its folder. The draft has to take the last
+  name that it had, other than a backup's or a draft's.
+- A move to another disk ends in a deletion too. So she's asked, and both are offered, if a file with
+  the recorded contents was made or written in another folder in the 2 seconds before the deletion,
+  even a deletion under a backup's name. So she is if that copy or a folder above it was touched or
+  moved then, or before the watcher has looked. A file of the same size that can't be read counts too.
 - Unwatched, a save is recognized if the original is beside the new file as its backup, and was set
   aside within a minute of the new file's making. src/names.stet lists the names of drafts and backups.
 - If the file is gone, one with the same contents in its place counts as a restore. On a disk with
@@ -73,7 +82,8 @@ Asking
   `a.bak` to `a.BAK` is a question. If the recorded path is no longer below a listed folder, all of
   its folders count.
 - A question stays open until she answers, or the file is back unchanged at its path. Its candidates
-  are kept up to date, and include at most 20 identical copies. Empty files don't count as copies.
+  are kept up to date, and include at most 20 identical copies, besides one that the document may
+  just have been moved to. Empty files don't count as copies.
 - Whatever takes the place where an offer was last seen is offered too, even after the place has stood
   empty. An offer's old place stops counting once a check has seen it renamed, unless the new name may
   be a backup's or a draft's. An offer that's been made unreadable stays as it was, with a warning.
@@ -99,8 +109,8 @@ Timing
   name or one that adds to its old name. History has one step for all that happened in that time,
   dated when it was noticed, in UTC.
 - An edit also waits while another reference's file that looks the same has yet to settle.
-- A loss, a question, a restore or an unwatched save waits for a search during which no folder was
-  made or moved, and no existing file was moved.
+- A loss, a question, a restore, an unwatched save or one that deleted the document waits for a search
+  during which no folder was made or moved, and no existing file was moved.
 - A command waits up to 15 seconds for files to settle, and up to 2 minutes for a busy watcher.
 - The watcher checks every link when it starts, after an overflow, and every 10 minutes, which is how
   it notices mounts and changes made from other machines. Only one watcher can run.

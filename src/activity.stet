@@ -7,8 +7,8 @@ pub type Activity {
   watched_since: MonotonicTime,
   last_move: MonotonicTime,
   last_change: Map<Text, MonotonicTime> = Map(),
-  // Those that were seen to be made, and haven't been still for long.
-  new_files: Set<Text> = Set(),
+  // When each was seen to be made, until it has been still for long.
+  new_files: Map<Text, MonotonicTime> = Map(),
 }
 
 pub fn Activity.new(now: MonotonicTime) -> Activity {
@@ -17,13 +17,14 @@ pub fn Activity.new(now: MonotonicTime) -> Activity {
 
 pub fn Activity.note(edit self, happening: Happening, now: MonotonicTime) {
   match happening {
-    :created(path) => @note_new_file(path, now)
+    :created(path) => @note_new_file(path, now, now)
     :written(path) | :touched(path) => @last_change[path] = now
     :removed(path) | :left(path) => @note_vacated(path, now)
     :arrived(path) | :folder_arrived(path) | :folder_left(path) => @note_move(path, now)
     :moved(from, to) if @new_files.has(from) => {
+      made = @new_files[from]
       @note_vacated(from, now)
-      @note_new_file(to, now)
+      @note_new_file(to, made, now)
     }
     :moved(from, to) | :exchanged(from, to) | :folder_moved(from, to) => {
       @note_move(from, now)
@@ -33,9 +34,9 @@ pub fn Activity.note(edit self, happening: Happening, now: MonotonicTime) {
   }
 }
 
-fn Activity.note_new_file(edit self, path: Str, now: MonotonicTime) {
+fn Activity.note_new_file(edit self, path: Str, made: MonotonicTime, now: MonotonicTime) {
   @last_change[path] = now
-  @new_files.add(path)
+  @new_files[path] = made
 }
 
 fn Activity.note_vacated(edit self, path: Str, now: MonotonicTime) {
@@ -50,21 +51,32 @@ fn Activity.note_move(edit self, path: Str, now: MonotonicTime) {
 
 // Whether nothing has happened to `path`, or to a folder above it, after `time`.
 pub fn Activity.is_quiet_since(self, path: Str, time: MonotonicTime) -> Bool {
+  @watched_since <= time and not @has_heard_of(path, time)
+}
+
+// Whether something is known to have.
+pub fn Activity.has_heard_of(self, path: Str, time: MonotonicTime) -> Bool {
   var rest = path
   while not rest.is_empty() {
-    if @last_change.get(rest) is some(changed) and changed > time { return false }
+    if @last_change.get(rest) is some(changed) and changed > time { return true }
     rest = names.folder_of(rest)
   }
 
-  @watched_since <= time
+  false
 }
 
 // A new file's moves don't count, since it isn't the one that a search is for.
 pub fn Activity.has_moves_since(self, time: MonotonicTime) -> Bool { @last_move > time }
 
+// From now on the moves of files that were made by `time` do count, since one of them may be
+// sought.
+pub fn Activity.count_as_old(edit self, time: MonotonicTime) {
+  @new_files.retain((_, made) => made > time)
+}
+
 pub fn Activity.forget_before(edit self, time: MonotonicTime) {
   @last_change.retain((_, changed) => changed >= time)
-  @new_files.retain(path => @last_change.has(path))
+  @new_files.retain((path, _) => @last_change.has(path))
 }
 
 test "a folder's move disturbs what's in it, and nothing else" {
@@ -74,6 +86,17 @@ test "a folder's move disturbs what's in it, and nothing else" {
   expect not activity.is_quiet_since("/c/e/f/a", start)
   expect activity.is_quiet_since("/c/e/f/a", start + 1s) and activity.is_quiet_since("/c/a", start)
   expect not activity.is_quiet_since("/c/a", start - 1s)
+}
+
+test "a new file's move counts if it was made before the one that's sought was deleted" {
+  start = Clock.monotonic()
+  (made, deleted) = (start + each(1s, 2s, 3s), start + 2s)
+  var activity = Activity.new(start)
+  activity.note(:created("/c/a"), made)
+  activity.note(:moved("/c/a", "/c/b"), start + 3s)
+  activity.count_as_old(deleted)
+  activity.note(:moved("/c/b", "/c/d"), start + 4s)
+  expect activity.has_moves_since(start) == (made <= deleted)
 }
 
 test "an old file's move counts, even from a name that a new one had" {

@@ -7,7 +7,7 @@ import ./matching { Evidence, Witness }
 import ./names
 import ./owners { Owners, has_anothers_contents, is_anothers_file }
 import ./sighting { Digest, Sighting }
-import ./survey { Survey }
+import ./survey { Listed, Survey }
 
 // A blank form may have thousands of copies, and more than this would be no help to choose from.
 const max_copies = 20
@@ -224,6 +224,7 @@ fn Examiner.with_inode_of(edit self, known: Sighting, survey: Survey) -> List<Si
 // Leaves out any file that can't be read.
 fn Examiner.copies_of(edit self, known: Sighting, survey: Survey) -> List<Sighting> {
   size = known.stamp.size
+  if size == 0 { return [] }  // Being empty is nothing to have in common.
   var samples = @samples_by_size.swap_remove(size) else @sample(survey.files_of_size(size))
   for path in (samples.unread.swap_remove(known.fingerprint.sample) else []) {
     sighted = @sight(path) catch _ { continue }
@@ -237,11 +238,11 @@ fn Examiner.copies_of(edit self, known: Sighting, survey: Survey) -> List<Sighti
   copies
 }
 
-fn Examiner.sample(self, paths: [Text]) -> Samples {
+fn Examiner.sample(self, files: [Listed]) -> Samples {
   var samples = Samples {}
-  for path in paths {
-    sampled = @collection.open(path)?.sample() catch _ { continue }
-    if sampled is some(digest) { samples.unread.get_or_insert(digest, []).push(path) }
+  for file in files {
+    sampled = @collection.open(file.path)?.sample() catch _ { continue }
+    if sampled is some(digest) { samples.unread.get_or_insert(digest, []).push(file.path) }
   }
 
   samples

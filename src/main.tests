@@ -461,6 +461,69 @@ test "a deletion is a question just when the contents have lately been put in an
   })
 }
 
+// What may hide the copy that a move to another disk has made.
+type Cover = new_folder | older_copies | being_empty | its_mode | renames | second_save
+
+test "however its copy is hidden, a moved document doesn't lose its reference to a draft"
+    with scenarios {
+  set_time_limit(120s)
+  (cover, is_watcher_late) = (each(Cover.all), each(false, true))
+  with_museum(() => {
+    contents = if cover is :being_empty { "" } else { "a vase" }
+    write("photos/pottery/vase.jpg", contents)
+    for number in 0..if cover is :older_copies { 25 } else { 0 } {
+      write("photos/{number}.jpg", contents)
+    }
+
+    link_all()
+    watcher = start_watcher()
+    if is_watcher_late { watcher.signal(:stop) }
+    var filed: Path = if cover is :new_folder { "reports/new/vase.jpg" } else { "reports/vase.jpg" }
+    save_by_deleting(() => {
+      if cover is :new_folder { act(() => io.make_folders("reports/new")) }
+      write(filed, contents)
+      if cover is :its_mode { forbid(filed) }
+    })
+
+    if cover is :second_save { save("photos/pottery/vase.jpg", "a later vase") }
+    for number in 0..if cover is :renames { 100 } else { 0 } {
+      wait(10ms)
+      next: Path = if number % 2 == 0 { "photos/{number}" } else { "reports/{number}" }
+      move(replace(edit filed, next), filed)
+    }
+
+    wait(15s)
+    if is_watcher_late { watcher.signal(:cont) }
+    expect state_of("V") == "in doubt"
+    allow(filed)
+    expect_vase_in_doubt(["photos/pottery/vase.jpg", filed.display()])
+  })
+}
+
+test "a save that deletes the document isn't doubted for what follows it" with scenarios {
+  with_museum(() => {
+    link_all()
+    _ = start_watcher()
+    save_by_deleting(() => write("photos/pottery/vase.jpg.bak", "a vase"))
+    if each(false, true) {
+      save_by_deleting(() => {})
+    }
+
+    move("photos/pottery", "reports/ceramics")
+    expect_vase_saved("reports/ceramics/vase.jpg")
+  })
+}
+
+test "a document that's saved unchanged and then filed isn't its own copy" with scenarios {
+  with_museum(() => {
+    link_all()
+    _ = start_watcher()
+    save_by_deleting(() => write("photos/pottery/ps1A2B.tmp", "a vase"))
+    move("photos/pottery/vase.jpg", "reports/vase.jpg")
+    expect_vase_saved("reports/vase.jpg")
+  })
+}
+
 test "a draft that's brought in from outside doesn't leave the reference on the backup"
     with scenarios {
   with_museum(() => {
@@ -636,6 +699,21 @@ test "whatever becomes of a file is recorded while others are being saved" with 
     }
 
     expect watcher.stdout().count(news) == 1
+  })
+}
+
+test "a stream of new files doesn't hold up a save that deleted the document" with scenarios {
+  with_museum(() => {
+    link_all()
+    watcher = start_watcher()
+    save_by_deleting(() => {})
+    for _ in 0..300 {
+      write("reports/upload.part", "a bowl")
+      wait(10ms)
+      act(() => io.rename("reports/upload.part", "reports/upload", durable: false))
+    }
+
+    expect watcher.stdout().count("saved as a new file") == 1
   })
 }
 

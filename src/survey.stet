@@ -8,11 +8,14 @@ import ./collection { Collection, Top }
 import ./names
 import ./sighting { Sighting }
 
+// What a walk says about a file, without opening it.
+pub data Listed { path: Text, changed: Moment }
+
 // Each Map has a key for what's sought, and the paths that were found with it.
 pub type Survey {
   by_inode: Map<Int, List<Text>> = Map(),
   folders_by_inode: Map<Int, List<Text>> = Map(),
-  by_size: Map<Int, List<Text>> = Map(),
+  by_size: Map<Int, List<Listed>> = Map(),
   pub readonly failures: List<io.Error> = [],
 }
 
@@ -21,9 +24,7 @@ pub fn Survey.of(collection: Collection, sought: [Sighting]) -> Survey {
   for file in sought {
     survey.by_inode[file.stamp.identity.inode] = []
     survey.folders_by_inode[file.folder.inode] = []
-
-    // Being empty is nothing to have in common.
-    if file.stamp.size > 0 { survey.by_size[file.stamp.size] = [] }
+    survey.by_size[file.stamp.size] = []
   }
 
   for top in collection.tops {
@@ -53,7 +54,9 @@ fn Survey.note(edit self, top: Top, entry: file_trees.WalkEntry) {
     @note_folder(path_of(top, entry), metadata)
   } else {
     if edit @by_inode.get(metadata.inode) is some(paths) { paths.push(path_of(top, entry)) }
-    if edit @by_size.get(metadata.size) is some(paths) { paths.push(path_of(top, entry)) }
+    if edit @by_size.get(metadata.size) is some(files) {
+      files.push(Listed { path: path_of(top, entry), changed: metadata.changed.moment() })
+    }
   }
 }
 
@@ -66,7 +69,7 @@ fn path_of(top: Top, entry: file_trees.WalkEntry) -> Text {
 }
 
 pub fn Survey.files_with_inode(self, inode: Int) -> List<Text> { @by_inode.get(inode) else [] }
-pub fn Survey.files_of_size(self, size: Int) -> List<Text> { @by_size.get(size) else [] }
+pub fn Survey.files_of_size(self, size: Int) -> [Listed] { @by_size.get(size) else [] }
 
 pub fn Survey.folders_with_inode(self, inode: Int) -> List<Text> {
   @folders_by_inode.get(inode) else []

@@ -4,6 +4,7 @@
 // queue, and what it found is dropped for any file that wasn't still.
 import io
 import ./activity { Activity }
+import ./arrivals { Arrivals }
 import ./collection { Collection }
 import ./convergence
 import ./examiner { Examiner, is_fair, stay_distinct }
@@ -12,7 +13,7 @@ import ./names
 import ./sighting { Digest }
 import ./store { Store }
 import ./survey { Survey }
-import ./trails { Trails }
+import ./trails { Trails, UncheckedSave }
 import ./watcher { Watcher }
 
 // How long a file has to be left alone before anything is decided about it.
@@ -121,18 +122,53 @@ pub fn Tracker.step(edit self) -> List<News> {
   while @next_look > Clock.monotonic() { @listen(@next_look - Clock.monotonic()) }
   began = Clock.monotonic()
   @next_look = began + tick
-  @activity.forget_before(began - set_aside_time)
+  @forget_old_activity(began)
   @trails.forget_old_drafts(began)
   if @is_search_stale and began >= @next_search { @seek_unplaced(began) }
   if @pending.is_empty() { return [] }
 
   @find_tops()
+  @check_saves(began)
   var look = @look(began)
   @listen()
   look.unchanged.retain(reference => @activity.is_quiet_since(@path_of(reference), began))
   look.findings.retain(finding => @still_holds(finding, began))
   @hold_back_lookalikes(edit look)
   @accept(look)
+}
+
+// What led up to a deletion is kept until that has been checked.
+fn Tracker.forget_old_activity(edit self, now: MonotonicTime) {
+  needed = @pending.filter_map(reference => @trails.first_deletion(reference)?.copied_since())
+  @activity.forget_before(min(needed.min() else now, now - set_aside_time))
+}
+
+// Looks for a fresh copy of each document that was deleted in the course of a save. This doesn't
+// wait for anything to settle, since the copy is known only by its contents.
+fn Tracker.check_saves(edit self, began: MonotonicTime) {
+  var saves = Map<Text, UncheckedSave>()
+  for reference in @pending {
+    if @trails.unchecked_save(reference) is some(save) { saves[reference] = save }
+  }
+
+  deletions = saves.values().flat_map(save => copy save.deletions)
+  since = deletions.map(deletion => deletion.copied_since()).min() else return
+  @activity.count_as_old(deletions.map(deletion => deletion.latest).max() else began)
+  sought = saves.keys().map(reference => copy @ledger.links[reference].file)
+  survey = Survey.of(@collection, sought)
+  for failure in survey.failures { @warn(failure) }
+  arrivals = Arrivals.since(since, sought, survey, @collection, @activity)
+  @listen()
+  for reference, save in saves {
+    if @trails.unchecked_save(reference) != save { continue }
+    match arrivals.fate_of(@ledger.links[reference].file, save, @activity) {
+      :copied_to(path) => @trails.doubt_save(reference, path)
+      :unknown => @trails.doubt_save(reference, none)
+
+      // A walk can miss a file that's moved meanwhile.
+      :deleted => if not @activity.has_moves_since(began) { @trails.confirm_save(reference) }
+    }
+  }
 }
 
 fn Tracker.find_tops(edit self) {
@@ -291,7 +327,8 @@ pub fn Tracker.warn(edit self, failure: io.Error) {
 
 fn Tracker.has_settled(self, reference: Str, began: MonotonicTime) -> Bool {
   wait = if @trails.may_be_backup(reference) { set_aside_time } else { settle_time }
-  @activity.is_quiet_since(@path_of(reference), began - settle_time)
+  @trails.unchecked_save(reference) is none
+    and @activity.is_quiet_since(@path_of(reference), began - settle_time)
     and @trails.names_of(reference).all(path => @activity.is_quiet_since(path, began - wait))
 }
 

@@ -14,9 +14,19 @@ type Trail {
   vacated_in_turn: Int = 0,
   standing: Standing = :untouched,
   is_written: Bool = false,
-  is_displaced: Bool = false,  // It may live on elsewhere, whatever has taken its name.
-  left_behind: Text? = none,   // Where it was when the trail was drawn to a doubtful file.
+  is_displaced: Bool = false,      // It may live on elsewhere, whatever has taken its name.
+  left_behind: Text? = none,       // Where it was when the trail was drawn to a doubtful file.
+  deletions: List<Deletion> = [],  // Those that have yet to be told from a move to another disk.
 }
+
+// The document was deleted between these times, and `folder` is where it had its own name.
+pub data Deletion { folder: Text, earliest: MonotonicTime, latest: MonotonicTime }
+
+// A copy that's older than this isn't the first half of a move.
+pub fn Deletion.copied_since(self) -> MonotonicTime { @earliest - longest_swap }
+
+// The file at `path` is the saved document, unless one of the deletions was really a move.
+pub data UncheckedSave { path: Text, deletions: List<Deletion> }
 
 // Where a file came from when it took a name.
 type Source =
@@ -71,7 +81,8 @@ pub fn Trails.witness(self, reference: Str) -> Witness {
   claim (result.path() is not none)
     == (@by_reference.get(reference) is some(trail)
       and vouches(trail)
-      and trail.standing is not :untouched)
+      and trail.standing is not :untouched
+      and (trail.standing is :followed or trail.deletions.is_empty()))
   claim if @by_reference.get(reference) is some(trail) {
     match result {
       :followed(path) => trail.at == path and trail.standing is :followed
@@ -87,14 +98,38 @@ pub fn Trails.witness(self, reference: Str) -> Witness {
   match (trail.standing, trail.at) {
     (:untouched | :unknown, _) | (:followed, none) => :nothing
     (:followed, some(path)) => :followed(path)
-    (:saved, some(path)) => :saved(path)
-    (:swapped | :imported, some(path)) => :swapped(path)
-    (:contested, _) | (_, none) => if trail.is_displaced {
+    (:saved, some(path)) if trail.deletions.is_empty() => :saved(path)
+    (:swapped | :imported, some(path)) if trail.deletions.is_empty() => :swapped(path)
+    else => if trail.is_displaced {
       :displaced([trail.left_behind, trail.at].filter_map(path => path))
     } else {
       :contested
     }
   }
+}
+
+pub fn Trails.first_deletion(self, reference: Str) -> Deletion? {
+  (try @by_reference.get(reference)).deletions.first()
+}
+
+// Returns the save that the watcher won't vouch for until it's confirmed.
+pub fn Trails.unchecked_save(self, reference: Str) -> UncheckedSave? {
+  trail = try @by_reference.get(reference)
+  if trail.deletions.is_empty() or trail.standing is :unknown | :contested { return none }
+  UncheckedSave { path: try trail.at, deletions: trail.deletions }
+}
+
+pub fn Trails.confirm_save(edit self, reference: Str) {
+  _ = @change([reference], (edit trail) => trail.deletions = [])
+}
+
+// The document may have gone to another disk, and `destination` is where, if that's known.
+pub fn Trails.doubt_save(edit self, reference: Str, destination: Text?) {
+  _ = @change([reference], (edit trail) => {
+    trail.lower(:contested)
+    trail.is_displaced = true
+    trail.left_behind = destination
+  })
 }
 
 // Returns the names where more may happen to the document.
@@ -163,6 +198,13 @@ pub fn Trails.note(
     }
   }
 
+  // Every deletion is left to be checked, from as early as it may have been.
+  claim every reference, trail in old @by_reference {
+    if happening is :removed(path) and trail.at == path {
+      @by_reference.get(reference)?.deletions.last()?.earliest == now - lag
+    }
+  }
+
   // If it's drawn to a doubtful file while the document is elsewhere, that's remembered.
   claim every reference, trail in old @by_reference {
     if trail.standing is :untouched | :followed | :saved | :swapped
@@ -219,7 +261,12 @@ pub fn Trails.note(
       @change_named(path, (edit trail) => if trail.at == path {
         trail.leave_for(none, turn)
         trail.is_deleted = happening is :removed(_)
-        if happening is :left(_) { trail.is_displaced = true }
+        if trail.is_deleted {
+          folder = names.folder_of(trail.vacated.last() else path)
+          trail.deletions.push(Deletion { folder, earliest: now - lag, latest: now })
+        } else {
+          trail.is_displaced = true
+        }
       })
     }
     :arrived(path) => {
@@ -241,7 +288,8 @@ pub fn Trails.note(
   }
 }
 
-// No trail is dropped, or changed without being `reported`, and no doubt or write is forgotten.
+// No trail is dropped, or changed without being `reported`, and no doubt, write or deletion is
+// forgotten.
 spec fn are_kept(before: Trails, after: Trails, reported: [Text]) -> Bool {
   every reference, trail in before.by_reference {
     after.by_reference.get(reference) is some(later)
@@ -249,6 +297,7 @@ spec fn are_kept(before: Trails, after: Trails, reported: [Text]) -> Bool {
       and Int(later.standing) >= Int(trail.standing)
       and (later.is_displaced or not trail.is_displaced)
       and (later.is_written or not trail.is_written)
+      and later.deletions.size >= trail.deletions.size
   }
 }
 
@@ -661,7 +710,7 @@ fn Trail.standing_of_waiting(self, draft: Draft, path: Str) -> Standing {
 
   last = (@at else @gone_from) else return :contested
   if names.is_scratch(last) and names.name_of(last) != names.name_of(path) { return :saved }
-  has_stayed = @at is not none and names.folder_of(last) == names.folder_of(path)
+  has_stayed = (@at is not none or @is_deleted) and names.folder_of(last) == names.folder_of(path)
   if not has_stayed or draft.age > longest_swap { return :contested }
 
   // If the watcher was behind, only the file's own times can say how long it waited.
@@ -670,6 +719,8 @@ fn Trail.standing_of_waiting(self, draft: Draft, path: Str) -> Standing {
 
 fn Trail.rebase(edit self, from: Str, to: Str) {
   @at = @at.map(path => names.rebase(path, from, to))
+  @gone_from = @gone_from.map(path => names.rebase(path, from, to))
+  @deletions = @deletions.map(one => Deletion { ..one, folder: names.rebase(one.folder, from, to) })
   @left_behind = @left_behind.map(path => names.rebase(path, from, to))
   @vacated = @vacated.map(path => names.rebase(path, from, to))
   @lower(:followed)

@@ -12,7 +12,7 @@ fn happening_of(step: Str) -> Happening {
   }
 }
 
-fn after(steps: Str, start: Str = "/a") -> Witness {
+fn trails_after(steps: Str, start: Str = "/a") -> Trails {
   var trails = Trails.new()
   trails.begin("R", start)
   trails.begin("other", "/linked")
@@ -20,6 +20,13 @@ fn after(steps: Str, start: Str = "/a") -> Witness {
     _ = trails.note(happening_of(step.trim()), Clock.monotonic())
   }
 
+  trails
+}
+
+// Supposes that no deletion was a move to another disk.
+fn after(steps: Str, start: Str = "/a") -> Witness {
+  var trails = trails_after(steps, start)
+  if trails.unchecked_save("R") is not none { trails.confirm_save("R") }
   trails.witness("R")
 }
 
@@ -40,6 +47,7 @@ test "each way that editors save is recognized" {
     "new ~WRD1.tmp, mv a ~WRL1.tmp, mv ~WRD1.tmp a, rm ~WRL1.tmp",
     "new .t, mv a version1, mv .t a",
     "new .t, mv a a~, rm a~, mv .t a",
+    "new .t, rm a, mv .t a",
     "new a~, new .t, mv .t a",
     "new .t, exchange .t a, rm .t",
     "new .t, exchange a .t",
@@ -53,6 +61,7 @@ test "a save and a move can come in either order" {
   expect after("new .t, mv .t a, mv a b") == :saved("/b")
   expect after("mv a b, mv b b~, new b") == :saved("/b")
   expect after("new d/.t, mvdir d e, mv e/.t e/a", start: "/d/a") == :saved("/e/a")
+  expect after("new d/.t, rm d/a, mvdir d e, mv e/.t e/a", start: "/d/a") == :saved("/e/a")
 }
 
 test "a file with no draft's name has to be judged by its times" {
@@ -89,7 +98,17 @@ test "if the document had gone on to another name by then, that's told too" {
 test "a waiting draft isn't a save if the document has left its folder" {
   expect after("new .t, mv a versions/1, mv .t a") == :displaced(["/versions/1", "/a"])
   expect after("new .t, mv a a~, mv a~ filed/b, mv .t a") == :displaced(["/filed/b", "/a"])
-  expect after("new .t, rm a, mv .t a") == :displaced(["/a"])
+  expect after("new .t, mv a filed/b, rm filed/b, mv .t a") == :contested
+}
+
+test "a save that deleted the document isn't vouched for unchecked, whatever follows it" {
+  deletion = each("rm d/a", "mv d/a d/a~, rm d/a~", "mv d/a f/a~, rm f/a~")
+  later = each("write e/a", "new .t, mv .t e/a", "mv e/a e/a~, new e/a")
+  var trails = trails_after("new .t, {deletion}, mv .t d/a, mvdir d e, {later}", start: "/d/a")
+  expect trails.witness("R") == :contested
+  expect trails.unchecked_save("R")?.deletions.map(one => copy one.folder) == ["/e"]
+  trails.doubt_save("R", "/filed/b")
+  expect trails.witness("R") == :displaced(["/filed/b", "/e/a"])
 }
 
 test "swapping two documents' names isn't a save" {

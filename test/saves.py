@@ -59,6 +59,7 @@ def slow_save_is_followed_by_two_more_and_a_rename(museum):
 
 
 def older_copy_does_not_count(museum):
+    museum.step("cp a.txt d/postdated.txt; touch -d '+1 year' d/postdated.txt")
     museum.step(f"cp a.txt d/copy.txt; sleep 5; {save()}")
     museum.expect_saved()
 
@@ -79,6 +80,14 @@ def document_goes_to_another_disk(museum):
     museum.expect_question("a.txt", filed)
 
 
+def document_goes_to_a_new_folder_on_another_disk(museum):
+    folder = f"{museum.annex}/new/pottery"
+    museum.step("touch -d 2020-01-01 a.txt")
+    filing = f"mkdir -p '{folder}'; mv a.txt '{folder}'"
+    museum.step(f"echo next > a.txt.part; {filing}; mv a.txt.part a.txt")
+    museum.expect_question("a.txt", f"{folder}/a.txt")
+
+
 def draft_has_another_references_contents(museum):
     museum.step("cp b.txt a.tmp; rm a.txt; mv a.tmp a.txt")
     museum.expect_question("a.txt")
@@ -97,7 +106,7 @@ def question_after(steps, *others):
 watched = [document_is_saved, slow_save_is_followed_by_two_more_and_a_rename]
 watched += [older_copy_does_not_count, copy_in_its_own_folder_does_not_count]
 watched += [document_is_copied_and_deleted, document_goes_to_another_disk]
-watched += [draft_has_another_references_contents]
+watched += [document_goes_to_a_new_folder_on_another_disk, draft_has_another_references_contents]
 watched += [
     question_after("echo new > a.txt.part; sleep 5; rm a.txt; mv a.txt.part a.txt"),
     question_after("echo new > a.txt.part; rm a.txt; sleep 5; mv a.txt.part a.txt"),
