@@ -106,7 +106,8 @@ Answering by number
 
 Timing
 - Nothing is decided until a file has been left alone for a second, or 10 while it has a backup's
-  name or one that adds to its old name. History has one step for all that happened in that time,
+  name or one that adds to its old name. A deleted one also waits up to 10 seconds, while a draft that
+  was waiting has been written in the last 2. History has one step for all that happened in that time,
   dated when it was noticed, in UTC.
 - An edit also waits while another reference's file that looks the same has yet to settle.
 - A loss, a question, a restore, an unwatched save or one that deleted the document waits for a search

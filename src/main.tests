@@ -441,6 +441,44 @@ test "a deleted document is saved by a draft that was waiting and is fresh, and 
   })
 }
 
+test "a deleted document waits for a draft that's still fresh, even if it has an older copy"
+    with scenarios {
+  set_time_limit(120s)
+  draft: Path = each("photos/pottery/ps1A2B.tmp", "photos/pottery/vase.jpg.Xq3f", "reports/.next")
+  with_museum(() => {
+    if each(false, true) { write("reports/copy.jpg", "a vase") }
+    link_all()
+    _ = start_watcher()
+    write(draft, "a retouched vase")
+    delete("photos/pottery/vase.jpg")
+    for count in 0..each(0, 4) {
+      wait(1.8s)
+      write(draft, "a retouched vase, part {count}")
+    }
+
+    wait(1.8s)
+    move(draft, "photos/pottery/vase.jpg")
+    expect_vase_saved()
+    expect events_of("V").size == 2
+  })
+}
+
+test "only a waiting draft holds up the news of a deletion, and not for long" with scenarios {
+  (busy, seconds): (Path, Int) = each(("reports/log.txt", 2), ("reports/film.part", 11))
+  with_museum(() => {
+    link_all()
+    watcher = start_watcher()
+    write(busy, "begun")
+    delete("photos/pottery/vase.jpg")
+    for _ in 0..seconds * 2 {
+      write(busy, "more")
+      wait(500ms)
+    }
+
+    expect watcher.stdout().contains("went missing")
+  })
+}
+
 test "a deletion is a question just when the contents have lately been put in another folder"
     with scenarios {
   set_time_limit(120s)

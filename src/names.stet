@@ -59,6 +59,16 @@ pub fn is_named_after(path: Str, document: Str) -> Bool {
   suffix.get(0) is some('.' | '~' | '_') and not suffix.has('/')
 }
 
+// Returns each path that `path` is named after.
+pub fn stems_of(path: Str) -> List<Text> {
+  var stems = List<Text>()
+  for end in path.size - name_of(path).size..path.size {
+    if path[end] is '.' | '~' | '_' { stems.push(path[..end]) }
+  }
+
+  stems
+}
+
 // Whether its name or its folder's suggests that `path` is a draft of `document`. This is only ever
 // a reason to ask.
 pub fn may_be_draft_of(path: Str, document: Str) -> Bool {
@@ -127,6 +137,7 @@ expect normalized(each("/c/d", "/c/d/", "//c/./d/.", "/c/e/../d", "/../c/d/e/.."
 expect normalized(each("/", "/c/..")) == "" and normalized("/c/...") == "/c/..."
 expect is_scratch(each("/c/a.txt~", "/c/A.BAK", "/c/~WRL0001.tmp", "/c/.a.txt.x1", "/c/sedA1b2C3"))
 expect not is_scratch(each("/c/a.txt", "/.c/a.txt", "/c/sedan.jpg", "/c/old.txt", "/c/1921.4.tif"))
+expect stems_of("/c.d/é_1.txt.Xq3f") == ["/c.d/é", "/c.d/é_1", "/c.d/é_1.txt"]
 expect document_of("/c/a.jpg_original") == "/c/a.jpg" and document_of("/c/a.jpg") is none
 expect is_backup_of(each("/c/a.txt~", "/c/a.txt.~1~", "/c/a.bak", "/c/~WRL1.tmp"), "/c/a.txt")
 expect not is_backup_of(each("/c/b.txt~", "/d/a.txt~", "/c/a.txt2~", "/c/a.txt_/b~"), "/c/a.txt")

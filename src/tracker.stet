@@ -19,7 +19,8 @@ import ./watcher { Watcher }
 // How long a file has to be left alone before anything is decided about it.
 const settle_time = 1s
 
-// The same, while a document has a backup's name and its editor has yet to write the new one.
+// The same, while a document has a backup's name or has been deleted, and its editor has yet to put
+// the new one in place.
 const set_aside_time = 10s
 
 // The least time between looks.
@@ -123,7 +124,7 @@ pub fn Tracker.step(edit self) -> List<News> {
   began = Clock.monotonic()
   @next_look = began + tick
   @forget_old_activity(began)
-  @trails.forget_old_drafts(began)
+  @trails.age_drafts(began)
   if @is_search_stale and began >= @next_search { @seek_unplaced(began) }
   if @pending.is_empty() { return [] }
 
@@ -326,7 +327,7 @@ pub fn Tracker.warn(edit self, failure: io.Error) {
 }
 
 fn Tracker.has_settled(self, reference: Str, began: MonotonicTime) -> Bool {
-  wait = if @trails.may_be_backup(reference) { set_aside_time } else { settle_time }
+  wait = if @trails.may_be_saving(reference) { set_aside_time } else { settle_time }
   @trails.unchecked_save(reference) is none
     and @activity.is_quiet_since(@path_of(reference), began - settle_time)
     and @trails.names_of(reference).all(path => @activity.is_quiet_since(path, began - wait))

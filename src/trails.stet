@@ -48,7 +48,8 @@ pub type Trails {
   new_files: Map<Text, NewFile> = Map(),
   // The scratch name that an ordinary file last took, as when names are swapped.
   parked: Text? = none,
-  turn: Int = 0,  // Counts the happenings, to tell which of two came first.
+  turn: Int = 0,                   // Counts the happenings, to tell which of two came first.
+  first_fresh_draft: Int? = none,  // The turn of the oldest draft that had just been written.
 }
   // A trail can be found by each of its names, so it hears of all that happens to them.
   claim every reference, trail in @by_reference {
@@ -137,13 +138,25 @@ pub fn Trails.names_of(self, reference: Str) -> List<Text> {
   @by_reference.get(reference)?.names() else []
 }
 
-// Whether an editor seems to be halfway through saving it.
-pub fn Trails.may_be_backup(self, reference: Str) -> Bool {
-  @by_reference.get(reference)?.may_be_backup() else false
+// Whether an editor seems to be halfway through saving it, as of the last `age_drafts`.
+pub fn Trails.may_be_saving(self, reference: Str) -> Bool {
+  trail = @by_reference.get(reference) else return false
+  has_waiting_draft = @first_fresh_draft is some(turn) and turn < trail.vacated_in_turn
+  trail.may_be_backup() or (trail.at is none and trail.is_deleted and has_waiting_draft)
 }
 
-pub fn Trails.forget_old_drafts(edit self, now: MonotonicTime) {
+// Forgets the drafts that have been abandoned, and notes which are still fresh.
+pub fn Trails.age_drafts(edit self, now: MonotonicTime) {
   @new_files.retain((_, file) => now - file.written <= longest_save)
+  @first_fresh_draft = @new_files
+    .filter_map((path, file) => {
+      if now - file.written <= longest_swap and @has_drafts_name(path) { file.turn } else { none }
+    })
+    .min()
+}
+
+fn Trails.has_drafts_name(self, path: Str) -> Bool {
+  names.is_scratch(path) or names.stems_of(path).any(stem => @references_by_name.has(stem))
 }
 
 // Returns the references that the happening concerns. It may have been queued for as long as `lag`.

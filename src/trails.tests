@@ -122,7 +122,7 @@ test "a draft that was abandoned long ago is just another file" {
   var trails = Trails.new()
   trails.begin("R", "/a")
   _ = trails.note(:created("/.t"), Clock.monotonic())
-  trails.forget_old_drafts(Clock.monotonic() + 2m)
+  trails.age_drafts(Clock.monotonic() + 2m)
   expect trails.note(:moved("/.t", "/a"), Clock.monotonic()) == ["R"]
   expect trails.witness("R") == :contested
 }
