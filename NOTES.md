@@ -51,7 +51,8 @@ Following a file
   backup's or a draft's name, or stayed in its folder and the draft was written in the last 2 seconds.
   Otherwise she's asked, and both are offered. A file that keeps its name hasn't taken a backup's.
 - A document that the watcher sees deleted has stayed in its folder. The draft has to take the last
-  name that it had, other than a backup's or a draft's.
+  name that it had, other than a backup's or a draft's. If the draft takes so long that the document
+  has gone missing, it's still a save.
 - A move to another disk ends in a deletion too. So she's asked, and both are offered, if a file with
   the recorded contents was made or written in another folder in the 2 seconds before the deletion,
   even a deletion under a backup's name. So she is if that copy or a folder above it was touched or

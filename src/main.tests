@@ -463,6 +463,23 @@ test "a deleted document waits for a draft that's still fresh, even if it has an
   })
 }
 
+test "a document that has gone missing is still saved by a draft that's finished at last"
+    with scenarios {
+  with_museum(() => {
+    link_all()
+    _ = start_watcher()
+    write("photos/pottery/ps1A2B.tmp", "a retouched")
+    delete("photos/pottery/vase.jpg")
+    wait(each(5s, 30s))
+    expect state_of("V") == "missing"
+    is_fresh = each(true, false)
+    if is_fresh { write("photos/pottery/ps1A2B.tmp", "a retouched vase") }
+    move("photos/pottery/ps1A2B.tmp", "photos/pottery/vase.jpg")
+    if is_fresh { return expect_vase_saved() }
+    expect run_command("review").stdout.starts_with("V is in doubt: the file is gone, and a")
+  })
+}
+
 test "only a waiting draft holds up the news of a deletion, and not for long" with scenarios {
   (busy, seconds): (Path, Int) = each(("reports/log.txt", 2), ("reports/film.part", 11))
   with_museum(() => {

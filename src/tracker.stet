@@ -39,7 +39,7 @@ pub type Tracker {
   ledger: Ledger = Ledger.new(),
 
   // A link has a trail only if it was found in place in a watched folder, and nothing has been
-  // missed since.
+  // missed since. It keeps it if it's deleted and goes missing, in case a slow save is under way.
   trails: Trails = Trails.new(),
   pending: Set<Text> = Set(),  // The links that have to be examined.
   warnings: Set<Text> = Set(),
@@ -231,6 +231,9 @@ fn Tracker.look(edit self, began: MonotonicTime) -> Look {
   var look = Look {}, changed = List<Text>()
   for reference in @pending.keys() {
     link = @ledger.links[reference]
+
+    // Nothing but a save is judged by the trail of a file that has gone missing.
+    if link.status is :missing and @trails.is_contested(reference) { @trails.end(reference) }
     is_unchanged = (link.status is :retired or examiner.is_in_place(link, @collection)) catch e {
       @give_up(reference, e)
       continue
@@ -427,7 +430,7 @@ fn Tracker.finish(edit self, reference: Str) {
   link = @ledger.links[reference]
   if @may_have_trail(link) {
     @trails.begin(reference, link.file.path)
-  } else {
+  } else if not (link.status is :missing and @trails.is_deleted(reference)) {
     @trails.end(reference)
   }
 }

@@ -109,6 +109,16 @@ pub fn Trails.witness(self, reference: Str) -> Witness {
   }
 }
 
+// Whether the document was deleted under its own name, and nothing has taken that since.
+pub fn Trails.is_deleted(self, reference: Str) -> Bool {
+  trail = @by_reference.get(reference) else return false
+  trail.at is none and trail.is_deleted and trail.gone_from == trail.vacated.last()
+}
+
+pub fn Trails.is_contested(self, reference: Str) -> Bool {
+  @by_reference.get(reference)?.standing == :contested
+}
+
 pub fn Trails.first_deletion(self, reference: Str) -> Deletion? {
   (try @by_reference.get(reference)).deletions.first()
 }
