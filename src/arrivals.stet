@@ -49,18 +49,26 @@ pub fn Arrivals.since(
 pub fn Arrivals.fate_of(self, known: Sighting, save: UncheckedSave, activity: Activity) -> Fate {
   size = known.stamp.size
   copies = @by_contents.get((size, known.fingerprint.whole)) else []
-  if copies.first_where(file => may_be_its_move(file, save, activity)) is some(file) {
+  if copies.first_where(file => may_be_its_move(file, known, save, activity)) is some(file) {
     return :copied_to(file.path)
   }
 
   unread = @by_contents.get((size, none)) else []
-  if unread.any(file => may_be_its_move(file, save, activity)) { :unknown } else { :deleted }
+  if unread.any(file => may_be_its_move(file, known, save, activity)) { :unknown } else { :deleted }
 }
 
-fn may_be_its_move(file: Listed, save: UncheckedSave, activity: Activity) -> Bool {
+fn may_be_its_move(file: Listed, known: Sighting, save: UncheckedSave, activity: Activity) -> Bool {
+  original = known.stamp.identity
+  is_hard_link = file.device == original.device and file.inode == original.inode
   file.path != save.path and save.deletions.any(deletion => {
-    names.folder_of(file.path) != deletion.folder
-      and may_have_arrived(file, deletion.copied_since(), activity)
+    if names.folder_of(file.path) == deletion.folder { return false }
+
+    // The deletion itself has set a hard link's change time.
+    if is_hard_link {
+      return not activity.is_quiet_since(file.path, deletion.copied_since())
+    }
+
+    may_have_arrived(file, deletion.copied_since(), activity)
   })
 }
 

@@ -9,7 +9,7 @@ import ./names
 import ./sighting { Sighting }
 
 // What a walk says about a file, without opening it.
-pub data Listed { path: Text, changed: Moment }
+pub data Listed { path: Text, device: Int, inode: Int, changed: Moment }
 
 // Each Map has a key for what's sought, and the paths that were found with it.
 pub type Survey {
@@ -55,7 +55,8 @@ fn Survey.note(edit self, top: Top, entry: file_trees.WalkEntry) {
   } else {
     if edit @by_inode.get(metadata.inode) is some(paths) { paths.push(path_of(top, entry)) }
     if edit @by_size.get(metadata.size) is some(files) {
-      files.push(Listed { path: path_of(top, entry), changed: metadata.changed.moment() })
+      (device, inode, changed) = (metadata.device, metadata.inode, metadata.changed.moment())
+      files.push(Listed { path: path_of(top, entry), device, inode, changed })
     }
   }
 }

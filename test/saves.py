@@ -64,6 +64,11 @@ def older_copy_does_not_count(museum):
     museum.expect_saved()
 
 
+def older_hard_link_does_not_count(museum):
+    museum.step(f"ln a.txt d/copy.txt; sleep 5; {save()}")
+    museum.expect_saved()
+
+
 def copy_in_its_own_folder_does_not_count(museum):
     museum.step("echo new > a.tmp; cp a.txt a.txt.bak; rm a.txt; mv a.tmp a.txt")
     museum.expect_saved()
@@ -105,6 +110,7 @@ def question_after(steps, *others):
 
 watched = [document_is_saved, slow_save_is_followed_by_two_more_and_a_rename]
 watched += [older_copy_does_not_count, copy_in_its_own_folder_does_not_count]
+watched += [older_hard_link_does_not_count]
 watched += [document_is_copied_and_deleted, document_goes_to_another_disk]
 watched += [document_goes_to_a_new_folder_on_another_disk, draft_has_another_references_contents]
 watched += [
@@ -114,5 +120,7 @@ watched += [
     question_after("rm a.txt; echo new > a.txt"),
     question_after("echo new > a.txt.part; mv a.txt OUT/; mv a.txt.part a.txt"),
     question_after("echo new > a.txt.part; mv a.txt d/; mv a.txt.part a.txt", "d/a.txt"),
+    question_after("echo new > a.tmp; ln a.txt d/; rm a.txt; mv a.tmp a.txt", "d/a.txt"),
+    question_after("echo new > a.tmp; mkdir e; ln a.txt e/; rm a.txt; mv a.tmp a.txt", "e/a.txt"),
 ]
 play_all(Reports, watched, [document_is_saved])
