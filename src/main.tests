@@ -441,6 +441,23 @@ test "a deleted document is saved by a draft that was waiting and is fresh, and 
   })
 }
 
+test "a watcher that falls behind after hearing of the draft goes by the draft's own times"
+    with scenarios {
+  age = each(0.5s, 3s)
+  with_museum(() => {
+    link_all()
+    watcher = start_watcher()
+    save_by_deleting(() => {
+      wait(age)
+      watcher.signal(:stop)
+    })
+
+    wait(5s)
+    watcher.signal(:cont)
+    if age <= 2s { expect_vase_saved() } else { expect_vase_in_doubt(["photos/pottery/vase.jpg"]) }
+  })
+}
+
 test "a deleted document waits for a draft that's still fresh, even if it has an older copy"
     with scenarios {
   set_time_limit(120s)

@@ -40,7 +40,8 @@ type Source =
 // `written` is when its last write was heard of, which may have been up to `lag` late.
 type NewFile { turn: Int, written: MonotonicTime, lag: Duration }
 
-type Draft { turn: Int, age: Duration, lag: Duration }
+// `age` goes by when its last write and its rename were heard of, and each may have been late.
+type Draft { turn: Int, age: Duration, write_lag: Duration, rename_lag: Duration }
 
 pub type Trails {
   by_reference: Map<Text, Trail> = Map(),
@@ -177,7 +178,7 @@ pub fn Trails.note(
   lag: Duration = 0s,
 ) -> List<Text> {
   claim are_kept(old self, self, result)
-  claim is_justified(happening, old self, self, now)
+  claim is_justified(happening, old self, self, now, lag)
 
   // A trail keeps to its file through a rename or a folder's move.
   claim every reference, trail in old @by_reference {
@@ -195,9 +196,10 @@ pub fn Trails.note(
     if trail.standing is :untouched | :followed | :saved
         and @by_reference.get(reference) is some(later) {
       match happening {
-        :moved(_, path) if trail.at == path and is_save(happening, path, trail, old self, now) =>
-          later.standing is :saved and later.at == path
-        :created(path) if is_save(happening, path, trail, old self, now) =>
+        :moved(_, path)
+          if trail.at == path and is_save(happening, path, trail, old self, now, lag) =>
+            later.standing is :saved and later.at == path
+        :created(path) if is_save(happening, path, trail, old self, now, lag) =>
           later.standing is :saved and later.at == path
         else => true
       }
@@ -208,7 +210,7 @@ pub fn Trails.note(
   claim every reference, trail in old @by_reference {
     if trail.standing is not :imported | :unknown | :contested
         and happening is :moved(from, to)
-        and is_its_draft(old self, trail, from, to, now) {
+        and is_its_draft(old self, trail, from, to, now, lag) {
       @by_reference.get(reference) is some(later) and vouches(later) and later.at == to
     }
   }
@@ -296,8 +298,8 @@ pub fn Trails.note(
       _ = @new_files.swap_remove(path)
       @change_named(path, (edit trail) => trail.meet(path, :outside))
     }
-    :moved(from, to) => @move(from, to, now)
-    :exchanged(first, second) => @exchange(first, second, now)
+    :moved(from, to) => @move(from, to, now, lag)
+    :exchanged(first, second) => @exchange(first, second, now, lag)
     :folder_moved(from, to) => {
       @rebase_new_files(from, to)
       @change_within(from, (edit trail) => trail.rebase(from, to))
@@ -331,6 +333,7 @@ spec fn is_justified(
   before: Trails,
   after: Trails,
   now: MonotonicTime,
+  lag: Duration,
 ) -> Bool {
   every reference, trail in before.by_reference {
     if after.by_reference.get(reference) is some(later)
@@ -340,7 +343,7 @@ spec fn is_justified(
           and carries(happening, earlier, path)
           and (later.standing == trail.standing or later.standing is :followed))
         or (later.standing is :saved | :swapped | :imported
-          and is_save(happening, path, trail, before, now))
+          and is_save(happening, path, trail, before, now, lag))
         or (later.standing is :swapped | :imported and is_swap(happening, path, trail, before, now))
     }
   }
@@ -385,13 +388,14 @@ spec fn is_save(
   trail: Trail,
   trails: Trails,
   now: MonotonicTime,
+  lag: Duration,
 ) -> Bool {
   match happening {
     :created(name) => name == path and is_backed_up(trail, path)
-    :moved(from, to) => to == path and is_its_draft(trails, trail, from, to, now)
+    :moved(from, to) => to == path and is_its_draft(trails, trail, from, to, now, lag)
     :exchanged(first, second) => (second == path
-        and is_its_draft(trails, trail, first, second, now))
-      or (first == path and is_its_draft(trails, trail, second, first, now))
+        and is_its_draft(trails, trail, first, second, now, lag))
+      or (first == path and is_its_draft(trails, trail, second, first, now, lag))
     else => false
   }
 }
@@ -405,26 +409,32 @@ spec fn is_backed_up(trail: Trail, path: Str) -> Bool {
 }
 
 // If the document has gone on to any other name, the draft has to have been made before it left.
-spec fn is_its_draft(trails: Trails, trail: Trail, from: Str, to: Str, now: MonotonicTime) -> Bool {
+spec fn is_its_draft(
+  trails: Trails,
+  trail: Trail,
+  from: Str,
+  to: Str,
+  now: MonotonicTime,
+  lag: Duration,
+) -> Bool {
   is_draft(trails, from, to)
     and (trail.at == to
       or is_backed_up(trail, to)
       or (trail.vacated.last() == to
         and trails.new_files.get(from) is some(draft)
         and draft.turn < trail.vacated_in_turn
-        and may_have_been_saved(trail, to, now - draft.written)))
+        and may_have_been_saved(trail, to, now - draft.written, lag)))
 }
 
 // Whether a draft of this age may be the save of a document that has left `path`. The document has
 // a backup's or a draft's name, or else it's in the same folder or was deleted there, and the draft
-// is fresh.
-spec fn may_have_been_saved(trail: Trail, path: Str, age: Duration) -> Bool {
+// is fresh. After a deletion, it's enough that it may have been `lag` ago.
+spec fn may_have_been_saved(trail: Trail, path: Str, age: Duration, lag: Duration) -> Bool {
   opaque
   (trail.at else trail.gone_from) is some(last)
     and ((names.is_scratch(last) and names.name_of(last) != names.name_of(path))
-      or ((trail.at is not none or trail.is_deleted)
-        and names.folder_of(last) == names.folder_of(path)
-        and age <= 2s))
+      or (names.folder_of(last) == names.folder_of(path)
+        and if trail.at is none { trail.is_deleted and age - lag <= 2s } else { age <= 2s }))
 }
 
 // Whether it gives the document's name to a file from outside, or to one that has just been
@@ -444,9 +454,9 @@ spec fn is_swap(
   }
 }
 
-fn Trails.move(edit self, from: Str, to: Str, now: MonotonicTime) -> List<Text> {
+fn Trails.move(edit self, from: Str, to: Str, now: MonotonicTime, lag: Duration) -> List<Text> {
   claim are_kept(old self, self, result)
-  claim is_justified(:moved(from, to), old self, self, now)
+  claim is_justified(:moved(from, to), old self, self, now, lag)
   claim every name, _ in @new_files {
     if name == to {
       (old @new_files).has(from)
@@ -455,7 +465,7 @@ fn Trails.move(edit self, from: Str, to: Str, now: MonotonicTime) -> List<Text> 
     }
   }
 
-  (source, turn) = (@source_of(from, to, now), @turn)
+  (source, turn) = (@source_of(from, to, now, lag), @turn)
   _ = @new_files.swap_remove(to)
   if @new_files.swap_remove(from) is some(file) and source is :draft(_) and names.is_scratch(to) {
     @new_files[to] = file
@@ -473,16 +483,23 @@ fn Trails.move(edit self, from: Str, to: Str, now: MonotonicTime) -> List<Text> 
 
 // Exchanging a draft with a document saves it. With any other new file it might, and an exchange of
 // two old ones may really be a rename that was undone, so it's left for a search to sort out.
-fn Trails.exchange(edit self, first: Str, second: Str, now: MonotonicTime) -> List<Text> {
+fn Trails.exchange(
+  edit self,
+  first: Str,
+  second: Str,
+  now: MonotonicTime,
+  lag: Duration,
+) -> List<Text> {
   claim are_kept(old self, self, result)
-  claim is_justified(:exchanged(first, second), old self, self, now)
+  claim is_justified(:exchanged(first, second), old self, self, now, lag)
   claim every name, _ in @new_files {
     (old @new_files).has(if name == first { second } else if name == second { first } else { name })
   }
 
-  (forward, back, turn) = (@source_of(first, second, now), @source_of(second, first, now), @turn)
-  if forward is :draft(_) { return @move(first, second, now) }
-  if back is :draft(_) { return @move(second, first, now) }
+  (forward, back, turn) =
+    (@source_of(first, second, now, lag), @source_of(second, first, now, lag), @turn)
+  if forward is :draft(_) { return @move(first, second, now, lag) }
+  if back is :draft(_) { return @move(second, first, now, lag) }
   _ = @new_files.swap_remove(first)
   _ = @new_files.swap_remove(second)
   @change(@named(first) + @named(second), (edit trail) => {
@@ -497,19 +514,20 @@ fn Trails.exchange(edit self, first: Str, second: Str, now: MonotonicTime) -> Li
   })
 }
 
-fn Trails.source_of(self, from: Str, to: Str, now: MonotonicTime) -> Source {
+fn Trails.source_of(self, from: Str, to: Str, now: MonotonicTime, lag: Duration) -> Source {
   claim (result is :draft(_)) == is_draft(self, from, to)
   claim if result is :draft(draft) {
     @new_files.get(from) is some(file)
       and draft.turn == file.turn
       and draft.age == now - file.written
+      and draft.rename_lag == lag
   }
 
   if @named(from).any(reference => @by_reference[reference].at == from) { return :existing }
   if @new_files.get(from) is some(file) {
     age = now - file.written
     if names.is_scratch(from) or names.is_named_after(from, to) {
-      return :draft(Draft { turn: file.turn, age, lag: file.lag })
+      return :draft(Draft { turn: file.turn, age, write_lag: file.lag, rename_lag: lag })
     }
 
     if age <= longest_swap { return :recent }
@@ -729,15 +747,16 @@ fn Trail.was_awaited_by(self, draft: Draft, path: Str) -> Bool {
 // the next scan may be waiting too, while staff file the last.
 fn Trail.standing_of_waiting(self, draft: Draft, path: Str) -> Standing {
   claim result is :saved | :swapped | :contested
-  claim (result is not :contested) == may_have_been_saved(self, path, draft.age)
+  claim (result is not :contested) == may_have_been_saved(self, path, draft.age, draft.rename_lag)
 
   last = (@at else @gone_from) else return :contested
   if names.is_scratch(last) and names.name_of(last) != names.name_of(path) { return :saved }
   has_stayed = (@at is not none or @is_deleted) and names.folder_of(last) == names.folder_of(path)
-  if not has_stayed or draft.age > longest_swap { return :contested }
+  least_age = if @at is none { draft.age - draft.rename_lag } else { draft.age }
+  if not has_stayed or least_age > longest_swap { return :contested }
 
   // If the watcher was behind, only the file's own times can say how long it waited.
-  if draft.age + draft.lag <= longest_swap { :saved } else { :swapped }
+  if draft.age + draft.write_lag <= longest_swap { :saved } else { :swapped }
 }
 
 fn Trail.rebase(edit self, from: Str, to: Str) {
