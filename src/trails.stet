@@ -326,6 +326,14 @@ spec fn are_kept(before: Trails, after: Trails, reported: [Text]) -> Bool {
   }
 }
 
+spec fn none_leave_sight(before: Trails, after: Trails) -> Bool {
+  every reference, trail in before.by_reference {
+    if after.by_reference.get(reference) is some(later) and later.at is none {
+      trail.at is none and later.is_deleted == trail.is_deleted
+    }
+  }
+}
+
 // Each trail that's vouched for has kept to the same file, or gone to a new one by a save or a
 // swap.
 spec fn is_justified(
@@ -456,7 +464,35 @@ spec fn is_swap(
 
 fn Trails.move(edit self, from: Str, to: Str, now: MonotonicTime, lag: Duration) -> List<Text> {
   claim are_kept(old self, self, result)
-  claim is_justified(:moved(from, to), old self, self, now, lag)
+  claim is_justified(:moved(from, to), old self, self, now, lag) by {
+    // These steps take the trails that stay with their files, and then those that don't.
+    prove every reference, trail in old @by_reference {
+      if @by_reference.get(reference) is some(later) and vouches(later) {
+        if trail.at == from {
+          later.at == to and (later.standing == trail.standing or later.standing is :followed)
+        } else {
+          later.at == to or (later.at == trail.at and later.standing == trail.standing)
+        }
+      }
+    }
+
+    prove every reference, trail in old @by_reference {
+      if @by_reference.get(reference) is some(later)
+          and vouches(later)
+          and later.at == to
+          and trail.at != from {
+        if is_draft(old self, from, to) {
+          later.standing is :saved | :swapped | :imported
+            and is_its_draft(old self, trail, from, to, now, lag)
+        } else {
+          later.standing is :swapped | :imported
+            and is_swap(:moved(from, to), to, trail, old self, now)
+        }
+      }
+    }
+  }
+
+  claim none_leave_sight(old self, self)
   claim every name, _ in @new_files {
     if name == to {
       (old @new_files).has(from)
@@ -491,7 +527,17 @@ fn Trails.exchange(
   lag: Duration,
 ) -> List<Text> {
   claim are_kept(old self, self, result)
-  claim is_justified(:exchanged(first, second), old self, self, now, lag)
+  claim is_justified(:exchanged(first, second), old self, self, now, lag) by {
+    prove if not is_draft(old self, first, second) and not is_draft(old self, second, first) {
+      every reference, trail in old @by_reference {
+        if @by_reference.get(reference) is some(later) and vouches(later) {
+          later == trail and trail.at != first and trail.at != second
+        }
+      }
+    }
+  }
+
+  claim none_leave_sight(old self, self)
   claim every name, _ in @new_files {
     (old @new_files).has(if name == first { second } else if name == second { first } else { name })
   }
@@ -747,6 +793,10 @@ fn Trail.was_awaited_by(self, draft: Draft, path: Str) -> Bool {
 // the next scan may be waiting too, while staff file the last.
 fn Trail.standing_of_waiting(self, draft: Draft, path: Str) -> Standing {
   claim result is :saved | :swapped | :contested
+  claim if result is :saved and draft.write_lag >= 0s {
+    may_have_been_saved(self, path, draft.age, 0s)
+  }
+
   claim (result is not :contested) == may_have_been_saved(self, path, draft.age, draft.rename_lag)
 
   last = (@at else @gone_from) else return :contested
