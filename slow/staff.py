@@ -17,6 +17,8 @@ class Museum:
         self.folders = [f"{top}/c/{name}" for name in "abc"]
         self.is_calm, self.watcher = seed % 2 == 0, None
         self.places, self.contents, self.last_move = {}, {}, None
+        self.backed_up = {}  # The folders in which each document has left a backup.
+        self.may_ask = set()  # Those for which one of those may have passed for a fresh copy.
         self.erased = set()  # The documents whose inodes have been replaced with no watcher.
         self.backups = {}  # Where and when a document's recorded file became a backup, unwatched.
         self.misled = set()  # Those that have then met the second limit in README.md.
@@ -78,7 +80,7 @@ class Museum:
             self.check()
 
     def random_step(self):
-        steps = ["rename", "rename", "folder", "edit", "swap", "backup", "pause"]
+        steps = ["rename", "rename", "folder", "edit", "swap", "rewrite", "backup", "pause"]
         if not self.is_calm:
             steps += ["replace", "delete", "duplicate", "copy", "watcher", "usurp"]
         self.step(self.random.choice(steps), *self.random.sample(list(self.places), 2))
@@ -87,7 +89,7 @@ class Museum:
         place = self.places[document]
         path = self.path(place)
         self.log.append((step, document, place, other))
-        if step in ("edit", "swap", "backup"):
+        if step in ("edit", "swap", "rewrite", "backup"):
             self.note_change(document)
         if step == "rename":
             self.rename(document, self.free_place())
@@ -105,13 +107,18 @@ class Museum:
             self.folders[place // 5] = name
         elif step == "edit":
             self.write(document, path)
-        elif step == "swap":
+        elif step in ("swap", "rewrite"):
             if not self.watcher and document not in self.backups:
                 self.erased.add(document)
             self.write(document, f"{path}.tmp")
+            if step == "rewrite":
+                os.remove(path)
+                if self.backed_up.get(document, set()) - {place // 5}:
+                    self.may_ask.add(document)
             os.rename(f"{path}.tmp", path)
         elif step == "backup" and (document in linked or not self.is_calm):
             os.rename(path, f"{path}~")
+            self.backed_up.setdefault(document, set()).add(place // 5)
             self.write(document, path)
             if not self.watcher:
                 self.erased.update(d for d, (kept, _) in self.backups.items() if kept == place)
@@ -173,7 +180,8 @@ class Museum:
             if document in self.misled:
                 continue
             if state != "found":
-                assert not self.is_calm and state in ("missing", "in doubt"), line
+                assert state in ("missing", "in doubt"), line
+                assert not self.is_calm or (document in self.may_ask and state == "in doubt"), line
                 continue
             if at.get(path) != document:
                 # A copy may restore a document whose file is gone, but only in its own place.

@@ -6,7 +6,13 @@ import ./store { Store }
 
 pub type Place = Int where 0 <= it < 6
 
-pub type Editor = in_place | swaps_draft_in | sets_backup_aside | keeps_versions | exchanges
+pub type Editor =
+  | in_place
+  | swaps_draft_in
+  | sets_backup_aside
+  | keeps_versions
+  | exchanges
+  | deletes_document
 
 pub type Step =
   | rename(Place, Place)
@@ -44,6 +50,7 @@ pub type Museum {
   count: Int = 10,
   is_upset: Bool = false,
   has_remade_unlinked: Bool = false,
+  versions_kept: Set<(Int, Int)> = Set(),  // Each document that has left one, and in which folder.
   last_move: (Place, Place)? = none,
 
   // Where each linked document was last found, and wherever a watcher may have followed it since.
@@ -171,8 +178,18 @@ fn Museum.save(edit self, place: Place, editor: Editor) {
         io.remove(draft)
       })
     }
+    :deletes_document => {
+      // A version that was left in the other folder may pass for a fresh copy.
+      if @versions_kept.has((document, 1 - place / 3)) { @is_upset = true }
+      write(draft, contents)
+      act(() => {
+        io.remove(path)
+        io.rename(draft, path)
+      })
+    }
   }
 
+  if editor is :keeps_versions | :sets_backup_aside { @versions_kept.add((document, place / 3)) }
   @note_save(document, place, editor, version_name)
 }
 
@@ -181,7 +198,7 @@ fn Museum.note_save(edit self, document: Int, place: Place, editor: Editor, vers
   old_version: Text? = match editor {
     :keeps_versions => version_name
     :sets_backup_aside => backup_name
-    :in_place | :swaps_draft_in | :exchanges => none
+    :in_place | :swaps_draft_in | :exchanges | :deletes_document => none
   }
 
   for _, edit record in @records {
