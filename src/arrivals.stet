@@ -77,3 +77,13 @@ fn may_be_its_move(file: Listed, known: Sighting, save: UncheckedSave, activity:
 fn may_have_arrived(file: Listed, time: MonotonicTime, activity: Activity) -> Bool {
   activity.has_heard_of(file.path, time) or file.changed >= Clock.now() - (Clock.monotonic() - time)
 }
+
+test "a file is fresh if the watcher or the disk says so" {
+  (is_heard_of, is_dated_now) = (each(false, true), each(false, true))
+  now = Clock.monotonic()
+  var activity = Activity.new(now - 1m)
+  activity.note(:written("/c/a"), if is_heard_of { now } else { now - 3s })
+  changed = if is_dated_now { Clock.now() } else { Clock.now() - 3s }
+  file = Listed { path: "/c/a", device: 1, inode: 7, changed }
+  expect may_have_arrived(file, now - 2s, activity) == (is_heard_of or is_dated_now)
+}
