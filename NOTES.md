@@ -3,6 +3,9 @@
 ## Open questions
 - Does an empty file count as the fresh copy of an empty document that's deleted? It's taken to, for
   the sake of rule 20, though empty files count as copies nowhere else.
+- How long should a deleted document wait for a draft that's still being written? It's taken to be 10
+  seconds, or any long download would hold up the news. A slower save is still followed, unless the
+  document has a copy or a hard link, and so has been asked about or followed meanwhile.
 
 ## What must always hold
 1. A reference never slides silently onto the wrong file.
@@ -56,7 +59,8 @@ Following a file
 - A move to another disk ends in a deletion too. So she's asked, and both are offered, if a file with
   the recorded contents was made or written in another folder in the 2 seconds before the deletion,
   even a deletion under a backup's name. So she is if that copy or a folder above it was touched or
-  moved then, or before the watcher has looked. A file of the same size that can't be read counts too.
+  moved then, or before the watcher has looked. If such a file has the right size but can't be read,
+  she's asked too, and it's offered once it can be.
 - Unwatched, a save is recognized if the original is beside the new file as its backup, and was set
   aside within a minute of the new file's making. src/names.stet lists the names of drafts and backups.
 - If the file is gone, one with the same contents in its place counts as a restore. On a disk with

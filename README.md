@@ -43,7 +43,8 @@ releases call it damaged.
 With 100,000 references among 200,000 small files, `where` takes 0.1 s for a file that's in place,
 `choose` or `pick` 1 s, a check of all of them 4 s, and following, asking about or relocating all of
 them at once 10 s, in about 500 MB. A new or edited file is read in full, and so is an offer that's
-been renamed or given a new mode.
+been renamed or given a new mode. A save that deletes the document takes a search for its copies, and
+is recorded in about 2 s.
 
 ## Answering a question
 Run `review` once, and go down it with `pick`.
@@ -67,6 +68,11 @@ the copy's name, times or disk, and whether or not the watcher ran. `review` off
 `choose` or `pick` takes it. **So a move between disks is a question too,** for each file that was
 moved, and `relocate` answers for a whole folder at once. The same contents in the file's own place
 count as a restore, unless she has been asked already.
+
+Some editors save by writing a draft, deleting the document and renaming the draft. The watcher
+follows that if the draft takes the name within 2 seconds of its last write. But if a copy of the
+document was made or written in another folder in the 2 seconds before the deletion, it may have been
+moved to another disk, so she's asked and both files are offered.
 
 While the question is open, whatever takes an offer's place is offered too, so an offer that's saved
 stays on offer. A copy may be missed if it's saved before being offered, or is renamed and saved
@@ -168,6 +174,18 @@ Even the watcher takes an unrelated file for a save, if it was waiting under a d
 - The document has just been renamed within its folder, and the draft was written in the last 2
   seconds. So file a scan in another folder.
 - The document has just been given a name like a backup's or a draft's, such as `TMP.4.jpg`.
+- The document has been deleted, and the draft was written in the last 2 seconds. **A move to another
+  disk passes for a deletion if no fresh copy is found.** That's so if:
+  - the disk is outside the collection, or the folder there can't be read;
+  - the copy was finished over 2 seconds before the deletion, as it may be in a large batch;
+  - the document was edited in the second or so before the move, and that hadn't been recorded;
+  - the copy is edited or taken away before the watcher has looked, which it does at once; or
+  - the watcher didn't see the copy made, and that disk's clock is behind or it keeps no change times.
+
+A real save that deletes the document can still be a question. If the watcher was behind, a copy that
+was made meanwhile counts as fresh. And if the draft pauses for over 2 seconds after the deletion, or
+takes over 10, she's asked about any older copy as she is for a deleted file, and a last hard link is
+followed. A draft that's left alone for a minute no longer counts as one.
 
 The watcher also has blind spots. REVIEWS.md has more than these two.
 - A save within a second of a move into a brand-new folder counts as unwatched, since the watcher
@@ -264,12 +282,18 @@ trail, remembering the name that a document last left, and waiting for files to 
   - A swap brings in a file from outside, or one written in the last 2 seconds.
   - If the document has gone to a name that isn't its backup's, only a draft that was made before it
     left can take the trail. Unless that name is like a backup's or a draft's, the document has to be
-    in the same folder, and the draft's last write to have been heard of in the last 2 seconds. That
-    draft may be an unrelated file. Allowing for a watcher that hears late is only tested.
+    in the same folder or to have been seen deleted there, and the draft's last write to have been
+    heard of in the last 2 seconds. That draft may be an unrelated file. After a deletion, the time
+    that the watcher may have been behind is added to that. Leaving it to the file's own times when the
+    watcher was late is only tested.
+- A trail notes every deletion of its document, and no save is vouched for until those
+  have been checked. The check itself, which looks for a fresh copy in another folder, is only tested.
 - A draft is a file with a draft's name that was seen to be made, and isn't on a trail. Keeping track
   of drafts through a folder's move is only tested.
-- A trail does follow a rename, a folder's move, a draft that's renamed over the document, and a new
-  document that's made after the old one became its backup. The other ways to save are only tested.
+- A trail does follow a rename, a folder's move, a draft that's renamed over the document, a waiting
+  draft that meets the terms above, and a new document that's made after the old one became its backup.
+  The other ways to save are only tested, as are a save just after a swap from outside, and keeping
+  the trail until a slow draft is finished.
 - A trail never forgets a doubt, a write, or that the file itself was moved out of sight. That doesn't
   cover a file that leaves with its folder. After lost events, no trail is relied on. That a rename
   which may be part of a save is doubted is only tested, and so is reading a written file again.
@@ -298,13 +322,15 @@ tested.
   commands at the same time, and takes away permission to read files, folders and the ledger. It
   changes links and files in the middle of a `relocate`, and offers between a `review` and a `pick`.
   It saves and removes offers, makes reports the same, and files scans under a watcher that's late.
+  It deletes documents while drafts wait, with copies of many ages, some of them hard to find.
   It leaves strays in `saved/requests`, and removes that folder under the watcher. It compares random
   renames and saves, watched and not, with a model that allows only the wrong files that Limits lists.
 - test/run.sh uses a real disk, with a queue overflow and a killed watcher. test/copies.py makes
   copies there, test/reports.py sets folders aside, test/relocations.py relocates them, test/picks.py
   answers by number, test/mixups.py makes mistakes that look like saves, and test/permissions.sh shuts
-  files and folders. test/large.py is the large collection, test/large_relocation.py times and kills a
-  large `relocate`, and slow/staff.py reorganizes at random.
+  files and folders. test/saves.py tells saves that delete the document from moves to another disk.
+  test/large.py is the large collection, test/large_saves.py saves all of one, test/large_relocation.py
+  times and kills a large `relocate`, and slow/staff.py reorganizes at random.
 
 At run time, the ledger's checksum is checked on every read, and writing anywhere but `saved/` is
 refused.
