@@ -7,15 +7,17 @@ import ./sighting { Digest, Sighting }
 import ./survey { Listed, Survey }
 import ./trails { UncheckedSave }
 
-// The files that may have been put in the collection lately, by their sizes and contents. One that
-// can't be read has none.
-pub type Arrivals { by_contents: Map<(Int, Digest?), List<Listed>> = Map() }
+// The files that may have been put in the collection lately, by their sizes and contents.
+pub type Arrivals { by_contents: Map<(Int, Contents), List<Listed>> = Map() }
+
+type Contents = digest(Digest) | unreadable | changing
 
 // What became of a document that the watcher saw deleted.
 pub type Fate =
   | deleted
   | copied_to(Text)
-  | unknown  // It may be a file that can't be read.
+  | unknown    // It may be a file that can't be read.
+  | unsettled  // It may be one that changed while it was read.
 
 // Finds those that look like one of the `sought` files, which `survey` has to have sought too.
 pub fn Arrivals.since(
@@ -30,12 +32,12 @@ pub fn Arrivals.since(
   for size in Set.of(sought.map(file => file.stamp.size)) {
     for file in survey.files_of_size(size) {
       if not may_have_arrived(file, time, activity) { continue }
-      contents: Digest? = {
+      contents: Contents = {
         opened = collection.open(file.path) else continue
         if not samples.has(opened.sample()) { continue }
-        opened.read().fingerprint.whole
-      } catch _ {
-        none
+        :digest(opened.read().fingerprint.whole)
+      } catch e {
+        if e.reason is :changed | :busy { :changing } else { :unreadable }
       }
 
       arrivals.by_contents.get_or_insert((size, contents), []).push(file)
@@ -47,14 +49,23 @@ pub fn Arrivals.since(
 
 // `known` is the document as it was recorded.
 pub fn Arrivals.fate_of(self, known: Sighting, save: UncheckedSave, activity: Activity) -> Fate {
-  size = known.stamp.size
-  copies = @by_contents.get((size, known.fingerprint.whole)) else []
-  if copies.first_where(file => may_be_its_move(file, known, save, activity)) is some(file) {
-    return :copied_to(file.path)
+  if @first_with(:digest(known.fingerprint.whole), known, save, activity) is some(path) {
+    return :copied_to(path)
   }
 
-  unread = @by_contents.get((size, none)) else []
-  if unread.any(file => may_be_its_move(file, known, save, activity)) { :unknown } else { :deleted }
+  if @first_with(:unreadable, known, save, activity) is not none { return :unknown }
+  if @first_with(:changing, known, save, activity) is none { :deleted } else { :unsettled }
+}
+
+fn Arrivals.first_with(
+  self,
+  contents: Contents,
+  known: Sighting,
+  save: UncheckedSave,
+  activity: Activity,
+) -> Text? {
+  files = try @by_contents.get((known.stamp.size, contents))
+  files.first_where(file => may_be_its_move(file, known, save, activity))?.path
 }
 
 fn may_be_its_move(file: Listed, known: Sighting, save: UncheckedSave, activity: Activity) -> Bool {

@@ -1346,6 +1346,28 @@ test "the watcher follows any mix of renames and saves" (steps: List<staff.Step>
   reorganize(steps.filter(step => step is not :upset(_)), misled: 0)
 }
 
+test "a save isn't doubted because another file changes while it's being read" with scenarios {
+  steps: List<staff.Step> = [
+    :check,
+    :pause,
+    :rename_folder(0),
+    :save(0, :sets_backup_aside),
+    :lunch,
+    :rename(1, 5),
+    :save(0, :keeps_versions),
+    :lunch,
+    :save(5, :deletes_document),
+    :save(0, :deletes_document),
+    :lunch,
+    :save(0, :swaps_draft_in),
+    :lunch,
+    :save(0, :keeps_versions),
+    :save(0, :sets_backup_aside),
+  ]
+
+  reorganize(steps, misled: 0)
+}
+
 const stop_watching: staff.Step = :upset(:kill_or_start_watcher)
 
 test "with no watcher, a mix of renames and saves misleads only as README.md says" (

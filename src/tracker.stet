@@ -165,6 +165,7 @@ fn Tracker.check_saves(edit self, began: MonotonicTime) {
     match arrivals.fate_of(@ledger.links[reference].file, save, @activity) {
       :copied_to(path) => @trails.doubt_save(reference, path)
       :unknown => @trails.doubt_save(reference, none)
+      :unsettled => {}  // The next step tries again.
 
       // A walk can miss a file that's moved meanwhile.
       :deleted => if not @activity.has_moves_since(began) { @trails.confirm_save(reference) }
