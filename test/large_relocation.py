@@ -1,6 +1,6 @@
 #!/usr/bin/env python3
 # Relocates LINKS references (50,002 unless it's set), and kills runs that are under way.
-import os, shutil, subprocess, time
+import os, subprocess, time
 from museum import Museum, play_all, program
 
 count = int(os.environ.get("LINKS", 50_002))
@@ -8,19 +8,15 @@ paths = [f"r/{n // 500}/{n}.txt" for n in range(count)]
 
 
 class Archive(Museum):
-    def __init__(self, cleanup, is_watched):
-        super().__init__(cleanup)
-        self.is_watched = is_watched
+    def prepare(self):
         self.saved = f"{self.home}/saved"
         self.list_folders(f"{self.top}/old", f"{self.top}/new")
         for path in paths:
             for side in ["old", "new"]:
-                os.makedirs(os.path.dirname(f"{self.top}/{side}/{path}"), exist_ok=True)
-                with open(f"{self.top}/{side}/{path}", "w") as file:
-                    file.write(path)
-        self.run("import", input="".join(f"{path}\t{self.top}/old/{path}\n" for path in paths))
-        shutil.copy(f"{self.saved}/ledger", self.outside)
-        if is_watched:
+                self.write(f"{side}/{path}", path)
+        self.import_links({path: f"old/{path}" for path in paths})
+        self.keep_ledger()
+        if self.is_watched:
             self.start_watcher()
 
     def side(self):
@@ -28,10 +24,6 @@ class Archive(Museum):
         listed = self.run("list")
         [side] = [side for side in ["old", "new"] if listed == lines("found", side)]
         return side
-
-    def go_back(self):
-        shutil.copy(f"{self.outside}/ledger", f"{self.home}/restored")
-        os.rename(f"{self.home}/restored", f"{self.saved}/ledger")
 
     def side_if_killed(self, wait_for_moment):
         command = [program, "relocate", "old/r", "new/r"]
@@ -42,7 +34,7 @@ class Archive(Museum):
             printed = printed or relocator.stdout.read()
         side = self.side()
         assert side == "new" or not printed
-        self.go_back()
+        self.restore_ledger()
         return side
 
 
@@ -56,7 +48,7 @@ def all_or_none_are_relocated(archive):
     took = time.monotonic() - began
     print(f"relocate, {'watched' if archive.is_watched else 'unwatched'}: {took:.1f} s")
     assert took < 60 and archive.side() == "new"
-    archive.go_back()
+    archive.restore_ledger()
 
     def save_begins(relocator):
         unchanged = os.stat(archive.saved).st_mtime_ns

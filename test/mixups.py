@@ -1,41 +1,27 @@
 #!/usr/bin/env python3
 # Staff's mistakes that look like edits and saves, on a real disk.
-import re
+import time
 from museum import Museum, play_all, program
 
 
-class Reports(Museum):
+class TwoReports(Museum):
     """A is linked to a.txt, and B to b.txt."""
 
-    def __init__(self, cleanup, is_watched):
-        super().__init__(cleanup)
-        self.is_watched = is_watched
+    def prepare(self):
         self.list_folders(self.top)
         self.step("echo cracked > a.txt; echo faded > b.txt")
-        if is_watched:
-            self.start_watcher()
-        self.run("link A a.txt")
-        self.run("link B b.txt")
-        self.step("true")
-
-    def expect_at(self, reference, path):
-        assert self.run(f"where {reference}") == f"{path}\n"
-
-    def expect_question(self, reference, *offers):
-        review = self.run("review", code=3)
-        [lines] = re.findall(rf"^{reference} is in doubt.*\n((?:  .*\n)*)", review, re.M) or [""]
-        assert re.findall(r"may be  \[\d+\] (.*) \(", lines) == list(offers), review
-        assert self.run(f"where {reference}", code=3) == ""
+        self.start_with_links({"A": "a.txt", "B": "b.txt"})
+        time.sleep(self.pause)
 
 
 def edited_report_is_copied_over_another(museum):
     museum.step("echo more >> b.txt; cp b.txt a.txt")
-    museum.expect_question("A", "a.txt")
+    museum.expect_question("A", "a.txt", was="a.txt")
     if not museum.is_watched:
-        museum.expect_question("B", "b.txt")
+        museum.expect_question("B", "b.txt", was="b.txt")
     museum.run("choose B b.txt")
     museum.step("true")
-    museum.expect_question("A", "a.txt")
+    museum.expect_question("A", "a.txt", was="a.txt")
     museum.expect_at("B", "b.txt")
 
 
@@ -53,13 +39,13 @@ def references_share_a_file_that_was_edited_between_their_links(museum):
 
 def edited_report_is_moved_over_another(museum):
     museum.step("echo more >> b.txt; mv b.txt a.txt")
-    museum.expect_question("A", "a.txt")
+    museum.expect_question("A", "a.txt", was="a.txt")
     museum.expect_at("B", "a.txt")
 
 
 def overwritten_report_has_a_backup(museum):
     museum.step("echo more >> b.txt; cp --backup b.txt a.txt")
-    museum.expect_question("A", "a.txt", "a.txt~")
+    museum.expect_question("A", "a.txt", "a.txt~", was="a.txt")
 
 
 def file_scan(museum, pause, filed):
@@ -69,7 +55,7 @@ def file_scan(museum, pause, filed):
         f"sleep 2; echo 'an urn' > inbox/scan.jpg.part; sleep {pause};"
         f" mv inbox/scan.jpg {filed}; mv inbox/scan.jpg.part inbox/scan.jpg"
     )
-    museum.expect_question("S", *sorted(["inbox/scan.jpg", filed]))
+    museum.expect_question("S", *sorted(["inbox/scan.jpg", filed]), was="inbox/scan.jpg")
 
 
 def scan_is_filed_while_the_next_waits(museum):
@@ -102,4 +88,4 @@ cases += [references_share_a_file_that_was_edited_between_their_links]
 cases += [edited_report_is_moved_over_another, overwritten_report_has_a_backup]
 watched = [scan_is_filed_while_the_next_waits, scan_is_filed_just_as_the_next_is_written]
 watched += [scan_is_filed_in_its_own_folder, editors_saves_are_followed]
-play_all(Reports, cases + watched, cases)
+play_all(TwoReports, cases + watched, cases)

@@ -1,36 +1,20 @@
 #!/usr/bin/env python3
 # Answering questions by number, on a real disk.
-import os, re, shutil, subprocess, time
+import os, subprocess, time
 from museum import Museum, play_all, program
 
 
 class Copies(Museum):
     """A is linked to r/a.txt, which has copies in x and y, and B to r/b.txt, with one in x."""
 
-    def __init__(self, cleanup, is_watched):
-        super().__init__(cleanup)
+    def prepare(self):
         self.list_folders(self.top)
         self.step("mkdir r x y; echo cracked > r/a.txt; echo faded > r/b.txt")
-        if is_watched:
-            self.start_watcher()
-        self.run("link A r/a.txt")
-        self.run("link B r/b.txt")
+        self.start_with_links({"A": "r/a.txt", "B": "r/b.txt"})
         self.step("cp r/a.txt r/b.txt x; cp r/a.txt y")
 
     def remove_originals(self):
         self.step("rm r/*")
-
-    def review(self):
-        """Returns each reference's offers, having checked that they're numbered from 1."""
-        offers = {}
-        for name, lines in re.findall(r"(\w+) is .*\n((?:  .*\n)*)", self.run("review", code=3)):
-            numbered = re.findall(r"  may be  \[(\d+)\] (.*) \(", lines)
-            assert [int(n) for n, _ in numbered] == list(range(1, lines.count("may be") + 1)), lines
-            offers[name] = [path for _, path in numbered]
-        return offers
-
-    def expect_at(self, reference, path):
-        assert self.run(f"where {reference}") == f"{path}\n"
 
     def expect_pick(self, reference, number, path):
         assert self.run(f"pick {reference} {number}") == f"{reference}\t{path}\n"
@@ -45,7 +29,7 @@ class Copies(Museum):
 
 def one_review_serves_for_every_question(museum):
     museum.remove_originals()
-    assert museum.review() == {"A": ["x/a.txt", "y/a.txt"], "B": ["x/b.txt"]}
+    assert museum.offers() == {"A": ["x/a.txt", "y/a.txt"], "B": ["x/b.txt"]}
     museum.expect_pick("A", 2, "y/a.txt")
     museum.expect_pick("B", 1, "x/b.txt")
     assert museum.run("review") == ""
@@ -75,7 +59,7 @@ def wrong_picks_change_nothing(museum):
 def there_are_twelve_offers(museum):
     museum.step("for n in $(seq -w 11); do cp r/b.txt y/b$n.txt; done")
     museum.remove_originals()
-    assert museum.review()["B"] == ["x/b.txt"] + [f"y/b{n:02}.txt" for n in range(1, 12)]
+    assert museum.offers()["B"] == ["x/b.txt"] + [f"y/b{n:02}.txt" for n in range(1, 12)]
     museum.expect_pick("B", 12, "y/b11.txt")
 
 
@@ -83,7 +67,7 @@ def offers_name_isnt_utf8(museum):
     path = os.fsdecode(b"x/b\xe9.txt")
     museum.step(f"mv x/b.txt {path}")
     museum.remove_originals()
-    [shown] = museum.review()["B"]
+    [shown] = museum.offers()["B"]
     assert museum.run("pick B 1") == f"B\t{shown}\n"
     printed = subprocess.check_output([program, "where", "B"], env=museum.env)
     assert printed == os.fsencode(f"{museum.top}/{path}\n")
@@ -91,7 +75,7 @@ def offers_name_isnt_utf8(museum):
 
 def another_file_has_the_old_name(museum):
     museum.step("rm r/*; echo mended > r/a.txt")
-    assert museum.review()["A"] == ["r/a.txt", "x/a.txt", "y/a.txt"]
+    assert museum.offers()["A"] == ["r/a.txt", "x/a.txt", "y/a.txt"]
     museum.expect_pick("A", 1, "r/a.txt")
 
 
@@ -99,7 +83,8 @@ def reference_is_missing_or_retired(museum):
     museum.step("echo chipped > r/c.txt")
     museum.run("link C r/c.txt")
     museum.remove_originals()
-    assert museum.review()["C"] == [] and "C is missing\n" in museum.run("review", code=3)
+    question = museum.review()["C"]
+    assert (question.state, question.reason, question.offers) == ("is missing", None, []), question
     museum.expect_refusal("C 1")
     museum.run("retire B")
     museum.expect_refusal("B 1")
@@ -108,8 +93,7 @@ def reference_is_missing_or_retired(museum):
 def pick_is_killed(museum):
     museum.remove_originals()
     museum.review()
-    ledger = f"{museum.home}/saved/ledger"
-    shutil.copy(ledger, museum.outside)
+    museum.keep_ledger()
     for delay in [0, 0.001, 0.002, 0.004, 0.008, 0.016, 0.032, None]:
         streams = dict(stdout=subprocess.PIPE, bufsize=0)
         with subprocess.Popen([program, "pick", "A", "2"], env=museum.env, **streams) as picker:
@@ -119,8 +103,7 @@ def pick_is_killed(museum):
         assert printed or delay is not None
         line = museum.run("list").splitlines()[0]
         assert line == "A\tfound\ty/a.txt" or (line == "A\tin doubt\tr/a.txt" and not printed), line
-        shutil.copy(f"{museum.outside}/ledger", f"{museum.home}/restored")
-        os.rename(f"{museum.home}/restored", ledger)
+        museum.restore_ledger()
 
 
 def offers_change_after_the_review(museum):
@@ -130,7 +113,7 @@ def offers_change_after_the_review(museum):
     museum.run("scan", code=3)
     museum.expect_pick("A", 2, "y/a.txt")
     museum.expect_refusal("B 1")
-    assert museum.review() == {"B": ["y/b.txt"]}
+    assert museum.offers() == {"B": ["y/b.txt"]}
     museum.expect_pick("B", 1, "y/b.txt")
 
 
@@ -147,25 +130,25 @@ def offers_are_replaced_or_edited_after_the_review(museum):
 
 def offer_is_saved(museum):
     museum.step("rm y/a.txt r/a.txt")
-    assert museum.review() == {"A": ["x/a.txt"]}
+    assert museum.offers() == {"A": ["x/a.txt"]}
     museum.step("sed -i.bak s/cracked/mended/ x/a.txt")
-    offers = re.findall(r"may be  \[\d\] (.*) \((.*?),", museum.run("review", code=3))
-    assert offers == [("x/a.txt", "different contents"), ("x/a.txt.bak", "an identical copy")], offers
+    question = museum.expect_question("A", "x/a.txt", "x/a.txt.bak", was="r/a.txt", is_only=True)
+    assert question.likenesses == ["different contents", "an identical copy"], question
     museum.step("rm x/a.txt.bak; sed -i s/mended/glued/ x/a.txt")
-    assert museum.review() == {"A": ["x/a.txt"]}
+    assert museum.offers() == {"A": ["x/a.txt"]}
     museum.expect_pick("A", 1, "x/a.txt")
 
 
 def review_one_offer(museum):
     museum.step("rm y/a.txt r/a.txt")
-    assert museum.review() == {"A": ["x/a.txt"]}
+    assert museum.offers() == {"A": ["x/a.txt"]}
 
 
 def expect_another_review_after(museum, change):
     review_one_offer(museum)
     museum.step(change)
     museum.expect_refusal("A 1")
-    assert museum.review() == {"A": ["x/a.txt"]}
+    assert museum.offers() == {"A": ["x/a.txt"]}
 
 
 def offer_is_overwritten_with_anothers_report(museum):
@@ -184,7 +167,8 @@ def offer_is_edited_between_the_sampled_blocks_and_keeps_its_time(museum):
     time_kept = f"{museum.outside}/time"
     change = f"touch -r x/a.txt {time_kept}; {edit}; touch -r {time_kept} x/a.txt"
     expect_another_review_after(museum, change)
-    assert "x/a.txt (different contents" in museum.run("review", code=3)
+    question = museum.review()["A"]
+    assert (question.offers, question.likenesses) == (["x/a.txt"], ["different contents"]), question
     museum.expect_pick("A", 1, "x/a.txt")
 
 

@@ -7,15 +7,10 @@ from museum import Museum, play_all
 class Move(Museum):
     """Lists old and new. A is linked to old/r/a.txt, and B to old/r/b.txt."""
 
-    def __init__(self, cleanup, is_watched):
-        super().__init__(cleanup)
-        self.is_watched = is_watched
+    def prepare(self):
         self.step("mkdir -p old/r new; echo cracked > old/r/a.txt; echo faded > old/r/b.txt")
         self.list_folders(f"{self.top}/old", f"{self.top}/new")
-        if is_watched:
-            self.start_watcher()
-        self.run("link A old/r/a.txt")
-        self.run("link B old/r/b.txt")
+        self.start_with_links({"A": "old/r/a.txt", "B": "old/r/b.txt"})
 
     def copy(self):
         self.step("cp -r old/r new/r")
@@ -27,9 +22,6 @@ class Move(Museum):
             self.watcher.wait()
             self.start_watcher()
 
-    def lines_for(self, paths):
-        return "".join(f"{reference}\t{self.top}/{path}\n" for reference, path in paths.items())
-
     def expect_outcomes(self, arguments="old/r new/r", **outcomes):
         """Each reference's file is named after its first letter."""
         code = 0 if set(outcomes.values()) <= {"linked", "would link"} else 3
@@ -37,9 +29,6 @@ class Move(Museum):
         lines = [f"{name}\t{word}\t{to}/{name[0].lower()}.txt" for name, word in outcomes.items()]
         printed = self.run(f"relocate {arguments}", code)
         assert printed.splitlines() == lines, printed
-
-    def expect_at(self, reference, path):
-        assert self.run(f"where {reference}") == f"{path}\n"
 
     def states(self):
         return [line.split("\t")[1] for line in self.run("list").splitlines()]
@@ -82,7 +71,7 @@ def expect_forms_to_keep_their_names(museum, lose_old_folder):
     museum.step("mkdir old/r/forms; touch old/r/forms/0.txt")
     museum.step("for n in $(seq 30); do echo blank > old/r/forms/$n.txt; done")
     old_paths = {name: f"old/{path}" for name, path in forms.items()}
-    museum.run("import", input=museum.lines_for(old_paths))
+    museum.import_links(old_paths)
     museum.copy()
     lose_old_folder()
     for command, word in [("relocate old/r new/r", "linked"), ("list", "found")]:
@@ -112,10 +101,9 @@ def copy_is_damaged_or_a_symbolic_link(museum):
     museum.step('touch -r old/r/a.txt new/r/a.txt; ln -sf "$PWD/old/r/b.txt" new/r/b.txt')
     histories = [museum.run(f"history {reference}") for reference in "AB"]
     museum.expect_outcomes(A="differs", B="absent")
-    both = museum.lines_for({"A": "new/r/a.txt", "B": "new/r/none.txt"})
-    museum.run("import --replace", code=1, input=both)
+    museum.import_links({"A": "new/r/a.txt", "B": "new/r/none.txt"}, "--replace", code=1)
     assert [museum.run(f"history {reference}") for reference in "AB"] == histories
-    museum.run("import --replace", input=museum.lines_for({"A": "new/r/a.txt"}))
+    museum.import_links({"A": "new/r/a.txt"}, "--replace")
     museum.expect_at("A", "new/r/a.txt")
 
 

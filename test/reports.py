@@ -1,7 +1,7 @@
 #!/usr/bin/env python3
 # What can befall a folder of reports, and its watcher, on a real disk.
-import re, time
-from museum import Museum, play_all
+import time
+from museum import Museum, play_all, watched_save
 
 set_aside = "the file is now in a backup folder or the trash"
 remove_requests = 'rm -r "$CATALOG_HOME/saved/requests"'
@@ -9,30 +9,14 @@ add_binary_file = r'printf "\377\376" > "$CATALOG_HOME/saved/requests/.DS_Store"
 add_folder = 'mkdir -p "$CATALOG_HOME/saved/requests/@eaDir"'
 
 
-class Reports(Museum):
+class ReportsFolder(Museum):
     """Starts with A linked to reports/a.txt, and B to reports/b.txt."""
 
-    def __init__(self, cleanup, is_watched):
-        super().__init__(cleanup)
+    def prepare(self):
         self.step("echo unrelated > other.txt")
         self.step("mkdir reports; echo cracked > reports/a.txt; echo faded > reports/b.txt")
-        if is_watched:
-            self.start_watcher()
-        self.run("link A reports/a.txt")
-        self.run("link B reports/b.txt")
-        time.sleep(2)
-
-    def expect_at(self, reference, path):
-        assert self.run(f"where {reference}") == f"{path}\n"
-
-    def expect_question(self, reference, was, *offers):
-        """Returns the reason that's given."""
-        assert self.run(f"where {reference}", code=3) == ""
-        assert f"{reference}\tin doubt\t{was}" in self.run("list").splitlines()
-        review = self.run("review", code=3)
-        reason, lines = re.search(f"{reference} is in doubt: (.*)\n((?:  .*\n)*)", review).groups()
-        assert re.findall(r"may be  \[\d+\] (.*) \(", lines) == list(offers), review
-        return reason
+        self.start_with_links({"A": "reports/a.txt", "B": "reports/b.txt"})
+        time.sleep(self.pause)
 
 
 def edited_copy_takes_the_folders_name(museum):
@@ -40,16 +24,18 @@ def edited_copy_takes_the_folders_name(museum):
     museum.step("mv reports reports.bak; mv work reports")
     for reference, name in [("A", "a.txt"), ("B", "b.txt")]:
         was = f"reports/{name}"
-        assert museum.expect_question(reference, was, f"reports.bak/{name}", was) == set_aside
+        question = museum.expect_question(reference, f"reports.bak/{name}", was, was=was)
+        assert question.reason == set_aside
     museum.run("choose A reports/a.txt")
     museum.expect_at("A", "reports/a.txt")
-    museum.expect_question("B", "reports/b.txt", "reports.bak/b.txt", "reports/b.txt")
+    museum.expect_question("B", "reports.bak/b.txt", "reports/b.txt", was="reports/b.txt")
 
 
 def folder_is_set_aside_and_brought_back(museum):
     museum.step("mv reports reports.OLD")
     museum.run("scan", code=3)
-    assert museum.run("review", code=3).startswith(f"A is in doubt: {set_aside}\n")
+    reference, question = next(iter(museum.review().items()))
+    assert (reference, question.state, question.reason) == ("A", "is in doubt", set_aside)
     museum.step("mv reports.OLD reports")
     for reference, name in [("A", "a.txt"), ("B", "b.txt")]:
         museum.expect_at(reference, f"reports/{name}")
@@ -59,20 +45,20 @@ def folder_is_set_aside_and_brought_back(museum):
 def file_is_trashed_and_written_anew(museum):
     museum.step("mkdir -p .Trash-1000/files; mv reports/a.txt .Trash-1000/files/; sleep 3")
     museum.step("echo mended > reports/a.txt")
-    museum.expect_question("A", "reports/a.txt", ".Trash-1000/files/a.txt", "reports/a.txt")
+    museum.expect_question("A", ".Trash-1000/files/a.txt", "reports/a.txt", was="reports/a.txt")
     museum.expect_at("B", "reports/b.txt")
 
 
 def file_is_chosen_in_the_bin(museum):
     binned = "#recycle/2027/reports"
     museum.step("mkdir -p '#recycle/2027'; mv reports '#recycle/2027/'")
-    museum.expect_question("A", "reports/a.txt", f"{binned}/a.txt")
-    museum.expect_question("B", "reports/b.txt", f"{binned}/b.txt")
+    museum.expect_question("A", f"{binned}/a.txt", was="reports/a.txt")
+    museum.expect_question("B", f"{binned}/b.txt", was="reports/b.txt")
     museum.run(f"choose A {binned}/a.txt")
     museum.step(f"cd '{binned}'; mv a.txt c.txt")
     museum.expect_at("A", f"{binned}/c.txt")
     museum.step(f"mkdir x.bak; mv '{binned}/c.txt' x.bak/")
-    museum.expect_question("A", f"{binned}/c.txt", "x.bak/c.txt")
+    museum.expect_question("A", "x.bak/c.txt", was=f"{binned}/c.txt")
 
 
 def folder_gets_ordinary_names(museum):
@@ -89,7 +75,7 @@ def folder_gets_ordinary_names(museum):
 def old_file_takes_a_saved_reports_name(museum):
     museum.step("mv reports/a.txt reports/a.txt~; echo mended > reports/a.txt")
     museum.step("mv reports/a.txt reports/c.txt; mv other.txt reports/a.txt")
-    museum.expect_question("A", "reports/a.txt", "reports/a.txt", "reports/a.txt~")
+    museum.expect_question("A", "reports/a.txt", "reports/a.txt~", was="reports/a.txt")
 
 
 def expect_save_to_be_seen(museum):
@@ -97,7 +83,7 @@ def expect_save_to_be_seen(museum):
     museum.run("scan")
     assert museum.watcher.poll() is None
     museum.expect_at("A", "reports/a.txt")
-    assert museum.run("history A").endswith("\tsaved as a new file, seen as it happened\n")
+    assert museum.events("A")[-1] == watched_save
 
 
 def requests_are_removed(museum):
@@ -126,4 +112,4 @@ either = [edited_copy_takes_the_folders_name, folder_is_set_aside_and_brought_ba
 either += [file_is_trashed_and_written_anew, file_is_chosen_in_the_bin, folder_gets_ordinary_names]
 watched = [requests_are_removed, binary_file_is_among_the_requests, folder_is_among_the_requests]
 unwatched = [old_file_takes_a_saved_reports_name, watcher_starts_with_strays]
-play_all(Reports, either + watched, either + unwatched)
+play_all(ReportsFolder, either + watched, either + unwatched)

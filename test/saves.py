@@ -1,40 +1,28 @@
 #!/usr/bin/env python3
 # An editor saves by writing a draft, deleting the document and renaming the draft. A move to another
 # disk looks much the same, so these take real disks.
-import re, time
-from museum import Museum, play_all
+import time
+from museum import Museum, play_all, watched_save
 
 
-class Reports(Museum):
+class Desk(Museum):
     """A is linked to a.txt and B to b.txt, and there's a folder d."""
 
-    def __init__(self, cleanup, is_watched):
-        super().__init__(cleanup)
-        self.is_watched = is_watched
-        self.step("mkdir d; echo cracked > a.txt; echo faded > b.txt")
-        if is_watched:
-            self.start_watcher()
-        self.run("link A a.txt")
-        self.run("link B b.txt")
-        self.step("true")
+    pause = 3
 
-    def step(self, command):
-        super().step(command)
-        time.sleep(1)
+    def prepare(self):
+        self.step("mkdir d; echo cracked > a.txt; echo faded > b.txt")
+        self.start_with_links({"A": "a.txt", "B": "b.txt"})
+        time.sleep(self.pause)
 
     def expect_saved(self, path="a.txt"):
-        assert self.run("where A") == f"{path}\n"
-        assert self.run("review") == ""
+        self.expect_all_settled("A", path)
         assert "in doubt" not in self.run("history A")
 
-    def expect_question(self, *offers):
-        review = self.run("review", code=3)
-        assert review.startswith("A is in doubt"), review
-        assert re.findall(r"may be  \[\d+\] (.*) \(", review) == sorted(offers, key=self.full), review
-        assert self.run("where A", code=3) == ""
-
-    def full(self, path):
-        return path if path.startswith("/") else f"{self.top}/{path}"
+    def expect_save_doubted(self, *others):
+        """A is offered the file that has its name, and the others."""
+        offers = sorted(["a.txt", *others], key=self.full)
+        self.expect_question("A", *offers, was="a.txt", is_only=True)
 
 
 def save(contents="new"):
@@ -44,9 +32,9 @@ def save(contents="new"):
 def document_is_saved(museum):
     museum.step(save())
     if not museum.is_watched:
-        return museum.expect_question("a.txt")
+        return museum.expect_save_doubted()
     museum.expect_saved()
-    assert museum.run("history A").endswith("\tsaved as a new file, seen as it happened\n")
+    assert museum.events("A")[-1] == watched_save
 
 
 def slow_save_is_followed_by_two_more_and_a_rename(museum):
@@ -76,13 +64,13 @@ def copy_in_its_own_folder_does_not_count(museum):
 
 def document_is_copied_and_deleted(museum):
     museum.step("echo next > a.txt.part; cp -p a.txt d/vase.txt; rm a.txt; mv a.txt.part a.txt")
-    museum.expect_question("a.txt", "d/vase.txt")
+    museum.expect_save_doubted("d/vase.txt")
 
 
 def document_goes_to_another_disk(museum):
     filed = f"{museum.annex}/vase.txt"
     museum.step(f"echo next > a.txt.part; mv a.txt '{filed}'; mv a.txt.part a.txt")
-    museum.expect_question("a.txt", filed)
+    museum.expect_save_doubted(filed)
 
 
 def document_goes_to_a_new_folder_on_another_disk(museum):
@@ -90,19 +78,19 @@ def document_goes_to_a_new_folder_on_another_disk(museum):
     museum.step("touch -d 2020-01-01 a.txt")
     filing = f"mkdir -p '{folder}'; mv a.txt '{folder}'"
     museum.step(f"echo next > a.txt.part; {filing}; mv a.txt.part a.txt")
-    museum.expect_question("a.txt", f"{folder}/a.txt")
+    museum.expect_save_doubted(f"{folder}/a.txt")
 
 
 def draft_has_another_references_contents(museum):
     museum.step("cp b.txt a.tmp; rm a.txt; mv a.tmp a.txt")
-    museum.expect_question("a.txt")
-    assert museum.run("where B") == "b.txt\n"
+    museum.expect_save_doubted()
+    museum.expect_at("B", "b.txt")
 
 
 def question_after(steps, *others):
     def case(museum):
         museum.step(steps.replace("OUT", f"'{museum.outside}'"))
-        museum.expect_question("a.txt", *others)
+        museum.expect_save_doubted(*others)
 
     case.__name__ = steps
     return case
@@ -123,4 +111,4 @@ watched += [
     question_after("echo new > a.tmp; ln a.txt d/; rm a.txt; mv a.tmp a.txt", "d/a.txt"),
     question_after("echo new > a.tmp; mkdir e; ln a.txt e/; rm a.txt; mv a.tmp a.txt", "e/a.txt"),
 ]
-play_all(Reports, watched, [document_is_saved])
+play_all(Desk, watched, [document_is_saved])
