@@ -1,8 +1,8 @@
 #!/usr/bin/env python3
 # An editor that deletes each document saves LINKS of them (20,000 unless it's set), among as many
 # files that aren't linked. All are the same size, so any of them might be a document's copy.
-import contextlib, os, re, shutil, time
-from museum import Museum
+import os, shutil, time
+from museum import Museum, play_all
 
 count = int(os.environ.get("LINKS", 20_000))
 batch = 1500  # Any more at once might overflow inotify's queue.
@@ -12,41 +12,37 @@ def path(wing, number):
     return f"{wing}/{number // 100}/scan{number}.tif"
 
 
-def write(name, contents):
-    os.makedirs(os.path.dirname(name), exist_ok=True)
-    with open(name, "w") as file:
-        file.write(contents.ljust(30))
+class Scans(Museum):
+    def prepare(self):
+        for wing in ["east", "unlinked"]:
+            for n in range(count):
+                self.write(path(wing, n), f"{wing} {n}".ljust(30))
+        self.import_links({f"R{n}": path("east", n) for n in range(count)})
+        self.start_watcher()
+        self.run("scan")
+
+    def save(self, number, filed=None):
+        document = self.full(path("east", number))
+        self.write(f"{document}.tmp", f"retouched {number}".ljust(30))
+        if filed:
+            shutil.copy2(document, filed)
+        os.remove(document)
+        os.rename(f"{document}.tmp", document)
 
 
-def save(number, filed=None):
-    document = f"{museum.top}/{path('east', number)}"
-    write(f"{document}.tmp", f"retouched {number}")
-    if filed:
-        shutil.copy2(document, filed)
-    os.remove(document)
-    os.rename(f"{document}.tmp", document)
-
-
-with contextlib.ExitStack() as cleanup:
-    museum = Museum(cleanup)
-    for wing in ["east", "unlinked"]:
-        for n in range(count):
-            write(f"{museum.top}/{path(wing, n)}", f"{wing} {n}")
-    lines = "".join(f"R{n}\t{museum.top}/{path('east', n)}\n" for n in range(count))
-    museum.run("import", input=lines)
-    museum.start_watcher()
-    museum.run("scan")
-
+def every_document_is_saved(museum):
     for numbers in [[0]] + [range(n, min(n + batch, count)) for n in range(2, count, batch)]:
         began = time.monotonic()
         for n in numbers:
-            save(n)
-        assert museum.run(f"where R{n}") == f"{path('east', n)}\n"
+            museum.save(n)
+        museum.expect_at(f"R{n}", path("east", n))
         print(f"{len(numbers)} saved: {time.monotonic() - began:.1f} s")
 
     print("One more is moved to another disk, while a draft waits for its name.")
-    save(1, filed=f"{museum.annex}/filed.tif")
-    review = museum.run("review", code=3)
-    assert review.startswith("R1 is in doubt") and review.count("\nR") == 0, review[:1000]
-    offers = re.findall(r"may be  \[\d+\] (.*) \(", review)
-    assert set(offers) == {path("east", 1), f"{museum.annex}/filed.tif"}, review
+    filed = f"{museum.annex}/filed.tif"
+    museum.save(1, filed)
+    offers = sorted([path("east", 1), filed], key=museum.full)
+    museum.expect_question("R1", *offers, was=path("east", 1), is_only=True)
+
+
+play_all(Scans, [every_document_is_saved], [])
