@@ -109,7 +109,7 @@ class Museum:
     def run(self, arguments, code=0, input=None, timeout=None):
         """Returns what the command prints, and leaves its standard error in `complaints`."""
         command = [program, *arguments.split()]
-        streams = dict(input=input, capture_output=True, text=True)
+        streams = dict(input=input, capture_output=True, text=True, errors="surrogateescape")
         done = subprocess.run(command, cwd=self.top, env=self.env, timeout=timeout, **streams)
         printed, self.complaints = done.stdout.replace(f"{self.top}/", ""), done.stderr
         assert done.returncode == code, (arguments, done.returncode, printed[:1000], done.stderr)
