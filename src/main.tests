@@ -7,13 +7,15 @@ import tasks
 import ./ledger { Finding }
 import ./matching
 import ./names
-import ./staff { act, write }
+import ./staff
 import server/scenarios {
   CommandResult, HostProcess, check_all_or_nothing, check_concurrent, main_host, run_command,
   start_command, wait,
 }
 
-fn with_museum(scene: fn()) {
+// Setting the scene
+
+pub fn with_museum(scene: fn()) {
   scenarios.run(
     main,
     autostart: false,
@@ -29,17 +31,74 @@ fn with_museum(scene: fn()) {
   )
 }
 
-fn run_ok(arguments: Str) -> Text {
+pub fn link_all() {
+  for link in ["V photos/pottery/vase.jpg", "U photos/pottery/urn.jpg", "R reports/vase.txt"] {
+    _ = run_ok("link {link}")
+  }
+
+  wait(2s)
+}
+
+pub fn start_watcher() -> HostProcess {
+  watcher = start_command("watch")
+  wait(2s)
+  watcher
+}
+
+// What staff do
+
+// Does something to the files, as a member of staff.
+pub fn act(action: fn() fails io.Error) {
+  main_host().run_function(() => action() catch e { panic("{e}") })
+}
+
+// The scene's own `write_file` won't do, since its events can come after those of later changes.
+pub fn write(path: Path, contents: Str) {
+  act(() => { expect Fs.write(path, contents) is :done })
+}
+
+pub fn save(path: Path, contents: Str) { act(() => io.save(path, contents)) }
+pub fn move(from: Path, to: Path) { act(() => io.rename(from, to)) }
+pub fn delete(path: Path) { act(() => io.remove(path)) }
+pub fn make_folders(path: Path) { act(() => io.make_folders(path)) }
+
+pub fn exchange(first: Path, second: Path) {
+  act(() => { _ = io.swap(first, second) })
+}
+
+pub fn hard_link(from: Path, at: Path) { act(() => file_details.make_hard_link(from, at)) }
+pub fn symlink(target: Path, at: Path) { act(() => file_details.make_symlink(target, at)) }
+
+pub type Writing = in_place | swapped_in | with_backup
+
+pub fn rewrite(path: Path, contents: Str, writing: Writing) {
+  if writing is :with_backup { move(path, "{path}~") }
+  if writing is :swapped_in { save(path, contents) } else { write(path, contents) }
+}
+
+pub fn set_mode(path: Path, mode: Int) { act(() => file_details.chmod(path, mode)) }
+pub fn forbid(path: Path) { set_mode(path, 0) }
+pub fn allow(path: Path) { set_mode(path, 0o755) }
+
+pub fn fill_disk() { main_host().edit_disk(disk => disk.free_bytes = 0) }
+pub fn free_disk() { main_host().edit_disk(disk => disk.free_bytes = 1_000_000) }
+
+// What the registrar is told
+
+pub fn run_ok(arguments: Str) -> Text {
   result = run_command(arguments)
   expect result.exit_code == 0 and result.stderr == ""
   result.stdout
 }
 
-fn move(from: Path, to: Path) { act(() => io.rename(from, to)) }
+pub fn place_of(reference: Str) -> Text { run_ok("where {reference}").trim().trim_prefix("/here/") }
 
-fn place_of(reference: Str) -> Text { run_ok("where {reference}").trim().trim_prefix("/here/") }
+pub fn state_of(reference: Str) -> Text {
+  line = run_command("list").stdout.lines().first_where(line => line.starts_with("{reference}\t"))
+  copy (line?.split('\t').get(1) else panic("{reference} is listed"))
+}
 
-fn events_of(reference: Str) -> List<Text> {
+pub fn events_of(reference: Str) -> List<Text> {
   run_ok("history {reference}").lines().map(line => copy names.name_of(line.replace("\t", "/")))
 }
 
@@ -107,14 +166,6 @@ test "two links at once act as if one came after the other" with scenarios {
   })
 }
 
-fn link_all() {
-  for link in ["V photos/pottery/vase.jpg", "U photos/pottery/urn.jpg", "R reports/vase.txt"] {
-    _ = run_ok("link {link}")
-  }
-
-  wait(2s)
-}
-
 test "a scan follows what was renamed and moved while nothing watched" with scenarios {
   with_museum(() => {
     link_all()
@@ -129,9 +180,7 @@ test "a scan follows what was renamed and moved while nothing watched" with scen
 test "where scans by itself, and follows two files that have swapped names" with scenarios {
   with_museum(() => {
     link_all()
-    act(() => {
-      _ = io.swap("photos/pottery/vase.jpg", "photos/pottery/urn.jpg")
-    })
+    exchange("photos/pottery/vase.jpg", "photos/pottery/urn.jpg")
 
     expect place_of("V") == "photos/pottery/urn.jpg" and place_of("U") == "photos/pottery/vase.jpg"
   })
@@ -170,14 +219,6 @@ test "links on an unplugged disk are left alone, and the rest still work" with s
   })
 }
 
-fn start_watcher() -> HostProcess {
-  watcher = start_command("watch")
-  wait(2s)
-  watcher
-}
-
-fn save(path: Path, contents: Str) { act(() => io.save(path, contents)) }
-
 test "the watcher follows saves, edits and moves, which a scan alone couldn't" with scenarios {
   with_museum(() => {
     watcher = start_watcher()
@@ -194,11 +235,9 @@ test "the watcher follows saves, edits and moves, which a scan alone couldn't" w
 
 // Makes the listed folder reports a symbolic link to one on another disk.
 fn keep_reports_on_a_disk() {
-  act(() => {
-    io.make_folders("disk")
-    io.rename("reports", "disk/reports")
-    file_details.make_symlink("/here/disk/reports", "reports")
-  })
+  make_folders("disk")
+  move("reports", "disk/reports")
+  symlink("/here/disk/reports", "reports")
 }
 
 test "links behind a symbolic link to an unplugged disk are left alone" with scenarios {
@@ -381,7 +420,7 @@ test "a draft is offered wherever it has gone, even if the document went to anot
       move("photos/pottery/vase.jpg", "reports/amphora.jpg")
     } else {
       write("reports/amphora.jpg", "a vase")
-      act(() => io.remove("photos/pottery/vase.jpg"))
+      delete("photos/pottery/vase.jpg")
     }
 
     move("photos/pottery/.next", "photos/pottery/vase.jpg")
@@ -392,8 +431,6 @@ test "a draft is offered wherever it has gone, even if the document went to anot
       and review.contains("[2] /here/reports/amphora.jpg (")
   })
 }
-
-fn delete(path: Path) { act(() => io.remove(path)) }
 
 // Saves the vase as an editor does that deletes the document, with `meanwhile` just before that.
 fn save_by_deleting(meanwhile: fn()) {
@@ -552,7 +589,7 @@ test "however its copy is hidden, a moved document doesn't lose its reference to
     if is_watcher_late { watcher.signal(:stop) }
     var filed: Path = if cover is :new_folder { "reports/new/vase.jpg" } else { "reports/vase.jpg" }
     save_by_deleting(() => {
-      if cover is :new_folder { act(() => io.make_folders("reports/new")) }
+      if cover is :new_folder { make_folders("reports/new") }
       write(filed, contents)
       if cover is :its_mode { forbid(filed) }
     })
@@ -623,7 +660,7 @@ test "a save with any sign of a draft or a backup never leaves the reference beh
     link_all()
     (is_watched_early, drafts_age) = each((true, 0s), (true, 3s), (true, 62s), (false, 0s))
     if is_watched_early { _ = start_watcher() }
-    act(() => io.make_folders("reports/.saving"))
+    make_folders("reports/.saving")
     write(draft, "mended")
     wait(drafts_age)
     if not is_watched_early and each(false, true) { _ = start_watcher() }
@@ -642,14 +679,7 @@ table Version | contents: Str {
   faded       | "faded"
 }
 
-type Writing = in_place | swapped_in | with_backup
-
 fn report_path(number: Int) -> Path { "reports/{number}.txt" }
-
-fn rewrite(path: Path, contents: Str, writing: Writing) {
-  if writing is :with_backup { move(path, "{path}~") }
-  if writing is :swapped_in { save(path, contents) } else { write(path, contents) }
-}
 
 test "she's asked when reports that differed become the same, and not when they stay apart" (
   is_watched: Bool,
@@ -822,7 +852,7 @@ test "a watcher with a full disk keeps what it has seen until it can be saved" w
     fill_disk()
     wait(5s)
     expect watcher.stderr().contains("the ledger wasn't saved")
-    main_host().edit_disk(disk => disk.free_bytes = 1_000_000)
+    free_disk()
     expect place_of("R") == "reports/vase.txt"
   })
 }
@@ -854,9 +884,9 @@ fn leave_stray(stray: Stray, path: Path) {
   match stray {
     :text | :unreadable => write(path, "a note")
     :binary => act(() => io.save(path, [0xff, 0xfe]))
-    :folder => act(() => io.make_folders("{path}/thumbnails"))
+    :folder => make_folders("{path}/thumbnails")
     :pipe => act(() => file_details.make_pipe(path, 0o644))
-    :symlink => act(() => file_details.make_symlink("/here/reports", path))
+    :symlink => symlink("/here/reports", path)
   }
 
   if stray is :unreadable { forbid(path) }
@@ -873,7 +903,7 @@ fn befall(mishap: Mishap, number: Int) {
       act(() => io.rename(requests(), "lost {number}", durable: false))
       write(requests(), "in the way")
       wait(1s)
-      act(() => io.remove(requests()))
+      delete(requests())
     }
     :folder_is_shut_for_a_while(can_be_read) => {
       write("{requests()}/{number.zero_pad(32)}", "")
@@ -889,7 +919,7 @@ test "whatever befalls the requests, the watcher goes on and answers" (
   later: [Mishap; 3],
 ) with scenarios {
   with_museum(() => {
-    act(() => io.make_folders(requests()))
+    make_folders(requests())
     befall(first, later.size)
     watcher = start_watcher()
     for number, mishap in later {
@@ -959,8 +989,6 @@ test "the registrar chooses between two copies" with scenarios {
   })
 }
 
-fn fill_disk() { main_host().edit_disk(disk => disk.free_bytes = 0) }
-
 test "review still prints its questions if their numbers can't be saved" with scenarios {
   with_museum(() => {
     put_report_in_doubt()
@@ -1022,7 +1050,7 @@ test "a later question doesn't inherit what an earlier one offered" with scenari
     put_report_in_doubt()
     save("reports/one.txt", "mended")
     _ = run_command("scan")
-    act(() => io.remove("reports/one.txt"))
+    delete("reports/one.txt")
     _ = run_command("scan")
     _ = run_ok("choose R reports/two.txt")
     write("reports/one.txt", "another report")
@@ -1096,7 +1124,7 @@ test "a number whose file has gone doesn't pass to another" with scenarios {
       "removed" => move("reports/one.txt", "gone.txt")
       "moved" => move("reports/one.txt", "reports/zero.txt")
       "replaced" => save("reports/one.txt", "cracked")
-      else => act(() => { _ = io.swap("reports/one.txt", "reports/two.txt") })
+      else => exchange("reports/one.txt", "reports/two.txt")
     }
 
     if each(false, true) { _ = run_command("scan") }
@@ -1190,7 +1218,7 @@ test "a review that can't save its numbers leaves the last ones standing" with s
     fill_disk()
     expect run_command("review").stdout.contains("may be  /here/photos/new.txt")
     expect refusal_of("R 2").contains("ledger")
-    main_host().edit_disk(disk => disk.free_bytes = 1_000_000)
+    free_disk()
     expect run_ok("pick R 2") == "R\t/here/reports/two.txt\n"
   })
 }
@@ -1219,7 +1247,7 @@ test "a link that was moved by copying keeps its file and its history" with scen
   with_museum(() => {
     link_all()
     write("photos/vase.jpg", "a vase")
-    act(() => io.remove("photos/pottery/vase.jpg"))
+    delete("photos/pottery/vase.jpg")
     act(() => record_move("V", "/here/photos/vase.jpg", :only_copy) catch e { panic("{e}") })
     expect run_ok("scan") == "" and place_of("V") == "photos/vase.jpg"
     expect events_of("V") == [
@@ -1240,7 +1268,7 @@ test "a link that was followed into a backup folder stays found, and goes with i
     if each(false, true) { _ = start_watcher() }
     expect run_ok("scan") == "" and place_of("V") == "photos/pottery.bak/vase.jpg"
     expect events_of("V") == ["linked by the registrar", "moved with its folder (matched by inode)"]
-    act(() => io.make_folders("photos/archive"))
+    make_folders("photos/archive")
     move("photos/pottery.bak", "photos/archive/pottery.bak")
     expect place_of("V") == "photos/archive/pottery.bak/vase.jpg"
   })
@@ -1482,7 +1510,7 @@ test "however its name is taken, she can choose a document that the watcher saw 
     newcomer: Path? = each(none, "scan.jpg", "photos/scan.jpg")
     if newcomer is some(path) { write(path, "a vase") }
     if newcomer?.display() == "photos/scan.jpg" and each(false, true) {
-      act(() => { _ = io.swap("photos/scan.jpg", name) })
+      exchange("photos/scan.jpg", name)
       move("photos/scan.jpg", renamed)
     } else {
       move(name, renamed)
@@ -1502,8 +1530,8 @@ test "however a file gets into the trash, she's asked and can choose it" with sc
   with_museum(() => {
     link_all()
     way = each("alone", "with its folder", "after going missing")
-    act(() => io.make_folders("reports/.Trash"))
-    if way != "with its folder" { act(() => io.make_folders("reports/.Trash/pottery")) }
+    make_folders("reports/.Trash")
+    if way != "with its folder" { make_folders("reports/.Trash/pottery") }
     is_watched = each(false, true)
     if is_watched { _ = start_watcher() }
     if way == "alone" {
@@ -1527,7 +1555,7 @@ test "however a file gets into the trash, she's asked and can choose it" with sc
       }
       "saved" if is_in_sight => save(binned, "a retouched vase")  // Else no trace would be left.
       "replaced" => {
-        act(() => io.make_folders("photos/pottery"))
+        make_folders("photos/pottery")
         write(was, "another vase")
         expect run_command("review").stdout.contains("may be  [1] /here/{was} (")
       }
@@ -1564,7 +1592,7 @@ test "she's asked just when a move adds a backup folder or the trash to the path
       shelves = drawn.filter_map(shelf => shelf)
       var folder: Path = "site.old"
       for shelf in shelves { folder = "{folder}/{shelf.folder}" }
-      act(() => io.make_folders(folder))
+      make_folders(folder)
       move(replace(edit path, "{folder}/vase.orig"), path)
       if shelves.any(shelf => shelf.is_set_aside and not above.has(shelf)) {
         expect run_command("review").stdout.lines().first()
@@ -1576,15 +1604,6 @@ test "she's asked just when a move adds a backup folder or the trash to the path
       above = shelves
     }
   })
-}
-
-fn set_mode(path: Path, mode: Int) { act(() => file_details.chmod(path, mode)) }
-fn forbid(path: Path) { set_mode(path, 0) }
-fn allow(path: Path) { set_mode(path, 0o755) }
-
-fn state_of(reference: Str) -> Text {
-  line = run_command("list").stdout.lines().first_where(line => line.starts_with("{reference}\t"))
-  copy (line?.split('\t').get(1) else panic("{reference} is listed"))
 }
 
 test "a file that can't be read keeps its link, and the rest still work" with scenarios {
@@ -1680,7 +1699,7 @@ test "a save is seen soon after its file or folder becomes readable" with scenar
 
 test "the watcher doesn't vouch for a file in a folder that it couldn't watch" with scenarios {
   with_museum(() => {
-    act(() => io.make_folders("photos/private"))
+    make_folders("photos/private")
     move("photos/pottery", "photos/private/pottery")
     _ = run_ok("link V photos/private/pottery/vase.jpg")
     set_mode("photos/private", 0o311)  // It can be passed through, but not listed.
@@ -1710,7 +1729,7 @@ test "a ledger that can't be read or written is left as it is" with scenarios {
 // Links V, U and R, and copies the pottery to the other listed folder.
 fn copy_pottery() {
   link_all()
-  act(() => io.make_folders("reports/new"))
+  make_folders("reports/new")
   write("reports/new/vase.jpg", "a vase")
   write("reports/new/urn.jpg", "an urn")
   wait(2s)
@@ -1785,11 +1804,8 @@ test "the watcher follows a relocated file at once, and forgets the old one" wit
 test "the folders may be spelled in any way, but FROM only by whole names" with scenarios {
   with_museum(() => {
     copy_pottery()
-    act(() => {
-      file_details.make_symlink("/here/photos/pottery", "old")
-      file_details.make_symlink("/here/reports/new", "new")
-    })
-
+    symlink("/here/photos/pottery", "old")
+    symlink("/here/reports/new", "new")
     for from in ["photos/pot", "photos/pottery/vase.jpg", "old", "/photos/pottery"] {
       expect run_command("relocate {from} reports/new")
         is CommandResult { exit_code: 1, stdout: "", .. }
@@ -1805,7 +1821,7 @@ test "the folders may be spelled in any way, but FROM only by whole names" with 
 test "TO has to be a folder in the collection" with scenarios {
   with_museum(() => {
     copy_pottery()
-    act(() => file_details.make_symlink("/here/home", "reports/way-out"))
+    symlink("/here/home", "reports/way-out")
     for to in ["reports/new/vase.jpg", "reports/none", "home", ".", "reports/way-out"] {
       refused = run_command("relocate photos/pottery {to}")
       expect refused.exit_code == 1 and refused.stdout == "" and refused.stderr != ""
@@ -1848,10 +1864,8 @@ test "a reference gets the first outcome that applies, and is left as it was" wi
     for flaw in reverse flaws {
       match flaw {
         :no_file | :symlink => {
-          act(() => io.remove(counterpart))
-          if flaw is :symlink {
-            act(() => file_details.make_symlink("../vase.jpg", counterpart))
-          }
+          delete(counterpart)
+          if flaw is :symlink { symlink("../vase.jpg", counterpart) }
 
           write("reports/vase.jpg", "a vase")
         }
@@ -1892,11 +1906,7 @@ fn Spare.handle(edit self, handling: Handling, contents: Str) {
     :edit_in_place => write(path, contents)
     :save => save(path, contents)
     :save_with_backup | :save_slowly | :remove_and_remake => {
-      if handling is :remove_and_remake {
-        act(() => io.remove(path))
-      } else {
-        move(path, "{path}~")
-      }
+      if handling is :remove_and_remake { delete(path) } else { move(path, "{path}~") }
 
       if handling is not :save_with_backup { _ = run_command("scan") }
       write(path, contents)
@@ -1928,7 +1938,7 @@ test "whatever is done to an offer, it's offered as it is now, and a later versi
   with_museum(() => {
     copy_pottery()
     var spare = Spare {}, had_later_version = false
-    act(() => io.make_folders(spare.folder_path()))
+    make_folders(spare.folder_path())
     write(spare.path(), "a vase")
     move("photos/pottery/vase.jpg", "shredded.jpg")
     if is_watched { _ = start_watcher() }
@@ -1965,8 +1975,6 @@ test "an edit that hasn't been recorded yet counts" with scenarios {
   })
 }
 
-fn hard_link(from: Path, at: Path) { act(() => file_details.make_hard_link(from, at)) }
-
 test "references go to one file only if they shared one, whatever the hard links" with scenarios {
   with_museum(() => {
     copy_pottery()
@@ -1989,7 +1997,7 @@ test "references go to one file only if they shared one, whatever the hard links
 test "a hard link to the old file isn't taken by those that share it" with scenarios {
   with_museum(() => {
     copy_pottery()
-    act(() => io.remove("reports/new/vase.jpg"))
+    delete("reports/new/vase.jpg")
     hard_link("photos/pottery/vase.jpg", "reports/new/vase.jpg")
     _ = run_ok("link W reports/new/vase.jpg")
     expect outcomes_of(relocate_pottery) == "V linked, U linked"
@@ -2075,7 +2083,7 @@ test "what happens to a reference before the save is taken into account" with sc
         :old_file_moved => move(old_file, "photos/vase.jpg")
         :counterpart_edited => write(counterpart, "a vast")
         :counterpart_saved_as_is => save(counterpart, "a vase")
-        :counterpart_removed => act(() => io.remove(counterpart))
+        :counterpart_removed => delete(counterpart)
         :counterpart_shut => forbid(counterpart)
         :counterpart_linked => _ = run_ok("link X {counterpart}")
         :old_file_shut => forbid(old_file)
@@ -2105,7 +2113,7 @@ test "wherever a later version is, it isn't left behind for being shut away" wit
   with_museum(() => {
     copy_pottery()
     _ = run_ok("retire U")
-    act(() => io.make_folders(folder))
+    make_folders(folder)
     if folder.display().ends_with(".bak") {
       move("photos/pottery/vase.jpg", later)
     } else if state != "found" {
@@ -2139,7 +2147,7 @@ fn save_and_shut(path: Path, shut: Path) {
 test "a copy elsewhere that can't be read doesn't hold a reference back" with scenarios {
   with_museum(() => {
     copy_pottery()
-    act(() => io.make_folders("photos/private"))
+    make_folders("photos/private")
     write("photos/private/vase.jpg", "a vase")
     move("photos/pottery/vase.jpg", "shredded.jpg")
     expect run_command("review").stdout.contains("private/vase.jpg")
@@ -2156,7 +2164,7 @@ test "a reference in doubt is unsettled by its old file, and not by another copy
     is_set_aside = run_command("review").stdout.contains("pottery.bak")
     is_remade = not is_set_aside or each(false, true)
     outcomes = outcomes_with(() => {
-      act(() => io.make_folders("photos/pottery"))
+      make_folders("photos/pottery")
       write(
         if is_remade { "photos/pottery/vase.jpg" } else { "photos/pottery.bak/vase.jpg" },
         "new",

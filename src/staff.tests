@@ -1,6 +1,7 @@
 // Staff reorganize at random, while a model remembers where each document really is.
 import io
 import server/scenarios { HostProcess, main_host, read_file, run_command, start_command, wait }
+import ./main { act, write }
 import ./sighting { Sighting }
 import ./store { Store }
 
@@ -89,16 +90,6 @@ fn Museum.next_version(edit self, document: Int) -> Text {
 fn Museum.start_watcher(edit self) {
   @watcher = start_command("watch")
   @check()
-}
-
-// Does something to the files, as a member of staff.
-pub fn act(action: fn() fails io.Error) {
-  main_host().run_function(() => action() catch e { panic("{e}") })
-}
-
-// The scene's own `write_file` won't do, since its events can come after those of later changes.
-pub fn write(path: Path, contents: Str) {
-  act(() => { expect Fs.write(path, contents) is :done })
 }
 
 pub fn Museum.take_step(edit self, step: Step) {
