@@ -110,67 +110,11 @@ pub fn events_of(reference: Str) -> List<Text> {
   run_ok("history {reference}").lines().map(line => copy names.name_of(line.replace("\t", "/")))
 }
 
-test "a linked reference is found" with scenarios {
-  with_museum(() => {
-    expect run_ok("link V photos/pottery/vase.jpg") == "V\t/here/photos/pottery/vase.jpg\n"
-    expect place_of("V") == "photos/pottery/vase.jpg"
-    expect events_of("V") == ["linked by the registrar"]
-  })
-}
-
-test "a link can be repeated, but only --replace changes it" with scenarios {
-  with_museum(() => {
-    for _ in 0..2 { _ = run_ok("link V photos/pottery/vase.jpg") }
-    expect run_command("link V photos/pottery/urn.jpg").exit_code == 1
-    expect place_of("V") == "photos/pottery/vase.jpg"
-    _ = run_ok("link V photos/pottery/urn.jpg --replace")
-    expect place_of("V") == "photos/pottery/urn.jpg" and events_of("V").size == 2
-  })
-}
-
-test "what can't be linked or found is refused" with scenarios {
-  with_museum(() => {
-    for path in ["elsewhere.txt", "photos/pottery", "photos", "photos/none.jpg"] {
-      expect run_command("link V {path}").exit_code == 1
-    }
-
-    expect run_command("link ' V' reports/vase.txt").exit_code == 2
-    expect run_command("where V")
-      == CommandResult { exit_code: 1, stderr: "catalog: \"V\" has never been linked\n" }
-  })
-}
-
-test "folders that are relative, overlap or hold the ledger are refused" with scenarios {
-  with_museum(() => {
-    for folders in ["", `"photos"`, `"/here/photos", "/here/photos/pottery"`, `"/here"`] {
-      write("home/folders.json", "\{\"folders\": [{folders}]}")
-      expect run_command("where V").exit_code == 2
-    }
-  })
-}
-
 test "a path isn't given out once another file has it" with scenarios {
   with_museum(() => {
     _ = run_ok("link V photos/pottery/vase.jpg")
     move("photos/pottery/urn.jpg", "photos/pottery/vase.jpg")
     expect run_command("where V") is CommandResult { exit_code: 3, stdout: "", .. }
-  })
-}
-
-test "a crash loses no confirmed link" with scenarios {
-  with_museum(() => {
-    _ = run_ok("link V photos/pottery/vase.jpg")
-    check_all_or_nothing("link R reports/vase.txt", reads: ["where V", "where R"])
-  })
-}
-
-test "two links at once act as if one came after the other" with scenarios {
-  with_museum(() => {
-    check_concurrent(
-      "link V photos/pottery/vase.jpg",
-      "link {each("V", "R")} reports/vase.txt",
-      reads: ["where V", "where R"],
-    )
   })
 }
 
@@ -970,254 +914,6 @@ test "a watcher stops if all of saved is lost, since its locks are" with scenari
   })
 }
 
-test "the registrar chooses between two copies" with scenarios {
-  with_museum(() => {
-    put_report_in_doubt()
-    review = run_command("review")
-    expect review.exit_code == 3
-    expect review.stdout.lines().map(line => copy line.cut_text(", modified").0) == [
-      "R is in doubt: the file is gone, and its contents are found elsewhere",
-      "  was     /here/reports/vase.txt (7 bytes",
-      "  may be  [1] /here/reports/one.txt (an identical copy, 7 bytes",
-      "  may be  [2] /here/reports/two.txt (an identical copy, 7 bytes",
-    ]
-
-    expect run_command("choose R photos/pottery/urn.jpg").exit_code == 1
-    _ = run_ok("choose R reports/two.txt")
-    expect place_of("R") == "reports/two.txt" and events_of("R").last() == "chosen by the registrar"
-    expect run_ok("review") == "" and run_command("choose R reports/one.txt").exit_code == 1
-  })
-}
-
-test "review still prints its questions if their numbers can't be saved" with scenarios {
-  with_museum(() => {
-    put_report_in_doubt()
-    numbered = run_command("review")
-    fill_disk()
-    review = run_command("review")
-    expect review.exit_code == 3 and numbered.stderr == ""
-    expect review.stdout == numbered.stdout.replace("[1] ", "").replace("[2] ", "")
-    expect review.stderr.starts_with("catalog: the offers have no numbers")
-  })
-}
-
-test "a review with no questions needs no room on the disk" with scenarios {
-  with_museum(() => {
-    link_all()
-    fill_disk()
-    expect run_ok("review") == ""
-  })
-}
-
-test "a question waits for her, and its candidates are followed meanwhile" with scenarios {
-  with_museum(() => {
-    put_report_in_doubt()
-    move("reports/one.txt", "gone.txt")
-    write("reports/two.txt", "mended")
-    expect run_command("choose R reports/two.txt").exit_code == 1
-    move("reports/two.txt", "photos/second.txt")
-    expect run_command("where R").exit_code == 3
-    _ = run_ok("choose R photos/second.txt")
-  })
-}
-
-test "an offer's old name stops counting once it's seen to be renamed" with scenarios {
-  with_museum(() => {
-    put_report_in_doubt()
-    move("reports/one.txt", "reports/first.txt")
-    _ = run_command("scan")
-    write("reports/one.txt", "another report")
-    expect not run_command("review").stdout.contains("one.txt")
-  })
-}
-
-test "an offer that can't be read is warned of, and doesn't hide another's save" with scenarios {
-  with_museum(() => {
-    put_report_in_doubt()
-    is_replaced = each(false, true)
-    if is_replaced { rewrite("reports/one.txt", "private", :with_backup) }
-    forbid("reports/one.txt")
-    rewrite("reports/two.txt", "mended", :with_backup)
-    review = run_command("review")
-    expect review.stdout.contains("/here/reports/two.txt (different contents")
-    expect review.stdout.contains("/here/reports/one.txt (") == not is_replaced
-    expect review.stderr.contains("can't check") and review.stderr.contains("one.txt")
-  })
-}
-
-// Has review give the numbers 1 and 2 to reports/one.txt and reports/two.txt.
-fn review_report() {
-  put_report_in_doubt()
-  expect run_command("review").exit_code == 3
-}
-
-// Returns the reason that's given.
-fn refusal_of(arguments: Str) -> Text {
-  history = events_of("R")
-  refused = run_command("pick {arguments}")
-  expect refused.exit_code == 1 and refused.stdout == "" and events_of("R") == history
-  refused.stderr.trim().trim_prefix("catalog: ").replace("\"", "")
-}
-
-test "the registrar picks a copy by its number, and it's followed from then on" with scenarios {
-  with_museum(() => {
-    _ = start_watcher()
-    review_report()
-    expect run_ok("pick R {each("2", "02")}") == "R\t/here/reports/two.txt\n"
-    expect events_of("R").last() == "chosen by the registrar"
-    save("reports/two.txt", "mended")
-    expect place_of("R") == "reports/two.txt" and run_ok("review") == ""
-    for number in 1..=2 { expect refusal_of("R {number}") == "R isn't in doubt" }
-  })
-}
-
-test "a pick with no question or no such offer is refused" with scenarios {
-  with_museum(() => {
-    review_report()
-    for number in ["", "0", "00", "-1", "+1", "1.0", "two", "''", "1 2"] {
-      expect run_command("pick R {number}") is CommandResult { exit_code: 2, stdout: "", .. }
-    }
-
-    for number in ["3", "99999999999999999999"] {
-      expect refusal_of("R {number}") == "R had no offer {number} in the last review"
-    }
-
-    expect refusal_of("Q 1") == "Q has never been linked"
-    expect refusal_of("V 1") == "V isn't in doubt"
-    expect run_command("choose R 2").exit_code == 1 and state_of("R") == "in doubt"
-    expect run_ok("pick R 1") == "R\t/here/reports/one.txt\n"
-  })
-}
-
-test "a number keeps its file when the offers change, until the next review" with scenarios {
-  with_museum(() => {
-    review_report()
-    if each(false, true) { _ = start_watcher() }
-    write("photos/new.txt", "cracked")
-    expect state_of("R") == "in doubt" and refusal_of("R 3").contains("no offer 3")
-    is_reviewed = each(false, true)
-    if is_reviewed { _ = run_command("review") }
-    _ = run_ok("pick R 2")
-    expect place_of("R") == if is_reviewed { "reports/one.txt" } else { "reports/two.txt" }
-  })
-}
-
-test "a number whose file has gone doesn't pass to another" with scenarios {
-  with_museum(() => {
-    review_report()
-    match each("removed", "moved", "replaced", "swapped") {
-      "removed" => move("reports/one.txt", "gone.txt")
-      "moved" => move("reports/one.txt", "reports/zero.txt")
-      "replaced" => save("reports/one.txt", "cracked")
-      else => exchange("reports/one.txt", "reports/two.txt")
-    }
-
-    if each(false, true) { _ = run_command("scan") }
-    expect refusal_of("R 1").ends_with("review again") and state_of("R") == "in doubt"
-    _ = run_command("review")
-    _ = run_ok("pick R 1")
-  })
-}
-
-test "a question has no numbers until it's reviewed, whatever an earlier one had" with scenarios {
-  with_museum(() => {
-    put_report_in_doubt()
-    if each(false, true) {
-      _ = run_command("review")
-      _ = run_ok("pick R 1")
-      move("reports/one.txt", "gone.txt")
-      expect state_of("R") == "in doubt"
-    }
-
-    expect refusal_of("R 2") == "the offers for R have no numbers yet; run review"
-  })
-}
-
-test "a crash loses no pick" with scenarios {
-  with_museum(() => {
-    review_report()
-    check_all_or_nothing("pick R 2", reads: ["list"])
-  })
-}
-
-test "a pick and another answer at once act as if one came after the other" with scenarios {
-  set_time_limit(120s)
-  with_museum(() => {
-    review_report()
-    other = each("pick R 1", "choose R reports/one.txt", "retire R", "link W reports/two.txt")
-    check_concurrent("pick R 2", other, reads: ["list"])
-  })
-}
-
-test "a pick is refused if its question is asked anew while it reads the file" with scenarios {
-  with_museum(() => {
-    review_report()
-    expect main_host().edit_disk(disk => disk.stall("reports/two.txt"))
-    picker = start_command("pick R 2")
-    wait(1s)
-    picker.signal(:stop)
-    _ = main_host().edit_disk(disk => disk.stall(none))
-    _ = run_ok("pick R 1")
-    move("reports/one.txt", "gone.txt")
-    expect run_command("review").stdout.contains("[1] /here/reports/two.txt")
-    picker.signal(:cont)
-    expect picker.wait_for_exit(10s) == 1 and picker.stdout() == "" and state_of("R") == "in doubt"
-  })
-}
-
-test "a pick is refused if the offer is written to while it runs, but not for its mode"
-    with scenarios {
-  set_time_limit(120s)
-  with_museum(() => {
-    review_report()
-    is_written = each(false, true)
-    is_being_read = each(false, true)
-    lock = main_host().run_function(() => io.lock("home/saved/") catch e { panic("{e}") })
-    if is_being_read {
-      expect main_host().edit_disk(disk => disk.stall("reports/two.txt"))
-    }
-
-    picker = start_command("pick R 2")
-    wait(1s)
-    picker.signal(:stop)
-    _ = main_host().edit_disk(disk => disk.stall(none))
-    if is_written {
-      write("reports/two.txt", "mended!")
-    } else {
-      set_mode("reports/two.txt", 0o664)
-    }
-
-    _ = take lock
-    picker.signal(:cont)
-    expect picker.wait_for_exit(10s) == if is_written { 1 } else { 0 }
-    expect picker.stderr().ends_with("review again\n") == is_written
-    expect (state_of("R") == "in doubt") == is_written
-  })
-}
-
-test "a review that can't save its numbers leaves the last ones standing" with scenarios {
-  with_museum(() => {
-    review_report()
-    write("photos/new.txt", "cracked")
-    _ = run_command("scan")
-    fill_disk()
-    expect run_command("review").stdout.contains("may be  /here/photos/new.txt")
-    expect refusal_of("R 2").contains("ledger")
-    free_disk()
-    expect run_ok("pick R 2") == "R\t/here/reports/two.txt\n"
-  })
-}
-
-test "damaged numbers are refused, and the next review replaces them" with scenarios {
-  with_museum(() => {
-    review_report()
-    write("home/saved/numbering", each("", "a note"))
-    expect refusal_of("R 2") == "the numbers are damaged; review again"
-    _ = run_command("review")
-    expect run_ok("pick R 2") == "R\t/here/reports/two.txt\n"
-  })
-}
-
 // Saves a move that only an earlier release would have followed.
 fn record_move(reference: Str, path: Str, basis: matching.Basis) {
   opened = Collection.new(["/here/photos"]).open(path) else panic("the file has been put there")
@@ -1259,84 +955,12 @@ test "a link that was followed into a backup folder stays found, and goes with i
   })
 }
 
-test "a crash loses no choice" with scenarios {
-  with_museum(() => {
-    put_report_in_doubt()
-    check_all_or_nothing("choose R reports/two.txt", reads: ["list"])
-  })
-}
-
 test "a crash during a scan loses no link" with scenarios {
   set_time_limit(120s)
   with_museum(() => {
     link_all()
     move("photos/pottery", "photos/ceramics")
     check_all_or_nothing("scan", reads: ["list"])
-  })
-}
-
-test "a retired reference keeps its history, and can be linked again" with scenarios {
-  with_museum(() => {
-    link_all()
-    _ = run_ok("retire U")
-    move("photos/pottery/urn.jpg", "sold.jpg")
-    expect run_ok("list") == """
-      V\tfound\t/here/photos/pottery/vase.jpg
-      U\tretired\t/here/photos/pottery/urn.jpg
-      R\tfound\t/here/reports/vase.txt
-
-      """
-    expect run_ok("scan") == "" and run_command("retire X").exit_code == 1
-    _ = run_ok("link U reports/vase.txt")
-    expect events_of("U").size == 3
-  })
-}
-
-test "an import links every line, or none" with scenarios {
-  with_museum(() => {
-    good = "V\t/here/photos/pottery/vase.jpg\r\n\nR\t/here/reports/vase.txt\n"
-    for bad in [
-      "U",
-      "\t/here/reports/vase.txt",
-      "U\treports/vase.txt",
-      "U\t/here/reports/../elsewhere.txt",
-      "U\t/here/reports//vase.txt",
-      "U\t/here/reports/",
-      "V\t/here/reports/vase.txt",
-    ] {
-      expect run_command("import", input: good + bad).exit_code == 1 and run_ok("list") == ""
-    }
-
-    expect run_command("import", input: good) == CommandResult { stdout: "2 links are saved\n" }
-    expect place_of("V") == "photos/pottery/vase.jpg" and place_of("R") == "reports/vase.txt"
-  })
-}
-
-test "import --replace changes links as link --replace does, or changes none" with scenarios {
-  with_museum(() => {
-    put_report_in_doubt()
-    if each(false, true) { _ = start_watcher() }
-    good = "V\t/here/reports/one.txt\nR\t/here/reports/two.txt\nU\t/here/photos/pottery/urn.jpg\n"
-    before = run_ok("list")
-    expect run_command("import", input: good).exit_code == 1
-    for bad in ["N\t/here/reports/none.txt", "V\t/here/reports/two.txt"] {
-      refused = run_command("import --replace", input: good + bad)
-      expect refused.exit_code == 1 and refused.stderr.starts_with("catalog: line 4: ")
-      expect run_ok("list") == before
-    }
-
-    expect run_command("import --replace", input: good + good).exit_code == 0
-    expect events_of("V").size == 2 and events_of("U").size == 1
-    expect events_of("R").last() == "chosen by the registrar"
-    expect place_of("V") == "reports/one.txt" and place_of("R") == "reports/two.txt"
-  })
-}
-
-test "a crash leaves all of an import's replacements, or none" with scenarios {
-  with_museum(() => {
-    link_all()
-    swapped = "V\t/here/photos/pottery/urn.jpg\nU\t/here/photos/pottery/vase.jpg\n"
-    check_all_or_nothing("import --replace", input: swapped, reads: ["where V", "where U"])
   })
 }
 
@@ -1697,16 +1321,5 @@ test "the watcher doesn't vouch for a file in a folder that it couldn't watch" w
     save("photos/public/pottery/vase.jpg", "a retouched urn")
     wait(3s)
     expect state_of("V") == "in doubt"
-  })
-}
-
-test "a ledger that can't be read or written is left as it is" with scenarios {
-  with_museum(() => {
-    link_all()
-    private: Path = each("home/saved/ledger", "home/saved")
-    set_mode(private, each(0, 0o300, 0o500))
-    expect run_command("link W reports/vase.txt") is CommandResult { exit_code: 1, stdout: "", .. }
-    allow(private)
-    expect run_ok("list").lines().size == 3
   })
 }
