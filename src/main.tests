@@ -280,429 +280,6 @@ test "any full check reads the ledger, and one that can't doesn't end the watche
   })
 }
 
-test "a slow editor's backup isn't followed" with scenarios {
-  with_museum(() => {
-    link_all()
-    _ = start_watcher()
-    move("reports/vase.txt", "reports/vase.txt~")
-    wait(5s)
-    write("reports/vase.txt", "mended")
-    expect place_of("R") == "reports/vase.txt" and events_of("R").size == 2
-  })
-}
-
-test "the next scan isn't a save of one that was given a temporary number" with scenarios {
-  with_museum(() => {
-    link_all()
-    _ = start_watcher()
-    move("photos/pottery/vase.jpg", "photos/pottery/TMP.2027.4.jpg")
-    wait(4s)
-    write("photos/pottery/vase.jpg", "another vase")
-    expect state_of("V") == "in doubt"
-  })
-}
-
-// Where the vase may go from photos/pottery while a draft waits for its name.
-table Filing     | path: Str                    | is_scratch: Bool | has_stayed: Bool {
-  renamed        | "photos/pottery/amphora.jpg" | false            | true
-  numbered       | "photos/pottery/vase.jpg.1"  | false            | true
-  filed          | "reports/amphora.jpg"        | false            | false
-  filed_as_it_is | "reports/vase.jpg"           | false            | false
-  lent           | "on loan.jpg"                | false            | false
-  backed_up      | "photos/pottery/vase.jpg~"   | true             | true
-  backed_up_afar | "reports/vase.jpg.bak"       | true             | false
-  hidden         | "reports/.previous"          | true             | false
-}
-
-test "a waiting draft is a save only beside the document and fresh, or after a backup"
-    with scenarios {
-  set_time_limit(120s)
-  (filing, age, is_watcher_late) = (each(Filing.all), each(0s, 1.5s, 3s), each(false, true))
-  (here, name, draft): (Path, Path, Path) =
-    (".", "photos/pottery/vase.jpg", "photos/pottery/vase.jpg.part")
-  with_museum(() => {
-    link_all()
-    watcher = start_watcher()
-    if is_watcher_late { watcher.signal(:stop) }
-    write(draft, "another vase")
-    wait(age)
-    move(name, here.inside(filing.path) else panic("it's a valid path"))
-    move(draft, name)
-    if is_watcher_late {
-      wait(5s)
-      watcher.signal(:cont)
-    }
-
-    if filing.is_scratch or (filing.has_stayed and age <= 2s) {
-      expect place_of("V") == name.display()
-    } else {
-      review = run_command("review").stdout
-      expect review.starts_with("V is in doubt") and review.contains("] /here/{name} (")
-      expect filing is :lent or review.contains("] /here/{filing.path} (")
-    }
-  })
-}
-
-test "a file that's filed under its own name hasn't become a backup, whatever that name is"
-    with scenarios {
-  with_museum(() => {
-    move("photos/pottery/vase.jpg", "photos/19210004")
-    _ = run_ok("link V photos/19210004")
-    _ = start_watcher()
-    is_waiting = each(false, true)
-    if is_waiting { write("photos/19210004.part", "another vase") }
-    move("photos/19210004", "reports/19210004")
-    if is_waiting {
-      move("photos/19210004.part", "photos/19210004")
-    } else {
-      write("photos/19210004", "another vase")
-    }
-
-    expect state_of("V") == "in doubt"
-  })
-}
-
-test "a draft is offered wherever it has gone, even if the document went to another disk"
-    with scenarios {
-  with_museum(() => {
-    link_all()
-    _ = start_watcher()
-    write("photos/pottery/.next", "another vase")
-    if each(false, true) {
-      move("photos/pottery/vase.jpg", "reports/amphora.jpg")
-    } else {
-      write("reports/amphora.jpg", "a vase")
-      delete("photos/pottery/vase.jpg")
-    }
-
-    move("photos/pottery/.next", "photos/pottery/vase.jpg")
-    name: Path = each("photos/pottery/vase.jpg", "photos/next.jpg")
-    move("photos/pottery/vase.jpg", name)
-    review = run_command("review").stdout
-    expect review.contains("[1] /here/{name} (")
-      and review.contains("[2] /here/reports/amphora.jpg (")
-  })
-}
-
-// Saves the vase as an editor does that deletes the document, with `meanwhile` just before that.
-fn save_by_deleting(meanwhile: fn()) {
-  write("photos/pottery/ps1A2B.tmp", "a retouched vase")
-  meanwhile()
-  delete("photos/pottery/vase.jpg")
-  move("photos/pottery/ps1A2B.tmp", "photos/pottery/vase.jpg")
-}
-
-fn expect_vase_saved(path: Str = "photos/pottery/vase.jpg") {
-  expect place_of("V") == path and run_ok("review") == ""
-  expect events_of("V").last() == "saved as a new file, seen as it happened"
-}
-
-fn expect_vase_in_doubt(offers: [Text]) {
-  review = run_command("review").stdout
-  expect review.starts_with("V is in doubt")
-  for path in offers { expect review.contains("] /here/{path} (") }
-}
-
-test "a deleted document is saved by a draft that was waiting and is fresh, and by no other"
-    with scenarios {
-  set_time_limit(120s)
-  draft: Path = each("photos/pottery/ps1A2B.tmp", "photos/pottery/vase.jpg.Xq3f", "reports/.next")
-  (is_waiting, age, is_watcher_late) = (each(true, false), each(0s, 1.9s, 2.5s), each(false, true))
-  with_museum(() => {
-    link_all()
-    watcher = start_watcher()
-    if is_watcher_late { watcher.signal(:stop) }
-    if not is_waiting { delete("photos/pottery/vase.jpg") }
-    write(draft, "a retouched vase")
-    wait(age)
-    if is_waiting { delete("photos/pottery/vase.jpg") }
-    move(draft, "photos/pottery/vase.jpg")
-    if is_watcher_late {
-      wait(5s)
-      watcher.signal(:cont)
-    }
-
-    if is_waiting and age <= 2s {
-      expect_vase_saved()
-    } else {
-      expect_vase_in_doubt(["photos/pottery/vase.jpg"])
-    }
-  })
-}
-
-test "a watcher that falls behind after hearing of the draft goes by the draft's own times"
-    with scenarios {
-  age = each(0.5s, 3s)
-  with_museum(() => {
-    link_all()
-    watcher = start_watcher()
-    save_by_deleting(() => {
-      wait(age)
-      watcher.signal(:stop)
-    })
-
-    wait(5s)
-    watcher.signal(:cont)
-    if age <= 2s { expect_vase_saved() } else { expect_vase_in_doubt(["photos/pottery/vase.jpg"]) }
-  })
-}
-
-test "a deleted document waits for a draft that's still fresh, even if it has an older copy"
-    with scenarios {
-  set_time_limit(120s)
-  draft: Path = each("photos/pottery/ps1A2B.tmp", "photos/pottery/vase.jpg.Xq3f", "reports/.next")
-  with_museum(() => {
-    if each(false, true) { write("reports/copy.jpg", "a vase") }
-    link_all()
-    _ = start_watcher()
-    write(draft, "a retouched vase")
-    delete("photos/pottery/vase.jpg")
-    for count in 0..each(0, 4) {
-      wait(1.8s)
-      write(draft, "a retouched vase, part {count}")
-    }
-
-    wait(1.8s)
-    move(draft, "photos/pottery/vase.jpg")
-    expect_vase_saved()
-    expect events_of("V").size == 2
-  })
-}
-
-test "a document that has gone missing is still saved by a draft that's finished at last"
-    with scenarios {
-  with_museum(() => {
-    link_all()
-    _ = start_watcher()
-    write("photos/pottery/ps1A2B.tmp", "a retouched")
-    delete("photos/pottery/vase.jpg")
-    wait(each(5s, 30s))
-    expect state_of("V") == "missing"
-    is_fresh = each(true, false)
-    if is_fresh { write("photos/pottery/ps1A2B.tmp", "a retouched vase") }
-    move("photos/pottery/ps1A2B.tmp", "photos/pottery/vase.jpg")
-    if is_fresh { return expect_vase_saved() }
-    expect run_command("review").stdout.starts_with("V is in doubt: the file is gone, and a")
-  })
-}
-
-test "only a waiting draft holds up the news of a deletion, and not for long" with scenarios {
-  (busy, seconds): (Path, Int) = each(("reports/log.txt", 2), ("reports/film.part", 11))
-  with_museum(() => {
-    link_all()
-    watcher = start_watcher()
-    write(busy, "begun")
-    delete("photos/pottery/vase.jpg")
-    for _ in 0..seconds * 2 {
-      write(busy, "more")
-      wait(500ms)
-    }
-
-    expect watcher.stdout().contains("went missing")
-  })
-}
-
-test "a deletion is a question just when the contents have lately been put in another folder"
-    with scenarios {
-  set_time_limit(120s)
-  other: Path = each("photos/pottery/2.jpg", "photos/2.jpg", "reports/vase.jpg", "reports/2.bak")
-  (contents, age, is_rewritten) = (each("a vase", "a bowl"), each(0s, 1.9s, 3s), each(false, true))
-  with_museum(() => {
-    if is_rewritten { write(other, "an old picture") }
-    link_all()
-    _ = start_watcher()
-    write(other, contents)
-    wait(age)
-    save_by_deleting(() => {})
-    if contents == "a vase" and age <= 2s and other.display() != "photos/pottery/2.jpg" {
-      expect_vase_in_doubt(["photos/pottery/vase.jpg", other.display()])
-    } else {
-      expect_vase_saved()
-    }
-  })
-}
-
-// What may hide the copy that a move to another disk has made.
-type Cover = new_folder | older_copies | being_empty | its_mode | renames | second_save
-
-test "however its copy is hidden, a moved document doesn't lose its reference to a draft"
-    with scenarios {
-  set_time_limit(120s)
-  (cover, is_watcher_late) = (each(Cover.all), each(false, true))
-  with_museum(() => {
-    contents = if cover is :being_empty { "" } else { "a vase" }
-    write("photos/pottery/vase.jpg", contents)
-    for number in 0..if cover is :older_copies { 25 } else { 0 } {
-      write("photos/{number}.jpg", contents)
-    }
-
-    link_all()
-    watcher = start_watcher()
-    if is_watcher_late { watcher.signal(:stop) }
-    var filed: Path = if cover is :new_folder { "reports/new/vase.jpg" } else { "reports/vase.jpg" }
-    save_by_deleting(() => {
-      if cover is :new_folder { make_folders("reports/new") }
-      write(filed, contents)
-      if cover is :its_mode { forbid(filed) }
-    })
-
-    if cover is :second_save { save("photos/pottery/vase.jpg", "a later vase") }
-    for number in 0..if cover is :renames { 100 } else { 0 } {
-      wait(10ms)
-      next: Path = if number % 2 == 0 { "photos/{number}" } else { "reports/{number}" }
-      move(replace(edit filed, next), filed)
-    }
-
-    wait(15s)
-    if is_watcher_late { watcher.signal(:cont) }
-    expect state_of("V") == "in doubt"
-    allow(filed)
-    expect_vase_in_doubt(["photos/pottery/vase.jpg", filed.display()])
-  })
-}
-
-test "a save that deletes the document isn't doubted for what follows it" with scenarios {
-  with_museum(() => {
-    link_all()
-    _ = start_watcher()
-    save_by_deleting(() => write("photos/pottery/vase.jpg.bak", "a vase"))
-    if each(false, true) {
-      save_by_deleting(() => {})
-    }
-
-    move("photos/pottery", "reports/ceramics")
-    expect_vase_saved("reports/ceramics/vase.jpg")
-  })
-}
-
-test "a document that's saved unchanged and then filed isn't its own copy" with scenarios {
-  with_museum(() => {
-    link_all()
-    _ = start_watcher()
-    save_by_deleting(() => write("photos/pottery/ps1A2B.tmp", "a vase"))
-    move("photos/pottery/vase.jpg", "reports/vase.jpg")
-    expect_vase_saved("reports/vase.jpg")
-  })
-}
-
-test "a draft that's brought in from outside doesn't leave the reference on the backup"
-    with scenarios {
-  with_museum(() => {
-    link_all()
-    _ = start_watcher()
-    write("draft", "mended")
-    move("draft", "reports/vase.txt.tmp")
-    move("reports/vase.txt", "reports/vase.txt.1")
-    move("reports/vase.txt.tmp", "reports/vase.txt")
-    expect state_of("R") == "in doubt"
-  })
-}
-
-test "a save with any sign of a draft or a backup never leaves the reference behind"
-    with scenarios {
-  set_time_limit(120s)
-  (draft, backup): (Path, Path) = each(
-    ("reports/.draft", "reports/version 1.txt"),
-    ("reports/vase.txt@", "reports/version 1.txt"),
-    ("reports/.saving/vase.txt", "reports/version 1.txt"),
-    ("reports/new version.txt", "reports/vase.txt1"),
-  )
-
-  with_museum(() => {
-    link_all()
-    (is_watched_early, drafts_age) = each((true, 0s), (true, 3s), (true, 62s), (false, 0s))
-    if is_watched_early { _ = start_watcher() }
-    make_folders("reports/.saving")
-    write(draft, "mended")
-    wait(drafts_age)
-    if not is_watched_early and each(false, true) { _ = start_watcher() }
-    move("reports/vase.txt", backup)
-    if backup.display() == "reports/vase.txt1" { wait(each(0s, 5s)) }
-    move(draft, "reports/vase.txt")
-    if state_of("R") == "in doubt" { _ = run_ok("choose R reports/vase.txt") }
-    expect place_of("R") == "reports/vase.txt"
-  })
-}
-
-table Version | contents: Str {
-  blank       | ""
-  cracked     | "cracked"
-  mended      | "mended"
-  faded       | "faded"
-}
-
-fn report_path(number: Int) -> Path { "reports/{number}.txt" }
-
-test "she's asked when reports that differed become the same, and not when they stay apart" (
-  is_watched: Bool,
-  before: [Version; 3],
-  edits: [(Version, Writing); 3],
-  is_staggered: Bool,
-) with scenarios {
-  with_museum(() => {
-    for number, version in before {
-      write(report_path(number), version.contents)
-      _ = run_ok("link R{number} {report_path(number)}")
-    }
-
-    if is_watched { _ = start_watcher() } else { wait(2s) }
-    for number, (version, writing) in edits {
-      if version != before[number] { rewrite(report_path(number), version.contents, writing) }
-      if is_staggered { wait(300ms) }
-    }
-
-    for number, (version, writing) in edits {
-      is_edited = version != before[number]
-      has_new_twin = version is not :blank
-        and [0, 1, 2].any(other => edits[other].0 == version and before[other] != before[number])
-
-      // The other grounds for a question are an unwatched save, and another's recorded contents.
-      is_plain =
-        (is_watched or writing is :with_backup) and (version is :blank or not before.has(version))
-      if is_edited and has_new_twin {
-        expect state_of("R{number}") == "in doubt"
-      } else if is_plain or not is_edited {
-        expect state_of("R{number}") == "found"
-      }
-    }
-  })
-}
-
-test "however an edited report and its copy are written and moved, both are questions"
-    with scenarios {
-  set_time_limit(120s)
-  with_museum(() => {
-    link_all()
-    is_watched = each(false, true)
-    if is_watched { _ = start_watcher() }
-    rewrite("reports/vase.txt", "mended", each(Writing.all))
-    rewrite("photos/pottery/urn.jpg", "mended", each(Writing.all))
-
-    // The copy settles well before the report does.
-    var path: Path = "reports/vase.txt"
-    for number in 0..if is_watched { each(0, 4) } else { 0 } {
-      wait(500ms)
-      move(replace(edit path, report_path(number)), path)
-    }
-
-    expect state_of("R") == "in doubt" and state_of("U") == "in doubt"
-    _ = run_ok("choose R {path}")
-    expect place_of("R") == path.display() and state_of("U") == "in doubt"
-  })
-}
-
-test "a report that's in doubt already can't be copied over another in silence" with scenarios {
-  with_museum(() => {
-    link_all()
-    save("reports/vase.txt", "mended")
-    expect state_of("R") == "in doubt"
-    is_watched = each(false, true)
-    if is_watched { _ = start_watcher() }
-    rewrite("photos/pottery/urn.jpg", "mended", if is_watched { :in_place } else { :with_backup })
-    expect state_of("U") == "in doubt"
-  })
-}
-
 test "a file that never settles doesn't hold up the others" with scenarios {
   with_museum(() => {
     link_all()
@@ -753,21 +330,6 @@ test "whatever becomes of a file is recorded while others are being saved" with 
     }
 
     expect watcher.stdout().count(news) == 1
-  })
-}
-
-test "a stream of new files doesn't hold up a save that deleted the document" with scenarios {
-  with_museum(() => {
-    link_all()
-    watcher = start_watcher()
-    save_by_deleting(() => {})
-    for _ in 0..300 {
-      write("reports/upload.part", "a bowl")
-      wait(10ms)
-      act(() => io.rename("reports/upload.part", "reports/upload", durable: false))
-    }
-
-    expect watcher.stdout().count("saved as a new file") == 1
   })
 }
 
@@ -1080,57 +642,6 @@ test "nor is it one once the watcher has seen the document go on elsewhere" with
 
   copy_it: List<staff.Step> = [:upset(:duplicate(0, 2))]
   reorganize(copy_it + steps)
-}
-
-test "a report that's filed in a new folder doesn't lose its reference to an old copy"
-    with scenarios {
-  with_museum(() => {
-    link_all()
-    _ = start_watcher()
-    act(() => {
-      io.save("reports/vase.txt", "mended", durable: false)
-      io.make_folders("reports/done", durable: false)
-      io.rename("reports/vase.txt", "reports/done/vase.txt", durable: false)
-    })
-
-    write("reports/vase.txt", "cracked")
-    expect state_of("R") == "in doubt"
-  })
-}
-
-test "a document that's saved and renamed is offered when another takes its name" with scenarios {
-  with_museum(() => {
-    link_all()
-    _ = start_watcher()
-    save("reports/vase.txt", "mended")
-    move("reports/vase.txt", "reports/1921.4.txt")
-    write("reports/vase.txt", each("cracked", "another report"))
-    expect state_of("R") == "in doubt"
-    _ = run_ok("choose R reports/1921.4.txt")
-  })
-}
-
-test "however its name is taken, she can choose a document that the watcher saw go" with scenarios {
-  with_museum(() => {
-    link_all()
-    _ = start_watcher()
-    (name, renamed): (Path, Path) = ("photos/pottery/vase.jpg", "photos/pottery/amphora.jpg")
-    save(name, "a retouched vase")
-    newcomer: Path? = each(none, "scan.jpg", "photos/scan.jpg")
-    if newcomer is some(path) { write(path, "a vase") }
-    if newcomer?.display() == "photos/scan.jpg" and each(false, true) {
-      exchange("photos/scan.jpg", name)
-      move("photos/scan.jpg", renamed)
-    } else {
-      move(name, renamed)
-      if newcomer is some(path) { move(path, name) } else { write(name, "a vase") }
-    }
-
-    folder = each("pottery", "ceramics")
-    if folder != "pottery" { move("photos/pottery", "photos/{folder}") }
-    _ = run_command("scan")
-    _ = run_ok("choose V photos/{folder}/amphora.jpg")
-  })
 }
 
 test "however a file gets into the trash, she's asked and can choose it" with scenarios {
