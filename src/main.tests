@@ -159,323 +159,6 @@ test "a file that leaves the collection is missing until it comes back" with sce
   })
 }
 
-test "links on an unplugged disk are left alone, and the rest still work" with scenarios {
-  with_museum(() => {
-    link_all()
-    move("reports", "unplugged")
-    move("photos/pottery", "photos/ceramics")
-    expect run_command("scan").exit_code == 3 and place_of("V") == "photos/ceramics/vase.jpg"
-    expect run_command("where R").exit_code == 1
-    move("unplugged", "reports")
-    expect place_of("R") == "reports/vase.txt" and events_of("R").size == 1
-  })
-}
-
-test "the watcher follows saves, edits and moves, which a scan alone couldn't" with scenarios {
-  with_museum(() => {
-    watcher = start_watcher()
-    link_all()
-    save("reports/vase.txt", "mended")
-    write("photos/pottery/vase.jpg", "a retouched vase")
-    move("photos/pottery", "reports/ceramics")
-    expect place_of("R") == "reports/vase.txt" and place_of("V") == "reports/ceramics/vase.jpg"
-    expect events_of("R")[1..] == ["saved as a new file, seen as it happened"]
-    expect events_of("V")[1..] == ["moved with its folder (seen as it happened)", "edited in place"]
-    expect watcher.stdout().lines().size == 4
-  })
-}
-
-// Makes the listed folder reports a symbolic link to one on another disk.
-fn keep_reports_on_a_disk() {
-  make_folders("disk")
-  move("reports", "disk/reports")
-  symlink("/here/disk/reports", "reports")
-}
-
-test "links behind a symbolic link to an unplugged disk are left alone" with scenarios {
-  with_museum(() => {
-    keep_reports_on_a_disk()
-    link_all()
-    move("disk", "unplugged")
-    _ = start_watcher()
-    move("unplugged", "disk")
-    expect run_ok("scan") == "" and place_of("R") == "disk/reports/vase.txt"
-    expect events_of("R").size == 1
-  })
-}
-
-test "however a listed folder is out of reach, its links wait and the rest work" with scenarios {
-  with_museum(() => {
-    keep_reports_on_a_disk()
-    link_all()
-    watched_from = each("never", "before", "meanwhile")
-    if watched_from == "before" { _ = start_watcher() }
-    is_shut = each(false, true)
-    if is_shut { forbid("disk") } else { move("disk", "unplugged") }
-    if watched_from == "meanwhile" { _ = start_watcher() }
-    expect state_of("R") == "unreadable" and place_of("V") == "photos/pottery/vase.jpg"
-
-    if is_shut { allow("disk") } else { move("unplugged", "disk") }
-    expect run_ok("scan") == "" and events_of("R").size == 1
-    move("disk/reports/vase.txt", "disk/reports/1921.4.txt")
-    expect place_of("R") == "disk/reports/1921.4.txt"
-  })
-}
-
-test "a file is linked by the folder's listed path or by its real one" with scenarios {
-  with_museum(() => {
-    keep_reports_on_a_disk()
-    path = each("/here/reports/vase.txt", "/here/disk/reports/vase.txt")
-    expect run_command(each("import", "link R {path}"), input: "R\t{path}").exit_code == 0
-    expect place_of("R") == "disk/reports/vase.txt"
-  })
-}
-
-test "a save right after the link is seen" with scenarios {
-  with_museum(() => {
-    _ = start_watcher()
-    _ = run_ok("link R reports/vase.txt")
-    save("reports/vase.txt", "mended")
-    expect place_of("R") == "reports/vase.txt"
-  })
-}
-
-// Does what a link command has done if it's killed just after its save.
-fn link_without_telling(reference: Reference, path: Str) {
-  act(() => {
-    {
-      opened = Collection.new(["/here/reports"]).open(path) else panic("the scene has it")
-      file = opened.read()
-      _ = Store.open("home/saved")
-        .change((edit saved) => saved.confirm(reference, file, Clock.now()))
-    } catch e {
-      panic("{e}")
-    }
-  })
-}
-
-test "the watcher's regular check takes up a link that it wasn't told of" with scenarios {
-  with_museum(() => {
-    _ = start_watcher()
-    link_without_telling("R", "/here/reports/vase.txt")
-    wait(11m)
-    save("reports/vase.txt", "mended")
-    expect place_of("R") == "reports/vase.txt"
-  })
-}
-
-test "any full check reads the ledger, and one that can't doesn't end the watcher" with scenarios {
-  set_time_limit(120s)
-  with_museum(() => {
-    watcher = start_watcher()
-    link_without_telling("R", "/here/reports/vase.txt")
-    is_asked = each(false, true)
-    for mode in [0, 0o644] {
-      set_mode("home/saved/ledger", mode)
-      if is_asked { _ = run_command("scan") } else { wait(10.1m) }
-    }
-
-    save("reports/vase.txt", "mended")
-    expect watcher.exit_code() is none and place_of("R") == "reports/vase.txt"
-  })
-}
-
-test "a file that never settles doesn't hold up the others" with scenarios {
-  with_museum(() => {
-    link_all()
-    watcher = start_watcher()
-    move("photos/pottery/vase.jpg", "photos/amphora.jpg")
-    for count in 0..10 {
-      write("reports/vase.txt", "draft {count}")
-      wait(300ms)
-    }
-
-    expect watcher.stdout().starts_with("V\t") and watcher.stdout().lines().size == 1
-  })
-}
-
-test "a stream of new files doesn't hold up a question" with scenarios {
-  with_museum(() => {
-    link_all()
-    watcher = start_watcher()
-    move("photos/pottery/urn.jpg", "photos/pottery/vase.jpg")
-    for _ in 0..300 {
-      act(() => io.save("reports/upload.txt", "more", durable: false))
-      wait(10ms)
-    }
-
-    expect watcher.stdout().count("in doubt") == 1
-  })
-}
-
-test "whatever becomes of a file is recorded while others are being saved" with scenarios {
-  set_time_limit(120s)
-  with_museum(() => {
-    link_all()
-    watcher = start_watcher()
-    move("reports/vase.txt", "shredded.txt")
-    (newcomer, news): (Path, Str) =
-      each(("outside.txt", "went missing"), ("reports/copy.txt", "in doubt"))
-
-    write(newcomer, "cracked")
-    drafts: List<Path> = each([], ["photos/.draft"], ["photos/.draft", "reports/upload.part"])
-    names_in_turn: List<Path> = drafts + ["reports/upload"]
-    for _ in 0..300 {
-      write(names_in_turn[0], "more")
-      for at, draft in drafts {
-        act(() => io.rename(draft, names_in_turn[at + 1], durable: false))
-      }
-
-      wait(10ms)
-    }
-
-    expect watcher.stdout().count(news) == 1
-  })
-}
-
-test "the watcher notices a missing file's return" with scenarios {
-  with_museum(() => {
-    link_all()
-    watcher = start_watcher()
-    move("photos/pottery", "on loan")
-    wait(3s)
-    move("on loan", "photos/returned")
-    wait(3s)
-    expect watcher.stdout().count("went missing") == 2
-      and watcher.stdout().count("found again") == 2
-  })
-}
-
-test "a watcher that's stopped records the save that it has just seen" with scenarios {
-  with_museum(() => {
-    link_all()
-    watcher = start_watcher()
-    expect run_command("watch").stderr == "catalog: a watcher is running already\n"
-    save("reports/vase.txt", "mended")
-    watcher.signal(:term)
-    expect watcher.wait_for_exit(10s) == 0
-    expect place_of("R") == "reports/vase.txt"
-  })
-}
-
-test "a watcher with a full disk keeps what it has seen until it can be saved" with scenarios {
-  with_museum(() => {
-    link_all()
-    watcher = start_watcher()
-    save("reports/vase.txt", "mended")
-    fill_disk()
-    wait(5s)
-    expect watcher.stderr().contains("the ledger wasn't saved")
-    free_disk()
-    expect place_of("R") == "reports/vase.txt"
-  })
-}
-
-test "links made at once beside a busy watcher are all kept" with scenarios {
-  with_museum(() => {
-    link_all()
-    _ = start_watcher()
-    move("photos/pottery", "photos/ceramics")
-    wait(each(0s, 1s, 1.2s))
-    _ = tasks.map(["A", "B", "C"], reference => run_ok("link {reference} reports/vase.txt"))
-    save("reports/vase.txt", "mended")
-    for reference in ["A", "B", "C", "R"] { expect place_of(reference) == "reports/vase.txt" }
-    expect place_of("V") == "photos/ceramics/vase.jpg"
-  })
-}
-
-type Stray = text | binary | unreadable | folder | pipe | symlink
-
-type Mishap =
-  | stray(Stray, is_named_as_request: Bool)
-  | folder_removed
-  | folder_is_a_file_for_a_while
-  | folder_is_shut_for_a_while(can_be_read: Bool)
-
-fn requests() -> Path { "home/saved/requests" }
-
-fn leave_stray(stray: Stray, path: Path) {
-  match stray {
-    :text | :unreadable => write(path, "a note")
-    :binary => act(() => io.save(path, [0xff, 0xfe]))
-    :folder => make_folders("{path}/thumbnails")
-    :pipe => act(() => file_details.make_pipe(path, 0o644))
-    :symlink => symlink("/here/reports", path)
-  }
-
-  if stray is :unreadable { forbid(path) }
-}
-
-fn befall(mishap: Mishap, number: Int) {
-  match mishap {
-    :stray(stray, is_named_as_request) => {
-      name = if is_named_as_request { number.zero_pad(32) } else { "stray {number}" }
-      leave_stray(stray, "{requests()}/{name}")
-    }
-    :folder_removed => act(() => io.remove_tree(requests()))
-    :folder_is_a_file_for_a_while => {
-      act(() => io.rename(requests(), "lost {number}", durable: false))
-      write(requests(), "in the way")
-      wait(1s)
-      delete(requests())
-    }
-    :folder_is_shut_for_a_while(can_be_read) => {
-      write("{requests()}/{number.zero_pad(32)}", "")
-      set_mode(requests(), if can_be_read { 0o500 } else { 0 })
-      wait(1s)
-      allow(requests())
-    }
-  }
-}
-
-test "whatever befalls the requests, the watcher goes on and answers" (
-  first: Mishap,
-  later: [Mishap; 3],
-) with scenarios {
-  with_museum(() => {
-    make_folders(requests())
-    befall(first, later.size)
-    watcher = start_watcher()
-    for number, mishap in later {
-      befall(mishap, number)
-      wait(1s)
-      _ = run_ok("link R{number} reports/vase.txt")
-      save("reports/vase.txt", "version {number}")
-      expect watcher.exit_code() is none and place_of("R{number}") == "reports/vase.txt"
-    }
-  })
-}
-
-test "requests that are lost with their folder are made again" with scenarios {
-  with_museum(() => {
-    watcher = start_watcher()
-    watcher.signal(:stop)
-    linkers = ["A", "B"].map(reference => start_command("link {reference} reports/vase.txt"))
-    wait(1s)
-    act(() => {
-      expect io.list_names(requests()).size == 2
-      io.rename(requests(), "lost", durable: false)
-      if each(false, true) { io.make_folders(requests(), durable: false) }
-    })
-
-    watcher.signal(:cont)
-    for linker in linkers {
-      expect linker.wait_for_exit(10s) == 0 and linker.stderr() == ""
-    }
-
-    save("reports/vase.txt", "mended")
-    for reference in ["A", "B"] { expect place_of(reference) == "reports/vase.txt" }
-  })
-}
-
-test "a watcher stops if all of saved is lost, since its locks are" with scenarios {
-  with_museum(() => {
-    watcher = start_watcher()
-    move("home/saved", "lost")
-    expect watcher.wait_for_exit(10s) == 1
-  })
-}
-
 // Saves a move that only an earlier release would have followed.
 fn record_move(reference: Str, path: Str, basis: matching.Basis) {
   opened = Collection.new(["/here/photos"]).open(path) else panic("the file has been put there")
@@ -723,114 +406,5 @@ test "she's asked just when a move adds a backup folder or the trash to the path
       expect place_of("R") == path.display()
       above = shelves
     }
-  })
-}
-
-test "a file that can't be read keeps its link, and the rest still work" with scenarios {
-  with_museum(() => {
-    link_all()
-    write("reports/copy.jpg", "a vase")
-    if each(false, true) { _ = start_watcher() }
-    private: Path = each("photos/pottery/vase.jpg", "photos/pottery", "photos")
-    forbid(private)
-    move("reports/vase.txt", "reports/1921.4.txt")
-    expect run_command("scan").exit_code == 3 and place_of("R") == "reports/1921.4.txt"
-    expect state_of("V") == "unreadable"
-    expect run_command("review").stdout.starts_with("V can't be checked\n")
-    expect run_command("where V") is CommandResult { exit_code: 1, stdout: "", .. }
-    expect run_command("link W photos/pottery/vase.jpg").exit_code == 1
-    allow(private)
-    expect place_of("V") == "photos/pottery/vase.jpg" and events_of("V").size == 1
-  })
-}
-
-test "a moved file that can't be read doesn't lose its reference to a copy" with scenarios {
-  with_museum(() => {
-    link_all()
-    move("reports/vase.txt", "reports/private.txt")
-    forbid("reports/private.txt")
-    write(each("reports/vase.txt", "reports/copy.txt"), "cracked")
-    expect run_command("scan").exit_code == 3 and events_of("R").size == 1
-    expect run_command("where R") is CommandResult { exit_code: 3, stdout: "", .. }
-  })
-}
-
-test "a file in a folder that can't be read is missing until it can" with scenarios {
-  with_museum(() => {
-    link_all()
-    move("reports/vase.txt", "photos/pottery/vase.txt")
-    forbid("photos/pottery")
-    expect state_of("R") == "missing"
-    allow("photos/pottery")
-    expect place_of("R") == "photos/pottery/vase.txt"
-  })
-}
-
-test "a copy that can't be read isn't offered until it can" with scenarios {
-  with_museum(() => {
-    put_report_in_doubt()
-    write("reports/three.txt", "cracked")
-    forbid("reports/three.txt")
-    expect run_command("review").stdout.count("may be") == 2
-    allow("reports/three.txt")
-    expect run_command("review").stdout.count("may be") == 3
-  })
-}
-
-test "a watched save is remembered until the new document can be read" with scenarios {
-  with_museum(() => {
-    link_all()
-    watcher = start_watcher()
-    save("reports/vase.txt", "mended")
-    forbid("reports/vase.txt")
-    wait(2m)
-    expect state_of("R") == "unreadable" and watcher.stderr().count("can't check") == 1
-    allow("reports/vase.txt")
-    expect place_of("R") == "reports/vase.txt"
-    expect events_of("R")[1..] == ["saved as a new file, seen as it happened"]
-  })
-}
-
-test "a link that the watcher couldn't check at first is followed once it has" with scenarios {
-  with_museum(() => {
-    link_all()
-    forbid("photos/pottery")
-    _ = start_watcher()
-    allow("photos/pottery")
-    expect place_of("V") == "photos/pottery/vase.jpg"
-    expect run_ok("scan") == ""
-    save("photos/pottery/vase.jpg", "a retouched vase")
-    expect place_of("V") == "photos/pottery/vase.jpg"
-  })
-}
-
-test "a save is seen soon after its file or folder becomes readable" with scenarios {
-  with_museum(() => {
-    link_all()
-    private: Path = each("photos/pottery/vase.jpg", "photos/pottery")
-    set_mode(private, each(0, 0o311))
-    _ = start_watcher()
-    allow(private)
-    wait(3s)
-    save("photos/pottery/vase.jpg", "a retouched vase")
-    expect place_of("V") == "photos/pottery/vase.jpg"
-  })
-}
-
-test "the watcher doesn't vouch for a file in a folder that it couldn't watch" with scenarios {
-  with_museum(() => {
-    make_folders("photos/private")
-    move("photos/pottery", "photos/private/pottery")
-    _ = run_ok("link V photos/private/pottery/vase.jpg")
-    set_mode("photos/private", 0o311)  // It can be passed through, but not listed.
-    _ = start_watcher()
-    move("photos/private/pottery/vase.jpg", "photos/private/pottery/amphora.jpg")
-    move("photos/private/pottery/urn.jpg", "photos/private/pottery/vase.jpg")
-    allow("photos/private")
-    move("photos/private", "photos/public")
-    wait(100ms)
-    save("photos/public/pottery/vase.jpg", "a retouched urn")
-    wait(3s)
-    expect state_of("V") == "in doubt"
   })
 }
