@@ -1,9 +1,9 @@
 // Staff reorganize at random, while a model remembers where each document really is.
 import io
 import server/scenarios { HostProcess, main_host, read_file, run_command, start_command, wait }
-import ./main { act, write }
-import ./sighting { Sighting }
-import ./store { Store }
+import ../main { act, write }
+import ../sighting { Sighting }
+import ../store { Store }
 
 pub type Place = Int where 0 <= it < 6
 
