@@ -131,7 +131,7 @@ fn Link.places_vacated_for(self, offers: [Sighting]) -> List<Sighting> {
     if offer.path == place.path { return offer.folder == place.folder }
     offer.is_same_file(place)
       and not earlier.has(offer.path)
-      and not names.may_be_draft_of(offer.path, place.path)
+      and not names.is_suspected_draft_of(offer.path, place.path)
   }))
 }
 

@@ -113,7 +113,7 @@ pub fn decide(known: Sighting, open: Doubt?, evidence: Evidence, tops: [Text]) -
       or (shares_contents(file, known) and not is_stranger(file, known))
       or (shares_place(file, known) and any lead in leads {
         (shares_birth(lead.file, known) or shares_contents(lead.file, known))
-          and names.is_backup_of(lead.file.path, file.path)
+          and names.is_backup_beside(lead.file.path, file.path)
       })
   }
 
@@ -266,7 +266,7 @@ spec fn is_left_by_save(backup: Sighting, saved: Sighting, known: Sighting) -> B
     and backup.stamp.changed - 1m <= made_at(saved) <= backup.stamp.changed + 1m
     and names.is_scratch(backup.path)
     and names.name_of(backup.path) != names.name_of(known.path)
-    and names.is_backup_of(backup.path, saved.path)
+    and names.is_backup_beside(backup.path, saved.path)
 }
 
 // A swap counts only if the file is newer than the record, and was made or written as it was
@@ -443,7 +443,7 @@ fn match_moved(known: Sighting, original: Sighting, leads: [Lead]) -> Verdict {
 // A save makes the new document at about the time that it sets the backup aside.
 fn is_saved_with(backup: Sighting, heir: Sighting, known: Sighting) -> Bool {
   set_aside = backup.stamp.changed
-  names.is_backup_of(backup.path, heir.path)
+  names.is_backup_beside(backup.path, heir.path)
     and heir.is_newer_than(known)
     and set_aside - longest_save <= heir.stamp.made() <= set_aside + longest_save
 }

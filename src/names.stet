@@ -37,6 +37,15 @@ pub fn normalized(path: Str) -> Text {
   result
 }
 
+// Which test of a file's name to use:
+//
+//   To know whether it's            Use
+//   any draft or backup at all      is_scratch
+//   a document's draft, for a save  is_scratch or adds_suffix_to
+//   its draft, for a question       is_suspected_draft_of
+//   its backup, found by a search   is_scratch and is_backup_beside
+//   its backup, seen being renamed  is_backup_in_any_folder
+
 const backup_endings: List<Text> = ["~", ".bak", ".backup", ".old", ".orig", "_original"]
 const draft_endings: List<Text> = [".new", ".part", ".swp", ".temp", ".wbk", "___"]
 
@@ -54,12 +63,12 @@ pub fn is_scratch(path: Str) -> Bool {
 }
 
 // Whether `path` is `document` with a suffix, as a.txt.bak and a.txt.Xq3f are.
-pub fn is_named_after(path: Str, document: Str) -> Bool {
+pub fn adds_suffix_to(path: Str, document: Str) -> Bool {
   suffix = path.strip_prefix(document) else return false
   suffix.get(0) is some('.' | '~' | '_') and not suffix.has('/')
 }
 
-// Returns each path that `path` is named after.
+// Returns each path that `path` adds a suffix to.
 pub fn stems_of(path: Str) -> List<Text> {
   var stems = List<Text>()
   for end in path.size - name_of(path).size..path.size {
@@ -69,30 +78,33 @@ pub fn stems_of(path: Str) -> List<Text> {
   stems
 }
 
-// Whether its name or its folder's suggests that `path` is a draft of `document`. This is only ever
-// a reason to ask.
-pub fn may_be_draft_of(path: Str, document: Str) -> Bool {
+// Whether its name or its folder's suggests that `path` is a draft of `document`. It's too loose
+// for anything but a reason to ask.
+pub fn is_suspected_draft_of(path: Str, document: Str) -> Bool {
   is_scratch(path)
     or path.starts_with(document)
     or (folder_of(path) != folder_of(document) and is_scratch(folder_of(path)))
 }
 
-// Whether a file with a scratch name can be the backup of this document and of no other.
-pub fn is_backup_of(backup: Str, document: Str) -> Bool {
+// Whether a file with a scratch name can be the backup of this document and of no other. A search
+// has only the names to go by, so it has to be in the document's folder.
+pub fn is_backup_beside(backup: Str, document: Str) -> Bool {
   name = name_of(backup).lower_ascii()
   is_words_or_excels = (name.starts_with("~") and name.ends_with(".tmp")) or is_excels(name)
   folder_of(backup) == folder_of(document)
-    and (is_named_after(backup, document)
+    and (adds_suffix_to(backup, document)
       or backup == "{document.cut_last('.').0}.bak"
       or is_words_or_excels)
 }
 
-// The same, but it may also be hidden or in another folder, as only the watcher can tell.
-pub fn is_named_as_backup_of(backup: Str, document: Str) -> Bool {
+// Whether a document that was seen to be renamed has become its own backup. It's known to be the
+// same file, so it may also be hidden or in another folder.
+pub fn is_backup_in_any_folder(backup: Str, document: Str) -> Bool {
   (name, original) = (name_of(backup), "/{name_of(document)}")
   is_scratch(backup)
     and name != name_of(document)
-    and (is_backup_of("/{name}", original) or is_backup_of("/{name.trim_prefix(".")}", original))
+    and (is_backup_beside("/{name}", original)
+      or is_backup_beside("/{name.trim_prefix(".")}", original))
 }
 
 fn is_excels(name: Str) -> Bool { name.size == 8 and name.parse_digits(16) is not none }
@@ -139,11 +151,16 @@ expect is_scratch(each("/c/a.txt~", "/c/A.BAK", "/c/~WRL0001.tmp", "/c/.a.txt.x1
 expect not is_scratch(each("/c/a.txt", "/.c/a.txt", "/c/sedan.jpg", "/c/old.txt", "/c/1921.4.tif"))
 expect stems_of("/c.d/é_1.txt.Xq3f") == ["/c.d/é", "/c.d/é_1", "/c.d/é_1.txt"]
 expect document_of("/c/a.jpg_original") == "/c/a.jpg" and document_of("/c/a.jpg") is none
-expect is_backup_of(each("/c/a.txt~", "/c/a.txt.~1~", "/c/a.bak", "/c/~WRL1.tmp"), "/c/a.txt")
-expect not is_backup_of(each("/c/b.txt~", "/d/a.txt~", "/c/a.txt2~", "/c/a.txt_/b~"), "/c/a.txt")
-expect is_named_as_backup_of(each("/d/a.txt~", "/c/.a.txt.old", "/c/~WRL1.tmp"), "/c/a.txt")
-expect not is_named_as_backup_of(each("/c/b.txt~", "/c/TMP.4.txt", "/c/#1 a.txt"), "/c/a.txt")
-expect not is_named_as_backup_of("/d/19210004", "/c/19210004")
+expect is_backup_beside(each("/c/a.txt~", "/c/a.txt.~1~", "/c/a.bak", "/c/~WRL1.tmp"), "/c/a.txt")
+
+expect not is_backup_beside(
+  each("/c/b.txt~", "/d/a.txt~", "/c/a.txt2~", "/c/a.txt_/b~"),
+  "/c/a.txt",
+)
+
+expect is_backup_in_any_folder(each("/d/a.txt~", "/c/.a.txt.old", "/c/~WRL1.tmp"), "/c/a.txt")
+expect not is_backup_in_any_folder(each("/c/b.txt~", "/c/TMP.4.txt", "/c/#1 a.txt"), "/c/a.txt")
+expect not is_backup_in_any_folder("/d/19210004", "/c/19210004")
 expect is_set_aside_folder(each("a~", "a.bak", "a.Backup", "a.OLD", "a.orig", ".bak", "~"))
 expect is_set_aside_folder(each(".Trash", ".Trash-1000", ".trashes", "#recycle", "#Recycle"))
 expect is_set_aside_folder(each(".recycle", "@Recycle", "$RECYCLE.BIN", "$Recycle.Bin"))

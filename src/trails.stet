@@ -384,7 +384,7 @@ spec fn carries(happening: Happening, path: Str, later: Str) -> Bool {
 // Whether `from` was seen to be made, has a draft's name, and is no reference's document.
 spec fn is_draft(trails: Trails, from: Str, to: Str) -> Bool {
   trails.new_files.has(from)
-    and (names.is_scratch(from) or names.is_named_after(from, to))
+    and (names.is_scratch(from) or names.adds_suffix_to(from, to))
     and every _, trail in trails.by_reference { trail.at != from }
 }
 
@@ -413,7 +413,7 @@ spec fn is_backed_up(trail: Trail, path: Str) -> Bool {
   trail.vacated.last() == path
     and trail.at is some(backup)
     and backup != path
-    and names.is_named_as_backup_of(backup, path)
+    and names.is_backup_in_any_folder(backup, path)
 }
 
 // If the document has gone on to any other name, the draft has to have been made before it left.
@@ -572,14 +572,14 @@ fn Trails.source_of(self, from: Str, to: Str, now: MonotonicTime, lag: Duration)
   if @named(from).any(reference => @by_reference[reference].at == from) { return :existing }
   if @new_files.get(from) is some(file) {
     age = now - file.written
-    if names.is_scratch(from) or names.is_named_after(from, to) {
+    if names.is_scratch(from) or names.adds_suffix_to(from, to) {
       return :draft(Draft { turn: file.turn, age, write_lag: file.lag, rename_lag: lag })
     }
 
     if age <= longest_swap { return :recent }
   }
 
-  if names.may_be_draft_of(from, to) and @parked != from { :suspect } else { :existing }
+  if names.is_suspected_draft_of(from, to) and @parked != from { :suspect } else { :existing }
 }
 
 fn Trails.rebase_new_files(edit self, from: Str, to: Str) {
@@ -772,7 +772,7 @@ fn Trail.meet(edit self, path: Str, source: Source) {
 }
 
 fn Trail.standing_of_newcomer(self, path: Str, source: Source) -> Standing {
-  has_backup = @at is some(backup) and names.is_named_as_backup_of(backup, path)
+  has_backup = @at is some(backup) and names.is_backup_in_any_folder(backup, path)
   is_expected = @at == path or (@vacated.last() == path and has_backup)
   match source {
     :created if is_expected and @at != path => :saved
