@@ -8,7 +8,7 @@ pub type Activity {
   last_move: MonotonicTime,
   last_change: Map<Text, MonotonicTime> = Map(),
   // When each was seen to be made, until it has been still for long.
-  new_files: Map<Text, MonotonicTime> = Map(),
+  made_at: Map<Text, MonotonicTime> = Map(),
 }
 
 pub fn Activity.new(now: MonotonicTime) -> Activity {
@@ -21,8 +21,8 @@ pub fn Activity.note(edit self, happening: Happening, now: MonotonicTime) {
     :written(path) | :touched(path) => @last_change[path] = now
     :removed(path) | :left(path) => @note_vacated(path, now)
     :arrived(path) | :folder_arrived(path) | :folder_left(path) => @note_move(path, now)
-    :moved(from, to) if @new_files.has(from) => {
-      made = @new_files[from]
+    :moved(from, to) if @made_at.has(from) => {
+      made = @made_at[from]
       @note_vacated(from, now)
       @note_new_file(to, made, now)
     }
@@ -36,12 +36,12 @@ pub fn Activity.note(edit self, happening: Happening, now: MonotonicTime) {
 
 fn Activity.note_new_file(edit self, path: Str, made: MonotonicTime, now: MonotonicTime) {
   @last_change[path] = now
-  @new_files[path] = made
+  @made_at[path] = made
 }
 
 fn Activity.note_vacated(edit self, path: Str, now: MonotonicTime) {
   @last_change[path] = now
-  _ = @new_files.swap_remove(path)
+  _ = @made_at.swap_remove(path)
 }
 
 fn Activity.note_move(edit self, path: Str, now: MonotonicTime) {
@@ -71,12 +71,12 @@ pub fn Activity.has_moves_since(self, time: MonotonicTime) -> Bool { @last_move 
 // From now on the moves of files that were made by `time` do count, since one of them may be
 // sought.
 pub fn Activity.count_as_old(edit self, time: MonotonicTime) {
-  @new_files.retain((_, made) => made > time)
+  @made_at.retain((_, made) => made > time)
 }
 
 pub fn Activity.forget_before(edit self, time: MonotonicTime) {
   @last_change.retain((_, changed) => changed >= time)
-  @new_files.retain((path, _) => @last_change.has(path))
+  @made_at.retain((path, _) => @last_change.has(path))
 }
 
 test "a folder's move disturbs what's in it, and nothing else" {

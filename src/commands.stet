@@ -52,25 +52,25 @@ spec fn is_saved(reference: Str, path: Path) -> Bool {
 }
 
 pub fn Catalog.link(self, reference: Reference, path: Path, may_replace: Bool) {
-  claim before Catalog.confirm(_, _, _) { is_saved(reference, path) }
-  claim if succeeds { Catalog.confirm called }
-  claim never uses Stdout except [Catalog.confirm]
+  claim before Catalog.acknowledge(_, _, _) { is_saved(reference, path) }
+  claim if succeeds { Catalog.acknowledge called }
+  claim never uses Stdout except [Catalog.acknowledge]
 
   file = @read_file(io.real_path(path))
   _ = @store.change((edit ledger) => tie(edit ledger, reference, file, may_replace))
-  @confirm(reference, "{reference}\t{wording.shown(file.path)}")
+  @acknowledge(reference, "{reference}\t{wording.shown(file.path)}")
 }
 
 // Links a whole catalog, from lines that have a reference, a tab and a full path. One bad line
 // means that none is linked.
 pub fn Catalog.import_links(self, may_replace: Bool) {
-  claim before Catalog.confirm(_, _, _) {
+  claim before Catalog.acknowledge(_, _, _) {
     last Store.change returned saved
       and every Catalog.read_row returned row { has_link(saved, row.0, row.1) }
   }
 
-  claim if succeeds { Catalog.confirm called and Catalog.read_row never failed }
-  claim never uses Stdout except [Catalog.confirm]
+  claim if succeeds { Catalog.acknowledge called and Catalog.read_row never failed }
+  claim never uses Stdout except [Catalog.acknowledge]
 
   var input = io.stdin(), rows = List<(Reference, Sighting)>(), line_number = 0
   var first_files = Map<Text, Sighting>()
@@ -103,7 +103,7 @@ pub fn Catalog.import_links(self, may_replace: Bool) {
     }
   })
 
-  @confirm(none, "{rows.size.with_noun("link is", "links are")} saved")
+  @acknowledge(none, "{rows.size.with_noun("link is", "links are")} saved")
 }
 
 fn Catalog.read_row(self, line: [u8]) -> (Reference, Sighting) {
@@ -140,13 +140,13 @@ fn tie(edit ledger: Ledger, reference: Reference, file: Sighting, may_replace: B
     }
   }
 
-  ledger.confirm(reference, file, Clock.now())
+  ledger.link(reference, file, Clock.now())
 }
 
 pub fn Catalog.choose(self, reference: Reference, path: Path) {
-  claim before Catalog.confirm(_, _, _) { is_saved(reference, path) }
-  claim if succeeds { Catalog.confirm called }
-  claim never uses Stdout except [Catalog.confirm]
+  claim before Catalog.acknowledge(_, _, _) { is_saved(reference, path) }
+  claim if succeeds { Catalog.acknowledge called }
+  claim never uses Stdout except [Catalog.acknowledge]
 
   file = @read_file(io.real_path(path))
   _ = @store.change((edit ledger) => {
@@ -157,10 +157,10 @@ pub fn Catalog.choose(self, reference: Reference, path: Path) {
       fail error.other("{file.path} wasn't offered; review again, or use link --replace")
     }
 
-    ledger.confirm(reference, file, Clock.now())
+    ledger.link(reference, file, Clock.now())
   })
 
-  @confirm(reference, "{reference}\t{wording.shown(file.path)}")
+  @acknowledge(reference, "{reference}\t{wording.shown(file.path)}")
 }
 
 // Whether the ledger that was last saved answers the reference's open question with `file` and its
@@ -182,7 +182,7 @@ spec fn is_answered(reference: Str, question: Question, file: Sighting) -> Bool 
 
 // The number means the file that `review` last printed it for, whatever the offers' order is now.
 pub fn Catalog.pick(self, reference: Reference, number: OfferNumber) {
-  claim before Catalog.confirm(_, _, _) {
+  claim before Catalog.acknowledge(_, _, _) {
     last Store.load_numbering returned numbering
       and numbering.questions.get(reference) is some(reviewed)
       and number.to_int() is some(n)
@@ -190,12 +190,12 @@ pub fn Catalog.pick(self, reference: Reference, number: OfferNumber) {
       and is_answered(reference, reviewed, reviewed.offers[n - 1])
   }
 
-  claim if succeeds { Catalog.confirm called }
-  claim never uses Stdout except [Catalog.confirm]
+  claim if succeeds { Catalog.acknowledge called }
+  claim never uses Stdout except [Catalog.acknowledge]
 
   // A refusal prints nothing and saves nothing. Only the disk can fail it once a save has begun.
   claim if fails {
-    Catalog.confirm never called and (io.save never called or io.save failed _)
+    Catalog.acknowledge never called and (io.save never called or io.save failed _)
   }
 
   question = copy @store.load_numbering().questions.get(reference)
@@ -217,10 +217,10 @@ pub fn Catalog.pick(self, reference: Reference, number: OfferNumber) {
       fail error.other("offer {number} has changed since the last review; review again")
     }
 
-    ledger.confirm(reference, file, Clock.now())
+    ledger.link(reference, file, Clock.now())
   })
 
-  @confirm(reference, "{reference}\t{wording.shown(saved.links[reference].file.path)}")
+  @acknowledge(reference, "{reference}\t{wording.shown(saved.links[reference].file.path)}")
 }
 
 // A change of mode spoils a read too, so it gets a second try.
@@ -353,12 +353,12 @@ pub fn Catalog.retire(self, reference: Reference) {
     ledger.retire(reference, Clock.now())
   })
 
-  @confirm(reference, "{reference} is retired")
+  @acknowledge(reference, "{reference} is retired")
 }
 
 // Tells the registrar that her links are saved. By then the disk's clock has to have ticked, so
 // that whatever is done to the files next gets a later time.
-fn Catalog.confirm(self, reference: Str?, message: Str) {
+fn Catalog.acknowledge(self, reference: Str?, message: Str) {
   _ = tasks.sleep(clock_tick)
   Console.print(message)
   @tell_watcher(reference)

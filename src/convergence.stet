@@ -75,7 +75,7 @@ fn disputed_contents(findings: [Finding], ledger: Ledger) -> Set<Digest> {
   // A reference that's in doubt has the contents of what may be its file.
   for finding in findings {
     if finding.verdict is :ask(_) {
-      origins.note_offers(finding.candidates, finding.examined.file, edited)
+      origins.note_offers(finding.offers, finding.examined.file, edited)
     }
   }
 

@@ -182,22 +182,22 @@ fn Examiner.finding(
   claim last matching.decide returned verdict and result.verdict == verdict
   claim if @owners.ledger.links.get(reference) == link { is_fair(result, @owners.ledger) }
 
-  var candidates = files.sorted_by(file => file.path[..])
-  candidates.dedup_by(file => file.path[..])
+  var offers = files.sorted_by(file => file.path[..])
+  offers.dedup_by(file => file.path[..])
 
   // These steps spare the prover a long search.
-  prove every j in 0..candidates.size {
-    every i in 0..j { candidates[i].path != candidates[j].path }
+  prove every j in 0..offers.size {
+    every i in 0..j { offers[i].path != offers[j].path }
   }
 
   prove every file in files {
-    any kept in candidates { kept.path == file.path }
+    any kept in offers { kept.path == file.path }
   }
 
-  leads = candidates.map(file => @owners.lead(file, link.file))
+  leads = offers.map(file => @owners.lead(file, link.file))
   verdict =
     matching.decide(link.file, link.doubt(), Evidence { leads, witness }, @collection.names())
-  Finding { reference, examined: link, verdict, candidates }
+  Finding { reference, examined: link, verdict, offers }
 }
 
 fn Examiner.in_place_of(edit self, known: Sighting, survey: Survey) -> List<Sighting> {

@@ -15,7 +15,7 @@ fn linked_vase_and_urn() -> Ledger {
   var ledger = Ledger.new()
   for name in ["vase", "urn"] {
     opened = museum().open("/here/c/pottery/{name}") else panic("the disk starts with it")
-    ledger.confirm(name, opened.read(), Clock.now())
+    ledger.link(name, opened.read(), Clock.now())
   }
 
   ledger
@@ -34,7 +34,7 @@ fn search_for_vase(ledger: Ledger) -> Finding {
 }
 
 fn summary(finding: Finding) -> Text {
-  paths = finding.candidates.map(file => copy file.path.trim_prefix("/here/c/")).join(" ")
+  paths = finding.offers.map(file => copy file.path.trim_prefix("/here/c/")).join(" ")
   match finding.verdict {
     :follow(file, _) => copy file.path.trim_prefix("/here/c/")
     :ask(doubt) => "{doubt}: {paths}"

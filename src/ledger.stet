@@ -12,7 +12,7 @@ fn is_reference(text: Str) -> Bool {
   not text.is_empty() and text.trim() == text and not text.chars.any(c => c.is_unsafe_to_print())
 }
 
-pub type Status = found | missing | in_doubt(Doubt, candidates: List<Sighting>) | retired
+pub type Status = found | missing | in_doubt(Doubt, offers: List<Sighting>) | retired
 
 pub type Event =
   | linked
@@ -42,8 +42,8 @@ pub data Link {
 // place where a later version may yet be put.
 pub data PastOffers { had_other_contents: Bool = false, vacated: List<Sighting> = [] }
 
-// A verdict on a link. `candidates` are what the registrar may choose from, if she has to.
-pub data Finding { reference: Text, examined: Link, verdict: Verdict, candidates: List<Sighting> }
+// A verdict on a link. `offers` are what the registrar may choose from, if she has to.
+pub data Finding { reference: Text, examined: Link, verdict: Verdict, offers: List<Sighting> }
 
 pub type Ledger { pub readonly links: Map<Text, Link> = Map() }
   // No reference is ever dropped, and its history only grows.
@@ -82,7 +82,7 @@ pub spec fn bears_out(link: Link, finding: Finding) -> Bool {
   match finding.verdict {
     :follow(file, _) => link.file == file and link.status is :found
     :ask(doubt) =>
-      link.file == finding.examined.file and link.status == :in_doubt(doubt, finding.candidates)
+      link.file == finding.examined.file and link.status == :in_doubt(doubt, finding.offers)
     :missing => link.file == finding.examined.file and link.status is :missing
   }
 }
@@ -96,7 +96,7 @@ pub fn Link.doubt(self) -> Doubt? {
 }
 
 pub fn Link.offers(self) -> [Sighting] {
-  if @status is :in_doubt(_, candidates) { candidates } else { [] }
+  if @status is :in_doubt(_, offers) { offers } else { [] }
 }
 
 // Returns the link's own file, and any that the registrar is offered for it.
@@ -136,7 +136,7 @@ fn Link.places_vacated_for(self, offers: [Sighting]) -> List<Sighting> {
 }
 
 // Records the registrar's own word that `reference` belongs to `file`.
-pub fn Ledger.confirm(edit self, reference: Reference, file: Sighting, now: Moment) {
+pub fn Ledger.link(edit self, reference: Reference, file: Sighting, now: Moment) {
   claim @links.get(reference) is some(link) and link.file == file and link.status is :found
   claim every other: Text {
     other == reference or @links.get(other) == (old @links).get(other)
@@ -194,7 +194,7 @@ pub fn Finding.is_news(self) -> Bool {
 
   match @verdict {
     :follow(file, _) => @examined.status is not :found or file != @examined.file
-    :ask(doubt) => @examined.status != :in_doubt(doubt, @candidates)
+    :ask(doubt) => @examined.status != :in_doubt(doubt, @offers)
     :missing => @examined.status is not :missing
   }
 }
@@ -278,7 +278,7 @@ fn Link.apply(edit self, finding: Finding, now: Moment) {
     }
     :ask(doubt) => {
       if @doubt() is none { @note(:questioned(doubt), now) }
-      @set_status(:in_doubt(doubt, finding.candidates))
+      @set_status(:in_doubt(doubt, finding.offers))
     }
     :missing => {
       if @status is not :missing { @note(:went_missing, now) }

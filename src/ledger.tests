@@ -4,12 +4,12 @@ fn vase() -> Sighting { file("/c/vase.jpg", 7, "vase") }
 
 fn linked() -> Ledger {
   var ledger = Ledger.new()
-  ledger.confirm("1921.4", vase(), Moment.epoch())
+  ledger.link("1921.4", vase(), Moment.epoch())
   ledger
 }
 
 fn finding_in(ledger: Ledger, verdict: Verdict) -> Finding {
-  Finding { reference: "1921.4", examined: ledger.links["1921.4"], verdict, candidates: [] }
+  Finding { reference: "1921.4", examined: ledger.links["1921.4"], verdict, offers: [] }
 }
 
 // Returns the events that follow the link itself.
@@ -43,7 +43,7 @@ test "a verdict on an older link doesn't undo what the registrar has confirmed s
   var ledger = linked()
   stale = finding_in(ledger, :missing)
   urn = file("/c/urn.jpg", 8, "urn")
-  ledger.confirm("1921.4", urn, Moment.epoch())
+  ledger.link("1921.4", urn, Moment.epoch())
   ledger.apply(stale, Moment.epoch())
   expect ledger.links["1921.4"].file == urn and ledger.links["1921.4"].status is :found
 }

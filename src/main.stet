@@ -44,11 +44,11 @@ Options is cli.Cli { command as "COMMAND" }
 Command is cli.Cli { locate as "where", import_links as "import" }
 
 // The registrar is never told that a link is made until the ledger has been saved.
-claim before commands.Catalog.confirm(_, _, _) { Store.change returned _ }
+claim before commands.Catalog.acknowledge(_, _, _) { Store.change returned _ }
 
-// Only she confirms a link, and only Store.change saves one. The other saves are of a request,
+// Only she makes a link, and only Store.change saves one. The other saves are of a request,
 // and of review's numbers.
-claim never uses ledger.Ledger.confirm except [
+claim never uses ledger.Ledger.link except [
   Catalog.link,
   Catalog.import_links,
   Catalog.choose,

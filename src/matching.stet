@@ -20,7 +20,7 @@ pub type Witness =
   | followed(Text)  // It has been moved or written to, and is now at this path.
   | saved(Text)  // An editor put a new version at this path.
   | swapped(Text)  // A file was put at this path, and only its times can say whether by a save.
-  | contested  // Another file took its name, and not in the way that a save does.
+  | name_taken  // Another file took its name, and not in the way that a save does.
   | displaced(List<Text>)  // The same, while it may have lived on. The two were last seen here.
 
 pub data Evidence { leads: List<Lead>, witness: Witness = :nothing }
@@ -372,7 +372,7 @@ pub fn Witness.last_seen_at(self) -> List<Text> {
   match self {
     :followed(path) | :saved(path) | :swapped(path) => [path]
     :displaced(paths) => paths
-    :nothing | :contested => []
+    :nothing | :name_taken => []
   }
 }
 
@@ -380,7 +380,7 @@ pub fn Witness.last_seen_at(self) -> List<Text> {
 fn match_by_witness(known: Sighting, evidence: Evidence) -> Verdict? {
   path = try evidence.witness.path()
   file = (try evidence.leads.first_where(lead => lead.file.path == path)).file
-  if is_set_aside(file, known) { return none }
+  if has_taken_scratch_name(file, known) { return none }
   match evidence.witness {
     :followed(_) if file.stamp.identity == known.stamp.identity => :follow(file, :watched)
     :saved(_) if not file.is_same_file(known) => :follow(file, :watched_save)
@@ -407,10 +407,10 @@ fn match_by_search(known: Sighting, evidence: Evidence) -> Verdict {
   if in_place is some(lead) { return :follow(lead.file, :same_file) }
 
   // If the watcher saw another file take the name, the original may well be a backup by now.
-  is_contested = evidence.witness is :saved(_) | :swapped(_) | :contested | :displaced(_)
+  has_lost_its_name = evidence.witness is :saved(_) | :swapped(_) | :name_taken | :displaced(_)
   match originals[..] {
     [] => match_by_contents(known, evidence.leads, evidence.witness)
-    [_] if is_contested => :ask(:name_reused)
+    [_] if has_lost_its_name => :ask(:name_reused)
     [original] => match_moved(known, original.file, evidence.leads)
     else => :ask(:several_names)
   }
@@ -424,7 +424,7 @@ fn match_moved(known: Sighting, original: Sighting, leads: [Lead]) -> Verdict {
     }
   }
 
-  if is_set_aside(original, known) {
+  if has_taken_scratch_name(original, known) {
     newcomers = leads.filter(lead => lead.file.has_place_of(known))
     [heir] = newcomers[..] else return :ask(:set_aside)
     if not is_saved_with(original, heir.file, known) { return :ask(:set_aside) }
@@ -440,15 +440,15 @@ fn match_moved(known: Sighting, original: Sighting, leads: [Lead]) -> Verdict {
   if are_all_old { :follow(original, :same_file) } else { :ask(:name_reused) }
 }
 
-// A save makes the new document at about the time that it sets the backup aside.
+// A save makes the new document at about the time that the old one becomes its backup.
 fn is_saved_with(backup: Sighting, heir: Sighting, known: Sighting) -> Bool {
-  set_aside = backup.stamp.changed
+  renamed = backup.stamp.changed
   names.is_backup_beside(backup.path, heir.path)
     and heir.is_newer_than(known)
-    and set_aside - longest_save <= heir.stamp.made() <= set_aside + longest_save
+    and renamed - longest_save <= heir.stamp.made() <= renamed + longest_save
 }
 
-fn is_set_aside(file: Sighting, known: Sighting) -> Bool {
+fn has_taken_scratch_name(file: Sighting, known: Sighting) -> Bool {
   names.is_scratch(file.path) and not file.has_name_of(known)
 }
 

@@ -53,7 +53,7 @@ test "a backup that's named after another document doesn't vouch for the old nam
   expect verdict_on([backup_at("/c/vase.txt~"), newcomer("/c/report.txt")]) == :ask(:set_aside)
 }
 
-test "a file that was made long before or after the backup was set aside isn't a save" {
+test "a file that was made long before or after the backup got its name isn't a save" {
   var backup = backup_at("/c/report.txt~")
   backup.stamp.changed = Moment.from_seconds(each(110, 5000))
   expect verdict_on([backup, newcomer("/c/report.txt")]) == :ask(:set_aside)
@@ -208,7 +208,7 @@ test "the watcher isn't believed against the disk" {
 }
 
 test "the original isn't followed once the watcher has seen its name taken" {
-  witness: Witness = each(:contested, :displaced([]), :saved("/c/report.txt"))
+  witness: Witness = each(:name_taken, :displaced([]), :saved("/c/report.txt"))
   expect verdict_with(witness, [moved(report(), "/c/version 1.txt")]) == :ask(:name_reused)
 }
 

@@ -7,7 +7,7 @@ import ./samples { file }
 with Fs, Disk, FileInfo, FileControl = FakeDisk.new()
 
 fn link_vase(store: Store) -> Ledger {
-  store.change((edit ledger) => ledger.confirm("1", file("/c/a", 7, "vase"), Moment.epoch()))
+  store.change((edit ledger) => ledger.link("1", file("/c/a", 7, "vase"), Moment.epoch()))
 }
 
 test "a change is there after a power cut" {
@@ -45,7 +45,7 @@ test "an earlier release's question opens, and stays contested when its offer go
   examined = store.load().links["1"]
   expect examined.file == file("/c/a", 7, "vase")
   expect examined.status == :in_doubt(:replaced, [file("/c/a", 8, "urn")])
-  finding = Finding { reference: "1", examined, verdict: :ask(:replaced), candidates: [] }
+  finding = Finding { reference: "1", examined, verdict: :ask(:replaced), offers: [] }
   _ = store.change((edit saved) => saved.apply(finding, Moment.epoch()))
   expect store.load().links["1"].has_offered_other_contents()
 }

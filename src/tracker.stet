@@ -4,10 +4,10 @@
 // queue, and what it found is dropped for any file that wasn't still.
 import io
 import ./activity { Activity }
-import ./arrivals { Arrivals }
 import ./collection { Collection }
 import ./convergence
 import ./examiner { Examiner, is_fair, stay_distinct }
+import ./fresh_copies { FreshCopies }
 import ./ledger { Entry, Finding, Ledger, Link, bears_out, is_only }
 import ./names
 import ./sighting { Digest }
@@ -21,7 +21,7 @@ const settle_time = 1s
 
 // The same, while a document has a backup's name or has been deleted, and its editor has yet to put
 // the new one in place.
-const set_aside_time = 10s
+const longest_pause_in_save = 10s
 
 // The least time between looks.
 const tick = 200ms
@@ -141,7 +141,7 @@ pub fn Tracker.step(edit self) -> List<News> {
 // What led up to a deletion is kept until that has been checked.
 fn Tracker.forget_old_activity(edit self, now: MonotonicTime) {
   needed = @pending.filter_map(reference => @trails.first_deletion(reference)?.copied_since())
-  @activity.forget_before(min(needed.min() else now, now - set_aside_time))
+  @activity.forget_before(min(needed.min() else now, now - longest_pause_in_save))
 }
 
 // Looks for a fresh copy of each document that was deleted in the course of a save. This doesn't
@@ -158,11 +158,11 @@ fn Tracker.check_saves(edit self, began: MonotonicTime) {
   sought = saves.keys().map(reference => copy @ledger.links[reference].file)
   survey = Survey.of(@collection, sought)
   for failure in survey.failures { @warn(failure) }
-  arrivals = Arrivals.since(since, sought, survey, @collection, @activity)
+  copies = FreshCopies.since(since, sought, survey, @collection, @activity)
   @listen()
   for reference, save in saves {
     if @trails.unchecked_save(reference) != save { continue }
-    match arrivals.fate_of(@ledger.links[reference].file, save, @activity) {
+    match copies.fate_of(@ledger.links[reference].file, save, @activity) {
       :copied_to(path) => @trails.doubt_save(reference, path)
       :unknown => @trails.doubt_save(reference, none)
       :unsettled => {}  // The next step tries again.
@@ -234,7 +234,7 @@ fn Tracker.look(edit self, began: MonotonicTime) -> Look {
     link = @ledger.links[reference]
 
     // Nothing but a save is judged by the trail of a file that has gone missing.
-    if link.status is :missing and @trails.is_contested(reference) { @trails.end(reference) }
+    if link.status is :missing and @trails.is_doubted(reference) { @trails.end(reference) }
     is_unchanged = (link.status is :retired or examiner.is_in_place(link, @collection)) catch e {
       @give_up(reference, e)
       continue
@@ -331,7 +331,7 @@ pub fn Tracker.warn(edit self, failure: io.Error) {
 }
 
 fn Tracker.has_settled(self, reference: Str, began: MonotonicTime) -> Bool {
-  wait = if @trails.may_be_saving(reference) { set_aside_time } else { settle_time }
+  wait = if @trails.may_be_saving(reference) { longest_pause_in_save } else { settle_time }
   @trails.unchecked_save(reference) is none
     and @activity.is_quiet_since(@path_of(reference), began - settle_time)
     and @trails.names_of(reference).all(path => @activity.is_quiet_since(path, began - wait))
@@ -343,7 +343,7 @@ fn Tracker.still_holds(self, finding: Finding, began: MonotonicTime) -> Bool {
   if rests_on_absence and @activity.has_moves_since(began) { return false }
 
   @has_settled(finding.reference, began)
-    and finding.candidates.all(file => @activity.is_quiet_since(file.path, began - settle_time))
+    and finding.offers.all(file => @activity.is_quiet_since(file.path, began - settle_time))
 }
 
 // An edit waits for any other reference's file that looks the same and has yet to settle, so that

@@ -4,7 +4,7 @@ import ./names
 import ./watcher { Happening }
 
 // How sure it is that the file at the end of a trail is the document, from most sure to least.
-type Standing = untouched | followed | saved | swapped | imported | unknown | contested
+type Standing = untouched | followed | saved | swapped | imported | unknown | doubted
 
 type Trail {
   at: Text?,                 // Where the document is, if it's still in sight.
@@ -91,7 +91,7 @@ pub fn Trails.witness(self, reference: Str) -> Witness {
       :saved(path) => trail.at == path and trail.standing is :saved
       :swapped(path) => trail.at == path and trail.standing is :swapped | :imported
       :nothing => trail.standing is :untouched | :followed | :unknown
-      :contested => trail.standing is not :untouched | :followed and not trail.is_displaced
+      :name_taken => trail.standing is not :untouched | :followed and not trail.is_displaced
       :displaced(_) => trail.standing is not :untouched | :followed and trail.is_displaced
     }
   }
@@ -105,7 +105,7 @@ pub fn Trails.witness(self, reference: Str) -> Witness {
     else => if trail.is_displaced {
       :displaced([trail.left_behind, trail.at].filter_map(path => path))
     } else {
-      :contested
+      :name_taken
     }
   }
 }
@@ -116,8 +116,8 @@ pub fn Trails.is_deleted(self, reference: Str) -> Bool {
   trail.at is none and trail.is_deleted and trail.gone_from == trail.vacated.last()
 }
 
-pub fn Trails.is_contested(self, reference: Str) -> Bool {
-  @by_reference.get(reference)?.standing == :contested
+pub fn Trails.is_doubted(self, reference: Str) -> Bool {
+  @by_reference.get(reference)?.standing == :doubted
 }
 
 pub fn Trails.first_deletion(self, reference: Str) -> Deletion? {
@@ -127,7 +127,7 @@ pub fn Trails.first_deletion(self, reference: Str) -> Deletion? {
 // Returns the save that the watcher won't vouch for until it's confirmed.
 pub fn Trails.unchecked_save(self, reference: Str) -> UncheckedSave? {
   trail = try @by_reference.get(reference)
-  if trail.deletions.is_empty() or trail.standing is :unknown | :contested { return none }
+  if trail.deletions.is_empty() or trail.standing is :unknown | :doubted { return none }
   UncheckedSave { path: try trail.at, deletions: trail.deletions }
 }
 
@@ -138,7 +138,7 @@ pub fn Trails.confirm_save(edit self, reference: Str) {
 // The document may have gone to another disk, and `destination` is where, if that's known.
 pub fn Trails.doubt_save(edit self, reference: Str, destination: Text?) {
   _ = @change([reference], (edit trail) => {
-    trail.lower(:contested)
+    trail.lower(:doubted)
     trail.is_displaced = true
     trail.left_behind = destination
   })
@@ -191,7 +191,7 @@ pub fn Trails.note(
     }
   }
 
-  // It goes to the new document when a draft is swapped in or a backup has been set aside.
+  // It goes to the new document when a draft is swapped in or the old one has become its backup.
   claim every reference, trail in old @by_reference {
     if trail.standing is :untouched | :followed | :saved
         and @by_reference.get(reference) is some(later) {
@@ -208,7 +208,7 @@ pub fn Trails.note(
 
   // Wherever the document has gone, a draft that may be its save is never doubted.
   claim every reference, trail in old @by_reference {
-    if trail.standing is not :imported | :unknown | :contested
+    if trail.standing is not :imported | :unknown | :doubted
         and happening is :moved(from, to)
         and is_its_draft(old self, trail, from, to, now, lag) {
       @by_reference.get(reference) is some(later) and vouches(later) and later.at == to
@@ -234,7 +234,7 @@ pub fn Trails.note(
   claim every reference, trail in old @by_reference {
     if trail.standing is :untouched | :followed | :saved | :swapped
         and @by_reference.get(reference) is some(later)
-        and later.standing is :contested {
+        and later.standing is :doubted {
       match (happening, trail.at) {
         (:created(name) | :arrived(name), some(path)) if name != path =>
           later.at == path or later.is_displaced
@@ -359,7 +359,7 @@ spec fn is_justified(
 
 // Whether the watcher would say that the file at the trail's end is the document, or may be.
 spec fn vouches(trail: Trail) -> Bool {
-  trail.at is not none and trail.standing is not :unknown | :contested
+  trail.at is not none and trail.standing is not :unknown | :doubted
 }
 
 // Whether the happening leaves at `later` the very file that was at `path`.
@@ -512,7 +512,7 @@ fn Trails.move(edit self, from: Str, to: Str, now: MonotonicTime, lag: Duration)
 
   @change(@named(from) + @named(to), (edit trail) => {
     if trail.at == from { return trail.leave_for(to, turn) }
-    if trail.standing is :unknown { trail.lower(:contested) }
+    if trail.standing is :unknown { trail.lower(:doubted) }
     trail.meet(to, source)
   })
 }
@@ -556,7 +556,7 @@ fn Trails.exchange(
     }
 
     trail.is_displaced = true
-    if forward is :recent or back is :recent { trail.lower(:contested) } else { trail.lose_sight() }
+    if forward is :recent or back is :recent { trail.lower(:doubted) } else { trail.lose_sight() }
   })
 }
 
@@ -710,13 +710,13 @@ fn Trail.names(self) -> List<Text> {
   if @at is some(path) { @vacated + [path] } else { @vacated }
 }
 
-fn Trail.is_set_aside(self) -> Bool {
+fn Trail.has_taken_scratch_name(self) -> Bool {
   @at is some(path) and names.is_scratch(path) and not @vacated.is_empty()
 }
 
 // A name such as a.txt.1 is followed in the end, but only if nothing takes the old one first.
 fn Trail.may_be_backup(self) -> Bool {
-  @is_set_aside()
+  @has_taken_scratch_name()
     or (@at is some(path) and @vacated.last() is some(earlier) and path.starts_with(earlier))
 }
 
@@ -726,11 +726,11 @@ fn Trail.lower(edit self, standing: Standing) {
 
 // An imported file is judged by its times, so there's no telling once they've been overwritten.
 fn Trail.rewrite(edit self, standing: Standing) {
-  @lower(if @standing is :imported { :contested } else { standing })
+  @lower(if @standing is :imported { :doubted } else { standing })
 }
 
 fn Trail.leave_for(edit self, destination: Str?, turn: Int) {
-  if not @is_set_aside() {
+  if not @has_taken_scratch_name() {
     @vacated.push(@at else panic("it was just seen to leave"))
     @vacated_in_turn = turn
   }
@@ -751,19 +751,19 @@ fn Trail.meet(edit self, path: Str, source: Source) {
   }
 
   standing: Standing = if @standing is :unknown {
-    :contested
+    :doubted
   } else {
     @standing_of_newcomer(path, source)
   }
 
   @rewrite(standing)
-  if standing is :contested and @at is some(now) and now != path {
+  if standing is :doubted and @at is some(now) and now != path {
     @is_displaced = true
     if @left_behind is none { @left_behind = now }
   }
 
   // A move to another disk looks like a deletion.
-  if standing is :contested and source is :draft(draft) and @was_awaited_by(draft, path) {
+  if standing is :doubted and source is :draft(draft) and @was_awaited_by(draft, path) {
     @is_displaced = true
   }
 
@@ -780,7 +780,7 @@ fn Trail.standing_of_newcomer(self, path: Str, source: Source) -> Standing {
     :draft(draft) if @was_awaited_by(draft, path) => @standing_of_waiting(draft, path)
     :recent if is_expected => :swapped
     :outside if is_expected => :imported
-    else => :contested
+    else => :doubted
   }
 }
 
@@ -792,18 +792,18 @@ fn Trail.was_awaited_by(self, draft: Draft, path: Str) -> Bool {
 // An editor writes its draft before it moves the document away, whatever it calls the backup. But
 // the next scan may be waiting too, while staff file the last.
 fn Trail.standing_of_waiting(self, draft: Draft, path: Str) -> Standing {
-  claim result is :saved | :swapped | :contested
+  claim result is :saved | :swapped | :doubted
   claim if result is :saved and draft.write_lag >= 0s {
     may_have_been_saved(self, path, draft.age, 0s)
   }
 
-  claim (result is not :contested) == may_have_been_saved(self, path, draft.age, draft.rename_lag)
+  claim (result is not :doubted) == may_have_been_saved(self, path, draft.age, draft.rename_lag)
 
-  last = (@at else @gone_from) else return :contested
+  last = (@at else @gone_from) else return :doubted
   if names.is_scratch(last) and names.name_of(last) != names.name_of(path) { return :saved }
   has_stayed = (@at is not none or @is_deleted) and names.folder_of(last) == names.folder_of(path)
   least_age = if @at is none { draft.age - draft.rename_lag } else { draft.age }
-  if not has_stayed or least_age > longest_swap { return :contested }
+  if not has_stayed or least_age > longest_swap { return :doubted }
 
   // If the watcher was behind, only the file's own times can say how long it waited.
   if draft.age + draft.write_lag <= longest_swap { :saved } else { :swapped }
@@ -819,5 +819,5 @@ fn Trail.rebase(edit self, from: Str, to: Str) {
 }
 
 fn Trail.lose_sight(edit self) {
-  @lower(if @standing is :untouched | :followed { :unknown } else { :contested })
+  @lower(if @standing is :untouched | :followed { :unknown } else { :doubted })
 }

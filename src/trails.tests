@@ -77,7 +77,7 @@ test "a file that merely takes the name isn't a save" {
     "mv linked linked~, new linked, mv linked a",
   )
 
-  expect after(steps) == :contested
+  expect after(steps) == :name_taken
 }
 
 test "if the document had gone on to another name by then, that's told too" {
@@ -98,14 +98,14 @@ test "if the document had gone on to another name by then, that's told too" {
 test "a waiting draft isn't a save if the document has left its folder" {
   expect after("new .t, mv a versions/1, mv .t a") == :displaced(["/versions/1", "/a"])
   expect after("new .t, mv a a~, mv a~ filed/b, mv .t a") == :displaced(["/filed/b", "/a"])
-  expect after("new .t, mv a filed/b, rm filed/b, mv .t a") == :contested
+  expect after("new .t, mv a filed/b, rm filed/b, mv .t a") == :name_taken
 }
 
 test "a save that deleted the document isn't vouched for unchecked, whatever follows it" {
   deletion = each("rm d/a", "mv d/a d/a~, rm d/a~", "mv d/a f/a~, rm f/a~")
   later = each("write e/a", "new .t, mv .t e/a", "mv e/a e/a~, new e/a")
   var trails = trails_after("new .t, {deletion}, mv .t d/a, mvdir d e, {later}", start: "/d/a")
-  expect trails.witness("R") == :contested
+  expect trails.witness("R") == :name_taken
   expect trails.unchecked_save("R")?.deletions.map(one => copy one.folder) == ["/e"]
   trails.doubt_save("R", "/filed/b")
   expect trails.witness("R") == :displaced(["/filed/b", "/e/a"])
@@ -124,7 +124,7 @@ test "a draft that was abandoned long ago is just another file" {
   _ = trails.note(:created("/.t"), Clock.monotonic())
   trails.age_drafts(Clock.monotonic() + 2m)
   expect trails.note(:moved("/.t", "/a"), Clock.monotonic()) == ["R"]
-  expect trails.witness("R") == :contested
+  expect trails.witness("R") == :name_taken
 }
 
 test "a later save doesn't cover up an overwrite by a file from a few seconds before" {
@@ -135,5 +135,5 @@ test "a later save doesn't cover up an overwrite by a file from a few seconds be
     _ = trails.note(happening_of(step), Clock.monotonic() + 3s)
   }
 
-  expect trails.witness("R") == :contested
+  expect trails.witness("R") == :name_taken
 }

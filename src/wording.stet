@@ -25,9 +25,9 @@ pub fn entry_line(entry: Entry) -> Text {
 
 pub fn question(reference: Str, link: Link, state: State, is_numbered: Bool) -> Text {
   was = "  was     {shown(link.file.path)} ({details(link.file)})"
-  :in_doubt(doubt, candidates) = link.status else return "{reference} {state.phrase}\n{was}"
+  :in_doubt(doubt, offers) = link.status else return "{reference} {state.phrase}\n{was}"
   var text = "{reference} {state.phrase}: {doubt_text(doubt)}\n{was}"
-  for at, file in candidates {
+  for at, file in offers {
     text.add("\n  may be  ")
     if is_numbered { text.add("[{at + 1}] ") }
     text.add("{shown(file.path)} ({likeness(file, link.file)}, {details(file)})")

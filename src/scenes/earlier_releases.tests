@@ -15,7 +15,7 @@ fn record_move(reference: Str, path: Str, basis: matching.Basis) {
   verdict: matching.Verdict = :follow(opened.read(), basis)
   _ = Store.open("home/saved").change((edit saved) => {
     examined = saved.links[reference]
-    saved.apply(Finding { reference, examined, verdict, candidates: [] }, Clock.now())
+    saved.apply(Finding { reference, examined, verdict, offers: [] }, Clock.now())
   })
 }
 

@@ -44,7 +44,7 @@ test "a review with no questions needs no room on the disk" with scenarios {
   })
 }
 
-test "a question waits for her, and its candidates are followed meanwhile" with scenarios {
+test "a question waits for her, and its offers are followed meanwhile" with scenarios {
   with_museum(() => {
     put_report_in_doubt()
     move("reports/one.txt", "gone.txt")

@@ -29,7 +29,7 @@ test "a save isn't doubted because another file changes while it's being read" w
     :check,
     :pause,
     :rename_folder(0),
-    :save(0, :sets_backup_aside),
+    :save(0, :leaves_backup),
     :lunch,
     :rename(1, 5),
     :save(0, :keeps_versions),
@@ -40,7 +40,7 @@ test "a save isn't doubted because another file changes while it's being read" w
     :save(0, :swaps_draft_in),
     :lunch,
     :save(0, :keeps_versions),
-    :save(0, :sets_backup_aside),
+    :save(0, :leaves_backup),
   ]
 
   reorganize(steps, misled: 0)
@@ -68,7 +68,7 @@ test "the limits are real, and the watcher lifts them" with scenarios {
   steps: List<staff.Step> = each(
     [:save(0, :keeps_versions), :rename(0, 2)],
     [:rename(0, 2), :save(2, :keeps_versions)],
-    [:save(0, :sets_backup_aside), :rename(0, 2), :upset(:create(0))],
+    [:save(0, :leaves_backup), :rename(0, 2), :upset(:create(0))],
   )
 
   is_watched = each(false, true)
@@ -85,7 +85,7 @@ test "a saved document is a question too, if it's copied to where another was" w
     steps: List<staff.Step> = [
       stop_watching,
       :upset(:delete(0)),
-      :save(1, :sets_backup_aside),
+      :save(1, :leaves_backup),
       :upset(:duplicate(1, 0)),
     ]
     for step in steps { museum.take_step(step) }

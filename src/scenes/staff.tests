@@ -10,7 +10,7 @@ pub type Place = Int where 0 <= it < 6
 pub type Editor =
   | in_place
   | swaps_draft_in
-  | sets_backup_aside
+  | leaves_backup
   | keeps_versions
   | exchanges
   | deletes_document
@@ -150,7 +150,7 @@ fn Museum.save(edit self, place: Place, editor: Editor) {
   match editor {
     :in_place => write(path, contents)
     :swaps_draft_in => act(() => io.save(path, contents))
-    :sets_backup_aside => {
+    :leaves_backup => {
       if document == 3 { @has_remade_unlinked = true }
       act(() => io.rename(path, "{path}~"))
       write(path, contents)
@@ -180,7 +180,7 @@ fn Museum.save(edit self, place: Place, editor: Editor) {
     }
   }
 
-  if editor is :keeps_versions | :sets_backup_aside { @versions_kept.add((document, place / 3)) }
+  if editor is :keeps_versions | :leaves_backup { @versions_kept.add((document, place / 3)) }
   @note_save(document, place, editor, version_name)
 }
 
@@ -188,7 +188,7 @@ fn Museum.note_save(edit self, document: Int, place: Place, editor: Editor, vers
   backup_name = "{place % 3}.jpg~"
   old_version: Text? = match editor {
     :keeps_versions => version_name
-    :sets_backup_aside => backup_name
+    :leaves_backup => backup_name
     :in_place | :swaps_draft_in | :exchanges | :deletes_document => none
   }
 
@@ -340,5 +340,5 @@ fn Museum.is_beyond_telling(self, document: Int, path: Str) -> Bool {
 }
 
 fn is_backup_beside(save: Save, place: Place) -> Bool {
-  save.editor is :sets_backup_aside and save.place == place and save.old_version is not none
+  save.editor is :leaves_backup and save.place == place and save.old_version is not none
 }

@@ -16,8 +16,7 @@ fn link_without_telling(reference: Reference, path: Str) {
     {
       opened = Collection.new(["/here/reports"]).open(path) else panic("the scene has it")
       file = opened.read()
-      _ = Store.open("home/saved")
-        .change((edit saved) => saved.confirm(reference, file, Clock.now()))
+      _ = Store.open("home/saved").change((edit saved) => saved.link(reference, file, Clock.now()))
     } catch e {
       panic("{e}")
     }

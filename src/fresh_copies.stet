@@ -8,7 +8,7 @@ import ./survey { Listed, Survey }
 import ./trails { UncheckedSave }
 
 // The files that may have been put in the collection lately, by their sizes and contents.
-pub type Arrivals { by_contents: Map<(Int, Contents), List<Listed>> = Map() }
+pub type FreshCopies { by_contents: Map<(Int, Contents), List<Listed>> = Map() }
 
 type Contents = digest(Digest) | unreadable | changing
 
@@ -20,18 +20,18 @@ pub type Fate =
   | unsettled  // It may be one that changed while it was read.
 
 // Finds those that look like one of the `sought` files, which `survey` has to have sought too.
-pub fn Arrivals.since(
+pub fn FreshCopies.since(
   time: MonotonicTime,
   sought: [Sighting],
   survey: Survey,
   collection: Collection,
   activity: Activity,
-) -> Arrivals {
+) -> FreshCopies {
   samples = Set.of(sought.map(file => file.fingerprint.sample))
-  var arrivals = Arrivals {}
+  var copies = FreshCopies {}
   for size in Set.of(sought.map(file => file.stamp.size)) {
     for file in survey.files_of_size(size) {
-      if not may_have_arrived(file, time, activity) { continue }
+      if not may_be_fresh(file, time, activity) { continue }
       contents: Contents = {
         opened = collection.open(file.path) else continue
         if not samples.has(opened.sample()) { continue }
@@ -40,15 +40,15 @@ pub fn Arrivals.since(
         if e.reason is :changed | :busy { :changing } else { :unreadable }
       }
 
-      arrivals.by_contents.get_or_insert((size, contents), []).push(file)
+      copies.by_contents.get_or_insert((size, contents), []).push(file)
     }
   }
 
-  arrivals
+  copies
 }
 
 // `known` is the document as it was recorded.
-pub fn Arrivals.fate_of(self, known: Sighting, save: UncheckedSave, activity: Activity) -> Fate {
+pub fn FreshCopies.fate_of(self, known: Sighting, save: UncheckedSave, activity: Activity) -> Fate {
   if @first_with(:digest(known.fingerprint.whole), known, save, activity) is some(path) {
     return :copied_to(path)
   }
@@ -57,7 +57,7 @@ pub fn Arrivals.fate_of(self, known: Sighting, save: UncheckedSave, activity: Ac
   if @first_with(:changing, known, save, activity) is none { :deleted } else { :unsettled }
 }
 
-fn Arrivals.first_with(
+fn FreshCopies.first_with(
   self,
   contents: Contents,
   known: Sighting,
@@ -79,13 +79,13 @@ fn may_be_its_move(file: Listed, known: Sighting, save: UncheckedSave, activity:
       return not activity.is_quiet_since(file.path, deletion.copied_since())
     }
 
-    may_have_arrived(file, deletion.copied_since(), activity)
+    may_be_fresh(file, deletion.copied_since(), activity)
   })
 }
 
 // The watcher can't see into every folder, and not every disk's change times are right, so either
 // one's word will do. A copy keeps the time that it was modified, so that's no help.
-fn may_have_arrived(file: Listed, time: MonotonicTime, activity: Activity) -> Bool {
+fn may_be_fresh(file: Listed, time: MonotonicTime, activity: Activity) -> Bool {
   activity.has_heard_of(file.path, time) or file.changed >= Clock.now() - (Clock.monotonic() - time)
 }
 
@@ -96,5 +96,5 @@ test "a file is fresh if the watcher or the disk says so" {
   activity.note(:written("/c/a"), if is_heard_of { now } else { now - 3s })
   changed = if is_dated_now { Clock.now() } else { Clock.now() - 3s }
   file = Listed { path: "/c/a", device: 1, inode: 7, changed }
-  expect may_have_arrived(file, now - 2s, activity) == (is_heard_of or is_dated_now)
+  expect may_be_fresh(file, now - 2s, activity) == (is_heard_of or is_dated_now)
 }
