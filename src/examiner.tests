@@ -70,7 +70,7 @@ test "the document beside a renamed backup is offered" {
     io.save("c/amphora", "an amphora")
   })
 
-  expect summary(finding) == "set_aside: amphora amphora~"
+  expect summary(finding) == "named_as_backup: amphora amphora~"
 }
 
 test "a file that's been overwritten is offered wherever its folder has gone" {

@@ -1,4 +1,5 @@
 // Decides which file a reference belongs to now. Nothing here touches the disk.
+import bytes { Bytes }
 import ./names
 import ./sighting { Sighting }
 
@@ -43,12 +44,15 @@ pub table Basis.is_new_inode(self) -> Bool {
 pub type Doubt =
   | replaced
   | name_reused
-  | set_aside
+  | named_as_backup
   | several_names
   | copies
   | inode_alone
   | anothers
   | folder_set_aside
+
+// Ledgers have it under its earlier name.
+pub Doubt is Bytes { named_as_backup as "set_aside" }
 
 pub type Verdict = follow(Sighting, Basis) | ask(Doubt) | missing
 
@@ -426,8 +430,8 @@ fn match_moved(known: Sighting, original: Sighting, leads: [Lead]) -> Verdict {
 
   if has_taken_scratch_name(original, known) {
     newcomers = leads.filter(lead => lead.file.has_place_of(known))
-    [heir] = newcomers[..] else return :ask(:set_aside)
-    if not is_saved_with(original, heir.file, known) { return :ask(:set_aside) }
+    [heir] = newcomers[..] else return :ask(:named_as_backup)
+    if not is_saved_with(original, heir.file, known) { return :ask(:named_as_backup) }
     return :follow(heir.file, :backup_left)
   }
 

@@ -45,18 +45,19 @@ test "a save that left a backup goes to the edited document" {
 
 test "a backup is never followed, even if the document is gone or isn't new" {
   backup = backup_at("/c/report.txt~")
-  expect verdict_on([backup]) == :ask(:set_aside)
-  expect verdict_on([backup, file("/c/report.txt", 8, "older")]) == :ask(:set_aside)
+  expect verdict_on([backup]) == :ask(:named_as_backup)
+  expect verdict_on([backup, file("/c/report.txt", 8, "older")]) == :ask(:named_as_backup)
 }
 
 test "a backup that's named after another document doesn't vouch for the old name" {
-  expect verdict_on([backup_at("/c/vase.txt~"), newcomer("/c/report.txt")]) == :ask(:set_aside)
+  expect verdict_on([backup_at("/c/vase.txt~"), newcomer("/c/report.txt")])
+    == :ask(:named_as_backup)
 }
 
 test "a file that was made long before or after the backup got its name isn't a save" {
   var backup = backup_at("/c/report.txt~")
   backup.stamp.changed = Moment.from_seconds(each(110, 5000))
-  expect verdict_on([backup, newcomer("/c/report.txt")]) == :ask(:set_aside)
+  expect verdict_on([backup, newcomer("/c/report.txt")]) == :ask(:named_as_backup)
 }
 
 test "a new file at the old name may be a save, and an old one can't be" {
@@ -204,7 +205,7 @@ test "the watcher can vouch for an edited file that has no birth time" {
 test "the watcher isn't believed against the disk" {
   expect verdict_with(:followed("/c/report.txt"), [newcomer("/c/report.txt")]) == :ask(:replaced)
   expect verdict_with(:followed("/c/report.txt~"), [moved(report(), "/c/report.txt~")])
-    == :ask(:set_aside)
+    == :ask(:named_as_backup)
 }
 
 test "the original isn't followed once the watcher has seen its name taken" {

@@ -50,6 +50,23 @@ test "an earlier release's question opens, and stays contested when its offer go
   expect store.load().links["1"].has_offered_other_contents()
 }
 
+// This was saved while `named_as_backup` was called `set_aside`.
+const ledger_with_backup = """
+  6+ZX9Dwd8khQwdkZWQK9n1CafEedXafeF2WFLr42CVqBJHNiQTGE/nKuy6TNqf2Cjahns2AAogOvLq1CscnATuoA
+  RC9jL2HBTPDAfAgARC9jL2HC3G/AfAihBcYNs2wvlrHJ9/6E3p2yrnfe/PqDeQYFB4OmAAcBAAAEg3kGBQeDpgAb
+  LkTN+gEbAOH1BUUvYy9hfoJEFC9yWCAw5DbLOCSRux8DkDJkH+qA1F4UJIX+MDH+B0Ld1959KlggMOQ2yzgkkbsf
+  A5AyZB/qgNReFCSF/jAx/gdC3dfefSqFxg2zbC+Wscn3/oTenbKud978+oN5BgUHg6YABwEAAASDeQYFB4OmABsu
+  RM36ARsA4fUFRC9jL2GCRBQvclggMOQ2yzgkkbsfA5AyZB/qgNReFCSF/jAx/gdC3dfefSpYIDDkNss4JJG7HwOQ
+  MmQf6oDUXhQkhf4wMf4HQt3X3n0q
+  """
+
+test "a question about a backup's name is saved just as it was under its earlier name" {
+  saved = codec.from_base64(ledger_with_backup.replace("\n", "")) else panic("base64")
+  ledger = decode(saved) else panic("it can't be read")
+  expect ledger.links["1"].status == :in_doubt(:named_as_backup, [file("/c/a~", 7, "vase")])
+  expect encode(ledger) == saved
+}
+
 test "a power cut doesn't bring back an earlier review's numbers" {
   store = Store.open("saved")
   for path in ["/c/a", "/c/b"] {

@@ -97,7 +97,7 @@ table basis_text(basis: Basis) -> Str {
 table doubt_text(doubt: Doubt) -> Str {
   :replaced         => "the file is gone, and a different one has its name"
   :name_reused      => "the file has moved, and another one has taken its name"
-  :set_aside        => "the file now has the name of a backup or a draft"
+  :named_as_backup  => "the file now has the name of a backup or a draft"
   :several_names    => "the file has moved, and has several names"
   :copies           => "the file is gone, and its contents are found elsewhere"
   :inode_alone      => "a different file has its inode number, which may have been reused"
