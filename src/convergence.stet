@@ -1,8 +1,26 @@
 // Notices when references that had different contents come to have the same, as they do if one's
 // file is edited and then copied over another's. There's no telling which was the mistake.
-import ./examiner { new_contents, stay_distinct }
 import ./ledger { Finding, Ledger }
 import ./sighting { Digest, Identity, Sighting }
+
+// Whether links that are followed to the same new contents had the same before, or had one inode.
+pub spec fn stay_distinct(findings: [Finding]) -> Bool {
+  every one in findings {
+    every other in findings {
+      (known, others) = (one.examined.file, other.examined.file)
+      if new_contents(one) is some(contents) and new_contents(other) == contents {
+        known.fingerprint.whole == others.fingerprint.whole
+          or known.stamp.identity == others.stamp.identity
+      }
+    }
+  }
+}
+
+spec fn new_contents(finding: Finding) -> Digest? {
+  :follow(file, _) = finding.verdict else return none
+  is_new = file.fingerprint.whole != finding.examined.file.fingerprint.whole
+  if is_new and file.stamp.size > 0 { file.fingerprint.whole } else { none }
+}
 
 // For each of the new contents, the record of the first reference that's seen to have them, and
 // how the others' records differ from it.

@@ -34,25 +34,6 @@ pub spec fn is_fair(finding: Finding, ledger: Ledger) -> Bool {
     }
 }
 
-// Whether links that are followed to the same new contents had the same before, or had one inode.
-pub spec fn stay_distinct(findings: [Finding]) -> Bool {
-  every one in findings {
-    every other in findings {
-      (known, others) = (one.examined.file, other.examined.file)
-      if new_contents(one) is some(contents) and new_contents(other) == contents {
-        known.fingerprint.whole == others.fingerprint.whole
-          or known.stamp.identity == others.stamp.identity
-      }
-    }
-  }
-}
-
-pub spec fn new_contents(finding: Finding) -> Digest? {
-  :follow(file, _) = finding.verdict else return none
-  is_new = file.fingerprint.whole != finding.examined.file.fingerprint.whole
-  if is_new and file.stamp.size > 0 { file.fingerprint.whole } else { none }
-}
-
 // Whether the link's file is just as it was recorded. This reads none of it.
 pub fn is_in_place(link: Link, collection: Collection) -> Bool {
   claim if succeeds and result {
@@ -114,44 +95,15 @@ pub fn Examiner.search(
 
   known = link.file
   var files = @in_place_of(known, survey)
-  for path in witness.last_seen_at() {
-    if @sight(path) is some(file) { files.push(file) }
-  }
-
+  files.append(@at_paths(witness.last_seen_at()))
   files.append(@with_inode_of(known, survey))
-
-  // An offer that can't be read stays on offer while its inode is at its path.
-  for offer in link.offers() {
-    files.append(@with_inode_of(offer, survey) catch e {
-      @pass_over(e)
-      if not survey.files_with_inode(offer.stamp.identity.inode).has(offer.path) { continue }
-      [offer]
-    })
-  }
-
-  // Whatever takes an offer's place is offered too, once it can be read.
-  for offer in link.offer_places() {
-    if files.any(file => file.folder == offer.folder and file.path == offer.path) { continue }
-    files.append(@in_place_of(offer, survey) catch e {
-      @pass_over(e)
-      continue
-    })
-  }
-
+  files.append(@offers_as_they_are(link, survey))
+  files.append(@in_places_of_offers(link, files, survey))
   originals = files.filter(file => file.is_same_file(known))
-  for original in originals {
-    document = names.document_of(original.path) else continue
-    if @sight(document) is some(file) { files.push(file) }
-  }
-
-  if originals.is_empty() { files.append(@copies_of(known, survey)) }
+  files.append(
+    if originals.is_empty() { @copies_of(known, survey) } else { @documents_of(originals) }
+  )
   @finding(reference, link, files, witness)
-}
-
-// A file that's only being written to is worth waiting for.
-fn Examiner.pass_over(edit self, failure: io.Error) {
-  if failure.reason is :changed | :busy { fail failure }
-  @failures.push(failure)
 }
 
 fn Examiner.finding(
@@ -210,6 +162,15 @@ fn Examiner.in_place_of(edit self, known: Sighting, survey: Survey) -> List<Sigh
   files
 }
 
+fn Examiner.at_paths(edit self, paths: [Text]) -> List<Sighting> {
+  var files = List<Sighting>()
+  for path in paths {
+    if @sight(path) is some(file) { files.push(file) }
+  }
+
+  files
+}
+
 // Leaves out the files whose birth time shows that they've only inherited the number.
 fn Examiner.with_inode_of(edit self, known: Sighting, survey: Survey) -> List<Sighting> {
   var files = List<Sighting>()
@@ -219,6 +180,55 @@ fn Examiner.with_inode_of(edit self, known: Sighting, survey: Survey) -> List<Si
   }
 
   files
+}
+
+// An offer that can't be read stays on offer while its inode is at its path.
+fn Examiner.offers_as_they_are(edit self, link: Link, survey: Survey) -> List<Sighting> {
+  var files = List<Sighting>()
+  for offer in link.offers() {
+    files.append(@with_inode_of(offer, survey) catch e {
+      @pass_over(e)
+      if not survey.files_with_inode(offer.stamp.identity.inode).has(offer.path) { continue }
+      [offer]
+    })
+  }
+
+  files
+}
+
+// Whatever takes an offer's place is offered too, once it can be read. A place isn't looked at
+// again if one of the `found` files has it.
+fn Examiner.in_places_of_offers(
+  edit self,
+  link: Link,
+  found: [Sighting],
+  survey: Survey,
+) -> List<Sighting> {
+  var files = List<Sighting>()
+  for offer in link.offer_places() {
+    if has_file_at(found, offer) or has_file_at(files, offer) { continue }
+    files.append(@in_place_of(offer, survey) catch e {
+      @pass_over(e)
+      continue
+    })
+  }
+
+  files
+}
+
+fn has_file_at(files: [Sighting], place: Sighting) -> Bool {
+  files.any(file => file.folder == place.folder and file.path == place.path)
+}
+
+// A file that's only being written to is worth waiting for.
+fn Examiner.pass_over(edit self, failure: io.Error) {
+  if failure.reason is :changed | :busy { fail failure }
+  @failures.push(failure)
+}
+
+// If an original is named like a backup, the document that it's named after may be its new version.
+fn Examiner.documents_of(edit self, originals: [Sighting]) -> List<Sighting> {
+  @at_paths(originals.filter_map(original => copy names.document_of(original.path)))
 }
 
 // Leaves out any file that can't be read.

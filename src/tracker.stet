@@ -5,8 +5,8 @@
 import io
 import ./activity { Activity }
 import ./collection { Collection }
-import ./convergence
-import ./examiner { Examiner, is_fair, stay_distinct }
+import ./convergence { stay_distinct }
+import ./examiner { Examiner, is_fair }
 import ./fresh_copies { FreshCopies }
 import ./ledger { Entry, Finding, Ledger, Link, bears_out, is_only }
 import ./names
