@@ -6,16 +6,20 @@ import ./watcher { Happening }
 // How sure it is that the file at the end of a trail is the document, from most sure to least.
 type Standing = untouched | followed | saved | swapped | imported | unknown | doubted
 
+// Where the trail ends: at a file, or at the path from which that was deleted or moved out of
+// sight.
+type Whereabouts = at(Text) | deleted(Text) | moved_out(Text)
+
+// Whether the document may live on somewhere else, whatever takes its name.
+type Elsewhere = no_sign | somewhere | last_seen_at(Text)
+
 type Trail {
-  at: Text?,                 // Where the document is, if it's still in sight.
-  gone_from: Text? = none,   // Where it last was, if it isn't.
-  is_deleted: Bool = false,  // It went from there by being deleted, and not by a rename.
+  whereabouts: Whereabouts,
+  standing: Standing = :untouched,
+  elsewhere: Elsewhere = :no_sign,
+  is_written: Bool = false,
   vacated: List<Text> = [],  // The names that it has left, where an editor may yet put a new one.
   vacated_in_turn: Int = 0,
-  standing: Standing = :untouched,
-  is_written: Bool = false,
-  is_displaced: Bool = false,      // It may live on elsewhere, whatever has taken its name.
-  left_behind: Text? = none,       // Where it was when the trail was drawn to a doubtful file.
   deletions: List<Deletion> = [],  // Those that have yet to be told from a move to another disk.
 }
 
@@ -63,12 +67,16 @@ spec fn is_filed(index: Map<Text, Set<Text>>, name: Str, reference: Str) -> Bool
   index.get(name) is some(named) and named.has(reference)
 }
 
-spec fn has_name(trail: Trail, name: Str) -> Bool { trail.at == name or trail.vacated.has(name) }
+spec fn has_name(trail: Trail, name: Str) -> Bool {
+  trail.whereabouts == :at(name) or trail.vacated.has(name)
+}
 
 pub fn Trails.new() -> Trails { Trails {} }
 
 // Starts a trail. The reference's file has to be at `path`, with nothing about it left to report.
-pub fn Trails.begin(edit self, reference: Str, path: Str) { @put(reference, Trail { at: path }) }
+pub fn Trails.begin(edit self, reference: Str, path: Str) {
+  @put(reference, Trail { whereabouts: :at(path) })
+}
 
 pub fn Trails.end(edit self, reference: Str) { _ = @take_out(reference) }
 
@@ -87,33 +95,23 @@ pub fn Trails.witness(self, reference: Str) -> Witness {
       and (trail.standing is :followed or trail.deletions.is_empty()))
   claim if @by_reference.get(reference) is some(trail) {
     match result {
-      :followed(path) => trail.at == path and trail.standing is :followed
-      :saved(path) => trail.at == path and trail.standing is :saved
-      :swapped(path) => trail.at == path and trail.standing is :swapped | :imported
+      :followed(path) => trail.whereabouts == :at(path) and trail.standing is :followed
+      :saved(path) => trail.whereabouts == :at(path) and trail.standing is :saved
+      :swapped(path) => trail.whereabouts == :at(path) and trail.standing is :swapped | :imported
       :nothing => trail.standing is :untouched | :followed | :unknown
-      :name_taken => trail.standing is not :untouched | :followed and not trail.is_displaced
-      :displaced(_) => trail.standing is not :untouched | :followed and trail.is_displaced
+      :name_taken => trail.standing is not :untouched | :followed and trail.elsewhere is :no_sign
+      :displaced(_) =>
+        trail.standing is not :untouched | :followed and trail.elsewhere is not :no_sign
     }
   }
 
-  trail = @by_reference.get(reference) else return :nothing
-  match (trail.standing, trail.at) {
-    (:untouched | :unknown, _) | (:followed, none) => :nothing
-    (:followed, some(path)) => :followed(path)
-    (:saved, some(path)) if trail.deletions.is_empty() => :saved(path)
-    (:swapped | :imported, some(path)) if trail.deletions.is_empty() => :swapped(path)
-    else => if trail.is_displaced {
-      :displaced([trail.left_behind, trail.at].filter_map(path => path))
-    } else {
-      :name_taken
-    }
-  }
+  @by_reference.get(reference)?.witness() else :nothing
 }
 
 // Whether the document was deleted under its own name, and nothing has taken that since.
 pub fn Trails.is_deleted(self, reference: Str) -> Bool {
   trail = @by_reference.get(reference) else return false
-  trail.at is none and trail.is_deleted and trail.gone_from == trail.vacated.last()
+  trail.whereabouts is :deleted(path) and trail.vacated.last() == path
 }
 
 pub fn Trails.is_doubted(self, reference: Str) -> Bool {
@@ -128,7 +126,7 @@ pub fn Trails.first_deletion(self, reference: Str) -> Deletion? {
 pub fn Trails.unchecked_save(self, reference: Str) -> UncheckedSave? {
   trail = try @by_reference.get(reference)
   if trail.deletions.is_empty() or trail.standing is :unknown | :doubted { return none }
-  UncheckedSave { path: try trail.at, deletions: trail.deletions }
+  UncheckedSave { path: try trail.path(), deletions: trail.deletions }
 }
 
 pub fn Trails.confirm_save(edit self, reference: Str) {
@@ -139,8 +137,7 @@ pub fn Trails.confirm_save(edit self, reference: Str) {
 pub fn Trails.doubt_save(edit self, reference: Str, destination: Text?) {
   _ = @change([reference], (edit trail) => {
     trail.lower(:doubted)
-    trail.is_displaced = true
-    trail.left_behind = destination
+    trail.suspect(if destination is some(path) { :last_seen_at(path) } else { :somewhere })
   })
 }
 
@@ -153,7 +150,7 @@ pub fn Trails.names_of(self, reference: Str) -> List<Text> {
 pub fn Trails.may_be_saving(self, reference: Str) -> Bool {
   trail = @by_reference.get(reference) else return false
   has_waiting_draft = @first_fresh_draft is some(turn) and turn < trail.vacated_in_turn
-  trail.may_be_backup() or (trail.at is none and trail.is_deleted and has_waiting_draft)
+  trail.may_be_backup() or (trail.whereabouts is :deleted(_) and has_waiting_draft)
 }
 
 // Forgets the drafts that have been abandoned, and notes which are still fresh.
@@ -182,10 +179,13 @@ pub fn Trails.note(
 
   // A trail keeps to its file through a rename or a folder's move.
   claim every reference, trail in old @by_reference {
-    if vouches(trail) and trail.at is some(path) and @by_reference.get(reference) is some(later) {
+    if vouches(trail)
+        and trail.whereabouts is :at(path)
+        and @by_reference.get(reference) is some(later) {
       match happening {
-        :moved(from, to) if from == path => vouches(later) and later.at == to
-        :folder_moved(from, to) => vouches(later) and later.at == names.rebase(path, from, to)
+        :moved(from, to) if from == path => vouches(later) and later.whereabouts == :at(to)
+        :folder_moved(from, to) =>
+          vouches(later) and later.whereabouts == :at(names.rebase(path, from, to))
         else => true
       }
     }
@@ -197,10 +197,11 @@ pub fn Trails.note(
         and @by_reference.get(reference) is some(later) {
       match happening {
         :moved(_, path)
-          if trail.at == path and is_save(happening, path, trail, old self, now, lag) =>
-            later.standing is :saved and later.at == path
+          if trail.whereabouts == :at(path)
+            and is_save(happening, path, trail, old self, now, lag) =>
+              later.standing is :saved and later.whereabouts == :at(path)
         :created(path) if is_save(happening, path, trail, old self, now, lag) =>
-          later.standing is :saved and later.at == path
+          later.standing is :saved and later.whereabouts == :at(path)
         else => true
       }
     }
@@ -211,21 +212,27 @@ pub fn Trails.note(
     if trail.standing is not :imported | :unknown | :doubted
         and happening is :moved(from, to)
         and is_its_draft(old self, trail, from, to, now, lag) {
-      @by_reference.get(reference) is some(later) and vouches(later) and later.at == to
+      @by_reference.get(reference) is some(later)
+        and vouches(later)
+        and later.whereabouts == :at(to)
     }
   }
 
   // A document counts as deleted just when it's seen to be.
   claim every reference, trail in old @by_reference {
-    if @by_reference.get(reference) is some(later) and later.at is none {
-      later.is_deleted
-        == if trail.at is some(path) { happening == :removed(path) } else { trail.is_deleted }
+    if @by_reference.get(reference) is some(later) and later.whereabouts is not :at(_) {
+      (later.whereabouts is :deleted(_))
+        == if trail.whereabouts is :at(path) {
+          happening == :removed(path)
+        } else {
+          trail.whereabouts is :deleted(_)
+        }
     }
   }
 
   // Every deletion is left to be checked, from as early as it may have been.
   claim every reference, trail in old @by_reference {
-    if happening is :removed(path) and trail.at == path {
+    if happening is :removed(path) and trail.whereabouts == :at(path) {
       @by_reference.get(reference)?.deletions.last()?.earliest == now - lag
     }
   }
@@ -235,11 +242,11 @@ pub fn Trails.note(
     if trail.standing is :untouched | :followed | :saved | :swapped
         and @by_reference.get(reference) is some(later)
         and later.standing is :doubted {
-      match (happening, trail.at) {
-        (:created(name) | :arrived(name), some(path)) if name != path =>
-          later.at == path or later.is_displaced
-        (:moved(from, to), some(path)) if from != path and to != path =>
-          later.at == path or later.is_displaced
+      match (happening, trail.whereabouts) {
+        (:created(name) | :arrived(name), :at(path)) if name != path =>
+          later.whereabouts == :at(path) or later.elsewhere is not :no_sign
+        (:moved(from, to), :at(path)) if from != path and to != path =>
+          later.whereabouts == :at(path) or later.elsewhere is not :no_sign
         else => true
       }
     }
@@ -247,14 +254,14 @@ pub fn Trails.note(
 
   // So is a document's leaving sight, since it lives on whatever takes its name.
   claim every reference, trail in old @by_reference {
-    if happening is :left(path) and trail.at == path {
-      @by_reference.get(reference) is some(later) and later.is_displaced
+    if happening is :left(path) and trail.whereabouts == :at(path) {
+      @by_reference.get(reference) is some(later) and later.elsewhere is not :no_sign
     }
   }
 
   // A write is never forgotten, since the file's times may not show it.
   claim every reference, trail in old @by_reference {
-    if trail.is_written or (happening is :written(path) and trail.at == path) {
+    if trail.is_written or (happening is :written(path) and trail.whereabouts == :at(path)) {
       @is_written(reference)
     }
   }
@@ -275,24 +282,18 @@ pub fn Trails.note(
     }
     :written(path) => {
       if edit @new_files.get(path) is some(file) { file = NewFile { ..file, written: now, lag } }
-      @change_named(path, (edit trail) => if trail.at == path {
-        trail.rewrite(:followed)
-        trail.is_written = true
-      })
+      @change_named(path, (edit trail) => if trail.is_at(path) { trail.note_write() })
     }
     :touched(path) => @change_named(path, (edit trail) => trail.lower(:followed))
-    :removed(path) | :left(path) => {
+    :removed(path) => {
       _ = @new_files.swap_remove(path)
-      @change_named(path, (edit trail) => if trail.at == path {
-        trail.leave_for(none, turn)
-        trail.is_deleted = happening is :removed(_)
-        if trail.is_deleted {
-          folder = names.folder_of(trail.vacated.last() else path)
-          trail.deletions.push(Deletion { folder, earliest: now - lag, latest: now })
-        } else {
-          trail.is_displaced = true
-        }
+      @change_named(path, (edit trail) => if trail.is_at(path) {
+        trail.note_deletion(path, turn, now, lag)
       })
+    }
+    :left(path) => {
+      _ = @new_files.swap_remove(path)
+      @change_named(path, (edit trail) => if trail.is_at(path) { trail.note_move_out(path, turn) })
     }
     :arrived(path) => {
       _ = @new_files.swap_remove(path)
@@ -320,7 +321,7 @@ spec fn are_kept(before: Trails, after: Trails, reported: [Text]) -> Bool {
     after.by_reference.get(reference) is some(later)
       and (later == trail or reported.has(reference))
       and Int(later.standing) >= Int(trail.standing)
-      and (later.is_displaced or not trail.is_displaced)
+      and (later.elsewhere is not :no_sign or trail.elsewhere is :no_sign)
       and (later.is_written or not trail.is_written)
       and later.deletions.size >= trail.deletions.size
   }
@@ -328,8 +329,8 @@ spec fn are_kept(before: Trails, after: Trails, reported: [Text]) -> Bool {
 
 spec fn none_leave_sight(before: Trails, after: Trails) -> Bool {
   every reference, trail in before.by_reference {
-    if after.by_reference.get(reference) is some(later) and later.at is none {
-      trail.at is none and later.is_deleted == trail.is_deleted
+    if after.by_reference.get(reference) is some(later) and later.whereabouts is not :at(_) {
+      trail.whereabouts is not :at(_) and later.whereabouts == trail.whereabouts
     }
   }
 }
@@ -346,8 +347,8 @@ spec fn is_justified(
   every reference, trail in before.by_reference {
     if after.by_reference.get(reference) is some(later)
         and vouches(later)
-        and later.at is some(path) {
-      (trail.at is some(earlier)
+        and later.whereabouts is :at(path) {
+      (trail.whereabouts is :at(earlier)
           and carries(happening, earlier, path)
           and (later.standing == trail.standing or later.standing is :followed))
         or (later.standing is :saved | :swapped | :imported
@@ -359,7 +360,7 @@ spec fn is_justified(
 
 // Whether the watcher would say that the file at the trail's end is the document, or may be.
 spec fn vouches(trail: Trail) -> Bool {
-  trail.at is not none and trail.standing is not :unknown | :doubted
+  trail.whereabouts is :at(_) and trail.standing is not :unknown | :doubted
 }
 
 // Whether the happening leaves at `later` the very file that was at `path`.
@@ -385,7 +386,7 @@ spec fn carries(happening: Happening, path: Str, later: Str) -> Bool {
 spec fn is_draft(trails: Trails, from: Str, to: Str) -> Bool {
   trails.new_files.has(from)
     and (names.is_scratch(from) or names.adds_suffix_to(from, to))
-    and every _, trail in trails.by_reference { trail.at != from }
+    and every _, trail in trails.by_reference { trail.whereabouts != :at(from) }
 }
 
 // Whether the happening is the last step of a save of the trail's document, which leaves it at
@@ -411,7 +412,7 @@ spec fn is_save(
 // Whether the document has left `path` for a name that its own backup would have.
 spec fn is_backed_up(trail: Trail, path: Str) -> Bool {
   trail.vacated.last() == path
-    and trail.at is some(backup)
+    and trail.whereabouts is :at(backup)
     and backup != path
     and names.is_backup_in_any_folder(backup, path)
 }
@@ -426,7 +427,7 @@ spec fn is_its_draft(
   lag: Duration,
 ) -> Bool {
   is_draft(trails, from, to)
-    and (trail.at == to
+    and (trail.whereabouts == :at(to)
       or is_backed_up(trail, to)
       or (trail.vacated.last() == to
         and trails.new_files.get(from) is some(draft)
@@ -439,10 +440,20 @@ spec fn is_its_draft(
 // is fresh. After a deletion, it's enough that it may have been `lag` ago.
 spec fn may_have_been_saved(trail: Trail, path: Str, age: Duration, lag: Duration) -> Bool {
   opaque
-  (trail.at else trail.gone_from) is some(last)
-    and ((names.is_scratch(last) and names.name_of(last) != names.name_of(path))
-      or (names.folder_of(last) == names.folder_of(path)
-        and if trail.at is none { trail.is_deleted and age - lag <= 2s } else { age <= 2s }))
+  match trail.whereabouts {
+    :at(last) => is_renamed_as_scratch(last, path) or (shares_folder(last, path) and age <= 2s)
+    :deleted(last) =>
+      is_renamed_as_scratch(last, path) or (shares_folder(last, path) and age - lag <= 2s)
+    :moved_out(last) => is_renamed_as_scratch(last, path)
+  }
+}
+
+spec fn is_renamed_as_scratch(last: Str, path: Str) -> Bool {
+  names.is_scratch(last) and names.name_of(last) != names.name_of(path)
+}
+
+spec fn shares_folder(path: Str, other: Str) -> Bool {
+  names.folder_of(path) == names.folder_of(other)
 }
 
 // Whether it gives the document's name to a file from outside, or to one that has just been
@@ -454,7 +465,7 @@ spec fn is_swap(
   trails: Trails,
   now: MonotonicTime,
 ) -> Bool {
-  (trail.at == path or is_backed_up(trail, path)) and match happening {
+  (trail.whereabouts == :at(path) or is_backed_up(trail, path)) and match happening {
     :arrived(name) => name == path
     :moved(from, to) =>
       to == path and trails.new_files.get(from) is some(file) and now - file.written <= 2s
@@ -468,10 +479,12 @@ fn Trails.move(edit self, from: Str, to: Str, now: MonotonicTime, lag: Duration)
     // These steps take the trails that stay with their files, and then those that don't.
     prove every reference, trail in old @by_reference {
       if @by_reference.get(reference) is some(later) and vouches(later) {
-        if trail.at == from {
-          later.at == to and (later.standing == trail.standing or later.standing is :followed)
+        if trail.whereabouts == :at(from) {
+          later.whereabouts == :at(to)
+            and (later.standing == trail.standing or later.standing is :followed)
         } else {
-          later.at == to or (later.at == trail.at and later.standing == trail.standing)
+          later.whereabouts == :at(to)
+            or (later.whereabouts == trail.whereabouts and later.standing == trail.standing)
         }
       }
     }
@@ -479,8 +492,8 @@ fn Trails.move(edit self, from: Str, to: Str, now: MonotonicTime, lag: Duration)
     prove every reference, trail in old @by_reference {
       if @by_reference.get(reference) is some(later)
           and vouches(later)
-          and later.at == to
-          and trail.at != from {
+          and later.whereabouts == :at(to)
+          and trail.whereabouts != :at(from) {
         if is_draft(old self, from, to) {
           later.standing is :saved | :swapped | :imported
             and is_its_draft(old self, trail, from, to, now, lag)
@@ -511,7 +524,7 @@ fn Trails.move(edit self, from: Str, to: Str, now: MonotonicTime, lag: Duration)
   if source is :existing | :recent and names.is_scratch(to) { @parked = to }
 
   @change(@named(from) + @named(to), (edit trail) => {
-    if trail.at == from { return trail.leave_for(to, turn) }
+    if trail.is_at(from) { return trail.note_rename(to, turn) }
     if trail.standing is :unknown { trail.lower(:doubted) }
     trail.meet(to, source)
   })
@@ -531,7 +544,7 @@ fn Trails.exchange(
     prove if not is_draft(old self, first, second) and not is_draft(old self, second, first) {
       every reference, trail in old @by_reference {
         if @by_reference.get(reference) is some(later) and vouches(later) {
-          later == trail and trail.at != first and trail.at != second
+          later == trail and trail.whereabouts != :at(first) and trail.whereabouts != :at(second)
         }
       }
     }
@@ -549,13 +562,13 @@ fn Trails.exchange(
   _ = @new_files.swap_remove(first)
   _ = @new_files.swap_remove(second)
   @change(@named(first) + @named(second), (edit trail) => {
-    if trail.at == first {
-      trail.leave_for(second, turn)
-    } else if trail.at == second {
-      trail.leave_for(first, turn)
+    if trail.is_at(first) {
+      trail.note_rename(second, turn)
+    } else if trail.is_at(second) {
+      trail.note_rename(first, turn)
     }
 
-    trail.is_displaced = true
+    trail.suspect(:somewhere)
     if forward is :recent or back is :recent { trail.lower(:doubted) } else { trail.lose_sight() }
   })
 }
@@ -569,7 +582,7 @@ fn Trails.source_of(self, from: Str, to: Str, now: MonotonicTime, lag: Duration)
       and draft.rename_lag == lag
   }
 
-  if @named(from).any(reference => @by_reference[reference].at == from) { return :existing }
+  if @named(from).any(reference => @by_reference[reference].is_at(from)) { return :existing }
   if @new_files.get(from) is some(file) {
     age = now - file.written
     if names.is_scratch(from) or names.adds_suffix_to(from, to) {
@@ -603,7 +616,9 @@ fn Trails.change_within(edit self, folder: Str, change: fn(edit Trail)) -> List<
       } else {
         later == trail
       })
-      and if trail.at is some(path) and names.is_within(path, folder) { result.has(reference) }
+      and if trail.whereabouts is :at(path) and names.is_within(path, folder) {
+        result.has(reference)
+      }
   }
 
   var references = List<Text>()
@@ -618,7 +633,7 @@ fn Trails.change_within(edit self, folder: Str, change: fn(edit Trail)) -> List<
   }
 
   prove every reference, trail in @by_reference {
-    if trail.at is some(path) and names.is_within(path, folder) {
+    if trail.whereabouts is :at(path) and names.is_within(path, folder) {
       has_name(trail, path)
         and is_filed(@references_by_name, path, reference)
         and references.has(reference)
@@ -706,18 +721,51 @@ fn Trails.take_out(edit self, reference: Str) -> Trail? {
   trail
 }
 
+fn Whereabouts.last_path(self) -> Str {
+  match self {
+    :at(path) | :deleted(path) | :moved_out(path) => path
+  }
+}
+
+fn Trail.path(self) -> Str? {
+  if @whereabouts is :at(path) { path } else { none }
+}
+
+fn Trail.is_at(self, path: Str) -> Bool { @whereabouts is :at(now) and now == path }
+
+fn Trail.witness(self) -> Witness {
+  match (@standing, @path()) {
+    (:untouched | :unknown, _) | (:followed, none) => :nothing
+    (:followed, some(path)) => :followed(path)
+    (:saved, some(path)) if @deletions.is_empty() => :saved(path)
+    (:swapped | :imported, some(path)) if @deletions.is_empty() => :swapped(path)
+    else => @witness_of_doubt()
+  }
+}
+
+fn Trail.witness_of_doubt(self) -> Witness {
+  ends: List<Text> = if @whereabouts is :at(path) { [path] } else { [] }
+  match @elsewhere {
+    :no_sign => :name_taken
+    :somewhere => :displaced(ends)
+    :last_seen_at(path) => :displaced([path] + ends)
+  }
+}
+
 fn Trail.names(self) -> List<Text> {
-  if @at is some(path) { @vacated + [path] } else { @vacated }
+  if @whereabouts is :at(path) { @vacated + [path] } else { @vacated }
 }
 
 fn Trail.has_taken_scratch_name(self) -> Bool {
-  @at is some(path) and names.is_scratch(path) and not @vacated.is_empty()
+  @whereabouts is :at(path) and names.is_scratch(path) and not @vacated.is_empty()
 }
 
 // A name such as a.txt.1 is followed in the end, but only if nothing takes the old one first.
 fn Trail.may_be_backup(self) -> Bool {
   @has_taken_scratch_name()
-    or (@at is some(path) and @vacated.last() is some(earlier) and path.starts_with(earlier))
+    or (@whereabouts is :at(path)
+      and @vacated.last() is some(earlier)
+      and path.starts_with(earlier))
 }
 
 fn Trail.lower(edit self, standing: Standing) {
@@ -729,22 +777,47 @@ fn Trail.rewrite(edit self, standing: Standing) {
   @lower(if @standing is :imported { :doubted } else { standing })
 }
 
-fn Trail.leave_for(edit self, destination: Str?, turn: Int) {
+// Takes note of a sign that the document is elsewhere. The first place that's known is kept.
+fn Trail.suspect(edit self, take sign: Elsewhere) {
+  if @elsewhere is not :last_seen_at(_) and sign is not :no_sign { @elsewhere = sign }
+}
+
+fn Trail.note_write(edit self) {
+  @rewrite(:followed)
+  @is_written = true
+}
+
+fn Trail.note_rename(edit self, to: Str, turn: Int) {
+  @leave_for(:at(to), turn)
+  @vacated.retain(name => name != to)
+}
+
+fn Trail.note_deletion(edit self, path: Str, turn: Int, now: MonotonicTime, lag: Duration) {
+  @leave_for(:deleted(path), turn)
+  folder = names.folder_of(@vacated.last() else path)
+  @deletions.push(Deletion { folder, earliest: now - lag, latest: now })
+}
+
+fn Trail.note_move_out(edit self, path: Str, turn: Int) {
+  @leave_for(:moved_out(path), turn)
+  @suspect(:somewhere)
+}
+
+// An editor won't put the new document under the name of a backup, so that one isn't remembered.
+fn Trail.leave_for(edit self, take next: Whereabouts, turn: Int) {
   if not @has_taken_scratch_name() {
-    @vacated.push(@at else panic("it was just seen to leave"))
+    @vacated.push(@path() else panic("it was just seen to leave"))
     @vacated_in_turn = turn
   }
 
-  @vacated.retain(name => name != destination)
-  if destination is none { @gone_from = @at }
-  @at = destination
+  @whereabouts = next
   @lower(:followed)
 }
 
 // Another file has taken the name `path`.
 fn Trail.meet(edit self, path: Str, source: Source) {
-  if @at != path and not @vacated.has(path) { return }
-  if source is :existing and @at is some(now) and now != path and not @may_be_backup() {
+  if not @is_at(path) and not @vacated.has(path) { return }
+  if source is :existing and @whereabouts is :at(now) and now != path and not @may_be_backup() {
     // The document was renamed, and then another was given its name.
     @vacated.retain(name => name != path)
     return
@@ -757,25 +830,24 @@ fn Trail.meet(edit self, path: Str, source: Source) {
   }
 
   @rewrite(standing)
-  if standing is :doubted and @at is some(now) and now != path {
-    @is_displaced = true
-    if @left_behind is none { @left_behind = now }
+  if standing is :doubted and @whereabouts is :at(now) and now != path {
+    @suspect(:last_seen_at(now))
   }
 
   // A move to another disk looks like a deletion.
   if standing is :doubted and source is :draft(draft) and @was_awaited_by(draft, path) {
-    @is_displaced = true
+    @suspect(:somewhere)
   }
 
-  @at = path
+  @whereabouts = :at(path)
   @vacated = []
 }
 
 fn Trail.standing_of_newcomer(self, path: Str, source: Source) -> Standing {
-  has_backup = @at is some(backup) and names.is_backup_in_any_folder(backup, path)
-  is_expected = @at == path or (@vacated.last() == path and has_backup)
+  has_backup = @whereabouts is :at(backup) and names.is_backup_in_any_folder(backup, path)
+  is_expected = @is_at(path) or (@vacated.last() == path and has_backup)
   match source {
-    :created if is_expected and @at != path => :saved
+    :created if is_expected and not @is_at(path) => :saved
     :draft(_) if is_expected => :saved
     :draft(draft) if @was_awaited_by(draft, path) => @standing_of_waiting(draft, path)
     :recent if is_expected => :swapped
@@ -799,10 +871,10 @@ fn Trail.standing_of_waiting(self, draft: Draft, path: Str) -> Standing {
 
   claim (result is not :doubted) == may_have_been_saved(self, path, draft.age, draft.rename_lag)
 
-  last = (@at else @gone_from) else return :doubted
+  last = @whereabouts.last_path()
   if names.is_scratch(last) and names.name_of(last) != names.name_of(path) { return :saved }
-  has_stayed = (@at is not none or @is_deleted) and names.folder_of(last) == names.folder_of(path)
-  least_age = if @at is none { draft.age - draft.rename_lag } else { draft.age }
+  has_stayed = @whereabouts is not :moved_out(_) and names.folder_of(last) == names.folder_of(path)
+  least_age = if @whereabouts is :deleted(_) { draft.age - draft.rename_lag } else { draft.age }
   if not has_stayed or least_age > longest_swap { return :doubted }
 
   // If the watcher was behind, only the file's own times can say how long it waited.
@@ -810,10 +882,14 @@ fn Trail.standing_of_waiting(self, draft: Draft, path: Str) -> Standing {
 }
 
 fn Trail.rebase(edit self, from: Str, to: Str) {
-  @at = @at.map(path => names.rebase(path, from, to))
-  @gone_from = @gone_from.map(path => names.rebase(path, from, to))
+  @whereabouts = match @whereabouts {
+    :at(path) => :at(names.rebase(path, from, to))
+    :deleted(path) => :deleted(names.rebase(path, from, to))
+    :moved_out(path) => :moved_out(names.rebase(path, from, to))
+  }
+
+  if @elsewhere is :last_seen_at(path) { @elsewhere = :last_seen_at(names.rebase(path, from, to)) }
   @deletions = @deletions.map(one => Deletion { ..one, folder: names.rebase(one.folder, from, to) })
-  @left_behind = @left_behind.map(path => names.rebase(path, from, to))
   @vacated = @vacated.map(path => names.rebase(path, from, to))
   @lower(:followed)
 }
