@@ -14,7 +14,7 @@ import ./sighting { Digest }
 import ./store { Store }
 import ./survey { Survey }
 import ./trails { Trails, UncheckedSave }
-import ./watcher { Watcher }
+import ./watcher { Heard, Watcher }
 
 // How long a file has to be left alone before anything is decided about it.
 const settle_time = 1s
@@ -210,7 +210,7 @@ pub fn Tracker.listen(edit self, wait: Duration = 0s) {
     if happening is :lost { return @restart() }
     @is_search_stale = true
     @activity.note(happening, now)
-    @pending.extend(@trails.note(happening, now, lag: now - earliest))
+    @pending.extend(@trails.note(happening, Heard { at: now, lag: now - earliest }))
   }
 }
 

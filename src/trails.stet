@@ -1,10 +1,18 @@
 // Follows documents through what the watcher reports, and tells a save from a rename.
 import ./matching { Witness, longest_save, longest_swap }
 import ./names
-import ./watcher { Happening }
+import ./watcher { Happening, Heard }
 
 // How sure it is that the file at the end of a trail is the document, from most sure to least.
-type Standing = untouched | followed | saved | swapped | imported | unknown | doubted
+type Standing =
+  | untouched
+  | followed    // It's the same file, which has been moved or written to.
+  | saved       // An editor put it there.
+  | heard_late  // The same if the draft was fresh, but the watcher was too far behind to tell.
+  | swapped     // It was just made under an ordinary name, and then took the document's.
+  | imported    // It took the document's name from outside the collection.
+  | unknown     // The watcher has lost track, and a search has to find the document.
+  | doubted     // Another file has had the document's name, and not in the way that a save does.
 
 // Where the trail ends: at a file, or at the path from which that was deleted or moved out of
 // sight.
@@ -34,18 +42,17 @@ pub data UncheckedSave { path: Text, deletions: List<Deletion> }
 
 // Where a file came from when it took a name.
 type Source =
-  | created       // It was made under that name.
-  | draft(Draft)  // It was just made, under a name such as editors use.
-  | recent        // It was just made, under some other name.
-  | suspect       // It's named like a draft, but wasn't seen to be made just now.
+  | created         // It was made under that name.
+  | draft(NewFile)  // It was just made, under a name such as editors use.
+  | recent          // It was just made, under some other name.
+  | suspect         // It's named like a draft, but wasn't seen to be made just now.
   | outside
   | existing
 
-// `written` is when its last write was heard of, which may have been up to `lag` late.
-type NewFile { turn: Int, written: MonotonicTime, lag: Duration }
+// A file that was seen to be made. It's a draft if it has a draft's name.
+type NewFile { made_in_turn: Int, last_write: Heard }
 
-// `age` goes by when its last write and its rename were heard of, and each may have been late.
-type Draft { turn: Int, age: Duration, write_lag: Duration, rename_lag: Duration }
+fn NewFile.age_at(self, now: MonotonicTime) -> Duration { now - @last_write.at }
 
 pub type Trails {
   by_reference: Map<Text, Trail> = Map(),
@@ -97,7 +104,8 @@ pub fn Trails.witness(self, reference: Str) -> Witness {
     match result {
       :followed(path) => trail.whereabouts == :at(path) and trail.standing is :followed
       :saved(path) => trail.whereabouts == :at(path) and trail.standing is :saved
-      :swapped(path) => trail.whereabouts == :at(path) and trail.standing is :swapped | :imported
+      :swapped(path) =>
+        trail.whereabouts == :at(path) and trail.standing is :heard_late | :swapped | :imported
       :nothing => trail.standing is :untouched | :followed | :unknown
       :name_taken => trail.standing is not :untouched | :followed and trail.elsewhere is :no_sign
       :displaced(_) =>
@@ -155,10 +163,14 @@ pub fn Trails.may_be_saving(self, reference: Str) -> Bool {
 
 // Forgets the drafts that have been abandoned, and notes which are still fresh.
 pub fn Trails.age_drafts(edit self, now: MonotonicTime) {
-  @new_files.retain((_, file) => now - file.written <= longest_save)
+  @new_files.retain((_, file) => file.age_at(now) <= longest_save)
   @first_fresh_draft = @new_files
     .filter_map((path, file) => {
-      if now - file.written <= longest_swap and @has_drafts_name(path) { file.turn } else { none }
+      if file.age_at(now) <= longest_swap and @has_drafts_name(path) {
+        file.made_in_turn
+      } else {
+        none
+      }
     })
     .min()
 }
@@ -167,15 +179,10 @@ fn Trails.has_drafts_name(self, path: Str) -> Bool {
   names.is_scratch(path) or names.stems_of(path).any(stem => @references_by_name.has(stem))
 }
 
-// Returns the references that the happening concerns. It may have been queued for as long as `lag`.
-pub fn Trails.note(
-  edit self,
-  happening: Happening,
-  now: MonotonicTime,
-  lag: Duration = 0s,
-) -> List<Text> {
+// Returns the references that the happening concerns.
+pub fn Trails.note(edit self, happening: Happening, heard: Heard) -> List<Text> {
   claim are_kept(old self, self, result)
-  claim is_justified(happening, old self, self, now, lag)
+  claim is_justified(happening, old self, self, heard)
 
   // A trail keeps to its file through a rename or a folder's move.
   claim every reference, trail in old @by_reference {
@@ -197,10 +204,9 @@ pub fn Trails.note(
         and @by_reference.get(reference) is some(later) {
       match happening {
         :moved(_, path)
-          if trail.whereabouts == :at(path)
-            and is_save(happening, path, trail, old self, now, lag) =>
-              later.standing is :saved and later.whereabouts == :at(path)
-        :created(path) if is_save(happening, path, trail, old self, now, lag) =>
+          if trail.whereabouts == :at(path) and is_save(happening, path, trail, old self, heard) =>
+            later.standing is :saved and later.whereabouts == :at(path)
+        :created(path) if is_save(happening, path, trail, old self, heard) =>
           later.standing is :saved and later.whereabouts == :at(path)
         else => true
       }
@@ -211,7 +217,7 @@ pub fn Trails.note(
   claim every reference, trail in old @by_reference {
     if trail.standing is not :imported | :unknown | :doubted
         and happening is :moved(from, to)
-        and is_its_draft(old self, trail, from, to, now, lag) {
+        and is_its_draft(old self, trail, from, to, heard) {
       @by_reference.get(reference) is some(later)
         and vouches(later)
         and later.whereabouts == :at(to)
@@ -233,13 +239,13 @@ pub fn Trails.note(
   // Every deletion is left to be checked, from as early as it may have been.
   claim every reference, trail in old @by_reference {
     if happening is :removed(path) and trail.whereabouts == :at(path) {
-      @by_reference.get(reference)?.deletions.last()?.earliest == now - lag
+      @by_reference.get(reference)?.deletions.last()?.earliest == heard.at - heard.lag
     }
   }
 
   // If it's drawn to a doubtful file while the document is elsewhere, that's remembered.
   claim every reference, trail in old @by_reference {
-    if trail.standing is :untouched | :followed | :saved | :swapped
+    if trail.standing is :untouched | :followed | :saved | :heard_late | :swapped
         and @by_reference.get(reference) is some(later)
         and later.standing is :doubted {
       match (happening, trail.whereabouts) {
@@ -277,18 +283,18 @@ pub fn Trails.note(
   turn = @turn
   match happening {
     :created(path) => {
-      @new_files[path] = NewFile { turn, written: now, lag }
-      @change_named(path, (edit trail) => trail.meet(path, :created))
+      @new_files[path] = NewFile { made_in_turn: turn, last_write: heard }
+      @change_named(path, (edit trail) => trail.meet(path, :created, heard))
     }
     :written(path) => {
-      if edit @new_files.get(path) is some(file) { file = NewFile { ..file, written: now, lag } }
+      if edit @new_files.get(path) is some(file) { file.last_write = heard }
       @change_named(path, (edit trail) => if trail.is_at(path) { trail.note_write() })
     }
     :touched(path) => @change_named(path, (edit trail) => trail.lower(:followed))
     :removed(path) => {
       _ = @new_files.swap_remove(path)
       @change_named(path, (edit trail) => if trail.is_at(path) {
-        trail.note_deletion(path, turn, now, lag)
+        trail.note_deletion(path, turn, heard)
       })
     }
     :left(path) => {
@@ -297,10 +303,10 @@ pub fn Trails.note(
     }
     :arrived(path) => {
       _ = @new_files.swap_remove(path)
-      @change_named(path, (edit trail) => trail.meet(path, :outside))
+      @change_named(path, (edit trail) => trail.meet(path, :outside, heard))
     }
-    :moved(from, to) => @move(from, to, now, lag)
-    :exchanged(first, second) => @exchange(first, second, now, lag)
+    :moved(from, to) => @move(from, to, heard)
+    :exchanged(first, second) => @exchange(first, second, heard)
     :folder_moved(from, to) => {
       @rebase_new_files(from, to)
       @change_within(from, (edit trail) => trail.rebase(from, to))
@@ -337,13 +343,7 @@ spec fn none_leave_sight(before: Trails, after: Trails) -> Bool {
 
 // Each trail that's vouched for has kept to the same file, or gone to a new one by a save or a
 // swap.
-spec fn is_justified(
-  happening: Happening,
-  before: Trails,
-  after: Trails,
-  now: MonotonicTime,
-  lag: Duration,
-) -> Bool {
+spec fn is_justified(happening: Happening, before: Trails, after: Trails, heard: Heard) -> Bool {
   every reference, trail in before.by_reference {
     if after.by_reference.get(reference) is some(later)
         and vouches(later)
@@ -351,9 +351,10 @@ spec fn is_justified(
       (trail.whereabouts is :at(earlier)
           and carries(happening, earlier, path)
           and (later.standing == trail.standing or later.standing is :followed))
-        or (later.standing is :saved | :swapped | :imported
-          and is_save(happening, path, trail, before, now, lag))
-        or (later.standing is :swapped | :imported and is_swap(happening, path, trail, before, now))
+        or (later.standing is :saved | :heard_late | :swapped | :imported
+          and is_save(happening, path, trail, before, heard))
+        or (later.standing is :swapped | :imported
+          and is_swap(happening, path, trail, before, heard.at))
     }
   }
 }
@@ -396,15 +397,14 @@ spec fn is_save(
   path: Str,
   trail: Trail,
   trails: Trails,
-  now: MonotonicTime,
-  lag: Duration,
+  heard: Heard,
 ) -> Bool {
   match happening {
     :created(name) => name == path and is_backed_up(trail, path)
-    :moved(from, to) => to == path and is_its_draft(trails, trail, from, to, now, lag)
+    :moved(from, to) => to == path and is_its_draft(trails, trail, from, to, heard)
     :exchanged(first, second) => (second == path
-        and is_its_draft(trails, trail, first, second, now, lag))
-      or (first == path and is_its_draft(trails, trail, second, first, now, lag))
+        and is_its_draft(trails, trail, first, second, heard))
+      or (first == path and is_its_draft(trails, trail, second, first, heard))
     else => false
   }
 }
@@ -418,21 +418,14 @@ spec fn is_backed_up(trail: Trail, path: Str) -> Bool {
 }
 
 // If the document has gone on to any other name, the draft has to have been made before it left.
-spec fn is_its_draft(
-  trails: Trails,
-  trail: Trail,
-  from: Str,
-  to: Str,
-  now: MonotonicTime,
-  lag: Duration,
-) -> Bool {
+spec fn is_its_draft(trails: Trails, trail: Trail, from: Str, to: Str, heard: Heard) -> Bool {
   is_draft(trails, from, to)
     and (trail.whereabouts == :at(to)
       or is_backed_up(trail, to)
       or (trail.vacated.last() == to
         and trails.new_files.get(from) is some(draft)
-        and draft.turn < trail.vacated_in_turn
-        and may_have_been_saved(trail, to, now - draft.written, lag)))
+        and draft.made_in_turn < trail.vacated_in_turn
+        and may_have_been_saved(trail, to, heard.at - draft.last_write.at, heard.lag)))
 }
 
 // Whether a draft of this age may be the save of a document that has left `path`. The document has
@@ -468,14 +461,14 @@ spec fn is_swap(
   (trail.whereabouts == :at(path) or is_backed_up(trail, path)) and match happening {
     :arrived(name) => name == path
     :moved(from, to) =>
-      to == path and trails.new_files.get(from) is some(file) and now - file.written <= 2s
+      to == path and trails.new_files.get(from) is some(file) and now - file.last_write.at <= 2s
     else => false
   }
 }
 
-fn Trails.move(edit self, from: Str, to: Str, now: MonotonicTime, lag: Duration) -> List<Text> {
+fn Trails.move(edit self, from: Str, to: Str, heard: Heard) -> List<Text> {
   claim are_kept(old self, self, result)
-  claim is_justified(:moved(from, to), old self, self, now, lag) by {
+  claim is_justified(:moved(from, to), old self, self, heard) by {
     // These steps take the trails that stay with their files, and then those that don't.
     prove every reference, trail in old @by_reference {
       if @by_reference.get(reference) is some(later) and vouches(later) {
@@ -495,11 +488,11 @@ fn Trails.move(edit self, from: Str, to: Str, now: MonotonicTime, lag: Duration)
           and later.whereabouts == :at(to)
           and trail.whereabouts != :at(from) {
         if is_draft(old self, from, to) {
-          later.standing is :saved | :swapped | :imported
-            and is_its_draft(old self, trail, from, to, now, lag)
+          later.standing is :saved | :heard_late | :swapped | :imported
+            and is_its_draft(old self, trail, from, to, heard)
         } else {
           later.standing is :swapped | :imported
-            and is_swap(:moved(from, to), to, trail, old self, now)
+            and is_swap(:moved(from, to), to, trail, old self, heard.at)
         }
       }
     }
@@ -514,7 +507,7 @@ fn Trails.move(edit self, from: Str, to: Str, now: MonotonicTime, lag: Duration)
     }
   }
 
-  (source, turn) = (@source_of(from, to, now, lag), @turn)
+  (source, turn) = (@source_of(from, to, heard.at), @turn)
   _ = @new_files.swap_remove(to)
   if @new_files.swap_remove(from) is some(file) and source is :draft(_) and names.is_scratch(to) {
     @new_files[to] = file
@@ -526,21 +519,15 @@ fn Trails.move(edit self, from: Str, to: Str, now: MonotonicTime, lag: Duration)
   @change(@named(from) + @named(to), (edit trail) => {
     if trail.is_at(from) { return trail.note_rename(to, turn) }
     if trail.standing is :unknown { trail.lower(:doubted) }
-    trail.meet(to, source)
+    trail.meet(to, source, heard)
   })
 }
 
 // Exchanging a draft with a document saves it. With any other new file it might, and an exchange of
 // two old ones may really be a rename that was undone, so it's left for a search to sort out.
-fn Trails.exchange(
-  edit self,
-  first: Str,
-  second: Str,
-  now: MonotonicTime,
-  lag: Duration,
-) -> List<Text> {
+fn Trails.exchange(edit self, first: Str, second: Str, heard: Heard) -> List<Text> {
   claim are_kept(old self, self, result)
-  claim is_justified(:exchanged(first, second), old self, self, now, lag) by {
+  claim is_justified(:exchanged(first, second), old self, self, heard) by {
     prove if not is_draft(old self, first, second) and not is_draft(old self, second, first) {
       every reference, trail in old @by_reference {
         if @by_reference.get(reference) is some(later) and vouches(later) {
@@ -556,9 +543,9 @@ fn Trails.exchange(
   }
 
   (forward, back, turn) =
-    (@source_of(first, second, now, lag), @source_of(second, first, now, lag), @turn)
-  if forward is :draft(_) { return @move(first, second, now, lag) }
-  if back is :draft(_) { return @move(second, first, now, lag) }
+    (@source_of(first, second, heard.at), @source_of(second, first, heard.at), @turn)
+  if forward is :draft(_) { return @move(first, second, heard) }
+  if back is :draft(_) { return @move(second, first, heard) }
   _ = @new_files.swap_remove(first)
   _ = @new_files.swap_remove(second)
   @change(@named(first) + @named(second), (edit trail) => {
@@ -573,23 +560,14 @@ fn Trails.exchange(
   })
 }
 
-fn Trails.source_of(self, from: Str, to: Str, now: MonotonicTime, lag: Duration) -> Source {
+fn Trails.source_of(self, from: Str, to: Str, now: MonotonicTime) -> Source {
   claim (result is :draft(_)) == is_draft(self, from, to)
-  claim if result is :draft(draft) {
-    @new_files.get(from) is some(file)
-      and draft.turn == file.turn
-      and draft.age == now - file.written
-      and draft.rename_lag == lag
-  }
+  claim if result is :draft(draft) { @new_files.get(from) == draft }
 
   if @named(from).any(reference => @by_reference[reference].is_at(from)) { return :existing }
   if @new_files.get(from) is some(file) {
-    age = now - file.written
-    if names.is_scratch(from) or names.adds_suffix_to(from, to) {
-      return :draft(Draft { turn: file.turn, age, write_lag: file.lag, rename_lag: lag })
-    }
-
-    if age <= longest_swap { return :recent }
+    if names.is_scratch(from) or names.adds_suffix_to(from, to) { return :draft(file) }
+    if file.age_at(now) <= longest_swap { return :recent }
   }
 
   if names.is_suspected_draft_of(from, to) and @parked != from { :suspect } else { :existing }
@@ -738,7 +716,7 @@ fn Trail.witness(self) -> Witness {
     (:untouched | :unknown, _) | (:followed, none) => :nothing
     (:followed, some(path)) => :followed(path)
     (:saved, some(path)) if @deletions.is_empty() => :saved(path)
-    (:swapped | :imported, some(path)) if @deletions.is_empty() => :swapped(path)
+    (:heard_late | :swapped | :imported, some(path)) if @deletions.is_empty() => :swapped(path)
     else => @witness_of_doubt()
   }
 }
@@ -792,10 +770,10 @@ fn Trail.note_rename(edit self, to: Str, turn: Int) {
   @vacated.retain(name => name != to)
 }
 
-fn Trail.note_deletion(edit self, path: Str, turn: Int, now: MonotonicTime, lag: Duration) {
+fn Trail.note_deletion(edit self, path: Str, turn: Int, heard: Heard) {
   @leave_for(:deleted(path), turn)
   folder = names.folder_of(@vacated.last() else path)
-  @deletions.push(Deletion { folder, earliest: now - lag, latest: now })
+  @deletions.push(Deletion { folder, earliest: heard.at - heard.lag, latest: heard.at })
 }
 
 fn Trail.note_move_out(edit self, path: Str, turn: Int) {
@@ -815,7 +793,7 @@ fn Trail.leave_for(edit self, take next: Whereabouts, turn: Int) {
 }
 
 // Another file has taken the name `path`.
-fn Trail.meet(edit self, path: Str, source: Source) {
+fn Trail.meet(edit self, path: Str, source: Source, heard: Heard) {
   if not @is_at(path) and not @vacated.has(path) { return }
   if source is :existing and @whereabouts is :at(now) and now != path and not @may_be_backup() {
     // The document was renamed, and then another was given its name.
@@ -826,7 +804,7 @@ fn Trail.meet(edit self, path: Str, source: Source) {
   standing: Standing = if @standing is :unknown {
     :doubted
   } else {
-    @standing_of_newcomer(path, source)
+    @standing_of_newcomer(path, source, heard)
   }
 
   @rewrite(standing)
@@ -843,13 +821,13 @@ fn Trail.meet(edit self, path: Str, source: Source) {
   @vacated = []
 }
 
-fn Trail.standing_of_newcomer(self, path: Str, source: Source) -> Standing {
+fn Trail.standing_of_newcomer(self, path: Str, source: Source, heard: Heard) -> Standing {
   has_backup = @whereabouts is :at(backup) and names.is_backup_in_any_folder(backup, path)
   is_expected = @is_at(path) or (@vacated.last() == path and has_backup)
   match source {
     :created if is_expected and not @is_at(path) => :saved
     :draft(_) if is_expected => :saved
-    :draft(draft) if @was_awaited_by(draft, path) => @standing_of_waiting(draft, path)
+    :draft(draft) if @was_awaited_by(draft, path) => @standing_of_waiting(draft, path, heard)
     :recent if is_expected => :swapped
     :outside if is_expected => :imported
     else => :doubted
@@ -857,28 +835,30 @@ fn Trail.standing_of_newcomer(self, path: Str, source: Source) -> Standing {
 }
 
 // Whether the draft was there already when the document left `path`.
-fn Trail.was_awaited_by(self, draft: Draft, path: Str) -> Bool {
-  @vacated.last() == path and draft.turn < @vacated_in_turn
+fn Trail.was_awaited_by(self, draft: NewFile, path: Str) -> Bool {
+  @vacated.last() == path and draft.made_in_turn < @vacated_in_turn
 }
 
 // An editor writes its draft before it moves the document away, whatever it calls the backup. But
 // the next scan may be waiting too, while staff file the last.
-fn Trail.standing_of_waiting(self, draft: Draft, path: Str) -> Standing {
-  claim result is :saved | :swapped | :doubted
-  claim if result is :saved and draft.write_lag >= 0s {
-    may_have_been_saved(self, path, draft.age, 0s)
+fn Trail.standing_of_waiting(self, draft: NewFile, path: Str, renamed: Heard) -> Standing {
+  spec waited = renamed.at - draft.last_write.at
+  claim result is :saved | :heard_late | :doubted
+  claim if result is :saved and draft.last_write.lag >= 0s {
+    may_have_been_saved(self, path, waited, 0s)
   }
 
-  claim (result is not :doubted) == may_have_been_saved(self, path, draft.age, draft.rename_lag)
+  claim (result is not :doubted) == may_have_been_saved(self, path, waited, renamed.lag)
 
   last = @whereabouts.last_path()
   if names.is_scratch(last) and names.name_of(last) != names.name_of(path) { return :saved }
   has_stayed = @whereabouts is not :moved_out(_) and names.folder_of(last) == names.folder_of(path)
-  least_age = if @whereabouts is :deleted(_) { draft.age - draft.rename_lag } else { draft.age }
+  age = draft.age_at(renamed.at)
+  least_age = if @whereabouts is :deleted(_) { age - renamed.lag } else { age }
   if not has_stayed or least_age > longest_swap { return :doubted }
 
   // If the watcher was behind, only the file's own times can say how long it waited.
-  if draft.age + draft.write_lag <= longest_swap { :saved } else { :swapped }
+  if age + draft.last_write.lag <= longest_swap { :saved } else { :heard_late }
 }
 
 fn Trail.rebase(edit self, from: Str, to: Str) {

@@ -17,7 +17,7 @@ fn trails_after(steps: Str, start: Str = "/a") -> Trails {
   trails.begin("R", start)
   trails.begin("other", "/linked")
   for step in steps.split(',') {
-    _ = trails.note(happening_of(step.trim()), Clock.monotonic())
+    _ = trails.note(happening_of(step.trim()), Heard { at: Clock.monotonic() })
   }
 
   trails
@@ -121,18 +121,18 @@ test "swapping two documents' names isn't a save" {
 test "a draft that was abandoned long ago is just another file" {
   var trails = Trails.new()
   trails.begin("R", "/a")
-  _ = trails.note(:created("/.t"), Clock.monotonic())
+  _ = trails.note(:created("/.t"), Heard { at: Clock.monotonic() })
   trails.age_drafts(Clock.monotonic() + 2m)
-  expect trails.note(:moved("/.t", "/a"), Clock.monotonic()) == ["R"]
+  expect trails.note(:moved("/.t", "/a"), Heard { at: Clock.monotonic() }) == ["R"]
   expect trails.witness("R") == :name_taken
 }
 
 test "a later save doesn't cover up an overwrite by a file from a few seconds before" {
   var trails = Trails.new()
   trails.begin("R", "/a")
-  _ = trails.note(:created("/b"), Clock.monotonic())
+  _ = trails.note(:created("/b"), Heard { at: Clock.monotonic() })
   for step in ["mv b a", "mv a a~", "new a"] {
-    _ = trails.note(happening_of(step), Clock.monotonic() + 3s)
+    _ = trails.note(happening_of(step), Heard { at: Clock.monotonic() + 3s })
   }
 
   expect trails.witness("R") == :name_taken

@@ -26,6 +26,9 @@ pub type Happening =
   | folder_moved(Text, Text)
   | lost  // Something was missed, so `restart`.
 
+// When a happening was heard of. It may have been in the queue for as long as `lag` by then.
+pub data Heard { at: MonotonicTime, lag: Duration = 0s }
+
 pub type Watcher {
   collection: Collection,
   handle: unix.Watcher,
