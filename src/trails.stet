@@ -518,6 +518,8 @@ fn Trails.move(edit self, from: Str, to: Str, heard: Heard) -> List<Text> {
 
   @change(@named(from) + @named(to), (edit trail) => {
     if trail.is_at(from) { return trail.note_rename(to, turn) }
+
+    // A trail that has lost its document can't tell a harmless rename at one of its names.
     if trail.standing is :unknown { trail.lower(:doubted) }
     trail.meet(to, source, heard)
   })
@@ -792,46 +794,62 @@ fn Trail.leave_for(edit self, take next: Whereabouts, turn: Int) {
   @lower(:followed)
 }
 
+// What a file is to the document, when it takes a name.
+type Role =
+  | bystander            // It has nothing to do with it.
+  | successor(Standing)  // It's the document's new version, as surely as this.
+  | rival                // There's no telling, so the trail goes to it and is doubted.
+
 // Another file has taken the name `path`.
 fn Trail.meet(edit self, path: Str, source: Source, heard: Heard) {
-  if not @is_at(path) and not @vacated.has(path) { return }
-  if source is :existing and @whereabouts is :at(now) and now != path and not @may_be_backup() {
-    // The document was renamed, and then another was given its name.
-    @vacated.retain(name => name != path)
-    return
+  match @role_of(path, source, heard) {
+    :bystander => @vacated.retain(name => name != path)
+    :successor(standing) => @pass_to(path, standing)
+    :rival => {
+      @suspect(@sign_against(path, source))
+      @pass_to(path, :doubted)
+    }
   }
-
-  standing: Standing = if @standing is :unknown {
-    :doubted
-  } else {
-    @standing_of_newcomer(path, source, heard)
-  }
-
-  @rewrite(standing)
-  if standing is :doubted and @whereabouts is :at(now) and now != path {
-    @suspect(:last_seen_at(now))
-  }
-
-  // A move to another disk looks like a deletion.
-  if standing is :doubted and source is :draft(draft) and @was_awaited_by(draft, path) {
-    @suspect(:somewhere)
-  }
-
-  @whereabouts = :at(path)
-  @vacated = []
 }
 
-fn Trail.standing_of_newcomer(self, path: Str, source: Source, heard: Heard) -> Standing {
-  has_backup = @whereabouts is :at(backup) and names.is_backup_in_any_folder(backup, path)
-  is_expected = @is_at(path) or (@vacated.last() == path and has_backup)
+fn Trail.role_of(self, path: Str, source: Source, heard: Heard) -> Role {
+  if not (@is_at(path) or @vacated.has(path)) { return :bystander }
+  is_expected = @is_at(path) or @has_become_backup_of(path)
   match source {
-    :created if is_expected and not @is_at(path) => :saved
-    :draft(_) if is_expected => :saved
-    :draft(draft) if @was_awaited_by(draft, path) => @standing_of_waiting(draft, path, heard)
-    :recent if is_expected => :swapped
-    :outside if is_expected => :imported
-    else => :doubted
+    :existing if @is_renamed_from(path) => :bystander
+    _ if @standing is :unknown => :rival
+    :created if is_expected and not @is_at(path) => :successor(:saved)
+    :draft(_) if is_expected => :successor(:saved)
+    :draft(draft) if @was_awaited_by(draft, path) => @role_of_waiting(draft, path, heard)
+    :recent if is_expected => :successor(:swapped)
+    :outside if is_expected => :successor(:imported)
+    else => :rival
   }
+}
+
+fn Trail.has_become_backup_of(self, path: Str) -> Bool {
+  @vacated.last() == path
+    and @whereabouts is :at(backup)
+    and names.is_backup_in_any_folder(backup, path)
+}
+
+// Whether the document is in sight under another name, and one that no backup would have.
+fn Trail.is_renamed_from(self, path: Str) -> Bool {
+  @whereabouts is :at(now) and now != path and not @may_be_backup()
+}
+
+// What suggests that the document is elsewhere, and isn't the rival that has taken `path`.
+fn Trail.sign_against(self, path: Str, source: Source) -> Elsewhere {
+  if @whereabouts is :at(now) and now != path { return :last_seen_at(now) }
+
+  // It may have made way for the draft by moving to another disk, which looks like a deletion.
+  if source is :draft(draft) and @was_awaited_by(draft, path) { :somewhere } else { :no_sign }
+}
+
+fn Trail.pass_to(edit self, path: Str, standing: Standing) {
+  @rewrite(standing)
+  @whereabouts = :at(path)
+  @vacated = []
 }
 
 // Whether the draft was there already when the document left `path`.
@@ -841,24 +859,27 @@ fn Trail.was_awaited_by(self, draft: NewFile, path: Str) -> Bool {
 
 // An editor writes its draft before it moves the document away, whatever it calls the backup. But
 // the next scan may be waiting too, while staff file the last.
-fn Trail.standing_of_waiting(self, draft: NewFile, path: Str, renamed: Heard) -> Standing {
+fn Trail.role_of_waiting(self, draft: NewFile, path: Str, renamed: Heard) -> Role {
   spec waited = renamed.at - draft.last_write.at
-  claim result is :saved | :heard_late | :doubted
-  claim if result is :saved and draft.last_write.lag >= 0s {
+  claim result is :successor(:saved | :heard_late) | :rival
+  claim if result is :successor(:saved) and draft.last_write.lag >= 0s {
     may_have_been_saved(self, path, waited, 0s)
   }
 
-  claim (result is not :doubted) == may_have_been_saved(self, path, waited, renamed.lag)
+  claim (result is not :rival) == may_have_been_saved(self, path, waited, renamed.lag)
 
   last = @whereabouts.last_path()
-  if names.is_scratch(last) and names.name_of(last) != names.name_of(path) { return :saved }
+  if names.is_scratch(last) and names.name_of(last) != names.name_of(path) {
+    return :successor(:saved)
+  }
+
   has_stayed = @whereabouts is not :moved_out(_) and names.folder_of(last) == names.folder_of(path)
   age = draft.age_at(renamed.at)
   least_age = if @whereabouts is :deleted(_) { age - renamed.lag } else { age }
-  if not has_stayed or least_age > longest_swap { return :doubted }
+  if not has_stayed or least_age > longest_swap { return :rival }
 
   // If the watcher was behind, only the file's own times can say how long it waited.
-  if age + draft.last_write.lag <= longest_swap { :saved } else { :heard_late }
+  :successor(if age + draft.last_write.lag <= longest_swap { :saved } else { :heard_late })
 }
 
 fn Trail.rebase(edit self, from: Str, to: Str) {
