@@ -1,47 +1,16 @@
 // Follows documents through what the watcher reports, and tells a save from a rename.
+part trails/terms
+
 import ./matching { Witness, longest_save, longest_swap }
 import ./names
+import ./trails/trail { Deletion, Trail }
 import ./watcher { Happening, Heard }
-
-// How sure it is that the file at the end of a trail is the document, from most sure to least.
-type Standing =
-  | untouched
-  | followed    // It's the same file, which has been moved or written to.
-  | saved       // An editor put it there.
-  | heard_late  // The same if the draft was fresh, but the watcher was too far behind to tell.
-  | swapped     // It was just made under an ordinary name, and then took the document's.
-  | imported    // It took the document's name from outside the collection.
-  | unknown     // The watcher has lost track, and a search has to find the document.
-  | doubted     // Another file has had the document's name, and not in the way that a save does.
-
-// Where the trail ends: at a file, or at the path from which that was deleted or moved out of
-// sight.
-type Whereabouts = at(Text) | deleted(Text) | moved_out(Text)
-
-// Whether the document may live on somewhere else, whatever takes its name.
-type Elsewhere = no_sign | somewhere | last_seen_at(Text)
-
-type Trail {
-  whereabouts: Whereabouts,
-  standing: Standing = :untouched,
-  elsewhere: Elsewhere = :no_sign,
-  is_written: Bool = false,
-  vacated: List<Text> = [],  // The names that it has left, where an editor may yet put a new one.
-  vacated_in_turn: Int = 0,
-  deletions: List<Deletion> = [],  // Those that have yet to be told from a move to another disk.
-}
-
-// The document was deleted between these times, and `folder` is where it had its own name.
-pub data Deletion { folder: Text, earliest: MonotonicTime, latest: MonotonicTime }
-
-// A copy that's older than this isn't the first half of a move.
-pub fn Deletion.copied_since(self) -> MonotonicTime { @earliest - longest_swap }
 
 // The file at `path` is the saved document, unless one of the deletions was really a move.
 pub data UncheckedSave { path: Text, deletions: List<Deletion> }
 
 // Where a file came from when it took a name.
-type Source =
+pub type Source =
   | created         // It was made under that name.
   | draft(NewFile)  // It was just made, under a name such as editors use.
   | recent          // It was just made, under some other name.
@@ -50,9 +19,9 @@ type Source =
   | existing
 
 // A file that was seen to be made. It's a draft if it has a draft's name.
-type NewFile { made_in_turn: Int, last_write: Heard }
+pub data NewFile { made_in_turn: Int, last_write: Heard }
 
-fn NewFile.age_at(self, now: MonotonicTime) -> Duration { now - @last_write.at }
+pub fn NewFile.age_at(self, now: MonotonicTime) -> Duration { now - @last_write.at }
 
 pub type Trails {
   by_reference: Map<Text, Trail> = Map(),
@@ -81,9 +50,7 @@ spec fn has_name(trail: Trail, name: Str) -> Bool {
 pub fn Trails.new() -> Trails { Trails {} }
 
 // Starts a trail. The reference's file has to be at `path`, with nothing about it left to report.
-pub fn Trails.begin(edit self, reference: Str, path: Str) {
-  @put(reference, Trail { whereabouts: :at(path) })
-}
+pub fn Trails.begin(edit self, reference: Str, path: Str) { @put(reference, Trail.new(path)) }
 
 pub fn Trails.end(edit self, reference: Str) { _ = @take_out(reference) }
 
@@ -138,7 +105,7 @@ pub fn Trails.unchecked_save(self, reference: Str) -> UncheckedSave? {
 }
 
 pub fn Trails.confirm_save(edit self, reference: Str) {
-  _ = @change([reference], (edit trail) => trail.deletions = [])
+  _ = @change([reference], (edit trail) => trail.clear_deletions())
 }
 
 // The document may have gone to another disk, and `destination` is where, if that's known.
@@ -317,152 +284,6 @@ pub fn Trails.note(edit self, happening: Happening, heard: Heard) -> List<Text> 
     }
     :folder_arrived(_) => []
     :lost => panic("the trails are dropped when events are lost")
-  }
-}
-
-// No trail is dropped, or changed without being `reported`, and no doubt, write or deletion is
-// forgotten.
-spec fn are_kept(before: Trails, after: Trails, reported: [Text]) -> Bool {
-  every reference, trail in before.by_reference {
-    after.by_reference.get(reference) is some(later)
-      and (later == trail or reported.has(reference))
-      and Int(later.standing) >= Int(trail.standing)
-      and (later.elsewhere is not :no_sign or trail.elsewhere is :no_sign)
-      and (later.is_written or not trail.is_written)
-      and later.deletions.size >= trail.deletions.size
-  }
-}
-
-spec fn none_leave_sight(before: Trails, after: Trails) -> Bool {
-  every reference, trail in before.by_reference {
-    if after.by_reference.get(reference) is some(later) and later.whereabouts is not :at(_) {
-      trail.whereabouts is not :at(_) and later.whereabouts == trail.whereabouts
-    }
-  }
-}
-
-// Each trail that's vouched for has kept to the same file, or gone to a new one by a save or a
-// swap.
-spec fn is_justified(happening: Happening, before: Trails, after: Trails, heard: Heard) -> Bool {
-  every reference, trail in before.by_reference {
-    if after.by_reference.get(reference) is some(later)
-        and vouches(later)
-        and later.whereabouts is :at(path) {
-      (trail.whereabouts is :at(earlier)
-          and carries(happening, earlier, path)
-          and (later.standing == trail.standing or later.standing is :followed))
-        or (later.standing is :saved | :heard_late | :swapped | :imported
-          and is_save(happening, path, trail, before, heard))
-        or (later.standing is :swapped | :imported
-          and is_swap(happening, path, trail, before, heard.at))
-    }
-  }
-}
-
-// Whether the watcher would say that the file at the trail's end is the document, or may be.
-spec fn vouches(trail: Trail) -> Bool {
-  trail.whereabouts is :at(_) and trail.standing is not :unknown | :doubted
-}
-
-// Whether the happening leaves at `later` the very file that was at `path`.
-spec fn carries(happening: Happening, path: Str, later: Str) -> Bool {
-  match happening {
-    :created(name) | :arrived(name) | :removed(name) | :left(name) => name != path and later == path
-    :written(_) | :touched(_) | :folder_arrived(_) => later == path
-    :moved(from, to) => if from == path { later == to } else { to != path and later == path }
-    :exchanged(first, second) => if first == path {
-      later == second
-    } else if second == path {
-      later == first
-    } else {
-      later == path
-    }
-    :folder_moved(from, to) => later == names.rebase(path, from, to)
-    :folder_left(folder) => not names.is_within(path, folder) and later == path
-    :lost => false
-  }
-}
-
-// Whether `from` was seen to be made, has a draft's name, and is no reference's document.
-spec fn is_draft(trails: Trails, from: Str, to: Str) -> Bool {
-  trails.new_files.has(from)
-    and (names.is_scratch(from) or names.adds_suffix_to(from, to))
-    and every _, trail in trails.by_reference { trail.whereabouts != :at(from) }
-}
-
-// Whether the happening is the last step of a save of the trail's document, which leaves it at
-// `path`.
-spec fn is_save(
-  happening: Happening,
-  path: Str,
-  trail: Trail,
-  trails: Trails,
-  heard: Heard,
-) -> Bool {
-  match happening {
-    :created(name) => name == path and is_backed_up(trail, path)
-    :moved(from, to) => to == path and is_its_draft(trails, trail, from, to, heard)
-    :exchanged(first, second) => (second == path
-        and is_its_draft(trails, trail, first, second, heard))
-      or (first == path and is_its_draft(trails, trail, second, first, heard))
-    else => false
-  }
-}
-
-// Whether the document has left `path` for a name that its own backup would have.
-spec fn is_backed_up(trail: Trail, path: Str) -> Bool {
-  trail.vacated.last() == path
-    and trail.whereabouts is :at(backup)
-    and backup != path
-    and names.is_backup_in_any_folder(backup, path)
-}
-
-// If the document has gone on to any other name, the draft has to have been made before it left.
-spec fn is_its_draft(trails: Trails, trail: Trail, from: Str, to: Str, heard: Heard) -> Bool {
-  is_draft(trails, from, to)
-    and (trail.whereabouts == :at(to)
-      or is_backed_up(trail, to)
-      or (trail.vacated.last() == to
-        and trails.new_files.get(from) is some(draft)
-        and draft.made_in_turn < trail.vacated_in_turn
-        and may_have_been_saved(trail, to, heard.at - draft.last_write.at, heard.lag)))
-}
-
-// Whether a draft of this age may be the save of a document that has left `path`. The document has
-// a backup's or a draft's name, or else it's in the same folder or was deleted there, and the draft
-// is fresh. After a deletion, it's enough that it may have been `lag` ago.
-spec fn may_have_been_saved(trail: Trail, path: Str, age: Duration, lag: Duration) -> Bool {
-  opaque
-  match trail.whereabouts {
-    :at(last) => is_renamed_as_scratch(last, path) or (shares_folder(last, path) and age <= 2s)
-    :deleted(last) =>
-      is_renamed_as_scratch(last, path) or (shares_folder(last, path) and age - lag <= 2s)
-    :moved_out(last) => is_renamed_as_scratch(last, path)
-  }
-}
-
-spec fn is_renamed_as_scratch(last: Str, path: Str) -> Bool {
-  names.is_scratch(last) and names.name_of(last) != names.name_of(path)
-}
-
-spec fn shares_folder(path: Str, other: Str) -> Bool {
-  names.folder_of(path) == names.folder_of(other)
-}
-
-// Whether it gives the document's name to a file from outside, or to one that has just been
-// written.
-spec fn is_swap(
-  happening: Happening,
-  path: Str,
-  trail: Trail,
-  trails: Trails,
-  now: MonotonicTime,
-) -> Bool {
-  (trail.whereabouts == :at(path) or is_backed_up(trail, path)) and match happening {
-    :arrived(name) => name == path
-    :moved(from, to) =>
-      to == path and trails.new_files.get(from) is some(file) and now - file.last_write.at <= 2s
-    else => false
   }
 }
 
@@ -699,202 +520,4 @@ fn Trails.take_out(edit self, reference: Str) -> Trail? {
   }
 
   trail
-}
-
-fn Whereabouts.last_path(self) -> Str {
-  match self {
-    :at(path) | :deleted(path) | :moved_out(path) => path
-  }
-}
-
-fn Trail.path(self) -> Str? {
-  if @whereabouts is :at(path) { path } else { none }
-}
-
-fn Trail.is_at(self, path: Str) -> Bool { @whereabouts is :at(now) and now == path }
-
-fn Trail.witness(self) -> Witness {
-  match (@standing, @path()) {
-    (:untouched | :unknown, _) | (:followed, none) => :nothing
-    (:followed, some(path)) => :followed(path)
-    (:saved, some(path)) if @deletions.is_empty() => :saved(path)
-    (:heard_late | :swapped | :imported, some(path)) if @deletions.is_empty() => :swapped(path)
-    else => @witness_of_doubt()
-  }
-}
-
-fn Trail.witness_of_doubt(self) -> Witness {
-  ends: List<Text> = if @whereabouts is :at(path) { [path] } else { [] }
-  match @elsewhere {
-    :no_sign => :name_taken
-    :somewhere => :displaced(ends)
-    :last_seen_at(path) => :displaced([path] + ends)
-  }
-}
-
-fn Trail.names(self) -> List<Text> {
-  if @whereabouts is :at(path) { @vacated + [path] } else { @vacated }
-}
-
-fn Trail.has_taken_scratch_name(self) -> Bool {
-  @whereabouts is :at(path) and names.is_scratch(path) and not @vacated.is_empty()
-}
-
-// A name such as a.txt.1 is followed in the end, but only if nothing takes the old one first.
-fn Trail.may_be_backup(self) -> Bool {
-  @has_taken_scratch_name()
-    or (@whereabouts is :at(path)
-      and @vacated.last() is some(earlier)
-      and path.starts_with(earlier))
-}
-
-fn Trail.lower(edit self, standing: Standing) {
-  if Int(standing) > Int(@standing) { @standing = standing }
-}
-
-// An imported file is judged by its times, so there's no telling once they've been overwritten.
-fn Trail.rewrite(edit self, standing: Standing) {
-  @lower(if @standing is :imported { :doubted } else { standing })
-}
-
-// Takes note of a sign that the document is elsewhere. The first place that's known is kept.
-fn Trail.suspect(edit self, take sign: Elsewhere) {
-  if @elsewhere is not :last_seen_at(_) and sign is not :no_sign { @elsewhere = sign }
-}
-
-fn Trail.note_write(edit self) {
-  @rewrite(:followed)
-  @is_written = true
-}
-
-fn Trail.note_rename(edit self, to: Str, turn: Int) {
-  @leave_for(:at(to), turn)
-  @vacated.retain(name => name != to)
-}
-
-fn Trail.note_deletion(edit self, path: Str, turn: Int, heard: Heard) {
-  @leave_for(:deleted(path), turn)
-  folder = names.folder_of(@vacated.last() else path)
-  @deletions.push(Deletion { folder, earliest: heard.at - heard.lag, latest: heard.at })
-}
-
-fn Trail.note_move_out(edit self, path: Str, turn: Int) {
-  @leave_for(:moved_out(path), turn)
-  @suspect(:somewhere)
-}
-
-// An editor won't put the new document under the name of a backup, so that one isn't remembered.
-fn Trail.leave_for(edit self, take next: Whereabouts, turn: Int) {
-  if not @has_taken_scratch_name() {
-    @vacated.push(@path() else panic("it was just seen to leave"))
-    @vacated_in_turn = turn
-  }
-
-  @whereabouts = next
-  @lower(:followed)
-}
-
-// What a file is to the document, when it takes a name.
-type Role =
-  | bystander            // It has nothing to do with it.
-  | successor(Standing)  // It's the document's new version, as surely as this.
-  | rival                // There's no telling, so the trail goes to it and is doubted.
-
-// Another file has taken the name `path`.
-fn Trail.meet(edit self, path: Str, source: Source, heard: Heard) {
-  match @role_of(path, source, heard) {
-    :bystander => @vacated.retain(name => name != path)
-    :successor(standing) => @pass_to(path, standing)
-    :rival => {
-      @suspect(@sign_against(path, source))
-      @pass_to(path, :doubted)
-    }
-  }
-}
-
-fn Trail.role_of(self, path: Str, source: Source, heard: Heard) -> Role {
-  if not (@is_at(path) or @vacated.has(path)) { return :bystander }
-  is_expected = @is_at(path) or @has_become_backup_of(path)
-  match source {
-    :existing if @is_renamed_from(path) => :bystander
-    _ if @standing is :unknown => :rival
-    :created if is_expected and not @is_at(path) => :successor(:saved)
-    :draft(_) if is_expected => :successor(:saved)
-    :draft(draft) if @was_awaited_by(draft, path) => @role_of_waiting(draft, path, heard)
-    :recent if is_expected => :successor(:swapped)
-    :outside if is_expected => :successor(:imported)
-    else => :rival
-  }
-}
-
-fn Trail.has_become_backup_of(self, path: Str) -> Bool {
-  @vacated.last() == path
-    and @whereabouts is :at(backup)
-    and names.is_backup_in_any_folder(backup, path)
-}
-
-// Whether the document is in sight under another name, and one that no backup would have.
-fn Trail.is_renamed_from(self, path: Str) -> Bool {
-  @whereabouts is :at(now) and now != path and not @may_be_backup()
-}
-
-// What suggests that the document is elsewhere, and isn't the rival that has taken `path`.
-fn Trail.sign_against(self, path: Str, source: Source) -> Elsewhere {
-  if @whereabouts is :at(now) and now != path { return :last_seen_at(now) }
-
-  // It may have made way for the draft by moving to another disk, which looks like a deletion.
-  if source is :draft(draft) and @was_awaited_by(draft, path) { :somewhere } else { :no_sign }
-}
-
-fn Trail.pass_to(edit self, path: Str, standing: Standing) {
-  @rewrite(standing)
-  @whereabouts = :at(path)
-  @vacated = []
-}
-
-// Whether the draft was there already when the document left `path`.
-fn Trail.was_awaited_by(self, draft: NewFile, path: Str) -> Bool {
-  @vacated.last() == path and draft.made_in_turn < @vacated_in_turn
-}
-
-// An editor writes its draft before it moves the document away, whatever it calls the backup. But
-// the next scan may be waiting too, while staff file the last.
-fn Trail.role_of_waiting(self, draft: NewFile, path: Str, renamed: Heard) -> Role {
-  spec waited = renamed.at - draft.last_write.at
-  claim result is :successor(:saved | :heard_late) | :rival
-  claim if result is :successor(:saved) and draft.last_write.lag >= 0s {
-    may_have_been_saved(self, path, waited, 0s)
-  }
-
-  claim (result is not :rival) == may_have_been_saved(self, path, waited, renamed.lag)
-
-  last = @whereabouts.last_path()
-  if names.is_scratch(last) and names.name_of(last) != names.name_of(path) {
-    return :successor(:saved)
-  }
-
-  has_stayed = @whereabouts is not :moved_out(_) and names.folder_of(last) == names.folder_of(path)
-  age = draft.age_at(renamed.at)
-  least_age = if @whereabouts is :deleted(_) { age - renamed.lag } else { age }
-  if not has_stayed or least_age > longest_swap { return :rival }
-
-  // If the watcher was behind, only the file's own times can say how long it waited.
-  :successor(if age + draft.last_write.lag <= longest_swap { :saved } else { :heard_late })
-}
-
-fn Trail.rebase(edit self, from: Str, to: Str) {
-  @whereabouts = match @whereabouts {
-    :at(path) => :at(names.rebase(path, from, to))
-    :deleted(path) => :deleted(names.rebase(path, from, to))
-    :moved_out(path) => :moved_out(names.rebase(path, from, to))
-  }
-
-  if @elsewhere is :last_seen_at(path) { @elsewhere = :last_seen_at(names.rebase(path, from, to)) }
-  @deletions = @deletions.map(one => Deletion { ..one, folder: names.rebase(one.folder, from, to) })
-  @vacated = @vacated.map(path => names.rebase(path, from, to))
-  @lower(:followed)
-}
-
-fn Trail.lose_sight(edit self) {
-  @lower(if @standing is :untouched | :followed { :unknown } else { :doubted })
 }
