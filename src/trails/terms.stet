@@ -5,8 +5,8 @@ part of trails
 // No trail is dropped, or changed without being `reported`, and no doubt, write or deletion is
 // forgotten.
 spec fn are_kept(before: Trails, after: Trails, reported: [Text]) -> Bool {
-  every reference, trail in before.by_reference {
-    after.by_reference.get(reference) is some(later)
+  every reference, trail in before.index.by_reference {
+    after.index.by_reference.get(reference) is some(later)
       and (later == trail or reported.has(reference))
       and Int(later.standing) >= Int(trail.standing)
       and (later.elsewhere is not :no_sign or trail.elsewhere is :no_sign)
@@ -16,8 +16,8 @@ spec fn are_kept(before: Trails, after: Trails, reported: [Text]) -> Bool {
 }
 
 spec fn none_leave_sight(before: Trails, after: Trails) -> Bool {
-  every reference, trail in before.by_reference {
-    if after.by_reference.get(reference) is some(later) and later.whereabouts is not :at(_) {
+  every reference, trail in before.index.by_reference {
+    if after.index.by_reference.get(reference) is some(later) and later.whereabouts is not :at(_) {
       trail.whereabouts is not :at(_) and later.whereabouts == trail.whereabouts
     }
   }
@@ -26,8 +26,8 @@ spec fn none_leave_sight(before: Trails, after: Trails) -> Bool {
 // Each trail that's vouched for has kept to the same file, or gone to a new one by a save or a
 // swap.
 spec fn is_justified(happening: Happening, before: Trails, after: Trails, heard: Heard) -> Bool {
-  every reference, trail in before.by_reference {
-    if after.by_reference.get(reference) is some(later)
+  every reference, trail in before.index.by_reference {
+    if after.index.by_reference.get(reference) is some(later)
         and vouches(later)
         and later.whereabouts is :at(path) {
       (trail.whereabouts is :at(earlier)
@@ -67,9 +67,9 @@ spec fn carries(happening: Happening, path: Str, later: Str) -> Bool {
 
 // Whether `from` was seen to be made, has a draft's name, and is no reference's document.
 spec fn is_draft(trails: Trails, from: Str, to: Str) -> Bool {
-  trails.new_files.has(from)
+  trails.new_files.by_path.has(from)
     and (names.is_scratch(from) or names.adds_suffix_to(from, to))
-    and every _, trail in trails.by_reference { trail.whereabouts != :at(from) }
+    and every _, trail in trails.index.by_reference { trail.whereabouts != :at(from) }
 }
 
 // Whether the happening is the last step of a save of the trail's document, which leaves it at
@@ -105,7 +105,7 @@ spec fn is_its_draft(trails: Trails, trail: Trail, from: Str, to: Str, heard: He
     and (trail.whereabouts == :at(to)
       or is_backed_up(trail, to)
       or (trail.vacated.last() == to
-        and trails.new_files.get(from) is some(draft)
+        and trails.new_files.by_path.get(from) is some(draft)
         and draft.made_in_turn < trail.vacated_in_turn
         and may_have_been_saved(trail, to, heard.at - draft.last_write.at, heard.lag)))
 }
@@ -142,8 +142,9 @@ spec fn is_swap(
 ) -> Bool {
   (trail.whereabouts == :at(path) or is_backed_up(trail, path)) and match happening {
     :arrived(name) => name == path
-    :moved(from, to) =>
-      to == path and trails.new_files.get(from) is some(file) and now - file.last_write.at <= 2s
+    :moved(from, to) => to == path
+      and trails.new_files.by_path.get(from) is some(file)
+      and now - file.last_write.at <= 2s
     else => false
   }
 }

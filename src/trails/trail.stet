@@ -1,8 +1,9 @@
 // One document's trail: where the watcher has seen it go, and how sure that is.
 import ../matching { Witness, longest_swap }
 import ../names
-import ../trails { NewFile, Source, may_have_been_saved }
+import ../trails { may_have_been_saved }
 import ../watcher { Heard }
+import ./new_files { NewFile, Source }
 
 // How sure it is that the file at the end of a trail is the document, from most sure to least.
 pub type Standing =
