@@ -68,9 +68,8 @@ pub fn Activity.has_heard_of(self, path: Str, time: MonotonicTime) -> Bool {
 // A new file's moves don't count, since it isn't the one that a search is for.
 pub fn Activity.has_moves_since(self, time: MonotonicTime) -> Bool { @last_move > time }
 
-// From now on the moves of files that were made by `time` do count, since one of them may be
-// sought.
-pub fn Activity.count_as_old(edit self, time: MonotonicTime) {
+// Has the files that were made by `time` count as old ones from now on.
+pub fn Activity.count_moves_of_files_made_by(edit self, time: MonotonicTime) {
   @made_at.retain((_, made) => made > time)
 }
 
@@ -94,7 +93,7 @@ test "a new file's move counts if it was made before the one that's sought was d
   var activity = Activity.new(start)
   activity.note(:created("/c/a"), made)
   activity.note(:moved("/c/a", "/c/b"), start + 3s)
-  activity.count_as_old(deleted)
+  activity.count_moves_of_files_made_by(deleted)
   activity.note(:moved("/c/b", "/c/d"), start + 4s)
   expect activity.has_moves_since(start) == (made <= deleted)
 }

@@ -2,18 +2,21 @@
 //
 // The disk can change while it's being examined. So a look is followed by a read of the watcher's
 // queue, and what it found is dropped for any file that wasn't still.
+part tracker/deleting_saves
+
 import io
 import ./activity { Activity }
 import ./collection { Collection }
 import ./convergence { stay_distinct }
 import ./examiner { Examiner, is_fair }
-import ./fresh_copies { FreshCopies }
 import ./ledger { Entry, Finding, Ledger, Link, bears_out, is_only }
+import ./matching { longest_swap }
 import ./names
-import ./sighting { Digest }
+import ./sighting { Digest, Sighting }
 import ./store { Store }
-import ./survey { Survey }
-import ./trails { Trails, UncheckedSave }
+import ./survey { Listed, Survey }
+import ./trails { Trails }
+import ./trails/trail { Deletion, Elsewhere, Trail }
 import ./watcher { Heard, Watcher }
 
 // How long a file has to be left alone before anything is decided about it.
@@ -60,6 +63,9 @@ pub Unsaved is Shown {
 
 // What has been added to a reference's history.
 pub data News { reference: Text, entry: Entry }
+
+// How things stood when a step began. It judges by this throughout, whatever it hears meanwhile.
+type Outset { time: MonotonicTime, oldest_fresh_draft: Int? }
 
 // What one look at the pending links found.
 type Look { unchanged: List<Text> = [], findings: List<Finding> = [] }
@@ -124,53 +130,26 @@ pub fn Tracker.step(edit self) -> List<News> {
   began = Clock.monotonic()
   @next_look = began + tick
   @forget_old_activity(began)
-  @trails.age_drafts(began)
   if @is_search_stale and began >= @next_search { @seek_unplaced(began) }
   if @pending.is_empty() { return [] }
 
+  outset = Outset { time: began, oldest_fresh_draft: @trails.oldest_fresh_draft(began) }
   @find_tops()
-  @check_saves(began)
-  var look = @look(began)
+  @check_deleting_saves(began)
+  @drop_doubted_trails_of_missing()
+  var look = @look(outset)
   @listen()
   look.unchanged.retain(reference => @activity.is_quiet_since(@path_of(reference), began))
-  look.findings.retain(finding => @still_holds(finding, began))
+  look.findings.retain(finding => @still_holds(finding, outset))
   @hold_back_lookalikes(edit look)
   @accept(look)
 }
 
-// What led up to a deletion is kept until that has been checked.
 fn Tracker.forget_old_activity(edit self, now: MonotonicTime) {
-  needed = @pending.filter_map(reference => @trails.first_deletion(reference)?.copied_since())
-  @activity.forget_before(min(needed.min() else now, now - longest_pause_in_save))
-}
-
-// Looks for a fresh copy of each document that was deleted in the course of a save. This doesn't
-// wait for anything to settle, since the copy is known only by its contents.
-fn Tracker.check_saves(edit self, began: MonotonicTime) {
-  var saves = Map<Text, UncheckedSave>()
-  for reference in @pending {
-    if @trails.unchecked_save(reference) is some(save) { saves[reference] = save }
-  }
-
-  deletions = saves.values().flat_map(save => copy save.deletions)
-  since = deletions.map(deletion => deletion.copied_since()).min() else return
-  @activity.count_as_old(deletions.map(deletion => deletion.latest).max() else began)
-  sought = saves.keys().map(reference => copy @ledger.links[reference].file)
-  survey = Survey.of(@collection, sought)
-  for failure in survey.failures { @warn(failure) }
-  copies = FreshCopies.since(since, sought, survey, @collection, @activity)
-  @listen()
-  for reference, save in saves {
-    if @trails.unchecked_save(reference) != save { continue }
-    match copies.fate_of(@ledger.links[reference].file, save, @activity) {
-      :copied_to(path) => @trails.doubt_save(reference, path)
-      :unknown => @trails.doubt_save(reference, none)
-      :unsettled => {}  // The next step tries again.
-
-      // A walk can miss a file that's moved meanwhile.
-      :deleted => if not @activity.has_moves_since(began) { @trails.confirm_save(reference) }
-    }
-  }
+  @activity.forget_before(
+    min(@deletions_need_activity_since() else now, now - longest_pause_in_save)
+  )
+  @trails.forget_abandoned_drafts(now)
 }
 
 fn Tracker.find_tops(edit self) {
@@ -222,7 +201,7 @@ fn Tracker.restart(edit self) {
   @pending.extend(@ledger.links.keys())
 }
 
-fn Tracker.look(edit self, began: MonotonicTime) -> Look {
+fn Tracker.look(edit self, outset: Outset) -> Look {
   claim identical(@ledger, old @ledger)
   claim if succeeds {
     stay_distinct(result.findings)
@@ -232,9 +211,6 @@ fn Tracker.look(edit self, began: MonotonicTime) -> Look {
   var look = Look {}, changed = List<Text>()
   for reference in @pending.keys() {
     link = @ledger.links[reference]
-
-    // Nothing but a save is judged by the trail of a file that has gone missing.
-    if link.status is :missing and @trails.is_doubted(reference) { @trails.end(reference) }
     is_unchanged = (link.status is :retired or examiner.is_in_place(link, @collection)) catch e {
       @give_up(reference, e)
       continue
@@ -242,7 +218,7 @@ fn Tracker.look(edit self, began: MonotonicTime) -> Look {
 
     if is_unchanged {
       look.unchanged.push(reference)
-    } else if @has_settled(reference, began) {
+    } else if @has_settled(reference, outset) {
       changed.push(reference)
     }
   }
@@ -330,20 +306,22 @@ pub fn Tracker.warn(edit self, failure: io.Error) {
   if @warnings.add("{failure}") { Log.line("catalog: can't check {failure}") }
 }
 
-fn Tracker.has_settled(self, reference: Str, began: MonotonicTime) -> Bool {
-  wait = if @trails.may_be_saving(reference) { longest_pause_in_save } else { settle_time }
-  @trails.unchecked_save(reference) is none
-    and @activity.is_quiet_since(@path_of(reference), began - settle_time)
-    and @trails.names_of(reference).all(path => @activity.is_quiet_since(path, began - wait))
+fn Tracker.has_settled(self, reference: Str, outset: Outset) -> Bool {
+  if not @activity.is_quiet_since(@path_of(reference), outset.time - settle_time) { return false }
+  trail = @trails.get(reference) else return true
+  may_be_saving = trail.may_be_backup() or is_awaiting_draft(trail, outset)
+  wait = if may_be_saving { longest_pause_in_save } else { settle_time }
+  unchecked_save(@trails, reference) is none
+    and trail.names().all(path => @activity.is_quiet_since(path, outset.time - wait))
 }
 
-fn Tracker.still_holds(self, finding: Finding, began: MonotonicTime) -> Bool {
+fn Tracker.still_holds(self, finding: Finding, outset: Outset) -> Bool {
   // A walk can miss a file that's moved meanwhile, so it can't say what isn't there.
   rests_on_absence = finding.verdict is not :follow(_, :same_file | :watched | :watched_save)
-  if rests_on_absence and @activity.has_moves_since(began) { return false }
+  if rests_on_absence and @activity.has_moves_since(outset.time) { return false }
 
-  @has_settled(finding.reference, began)
-    and finding.offers.all(file => @activity.is_quiet_since(file.path, began - settle_time))
+  @has_settled(finding.reference, outset)
+    and finding.offers.all(file => @activity.is_quiet_since(file.path, outset.time - settle_time))
 }
 
 // An edit waits for any other reference's file that looks the same and has yet to settle, so that
@@ -431,7 +409,7 @@ fn Tracker.finish(edit self, reference: Str) {
   link = @ledger.links[reference]
   if @may_have_trail(link) {
     @trails.begin(reference, link.file.path)
-  } else if not (link.status is :missing and @trails.is_deleted(reference)) {
+  } else if not @may_yet_be_saved(reference, link) {
     @trails.end(reference)
   }
 }

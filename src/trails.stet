@@ -1,21 +1,18 @@
-// Follows documents through what the watcher reports, and tells a save from a rename.
+// Follows documents through what the watcher reports, and tells a save from a rename. This file
+// passes each happening to the trails and the new files that it concerns, which are in trails/.
 part trails/terms
 
 import ./matching { Witness }
 import ./names
 import ./trails/index { Index }
 import ./trails/new_files { NewFiles, Source }
-import ./trails/trail { Deletion, Trail }
+import ./trails/trail { Elsewhere, Trail }
 import ./watcher { Happening, Heard }
-
-// The file at `path` is the saved document, unless one of the deletions was really a move.
-pub data UncheckedSave { path: Text, deletions: List<Deletion> }
 
 pub type Trails {
   index: Index = Index.new(),
   new_files: NewFiles = NewFiles.new(),
-  turn: Int = 0,                   // Counts the happenings, to tell which of two came first.
-  first_fresh_draft: Int? = none,  // The turn of the oldest draft that had just been written.
+  turn: Int = 0,  // Counts the happenings, to tell which of two came first.
 }
 
 pub fn Trails.new() -> Trails { Trails {} }
@@ -26,6 +23,8 @@ pub fn Trails.begin(edit self, reference: Str, path: Str) { @index.put(reference
 pub fn Trails.end(edit self, reference: Str) { @index.remove(reference) }
 
 pub fn Trails.has(self, reference: Str) -> Bool { @index.by_reference.has(reference) }
+
+pub fn Trails.get(self, reference: Str) -> read Trail? { @index.by_reference.get(reference) }
 
 // Whether the watcher saw the document written to.
 pub fn Trails.is_written(self, reference: Str) -> Bool {
@@ -54,55 +53,18 @@ pub fn Trails.witness(self, reference: Str) -> Witness {
   @index.by_reference.get(reference)?.witness() else :nothing
 }
 
-// Whether the document was deleted under its own name, and nothing has taken that since.
-pub fn Trails.is_deleted(self, reference: Str) -> Bool {
-  trail = @index.by_reference.get(reference) else return false
-  trail.whereabouts is :deleted(path) and trail.vacated.last() == path
+// Takes in what a search has found out about the trail's deletions.
+pub fn Trails.resolve_deletions(edit self, reference: Str, elsewhere: Elsewhere) {
+  _ = @index.change([reference], (edit trail) => trail.resolve_deletions(elsewhere))
 }
 
-pub fn Trails.is_doubted(self, reference: Str) -> Bool {
-  @index.by_reference.get(reference)?.standing == :doubted
-}
-
-pub fn Trails.first_deletion(self, reference: Str) -> Deletion? {
-  (try @index.by_reference.get(reference)).deletions.first()
-}
-
-// Returns the save that the watcher won't vouch for until it's confirmed.
-pub fn Trails.unchecked_save(self, reference: Str) -> UncheckedSave? {
-  trail = try @index.by_reference.get(reference)
-  if trail.deletions.is_empty() or trail.standing is :unknown | :doubted { return none }
-  UncheckedSave { path: try trail.path(), deletions: trail.deletions }
-}
-
-pub fn Trails.confirm_save(edit self, reference: Str) {
-  _ = @index.change([reference], (edit trail) => trail.clear_deletions())
-}
-
-// The document may have gone to another disk, and `destination` is where, if that's known.
-pub fn Trails.doubt_save(edit self, reference: Str, destination: Text?) {
-  _ = @index.change([reference], (edit trail) => {
-    trail.lower(:doubted)
-    trail.suspect(if destination is some(path) { :last_seen_at(path) } else { :somewhere })
-  })
-}
-
-// Returns the names where more may happen to the document.
-pub fn Trails.names_of(self, reference: Str) -> List<Text> {
-  @index.by_reference.get(reference)?.names() else []
-}
-
-// Whether an editor seems to be halfway through saving it, as of the last `age_drafts`.
-pub fn Trails.may_be_saving(self, reference: Str) -> Bool {
-  trail = @index.by_reference.get(reference) else return false
-  has_waiting_draft = @first_fresh_draft is some(turn) and turn < trail.vacated_in_turn
-  trail.may_be_backup() or (trail.whereabouts is :deleted(_) and has_waiting_draft)
-}
-
-// Forgets the drafts that have been abandoned, and notes which are still fresh.
-pub fn Trails.age_drafts(edit self, now: MonotonicTime) {
+pub fn Trails.forget_abandoned_drafts(edit self, now: MonotonicTime) {
   @new_files.forget_abandoned(now)
-  @first_fresh_draft = @new_files.by_path
+}
+
+// Returns the turn in which the oldest draft that's still fresh was made.
+pub fn Trails.oldest_fresh_draft(self, now: MonotonicTime) -> Int? {
+  @new_files.by_path
     .filter_map((path, file) => {
       if file.is_fresh_at(now) and @has_drafts_name(path) { file.made_in_turn } else { none }
     })

@@ -1,3 +1,5 @@
+import ./tracker { unchecked_save }
+
 // Each case is a list of happenings, such as "new t, mv t a", for a document that starts at /a.
 fn happening_of(step: Str) -> Happening {
   match step.split(' ').list()[..] {
@@ -26,7 +28,7 @@ fn trails_after(steps: Str, start: Str = "/a") -> Trails {
 // Supposes that no deletion was a move to another disk.
 fn after(steps: Str, start: Str = "/a") -> Witness {
   var trails = trails_after(steps, start)
-  if trails.unchecked_save("R") is not none { trails.confirm_save("R") }
+  if unchecked_save(trails, "R") is not none { trails.resolve_deletions("R", :no_sign) }
   trails.witness("R")
 }
 
@@ -106,8 +108,8 @@ test "a save that deleted the document isn't vouched for unchecked, whatever fol
   later = each("write e/a", "new .t, mv .t e/a", "mv e/a e/a~, new e/a")
   var trails = trails_after("new .t, {deletion}, mv .t d/a, mvdir d e, {later}", start: "/d/a")
   expect trails.witness("R") == :name_taken
-  expect trails.unchecked_save("R")?.deletions.map(one => copy one.folder) == ["/e"]
-  trails.doubt_save("R", "/filed/b")
+  expect unchecked_save(trails, "R")?.deletions.map(one => copy one.folder) == ["/e"]
+  trails.resolve_deletions("R", :last_seen_at("/filed/b"))
   expect trails.witness("R") == :displaced(["/filed/b", "/e/a"])
 }
 
@@ -122,7 +124,7 @@ test "a draft that was abandoned long ago is just another file" {
   var trails = Trails.new()
   trails.begin("R", "/a")
   _ = trails.note(:created("/.t"), Heard { at: Clock.monotonic() })
-  trails.age_drafts(Clock.monotonic() + 2m)
+  trails.forget_abandoned_drafts(Clock.monotonic() + 2m)
   expect trails.note(:moved("/.t", "/a"), Heard { at: Clock.monotonic() }) == ["R"]
   expect trails.witness("R") == :name_taken
 }

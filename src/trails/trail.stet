@@ -40,9 +40,6 @@ pub type Trail {
 // The document was deleted between these times, and `folder` is where it had its own name.
 pub data Deletion { folder: Text, earliest: MonotonicTime, latest: MonotonicTime }
 
-// A copy that's older than this isn't the first half of a move.
-pub fn Deletion.copied_since(self) -> MonotonicTime { @earliest - longest_swap }
-
 // What a file is to the document, when it takes a name.
 type Role =
   | bystander            // It has nothing to do with it.
@@ -114,7 +111,15 @@ pub fn Trail.note_deletion(edit self, path: Str, turn: Int, heard: Heard) {
   @deletions.push(Deletion { folder, earliest: heard.at - heard.lag, latest: heard.at })
 }
 
-pub fn Trail.clear_deletions(edit self) { @deletions = [] }
+// With no sign that the document was moved to another disk, its deletions were just that.
+pub fn Trail.resolve_deletions(edit self, elsewhere: Elsewhere) {
+  if elsewhere is :no_sign {
+    @deletions = []
+  } else {
+    @lower(:doubted)
+    @suspect(elsewhere)
+  }
+}
 
 pub fn Trail.note_move_out(edit self, path: Str, turn: Int) {
   @leave_for(:moved_out(path), turn)
