@@ -5,7 +5,7 @@ part trails/terms
 import ./matching { Witness }
 import ./names
 import ./trails/index { Index }
-import ./trails/new_files { NewFiles, Source }
+import ./trails/new_files { NewFile, NewFiles, Source }
 import ./trails/trail { Elsewhere, Trail }
 import ./watcher { Happening, Heard }
 
@@ -110,15 +110,7 @@ pub fn Trails.note(edit self, happening: Happening, heard: Heard) -> List<Text> 
   }
 
   // Wherever the document has gone, a draft that may be its save is never doubted.
-  claim every reference, trail in old @index.by_reference {
-    if trail.standing is not :imported | :unknown | :doubted
-        and happening is :moved(from, to)
-        and is_its_draft(old self, trail, from, to, heard) {
-      @index.by_reference.get(reference) is some(later)
-        and vouches(later)
-        and later.whereabouts == :at(to)
-    }
-  }
+  claim follows_its_draft(happening, old self, self, heard)
 
   // A document counts as deleted just when it's seen to be.
   claim every reference, trail in old @index.by_reference {
@@ -250,6 +242,7 @@ fn Trails.move(edit self, from: Str, to: Str, heard: Heard) -> List<Text> {
     }
   }
 
+  claim follows_its_draft(:moved(from, to), old self, self, heard)
   claim none_leave_sight(old self, self)
   claim every name, _ in @new_files.by_path {
     if name == to {
@@ -312,6 +305,9 @@ fn Trails.exchange(edit self, first: Str, second: Str, heard: Heard) -> List<Tex
 fn Trails.source_of(self, from: Str, to: Str, now: MonotonicTime) -> Source {
   claim (result is :draft(_)) == is_draft(self, from, to)
   claim if result is :draft(draft) { @new_files.by_path.get(from) == draft }
+  claim if result is :recent {
+    @new_files.by_path.get(from) is some(file) and now - file.last_write.at <= 2s
+  }
 
   if @index.has_document_at(from) { :existing } else { @new_files.source_of(from, to, now) }
 }

@@ -31,7 +31,13 @@ pub fn Index.has_document_at(self, path: Str) -> Bool {
 }
 
 // Returns the references whose documents have this name, or have left it.
-pub fn Index.named(self, path: Str) -> List<Text> { @references_by_name.get(path)?.keys() else [] }
+pub fn Index.named(self, path: Str) -> List<Text> {
+  claim every reference, trail in @by_reference {
+    if has_name(trail, path) { result.has(reference) }
+  }
+
+  @references_by_name.get(path)?.keys() else []
+}
 
 pub fn Index.change_named(edit self, path: Str, change: fn(edit Trail)) -> List<Text> {
   @change(@named(path), change)

@@ -41,6 +41,24 @@ spec fn is_justified(happening: Happening, before: Trails, after: Trails, heard:
   }
 }
 
+// If the happening renames a draft that may be a trail's save, that trail vouches for it.
+spec fn follows_its_draft(
+  happening: Happening,
+  before: Trails,
+  after: Trails,
+  heard: Heard,
+) -> Bool {
+  every reference, trail in before.index.by_reference {
+    if trail.standing is not :imported | :unknown | :doubted
+        and happening is :moved(from, to)
+        and is_its_draft(before, trail, from, to, heard) {
+      after.index.by_reference.get(reference) is some(later)
+        and vouches(later)
+        and later.whereabouts == :at(to)
+    }
+  }
+}
+
 // Whether the watcher would say that the file at the trail's end is the document, or may be.
 spec fn vouches(trail: Trail) -> Bool {
   trail.whereabouts is :at(_) and trail.standing is not :unknown | :doubted
@@ -92,22 +110,27 @@ spec fn is_save(
 }
 
 // Whether the document has left `path` for a name that its own backup would have.
-spec fn is_backed_up(trail: Trail, path: Str) -> Bool {
+pub spec fn is_backed_up(trail: Trail, path: Str) -> Bool {
   trail.vacated.last() == path
     and trail.whereabouts is :at(backup)
     and backup != path
     and names.is_backup_in_any_folder(backup, path)
 }
 
-// If the document has gone on to any other name, the draft has to have been made before it left.
 spec fn is_its_draft(trails: Trails, trail: Trail, from: Str, to: Str, heard: Heard) -> Bool {
   is_draft(trails, from, to)
-    and (trail.whereabouts == :at(to)
-      or is_backed_up(trail, to)
-      or (trail.vacated.last() == to
-        and trails.new_files.by_path.get(from) is some(draft)
-        and draft.made_in_turn < trail.vacated_in_turn
-        and may_have_been_saved(trail, to, heard.at - draft.last_write.at, heard.lag)))
+    and trails.new_files.by_path.get(from) is some(draft)
+    and fits_save(trail, draft, to, heard)
+}
+
+// Whether a draft that takes the name `path` may be the trail's save. If the document has gone on
+// to any name but its backup's, the draft has to have been made before it left.
+pub spec fn fits_save(trail: Trail, draft: NewFile, path: Str, heard: Heard) -> Bool {
+  trail.whereabouts == :at(path)
+    or is_backed_up(trail, path)
+    or (trail.vacated.last() == path
+      and draft.made_in_turn < trail.vacated_in_turn
+      and may_have_been_saved(trail, path, heard.at - draft.last_write.at, heard.lag))
 }
 
 // Whether a draft of this age may be the save of a document that has left `path`. The document has

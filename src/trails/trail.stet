@@ -1,7 +1,7 @@
 // One document's trail: where the watcher has seen it go, and how sure that is.
 import ../matching { Witness, longest_swap }
 import ../names
-import ../trails { may_have_been_saved }
+import ../trails { fits_save, is_backed_up, may_have_been_saved }
 import ../watcher { Heard }
 import ./new_files { NewFile, Source }
 
@@ -156,6 +156,11 @@ pub fn Trail.lose_sight(edit self) {
 
 // Another file has taken the name `path`.
 pub fn Trail.meet(edit self, path: Str, source: Source, heard: Heard) {
+  // If the trail is drawn from the document to a doubtful file, that's remembered.
+  claim if old @standing is not :imported | :doubted and @standing is :doubted {
+    if old @whereabouts is :at(earlier) and earlier != path { @elsewhere is not :no_sign }
+  }
+
   match @role_of(path, source, heard) {
     :bystander => @vacated.retain(name => name != path)
     :successor(standing) => @pass_to(path, standing)
@@ -167,6 +172,30 @@ pub fn Trail.meet(edit self, path: Str, source: Source, heard: Heard) {
 }
 
 fn Trail.role_of(self, path: Str, source: Source, heard: Heard) -> Role {
+  spec is_expecting = @whereabouts == :at(path) or is_backed_up(self, path)
+  claim if @standing is :unknown {
+    result is not :successor(_)
+  } else {
+    match source {
+      :created => if is_backed_up(self, path) {
+        result == :successor(:saved)
+      } else {
+        result is not :successor(_)
+      }
+      :draft(draft) => if is_expecting {
+        result == :successor(:saved)
+      } else if fits_save(self, draft, path, heard) {
+        result is :successor(:saved | :heard_late)
+      } else {
+        result is not :successor(_)
+      }
+      :recent | :outside => if result is :successor(standing) {
+        is_expecting and standing is :swapped | :imported
+      }
+      :suspect | :existing => result is not :successor(_)
+    }
+  }
+
   if not (@is_at(path) or @vacated.has(path)) { return :bystander }
   is_expected = @is_at(path) or @has_become_backup_of(path)
   match source {
