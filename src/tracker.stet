@@ -146,9 +146,8 @@ pub fn Tracker.step(edit self) -> List<News> {
 }
 
 fn Tracker.forget_old_activity(edit self, now: MonotonicTime) {
-  @activity.forget_before(
-    min(@deletions_need_activity_since() else now, now - longest_pause_in_save)
-  )
+  needed = @deletions_need_activity_since() else now
+  @activity.forget_before(min(needed, now - longest_pause_in_save))
   @trails.forget_abandoned_drafts(now)
 }
 

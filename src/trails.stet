@@ -6,7 +6,7 @@ import ./matching { Witness }
 import ./names
 import ./trails/index { Index }
 import ./trails/new_files { NewFile, NewFiles, Source }
-import ./trails/trail { Elsewhere, Trail }
+import ./trails/trail { Elsewhere, Role, Trail }
 import ./watcher { Happening, Heard }
 
 pub type Trails {
@@ -297,7 +297,7 @@ fn Trails.exchange(edit self, first: Str, second: Str, heard: Heard) -> List<Tex
       trail.note_rename(first, turn)
     }
 
-    trail.suspect(:somewhere)
+    trail.note_sign(:somewhere)
     if forward is :recent or back is :recent { trail.lower(:doubted) } else { trail.lose_sight() }
   })
 }

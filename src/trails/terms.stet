@@ -110,7 +110,7 @@ spec fn is_save(
 }
 
 // Whether the document has left `path` for a name that its own backup would have.
-pub spec fn is_backed_up(trail: Trail, path: Str) -> Bool {
+spec fn is_backed_up(trail: Trail, path: Str) -> Bool {
   trail.vacated.last() == path
     and trail.whereabouts is :at(backup)
     and backup != path
@@ -125,7 +125,7 @@ spec fn is_its_draft(trails: Trails, trail: Trail, from: Str, to: Str, heard: He
 
 // Whether a draft that takes the name `path` may be the trail's save. If the document has gone on
 // to any name but its backup's, the draft has to have been made before it left.
-pub spec fn fits_save(trail: Trail, draft: NewFile, path: Str, heard: Heard) -> Bool {
+spec fn fits_save(trail: Trail, draft: NewFile, path: Str, heard: Heard) -> Bool {
   trail.whereabouts == :at(path)
     or is_backed_up(trail, path)
     or (trail.vacated.last() == path
@@ -169,5 +169,25 @@ spec fn is_swap(
       and trails.new_files.by_path.get(from) is some(file)
       and now - file.last_write.at <= 2s
     else => false
+  }
+}
+
+// Whether a file that takes the name `path` is the document's successor just when it may be.
+pub spec fn is_fitting_role(
+  role: Role,
+  trail: Trail,
+  path: Str,
+  source: Source,
+  heard: Heard,
+) -> Bool {
+  is_expected = trail.whereabouts == :at(path) or is_backed_up(trail, path)
+  match source {
+    _ if trail.standing is :unknown => role is not :successor(_)
+    :created if is_backed_up(trail, path) => role is :successor(:saved)
+    :draft(_) if is_expected => role is :successor(:saved)
+    :draft(draft) if fits_save(trail, draft, path, heard) =>
+      role is :successor(:saved | :heard_late)
+    :recent | :outside if is_expected => role is :successor(:swapped | :imported)
+    else => role is not :successor(_)
   }
 }

@@ -1,7 +1,7 @@
 // One document's trail: where the watcher has seen it go, and how sure that is.
 import ../matching { Witness, longest_swap }
 import ../names
-import ../trails { fits_save, is_backed_up, may_have_been_saved }
+import ../trails { is_fitting_role, may_have_been_saved }
 import ../watcher { Heard }
 import ./new_files { NewFile, Source }
 
@@ -14,7 +14,7 @@ pub type Standing =
   | swapped     // It was just made under an ordinary name, and then took the document's.
   | imported    // It took the document's name from outside the collection.
   | unknown     // The watcher has lost track, and a search has to find the document.
-  | doubted     // Another file has had the document's name, and not in the way that a save does.
+  | doubted     // It may be another file, as when that takes the name but not as a save does.
 
 // Where the trail ends: at a file, or at the path from which that was deleted or moved out of
 // sight.
@@ -41,7 +41,7 @@ pub type Trail {
 pub data Deletion { folder: Text, earliest: MonotonicTime, latest: MonotonicTime }
 
 // What a file is to the document, when it takes a name.
-type Role =
+pub type Role =
   | bystander            // It has nothing to do with it.
   | successor(Standing)  // It's the document's new version, as surely as this.
   | rival                // There's no telling, so the trail goes to it and is doubted.
@@ -111,19 +111,9 @@ pub fn Trail.note_deletion(edit self, path: Str, turn: Int, heard: Heard) {
   @deletions.push(Deletion { folder, earliest: heard.at - heard.lag, latest: heard.at })
 }
 
-// With no sign that the document was moved to another disk, its deletions were just that.
-pub fn Trail.resolve_deletions(edit self, elsewhere: Elsewhere) {
-  if elsewhere is :no_sign {
-    @deletions = []
-  } else {
-    @lower(:doubted)
-    @suspect(elsewhere)
-  }
-}
-
 pub fn Trail.note_move_out(edit self, path: Str, turn: Int) {
   @leave_for(:moved_out(path), turn)
-  @suspect(:somewhere)
+  @note_sign(:somewhere)
 }
 
 // An editor won't put the new document under the name of a backup, so that one isn't remembered.
@@ -154,6 +144,16 @@ pub fn Trail.lose_sight(edit self) {
   @lower(if @standing is :untouched | :followed { :unknown } else { :doubted })
 }
 
+// With no sign that the document was moved to another disk, its deletions were just that.
+pub fn Trail.resolve_deletions(edit self, elsewhere: Elsewhere) {
+  if elsewhere is :no_sign {
+    @deletions = []
+  } else {
+    @lower(:doubted)
+    @note_sign(elsewhere)
+  }
+}
+
 // Another file has taken the name `path`.
 pub fn Trail.meet(edit self, path: Str, source: Source, heard: Heard) {
   // If the trail is drawn from the document to a doubtful file, that's remembered.
@@ -165,36 +165,14 @@ pub fn Trail.meet(edit self, path: Str, source: Source, heard: Heard) {
     :bystander => @vacated.retain(name => name != path)
     :successor(standing) => @pass_to(path, standing)
     :rival => {
-      @suspect(@sign_against(path, source))
+      @note_sign(@sign_against(path, source))
       @pass_to(path, :doubted)
     }
   }
 }
 
 fn Trail.role_of(self, path: Str, source: Source, heard: Heard) -> Role {
-  spec is_expecting = @whereabouts == :at(path) or is_backed_up(self, path)
-  claim if @standing is :unknown {
-    result is not :successor(_)
-  } else {
-    match source {
-      :created => if is_backed_up(self, path) {
-        result == :successor(:saved)
-      } else {
-        result is not :successor(_)
-      }
-      :draft(draft) => if is_expecting {
-        result == :successor(:saved)
-      } else if fits_save(self, draft, path, heard) {
-        result is :successor(:saved | :heard_late)
-      } else {
-        result is not :successor(_)
-      }
-      :recent | :outside => if result is :successor(standing) {
-        is_expecting and standing is :swapped | :imported
-      }
-      :suspect | :existing => result is not :successor(_)
-    }
-  }
+  claim is_fitting_role(result, self, path, source, heard)
 
   if not (@is_at(path) or @vacated.has(path)) { return :bystander }
   is_expected = @is_at(path) or @has_become_backup_of(path)
@@ -276,6 +254,6 @@ fn Trail.rewrite(edit self, standing: Standing) {
 }
 
 // Takes note of a sign that the document is elsewhere. The first place that's known is kept.
-pub fn Trail.suspect(edit self, take sign: Elsewhere) {
+pub fn Trail.note_sign(edit self, take sign: Elsewhere) {
   if @elsewhere is not :last_seen_at(_) and sign is not :no_sign { @elsewhere = sign }
 }
