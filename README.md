@@ -40,12 +40,6 @@ followed and when the registrar is asked. A question closes by itself only when 
 unchanged at its path. An earlier release's ledger opens, but once this one has saved it, earlier
 releases call it damaged.
 
-With 100,000 references among 200,000 small files, `where` takes 0.1 s for a file that's in place,
-`choose` or `pick` 1 s, a check of all of them 4 s, and following, asking about or relocating all of
-them at once 10 s, in about 500 MB. A new or edited file is read in full, and so is an offer that's
-been renamed or given a new mode. A save that deletes the document takes a search for its copies, and
-is recorded in about 2 s.
-
 ## Answering a question
 Run `review` once, and go down it with `pick`.
 
@@ -133,77 +127,112 @@ the file there, and any at the old path. She may link or choose a file in such a
 then followed as usual.
 
 ## Limits
-With no watcher, some mixes of a save and a rename leave the disk exactly as something else would.
-The reference then ends up on the wrong file, with no question. Keep the watcher running to avoid
-these, and let it list every folder.
-- The editor kept the old version under an ordinary name, such as `version 2`, and the document was
-  renamed, before or after, or deleted. That looks like a plain rename, so the reference follows the
-  old version.
-- The editor left a backup, the document was moved away or deleted, and a new file took its name: one
-  made since the reference was last recorded, and within a minute of the save. That looks like the
-  save, so the reference goes to the new file, though it's unrelated or only a copy. An older file is
-  a question, and so is one with another reference's recorded contents.
-- The document was saved as a new file and renamed, and a copy of the old version was put in its
-  place. That looks like a restore, so the reference goes to the outdated copy.
+These are the known bugs and gaps, grouped by what the registrar would see.
 
-A folder that can't be read doesn't hold up a restore. A file in one, or outside the collection,
-counts as gone. So if it's moved there and a copy is put in its place, unseen or over a second later,
-the reference goes to the copy. And if it's moved there unseen, `relocate` takes it for deleted, so
-open any folder that it says it can't check before you remove the old one.
+### A reference is on the wrong file
+She isn't asked in any of these cases. The reference's `history` shows where it went, and
+`link --replace` puts it right.
 
-A reference follows its file's last hard link, unless that's in a backup folder or the trash. After
-an unwatched save and a rename, that's the old version.
+**With no watcher,** some changes leave the disk just as a rename, a save or a restore would. Keeping
+the watcher running avoids them.
+- An editor keeps the old version under an ordinary name, such as `version 2`, or as a hard link, and
+  the document is renamed or deleted. The reference follows the old version.
+- An editor leaves a backup, the document is moved away or deleted, and a new file takes its name
+  within a minute of the save. The reference goes to that file. A `chmod` of the backup starts the
+  minute again, and on a disk with no birth times an older file will do if it's edited.
+- Two documents are saved with backups, and then swap names. Each reference is on the other's.
+- A document is saved and renamed, and a copy of the old version is put in its place. The reference
+  goes to the copy. With no birth times, an edit and a remount can do what the save does.
+- Two references are on identical files. One file is replaced by a copy, and its folder then takes the
+  place of the other's. Both references end up on that one file.
 
-If a file is overwritten with another reference's, she's asked, even if that one had just been edited.
-The mistake goes unnoticed if either file is edited again before a check, watched or not. It can also
-pass for an edit if the check doesn't see the other's edit: that file can't be read, is in doubt and
-hasn't been sought since, or was written from another machine.
-
-An unwatched edit that keeps the size, the time and the sampled blocks isn't noticed. Those are the
-first, middle and last 4 KB. A file that's on offer is read again after any change, but if such an
-edit came before the question, `review` misdescribes it, and `pick` refuses it. Use `choose` then.
-
-`relocate` looks at each old file and counterpart once more, and then saves. With many references
-that takes a few seconds, and it misses an edit that's made to an old file in between.
-
-The watcher and the commands must run under one account.
-
-Even the watcher takes an unrelated file for a save, if it was waiting under a draft's name such as
-`scan.jpg.part`, and takes the document's name in one of these ways.
-- It's renamed straight over the document.
+**The watcher can take an unrelated file for a save.** The likeliest is the next scan, waiting under
+a draft's name such as `scan.jpg.part`. So file a scan in another folder, under an ordinary name, and
+wait a few seconds before its old name is used again. The mistake is made in these cases.
+- The draft is renamed straight over the document.
 - The document has just been renamed within its folder, and the draft was written in the last 2
-  seconds. So file a scan in another folder.
-- The document has just been given a name like a backup's or a draft's, such as `TMP.4.jpg`.
-- The document has been deleted, and the draft was written in the last 2 seconds. **A move to another
-  disk passes for a deletion if no fresh copy is found.** That's so if:
-  - the disk is outside the collection, or the folder there can't be read;
-  - the copy was finished over 2 seconds before the deletion, as it may be in a large batch;
-  - the document was edited in the second or so before the move, and that hadn't been recorded;
-  - the copy is edited or taken away before the watcher has looked, which it does at once; or
-  - the watcher didn't see the copy made, and that disk's clock is behind or it keeps no change times.
+  seconds.
+- The document has just been given a name like a backup's or a draft's, such as `TMP.4.jpg`. If the
+  name is eight digits, such as `19210005`, any new file of the old name passes for its save.
+- The document is moved to another disk, the draft was written in the last 2 seconds, and no fresh
+  copy is found, so the move passes for a deletion. A copy is missed if it's outside the collection or
+  in a folder that can't be read, or was finished over 2 seconds before the deletion, as in a large
+  batch. It's also missed if either file is edited around the time of the move, if the copy is taken
+  away at once, or if the watcher didn't see it made and that disk's change times are behind.
+- A file is moved over the document from outside the collection, and is then touched.
+- A folder above a listed one is renamed, and the old path is made again. Stop the watcher first.
 
-A real save that deletes the document can still be a question. If the watcher was behind, a copy that
-was made meanwhile counts as fresh. And if the draft pauses for over 2 seconds after the deletion, or
-takes over 10, she's asked about any older copy as she is for a deleted file, and a last hard link is
-followed. A draft that's left alone for a minute no longer counts as one.
+**Watched or not,** these go wrong too.
+- If the old version is kept under an ordinary name, the reference follows it when the new document
+  comes over a second later, or is an older file with an ordinary name.
+- A file that's outside the collection, or in a folder that can't be read, counts as gone, so a copy in
+  its place passes for a restore. The watcher asks only if the file left without its folder, and the
+  copy came within a second.
+- When a file is deleted, its reference follows its last hard link, unless that's set aside.
+- If a file is overwritten with another reference's, she's asked, even if that one had just been
+  edited. But it passes for an edit if either file is edited again before a check, or if the check
+  can't see the other's edit: that file can't be read, is in doubt, or was written from another machine.
+- A copy in a snapshot or on a cloned disk passes for the original once that's gone, so keep those out
+  of the listed folders. With no birth times, so does a copy that keeps its time and gets the freed inode.
+- `relocate` can link an outdated copy. It misses an edit in the last few seconds before it saves, and
+  takes a file that was moved unseen into an unreadable folder for deleted. So have staff change to the
+  new folder first, and open any folder that it can't check before you remove the old one.
 
-The watcher also has blind spots. REVIEWS.md has more than these two.
-- A save within a second of a move into a brand-new folder counts as unwatched, since the watcher
-  can't see into a folder in its first instant. The limits above apply, or the file goes missing.
-- If the old version is kept under an unrelated name, such as `version 2`, the reference follows it
-  when the new document comes over a second later, or is an older file with an ordinary name.
+### The watcher is blind
+What happens in these cases counts as unwatched, so a saved file may go missing, be a question, or
+end up wrong as above. The watcher and the commands also have to run under one account.
+- It can't see into a listed folder that has been away, even for a moment, or below a folder whose mode
+  has been put right. Run `scan` afterward, or else it lasts until the next 10-minute check.
+- It doesn't follow the files of an `import` until that has ended. Import while staff aren't working.
+- If `saved/` is restored from a backup, it runs on without hearing of new links. Stop it first.
+- It misses a save within a second of a move into a brand-new folder.
+- When any folder is renamed over an empty one, it forgets what had yet to settle, and logs "some
+  changes were missed".
 
-Watched or not, a copy that the disk reports as the original is followed, once the file itself is
-gone. There are two kinds.
-- A copy in a snapshot or on a cloned disk, which keeps the inode number and birth time. Keep those
-  out of the listed folders.
-- On a disk with no birth times, a copy that keeps the file's time and is given its freed inode.
+### An answer is stuck or misleading
+- `review` may say "the file has moved" of a file that was deleted, or that a file is in the trash
+  after that has been emptied. Go by the offers, and `retire` the reference if its file is gone for good.
+- `review` doesn't always say that an offer is another reference's file. Look for it in `list`.
+- If `saved/ledger` is deleted, the catalog is empty, and `review` and `scan` exit with 0 as if all were
+  well. Stop the watcher, and restore the ledger from a backup.
+- A moved file is called `unreadable` if its old place can't be read. And a deleted one "hasn't settled"
+  for as long as a file that can't be read has its inode. Mend the permissions, or use `link --replace`.
+- While folders are being made or files moved several times a second, anywhere in a large collection,
+  no question is asked. Run `review` again when it's quiet.
+- A file whose own name is like a draft's, such as `TMP.4.txt`, goes missing if it's moved and then
+  saved as vim does. Use `link --replace`, and give it an ordinary name.
+- An unwatched edit that keeps the size, the time and the first, middle and last 4 KB isn't noticed.
+  If that was done to an offer before the question, `review` misdescribes it and `pick` refuses it.
+  Use `choose`.
+- Step 6 of moving to a new server refuses the whole list if a name has an invalid byte. Leave that
+  line out, and use `link --replace` for it.
+- Some questions are needless, and `pick` answers them. The watcher asks about files that are renumbered
+  by way of names such as `tmp1`. An unwatched save is a question if its backup gets a `chmod` over a
+  minute later. So is a save that deletes the document, if a copy was made while the watcher was behind,
+  or if there's an older copy and the draft pauses for over 2 seconds or takes over 10. A draft that's
+  left alone for a minute no longer counts as one.
+
+### It's slow
+With 100,000 references among 200,000 small files, `where` takes about 0.1 s for a file that's in place,
+`choose` or `pick` 1 s, and a save that deletes the document 2 s. A check of all the references takes
+4 s, and following, asking about or relocating all of them at once about 10 s. A new or edited file is
+read in full, and so is an offer that has been renamed or given a new mode.
+
+At that size the watcher rests at about 110 MB. It peaked at 450 MB when every file was moved, and at
+790 MB when every reference was in doubt with two offers, and all of those were then deleted.
+
+These cases are much slower.
+- `import` reads a file once for each line, so 1,500 references to one file of 100 MB take 3 minutes.
+- `scan` takes over 4 minutes if 20,000 references to identical files are in doubt and the copies on
+  offer are moved. Answer the questions before moving the copies.
+- `scan` takes a minute and a half after a move of 2,000 linked files that are hard links of one.
+- With no watcher, a `scan` whose output isn't being read holds up the other commands, which fail after
+  2 minutes. Send its output to a file.
 
 ## What's proved
 The proofs start from what the disk and inotify report, and end at the bytes that are saved or
 printed. Finding and reading files is only tested. So is knowing which names are drafts', backups'
-and the trash's, and which folders a path has below a listed one. Each part says where else it stops,
-and REVIEWS.md lists the bugs that have been found in these gaps.
+and the trash's, and which folders a path has below a listed one. Each part says where else it stops.
 
 **Matching** decides which of the files that were found is the reference's. A file's *place* is its
 path, or its name in its folder wherever that folder has gone.
