@@ -48,8 +48,9 @@ Saves
 - A draft that was waiting when the document left its name is a save too, if the document left for a
   backup's or a draft's name, or stayed in its folder and the draft was written in the last 2 seconds.
   Otherwise she's asked, and both are offered. A file that keeps its name hasn't taken a backup's.
-- Unwatched, a save is recognized if the original is beside the new file as its backup, and became one
-  within a minute of the new file's making. src/names.stet lists the names of drafts and backups.
+- Unwatched, a save is recognized if the new file was made since the record, and the original is
+  beside it as its backup, and became one within a minute of its making. src/names.stet lists the
+  names of drafts and backups.
 - An unwatched save that leaves no backup is a question, and the new file is offered. It looks just
   as if the document had been deleted and its name given to another.
 

@@ -1,21 +1,38 @@
 # Catalog file tracker
-Keeps museum catalog references attached to their photographs and reports while staff rename, move
-and edit them. It runs on Linux, and only ever reads the collection.
+A museum's catalog points to photographs and condition reports, and staff keep renaming, moving and
+editing those files. With this program, the registrar ties each catalog reference to its file once.
+The program then watches the collection's folders, and can tell her where any reference's file is
+now and how it got there. When it can't be sure which file is the right one, it asks her. It runs on
+Linux, and only ever reads the collection.
 
 ## Running it
-`stet release -o out/catalog` builds it. Give it a folder of its own, outside the collection, with a
-folders.json that lists the collection's folders by their full paths.
+Build it from the top of this project, which takes a few minutes, and put it on your PATH.
 
-    export CATALOG_HOME=$PWD/tracker
+    stet release -o out/catalog
+    export PATH="$PWD/out:$PATH"
+
+It needs a folder of its own, outside the collection, which CATALOG_HOME names. A file there,
+folders.json, lists the collection's folders by their full paths. This sets up a small collection to
+try it on.
+
+    cd "$(mktemp -d)"
     mkdir -p tracker photos/pottery
-    echo "{\"folders\": [\"$PWD/photos\"]}" > tracker/folders.json
     echo "a vase" > photos/pottery/vase.jpg
+    echo "{\"folders\": [\"$PWD/photos\"]}" > tracker/folders.json
+    export CATALOG_HOME="$PWD/tracker"
 
-    catalog watch &
+Now start the watcher, link a reference, move its folder, and ask where the file has gone.
+
+    catalog watch > watch.log &
     catalog link 1921.4 photos/pottery/vase.jpg
     mv photos/pottery photos/ceramics
-    catalog where 1921.4      # …/photos/ceramics/vase.jpg
-    catalog history 1921.4    # linked, and then moved with its folder
+    catalog where 1921.4
+    catalog history 1921.4
+    kill $!
+
+`where` prints the full path of photos/ceramics/vase.jpg, and `history` shows that the file was
+linked and then moved with its folder. The last line stops the watcher, which in real use is left
+running.
 
 | Command | What it does |
 |-|-|
@@ -32,16 +49,18 @@ folders.json that lists the collection's folders by their full paths.
 | `scan` | Checks every link now |
 | `watch` | Follows changes until it's stopped, and prints them. Restart it if folders.json changes |
 
-Every command works with or without the watcher, but with it there are far fewer questions. The
-exit code is 1 for a failure, 2 for a wrong command line or setup, and 3 if `where`, `review` or
-`scan` finds a reference with no certain place, or `relocate` leaves one behind. The links are all
-in `saved/ledger` under CATALOG_HOME, which is the file to back up. NOTES.md says when a file is
-followed and when the registrar is asked. A question closes by itself only when the file is back
-unchanged at its path. An earlier release's ledger opens, but once this one has saved it, earlier
-releases call it damaged.
+Every command works with or without the watcher, but with it there are far fewer questions. NOTES.md
+says when a file is followed and when the registrar is asked.
+
+The exit code is 1 for a failure, and 2 for a wrong command line or setup. It's 3 if `where`,
+`review` or `scan` finds a reference with no certain place, or if `relocate` leaves one behind.
+
+The links are all in the *ledger*, which is `saved/ledger` under CATALOG_HOME, so that's the file to
+back up. An earlier release's ledger opens, but a much older release may call this one's damaged.
 
 ## Answering a question
-Run `review` once, and go down it with `pick`.
+A question stays open until the registrar answers it, or the file is back unchanged at its path. The
+files that she may choose from are its *offers*. Run `review` once, and go down it with `pick`.
 
     $ catalog review
     A is in doubt: the file is gone, and its contents are found elsewhere
@@ -53,8 +72,9 @@ Run `review` once, and go down it with `pick`.
 
 A number means the file that the latest `review` gave it to, even if other copies have come or gone
 since. If that file has been edited, moved, removed or replaced, or the question is newer than the
-review, `pick` exits with 1, and you review again. **Each `review` numbers the offers afresh, whoever
-runs it,** so go by the latest one. The numbers are in `saved/numbering`, which needs no backup.
+review, `pick` exits with 1, and you review again. **Each `review` numbers the offers afresh,
+whoever runs it,** so go by the latest one. The numbers are in `saved/numbering`, which needs no
+backup.
 
 ## Copies
 If a reference's file is gone and a copy is found in another place, the registrar is asked, whatever
@@ -65,8 +85,8 @@ count as a restore, unless she has been asked already.
 
 Some editors save by writing a draft, deleting the document and renaming the draft. The watcher
 follows that if the draft takes the name within 2 seconds of its last write. But if a copy of the
-document was made or written in another folder in the 2 seconds before the deletion, it may have been
-moved to another disk, so she's asked and both files are offered.
+document was made or written in another folder in the 2 seconds before the deletion, it may have
+been moved to another disk, so she's asked and both files are offered.
 
 While the question is open, whatever takes an offer's place is offered too, so an offer that's saved
 stays on offer. A copy may be missed if it's saved before being offered, or is renamed and saved
@@ -82,7 +102,8 @@ Say that /srv/photos is going to a server that's mounted at /mnt/vault.
    That takes as long as the real run, since every copy is read in full.
 4. Have staff change to the new folder, and run
    `catalog relocate /srv/photos /mnt/vault/photos > outcomes.tsv`. The watcher and other commands
-   carry on meanwhile. All the links are saved together at the end, so if it's stopped, run it again.
+   carry on meanwhile. All the links are saved together at the end, so if it's stopped, run it
+   again.
 5. If it exits with 3, deal with the lines that don't say `linked`, as the table below suggests, and
    run it again. It then covers only what's left. Don't copy the whole folder again, since staff may
    have edited files in their new place.
@@ -94,8 +115,8 @@ Say that /srv/photos is going to a server that's mounted at /mnt/vault.
    checked.
 
 If the whole of the old listed folder is gone, unlisted or out of reach, its files' last records
-stand, and the same command works. So if the tracker is moving too, run `catalog scan` before you copy
-CATALOG_HOME, and list just the new folder on the new machine.
+stand, and the same command works. So if the tracker is moving too, run `catalog scan` before you
+copy CATALOG_HOME, and list just the new folder on the new machine.
 
 `relocate` first checks every link, as `scan` does. It then covers each reference below FROM that
 isn't retired, or if TO is FROM or inside it, already found below TO. A reference's *counterpart* is
@@ -133,57 +154,60 @@ These are the known bugs and gaps, grouped by what the registrar would see.
 She isn't asked in any of these cases. The reference's `history` shows where it went, and
 `link --replace` puts it right.
 
-**With no watcher,** some changes leave the disk just as a rename, a save or a restore would. Keeping
-the watcher running avoids them.
-- An editor keeps the old version under an ordinary name, such as `version 2`, or as a hard link, and
-  the document is renamed or deleted. The reference follows the old version.
+**With no watcher,** some changes leave the disk just as a rename, a save or a restore would.
+Keeping the watcher running avoids them.
+- An editor keeps the old version under an ordinary name, such as `version 2`, or as a hard link,
+  and the document is renamed or deleted. The reference follows the old version.
 - An editor leaves a backup, the document is moved away or deleted, and a new file takes its name
   within a minute of the save. The reference goes to that file. A `chmod` of the backup starts the
   minute again, and on a disk with no birth times an older file will do if it's edited.
 - Two documents are saved with backups, and then swap names. Each reference is on the other's.
 - A document is saved and renamed, and a copy of the old version is put in its place. The reference
   goes to the copy. With no birth times, an edit and a remount can do what the save does.
-- Two references are on identical files. One file is replaced by a copy, and its folder then takes the
-  place of the other's. Both references end up on that one file.
+- Two references are on identical files. One file is replaced by a copy, and its folder then takes
+  the place of the other's. Both references end up on that one file.
 
 **The watcher can take an unrelated file for a save.** The likeliest is the next scan, waiting under
-a draft's name such as `scan.jpg.part`. So file a scan in another folder, under an ordinary name, and
-wait a few seconds before its old name is used again. The mistake is made in these cases.
+a draft's name such as `scan.jpg.part`. So file a scan in another folder, under an ordinary name,
+and wait a few seconds before its old name is used again. The mistake is made in these cases.
 - The draft is renamed straight over the document.
 - The document has just been renamed within its folder, and the draft was written in the last 2
   seconds.
 - The document has just been given a name like a backup's or a draft's, such as `TMP.4.jpg`. If the
   name is eight digits, such as `19210005`, any new file of the old name passes for its save.
 - The document is moved to another disk, the draft was written in the last 2 seconds, and no fresh
-  copy is found, so the move passes for a deletion. A copy is missed if it's outside the collection or
-  in a folder that can't be read, or was finished over 2 seconds before the deletion, as in a large
-  batch. It's also missed if either file is edited around the time of the move, if the copy is taken
-  away at once, or if the watcher didn't see it made and that disk's change times are behind.
+  copy is found, so the move passes for a deletion. A copy is missed if it's outside the collection
+  or in a folder that can't be read, or was finished over 2 seconds before the deletion, as in a
+  large batch. It's also missed if either file is edited around the time of the move, if the copy is
+  taken away at once, or if the watcher didn't see it made and that disk's change times are behind.
 - A file is moved over the document from outside the collection, and is then touched.
 - A folder above a listed one is renamed, and the old path is made again. Stop the watcher first.
 
 **Watched or not,** these go wrong too.
 - If the old version is kept under an ordinary name, the reference follows it when the new document
   comes over a second later, or is an older file with an ordinary name.
-- A file that's outside the collection, or in a folder that can't be read, counts as gone, so a copy in
-  its place passes for a restore. The watcher asks only if the file left without its folder, and the
-  copy came within a second.
+- A file that's outside the collection, or in a folder that can't be read, counts as gone, so a copy
+  in its place passes for a restore. The watcher asks only if the file left without its folder, and
+  the copy came within a second.
 - When a file is deleted, its reference follows its last hard link, unless that's set aside.
 - If a file is overwritten with another reference's, she's asked, even if that one had just been
   edited. But it passes for an edit if either file is edited again before a check, or if the check
-  can't see the other's edit: that file can't be read, is in doubt, or was written from another machine.
-- A copy in a snapshot or on a cloned disk passes for the original once that's gone, so keep those out
-  of the listed folders. With no birth times, so does a copy that keeps its time and gets the freed inode.
-- `relocate` can link an outdated copy. It misses an edit in the last few seconds before it saves, and
-  takes a file that was moved unseen into an unreadable folder for deleted. So have staff change to the
-  new folder first, and open any folder that it can't check before you remove the old one.
+  can't see the other's edit: that file can't be read, is in doubt, or was written from another
+  machine.
+- A copy in a snapshot or on a cloned disk passes for the original once that's gone, so keep those
+  out of the listed folders. With no birth times, so does a copy that keeps its time and gets the
+  freed inode.
+- `relocate` can link an outdated copy. It misses an edit in the last few seconds before it saves,
+  and takes a file that was moved unseen into an unreadable folder for deleted. So have staff change
+  to the new folder first, and open any folder that it can't check before you remove the old one.
 
 ### The watcher is blind
 What happens in these cases counts as unwatched, so a saved file may go missing, be a question, or
 end up wrong as above. The watcher and the commands also have to run under one account.
-- It can't see into a listed folder that has been away, even for a moment, or below a folder whose mode
-  has been put right. Run `scan` afterward, or else it lasts until the next 10-minute check.
-- It doesn't follow the files of an `import` until that has ended. Import while staff aren't working.
+- It can't see into a listed folder that has been away, even for a moment, or below a folder whose
+  mode has been put right. Run `scan` afterward, or else it lasts until the next 10-minute check.
+- It doesn't follow the files of an `import` until that has ended. Import while staff aren't
+  working.
 - If `saved/` is restored from a backup, it runs on without hearing of new links. Stop it first.
 - It misses a save within a second of a move into a brand-new folder.
 - When any folder is renamed over an empty one, it forgets what had yet to settle, and logs "some
@@ -191,14 +215,16 @@ end up wrong as above. The watcher and the commands also have to run under one a
 
 ### An answer is stuck or misleading
 - `review` may say "the file has moved" of a file that was deleted, or that a file is in the trash
-  after that has been emptied. Go by the offers, and `retire` the reference if its file is gone for good.
+  after that has been emptied. Go by the offers, and `retire` the reference if its file is gone for
+  good.
 - `review` doesn't always say that an offer is another reference's file. Look for it in `list`.
-- If `saved/ledger` is deleted, the catalog is empty, and `review` and `scan` exit with 0 as if all were
-  well. Stop the watcher, and restore the ledger from a backup.
-- A moved file is called `unreadable` if its old place can't be read. And a deleted one "hasn't settled"
-  for as long as a file that can't be read has its inode. Mend the permissions, or use `link --replace`.
-- While folders are being made or files moved several times a second, anywhere in a large collection,
-  no question is asked. Run `review` again when it's quiet.
+- If `saved/ledger` is deleted, the catalog is empty, and `review` and `scan` exit with 0 as if all
+  were well. Stop the watcher, and restore the ledger from a backup.
+- A moved file is called `unreadable` if its old place can't be read. And a deleted one "hasn't
+  settled" for as long as a file that can't be read has its inode. Mend the permissions, or use
+  `link --replace`.
+- While folders are being made or files moved several times a second, anywhere in a large
+  collection, no question is asked. Run `review` again when it's quiet.
 - A file whose own name is like a draft's, such as `TMP.4.txt`, goes missing if it's moved and then
   saved as vim does. Use `link --replace`, and give it an ordinary name.
 - An unwatched edit that keeps the size, the time and the first, middle and last 4 KB isn't noticed.
@@ -206,160 +232,91 @@ end up wrong as above. The watcher and the commands also have to run under one a
   Use `choose`.
 - Step 6 of moving to a new server refuses the whole list if a name has an invalid byte. Leave that
   line out, and use `link --replace` for it.
-- Some questions are needless, and `pick` answers them. The watcher asks about files that are renumbered
-  by way of names such as `tmp1`. An unwatched save is a question if its backup gets a `chmod` over a
-  minute later. So is a save that deletes the document, if a copy was made while the watcher was behind,
-  or if there's an older copy and the draft pauses for over 2 seconds or takes over 10. A draft that's
-  left alone for a minute no longer counts as one.
+- Some questions are needless, and `pick` answers them. The watcher asks about files that are
+  renumbered by way of names such as `tmp1`. An unwatched save is a question if its backup gets a
+  `chmod` over a minute later. So is a save that deletes the document, if a copy was made while the
+  watcher was behind, or if there's an older copy and the draft pauses for over 2 seconds or takes
+  over 10. A draft that's left alone for a minute no longer counts as one.
 
 ### It's slow
-With 100,000 references among 200,000 small files, `where` takes about 0.1 s for a file that's in place,
-`choose` or `pick` 1 s, and a save that deletes the document 2 s. A check of all the references takes
-4 s, and following, asking about or relocating all of them at once about 10 s. A new or edited file is
-read in full, and so is an offer that has been renamed or given a new mode.
+With 100,000 references among 200,000 small files, `where` takes about 0.1 s for a file that's in
+place, `choose` or `pick` 1 s, and a save that deletes the document 2 s. A check of all the
+references takes 4 s, and following, asking about or relocating all of them at once about 10 s. A
+new or edited file is read in full, and so is an offer that has been renamed or given a new mode.
 
-At that size the watcher rests at about 110 MB. It peaked at 450 MB when every file was moved, and at
-790 MB when every reference was in doubt with two offers, and all of those were then deleted.
+At that size the watcher rests at about 110 MB. It peaked at 450 MB when every file was moved, and
+at 790 MB when every reference was in doubt with two offers, and all of those were then deleted.
 
 These cases are much slower.
-- `import` reads a file once for each line, so 1,500 references to one file of 100 MB take 3 minutes.
+- `import` reads a file once for each line, so 1,500 references to one file of 100 MB take 3
+  minutes.
 - `scan` takes over 4 minutes if 20,000 references to identical files are in doubt and the copies on
   offer are moved. Answer the questions before moving the copies.
 - `scan` takes a minute and a half after a move of 2,000 linked files that are hard links of one.
-- With no watcher, a `scan` whose output isn't being read holds up the other commands, which fail after
-  2 minutes. Send its output to a file.
+- With no watcher, a `scan` whose output isn't being read holds up the other commands, which fail
+  after 2 minutes. Send its output to a file.
 
 ## What's proved
-The proofs start from what the disk and inotify report, and end at the bytes that are saved or
-printed. Finding and reading files is only tested. So is knowing which names are drafts', backups'
-and the trash's, and which folders a path has below a listed one. Each part says where else it stops.
+The compiler proves the promises below for every input. The proofs start from what the disk and
+inotify report, so finding and reading files is only tested. So is knowing which names are those of
+drafts, backups and the trash. The exact terms are in the `claim` lines in src/.
 
-**Matching** decides which of the files that were found is the reference's. A file's *place* is its
-path, or its name in its folder wherever that folder has gone.
-- A reference only ever goes to a file that has the recorded inode, to one in the file's own place,
-  or to one that the watcher saw saved. The inode has to have the recorded birth time, or if there's
-  none, be on the same disk. So a copy in another place is never followed, within the limits above.
-- A file that was swapped in with no draft's name counts as saved only if it's newer than the record,
-  and was made or written within 2 seconds of its change time. That stands for the time of the swap,
-  but a `touch` afterwards alters it.
-- In the file's own place, a different file has to be one that the watcher saw saved, a new one made
-  within a minute of the original's becoming its backup, or a restore. A restore has the same
-  contents, and neither the files found nor the watcher suggest that the document is elsewhere.
-- If a newer file is in its place, a reference doesn't go elsewhere, unless the watcher saw the
-  document go. So it doesn't follow a backup, whatever that's called. Unwatched, the same goes for an
-  older file there that has been written since, unless it's another reference's. Given birth times,
-  both hold if the disk has a new device number. Neither covers a file that went with its folder.
-- A folder's inode number alone never takes a reference to another path. That takes the folder's
-  birth time, a file with the recorded inode in that folder, or a watched save.
-- If all that's found is copies in other places, with other inodes, and the watcher saw none of them
-  saved as the document, the registrar is always asked.
-- Unwatched, an inode number never carries a reference by itself. It takes the birth time, the
-  contents, or the file's own place with the original left as its backup.
-- Matching never answers an open question, unless the file's inode and contents are back at its path.
-  Nor does it move a reference to a new name of the kind that backups have.
-- A reference never goes into a set-aside folder, unless its recorded path has one of that name.
-- These are followed, however many copies there are in other places:
-  - a move, or a save to a new inode, that the watcher reports;
-  - an unwatched move of a file that has a birth time or is unchanged;
-  - an unwatched save in the file's place, with its backup beside it;
-  - a restore at the file's path, or in its folder if that has a birth time.
-
-  That supposes that no question is open, the file and its contents aren't another reference's, and
-  a new name isn't like a backup's. If it would go into a set-aside folder, she's asked, with that as
-  the reason. It's not proved of a move or an unwatched save once the disk has a new device number,
-  nor of an unwatched case in which a further file has the inode or the old place.
-
-**Other references.** A reference is never followed to a file that the ledger gives to another,
-unless they shared it already, or to one that has taken on another's recorded contents. Retired
-references and empty contents don't count, and nor does a file that comes back to close its own
-question. That goes by the ledger as it was before the check. Within one check, two references are
-never followed to the same new contents, unless those are empty, or their records had the same
-contents or inode. Only tested are that both edits come to one check, that the offers of a reference
-in doubt count too, that she's then asked, and that identical references raise no question.
-
-**Relocating.** Working out FROM and TO, noticing that a file has changed since it was read or that
-an old one can't be checked, and printing the lines are only tested. So is that a reference with
-nothing in its way does get linked.
-- It covers just the references that are described above, after a check of the links has run.
-- It puts a reference only on its own counterpart, and only if that has the recorded size and
-  SHA-256 of its whole contents. The history then ends with that path and the relocation.
-- It links no reference that's retired or contested when it saves, or whose file has been recorded
-  anew during the run. It takes no file that the ledger gives to another, unless they share it.
-  References that go to one file had the same inode and birth time.
-- A question that has offered other contents stays contested until something is added to its history.
-  That only closing it does so is only tested, and so is offering what takes an offer's place.
-- The links are made in one durable save, which leaves every other link as it was, and comes before
-  anything is reported. A dry run never makes that save.
-
-**Answering by number.** Printing each number beside its file is only tested. So is that a `pick`
-with nothing in its way succeeds, and that a later question isn't taken for the one she reviewed.
-- `review` numbers its offers only after a durable save of them, in their order. The bytes that were
-  saved read back as the same offers.
-- `pick` links only the saved offer with that number: the same path, inode and birth time, and the
-  same size and SHA-256 as it read them. The reference has to be in doubt, with nothing added to its
-  history since the review. Every other link is left as it was. Noticing an edit that's made after
-  that read is only tested.
-- `pick` prints nothing until that link is durably saved. One that fails prints no line and saves
-  nothing, unless it's the save itself that fails.
-
-**The watcher** keeps a *trail* for each document, which says where it has gone and whether that's
-certain. Only tested are which folders are watched, turning inotify's records into paths, starting a
-trail, remembering the name that a document last left, and waiting for files to settle.
-- A trail that's certain stays with the same file, or goes to a new one by a save or a swap.
-  - A save renames or exchanges a draft into the document's name, or makes a file there once the
-    document is named as its own backup.
-  - A swap brings in a file from outside, or one written in the last 2 seconds.
-  - If the document has gone to a name that isn't its backup's, only a draft that was made before it
-    left can take the trail. Unless that name is like a backup's or a draft's, the document has to be
-    in the same folder or to have been seen deleted there, and the draft's last write to have been
-    heard of in the last 2 seconds. That draft may be an unrelated file. After a deletion, the time
-    that the watcher may have been behind is added to that. Leaving it to the file's own times when the
-    watcher was late is only tested.
-- A trail notes every deletion of its document, and no save is vouched for until those
-  have been checked. The check itself, which looks for a fresh copy in another folder, is only tested.
-- A draft is a file with a draft's name that was seen to be made, and isn't on a trail. Keeping track
-  of drafts through a folder's move is only tested.
-- A trail does follow a rename, a folder's move, a draft that's renamed over the document, a waiting
-  draft that meets the terms above, and a new document that's made after the old one became its backup.
-  The other ways to save are only tested, as are a save just after a swap from outside, and keeping
-  the trail until a slow draft is finished.
-- A trail never forgets a doubt, a write, or that the file itself was moved out of sight. That doesn't
-  cover a file that leaves with its folder. After lost events, no trail is relied on. That a rename
-  which may be part of a save is doubted is only tested, and so is reading a written file again.
-
-**The ledger.** That a durable save survives a crash, and that the lock keeps others out, are only
-tested.
-- `link`, `choose` and `import` confirm nothing until a durable save has succeeded, of a ledger that
-  has each reference on the file that she named. `link` and `choose` leave every other link as it
-  was. Turning an import's lines into references and paths is only tested.
-- The bytes that were saved read back as the same links. A ledger that the disk refuses to read is
-  never taken for an empty one, but one that has been deleted is. Refusing a damaged one is only
-  tested.
-- No save drops a reference or rewrites history. Matching never changes a path without a line in the
-  history, or touches a link that has changed since it was checked.
-- What matching decides goes into the ledger: the link is on the file that was followed, or for a
-  question or a loss, still on its old one. This supposes that a check decides once about each
-  reference, and that she hasn't changed the link meanwhile. Which links are checked, and when, is
+- **A reference isn't followed to a copy in another place.** It goes only to a file that the disk
+  reports as the original, to one in the original's place, or to one that the watcher saw saved. If
+  only copies elsewhere are found, she's asked. With no watcher, an inode number alone never moves a
+  reference. Saves and restores are judged by names, times and contents, and Limits says what can
+  pass for one.
+- **A reference isn't followed into a backup.** It doesn't enter a set-aside folder unless its path
+  had one of that name already, and it doesn't take a new name like a backup's.
+- **Plain moves, saves and restores are followed,** however many copies there are elsewhere. That
+  covers a move or a save that the watcher vouches for, an unwatched move of a file that has a birth
+  time or is unchanged, an unwatched save with its backup beside it, and a restore. The proof
+  supposes that no question is open, that no other promise here forbids it, and that nothing else
+  suggests where the document is. It doesn't cover a disk that has a new device number.
+- **A check never answers a question for her,** unless the file's inode and contents are back at its
+  path.
+- **A reference isn't followed to another's file,** or to one that has taken on another's recorded
+  contents, going by the ledger as it was before the check. Nor does one check follow two references
+  that differed to the same new contents. Retired references, empty contents, references that share
+  a file and a file that comes back to close its own question don't count. That she's then asked,
+  and that two like edits meet in one check, are only tested.
+- **The watcher vouches only for the same file, or for one that took its name as a save does,** and
+  for nothing once events are lost. It does keep up with a rename, a folder's move, a draft that's
+  renamed over the document, and a new document made after the old one became its backup. It doesn't
+  vouch for a save that deleted the document until the deletion is marked as checked. That check,
+  which looks for a fresh copy, is only tested. So are which folders are watched, reading inotify's
+  records, starting to follow a file, and waiting for files to settle.
+- **`link`, `import`, `choose` and `pick` report a link only after a durable save** of a ledger that
+  has it. That such a save survives a crash, that the lock keeps other commands out, and reading an
+  import's lines are only tested.
+- **`pick` links only the file that was saved with that number,** with the contents that were
+  recorded for it, and `review` gives out numbers only once they're saved. A `pick` that's refused
+  saves nothing. Printing each number beside its file is only tested, as is that a good `pick`
+  succeeds.
+- **`relocate` links a reference only to its counterpart, and only if that has the recorded
+  contents.** It takes no other reference's file unless they share it, and links no reference that's
+  retired or contested. The links are made in one save before any is reported, and a dry run makes
+  none. Working out FROM and TO, noticing changes to files during the run, and that a reference with
+  nothing in its way gets linked are only tested.
+- **No save drops a reference or rewrites its history,** and a check never changes a path without
+  adding to the history. The saved bytes read back as the same links, and a ledger that the disk
+  refuses to read is never taken for an empty one. Refusing a damaged ledger is only tested, as is
+  which links are checked and when.
+- **`where` prints a path only after opening a file there** that has the recorded inode, size and
+  times. It exits with 0 just when it has printed one. What `list`, `review` and `history` print is
   only tested.
-- `where` prints only the path of a link that's found, and only after opening a file there that has
-  the recorded inode, size and times. It exits with 0 just when it has printed one, and always prints
-  it if that check passes. What `list`, `review` and `history` print is only tested.
-
-## What's only tested
-- src/main.tests runs the program on a simulated machine. It tries a kill, a power cut and a failing
-  disk at each step of `link`, `choose`, `pick`, `scan`, `import --replace` and `relocate`, runs
-  commands at the same time, and takes away permission to read files, folders and the ledger. It
-  changes links and files in the middle of a `relocate`, and offers between a `review` and a `pick`.
-  It saves and removes offers, makes reports the same, and files scans under a watcher that's late.
-  It deletes documents while drafts wait, with copies of many ages, some of them hard to find.
-  It leaves strays in `saved/requests`, and removes that folder under the watcher. It compares random
-  renames and saves, watched and not, with a model that allows only the wrong files that Limits lists.
-- test/run.sh uses a real disk, with a queue overflow and a killed watcher. test/copies.py makes
-  copies there, test/reports.py sets folders aside, test/relocations.py relocates them, test/picks.py
-  answers by number, test/mixups.py makes mistakes that look like saves, and test/permissions.sh shuts
-  files and folders. test/saves.py tells saves that delete the document from moves to another disk.
-  test/large.py is the large collection, test/large_saves.py saves all of one, test/large_relocation.py
-  times and kills a large `relocate`, and slow/staff.py reorganizes at random.
 
 At run time, the ledger's checksum is checked on every read, and writing anywhere but `saved/` is
 refused.
+
+## What's only tested
+Everything else is only tested, and `stet test --thorough --scripts` runs the tests.
+- The files in src/scenes/ run the program on a simulated machine, and each has one subject. They
+  try a kill, a power cut and a failing disk at each step of `link`, `choose`, `pick`, `scan`,
+  `import --replace` and `relocate`. They run commands at the same time, take away permissions, and
+  change files while a command or the watcher is at work. They also compare random renames and saves
+  with a model that allows only wrong files that Limits lists.
+- The scripts in test/ run the built program on real disks, with real inotify and the tools that
+  staff use. They include a queue overflow, killed commands, and collections of 20,000 references or
+  more.
+- slow/staff.py reorganizes a real disk at random. It takes a minute or two, and is run by hand.
