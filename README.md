@@ -155,7 +155,7 @@ She isn't asked in any of these cases. The reference's `history` shows where it 
 `link --replace` puts it right.
 
 **With no watcher,** some changes leave the disk just as a rename, a save or a restore would.
-Keeping the watcher running avoids them.
+Keeping the watcher running avoids most of them.
 - An editor keeps the old version under an ordinary name, such as `version 2`, or as a hard link,
   and the document is renamed or deleted. The reference follows the old version.
 - An editor leaves a backup, the document is moved away or deleted, and a new file takes its name
